@@ -3,6 +3,8 @@
 
 pub module
 
+import ./description { Description, Detail }
+import ./english
 import ./scene as scenes
 import ./vocabulary
 
@@ -10,3 +12,31 @@ pub type Object = scenes.Object
 pub type Scene = scenes.Scene
 pub type SceneError = scenes.SceneError
 pub type Vocabulary = vocabulary.Vocabulary
+
+// No phrase singles out the object. The lookalikes are the ids of the other objects that have its
+// kind and all of its attributes.
+pub data Ambiguous { id: Text, lookalikes: List<Text> }
+
+pub data NotInView { id: Text }
+
+pub Ambiguous is Shown {
+  fn text(self) -> Text { "{@id} can't be singled out from {@lookalikes.join(", ")}" }
+}
+
+pub NotInView is Shown {
+  fn text(self) -> Text { "no object in the scene has the id {@id}" }
+}
+
+// Returns a phrase that fits the object with this id, and no other in the scene.
+pub fn describe(scene: Scene, id: Str) -> Text fails Ambiguous | NotInView {
+  object = scene.positions.get(id) else fail NotInView { id }
+  thing = scene.things[object]
+  details = thing.adjectives.map(adjective => Detail.adjective(adjective))
+  full = Description { object, kind: thing.kind, details }
+  if not full.singles_out(scene.things) {
+    lookalikes = scene.things.filter(other => other.id != id and full.fits(other))
+    fail Ambiguous { id, lookalikes: lookalikes.map(other => other.id) }
+  }
+
+  english.phrase(full.trimmed(scene.things))
+}

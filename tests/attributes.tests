@@ -1,0 +1,55 @@
+import refer { Ambiguous, NotInView, Object, Scene, Vocabulary, describe }
+
+fn box(id: Str, size: Str, color: Str) -> Object {
+  Object { id, kind: "box", attributes: [("color", color), ("size", size)] }
+}
+
+test "the only object of its kind needs no attribute" {
+  scene = Scene([box("a", "large", "red"), Object { id: "b", kind: "cup" }])
+  expect describe(scene, "a") == "the box"
+}
+
+test "the preferred attribute is used when either would do" {
+  boxes = [box("a", "large", "red"), box("b", "small", "blue")]
+  expect describe(Scene(boxes, Vocabulary { preference: ["color", "size"] }), "a") == "the red box"
+  expect describe(Scene(boxes, Vocabulary { preference: ["size"] }), "a") == "the large box"
+}
+
+test "a preferred attribute is dropped when a later one makes it needless" {
+  boxes = [box("a", "large", "red"), box("b", "small", "blue"), box("c", "small", "red")]
+  expect describe(Scene(boxes, Vocabulary { preference: ["color", "size"] }), "a")
+    == "the large box"
+}
+
+test "words are said in the word order, and not the order of preference" {
+  boxes = [box("a", "large", "red"), box("b", "large", "blue"), box("c", "small", "red")]
+  expect describe(Scene(boxes, Vocabulary { preference: ["color"] }), "a") == "the large red box"
+  expect describe(Scene(boxes, Vocabulary { word_order: ["size"] }), "a") == "the red large box"
+}
+
+test "twins are reported as ambiguous" {
+  scene = Scene([box("a", "large", "red"), box("b", "Large", "RED"), box("c", "small", "red")])
+  expect describe(scene, "a") fails Ambiguous { id: "a", lookalikes: ["b"] }
+}
+
+test "a word fits whichever attribute it belongs to" {
+  scene = Scene([
+    Object { id: "a", kind: "candle", attributes: [("color", "orange")] },
+    Object { id: "b", kind: "candle", attributes: [("scent", "orange"), ("color", "white")] },
+  ])
+  expect describe(scene, "a") fails Ambiguous { id: "a", lookalikes: ["b"] }
+  expect describe(scene, "b") == "the white candle"
+}
+
+test "an object's other nouns make it a rival" {
+  scene = Scene([
+    Object { id: "a", kind: "cup", attributes: [("color", "white")] },
+    Object { id: "b", kind: "mug", also: ["cup"] },
+  ])
+  expect describe(scene, "a") == "the white cup"
+  expect describe(scene, "b") == "the mug"
+}
+
+test "an id that isn't in the scene is refused" {
+  expect describe(Scene([]), "a") fails NotInView { id: "a" }
+}
