@@ -9,6 +9,8 @@ import ./scene as scenes
 import ./vocabulary
 
 pub type Object = scenes.Object
+pub type Scale = vocabulary.Scale
+pub type ScaleEnd = vocabulary.ScaleEnd
 pub type Scene = scenes.Scene
 pub type SceneError = scenes.SceneError
 pub type Vocabulary = vocabulary.Vocabulary

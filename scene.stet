@@ -1,7 +1,7 @@
 // The objects in view: as a caller gives them, and as they're kept once they've been checked.
 
 import unicode
-import ./vocabulary { Vocabulary }
+import ./vocabulary { Scale, ScaleEnd, Vocabulary }
 
 pub data Object {
   // The caller's own name for the object, which is never said.
@@ -12,15 +12,27 @@ pub data Object {
   also: List<Text> = [],
   // Each is a name and a word, such as ("color", "red"). A name may have several words.
   attributes: List<(Text, Text)> = [],
+  // Each is a scale's name and a number, such as ("size", 2.5).
+  measures: List<(Text, F64)> = [],
 }
 
-pub type SceneError = duplicate_id(Text) | blank_word(Text)
+pub type SceneError =
+  | duplicate_id(Text)
+  | blank_word(Text)  // This holds an object's id, or a scale's name.
+  | duplicate_scale(Text)
+  | bad_tolerance(Text)
+  | unknown_scale(Text)
+  | bad_measure(Text, Text)  // This holds an object's id and a scale's name.
 
 pub SceneError is Shown {
   fn text(self) -> Text {
     match self {
       :duplicate_id(id) => "two objects have the id {id}"
       :blank_word(owner) => "{owner} has a blank word"
+      :duplicate_scale(name) => "two scales have the name {name}"
+      :bad_tolerance(name) => "the tolerance of {name} has to be a number that's 0 or more"
+      :unknown_scale(name) => "the vocabulary has no scale named {name}"
+      :bad_measure(id, name) => "the {name} of {id} has to be a single finite number"
     }
   }
 }
@@ -29,14 +41,29 @@ pub SceneError is Shown {
 internal data Adjective { word: Text, slot: Int }
 
 // An object that has been checked. Its adjectives are in order of preference.
-internal data Thing { id: Text, kind: Text, also: List<Text>, adjectives: List<Adjective> }
+internal data Thing {
+  id: Text,
+  kind: Text,
+  also: List<Text>,
+  adjectives: List<Adjective>,
+  measures: Map<Int, F64>,  // A key is a scale's position in the vocabulary.
+}
+
+// One way of looking along a scale, such as largest first.
+internal data Direction { scale: Int, is_high_first: Bool, tolerance: F64, words: ScaleEnd }
 
 // The rest of the package refers to an object by its position in `things`.
-pub type Scene { internal things: List<Thing>, internal positions: Map<Text, Int> }
+pub type Scene {
+  internal things: List<Thing>,
+  internal positions: Map<Text, Int>,
+  internal directions: List<Direction>,
+}
 
 // A scene never changes, so make a new one when the view does.
 pub fn Scene.new(objects: [Object], vocabulary: Vocabulary = Vocabulary {}) -> Scene
     fails SceneError {
+  check_scales(vocabulary.scales)
+
   var positions = Map<Text, Int>()
   for position, object in objects {
     if positions.has(object.id) { fail :duplicate_id(object.id) }
@@ -50,10 +77,12 @@ pub fn Scene.new(objects: [Object], vocabulary: Vocabulary = Vocabulary {}) -> S
       kind: spellings.standard(object.kind, object.id),
       also: object.also.map(noun => spellings.standard(noun, object.id)),
       adjectives: adjectives_of(object, vocabulary, edit spellings),
+      measures: measures_of(object, vocabulary.scales),
     })
   }
 
-  Scene { things, positions }
+  directions = directions_for(things, vocabulary.scales, edit spellings)
+  Scene { things, positions, directions }
 }
 
 fn adjectives_of(
@@ -70,6 +99,50 @@ fn adjectives_of(
   })
 }
 
+fn check_scales(scales: [Scale]) fails SceneError {
+  var names = Set<Text>()
+  for scale in scales {
+    if not names.add(scale.name) { fail :duplicate_scale(scale.name) }
+    if scale.tolerance.is_nan() or scale.tolerance < 0.0 { fail :bad_tolerance(scale.name) }
+  }
+}
+
+fn measures_of(object: Object, scales: [Scale]) -> Map<Int, F64> fails SceneError {
+  var measures = Map<Int, F64>()
+  for (name, value) in object.measures {
+    scale = scales.find_where(each => each.name == name) else fail :unknown_scale(name)
+    if measures.has(scale) or not value.is_finite() { fail :bad_measure(object.id, name) }
+    measures[scale] = value
+  }
+
+  measures
+}
+
+// Returns the directions that objects can be compared in. A word may have only one meaning in a
+// scene, so where a glove has the attribute "left", the one further left is "the leftmost glove".
+// If that word is taken too, the direction is left out.
+fn directions_for(things: [Thing], scales: [Scale], edit spellings: Spellings) -> List<Direction> {
+  var taken = Set.of(things.flat_map(thing => thing.adjectives.map(adjective => adjective.word)))
+  var directions = List<Direction>()
+  for position, scale in scales {
+    if not things.any(thing => thing.measures.has(position)) { continue }
+    for is_high_first in [false, true] {
+      end = if is_high_first { scale.high } else { scale.low }
+      var words = spellings.standard_end(end, scale.name)
+      if not taken.add(words.of_many) { continue }
+      if not taken.add(words.of_two) { words.of_two = words.of_many }
+      directions.push(Direction {
+        scale: position,
+        is_high_first,
+        tolerance: scale.tolerance,
+        words,
+      })
+    }
+  }
+
+  directions
+}
+
 // A listener can't tell "Red" from "red", so each word is kept as it was first spelled, and can
 // then be compared with ==.
 type Spellings { by_key: Map<Text, Text> = Map() }
@@ -78,4 +151,12 @@ fn Spellings.standard(edit self, word: Str, owner: Str) -> Text {
   tidy = unicode.trim(word).words().list().join(" ")
   if tidy.is_empty() { fail SceneError.blank_word(owner) }
   @by_key.get_or_insert(unicode.name_key(tidy), tidy)
+}
+
+fn Spellings.standard_end(edit self, end: ScaleEnd, owner: Str) -> ScaleEnd {
+  ScaleEnd {
+    of_two: @standard(end.of_two, owner),
+    of_many: @standard(end.of_many, owner),
+    counted_from: end.counted_from.map(origin => @standard(origin, owner)),
+  }
 }

@@ -28,3 +28,47 @@ test "attributes are kept in order of preference, with unlisted ones last" {
   scene = Scene([box], Vocabulary { preference: ["color", "size"] })
   expect scene.things[0].adjectives.map(adjective => adjective.word) == ["red", "large", "old"]
 }
+
+fn measured(take measures: List<(Text, F64)>) -> Object {
+  Object { id: "a", kind: "box", measures }
+}
+
+fn length() -> Scale {
+  Scale {
+    name: "length",
+    low: ScaleEnd("shorter", "shortest"),
+    high: ScaleEnd("longer", "longest"),
+  }
+}
+
+test "a measure is a single finite number on a known scale" {
+  expect Scene([measured([("girth", 1.0)])]) fails :unknown_scale("girth")
+  expect Scene([measured([("size", 1.0), ("size", 2.0)])]) fails :bad_measure("a", "size")
+  expect Scene([measured([("size", each(0.0 / 0.0, F64.infinity()))])]) fails :bad_measure(
+    "a",
+    "size",
+  )
+}
+
+test "a scale needs its own name, and a tolerance of 0 or more" {
+  expect Scene([], Vocabulary { scales: [length(), length()] }) fails :duplicate_scale("length")
+  scale = Scale { ..length(), tolerance: each(-1.0, 0.0 / 0.0) }
+  expect Scene([], Vocabulary { scales: [scale] }) fails :bad_tolerance("length")
+}
+
+test "a comparison never uses an attribute's word" {
+  object = Object {
+    ..measured([("level", 1.0), ("across", 1.0)]),
+    attributes: [("hand", "Left"), ("grade", "top")],
+  }
+
+  expect Scene([object]).directions.map(each => each.words.of_two)
+    == ["bottom", "leftmost", "right"]
+}
+
+test "a word that two scales share belongs to the first" {
+  var vocabulary = Vocabulary {}
+  vocabulary.scales.push(length())
+  scene = Scene([measured([("length", 1.0), ("height", 1.0)])], vocabulary)
+  expect scene.directions.map(each => each.words.of_two) == ["shorter", "taller", "longer"]
+}

@@ -5,9 +5,59 @@ pub data Vocabulary {
   preference: List<Text> = [],
   // Attributes' names, in the order that their words are said. Any that aren't listed come first.
   word_order: List<Text> = english_word_order,
+  // What objects can be compared by, the most preferred first.
+  scales: List<Scale> = english_scales,
+}
+
+// Something that's measured by a number, such as size or position from left to right.
+pub data Scale {
+  name: Text,
+  low: ScaleEnd,
+  high: ScaleEnd,
+  // Two measures that differ by no more than this look the same to a listener.
+  tolerance: F64 = 0.0,
+}
+
+// The words for one end of a scale.
+pub data ScaleEnd {
+  // As in "the larger box" or "the left box".
+  of_two: Text,
+  // As in "the largest box" or "the leftmost box".
+  of_many: Text,
+  // With "the left", ordinals read "the second box from the left". With none, they read "the
+  // second largest box".
+  counted_from: Text? = none,
+}
+
+pub fn ScaleEnd.new(of_two: Str, of_many: Str, counted_from: Str? = none) -> ScaleEnd {
+  ScaleEnd { of_two, of_many, counted_from }
 }
 
 const english_word_order: List<Text> = [
   "opinion", "size", "state", "age", "shape", "color", "colour", "pattern", "origin", "material",
   "purpose",
+]
+
+const english_scales: List<Scale> = [
+  Scale { name: "size", low: ScaleEnd("smaller", "smallest"), high: ScaleEnd("larger", "largest") },
+  Scale {
+    name: "height",
+    low: ScaleEnd("shorter", "shortest"),
+    high: ScaleEnd("taller", "tallest"),
+  },
+  Scale {
+    name: "level",
+    low: ScaleEnd("bottom", "bottom", "the bottom"),
+    high: ScaleEnd("top", "top", "the top"),
+  },
+  Scale {
+    name: "across",
+    low: ScaleEnd("left", "leftmost", "the left"),
+    high: ScaleEnd("right", "rightmost", "the right"),
+  },
+  Scale {
+    name: "distance",
+    low: ScaleEnd("nearer", "nearest"),
+    high: ScaleEnd("farther", "farthest"),
+  },
 ]
