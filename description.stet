@@ -1,11 +1,14 @@
 // What a description means to a listener, apart from how it's chosen or worded.
 
-import ./scene { Adjective, Thing }
+import ./scene { Adjective, Direction, Thing }
 
 // Something that's true or false of each object by itself.
 pub type Detail = adjective(Adjective)
 
-pub data Description { object: Int, kind: Text, details: List<Detail> }
+// A place among the objects that fit the rest of a description. "The largest" has place 1.
+pub data Rank { direction: Direction, place: Int }
+
+pub data Description { object: Int, kind: Text, details: List<Detail>, rank: Rank? = none }
 
 pub fn Detail.is_true_of(self, thing: Thing) -> Bool {
   match self {
@@ -14,31 +17,79 @@ pub fn Detail.is_true_of(self, thing: Thing) -> Bool {
   }
 }
 
+// Whether the kind and every detail are true of an object. The rank isn't considered.
 pub fn Description.fits(self, thing: Thing) -> Bool {
   (thing.kind == @kind or thing.also.has(@kind))
     and @details.all(detail => detail.is_true_of(thing))
 }
 
-// Whether a listener would pick the intended object, and no other.
+// Returns the other objects that it fits.
+pub fn Description.rivals(self, things: [Thing]) -> List<Int> {
+  var rivals = List<Int>()
+  for at, thing in things {
+    if at != @object and @fits(thing) { rivals.push(at) }
+  }
+
+  rivals
+}
+
+// Whether a listener would pick the intended object, and no other. Without a rank, it's the only
+// object that fits. With one, every other that fits is plainly before or after it, and the right
+// number of them are before.
 pub spec fn Description.identifies(self, things: [Thing]) -> Bool {
-  0 <= @object < things.size and every at, thing in things { @fits(thing) == (at == @object) }
+  if not (0 <= @object < things.size and @fits(things[@object])) { return false }
+  rank = @rank else return every at, thing in things { at == @object or not @fits(thing) }
+  direction = rank.direction
+  own = things[@object].along(direction) else return false
+  is_clear = every at, thing in things {
+    if at != @object and @fits(thing) {
+      thing.along(direction) is some(value) and direction.tells_apart(value, own)
+    }
+  }
+
+  is_clear and rank.place == 1 + @count_before(things, direction, own)
+}
+
+spec fn Description.count_before(self, things: [Thing], direction: Direction, own: F64) -> Int {
+  things.count(thing => @fits(thing) and thing.along(direction) is some(value) and value < own)
 }
 
 // Whether it identifies its object, and would stop doing so if any one part were left out.
 pub spec fn Description.is_just_enough(self, things: [Thing]) -> Bool {
-  @identifies(things) and every at in 0..@details.size { not @without(at).identifies(things) }
+  @identifies(things)
+    and (@rank is none or not @unranked().identifies(things))
+    and every at in 0..@details.size { not @without(at).identifies(things) }
 }
 
 pub fn Description.singles_out(self, things: [Thing]) -> Bool {
   claim result == @identifies(things)
 
   if not @fits(things[@object]) { return false }
+  if @rank is some(rank) { return @place(things, rank.direction) == rank.place }
   for at, rival in things {
     if at != @object and @fits(rival) { return false }
   }
 
   true
 }
+
+// Returns the object's place among those that fit, or none if a tie or a missing measure hides it.
+fn Description.place(self, things: [Thing], direction: Direction) -> Int? {
+  own = try things[@object].along(direction)
+  var place = 1
+  for at, rival in things {
+    invariant place == 1 + @count_before(things[..at], direction, own)
+
+    if at == @object or not @fits(rival) { continue }
+    value = try rival.along(direction)
+    if not direction.tells_apart(value, own) { return none }
+    if value < own { place += 1 }
+  }
+
+  place
+}
+
+fn Description.unranked(self) -> Description { Description { ..self, rank: none } }
 
 fn Description.without(self, at: Int) -> Description {
   require 0 <= at < @details.size
@@ -48,7 +99,7 @@ fn Description.without(self, at: Int) -> Description {
   shorter
 }
 
-// Drops every detail that isn't needed. Later ones go first, so the preferred ones stay.
+// Drops every part that isn't needed. Later details go first, so the preferred ones stay.
 pub fn Description.trimmed(self, things: [Thing]) -> Description {
   claim if @identifies(things) { result.is_just_enough(things) }
   claim result.object == @object
@@ -64,6 +115,7 @@ pub fn Description.trimmed(self, things: [Thing]) -> Description {
 }
 
 fn Description.shortened(self, things: [Thing]) -> Description? {
+  if @rank is not none and @unranked().singles_out(things) { return @unranked() }
   for at in reverse 0..@details.size {
     shorter = @without(at)
     if shorter.singles_out(things) { return shorter }

@@ -3,7 +3,7 @@
 
 pub module
 
-import ./description { Description, Detail }
+import ./choice
 import ./english
 import ./scene as scenes
 import ./vocabulary
@@ -32,13 +32,10 @@ pub NotInView is Shown {
 // Returns a phrase that fits the object with this id, and no other in the scene.
 pub fn describe(scene: Scene, id: Str) -> Text fails Ambiguous | NotInView {
   object = scene.positions.get(id) else fail NotInView { id }
-  thing = scene.things[object]
-  details = thing.adjectives.map(adjective => Detail.adjective(adjective))
-  full = Description { object, kind: thing.kind, details }
-  if not full.singles_out(scene.things) {
-    lookalikes = scene.things.filter(other => other.id != id and full.fits(other))
-    fail Ambiguous { id, lookalikes: lookalikes.map(other => other.id) }
+  description = choice.choose(scene, object) else {
+    rivals = choice.by_attributes(scene, object).rivals(scene.things)
+    fail Ambiguous { id, lookalikes: rivals.map(rival => scene.things[rival].id) }
   }
 
-  english.phrase(full.trimmed(scene.things))
+  english.phrase(scene, description)
 }

@@ -52,6 +52,14 @@ internal data Thing {
 // One way of looking along a scale, such as largest first.
 internal data Direction { scale: Int, is_high_first: Bool, tolerance: F64, words: ScaleEnd }
 
+// How far along the object is in a direction, so that the one that comes first has the least.
+internal fn Thing.along(self, direction: Direction) -> F64? {
+  value = try @measures.get(direction.scale)
+  if direction.is_high_first { -value } else { value }
+}
+
+internal fn Direction.tells_apart(self, a: F64, b: F64) -> Bool { (a - b).abs() > @tolerance }
+
 // The rest of the package refers to an object by its position in `things`.
 pub type Scene {
   internal things: List<Thing>,

@@ -1,0 +1,63 @@
+import refer { Object, Scale, ScaleEnd, Vocabulary }
+import ./helpers { phrases }
+
+fn boxes(scale: Str, values: [F64]) -> List<Object> {
+  List.filled_by(values.size, at => Object {
+    id: "{at}",
+    kind: "box",
+    measures: [(scale, values[at])],
+  })
+}
+
+test "two objects take a comparative, and more take a superlative or an ordinal" {
+  expect phrases(boxes("size", [2.0, 1.0])) == ["the larger box", "the smaller box"]
+  expect phrases(boxes("size", [3.0, 1.0, 4.0, 2.0]))
+    == ["the second largest box", "the smallest box", "the largest box", "the second smallest box"]
+}
+
+test "a row is counted from its nearer end" {
+  row = phrases(boxes("across", List.filled_by(30, at => F64(at - 15))))
+  expect row[0] == "the leftmost box" and row[2] == "the third box from the left"
+  expect row[18] == "the 12th box from the right" and row[29] == "the rightmost box"
+}
+
+test "a comparison is used only if attributes aren't enough, and is among those that have them" {
+  var row = boxes("size", [1.0, 2.0, 3.0])
+  for at, color in ["red", "red", "blue"] { row[at].attributes.push(("color", color)) }
+  expect phrases(row) == ["the smallest box", "the larger red box", "the blue box"]
+}
+
+test "objects that tie have no place, and nobody is asked to count past them" {
+  expect phrases(boxes("size", [0.0, -0.0, 1.0])) == ["?", "?", "the largest box"]
+  expect phrases(boxes("size", [1.0, 1.0, 2.0, 3.0, 3.0]))[2] == "?"
+  expect phrases(boxes("size", [1.0, 1.0, 2.0, 3.0, 4.0, 5.0]))[2] == "the fourth largest box"
+}
+
+test "a rival that wasn't measured could be anywhere on the scale" {
+  expect phrases(boxes("size", [1.0, 2.0]) + [Object { id: "x", kind: "box" }]) == ["?", "?", "?"]
+}
+
+test "a difference within the tolerance isn't used" {
+  weight = Scale {
+    name: "weight",
+    low: ScaleEnd("lighter", "lightest"),
+    high: ScaleEnd("heavier", "heaviest"),
+    tolerance: 0.5,
+  }
+
+  expect phrases(boxes("weight", [1.0, 1.5, 2.25]), Vocabulary { scales: [weight] })
+    == ["?", "?", "the heaviest box"]
+}
+
+test "the most extreme measures can be compared" {
+  expect phrases(boxes("level", [F64.max_value(), -F64.max_value()]))
+    == ["the top box", "the bottom box"]
+}
+
+test "the earlier scale is used when two would do" {
+  var pair = boxes("across", [1.0, 2.0]), vocabulary = Vocabulary {}
+  for at in 0..2 { pair[at].measures.push(("size", F64(at))) }
+  expect phrases(pair, vocabulary) == ["the smaller box", "the larger box"]
+  vocabulary.scales.reverse()
+  expect phrases(pair, vocabulary) == ["the left box", "the right box"]
+}
