@@ -14,15 +14,19 @@ pub data Object {
   attributes: List<(Text, Text)> = [],
   // Each is a scale's name and a number, such as ("size", 2.5).
   measures: List<(Text, F64)> = [],
+  // Each is some words and another object's id, such as ("on", "shelf-1").
+  relations: List<(Text, Text)> = [],
 }
 
 pub type SceneError =
   | duplicate_id(Text)
-  | blank_word(Text)  // This holds an object's id, or a scale's name.
+  | blank_word(Text)  // This holds an object's id, a scale's name or "converses".
   | duplicate_scale(Text)
   | bad_tolerance(Text)
   | unknown_scale(Text)
   | bad_measure(Text, Text)  // This holds an object's id and a scale's name.
+  | unknown_landmark(Text)
+  | related_to_itself(Text)
 
 pub SceneError is Shown {
   fn text(self) -> Text {
@@ -33,6 +37,8 @@ pub SceneError is Shown {
       :bad_tolerance(name) => "the tolerance of {name} has to be a number that's 0 or more"
       :unknown_scale(name) => "the vocabulary has no scale named {name}"
       :bad_measure(id, name) => "the {name} of {id} has to be a single finite number"
+      :unknown_landmark(id) => "a relation names {id}, which isn't in the scene"
+      :related_to_itself(id) => "{id} has a relation to itself"
     }
   }
 }
@@ -46,7 +52,8 @@ internal data Thing {
   kind: Text,
   also: List<Text>,
   adjectives: List<Adjective>,
-  measures: Map<Int, F64>,  // A key is a scale's position in the vocabulary.
+  measures: Map<Int, F64>,                  // A key is a scale's position in the vocabulary.
+  relations: Map<Int, List<Text>> = Map(),  // A key is the other object's position.
 }
 
 // One way of looking along a scale, such as largest first.
@@ -89,6 +96,7 @@ pub fn Scene.new(objects: [Object], vocabulary: Vocabulary = Vocabulary {}) -> S
     })
   }
 
+  add_relations(edit things, objects, positions, vocabulary, edit spellings)
   directions = directions_for(things, vocabulary.scales, edit spellings)
   Scene { things, positions, directions }
 }
@@ -124,6 +132,37 @@ fn measures_of(object: Object, scales: [Scale]) -> Map<Int, F64> fails SceneErro
   }
 
   measures
+}
+
+fn add_relations(
+  edit things: [Thing],
+  objects: [Object],
+  positions: Map<Text, Int>,
+  vocabulary: Vocabulary,
+  edit spellings: Spellings,
+) fails SceneError {
+  var converses = List<(Text, Text)>()
+  for pair in vocabulary.converses {
+    one = spellings.standard(pair.0, "converses")
+    other = spellings.standard(pair.1, "converses")
+    converses.extend([(one, other), (other, one)])
+  }
+
+  for position, object in objects {
+    for (words, id) in object.relations {
+      relation = spellings.standard(words, object.id)
+      landmark = positions.get(id) else fail :unknown_landmark(id)
+      if landmark == position { fail :related_to_itself(id) }
+      things[position].relate(relation, landmark)
+      for (given, implied) in converses {
+        if given == relation { things[landmark].relate(implied, position) }
+      }
+    }
+  }
+}
+
+fn Thing.relate(edit self, relation: Text, landmark: Int) {
+  @relations.get_or_insert(landmark, []).push_unique(relation)
 }
 
 // Returns the directions that objects can be compared in. A word may have only one meaning in a

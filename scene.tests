@@ -72,3 +72,22 @@ test "a word that two scales share belongs to the first" {
   scene = Scene([measured([("length", 1.0), ("height", 1.0)])], vocabulary)
   expect scene.directions.map(each => each.words.of_two) == ["shorter", "taller", "longer"]
 }
+
+test "a relation needs some words, and another object in the scene" {
+  lamp = Object { id: "lamp", kind: "lamp" }
+  box = Object { id: "box", kind: "box" }
+  expect Scene([Object { ..box, relations: [("near", "lamp")] }]) fails :unknown_landmark("lamp")
+  expect Scene([Object { ..box, relations: [("near", "box")] }]) fails :related_to_itself("box")
+  expect Scene([lamp, Object { ..box, relations: [("", "lamp")] }]) fails :blank_word("box")
+}
+
+test "a relation implies its converse, if it has one" {
+  box = Object {
+    id: "box",
+    kind: "box",
+    relations: [("Near", "lamp"), ("below", "lamp"), ("facing", "lamp")],
+  }
+
+  scene = Scene([box, Object { id: "lamp", kind: "lamp", relations: [("near", "box")] }])
+  expect scene.things[1].relations[0] == ["near", "above"]
+}

@@ -7,6 +7,9 @@ pub data Vocabulary {
   word_order: List<Text> = english_word_order,
   // What objects can be compared by, the most preferred first.
   scales: List<Scale> = english_scales,
+  // Pairs of relations that imply each other. If a lamp is "above" a box, a listener also sees a
+  // box that's "below" the lamp, whether or not the box lists that.
+  converses: List<(Text, Text)> = english_converses,
 }
 
 // Something that's measured by a number, such as size or position from left to right.
@@ -60,4 +63,13 @@ const english_scales: List<Scale> = [
     low: ScaleEnd("nearer", "nearest"),
     high: ScaleEnd("farther", "farthest"),
   },
+]
+
+const english_converses: List<(Text, Text)> = [
+  ("next to", "next to"),
+  ("beside", "beside"),
+  ("near", "near"),
+  ("above", "below"),
+  ("in front of", "behind"),
+  ("to the left of", "to the right of"),
 ]
