@@ -1,6 +1,7 @@
 // Chooses what to say about one object.
 
 import ./description { Description, Detail, Rank }
+import ./plan { Plan }
 import ./scene { Direction, Scene }
 
 // Returns the object's kind with all of its attributes, the preferred ones first.
@@ -10,25 +11,77 @@ pub fn by_attributes(scene: Scene, object: Int) -> Description {
   Description { object, kind: thing.kind, details }
 }
 
-// Returns the easiest description that's found, or none if nothing singles out the object.
-pub fn choose(scene: Scene, object: Int) -> Description? {
+// Returns the easiest description that's found, or none if nothing singles out the object. Its
+// landmarks come from the plan.
+pub fn choose(scene: Scene, plan: Plan, object: Int) -> Description? {
   claim if result is some(chosen) {
-    chosen.object == object and chosen.is_just_enough(scene.things)
+    chosen.object == object
+      and chosen.is_just_enough(scene.things)
+      and plan.has_landmarks_of(chosen.details)
   }
 
-  usable = proposals(scene, object).filter(proposal => proposal.singles_out(scene.things))
-  usable.map(proposal => proposal.trimmed(scene.things)).min_by(each => effort(each))
+  usable = proposals(scene, plan, object).filter(proposal => proposal.singles_out(scene.things))
+  usable.map(proposal => proposal.trimmed(scene.things)).min_by(each => plan.effort(each))
 }
 
 // Returns descriptions that are worth trying. They may say too much, or too little.
-fn proposals(scene: Scene, object: Int) -> List<Description> {
+fn proposals(scene: Scene, plan: Plan, object: Int) -> List<Description> {
+  claim every each in result {
+    each.object == object and plan.has_landmarks_of(each.details)
+  }
+
   plain = by_attributes(scene, object)
-  if plain.singles_out(scene.things) { [plain] } else { ranked(scene, plain) }
+  if plain.singles_out(scene.things) { [plain] } else { extended(scene, plan, plain) }
+}
+
+// Adds landmarks for as long as they rule out rivals, and tries a rank in place of each one.
+fn extended(scene: Scene, plan: Plan, start: Description) -> List<Description> {
+  proved require plan.has_landmarks_of(start.details)
+  claim every each in result {
+    each.object == start.object and plan.has_landmarks_of(each.details)
+  }
+
+  locations = locations_of(scene, plan, start.object)
+  var found = List<Description>(), description = start, rivals = start.rivals(scene.things)
+  while not rivals.is_empty() {
+    invariant description.object == start.object and plan.has_landmarks_of(description.details)
+    invariant every each in found {
+      each.object == start.object and plan.has_landmarks_of(each.details)
+    }
+
+    found.append(ranked(scene, description, rivals))
+    location = most_telling(scene, plan, locations, rivals) else return found
+    description.details.push(location)
+    rivals.retain(rival => location.is_true_of(scene.things[rival]))
+  }
+
+  found + [description]
+}
+
+fn locations_of(scene: Scene, plan: Plan, object: Int) -> List<Detail> {
+  claim plan.has_landmarks_of(result)
+
+  var locations = List<Detail>()
+  for landmark, relations in scene.things[object].relations {
+    if not plan.has(landmark) { continue }
+    for relation in relations { locations.push(:landmark(relation, landmark)) }
+  }
+
+  locations
+}
+
+// Returns the easiest of the details that rule out the most rivals, if any rules out one.
+fn most_telling(scene: Scene, plan: Plan, details: [Detail], rivals: [Int]) -> Detail? {
+  best = try details.min_by(detail => {
+    rivals_left = rivals.count(rival => detail.is_true_of(scene.things[rival]))
+    (rivals_left, plan.detail_effort(detail))
+  })
+
+  if rivals.all(rival => best.is_true_of(scene.things[rival])) { none } else { best }
 }
 
 // Returns the description with each rank that a listener could work out, the lowest places first.
-fn ranked(scene: Scene, description: Description) -> List<Description> {
-  rivals = description.rivals(scene.things)
+fn ranked(scene: Scene, description: Description, rivals: [Int]) -> List<Description> {
   ranks = scene.directions.filter_map(
     direction => rank_among(scene, description.object, rivals, direction)
   )
@@ -52,13 +105,4 @@ fn rank_among(scene: Scene, object: Int, rivals: [Int], direction: Direction) ->
   }
 
   Rank { direction, place: counted.size }
-}
-
-// Roughly how much work a description is for a listener, where an attribute counts as 1.
-fn effort(description: Description) -> Int {
-  description.details.size + match description.rank {
-    none => 0
-    some(rank) if rank.place == 1 => 2
-    some(rank) => 3 + min(rank.place, 10)
-  }
 }

@@ -3,7 +3,9 @@
 import ./scene { Adjective, Direction, Thing }
 
 // Something that's true or false of each object by itself.
-pub type Detail = adjective(Adjective)
+pub type Detail =
+  | adjective(Adjective)
+  | landmark(Text, Int)  // A relation, and an object that has a description of its own.
 
 // A place among the objects that fit the rest of a description. "The largest" has place 1.
 pub data Rank { direction: Direction, place: Int }
@@ -14,6 +16,8 @@ pub fn Detail.is_true_of(self, thing: Thing) -> Bool {
   match self {
     // Only the word is heard, so an orange scent is as "orange" as an orange color.
     :adjective(adjective) => thing.adjectives.any(own => own.word == adjective.word)
+    :landmark(relation, landmark) =>
+      thing.relations.get(landmark) is some(own) and own.has(relation)
   }
 }
 
@@ -21,6 +25,10 @@ pub fn Detail.is_true_of(self, thing: Thing) -> Bool {
 pub fn Description.fits(self, thing: Thing) -> Bool {
   (thing.kind == @kind or thing.also.has(@kind))
     and @details.all(detail => detail.is_true_of(thing))
+}
+
+pub fn Description.landmarks(self) -> List<Int> {
+  @details.filter_map(detail => if detail is :landmark(_, landmark) { landmark } else { none })
 }
 
 // Returns the other objects that it fits.
@@ -102,11 +110,12 @@ fn Description.without(self, at: Int) -> Description {
 // Drops every part that isn't needed. Later details go first, so the preferred ones stay.
 pub fn Description.trimmed(self, things: [Thing]) -> Description {
   claim if @identifies(things) { result.is_just_enough(things) }
-  claim result.object == @object
+  claim result.object == @object and every detail in result.details { @details.has(detail) }
 
   var shortest = self
   while shortest.shortened(things) is some(shorter) {
     invariant if @identifies(things) { shortest.identifies(things) }
+    invariant every detail in shortest.details { @details.has(detail) }
 
     shortest = shorter
   }

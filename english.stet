@@ -1,13 +1,27 @@
 // Puts a description into words.
 
 import ./description { Description, Rank }
+import ./plan { Plan }
 import ./scene { Adjective, Scene }
 
-pub fn phrase(scene: Scene, description: Description) -> Text {
-  var adjectives = List<Adjective>()
+// Some words that say where an object is, such as "on the table". It's nested if the landmark has
+// a location of its own.
+data Location { text: Text, is_nested: Bool }
+
+pub fn phrase(scene: Scene, plan: Plan, object: Int, is_landmark: Bool = false) -> Text {
+  claim terminates
+  decreases plan.entries[object].order
+
+  description = plan.entries[object].description
+  var adjectives = List<Adjective>(), locations = List<Location>()
   for detail in description.details {
     match detail {
       :adjective(adjective) => adjectives.push(adjective)
+      :landmark(relation, landmark) => locations.push(Location {
+        // allow(deep-input): the caller has checked the phrase against max_landmarks.
+        text: "{relation} {phrase(scene, plan, landmark, is_landmark: true)}",
+        is_nested: not plan.entries[landmark].description.landmarks().is_empty(),
+      })
     }
   }
 
@@ -19,7 +33,18 @@ pub fn phrase(scene: Scene, description: Description) -> Text {
   for adjective in adjectives.sorted_by(each => each.slot) { words.push(adjective.word) }
   words.push(description.kind)
   if description.rank is some(rank) and rank_after_noun(rank) is some(text) { words.push(text) }
+  if not locations.is_empty() { words.push(joined(locations, is_landmark)) }
   words.join(" ")
+}
+
+// In "the cup on the table by the door and near the lamp", either the cup or the table could be
+// near the lamp. So nested locations go last, and where there's still doubt, "that is both" marks
+// the noun that has several.
+fn joined(locations: [Location], is_landmark: Bool) -> Text {
+  text = locations.sorted_by(each => each.is_nested).map(each => each.text).join(" and ")
+  is_in_doubt = is_landmark or locations.count(each => each.is_nested) > 1
+  if locations.size == 1 or not is_in_doubt { return text }
+  if locations.size == 2 { "that is both {text}" } else { "that is at once {text}" }
 }
 
 fn rank_before_noun(rank: Rank, rival_count: Int) -> Text {

@@ -5,3 +5,17 @@ pub fn phrases(objects: [Object], vocabulary: Vocabulary = Vocabulary {}) -> Lis
   scene = Scene(objects, vocabulary)
   objects.map(object => describe(scene, object.id) catch refer.Ambiguous(_) { "?" })
 }
+
+// Makes an object from its words, such as "large red box", of which the last is its kind.
+pub fn object(id: Str, words: Str, take relations: List<(Text, Text)> = []) -> Object {
+  var adjectives = words.words().list()
+  kind = adjectives.pop() else panic("an object needs a kind")
+  var made = Object { id, kind, relations }
+  for word in adjectives { made.attributes.push(("look", word)) }
+  made
+}
+
+pub fn measured(take base: Object, scale: Str, value: Int) -> Object {
+  base.measures.push((scale, F64(value)))
+  base
+}

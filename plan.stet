@@ -1,0 +1,70 @@
+// The descriptions that have been settled on, for an object and its possible landmarks.
+
+import ./description { Description, Detail }
+
+// `order` counts the descriptions that were settled before this one.
+pub data Entry { description: Description, effort: Int, order: Size }
+
+pub type Plan { pub readonly entries: Map<Int, Entry> }
+  // A landmark is settled before anything that's described by way of it, so there are no circles.
+  claim every object, entry in @entries {
+    entry.description.object == object
+      and entry.order < @entries.size
+      and every detail in entry.description.details {
+        if detail is :landmark(_, landmark) {
+          @entries.get(landmark) is some(earlier) and earlier.order < entry.order
+        }
+      }
+  }
+
+pub fn Plan.new() -> Plan { Plan { entries: Map() } }
+
+pub fn Plan.has(self, object: Int) -> Bool { @entries.has(object) }
+
+pub spec fn Plan.has_landmarks_of(self, details: [Detail]) -> Bool {
+  every detail in details {
+    if detail is :landmark(_, landmark) { @has(landmark) }
+  }
+}
+
+pub fn Plan.settle(edit self, description: Description) {
+  proved require not @has(description.object) and @has_landmarks_of(description.details)
+
+  entry = Entry { description, effort: @effort(description), order: @entries.size }
+  @entries[description.object] = entry
+}
+
+// Roughly how much work a description and its landmarks are for a listener. With two landmarks at
+// each level this doubles at each level, and phrases that long are all equally bad.
+pub fn Plan.effort(self, description: Description) -> Int {
+  var effort = match description.rank {
+    none => 0
+    some(rank) if rank.place == 1 => 2
+    some(rank) => 3 + min(rank.place, 10)
+  }
+
+  for detail in description.details { effort = effort.saturating_add(@detail_effort(detail)) }
+  effort
+}
+
+pub fn Plan.detail_effort(self, detail: Detail) -> Int {
+  match detail {
+    :adjective(_) => 1
+    :landmark(_, landmark) => @entries[landmark].effort.saturating_add(3)
+  }
+}
+
+// Returns each landmark that an object's phrase names, at any depth and as often as it's named, or
+// none if there are more than `limit`.
+pub fn Plan.landmarks_named(self, object: Int, limit: Size) -> List<Int>? {
+  var named = @entries[object].description.landmarks(), next = 0
+  while next < named.size {
+    decreases limit - next
+
+    if named.size > limit { return none }
+    named.append(@entries[named[next]].description.landmarks())
+    next += 1
+  }
+
+  named
+}

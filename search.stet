@@ -1,0 +1,86 @@
+// Finds descriptions for an object and the landmarks that it needs.
+//
+// Descriptions are settled from the easiest to the hardest, as in Dijkstra's shortest paths, and
+// each may use only landmarks that are already settled. The search ends when the target is settled,
+// so no landmark can use it. Trying each chain of landmarks in turn would take exponential time.
+
+import ./choice
+import ./description { Description }
+import ./plan { Plan }
+import ./scene { Scene }
+
+// The easiest description so far of each object that isn't settled yet.
+type Drafts = Map<Int, Description>
+
+// Returns none if nothing singles out the target.
+pub fn plan_for(scene: Scene, target: Int) -> Plan? {
+  claim if result is some(found) { found.has(target) and is_sound(found, scene) }
+
+  dependents = possible_dependents(scene, target)
+  var plan = Plan(), drafts: Drafts = Map(), to_revise = dependents.keys()
+  while not plan.has(target) {
+    invariant is_sound(plan, scene) and are_ready(drafts, plan, scene)
+
+    for object in to_revise {
+      invariant are_ready(drafts, plan, scene)
+
+      revise(edit drafts, scene, plan, object)
+    }
+
+    if drafts.is_empty() { return none }
+    settled = easiest(drafts, plan)
+    for object in settled {
+      invariant is_sound(plan, scene) and are_ready(drafts, plan, scene)
+
+      plan.settle(drafts.swap_remove(object) else panic("each of the easiest has a draft"))
+    }
+
+    to_revise = Set.of(settled.flat_map(object => dependents[object])).into_list()
+  }
+
+  plan
+}
+
+// Returns the objects that the target's phrase could name, each with those that could use it as a
+// landmark.
+fn possible_dependents(scene: Scene, target: Int) -> Map<Int, List<Int>> {
+  var dependents = Map<Int, List<Int>>(), to_visit: List<Int> = [target]
+  dependents[target] = []
+  while to_visit.pop() is some(object) {
+    if choice.by_attributes(scene, object).singles_out(scene.things) { continue }
+    for landmark, _ in scene.things[object].relations {
+      if not dependents.has(landmark) { to_visit.push(landmark) }
+      dependents.get_or_insert(landmark, []).push(object)
+    }
+  }
+
+  dependents
+}
+
+fn revise(edit drafts: Drafts, scene: Scene, plan: Plan, object: Int) {
+  claim if are_ready(old drafts, plan, scene) { are_ready(drafts, plan, scene) }
+
+  if plan.has(object) { return }
+  chosen = choice.choose(scene, plan, object) else return
+  if drafts.get(object) is some(draft) and plan.effort(draft) <= plan.effort(chosen) { return }
+  drafts[object] = chosen
+}
+
+// Returns the objects whose drafts take the least effort.
+fn easiest(drafts: Drafts, plan: Plan) -> List<Int> {
+  least = drafts.map((_, draft) => plan.effort(draft)).min()
+  drafts.keys().filter(object => plan.effort(drafts[object]) == least)
+}
+
+pub spec fn is_sound(plan: Plan, scene: Scene) -> Bool {
+  every _, entry in plan.entries { entry.description.is_just_enough(scene.things) }
+}
+
+spec fn are_ready(drafts: Drafts, plan: Plan, scene: Scene) -> Bool {
+  every object, draft in drafts {
+    draft.object == object
+      and draft.is_just_enough(scene.things)
+      and not plan.has(object)
+      and plan.has_landmarks_of(draft.details)
+  }
+}

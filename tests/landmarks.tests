@@ -1,0 +1,93 @@
+import refer { Object, Scene, TooLong, describe }
+import ./helpers { measured, object, phrases }
+
+test "the large red box on the top shelf" {
+  shelves = List.filled_by(3, level => measured(object("s{level}", "shelf"), "level", level))
+  boxes = [
+    object("a", "large old red box", [("on", "s2")]),
+    object("b", "small old red box", [("on", "s2")]),
+    object("c", "large old blue box", [("on", "s2")]),
+    object("d", "large old red box", [("on", "s1")]),
+  ]
+
+  expect phrases(shelves + boxes)[3..] == [
+    "the large red box on the top shelf",
+    "the small box",
+    "the blue box",
+    "the box on the second shelf from the bottom",
+  ]
+}
+
+test "objects that could only be told apart by each other are ambiguous" {
+  cups = [object("a", "cup", [("near", "x")]), object("b", "cup", [("near", "y")])]
+  expect phrases(cups + [object("x", "jug"), object("y", "jug")]) == ["?", "?", "?", "?"]
+}
+
+test "a landmark can have a landmark, which is never the object being described" {
+  expect phrases([
+    object("a", "cup", [("near", "x")]),
+    object("b", "cup", [("near", "y")]),
+    object("x", "jug", [("below", "lamp")]),
+    object("y", "jug"),
+    object("lamp", "lamp"),
+  ]) == ["the cup near the jug below the lamp", "?", "the jug below the lamp", "?", "the lamp"]
+}
+
+test "an ordinal is preferred to a long chain of landmarks" {
+  var row: List<Object> = [object("0", "lamp")]
+  for at in 1..=9 {
+    row.push(measured(object("{at}", "box", [("to the right of", "{at - 1}")]), "across", at))
+  }
+
+  expect phrases(row)[4] == "the fourth box from the left"
+  row[4].relations.push(("tied to", "0"))
+  expect phrases(row)[4] == "the box tied to the lamp"
+}
+
+test "an ordinal counts only the objects at the landmark" {
+  var objects: List<Object> = [object("oak", "oak shelf"), object("pine", "pine shelf")]
+  for shelf in ["oak", "pine"] {
+    for at in 0..4 {
+      objects.push(measured(object("{shelf}{at}", "jar", [("on", shelf)]), "across", at))
+    }
+  }
+
+  expect phrases(objects)[3] == "the second jar from the left on the oak shelf"
+}
+
+test "it's plain which noun a second landmark belongs to" {
+  said = phrases([
+    object("t", "table", [("by", "door"), ("under", "lamp")]),
+    object("a", "cup", [("on", "t")]),
+    object("b", "cup", [("on", "u")]),
+    object("u", "table", [("by", "door")]),
+    object("v", "table", [("under", "lamp")]),
+    object("door", "door"),
+    object("lamp", "lamp"),
+  ])
+
+  expect said[0] == "the table by the door and under the lamp"
+  expect said[1] == "the cup on the table that is both by the door and under the lamp"
+}
+
+// Each brick is on two of the three below it, and needs both to single it out.
+fn wall(rows: Int) -> Scene {
+  var bricks = List.filled_by(3, at => object("0.{at}", "{["red", "tan", "gray"][at]} brick"))
+  for row in 1..rows {
+    for at in 0..3 {
+      bricks.push(object("{row}.{at}", "brick", [
+        ("on", "{row - 1}.{at}"),
+        ("on", "{row - 1}.{(at + 1) % 3}"),
+      ]))
+    }
+  }
+
+  Scene(bricks)
+}
+
+test "a phrase with too many landmarks is refused, and isn't called ambiguous" {
+  scene = wall(70)
+  expect describe(scene, "2.0", max_landmarks: 6).count("brick") == 7
+  expect describe(scene, "2.0", max_landmarks: 5) fails TooLong { id: "2.0", max_landmarks: 5 }
+  expect describe(scene, "69.0") fails TooLong { id: "69.0", max_landmarks: 100 }
+}
