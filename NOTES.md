@@ -1,7 +1,7 @@
 # Notes
 
 ## Open questions
-- Does a landmark's own "the" have to fit exactly one object? We take it that it does. With two tables in view, the package never says "the bowl on the table", even if only one bowl is on a table.
+- Does a landmark's own "the" have to fit exactly one object? We take it that it does. With two tables in view, the package never says "the bowl on the table", even if only one bowl is on a table. It says "the bowl on a table".
 
 ## Rules that must always hold
 1. A phrase fits the object that I asked about and no other, and so does each "the …" inside it.

@@ -1,8 +1,13 @@
 // Chooses what to say about one object.
 
 import ./description { Description, Detail, Rank }
+import ./english
 import ./plan { Plan }
-import ./scene { Direction, Scene }
+import ./scene { Direction, KindRelation, Scene }
+
+// The part that an object plays in a phrase. A landmark is never said to be "under a cup", since
+// that cup could be the target.
+pub type Role = target | landmark
 
 // Returns the object's kind with all of its attributes, the preferred ones first.
 pub fn by_attributes(scene: Scene, object: Int) -> Description {
@@ -13,35 +18,36 @@ pub fn by_attributes(scene: Scene, object: Int) -> Description {
 
 // Returns the easiest description that's found, or none if nothing singles out the object. Its
 // landmarks come from the plan.
-pub fn choose(scene: Scene, plan: Plan, object: Int) -> Description? {
+pub fn choose(scene: Scene, plan: Plan, object: Int, role: Role) -> Description? {
   claim if result is some(chosen) {
     chosen.object == object
       and chosen.is_just_enough(scene.things)
       and plan.has_landmarks_of(chosen.details)
   }
 
-  usable = proposals(scene, plan, object).filter(proposal => proposal.singles_out(scene.things))
+  usable =
+    proposals(scene, plan, object, role).filter(proposal => proposal.singles_out(scene.things))
   usable.map(proposal => proposal.trimmed(scene.things)).min_by(each => plan.effort(each))
 }
 
 // Returns descriptions that are worth trying. They may say too much, or too little.
-fn proposals(scene: Scene, plan: Plan, object: Int) -> List<Description> {
+fn proposals(scene: Scene, plan: Plan, object: Int, role: Role) -> List<Description> {
   claim every each in result {
     each.object == object and plan.has_landmarks_of(each.details)
   }
 
   plain = by_attributes(scene, object)
-  if plain.singles_out(scene.things) { [plain] } else { extended(scene, plan, plain) }
+  if plain.singles_out(scene.things) { [plain] } else { extended(scene, plan, plain, role) }
 }
 
 // Adds landmarks for as long as they rule out rivals, and tries a rank in place of each one.
-fn extended(scene: Scene, plan: Plan, start: Description) -> List<Description> {
+fn extended(scene: Scene, plan: Plan, start: Description, role: Role) -> List<Description> {
   proved require plan.has_landmarks_of(start.details)
   claim every each in result {
     each.object == start.object and plan.has_landmarks_of(each.details)
   }
 
-  locations = locations_of(scene, plan, start.object)
+  locations = locations_of(scene, plan, start.object, role)
   var found = List<Description>(), description = start, rivals = start.rivals(scene.things)
   while not rivals.is_empty() {
     invariant description.object == start.object and plan.has_landmarks_of(description.details)
@@ -58,13 +64,21 @@ fn extended(scene: Scene, plan: Plan, start: Description) -> List<Description> {
   found + [description]
 }
 
-fn locations_of(scene: Scene, plan: Plan, object: Int) -> List<Detail> {
+fn locations_of(scene: Scene, plan: Plan, object: Int, role: Role) -> List<Detail> {
   claim plan.has_landmarks_of(result)
 
-  var locations = List<Detail>()
+  var locations = List<Detail>(), offered = Set<KindRelation>()
   for landmark, relations in scene.things[object].relations {
-    if not plan.has(landmark) { continue }
-    for relation in relations { locations.push(:landmark(relation, landmark)) }
+    thing = scene.things[landmark]
+    for relation in relations {
+      // This goes first, so that "on a table" wins a tie with "on the red table".
+      kind_relation = KindRelation { relation, kind: thing.kind }
+      if role is :target and offered.add(kind_relation) {
+        locations.push(:indefinite(kind_relation, thing.article else english.article(thing.kind)))
+      }
+
+      if plan.has(landmark) { locations.push(:landmark(relation, landmark)) }
+    }
   }
 
   locations

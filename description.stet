@@ -1,11 +1,12 @@
 // What a description means to a listener, apart from how it's chosen or worded.
 
-import ./scene { Adjective, Direction, Thing }
+import ./scene { Adjective, Direction, KindRelation, Thing }
 
 // Something that's true or false of each object by itself.
 pub type Detail =
   | adjective(Adjective)
-  | landmark(Text, Int)  // A relation, and an object that has a description of its own.
+  | landmark(Text, Int)             // A relation, and an object that has a description of its own.
+  | indefinite(KindRelation, Text)  // The text is the article, such as "a".
 
 // A place among the objects that fit the rest of a description. "The largest" has place 1.
 pub data Rank { direction: Direction, place: Int }
@@ -18,6 +19,7 @@ pub fn Detail.is_true_of(self, thing: Thing) -> Bool {
     :adjective(adjective) => thing.adjectives.any(own => own.word == adjective.word)
     :landmark(relation, landmark) =>
       thing.relations.get(landmark) is some(own) and own.has(relation)
+    :indefinite(relation, _) => thing.kind_relations.has(relation)
   }
 }
 

@@ -22,6 +22,11 @@ pub fn phrase(scene: Scene, plan: Plan, object: Int, is_landmark: Bool = false) 
         text: "{relation} {phrase(scene, plan, landmark, is_landmark: true)}",
         is_nested: not plan.entries[landmark].description.landmarks().is_empty(),
       })
+      :indefinite(to, given) => {
+        is_another = to.kind == description.kind and given is "a" | "an"
+        text = "{to.relation} {if is_another { "another" } else { given }} {to.kind}"
+        locations.push(Location { text, is_nested: false })
+      }
     }
   }
 
@@ -64,6 +69,22 @@ fn rank_after_noun(rank: Rank) -> Text? {
   origin = try rank.direction.words.counted_from
   if rank.place == 1 { none } else { "from {origin}" }
 }
+
+// Guesses the indefinite article from a noun's spelling.
+pub fn article(noun: Str) -> Text {
+  lower = noun.lower_ascii()
+  if ["eu", "ewe", "uk", "uni", "usb", "use", "ute"].any(start => lower.starts_with(start)) {
+    return "a"
+  }
+
+  if ["a", "e", "i", "o", "u", "heir", "hour"].any(start => lower.starts_with(start)) {
+    "an"
+  } else {
+    "a"
+  }
+}
+
+expect ["box", "Urn", "unicorn", "hourglass"].map(noun => article(noun)) == ["a", "an", "a", "an"]
 
 const ordinal_words: List<Text> = [
   "first", "second", "third", "fourth", "fifth", "sixth", "seventh", "eighth", "ninth", "tenth",

@@ -51,6 +51,7 @@ pub fn Plan.detail_effort(self, detail: Detail) -> Int {
   match detail {
     :adjective(_) => 1
     :landmark(_, landmark) => @entries[landmark].effort.saturating_add(3)
+    :indefinite(_, _) => 4
   }
 }
 

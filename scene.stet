@@ -16,6 +16,8 @@ pub data Object {
   measures: List<(Text, F64)> = [],
   // Each is some words and another object's id, such as ("on", "shelf-1").
   relations: List<(Text, Text)> = [],
+  // The word before the kind in "on a table". With none, it's "a" or "an" by the kind's spelling.
+  article: Text? = none,
 }
 
 pub type SceneError =
@@ -46,14 +48,19 @@ pub SceneError is Shown {
 // An attribute's word. Those with a lower slot are said first.
 internal data Adjective { word: Text, slot: Int }
 
+// A relation to some object of a kind, as in "on a table".
+internal data KindRelation { relation: Text, kind: Text }
+
 // An object that has been checked. Its adjectives are in order of preference.
 internal data Thing {
   id: Text,
   kind: Text,
   also: List<Text>,
+  article: Text?,
   adjectives: List<Adjective>,
   measures: Map<Int, F64>,                  // A key is a scale's position in the vocabulary.
   relations: Map<Int, List<Text>> = Map(),  // A key is the other object's position.
+  kind_relations: Set<KindRelation> = Set(),
 }
 
 // One way of looking along a scale, such as largest first.
@@ -91,6 +98,7 @@ pub fn Scene.new(objects: [Object], vocabulary: Vocabulary = Vocabulary {}) -> S
       id: object.id,
       kind: spellings.standard(object.kind, object.id),
       also: object.also.map(noun => spellings.standard(noun, object.id)),
+      article: object.article.map(word => spellings.standard(word, object.id)),
       adjectives: adjectives_of(object, vocabulary, edit spellings),
       measures: measures_of(object, vocabulary.scales),
     })
@@ -153,16 +161,19 @@ fn add_relations(
       relation = spellings.standard(words, object.id)
       landmark = positions.get(id) else fail :unknown_landmark(id)
       if landmark == position { fail :related_to_itself(id) }
-      things[position].relate(relation, landmark)
+      relate(edit things, position, relation, landmark)
       for (given, implied) in converses {
-        if given == relation { things[landmark].relate(implied, position) }
+        if given == relation { relate(edit things, landmark, implied, position) }
       }
     }
   }
 }
 
-fn Thing.relate(edit self, relation: Text, landmark: Int) {
-  @relations.get_or_insert(landmark, []).push_unique(relation)
+fn relate(edit things: [Thing], object: Int, relation: Text, landmark: Int) {
+  nouns = things[landmark].also + [things[landmark].kind]
+  edit thing = things[object]
+  thing.relations.get_or_insert(landmark, []).push_unique(relation)
+  for kind in nouns { thing.kind_relations.add(KindRelation { relation, kind }) }
 }
 
 // Returns the directions that objects can be compared in. A word may have only one meaning in a

@@ -24,7 +24,7 @@ pub fn plan_for(scene: Scene, target: Int) -> Plan? {
     for object in to_revise {
       invariant are_ready(drafts, plan, scene)
 
-      revise(edit drafts, scene, plan, object)
+      revise(edit drafts, scene, plan, object, if object == target { :target } else { :landmark })
     }
 
     if drafts.is_empty() { return none }
@@ -57,11 +57,11 @@ fn possible_dependents(scene: Scene, target: Int) -> Map<Int, List<Int>> {
   dependents
 }
 
-fn revise(edit drafts: Drafts, scene: Scene, plan: Plan, object: Int) {
+fn revise(edit drafts: Drafts, scene: Scene, plan: Plan, object: Int, role: choice.Role) {
   claim if are_ready(old drafts, plan, scene) { are_ready(drafts, plan, scene) }
 
   if plan.has(object) { return }
-  chosen = choice.choose(scene, plan, object) else return
+  chosen = choice.choose(scene, plan, object, role) else return
   if drafts.get(object) is some(draft) and plan.effort(draft) <= plan.effort(chosen) { return }
   drafts[object] = chosen
 }

@@ -91,3 +91,32 @@ test "a phrase with too many landmarks is refused, and isn't called ambiguous" {
   expect describe(scene, "2.0", max_landmarks: 5) fails TooLong { id: "2.0", max_landmarks: 5 }
   expect describe(scene, "69.0") fails TooLong { id: "69.0", max_landmarks: 100 }
 }
+
+test "a landmark isn't singled out when its kind is enough" {
+  bowls = [object("a", "bowl", [("on", "x")]), object("b", "bowl")]
+  tables = [object("x", each("table", "red table")), object("y", "table")]
+  expect phrases(bowls[..] + tables)[0] == "the bowl on a table"
+  expect phrases(bowls[..] + tables[..1])[0] == "the bowl on the table"
+}
+
+test "an indefinite landmark fits an object by any of its nouns" {
+  bowls = [object("a", "bowl", [("on", "x")]), object("b", "bowl", [("on", "y")])]
+  tables = [object("x", "table"), Object { id: "y", kind: "desk", also: ["table"] }]
+  expect phrases(bowls[..] + tables) == ["?", "the bowl on the desk", "?", "the desk"]
+}
+
+test "an indefinite landmark takes the right article" {
+  (kind, article, expected) = each(
+    ("urn", none, "the bowl on an urn"),
+    ("sand", some("some"), "the bowl on some sand"),
+    ("bowl", none, "the bowl on another bowl"),
+  )
+  bowls = [object("a", "bowl", [("on", "x")]), object("b", "bowl")]
+  expect phrases(bowls[..] + [Object { id: "x", kind, article }, object("y", kind)])[0] == expected
+}
+
+test "a landmark isn't described by an indefinite that could be the object" {
+  cups = [object("a", "cup", [("above", "x")]), object("b", "cup", [("above", "y")])]
+  tables = [object("x", "table", [("holding", "a")]), object("y", "table")]
+  expect phrases(cups[..] + tables) == ["?", "?", "the table holding a cup", "?"]
+}
