@@ -5,9 +5,11 @@ import ./english
 import ./plan { Plan }
 import ./scene { Direction, KindRelation, Scene }
 
-// The part that an object plays in a phrase. A landmark is never said to be "under a cup", since
-// that cup could be the target.
-pub type Role = target | landmark
+// The part that an object plays in a phrase. Only the target is said to be "under a cup" or "the
+// other cup", since for a landmark either might refer to the target.
+pub type Role =
+  | target(Set<Text>)  // This holds the ids that were mentioned recently.
+  | landmark
 
 // Returns the object's kind with all of its attributes, the preferred ones first.
 pub fn by_attributes(scene: Scene, object: Int) -> Description {
@@ -37,7 +39,17 @@ fn proposals(scene: Scene, plan: Plan, object: Int, role: Role) -> List<Descript
   }
 
   plain = by_attributes(scene, object)
-  if plain.singles_out(scene.things) { [plain] } else { extended(scene, plan, plain, role) }
+  var starts: List<Description> = [plain]
+  if with_other(scene, plain, role) is some(other) { starts.insert(0, other) }
+  if starts.any(start => start.singles_out(scene.things)) { return starts }
+  starts.flat_map(start => extended(scene, plan, start, role))
+}
+
+// Adds "other" as the most preferred detail, if something was mentioned and the object wasn't.
+fn with_other(scene: Scene, plain: Description, role: Role) -> Description? {
+  :target(mentioned) = role else return none
+  if mentioned.is_empty() or mentioned.has(scene.things[plain.object].id) { return none }
+  Description { ..plain, details: [Detail.other_than(mentioned)] + plain.details }
 }
 
 // Adds landmarks for as long as they rule out rivals, and tries a rank in place of each one.
@@ -73,7 +85,7 @@ fn locations_of(scene: Scene, plan: Plan, object: Int, role: Role) -> List<Detai
     for relation in relations {
       // This goes first, so that "on a table" wins a tie with "on the red table".
       kind_relation = KindRelation { relation, kind: thing.kind }
-      if role is :target and offered.add(kind_relation) {
+      if role is :target(_) and offered.add(kind_relation) {
         locations.push(:indefinite(kind_relation, thing.article else english.article(thing.kind)))
       }
 
@@ -96,6 +108,8 @@ fn most_telling(scene: Scene, plan: Plan, details: [Detail], rivals: [Int]) -> D
 
 // Returns the description with each rank that a listener could work out, the lowest places first.
 fn ranked(scene: Scene, description: Description, rivals: [Int]) -> List<Description> {
+  // "The other largest box" wouldn't be heard as the largest of the others.
+  if description.details.any(detail => detail is :other_than(_)) { return [] }
   ranks = scene.directions.filter_map(
     direction => rank_among(scene, description.object, rivals, direction)
   )

@@ -7,6 +7,7 @@ pub type Detail =
   | adjective(Adjective)
   | landmark(Text, Int)             // A relation, and an object that has a description of its own.
   | indefinite(KindRelation, Text)  // The text is the article, such as "a".
+  | other_than(Set<Text>)           // The word "other", with the ids that it rules out.
 
 // A place among the objects that fit the rest of a description. "The largest" has place 1.
 pub data Rank { direction: Direction, place: Int }
@@ -20,6 +21,7 @@ pub fn Detail.is_true_of(self, thing: Thing) -> Bool {
     :landmark(relation, landmark) =>
       thing.relations.get(landmark) is some(own) and own.has(relation)
     :indefinite(relation, _) => thing.kind_relations.has(relation)
+    :other_than(mentioned) => not mentioned.has(thing.id)
   }
 }
 

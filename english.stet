@@ -13,9 +13,11 @@ pub fn phrase(scene: Scene, plan: Plan, object: Int, is_landmark: Bool = false) 
   decreases plan.entries[object].order
 
   description = plan.entries[object].description
+  var words: List<Text> = ["the"]
   var adjectives = List<Adjective>(), locations = List<Location>()
   for detail in description.details {
     match detail {
+      :other_than(_) => words.push("other")
       :adjective(adjective) => adjectives.push(adjective)
       :landmark(relation, landmark) => locations.push(Location {
         // allow(deep-input): the caller has checked the phrase against max_landmarks.
@@ -30,7 +32,6 @@ pub fn phrase(scene: Scene, plan: Plan, object: Int, is_landmark: Bool = false) 
     }
   }
 
-  var words: List<Text> = ["the"]
   if description.rank is some(rank) {
     words.push(rank_before_noun(rank, description.rivals(scene.things).size))
   }

@@ -49,7 +49,7 @@ pub fn Plan.effort(self, description: Description) -> Int {
 
 pub fn Plan.detail_effort(self, detail: Detail) -> Int {
   match detail {
-    :adjective(_) => 1
+    :adjective(_) | :other_than(_) => 1
     :landmark(_, landmark) => @entries[landmark].effort.saturating_add(3)
     :indefinite(_, _) => 4
   }

@@ -46,12 +46,64 @@ pub TooLong is Shown {
 // Returns a phrase that fits the object with this id, and no other in the scene.
 pub fn describe(scene: Scene, id: Str, max_landmarks: Size = default_max_landmarks) -> Text
     fails Ambiguous | NotInView | TooLong {
+  phrase_for(scene, id, Set(), max_landmarks).text
+}
+
+// Remembers what was mentioned lately, so that a phrase can be "it" or "the other box". It keeps
+// only ids, so the scene may change from one turn to the next.
+pub type Conversation { memory: Size, turns: List<Turn> }
+
+// The subject is what "it" would mean in the next turn.
+data Turn { subject: Text?, mentioned: List<Text> }
+
+// A mention stays recent for `memory` turns. Each `mention` or `note` is one turn.
+pub fn Conversation.new(memory: Size = 3) -> Conversation { Conversation { memory, turns: [] } }
+
+// Returns a phrase for the object, given what was said before, and remembers it.
+pub fn Conversation.mention(
+  edit self,
+  scene: Scene,
+  id: Str,
+  max_landmarks: Size = default_max_landmarks,
+) -> Text fails Ambiguous | NotInView | TooLong {
+  claim if fails { identical(self, old self) }
+
+  phrase = @pronoun_for(scene, id) else phrase_for(scene, id, @recent(), max_landmarks)
+  @remember(Turn { subject: id, mentioned: phrase.mentioned })
+  phrase.text
+}
+
+// Remembers objects that came up in some other way, as when the listener points to them. After
+// several objects, or none, "it" has no meaning.
+pub fn Conversation.note(edit self, ids: [Text]) {
+  @remember(Turn { subject: if ids is [only] { only } else { none }, mentioned: ids })
+}
+
+fn Conversation.pronoun_for(self, scene: Scene, id: Str) -> Phrase? {
+  if @turns.last()?.subject != id { return none }
+  Phrase { text: try scene.things[try scene.positions.get(id)].pronoun, mentioned: [id] }
+}
+
+fn Conversation.recent(self) -> Set<Text> { Set.of(@turns.flat_map(turn => turn.mentioned)) }
+
+fn Conversation.remember(edit self, take turn: Turn) {
+  @turns.push(turn)
+  if @turns.size > @memory { _ = @turns.remove(0) }
+}
+
+// `mentioned` has the ids of the object and of each landmark that the text singles out.
+data Phrase { text: Text, mentioned: List<Text> }
+
+fn phrase_for(scene: Scene, id: Str, recent: Set<Text>, max_landmarks: Size) -> Phrase {
   object = scene.positions.get(id) else fail NotInView { id }
-  plan = search.plan_for(scene, object) else {
-    rivals = choice.by_attributes(scene, object).rivals(scene.things)
-    fail Ambiguous { id, lookalikes: rivals.map(rival => scene.things[rival].id) }
+  plan = search.plan_for(scene, object, recent) else fail Ambiguous {
+    id,
+    lookalikes: scene.ids_of(choice.by_attributes(scene, object).rivals(scene.things)),
   }
 
-  if plan.landmarks_named(object, max_landmarks) is none { fail TooLong { id, max_landmarks } }
-  english.phrase(scene, plan, object)
+  landmarks = plan.landmarks_named(object, max_landmarks) else fail TooLong { id, max_landmarks }
+  Phrase {
+    text: english.phrase(scene, plan, object),
+    mentioned: scene.ids_of([object] + landmarks),
+  }
 }

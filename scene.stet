@@ -18,6 +18,8 @@ pub data Object {
   relations: List<(Text, Text)> = [],
   // The word before the kind in "on a table". With none, it's "a" or "an" by the kind's spelling.
   article: Text? = none,
+  // What it's called straight after it's been mentioned. With none, it's described again.
+  pronoun: Text? = "it",
 }
 
 pub type SceneError =
@@ -57,6 +59,7 @@ internal data Thing {
   kind: Text,
   also: List<Text>,
   article: Text?,
+  pronoun: Text?,
   adjectives: List<Adjective>,
   measures: Map<Int, F64>,                  // A key is a scale's position in the vocabulary.
   relations: Map<Int, List<Text>> = Map(),  // A key is the other object's position.
@@ -99,6 +102,7 @@ pub fn Scene.new(objects: [Object], vocabulary: Vocabulary = Vocabulary {}) -> S
       kind: spellings.standard(object.kind, object.id),
       also: object.also.map(noun => spellings.standard(noun, object.id)),
       article: object.article.map(word => spellings.standard(word, object.id)),
+      pronoun: object.pronoun.map(word => spellings.standard(word, object.id)),
       adjectives: adjectives_of(object, vocabulary, edit spellings),
       measures: measures_of(object, vocabulary.scales),
     })
@@ -107,6 +111,10 @@ pub fn Scene.new(objects: [Object], vocabulary: Vocabulary = Vocabulary {}) -> S
   add_relations(edit things, objects, positions, vocabulary, edit spellings)
   directions = directions_for(things, vocabulary.scales, edit spellings)
   Scene { things, positions, directions }
+}
+
+internal fn Scene.ids_of(self, objects: [Int]) -> List<Text> {
+  objects.map(object => @things[object].id)
 }
 
 fn adjectives_of(

@@ -12,8 +12,8 @@ import ./scene { Scene }
 // The easiest description so far of each object that isn't settled yet.
 type Drafts = Map<Int, Description>
 
-// Returns none if nothing singles out the target.
-pub fn plan_for(scene: Scene, target: Int) -> Plan? {
+// Returns none if nothing singles out the target. `mentioned` has the ids of recent mentions.
+pub fn plan_for(scene: Scene, target: Int, mentioned: Set<Text>) -> Plan? {
   claim if result is some(found) { found.has(target) and is_sound(found, scene) }
 
   dependents = possible_dependents(scene, target)
@@ -24,7 +24,13 @@ pub fn plan_for(scene: Scene, target: Int) -> Plan? {
     for object in to_revise {
       invariant are_ready(drafts, plan, scene)
 
-      revise(edit drafts, scene, plan, object, if object == target { :target } else { :landmark })
+      revise(
+        edit drafts,
+        scene,
+        plan,
+        object,
+        if object == target { :target(mentioned) } else { :landmark },
+      )
     }
 
     if drafts.is_empty() { return none }
