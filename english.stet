@@ -47,10 +47,13 @@ pub fn phrase(scene: Scene, plan: Plan, object: Int, is_landmark: Bool = false) 
 // near the lamp. So nested locations go last, and where there's still doubt, "that is both" marks
 // the noun that has several.
 fn joined(locations: [Location], is_landmark: Bool) -> Text {
-  text = locations.sorted_by(each => each.is_nested).map(each => each.text).join(" and ")
+  var texts = locations.sorted_by(each => each.is_nested).map(each => each.text)
+  last = texts.pop() else panic("there's a location to join")
+  if texts.is_empty() { return last }
+  list = "{texts.join(", ")} and {last}"
   is_in_doubt = is_landmark or locations.count(each => each.is_nested) > 1
-  if locations.size == 1 or not is_in_doubt { return text }
-  if locations.size == 2 { "that is both {text}" } else { "that is at once {text}" }
+  if not is_in_doubt { return list }
+  if locations.size == 2 { "that is both {list}" } else { "that is {list}" }
 }
 
 fn rank_before_noun(rank: Rank, rival_count: Int) -> Text {

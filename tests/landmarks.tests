@@ -70,6 +70,24 @@ test "it's plain which noun a second landmark belongs to" {
   expect said[1] == "the cup on the table that is both by the door and under the lamp"
 }
 
+test "three landmarks make a list" {
+  places: List<(Text, Text)> = [("by", "door"), ("under", "lamp"), ("on", "rug")]
+  var objects: List<Object> = [
+    object("t", "table", places),
+    object("a", "cup", [("on", "t")]),
+    object("b", "cup", [("on", "not door")]),
+  ]
+  for (_, id) in places {
+    objects.push(object(id, id))
+    objects.push(object("not {id}", "table", places.filter(place => place.1 != id)))
+  }
+
+  expect phrases(objects)[..2] == [
+    "the table by the door, under the lamp and on the rug",
+    "the cup on the table that is by the door, under the lamp and on the rug",
+  ]
+}
+
 // Each brick is on two of the three below it, and needs both to single it out.
 fn wall(rows: Int) -> Scene {
   var bricks = List.filled_by(3, at => object("0.{at}", "{["red", "tan", "gray"][at]} brick"))
