@@ -16,6 +16,8 @@ type Drafts = Map<Int, Description>
 pub fn plan_for(scene: Scene, target: Int, mentioned: Set<Text>) -> Plan? {
   claim if result is some(found) { found.has(target) and is_sound(found, scene) }
 
+  target_role = choice.Role.target(mentioned)
+  landmark_role = choice.Role.landmark
   dependents = possible_dependents(scene, target)
   var plan = Plan(), drafts: Drafts = Map(), to_revise = dependents.keys()
   while not plan.has(target) {
@@ -24,13 +26,8 @@ pub fn plan_for(scene: Scene, target: Int, mentioned: Set<Text>) -> Plan? {
     for object in to_revise {
       invariant are_ready(drafts, plan, scene)
 
-      revise(
-        edit drafts,
-        scene,
-        plan,
-        object,
-        if object == target { :target(mentioned) } else { :landmark },
-      )
+      role = if object == target { target_role } else { landmark_role }
+      revise(edit drafts, scene, plan, object, role)
     }
 
     if drafts.is_empty() { return none }
