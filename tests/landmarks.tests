@@ -70,6 +70,25 @@ test "it's plain which noun a second landmark belongs to" {
   expect said[1] == "the cup on the table that is both by the door and under the lamp"
 }
 
+test "a landmark with a landmark of its own comes last, and two of them are marked" {
+  var objects: List<Object> = [
+    object("a", "cup", [("on", "t"), ("under", "lamp")]),
+    object("b", "cup", [("on", "u"), ("under", "lamp")]),
+    object("c", "cup", [("on", "u"), ("under", "lamp")]),
+    object("d", "cup", [("on", "t")]),
+    object("t", "table", [("by", "door")]),
+    object("u", "table"),
+    object("lamp", "lamp", [("by", "door")]),
+    object("door", "door"),
+  ]
+
+  expect phrases(objects)[0] == "the cup under the lamp and on the table by the door"
+  objects.push(object("far lamp", "lamp"))
+  objects[3].relations.push(("under", "far lamp"))
+  expect phrases(objects)[0]
+    == "the cup that is both on the table by the door and under the lamp by the door"
+}
+
 test "three landmarks make a list" {
   places: List<(Text, Text)> = [("by", "door"), ("under", "lamp"), ("on", "rug")]
   var objects: List<Object> = [
