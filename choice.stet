@@ -27,6 +27,9 @@ pub fn choose(scene: Scene, plan: Plan, object: Int, role: Role) -> Description?
       and plan.has_landmarks_of(chosen.details)
   }
 
+  // If its attributes are enough, an object is always described.
+  claim if by_attributes(scene, object).identifies(scene.things) { result is not none }
+
   usable =
     proposals(scene, plan, object, role).filter(proposal => proposal.singles_out(scene.things))
   usable.map(proposal => proposal.trimmed(scene.things)).min_by(each => plan.effort(each))
@@ -36,6 +39,10 @@ pub fn choose(scene: Scene, plan: Plan, object: Int, role: Role) -> Description?
 fn proposals(scene: Scene, plan: Plan, object: Int, role: Role) -> List<Description> {
   claim every each in result {
     each.object == object and plan.has_landmarks_of(each.details)
+  }
+
+  claim if by_attributes(scene, object).identifies(scene.things) {
+    any each in result { each.identifies(scene.things) }
   }
 
   plain = by_attributes(scene, object)

@@ -16,15 +16,22 @@ type Drafts = Map<Int, Description>
 pub fn plan_for(scene: Scene, target: Int, mentioned: Set<Text>) -> Plan? {
   claim if result is some(found) { found.has(target) and is_sound(found, scene) }
 
+  spec has_no_lookalike = choice.by_attributes(scene, target).identifies(scene.things)
+  claim if has_no_lookalike { result is not none }
+
   target_role = choice.Role.target(mentioned)
   landmark_role = choice.Role.landmark
   dependents = possible_dependents(scene, target)
   var plan = Plan(), drafts: Drafts = Map(), to_revise = dependents.keys()
   while not plan.has(target) {
     invariant is_sound(plan, scene) and are_ready(drafts, plan, scene)
+    invariant if has_no_lookalike {
+      plan.has(target) or drafts.has(target) or to_revise.has(target)
+    }
 
-    for object in to_revise {
+    for at, object in to_revise {
       invariant are_ready(drafts, plan, scene)
+      invariant if has_no_lookalike { drafts.has(target) or to_revise[at..].has(target) }
 
       role = if object == target { target_role } else { landmark_role }
       revise(edit drafts, scene, plan, object, role)
@@ -34,6 +41,7 @@ pub fn plan_for(scene: Scene, target: Int, mentioned: Set<Text>) -> Plan? {
     settled = easiest(drafts, plan)
     for object in settled {
       invariant is_sound(plan, scene) and are_ready(drafts, plan, scene)
+      invariant if has_no_lookalike { plan.has(target) or drafts.has(target) }
 
       plan.settle(drafts.swap_remove(object) else panic("each of the easiest has a draft"))
     }
@@ -47,6 +55,8 @@ pub fn plan_for(scene: Scene, target: Int, mentioned: Set<Text>) -> Plan? {
 // Returns the objects that the target's phrase could name, each with those that could use it as a
 // landmark.
 fn possible_dependents(scene: Scene, target: Int) -> Map<Int, List<Int>> {
+  claim result.has(target)
+
   var dependents = Map<Int, List<Int>>(), to_visit: List<Int> = [target]
   dependents[target] = []
   while to_visit.pop() is some(object) {
@@ -62,6 +72,10 @@ fn possible_dependents(scene: Scene, target: Int) -> Map<Int, List<Int>> {
 
 fn revise(edit drafts: Drafts, scene: Scene, plan: Plan, object: Int, role: choice.Role) {
   claim if are_ready(old drafts, plan, scene) { are_ready(drafts, plan, scene) }
+  claim every other, _ in old drafts { drafts.has(other) }
+  claim if not plan.has(object) and choice.by_attributes(scene, object).identifies(scene.things) {
+    drafts.has(object)
+  }
 
   if plan.has(object) { return }
   chosen = choice.choose(scene, plan, object, role) else return
