@@ -1,0 +1,24 @@
+import refer { Object, Scene, describe }
+import ./helpers { measured, object }
+
+test "an object is found in a row of ten thousand" {
+  row = List.filled_by(10_000, at => measured(object("{at}", "red box"), "across", at))
+  expect describe(Scene(row), "4321") == "the 4322nd box from the left"
+}
+
+test "a chain of a thousand landmarks can be allowed" {
+  var stack: List<Object> = [object("0", "floor")]
+  for at in 1..=1000 { stack.push(object("{at}", "box", [("on", "{at - 1}")])) }
+  expect describe(Scene(stack), "1000", max_landmarks: 1000)
+    == "the box on ".repeat(1000) + "the floor"
+}
+
+test "objects that are all near each other are found to be ambiguous without trying every chain" {
+  heap = List.filled_by(60, at => {
+    var box = object("{at}", "box")
+    for other in 0..at { box.relations.push(("near", "{other}")) }
+    box
+  })
+
+  expect describe(Scene(heap), "0") fails refer.Ambiguous { id: "0", .. }
+}
