@@ -16,8 +16,7 @@ pub data Description { object: Int, kind: Text, details: List<Detail>, rank: Ran
 
 pub fn Detail.is_true_of(self, thing: Thing) -> Bool {
   match self {
-    // Only the word is heard, so an orange scent is as "orange" as an orange color.
-    :adjective(adjective) => thing.adjectives.any(own => own.word == adjective.word)
+    :adjective(adjective) => thing.has_word(adjective.word)
     :landmark(relation, landmark) =>
       thing.relations.get(landmark) is some(own) and own.has(relation)
     :indefinite(relation, _) => thing.kind_relations.has(relation)
@@ -27,8 +26,7 @@ pub fn Detail.is_true_of(self, thing: Thing) -> Bool {
 
 // Whether the kind and every detail are true of an object. The rank isn't considered.
 pub fn Description.fits(self, thing: Thing) -> Bool {
-  (thing.kind == @kind or thing.also.has(@kind))
-    and @details.all(detail => detail.is_true_of(thing))
+  thing.is_a(@kind) and @details.all(detail => detail.is_true_of(thing))
 }
 
 pub fn Description.landmarks(self) -> List<Int> {

@@ -1,6 +1,7 @@
 // The objects in view: as a caller gives them, and as they're kept once they've been checked.
 
 import unicode
+import ./compounds
 import ./vocabulary { Scale, ScaleEnd, Vocabulary }
 
 pub data Object {
@@ -69,6 +70,13 @@ internal data Thing {
 // One way of looking along a scale, such as largest first.
 internal data Direction { scale: Int, is_high_first: Bool, tolerance: F64, words: ScaleEnd }
 
+internal fn Thing.nouns(self) -> List<Text> { [@kind] + @also }
+
+internal fn Thing.is_a(self, noun: Text) -> Bool { @kind == noun or @also.has(noun) }
+
+// Only the word is heard, so an orange scent is as "orange" as an orange color.
+internal fn Thing.has_word(self, word: Text) -> Bool { @adjectives.any(own => own.word == word) }
+
 // How far along the object is in a direction, so that the one that comes first has the least.
 internal fn Thing.along(self, direction: Direction) -> F64? {
   value = try @measures.get(direction.scale)
@@ -108,6 +116,7 @@ pub fn Scene.new(objects: [Object], vocabulary: Vocabulary = Vocabulary {}) -> S
     })
   }
 
+  compounds.equate(edit things)
   add_relations(edit things, objects, positions, vocabulary, edit spellings)
   directions = directions_for(things, vocabulary.scales, edit spellings)
   Scene { things, positions, directions }
@@ -178,7 +187,7 @@ fn add_relations(
 }
 
 fn relate(edit things: [Thing], object: Int, relation: Text, landmark: Int) {
-  nouns = things[landmark].also + [things[landmark].kind]
+  nouns = things[landmark].nouns()
   edit thing = things[object]
   thing.relations.get_or_insert(landmark, []).push_unique(relation)
   for kind in nouns { thing.kind_relations.add(KindRelation { relation, kind }) }

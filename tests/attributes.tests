@@ -1,4 +1,5 @@
 import refer { Ambiguous, NotInView, Object, Scene, Vocabulary, describe }
+import ./helpers { object, phrases }
 
 fn box(id: Str, size: Str, color: Str) -> Object {
   Object { id, kind: "box", attributes: [("color", color), ("size", size)] }
@@ -52,4 +53,17 @@ test "an object's other nouns make it a rival" {
 
 test "an id that isn't in the scene is refused" {
   expect describe(Scene([]), "a") fails NotInView { id: "a" }
+}
+
+test "a noun of several words sounds the same as those words given apart" {
+  cup = Object { id: "a", kind: "iced coffee cup" }
+  plainer: List<Object> = [object("c", "iced cup"), object("d", "coffee cup")]
+  expect phrases([cup, object("b", "iced coffee cup")] + plainer) == ["?", "?", "?", "?"]
+  expect phrases([cup, object("b", "cup")]) == ["the iced coffee cup", "the cup"]
+}
+
+test "so does an attribute of several words" {
+  plainer: List<Object> = [object("c", "dark box"), object("d", "red box")]
+  whole = Object { id: "a", kind: "box", attributes: [("color", "dark red")] }
+  expect phrases([whole, object("b", "dark red box")] + plainer) == ["?", "?", "?", "?"]
 }
