@@ -10,3 +10,17 @@
 4. A landmark is never described by way of the object being described, however long the chain of landmarks.
 5. Attributes are chosen in my order of preference, and landmarks, comparisons and ordinals come in only when attributes aren't enough.
 6. "It" is only ever the object that was just spoken of, and "the other box" is the only box that wasn't mentioned recently.
+
+## Other rules
+- Among the phrases that it finds, the package takes the one with the least effort. An attribute or "other" counts 1, a comparison 2, a landmark 3 plus its own effort, "on a table" 4, and the nth place 3 + n, up to 13. It doesn't try every combination, so a phrase has no needless part but may not be the shortest.
+- Between comparisons that take equal effort, the lower place wins, and then the earlier scale.
+- A comparison or an ordinal is among the objects that fit the rest of the phrase. All of them need the measure, and there can be no tie at or before the object's place.
+- A word has one meaning in a scene. If an attribute or an earlier scale has "left", the comparison says "leftmost", and if that's taken too, that end of the scale isn't used.
+- Words that differ only in case or spacing are one word, spelled as it first appeared. Ids, and the names of attributes and scales, are compared exactly.
+- A word fits an object whichever attribute it belongs to. If a scene has both "dark red" and an object that's "dark" and "red", they count as the same, and likewise for a noun such as "coffee cup".
+- An object is always called by its `kind`. Its `also` nouns only make it a rival to others.
+- "It", "other" and indefinite landmarks apply only to the object being described, and never to a landmark. An indefinite landmark has no attributes, and "other" is never joined to a comparison.
+- A definite landmark counts as mentioned for "other", but is never what "it" means. An indefinite one doesn't count.
+- After a `note` of several objects, or of none, nothing is "it".
+- Where a second landmark could belong to either of two nouns, the phrase says "that is both … and …".
+- `max_landmarks` refuses a phrase, and doesn't steer the search to another. It's there because a phrase can double in length with each level of landmarks.
