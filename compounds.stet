@@ -29,7 +29,7 @@ fn same_sounding(things: [Thing]) -> Set<(Wording, Wording)> {
       for noun in thing.nouns() {
         whole = "{opening} {noun}"
         if nouns.has(whole) {
-          pairs.add((Wording { noun: whole }, Wording { adjectives: run, noun }))
+          pairs.add((Wording { noun: whole }, Wording { adjectives: copy run, noun }))
         }
       }
 
