@@ -103,6 +103,8 @@ fn Description.unranked(self) -> Description { Description { ..self, rank: none 
 
 fn Description.without(self, at: Int) -> Description {
   require 0 <= at < @details.size
+  claim result.details == @details.without(at)
+  claim identical(result, Description { ..self, details: result.details })
 
   var shorter = self
   _ = shorter.details.remove(at)
