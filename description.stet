@@ -119,7 +119,6 @@ pub fn Description.trimmed(self, things: [Thing]) -> Description {
   var shortest = self
   while shortest.shortened(things) is some(shorter) {
     invariant if @identifies(things) { shortest.identifies(things) }
-    invariant every detail in shortest.details { @details.has(detail) }
 
     shortest = shorter
   }

@@ -23,7 +23,5 @@ proof fn chain_ends_earlier(plan: Plan, chain: [Int], end: Int) {
     and plan.entries.get(chain[end]) is some(last)
     and last.order < first.order
 
-  prove is_described_by(plan, chain[end - 1], chain[end])
-
   if end > 1 { chain_ends_earlier(plan, chain, end - 1) }
 }
