@@ -13,7 +13,10 @@ pub type Part =
   | a(Text, Text)
   | known(Text, Object)  // A landmark that's taken as found. This is never heard.
 
-pub data Comparison { scale: Text, sign: F64, place: Int = 1 }
+// "Larger" is among two objects, and "largest" among more. An ordinal can be among any number.
+pub type Among = two | many | any_number
+
+pub data Comparison { scale: Text, sign: F64, place: Int = 1, among: Among = :any_number }
 
 pub fn hear(phrase: Str) -> Heard {
   var words = Words { rest: phrase.replace(",", " ,").words().map(word => "{word}").reversed() }
@@ -22,6 +25,8 @@ pub fn hear(phrase: Str) -> Heard {
   expect words.rest.is_empty()
   heard
 }
+
+const ordinals: List<Text> = ["second", "third", "fourth", "fifth", "sixth", "seventh", "eighth"]
 
 type Words { rest: List<Text> }
 
@@ -32,10 +37,13 @@ fn Words.eat(edit self, word: Str) -> Bool { @rest.last() == word and @next() ==
 fn Words.noun_phrase(edit self, is_outermost: Bool) -> Heard {
   var parts = List<Part>(), place = 1, word = @next()
   while word is not "box" | "cup" | "mug" | "lamp" {
-    if ["second", "third", "fourth", "fifth", "sixth", "seventh", "eighth"].find(word) is some(at) {
+    if ordinals.find(word) is some(at) {
       place = at + 2
     } else if comparison(word) is some(found) {
-      parts.push(:rank(Comparison { ..found, place }))
+      if place > 1 { expect word is "smallest" | "largest" }
+      among = if place > 1 { Among.any_number } else { found.among }
+      parts.push(:rank(Comparison { ..found, place, among }))
+      place = 1
     } else {
       parts.push(if word == "other" { :other } else { :word(word) })
     }
@@ -43,9 +51,15 @@ fn Words.noun_phrase(edit self, is_outermost: Bool) -> Heard {
     word = @next()
   }
 
-  if @eat("from") and @eat("the") {
-    found = comparison(@next()) else panic("an unknown end")
-    parts.push(:rank(Comparison { ..found, place }))
+  if place > 1 {
+    expect @eat("from") and @eat("the")
+    end = @next()
+    expect end is "left" | "right"
+    parts.push(:rank(Comparison {
+      scale: "across",
+      sign: if end == "left" { -1.0 } else { 1.0 },
+      place,
+    }))
   }
 
   Heard { noun: word, parts: parts + @locations(is_outermost) }
@@ -74,15 +88,24 @@ fn Words.location(edit self) -> Part {
 
 fn comparison(word: Str) -> Comparison? {
   match word {
-    "smaller" | "smallest" => Comparison { scale: "size", sign: -1.0 }
-    "larger" | "largest" => Comparison { scale: "size", sign: 1.0 }
-    "left" | "leftmost" => Comparison { scale: "across", sign: -1.0 }
-    "right" | "rightmost" => Comparison { scale: "across", sign: 1.0 }
+    "smaller" => Comparison { scale: "size", sign: -1.0, among: :two }
+    "smallest" => Comparison { scale: "size", sign: -1.0, among: :many }
+    "larger" => Comparison { scale: "size", sign: 1.0, among: :two }
+    "largest" => Comparison { scale: "size", sign: 1.0, among: :many }
+    "left" => Comparison { scale: "across", sign: -1.0, among: :two }
+    "leftmost" => Comparison { scale: "across", sign: -1.0, among: :many }
+    "right" => Comparison { scale: "across", sign: 1.0, among: :two }
+    "rightmost" => Comparison { scale: "across", sign: 1.0, among: :many }
     else => none
   }
 }
 
-pub data Listener { objects: List<Object>, recent: List<Text> = [] }
+// `tolerances` has the largest difference on each scale that the listener can't see.
+pub data Listener {
+  objects: List<Object>,
+  recent: List<Text> = [],
+  tolerances: Map<Text, F64> = Map(),
+}
 
 // Returns the ids of the objects that a phrase could mean.
 pub fn Listener.meanings(self, heard: Heard) -> List<Text> {
@@ -90,7 +113,9 @@ pub fn Listener.meanings(self, heard: Heard) -> List<Text> {
     object => is_a(object, heard.noun) and heard.parts.all(part => @holds(part, object))
   )
   for part in heard.parts {
-    if part is :rank(by) { return count_to(fitting, by) }
+    if part is :rank(by) {
+      return count_to(fitting, by, @tolerances.get(by.scale) else 0.0)
+    }
   }
 
   fitting.map(object => object.id)
@@ -124,7 +149,9 @@ pub fn is_related(from: Object, relation: Str, to: Object) -> Bool {
 
 // Sets aside the foremost object until it reaches the place. At a tie or a missing measure, it
 // gives up.
-fn count_to(objects: [Object], by: Comparison) -> List<Text> {
+fn count_to(objects: [Object], by: Comparison, tolerance: F64) -> List<Text> {
+  if by.among == :two and objects.size != 2 { return [] }
+  if by.among == :many and objects.size <= 2 { return [] }
   var left = List<(Text, F64)>()
   for object in objects {
     measure = object.measures.first_where(each => each.0 == by.scale) else return []
@@ -133,7 +160,7 @@ fn count_to(objects: [Object], by: Comparison) -> List<Text> {
 
   var foremost = List<Text>()
   for _ in 0..by.place {
-    foremost = left.filter(one => left.all(other => other.1 <= one.1)).map(one => one.0)
+    foremost = left.filter(one => left.all(other => other.1 <= one.1 + tolerance)).map(one => one.0)
     if foremost.size != 1 { return [] }
     left.retain(one => one.0 != foremost[0])
   }
@@ -153,4 +180,17 @@ test "the listener notices a phrase that fits two objects, or none" {
   expect listener.meanings(hear("the cup above the mug")) == ["a"]
   expect listener.meanings(hear(each("the larger cup", "the mug below the cup", "the red mug")))
     .is_empty()
+}
+
+test "the listener minds the form of a comparison, and can't see a difference within the tolerance" {
+  boxes = List.filled_by(3, at => Object { id: "{at}", kind: "box", measures: [("size", F64(at))] })
+  pair = Listener { objects: boxes[..2] }
+  trio = Listener { objects: boxes }
+  expect pair.meanings(hear("the larger box")) == ["1"]
+  expect pair.meanings(hear("the largest box")).is_empty()
+  expect trio.meanings(hear("the largest box")) == ["2"]
+  expect trio.meanings(hear("the larger box")).is_empty()
+
+  blurry = Listener { ..trio, tolerances: Map.of_pairs([("size", 1.0)]) }
+  expect blurry.meanings(hear("the largest box")).is_empty()
 }

@@ -13,6 +13,7 @@ fn random_objects(edit rng: Rng) -> List<Object> {
   count = 1 + rng.below(9)
   kinds = ["box", "box cup", "box box box cup cup mug lamp"][rng.below(3)]
   attribute_odds = rng.float()
+  spread = [10, 30][rng.below(2)]
   measure_odds = [0.0, 0.9, 1.0][rng.below(3)]
   relation_odds = rng.float() / 2.0
   var objects = List<Object>()
@@ -24,7 +25,7 @@ fn random_objects(edit rng: Rng) -> List<Object> {
     }
 
     for scale in ["size", "across"] {
-      if rng.chance(measure_odds) { object.measures.push((scale, F64(rng.below(10) - 5))) }
+      if rng.chance(measure_odds) { object.measures.push((scale, F64(rng.below(spread) - 5))) }
     }
 
     for to in 0..count {
@@ -39,6 +40,23 @@ fn random_objects(edit rng: Rng) -> List<Object> {
   objects
 }
 
+// Measures are whole numbers, so some differences are exactly the tolerance.
+fn random_vocabulary(edit rng: Rng) -> Vocabulary {
+  var vocabulary = Vocabulary { preference: [pick(edit rng, "color material age")] }
+  for edit scale in vocabulary.scales { scale.tolerance = [0.0, 0.0, 1.0, 2.5][rng.below(4)] }
+  vocabulary
+}
+
+// Leaves out one part. That may turn "larger" into "largest", so the form is left open.
+fn without(heard: Heard, at: Int) -> Heard {
+  var parts = heard.parts[..at] + heard.parts[at + 1..]
+  for edit part in parts {
+    if part is :rank(by) { part = :rank(Comparison { ..by, among: :any_number }) }
+  }
+
+  Heard { ..heard, parts }
+}
+
 // Checks a phrase and its landmarks, and returns all that they name. `outer` has the objects that
 // it's helping to describe.
 fn check_phrase(listener: Listener, heard: Heard, outer: [Text]) -> List<Text> {
@@ -47,8 +65,7 @@ fn check_phrase(listener: Listener, heard: Heard, outer: [Text]) -> List<Text> {
   expect not outer.has(meanings[0])
   var named = meanings
   for at, part in heard.parts {
-    shorter = Heard { ..heard, parts: heard.parts[..at] + heard.parts[at + 1..] }
-    expect listener.meanings(shorter) != meanings
+    expect listener.meanings(without(heard, at)) != meanings
     if part is :other | :a(_, _) { expect outer.is_empty() }
     if part is :the(_, landmark) {
       named.append(check_phrase(listener, landmark, outer + meanings))
@@ -98,13 +115,15 @@ fn has_phrase(listener: Listener, target: Object) -> Bool {
 
 fn check_conversation(edit rng: Rng) {
   objects = random_objects(edit rng)
-  scene = Scene(objects, Vocabulary { preference: [pick(edit rng, "color material age")] })
+  vocabulary = random_vocabulary(edit rng)
+  tolerances = Map.of(vocabulary.scales, scale => (scale.name, scale.tolerance))
+  scene = Scene(objects, vocabulary)
   memory = rng.below(4)
   var conversation = Conversation(memory), turns = List<List<Text>>()
   for _ in 0..8 {
     target = objects[rng.below(objects.size)]
     recent = turns.last_items(memory)
-    listener = Listener { objects, recent: recent.flat_map(named => named) }
+    listener = Listener { objects, recent: recent.flat_map(named => named), tolerances }
     was_just_named = recent.last() is some(named) and named[0] == target.id
     phrase = conversation.mention(scene, target.id) catch Ambiguous(report) {
       expect not was_just_named and not has_phrase(listener, target)
