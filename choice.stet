@@ -130,17 +130,13 @@ fn ranked(scene: Scene, description: Description, rivals: [Int]) -> List<Descrip
 // and no tie on the way: behind two boxes that tie, the next could be called second or third.
 fn rank_among(scene: Scene, object: Int, rivals: [Int], direction: Direction) -> Rank? {
   own = try scene.things[object].along(direction)
-  var counted: List<F64> = [own]
+  var before = List<F64>()
   for rival in rivals {
     value = try scene.things[rival].along(direction)
     if not direction.tells_apart(value, own) { return none }
-    if value < own { counted.push(value) }
+    if value < own { before.push(value) }
   }
 
-  counted.sort_by(value => value)
-  for at in 1..counted.size {
-    if not direction.tells_apart(counted[at - 1], counted[at]) { return none }
-  }
-
-  Rank { direction, place: counted.size }
+  if not direction.tells_all_apart(before) { return none }
+  Rank { direction, place: before.size + 1 }
 }

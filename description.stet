@@ -44,8 +44,8 @@ pub fn Description.rivals(self, things: [Thing]) -> List<Int> {
 }
 
 // Whether a listener would pick the intended object, and no other. Without a rank, it's the only
-// object that fits. With one, every other that fits is plainly before or after it, and the right
-// number of them are before.
+// object that fits. With one, every other that fits is plainly before or after it, the right
+// number of them are before, and no two of those tie.
 pub spec fn Description.identifies(self, things: [Thing]) -> Bool {
   if not (0 <= @object < things.size and @fits(things[@object])) { return false }
   rank = @rank else return every at, thing in things { at == @object or not @fits(thing) }
@@ -57,11 +57,18 @@ pub spec fn Description.identifies(self, things: [Thing]) -> Bool {
     }
   }
 
-  is_clear and rank.place == 1 + @count_before(things, direction, own)
+  before = @values_before(things, direction, own)
+  is_clear and rank.place == 1 + before.size and direction.has_no_tie(before)
 }
 
-spec fn Description.count_before(self, things: [Thing], direction: Direction, own: F64) -> Int {
-  things.count(thing => @fits(thing) and thing.along(direction) is some(value) and value < own)
+spec fn Description.values_before(self, things: [Thing], direction: Direction, own: F64) -> [F64] {
+  things.filter_map(thing => {
+    if @fits(thing) and thing.along(direction) is some(value) and value < own {
+      value
+    } else {
+      none
+    }
+  })
 }
 
 // Whether it identifies its object, and would stop doing so if any one part were left out.
@@ -86,17 +93,17 @@ pub fn Description.singles_out(self, things: [Thing]) -> Bool {
 // Returns the object's place among those that fit, or none if a tie or a missing measure hides it.
 fn Description.place(self, things: [Thing], direction: Direction) -> Int? {
   own = try things[@object].along(direction)
-  var place = 1
+  var before = List<F64>()
   for at, rival in things {
-    invariant place == 1 + @count_before(things[..at], direction, own)
+    invariant identical(before, @values_before(things[..at], direction, own))
 
     if at == @object or not @fits(rival) { continue }
     value = try rival.along(direction)
     if not direction.tells_apart(value, own) { return none }
-    if value < own { place += 1 }
+    if value < own { before.push(value) }
   }
 
-  place
+  if direction.tells_all_apart(before) { before.size + 1 } else { none }
 }
 
 fn Description.unranked(self) -> Description { Description { ..self, rank: none } }
