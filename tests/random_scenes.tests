@@ -1,8 +1,16 @@
 // Checks the package's rules on the text of its phrases, in random scenes and conversations.
 
 import random { Rng }
-import refer { Ambiguous, Conversation, Object, Scene, Vocabulary }
+import refer { Ambiguous, Conversation, NotInView, Object, Scene, TooLong, Vocabulary }
 import ./listener { Comparison, Heard, Listener, Part, hear, is_related }
+
+// Each is a name and its words. An object may have two colors, and "gold" has two names.
+const attributes: List<(Text, Text)> = [
+  ("color", "red gold"),
+  ("color", "blue"),
+  ("material", "tin gold"),
+  ("age", "old new"),
+]
 
 fn pick(edit rng: Rng, words: Str) -> Text {
   rng.choice(words.words().list()) else panic("there's a word to pick")
@@ -12,7 +20,7 @@ fn pick(edit rng: Rng, words: Str) -> Text {
 fn random_objects(edit rng: Rng) -> List<Object> {
   count = 1 + rng.below(9)
   kinds = ["box", "box cup", "box box box cup cup mug lamp"][rng.below(3)]
-  attribute_odds = rng.float()
+  attribute_odds = [0.0, rng.float(), rng.float()][rng.below(3)]
   spread = [10, 30][rng.below(2)]
   measure_odds = [0.0, 0.9, 1.0][rng.below(3)]
   relation_odds = rng.float() / 2.0
@@ -20,7 +28,11 @@ fn random_objects(edit rng: Rng) -> List<Object> {
   for at in 0..count {
     var object = Object { id: "{at}", kind: pick(edit rng, kinds) }
     if object.kind == "mug" { object.also.push("cup") }
-    for (name, words) in [("color", "red gold"), ("material", "tin gold"), ("age", "old")] {
+    if rng.chance(0.3) {
+      object.pronoun = if rng.chance(0.5) { "her" } else { none }
+    }
+
+    for (name, words) in rng.sample(attributes, attributes.size) {
       if rng.chance(attribute_odds) { object.attributes.push((name, pick(edit rng, words))) }
     }
 
@@ -42,7 +54,8 @@ fn random_objects(edit rng: Rng) -> List<Object> {
 
 // Measures are whole numbers, so some differences are exactly the tolerance.
 fn random_vocabulary(edit rng: Rng) -> Vocabulary {
-  var vocabulary = Vocabulary { preference: [pick(edit rng, "color material age")] }
+  names: List<Text> = ["color", "material", "age"]
+  var vocabulary = Vocabulary { preference: rng.sample(names, rng.below(names.size + 1)) }
   for edit scale in vocabulary.scales { scale.tolerance = [0.0, 0.0, 1.0, 2.5][rng.below(4)] }
   vocabulary
 }
@@ -73,6 +86,36 @@ fn check_phrase(listener: Listener, heard: Heard, outer: [Text]) -> List<Text> {
   }
 
   named
+}
+
+// Checks that no attribute of a phrase or its landmarks could give way to more preferred ones, and
+// that landmarks and comparisons only come in where attributes aren't enough.
+fn check_preference(listener: Listener, heard: Heard, preference: [Text]) {
+  meanings = listener.meanings(heard)
+  object =
+    listener.objects.first_where(each => [each.id] == meanings) else panic("it means one object")
+  if listener.meanings(by_attributes(object)) == meanings {
+    expect heard.parts.all(part => part is :word(_) | :other)
+  }
+
+  for at, part in heard.parts {
+    if part is :the(_, landmark) { check_preference(listener, landmark, preference) }
+    :word(word) = part else continue
+    var instead = without(heard, at)
+    instead.parts.append(words_preferred_to(word, object, preference).map(each => Part.word(each)))
+    expect listener.meanings(instead) != meanings
+  }
+}
+
+fn words_preferred_to(word: Text, object: Object, preference: [Text]) -> List<Text> {
+  var preferred = List<Text>()
+  for name in preference {
+    words = object.attributes.filter(each => each.0 == name).map(each => each.1)
+    if words.has(word) { break }
+    preferred.append(words)
+  }
+
+  preferred
 }
 
 fn by_attributes(object: Object) -> Heard {
@@ -113,38 +156,97 @@ fn has_phrase(listener: Listener, target: Object) -> Bool {
   can_name(listener, target, landmarks, is_target: true)
 }
 
+// Checks what's said of an object that doesn't get a pronoun. Returns the ids that the phrase
+// names, or none if the call failed.
+fn check_description(
+  edit conversation: Conversation,
+  scene: Scene,
+  listener: Listener,
+  target: Object,
+  preference: [Text],
+  max_landmarks: Size,
+) -> List<Text>? {
+  var unlimited = copy conversation
+  phrase = unlimited.mention(scene, target.id, Size.largest()) catch Ambiguous(report) {
+    expect not has_phrase(listener, target)
+    lookalikes = listener.meanings(by_attributes(target)).filter(id => id != target.id)
+    expect report == Ambiguous { id: target.id, lookalikes }
+    expect conversation.mention(scene, target.id, max_landmarks) fails Ambiguous { .. }
+    return none
+  }
+
+  heard = hear(phrase)
+  expect listener.meanings(heard) == [target.id]
+
+  // Where "the other box" would do, nothing longer is said.
+  if listener.meanings(Heard { noun: target.kind, parts: [:other] }) == [target.id] {
+    expect phrase == "the other {target.kind}" or phrase == "the {target.kind}"
+  }
+
+  named = check_phrase(listener, heard, [])
+  check_preference(listener, heard, preference)
+  if named.size - 1 > max_landmarks {
+    expect conversation.mention(scene, target.id, max_landmarks) fails TooLong { .. }
+    return none
+  }
+
+  expect conversation.mention(scene, target.id, max_landmarks) == phrase
+  named
+}
+
+// One object leaves the view, or all are replaced by others that have the same ids.
+fn changed(objects: [Object], edit rng: Rng) -> List<Object> {
+  if objects.size == 1 or rng.chance(0.5) { return random_objects(edit rng) }
+  var rest = copy objects
+  gone = rest.remove(rng.below(rest.size))
+  for edit object in rest { object.relations.retain(((_, id)) => id != gone.id) }
+  rest
+}
+
+// What the listener remembers of one turn.
+data Turn { subject: Text?, named: List<Text> }
+
 fn check_conversation(edit rng: Rng) {
-  objects = random_objects(edit rng)
   vocabulary = random_vocabulary(edit rng)
   tolerances = Map.of(vocabulary.scales, scale => (scale.name, scale.tolerance))
-  scene = Scene(objects, vocabulary)
   memory = rng.below(4)
-  var conversation = Conversation(memory), turns = List<List<Text>>()
-  for _ in 0..8 {
-    target = objects[rng.below(objects.size)]
+  var objects = random_objects(edit rng), conversation = Conversation(memory), turns = List<Turn>()
+  for _ in 0..12 {
+    if rng.chance(0.15) { objects = changed(objects, edit rng) }
+    ids = objects.map(object => object.id) + ["8"]  // The last is seldom in view.
+    if rng.chance(0.2) {
+      named = rng.sample(ids, rng.below(3))
+      conversation.note(named)
+      turns.push(Turn { subject: if named.size == 1 { named[0] } else { none }, named })
+      continue
+    }
+
+    scene = Scene(objects, vocabulary)
     recent = turns.last_items(memory)
-    listener = Listener { objects, recent: recent.flat_map(named => named), tolerances }
-    was_just_named = recent.last() is some(named) and named[0] == target.id
-    phrase = conversation.mention(scene, target.id) catch Ambiguous(report) {
-      expect not was_just_named and not has_phrase(listener, target)
-      expect report.lookalikes
-        == listener.meanings(by_attributes(target)).filter(id => id != target.id)
+    subject = recent.last()?.subject
+    id = if subject is some(same) and rng.chance(0.2) { same } else { ids[rng.below(ids.size)] }
+    target = objects.first_where(object => object.id == id) else {
+      expect conversation.mention(scene, id) fails NotInView { .. }
       continue
     }
 
-    expect (phrase == "it") == was_just_named
-    if was_just_named {
-      turns.push([target.id])
+    if subject == id and target.pronoun is some(pronoun) {
+      expect conversation.mention(scene, id) == pronoun
+      turns.push(Turn { subject: id, named: [id] })
       continue
     }
 
-    heard = hear(phrase)
-    expect listener.meanings(heard) == [target.id]
-    if listener.meanings(by_attributes(target)) == [target.id] {
-      expect heard.parts.all(part => part is :word(_) | :other)
-    }
-
-    turns.push(check_phrase(listener, heard, []))
+    listener = Listener { objects, recent: recent.flat_map(turn => turn.named), tolerances }
+    max_landmarks = [0, 1, 2, 100, 100, 100][rng.below(6)]
+    named = check_description(
+      edit conversation,
+      scene,
+      listener,
+      target,
+      vocabulary.preference,
+      max_landmarks,
+    ) else continue
+    turns.push(Turn { subject: id, named })
   }
 }
 
