@@ -17,7 +17,7 @@
 - A comparison or an ordinal is among the objects that fit the rest of the phrase. All of them need the measure, and there can be no tie at or before the object's place.
 - A word has one meaning in a scene. If an attribute or an earlier scale has "left", the comparison says "leftmost", and if that's taken too, that end of the scale isn't used.
 - Words that differ only in case or spacing are one word, spelled as it first appeared. Ids, and the names of attributes and scales, are compared exactly.
-- A word fits an object whichever attribute it belongs to. If a scene has both "dark red" and an object that's "dark" and "red", they count as the same, and likewise for a noun such as "coffee cup".
+- A word fits an object whichever attribute it belongs to. If a scene has both "dark red" and an object that's "dark" and "red", they count as the same, and likewise for a noun such as "coffee cup", or a "red" "wine glass" and a "red wine" "glass".
 - An object is always called by its `kind`. Its `also` nouns only make it a rival to others.
 - "It", "other" and indefinite landmarks apply only to the object being described, and never to a landmark. An indefinite landmark has no attributes, and "other" is never joined to a comparison.
 - A definite landmark counts as mentioned for "other", but is never what "it" means. An indefinite one doesn't count.

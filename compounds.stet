@@ -1,45 +1,79 @@
-// A "coffee cup" sounds the same as a "cup" with the attribute "coffee", and "dark red" the same as
-// "dark" with "red". Where a scene has both forms, each object that has one is given the other, so
-// that two objects can't get the same text by different routes.
+// A "coffee cup" sounds the same as a "cup" with the attribute "coffee", "dark red" the same as
+// "dark" with "red", and a "red" "wine glass" the same as a "red wine" "glass". Where a scene has
+// both forms, each object that has one is given the other, so that two objects can't get the same
+// text by different routes.
 
-import ./scene { Adjective, Thing }
+import unicode
+import ./scene { Thing }
 
-data Wording { adjectives: List<Adjective> = [], noun: Text? = none }
+// A noun or an adjective, of one word or several.
+data Term { text: Text, is_noun: Bool }
+
+// Some adjectives, and then perhaps a noun.
+type Wording = List<Term>
+
+// Two wordings that start alike. `lead` has the words that only the longer one has said so far.
+data Overlap { longer: Wording, shorter: Wording, lead: Text }
 
 pub fn equate(edit things: [Thing]) {
-  for (whole, pieces) in same_sounding(things) {
-    for edit thing in things {
-      if answers_to(thing, whole) { add(edit thing, pieces) }
-      if answers_to(thing, pieces) { add(edit thing, whole) }
-    }
+  // Each wording is filed under its last term, with one that sounds the same.
+  var twins = Map<Term, Set<(Wording, Wording)>>()
+  for (one, other) in same_sounding(things) {
+    twins.get_or_insert(one[one.size - 1], Set()).add((one, other))
+    twins.get_or_insert(other[other.size - 1], Set()).add((other, one))
+  }
+
+  if twins.is_empty() { return }
+  for edit thing in things {
+    // A term that's added may complete another wording.
+    while missing_twin(thing, twins) is some(wording) { add(edit thing, wording) }
   }
 }
 
-// Returns each noun or adjective that can also be put together from one object's words.
-fn same_sounding(things: [Thing]) -> Set<(Wording, Wording)> {
-  nouns = Set.of(things.flat_map(thing => thing.nouns()))
-  adjectives = Map.of(things.flat_map(thing => thing.adjectives), each => (each.word, each))
-  openings = Set.of((nouns.keys() + adjectives.keys()).flat_map(term => openings_of(term)))
-  var pairs = Set<(Wording, Wording)>()
-  for thing in things {
-    var runs: List<List<Adjective>> = thing.adjectives.map(first => [first])
-    while runs.pop() is some(run) {
-      opening = run.map(each => each.word).join(" ")
-      if not openings.has(opening) { continue }
-      for noun in thing.nouns() {
-        whole = "{opening} {noun}"
-        if nouns.has(whole) {
-          pairs.add((Wording { noun: whole }, Wording { adjectives: copy run, noun }))
+fn missing_twin(thing: Thing, twins: Map<Term, Set<(Wording, Wording)>>) -> Wording? {
+  for term in terms_of(thing) {
+    for (wording, twin) in twins.get(term) else continue {
+      if answers_to(thing, wording) and not answers_to(thing, twin) { return twin }
+    }
+  }
+
+  none
+}
+
+// Returns pairs of wordings that have the same words, where each is true of some object. It keeps
+// adding a term to the shorter of two wordings, until they end together.
+fn same_sounding(things: [Thing]) -> List<(Wording, Wording)> {
+  glossary = Glossary(things)
+  var pairs = List<(Wording, Wording)>(), overlaps = List<Overlap>()
+  for sound, terms in glossary.by_sound {
+    for opening in openings_of(sound) {
+      for start in glossary.by_sound.get(opening) else continue {
+        lead = sound[opening.size + 1..]
+        for term in terms {
+          overlaps.push(Overlap { longer: [term], shorter: [start], lead })
         }
       }
+    }
+  }
 
-      for next in thing.adjectives {
-        longer = run + [next]
-        if adjectives.get("{opening} {next.word}") is some(whole) {
-          pairs.add((Wording { adjectives: [whole] }, Wording { adjectives: longer }))
+  while overlaps.pop() is some(overlap) {
+    if ends_in_noun(overlap.shorter) { continue }
+    lead = overlap.lead
+    for sound in openings_of(lead) + [lead] + (glossary.by_opening.get(lead) else []) {
+      for term in glossary.by_sound.get(sound) else continue {
+        grown = overlap.shorter + [term]
+        if not glossary.owners[term].any(owner => can_supply(things[owner], grown)) { continue }
+        if sound.size < lead.size {
+          overlaps.push(Overlap { ..overlap, shorter: grown, lead: lead[sound.size + 1..] })
+        } else if sound.size > lead.size {
+          overlaps.push(Overlap {
+            longer: grown,
+            shorter: overlap.longer,
+            lead: sound[lead.size + 1..],
+          })
+        } else if term.is_noun == ends_in_noun(overlap.longer) {
+          pairs.push((overlap.longer, grown))
         }
-
-        runs.push(longer)
       }
     }
   }
@@ -47,22 +81,63 @@ fn same_sounding(things: [Thing]) -> Set<(Wording, Wording)> {
   pairs
 }
 
+// The terms in a scene. A term's sound is its words, without regard to case.
+type Glossary {
+  owners: Map<Term, List<Int>> = Map(),
+  by_sound: Map<Text, List<Term>> = Map(),
+  by_opening: Map<Text, List<Text>> = Map(),  // These are the sounds that go on from some words.
+}
+
+fn Glossary.new(things: [Thing]) -> Glossary {
+  var glossary = Glossary {}
+  for at, thing in things {
+    for term in terms_of(thing) { glossary.owners.get_or_insert(term, []).push(at) }
+  }
+
+  for term, _ in glossary.owners {
+    glossary.by_sound.get_or_insert(unicode.name_key(term.text), []).push(term)
+  }
+
+  for sound, _ in glossary.by_sound {
+    for opening in openings_of(sound) { glossary.by_opening.get_or_insert(opening, []).push(sound) }
+  }
+
+  glossary
+}
+
 // For "very dark red", this returns "very" and "very dark".
-fn openings_of(term: Str) -> List<Text> {
-  words = term.words().list()
+fn openings_of(sound: Str) -> List<Text> {
   var openings = List<Text>()
-  for count in 1..words.size { openings.push(words[..count].join(" ")) }
+  for at, byte in sound.bytes {
+    if byte == ' ' { openings.push(sound[..at]) }
+  }
+
   openings
 }
 
-fn answers_to(thing: Thing, wording: Wording) -> Bool {
-  if wording.noun is some(noun) and not thing.is_a(noun) { return false }
-  wording.adjectives.all(adjective => thing.has_word(adjective.word))
+fn ends_in_noun(wording: Wording) -> Bool { wording[wording.size - 1].is_noun }
+
+fn terms_of(thing: Thing) -> List<Term> {
+  thing.adjectives.map(adjective => Term { text: adjective.word, is_noun: false })
+    + thing.implied_words.map(word => Term { text: word, is_noun: false })
+    + thing.nouns().map(noun => Term { text: noun, is_noun: true })
+}
+
+fn has_term(thing: Thing, term: Term) -> Bool {
+  if term.is_noun { thing.is_a(term.text) } else { thing.has_word(term.text) }
+}
+
+fn answers_to(thing: Thing, wording: Wording) -> Bool { wording.all(term => has_term(thing, term)) }
+
+// Whether an object has each term as many times as the wording does, which keeps wordings finite.
+fn can_supply(thing: Thing, wording: Wording) -> Bool {
+  terms = terms_of(thing)
+  wording.all(term => wording.count(each => each == term) <= terms.count(each => each == term))
 }
 
 fn add(edit thing: Thing, wording: Wording) {
-  if wording.noun is some(noun) and not thing.is_a(noun) { thing.also.push(noun) }
-  for adjective in wording.adjectives {
-    if not thing.has_word(adjective.word) { thing.adjectives.push(adjective) }
+  for term in wording {
+    if has_term(thing, term) { continue }
+    if term.is_noun { thing.also.push(term.text) } else { thing.implied_words.push(term.text) }
   }
 }

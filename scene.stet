@@ -62,7 +62,8 @@ internal data Thing {
   article: Text?,
   pronoun: Text?,
   adjectives: List<Adjective>,
-  measures: Map<Int, F64>,                  // A key is a scale's position in the vocabulary.
+  implied_words: List<Text> = [],  // These fit it too, but like `also`, they're never said.
+  measures: Map<Int, F64>,  // A key is a scale's position in the vocabulary.
   relations: Map<Int, List<Text>> = Map(),  // A key is the other object's position.
   kind_relations: Set<KindRelation> = Set(),
 }
@@ -75,7 +76,9 @@ internal fn Thing.nouns(self) -> List<Text> { [@kind] + @also }
 internal fn Thing.is_a(self, noun: Text) -> Bool { @kind == noun or @also.has(noun) }
 
 // Only the word is heard, so an orange scent is as "orange" as an orange color.
-internal fn Thing.has_word(self, word: Text) -> Bool { @adjectives.any(own => own.word == word) }
+internal fn Thing.has_word(self, word: Text) -> Bool {
+  @adjectives.any(own => own.word == word) or @implied_words.has(word)
+}
 
 // How far along the object is in a direction, so that the one that comes first has the least.
 internal fn Thing.along(self, direction: Direction) -> F64? {

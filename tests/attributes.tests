@@ -67,3 +67,55 @@ test "so does an attribute of several words" {
   whole = Object { id: "a", kind: "box", attributes: [("color", "dark red")] }
   expect phrases([whole, object("b", "dark red box")] + plainer) == ["?", "?", "?", "?"]
 }
+
+fn glass(id: Str, kind: Str, look: Str) -> Object {
+  Object { id, kind, attributes: [("look", look)] }
+}
+
+test "so do words that are split in two different places" {
+  plainer: List<Object> = [glass("c", "wine glass", "blue"), object("d", "glass")]
+  expect phrases([glass("a", "wine glass", "red"), glass("b", "glass", "red wine")] + plainer)
+    == ["?", "?", "the blue wine glass", "?"]
+}
+
+test "words sound the same whatever their case" {
+  cups = [Object { id: "a", kind: "Coffee cup" }, object("b", "coffee cup"), object("c", "cup")]
+  expect phrases(cups) == ["?", "?", "?"]
+}
+
+test "words that only overlap aren't taken to be the same" {
+  expect phrases([
+    glass("a", "wine glass", "red"),
+    glass("b", "bottle", "red wine"),
+    object("c", "glass"),
+    glass("d", "wine glass", "blue"),
+  ]) == ["the red wine glass", "the bottle", "the glass", "the blue wine glass"]
+}
+
+test "an attribute that's given twice can be heard twice" {
+  expect phrases([glass("a", "box", "bye bye"), object("b", "bye bye box")]) == ["?", "?"]
+}
+
+test "a word that an object gains can make it sound like a third object" {
+  boxes = [
+    glass("a", "box", "very dark"),
+    glass("b", "box", "dark red"),
+    object("c", "very dark box"),
+    object("d", "dark red box"),
+  ]
+  var both = copy boxes[0]
+  both.attributes.push(("look", "red"))
+  scene = Scene([Object { ..both, id: "e" }] + boxes)
+  expect describe(scene, "b") fails Ambiguous { id: "b", lookalikes: ["e", "d"] }
+}
+
+test "a word of an object's other noun makes it a rival, but isn't said of it" {
+  mug = Object { id: "a", kind: "mug", also: ["coffee cup"] }
+  expect phrases([
+    mug,
+    object("b", "mug"),
+    object("c", "coffee cup"),
+    object("d", "cup"),
+    Object { id: "e", kind: "coffee mug" },
+  ]) == ["?", "?", "?", "?", "the coffee mug"]
+}
