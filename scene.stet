@@ -260,7 +260,7 @@ fn directions_for(things: [Thing], scales: [Scale], edit spellings: Spellings) -
 type Spellings { by_key: Map<Text, Text> = Map() }
 
 fn Spellings.standard(edit self, word: Str, owner: Str) -> Text {
-  tidy = unicode.trim(word).words().list().join(" ")
+  tidy = unicode.words(word).join(" ")
   if tidy.is_empty() { fail SceneError.blank_word(owner) }
   @by_key.get_or_insert(unicode.name_key(tidy), tidy)
 }

@@ -14,7 +14,8 @@ test "a blank word is refused, since nobody could hear it" {
 }
 
 test "words that differ only in case or spacing are one word" {
-  scene = Scene([Object { id: "a", kind: " TV  set" }, Object { id: "b", kind: "tv set" }])
+  kind = each(" TV  set", "TV\u{a0}set")
+  scene = Scene([Object { id: "a", kind }, Object { id: "b", kind: "tv set" }])
   expect scene.things.all(thing => thing.kind == "TV set")
 }
 
