@@ -14,6 +14,9 @@ pub data Rank { direction: Direction, place: Int }
 
 pub data Description { object: Int, kind: Text, details: List<Detail>, rank: Rank? = none }
 
+// One detail of an object's description, or its rank.
+pub type Part = detail(Int, Detail) | rank(Int, Rank)
+
 pub fn Detail.is_true_of(self, thing: Thing) -> Bool {
   match self {
     :adjective(adjective) => thing.has_word(adjective.word)

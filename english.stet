@@ -1,77 +1,142 @@
 // Puts a description into words.
 
-import ./description { Description, Rank }
+import ./description { Description, Detail, Part, Rank }
 import ./plan { Plan }
 import ./scene { Adjective, Scene }
 
-// Some words that say where an object is, such as "on the table". It's nested if the landmark has
-// a location of its own.
-data Location { text: Text, is_nested: Bool }
+// The job that some words do in a phrase.
+pub type WordClass =
+  | the
+  | other
+  | comparison  // "larger" or "largest", by itself.
+  | ordinal
+  | superlative  // The "largest" in "second largest".
+  | adjective
+  | noun
+  | origin  // "from the left"
+  | joiner  // "and", a comma, "that is" or "that is both"
+  | relation
+  | article
 
-pub fn phrase(scene: Scene, plan: Plan, object: Int, is_landmark: Bool = false) -> Text {
+// One term of a phrase. `part` is what brought it in, and is none for a kind, an attribute or the
+// first "the".
+pub data Piece { text: Text, class: WordClass, part: Part? = none }
+
+pub fn text_of(pieces: [Piece]) -> Text {
+  var text = ""
+  for at, piece in pieces {
+    if at > 0 and not (piece.class == :joiner and piece.text == ",") { text.add(" ") }
+    text.add(piece.text)
+  }
+
+  text
+}
+
+pub fn phrase(scene: Scene, plan: Plan, object: Int) -> List<Piece> {
+  var pieces: List<Piece> = [Piece { text: "the", class: :the }]
+  add_description(edit pieces, scene, plan, object, is_landmark: false)
+  pieces
+}
+
+// Adds all that comes after an object's "the".
+fn add_description(
+  edit pieces: List<Piece>,
+  scene: Scene,
+  plan: Plan,
+  object: Int,
+  is_landmark: Bool,
+) {
   claim terminates
   decreases plan.entries[object].order
 
   description = plan.entries[object].description
-  var words: List<Text> = ["the"]
-  var adjectives = List<Adjective>(), locations = List<Location>()
+  pieces.append(before_locations(scene, description))
+
+  // In "the cup on the table by the door and near the lamp", either the cup or the table could be
+  // near the lamp. So nested locations go last, and where there's still doubt, "that is both" marks
+  // the noun that has several.
+  locations = description.details
+    .filter(detail => detail is :landmark(_, _) | :indefinite(_, _))
+    .sorted_by(location => is_nested(plan, location))
+  is_in_doubt = is_landmark or locations.count(location => is_nested(plan, location)) > 1
+  for at, location in locations {
+    part = Part.detail(object, location)
+    if joiner(at, locations.size, is_in_doubt) is some(text) {
+      pieces.push(Piece { text, class: :joiner, part })
+    }
+
+    if location is :landmark(relation, landmark) {
+      pieces.push(Piece { text: relation, class: :relation, part })
+      pieces.push(Piece { text: "the", class: :the, part })
+
+      // allow(deep-input): the caller has checked the phrase against max_landmarks.
+      add_description(edit pieces, scene, plan, landmark, is_landmark: true)
+    } else if location is :indefinite(to, given) {
+      is_another = to.kind == description.kind and given is "a" | "an"
+      pieces.push(Piece { text: to.relation, class: :relation, part })
+      pieces.push(Piece { text: if is_another { "another" } else { given }, class: :article, part })
+      pieces.push(Piece { text: to.kind, class: :noun })
+    }
+  }
+}
+
+// Whether a location's landmark has a location of its own.
+fn is_nested(plan: Plan, location: Detail) -> Bool {
+  location is :landmark(_, landmark)
+    and not plan.entries[landmark].description.landmarks().is_empty()
+}
+
+// Returns what goes before the location at this position in a list of them.
+fn joiner(at: Int, count: Int, is_in_doubt: Bool) -> Text? {
+  if at > 0 {
+    return if at == count - 1 { "and" } else { "," }
+  }
+
+  if count == 1 or not is_in_doubt { return none }
+  if count == 2 { "that is both" } else { "that is" }
+}
+
+fn before_locations(scene: Scene, description: Description) -> List<Piece> {
+  object = description.object
+  var pieces = List<Piece>(), adjectives = List<Adjective>()
   for detail in description.details {
     match detail {
-      :other_than(_) => words.push("other")
+      :other_than(_) =>
+        pieces.push(Piece { text: "other", class: :other, part: :detail(object, detail) })
       :adjective(adjective) => adjectives.push(adjective)
-      :landmark(relation, landmark) => locations.push(Location {
-        // allow(deep-input): the caller has checked the phrase against max_landmarks.
-        text: "{relation} {phrase(scene, plan, landmark, is_landmark: true)}",
-        is_nested: not plan.entries[landmark].description.landmarks().is_empty(),
-      })
-      :indefinite(to, given) => {
-        is_another = to.kind == description.kind and given is "a" | "an"
-        text = "{to.relation} {if is_another { "another" } else { given }} {to.kind}"
-        locations.push(Location { text, is_nested: false })
-      }
+      :landmark(_, _) | :indefinite(_, _) => {}
     }
   }
 
   if description.rank is some(rank) {
-    words.push(rank_before_noun(rank, description.rivals(scene.things).size))
+    pieces.append(rank_before_noun(object, rank, description.rivals(scene.things).size))
   }
 
-  for adjective in adjectives.sorted_by(each => each.slot) { words.push(adjective.word) }
-  words.push(description.kind)
-  if description.rank is some(rank) and rank_after_noun(rank) is some(text) { words.push(text) }
-  if not locations.is_empty() { words.push(joined(locations, is_landmark)) }
-  words.join(" ")
+  for adjective in adjectives.sorted_by(each => each.slot) {
+    pieces.push(Piece { text: adjective.word, class: :adjective })
+  }
+
+  pieces.push(Piece { text: description.kind, class: :noun })
+  if description.rank is some(rank)
+      and rank.place > 1
+      and rank.direction.words.counted_from is some(origin) {
+    pieces.push(Piece { text: "from {origin}", class: :origin, part: :rank(object, rank) })
+  }
+
+  pieces
 }
 
-// In "the cup on the table by the door and near the lamp", either the cup or the table could be
-// near the lamp. So nested locations go last, and where there's still doubt, "that is both" marks
-// the noun that has several.
-fn joined(locations: [Location], is_landmark: Bool) -> Text {
-  var texts = locations.sorted_by(each => each.is_nested).map(each => each.text)
-  last = texts.pop() else panic("there's a location to join")
-  if texts.is_empty() { return last }
-  list = "{texts.join(", ")} and {last}"
-  is_in_doubt = is_landmark or locations.count(each => each.is_nested) > 1
-  if not is_in_doubt { return list }
-  if locations.size == 2 { "that is both {list}" } else { "that is {list}" }
-}
-
-fn rank_before_noun(rank: Rank, rival_count: Int) -> Text {
+fn rank_before_noun(object: Int, rank: Rank, rival_count: Int) -> List<Piece> {
   words = rank.direction.words
+  part = Part.rank(object, rank)
   if rank.place == 1 {
-    return if rival_count == 1 { words.of_two } else { words.of_many }
+    text = if rival_count == 1 { words.of_two } else { words.of_many }
+    return [Piece { text, class: :comparison, part }]
   }
 
-  if words.counted_from is none {
-    "{ordinal(rank.place)} {words.of_many}"
-  } else {
-    ordinal(rank.place)
-  }
-}
-
-fn rank_after_noun(rank: Rank) -> Text? {
-  origin = try rank.direction.words.counted_from
-  if rank.place == 1 { none } else { "from {origin}" }
+  place = Piece { text: ordinal(rank.place), class: :ordinal, part }
+  if words.counted_from is not none { return [place] }
+  [place, Piece { text: words.of_many, class: :superlative, part }]
 }
 
 // Guesses the indefinite article from a noun's spelling.

@@ -103,7 +103,7 @@ fn phrase_for(scene: Scene, id: Str, recent: Set<Text>, max_landmarks: Size) -> 
 
   landmarks = plan.landmarks_named(object, max_landmarks) else fail TooLong { id, max_landmarks }
   Phrase {
-    text: english.phrase(scene, plan, object),
+    text: english.text_of(english.phrase(scene, plan, object)),
     mentioned: scene.ids_of([object] + landmarks),
   }
 }
