@@ -1,6 +1,6 @@
 // Chooses what to say about one object.
 
-import ./description { Description, Detail, Rank }
+import ./description { Description, Detail, Part, Rank }
 import ./english
 import ./plan { Plan }
 import ./scene { Direction, KindRelation, Scene }
@@ -22,8 +22,8 @@ pub fn by_attributes(scene: Scene, object: Int) -> Description {
 }
 
 // Returns the easiest description that's found, or none if nothing singles out the object. Its
-// landmarks come from the plan.
-pub fn choose(scene: Scene, plan: Plan, object: Int, role: Role) -> Description? {
+// landmarks come from the plan, and it has none of the avoided parts.
+pub fn choose(scene: Scene, plan: Plan, object: Int, role: Role, avoided: [Part]) -> Description? {
   claim if result is some(chosen) {
     chosen.object == object
       and chosen.is_just_enough(scene.things)
@@ -33,13 +33,19 @@ pub fn choose(scene: Scene, plan: Plan, object: Int, role: Role) -> Description?
   // If its attributes are enough, an object is always described.
   claim if by_attributes(scene, object).identifies(scene.things) { result is not none }
 
-  usable =
-    proposals(scene, plan, object, role).filter(proposal => proposal.singles_out(scene.things))
+  usable = proposals(scene, plan, object, role, avoided)
+    .filter(proposal => proposal.singles_out(scene.things))
   usable.map(proposal => proposal.trimmed(scene.things)).min_by(each => plan.effort(each))
 }
 
 // Returns descriptions that are worth trying. They may say too much, or too little.
-fn proposals(scene: Scene, plan: Plan, object: Int, role: Role) -> List<Description> {
+fn proposals(
+  scene: Scene,
+  plan: Plan,
+  object: Int,
+  role: Role,
+  avoided: [Part],
+) -> List<Description> {
   claim every each in result {
     each.object == object and plan.has_landmarks_of(each.details)
   }
@@ -50,26 +56,34 @@ fn proposals(scene: Scene, plan: Plan, object: Int, role: Role) -> List<Descript
 
   plain = by_attributes(scene, object)
   var starts: List<Description> = [plain]
-  if with_other(scene, plain, role) is some(other) { starts.insert(0, other) }
+  if with_other(scene, plain, role, avoided) is some(other) { starts.insert(0, other) }
   if starts.any(start => start.singles_out(scene.things)) { return starts }
-  starts.flat_map(start => extended(scene, plan, start, role))
+  starts.flat_map(start => extended(scene, plan, start, role, avoided))
 }
 
 // Adds "other" as the most preferred detail, if something was mentioned and the object wasn't.
-fn with_other(scene: Scene, plain: Description, role: Role) -> Description? {
+fn with_other(scene: Scene, plain: Description, role: Role, avoided: [Part]) -> Description? {
   :target(mentioned) = role else return none
   if mentioned.is_empty() or mentioned.has(scene.things[plain.object].id) { return none }
-  Description { ..plain, details: [Detail.other_than(mentioned)] + plain.details }
+  other = Detail.other_than(mentioned)
+  if avoided.has(:detail(plain.object, other)) { return none }
+  Description { ..plain, details: [other] + plain.details }
 }
 
 // Adds landmarks for as long as they rule out rivals, and tries a rank in place of each one.
-fn extended(scene: Scene, plan: Plan, start: Description, role: Role) -> List<Description> {
+fn extended(
+  scene: Scene,
+  plan: Plan,
+  start: Description,
+  role: Role,
+  avoided: [Part],
+) -> List<Description> {
   proved require plan.has_landmarks_of(start.details)
   claim every each in result {
     each.object == start.object and plan.has_landmarks_of(each.details)
   }
 
-  locations = locations_of(scene, plan, start.object, role)
+  locations = locations_of(scene, plan, start.object, role, avoided)
   var found = List<Description>(), description = start, rivals = start.rivals(scene.things)
   while not rivals.is_empty() {
     invariant description.object == start.object and plan.has_landmarks_of(description.details)
@@ -77,7 +91,7 @@ fn extended(scene: Scene, plan: Plan, start: Description, role: Role) -> List<De
       each.object == start.object and plan.has_landmarks_of(each.details)
     }
 
-    found.append(ranked(scene, description, rivals))
+    found.append(ranked(scene, description, rivals, avoided))
     location = most_telling(scene, plan, locations, rivals) else return found
     description.details.push(location)
     rivals.retain(rival => location.is_true_of(scene.things[rival]))
@@ -86,7 +100,13 @@ fn extended(scene: Scene, plan: Plan, start: Description, role: Role) -> List<De
   found + [description]
 }
 
-fn locations_of(scene: Scene, plan: Plan, object: Int, role: Role) -> List<Detail> {
+fn locations_of(
+  scene: Scene,
+  plan: Plan,
+  object: Int,
+  role: Role,
+  avoided: [Part],
+) -> List<Detail> {
   claim plan.has_landmarks_of(result)
 
   var locations = List<Detail>(), offered = Set<KindRelation>()
@@ -100,6 +120,12 @@ fn locations_of(scene: Scene, plan: Plan, object: Int, role: Role) -> List<Detai
       }
 
       if plan.has(landmark) { locations.push(:landmark(relation, landmark)) }
+    }
+  }
+
+  for part in avoided {
+    if part is :detail(owner, detail) and owner == object {
+      locations.retain(each => each != detail)
     }
   }
 
@@ -117,12 +143,23 @@ fn most_telling(scene: Scene, plan: Plan, details: [Detail], rivals: [Int]) -> D
 }
 
 // Returns the description with each rank that a listener could work out, the lowest places first.
-fn ranked(scene: Scene, description: Description, rivals: [Int]) -> List<Description> {
+fn ranked(
+  scene: Scene,
+  description: Description,
+  rivals: [Int],
+  avoided: [Part],
+) -> List<Description> {
   // "The other largest box" wouldn't be heard as the largest of the others.
   if description.details.any(detail => detail is :other_than(_)) { return [] }
-  ranks = scene.directions.filter_map(
-    direction => rank_among(scene, description.object, rivals, direction)
-  )
+  object = description.object
+  ranks = scene.directions.filter_map(direction => {
+    var rank = try rank_among(scene, object, rivals, direction)
+
+    // Where "the left glove" could be misheard, "the leftmost glove" may do.
+    if avoided.has(:rank(object, rank)) { rank.direction.words.of_two = direction.words.of_many }
+    if avoided.has(:rank(object, rank)) { none } else { rank }
+  })
+
   ranks.sorted_by(rank => rank.place).map(rank => Description { ..description, rank })
 }
 

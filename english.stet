@@ -18,6 +18,19 @@ pub type WordClass =
   | relation
   | article
 
+// The terms that don't come from the caller, apart from ordinals.
+pub const own_terms: List<(Text, WordClass)> = [
+  ("the", :the),
+  ("other", :other),
+  ("a", :article),
+  ("an", :article),
+  ("another", :article),
+  ("and", :joiner),
+  (",", :joiner),
+  ("that is", :joiner),
+  ("that is both", :joiner),
+]
+
 // One term of a phrase. `part` is what brought it in, and is none for a kind, an attribute or the
 // first "the".
 pub data Piece { text: Text, class: WordClass, part: Part? = none }
@@ -162,6 +175,21 @@ const ordinal_words: List<Text> = [
 fn ordinal(place: Int) -> Text {
   if place <= ordinal_words.size { return ordinal_words[place - 1] }
   "{place}{ordinal_suffix(place / 10 % 10, place % 10)}"
+}
+
+pub fn is_ordinal(word: Text) -> Bool {
+  if ordinal_words.has(word) { return true }
+  word.first_bytes(max(word.size - 2, 0)).to_int() is some(place)
+    and place > 0
+    and ordinal(place) == word
+}
+
+test is_ordinal {
+  "second" => true
+  "22nd"   => true
+  "22th"   => false
+  "0th"    => false
+  "a"      => false
 }
 
 table ordinal_suffix(tens: Int, units: Int) -> Str {

@@ -4,6 +4,7 @@
 pub module
 
 import ./choice
+import ./description { Part }
 import ./english
 import ./scene as scenes
 import ./search
@@ -96,14 +97,25 @@ data Phrase { text: Text, mentioned: List<Text> }
 
 fn phrase_for(scene: Scene, id: Str, recent: Set<Text>, max_landmarks: Size) -> Phrase {
   object = scene.positions.get(id) else fail NotInView { id }
-  plan = search.plan_for(scene, object, recent) else fail Ambiguous {
-    id,
-    lookalikes: scene.ids_of(choice.by_attributes(scene, object).rivals(scene.things)),
-  }
+  var avoided = List<Part>()
+  loop {
+    plan = search.plan_for(scene, object, recent, avoided) else fail Ambiguous {
+      id,
+      lookalikes: scene.ids_of(choice.by_attributes(scene, object).rivals(scene.things)),
+    }
 
-  landmarks = plan.landmarks_named(object, max_landmarks) else fail TooLong { id, max_landmarks }
-  Phrase {
-    text: english.text_of(english.phrase(scene, plan, object)),
-    mentioned: scene.ids_of([object] + landmarks),
+    landmarks = plan.landmarks_named(object, max_landmarks) else fail TooLong { id, max_landmarks }
+    pieces = english.phrase(scene, plan, object)
+    part = scene.lexicon.misheard(pieces) else return Phrase {
+      text: english.text_of(pieces),
+      mentioned: scene.ids_of([object] + landmarks),
+    }
+
+    // The search goes again without the part that could be misheard.
+    if avoided.has(part) {
+      panic("the search never uses a part that it's told to avoid")
+    }
+
+    avoided.push(part)
   }
 }

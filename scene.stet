@@ -2,6 +2,7 @@
 
 import unicode
 import ./compounds
+import ./hearing { Lexicon }
 import ./vocabulary { Scale, ScaleEnd, Vocabulary }
 
 pub data Object {
@@ -127,6 +128,7 @@ pub type Scene {
   internal things: List<Thing>,
   internal positions: Map<Text, Int>,
   internal directions: List<Direction>,
+  internal lexicon: Lexicon,
 }
 
 // A scene never changes, so make a new one when the view does.
@@ -156,7 +158,8 @@ pub fn Scene.new(objects: [Object], vocabulary: Vocabulary = Vocabulary {}) -> S
   compounds.equate(edit things)
   add_relations(edit things, objects, positions, vocabulary, edit spellings)
   directions = directions_for(things, vocabulary.scales, edit spellings)
-  Scene { things, positions, directions }
+  lexicon = Lexicon(things, directions)
+  Scene { things, positions, directions, lexicon }
 }
 
 internal fn Scene.ids_of(self, objects: [Int]) -> List<Text> {
@@ -232,10 +235,11 @@ fn relate(edit things: [Thing], object: Int, relation: Text, landmark: Int) {
 
 // Returns the directions that objects can be compared in. A word may have only one meaning in a
 // scene, so where a glove has the attribute "left", the one further left is "the leftmost glove".
-// If that word is taken too, the direction is left out.
+// If that word is taken too, the direction is left out. Likewise only one direction is counted from
+// "the left".
 fn directions_for(things: [Thing], scales: [Scale], edit spellings: Spellings) -> List<Direction> {
   var taken = Set.of(things.flat_map(thing => thing.adjectives.map(adjective => adjective.word)))
-  var directions = List<Direction>()
+  var directions = List<Direction>(), origins = Set<Text>()
   for position, scale in scales {
     if not things.any(thing => thing.measures.has(position)) { continue }
     for is_high_first in [false, true] {
@@ -243,6 +247,10 @@ fn directions_for(things: [Thing], scales: [Scale], edit spellings: Spellings) -
       var words = spellings.standard_end(end, scale.name)
       if not taken.add(words.of_many) { continue }
       if not taken.add(words.of_two) { words.of_two = words.of_many }
+      if words.counted_from is some(origin) and not origins.add(origin) {
+        words.counted_from = none
+      }
+
       directions.push(Direction {
         scale: position,
         is_high_first,

@@ -5,7 +5,7 @@
 // so no landmark can use it. Trying each chain of landmarks in turn would take exponential time.
 
 import ./choice
-import ./description { Description }
+import ./description { Description, Part }
 import ./plan { Plan }
 import ./scene { Scene }
 
@@ -13,7 +13,7 @@ import ./scene { Scene }
 type Drafts = Map<Int, Description>
 
 // Returns none if nothing singles out the target. `mentioned` has the ids of recent mentions.
-pub fn plan_for(scene: Scene, target: Int, mentioned: Set<Text>) -> Plan? {
+pub fn plan_for(scene: Scene, target: Int, mentioned: Set<Text>, avoided: [Part]) -> Plan? {
   claim if result is some(found) { found.has(target) and is_sound(found, scene) }
 
   spec has_no_lookalike = choice.by_attributes(scene, target).identifies(scene.things)
@@ -34,7 +34,7 @@ pub fn plan_for(scene: Scene, target: Int, mentioned: Set<Text>) -> Plan? {
       invariant if has_no_lookalike { drafts.has(target) or to_revise[at..].has(target) }
 
       role = if object == target { target_role } else { landmark_role }
-      revise(edit drafts, scene, plan, object, role)
+      revise(edit drafts, scene, plan, object, role, avoided)
     }
 
     if drafts.is_empty() { return none }
@@ -70,7 +70,14 @@ fn possible_dependents(scene: Scene, target: Int) -> Map<Int, List<Int>> {
   dependents
 }
 
-fn revise(edit drafts: Drafts, scene: Scene, plan: Plan, object: Int, role: choice.Role) {
+fn revise(
+  edit drafts: Drafts,
+  scene: Scene,
+  plan: Plan,
+  object: Int,
+  role: choice.Role,
+  avoided: [Part],
+) {
   claim if are_ready(old drafts, plan, scene) { are_ready(drafts, plan, scene) }
   claim every other, _ in old drafts { drafts.has(other) }
   claim if not plan.has(object) and choice.by_attributes(scene, object).identifies(scene.things) {
@@ -78,7 +85,7 @@ fn revise(edit drafts: Drafts, scene: Scene, plan: Plan, object: Int, role: choi
   }
 
   if plan.has(object) { return }
-  chosen = choice.choose(scene, plan, object, role) else return
+  chosen = choice.choose(scene, plan, object, role, avoided) else return
   if drafts.get(object) is some(draft) and plan.effort(draft) <= plan.effort(chosen) { return }
   drafts[object] = chosen
 }

@@ -1,7 +1,7 @@
 // Checks that two objects never get the same text, in scenes whose words are drawn to overlap.
 
 import random { Rng }
-import refer { Ambiguous, Object, Scene, describe }
+import refer { Ambiguous, Conversation, Object, Scale, ScaleEnd, Scene, Vocabulary, describe }
 
 // Cuts some words into terms at random places, and gives a few of the terms a capital.
 fn cut_up(words: [Text], edit rng: Rng) -> List<Text> {
@@ -19,16 +19,21 @@ fn cut_up(words: [Text], edit rng: Rng) -> List<Text> {
 
 // Adds an object whose attributes and kind spell out these words. For each attribute, it also adds
 // an object that lacks just that one, so that the phrase needs them all.
-fn add_called(edit objects: List<Object>, words: [Text], edit rng: Rng) {
+fn add_called(
+  edit objects: List<Object>,
+  words: [Text],
+  edit rng: Rng,
+  relations: [(Text, Text)] = [],
+) {
   var terms = cut_up(words, edit rng)
   kind = terms.pop() else panic("there's a word for the kind")
   attributes: List<(Text, Text)> = terms.map(term => ("look", term))
   for at in 0..attributes.size {
     fewer = attributes[..at] + attributes[at + 1..]
-    objects.push(Object { id: "{objects.size}", kind, attributes: fewer })
+    objects.push(Object { id: "{objects.size}", kind, attributes: fewer, relations })
   }
 
-  objects.push(Object { id: "{objects.size}", kind, attributes })
+  objects.push(Object { id: "{objects.size}", kind, attributes, relations })
 }
 
 // Whether the words are some of an object's attributes, in any order, and then one of its nouns.
@@ -62,5 +67,106 @@ test "a phrase's words can't be put together from another object's" (seed: u64) 
       object => answers_to([object.kind] + object.also, object.attributes.map(each => each.1), said)
     )
     expect fitting.map(object => object.id) == [target.id]
+  }
+}
+
+// Adds an object that could be called by these words, which follow a "the". Any "the" or "a" among
+// them may start a landmark, and any words before it may be the relation.
+fn add_mimic(edit objects: List<Object>, words: [Text], edit rng: Rng) {
+  var articles = List<Int>()
+  for at, word in words {
+    if 2 <= at < words.size - 1 and word is "the" | "a" { articles.push(at) }
+  }
+
+  if articles.is_empty() or rng.chance(0.3) { return add_called(edit objects, words, edit rng) }
+  article = articles[rng.below(articles.size)]
+  if words[article] == "the" {
+    add_mimic(edit objects, words[article + 1..], edit rng)
+  } else {
+    for _ in 0..2 {
+      objects.push(Object { id: "{objects.size}", kind: words[article + 1..].join(" ") })
+    }
+  }
+
+  noun_end = 1 + rng.below(article - 1)
+  relation = (words[noun_end..article].join(" "), "{objects.size - 1}")
+  add_called(edit objects, words[..noun_end], edit rng, [relation])
+  objects.push(Object { ..objects[objects.size - 1], id: "{objects.size}", relations: [] })
+}
+
+// Adds a scale that has some of these words, and a row of objects that are measured on it.
+fn add_row(edit objects: List<Object>, edit vocabulary: Vocabulary, words: [Text], edit rng: Rng) {
+  name = "scale {vocabulary.scales.size}"
+  start = rng.below(words.size - 1)
+  noun = start + 1 + rng.below(min(2, words.size - start - 1))
+  word = words[start..noun].join(" ")
+  low = if rng.chance(0.5) {
+    ScaleEnd(word, word)
+  } else {
+    ScaleEnd("low {name}", "low {name}", pick(edit rng, "the left,the right"))
+  }
+
+  vocabulary.scales.push(Scale { name, low, high: ScaleEnd("high {name}", "high {name}") })
+  for at in 0..2 + rng.below(3) {
+    objects.push(Object { id: "{objects.size}", kind: words[noun], measures: [(name, F64(at))] })
+  }
+}
+
+fn pick(edit rng: Rng, terms: Str) -> Text {
+  rng.choice(terms.split(',').list()) else panic("there's a term to pick")
+}
+
+fn random_objects(edit rng: Rng) -> List<Object> {
+  count = 2 + rng.below(6)
+  kinds = ["box", "box,box,box,cup,top,left,top box,tv,tv stand"][rng.below(2)]
+  measure_odds = [0.0, 1.0][rng.below(2)]
+  relation_odds = rng.float() / 2.0
+  List.filled_by(count, at => {
+    var object = Object { id: "{at}", kind: pick(edit rng, kinds) }
+    if rng.chance(0.2) {
+      object.attributes.push(
+        ("look", pick(edit rng, "red,other,second,left,top left,second largest"))
+      )
+    }
+
+    if rng.chance(0.05) { object.article = pick(edit rng, "the,some,the other") }
+    for scale in ["size", "level", "across"] {
+      if rng.chance(measure_odds) { object.measures.push((scale, F64(rng.below(20)))) }
+    }
+
+    for to in 0..count {
+      if to != at and rng.chance(relation_odds) {
+        object.relations.push((pick(edit rng, "on,on,of,from,by,stand by,on the top of"), "{to}"))
+      }
+    }
+
+    object
+  })
+}
+
+// Returns what each object would be called next, in lower case, leaving out the ambiguous ones.
+fn texts(scene: Scene, objects: [Object], conversation: Conversation) -> List<Text> {
+  objects.filter_map(object => {
+    var branch = copy conversation
+    some(branch.mention(scene, object.id).lower_ascii()) catch Ambiguous(_) { none }
+  })
+}
+
+test "no two objects get the same text, though some are built from the words of others" (
+  seed: u64,
+) {
+  var rng = random.new(seed), vocabulary = Vocabulary {}, conversation = Conversation()
+  var objects = random_objects(edit rng)
+  conversation.note(objects.filter(_ => rng.chance(0.4)).map(object => object.id) + ["x", "y"])
+  for _ in 0..4 {
+    said = texts(Scene(objects, vocabulary), objects, conversation)
+    expect said.filter(text => said.count(each => each == text) > 1) == []
+    model = rng.choice(said.filter(text => text.count(" ") > 1)) else return
+    words = model.words().map(word => "{word}")[1..]
+    if rng.chance(0.2) {
+      add_row(edit objects, edit vocabulary, words, edit rng)
+    } else {
+      add_mimic(edit objects, words, edit rng)
+    }
   }
 }

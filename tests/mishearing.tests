@@ -1,0 +1,81 @@
+import refer { Conversation, Object, Scale, ScaleEnd, Scene, Vocabulary }
+import ./helpers { measured, object, phrases }
+
+fn row(kind: Str, scale: Str, count: Int) -> List<Object> {
+  List.filled_by(count, at => measured(object("{kind} {at}", kind), scale, at))
+}
+
+test "a comparison gives way to a kind that it would sound like" {
+  glove = Object { id: "a", kind: "Left glove" }
+  expect phrases([glove] + row("glove", "across", 2) + row("box", "across", 2))
+    == ["the Left glove", "the leftmost glove", "the right glove", "the left box", "the right box"]
+  expect phrases([Object { id: "a", kind: "top shelf" }] + row("shelf", "level", 2))
+    == ["the top shelf", "the bottom shelf", "the second shelf from the bottom"]
+}
+
+test "an ordinal gives way to an attribute that it would sound like" {
+  prize = Object { id: "a", kind: "cup", attributes: [("prize", "second largest")] }
+  expect phrases(row("box", "size", 4) + [prize])[2] == "the third smallest box"
+}
+
+test "other isn't said where it could be heard as an attribute" {
+  scene = Scene([object("a", "red form"), object("b", "blue form"), object("c", "other tray")])
+  var conversation = Conversation()
+  conversation.note(["a"])
+  expect conversation.mention(scene, "b") == "the blue form"
+}
+
+test "a relation gives way to a kind, and is still used for other objects" {
+  var objects: List<Object> = [
+    Object { id: "toy", kind: "jack in the box" },
+    object("a", "jack", [("in", "box")]),
+    object("b", "jack"),
+    object("c", "ball", [("in", "box")]),
+    object("d", "ball"),
+    object("box", "box"),
+  ]
+
+  expect phrases(objects)
+    == ["the jack in the box", "the jack in a box", "?", "the ball in the box", "?", "the box"]
+}
+
+test "where two relations would sound the same, neither is used" {
+  objects = [
+    Object { id: "a", kind: "tv stand", relations: [("by", "door"), ("on", "rug")] },
+    Object { id: "b", kind: "tv stand" },
+    object("c", "tv", [("stand by", "door")]),
+    object("d", "tv"),
+    object("door", "door"),
+    object("rug", "rug"),
+  ]
+
+  expect phrases(objects)[..4] == ["the tv stand on the rug", "?", "?", "?"]
+}
+
+test "words that a phrase only has in common with others are still used" {
+  others = [Object { id: "a", kind: "top hat" }, object("b", "second floor"), object("c", "top")]
+  expect phrases(row("shelf", "level", 4) + others)[..4] == [
+    "the bottom shelf",
+    "the second shelf from the bottom",
+    "the second shelf from the top",
+    "the top shelf",
+  ]
+}
+
+test "an article of the is never said of one of several objects" {
+  floor = Object { ..object("x", "red floor"), article: "the" }
+  objects = [object("a", "bowl", [("on", "x")]), object("b", "bowl"), floor]
+  expect phrases(objects)[0] == "the bowl on the floor"
+  expect phrases(objects + [object("y", "floor")])[0] == "the bowl on the red floor"
+}
+
+test "only one end of one scale is counted from each place" {
+  depth = Scale {
+    name: "depth",
+    low: ScaleEnd("inner", "innermost", "the end"),
+    high: ScaleEnd("outer", "outermost", "the end"),
+  }
+
+  expect phrases(row("box", "depth", 4), Vocabulary { scales: [depth] })[1..3]
+    == ["the second box from the end", "the second outermost box"]
+}
