@@ -4,7 +4,7 @@
 // text by different routes.
 
 import unicode
-import ./scene { Thing }
+import ./scene { Thing, have_same_ids }
 
 // A noun or an adjective, of one word or several.
 data Term { text: Text, is_noun: Bool }
@@ -16,6 +16,8 @@ type Wording = List<Term>
 data Overlap { longer: Wording, shorter: Wording, lead: Text }
 
 pub fn equate(edit things: [Thing]) {
+  claim have_same_ids(things, old things)
+
   // Each wording is filed under its last term, with one that sounds the same.
   var twins = Map<Term, Set<(Wording, Wording)>>()
   for (one, other) in same_sounding(things) {

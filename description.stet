@@ -38,6 +38,9 @@ pub fn Description.landmarks(self) -> List<Int> {
 
 // Returns the other objects that it fits.
 pub fn Description.rivals(self, things: [Thing]) -> List<Int> {
+  claim every at in result { 0 <= at < things.size }
+  claim every at, thing in things { result.has(at) == (at != @object and @fits(thing)) }
+
   var rivals = List<Int>()
   for at, thing in things {
     if at != @object and @fits(thing) { rivals.push(at) }

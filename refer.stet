@@ -6,6 +6,7 @@ pub module
 import ./choice
 import ./description { Part }
 import ./english
+import ./plan { Plan }
 import ./scene as scenes
 import ./search
 import ./vocabulary
@@ -47,6 +48,12 @@ pub TooLong is Shown {
 // Returns a phrase that fits the object with this id, and no other in the scene.
 pub fn describe(scene: Scene, id: Str, max_landmarks: Size = default_max_landmarks) -> Text
     fails Ambiguous | NotInView | TooLong {
+  claim (fails NotInView) == not scene.things.any(thing => thing.id == id)
+  claim if fails Ambiguous(report) { is_true_report(report, scene, id) }
+  claim if succeeds {
+    any plan: Plan { is_worded_from(result, plan, scene, id) }
+  }
+
   phrase_for(scene, id, Set(), max_landmarks).text
 }
 
@@ -96,6 +103,12 @@ fn Conversation.remember(edit self, take turn: Turn) {
 data Phrase { text: Text, mentioned: List<Text> }
 
 fn phrase_for(scene: Scene, id: Str, recent: Set<Text>, max_landmarks: Size) -> Phrase {
+  claim (fails NotInView) == not scene.things.any(thing => thing.id == id)
+  claim if fails Ambiguous(report) { is_true_report(report, scene, id) }
+  claim if succeeds {
+    any plan: Plan { is_worded_from(result.text, plan, scene, id) }
+  }
+
   object = scene.positions.get(id) else fail NotInView { id }
   var avoided = List<Part>()
   loop {
@@ -117,5 +130,25 @@ fn phrase_for(scene: Scene, id: Str, recent: Set<Text>, max_landmarks: Size) -> 
     }
 
     avoided.push(part)
+  }
+}
+
+// Whether a text is the wording of a sound plan's description of the object that has this id.
+spec fn is_worded_from(text: Text, plan: Plan, scene: Scene, id: Str) -> Bool {
+  object = scene.positions.get(id) else return false
+  plan.has(object)
+    and search.is_sound(plan, scene)
+    and english.text_of(english.phrase(scene, plan, object)) == text
+}
+
+// Whether a report lists at least one lookalike, and lists just the other objects that have the
+// kind and every attribute of the one with this id.
+spec fn is_true_report(report: Ambiguous, scene: Scene, id: Str) -> Bool {
+  target = scene.things.first_where(thing => thing.id == id) else return false
+  report.id == id and not report.lookalikes.is_empty() and every thing in scene.things {
+    report.lookalikes.has(thing.id)
+      == (thing.id != id
+        and thing.is_a(target.kind)
+        and target.adjectives.all(adjective => thing.has_word(adjective.word)))
   }
 }

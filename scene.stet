@@ -125,25 +125,42 @@ proof fn gap_widens(direction: Direction, low: F64, middle: F64, high: F64) {
 
 // The rest of the package refers to an object by its position in `things`.
 pub type Scene {
-  internal things: List<Thing>,
-  internal positions: Map<Text, Int>,
+  internal readonly things: List<Thing>,
+  internal readonly positions: Map<Text, Int>,
   internal directions: List<Direction>,
   internal lexicon: Lexicon,
+}
+  // An id leads to the one object that has it.
+  claim every id, at in @positions { 0 <= at < @things.size and @things[at].id == id }
+  claim every at, thing in @things { @positions.get(thing.id) == at }
+
+internal spec fn have_same_ids(things: [Thing], others: [Thing]) -> Bool {
+  things.size == others.size and every at, thing in things { thing.id == others[at].id }
 }
 
 // A scene never changes, so make a new one when the view does.
 pub fn Scene.new(objects: [Object], vocabulary: Vocabulary = Vocabulary {}) -> Scene
     fails SceneError {
+  claim if succeeds {
+    result.things.size == objects.size
+      and every at, object in objects { result.things[at].id == object.id }
+  }
+
   check_scales(vocabulary.scales)
 
   var positions = Map<Text, Int>()
   for position, object in objects {
+    invariant every id, at in positions { 0 <= at < position and objects[at].id == id }
+    invariant every at in 0..position { positions.get(objects[at].id) == at }
+
     if positions.has(object.id) { fail :duplicate_id(object.id) }
     positions[object.id] = position
   }
 
   var spellings = Spellings {}, things = List<Thing>()
-  for object in objects {
+  for position, object in objects {
+    invariant things.size == position and every at, thing in things { thing.id == objects[at].id }
+
     things.push(Thing {
       id: object.id,
       kind: spellings.standard(object.kind, object.id),
@@ -206,6 +223,8 @@ fn add_relations(
   vocabulary: Vocabulary,
   edit spellings: Spellings,
 ) fails SceneError {
+  claim have_same_ids(things, old things)
+
   var converses = List<(Text, Text)>()
   for pair in vocabulary.converses {
     one = spellings.standard(pair.0, "converses")
@@ -227,6 +246,8 @@ fn add_relations(
 }
 
 fn relate(edit things: [Thing], object: Int, relation: Text, landmark: Int) {
+  claim have_same_ids(things, old things)
+
   nouns = things[landmark].nouns()
   edit thing = things[object]
   thing.relations.get_or_insert(landmark, []).push_unique(relation)
