@@ -5,11 +5,33 @@ import ./english
 import ./plan { Plan }
 import ./scene { Direction, KindRelation, Scene }
 
-// The part that an object plays in a phrase. Only the target is said to be "under a cup" or "the
-// other cup", since for a landmark either might refer to the target.
-pub type Role =
-  | target(Set<Text>)  // This holds the ids that were mentioned recently.
-  | landmark
+// What a phrase is wanted for. Only the target is said to be "under a cup" or "the other cup",
+// since for a landmark either might refer to the target.
+pub data Request {
+  target: Int,
+  mentioned: Set<Text>,  // These are the ids that were mentioned recently.
+  avoided: List<Part> = [],
+}
+
+// Whether a description has its object's kind, and only what the request allows. "Other" has to
+// rule out just the recent mentions, and can't go with a rank.
+pub spec fn suits(description: Description, scene: Scene, request: Request) -> Bool {
+  thing = scene.things.get(description.object) else return false
+  description.kind == thing.kind
+    and request.allows(description.object, description.details)
+    and (description.rank is none
+      or every detail in description.details { detail is not :other_than(_) })
+}
+
+spec fn Request.allows(self, object: Int, details: [Detail]) -> Bool {
+  every detail in details {
+    match detail {
+      :other_than(ids) => object == @target and identical(ids, @mentioned)
+      :indefinite(_, _) => object == @target
+      :adjective(_) | :landmark(_, _) => true
+    }
+  }
+}
 
 // Returns the object's kind with all of its attributes, the preferred ones first.
 pub fn by_attributes(scene: Scene, object: Int) -> Description {
@@ -23,31 +45,26 @@ pub fn by_attributes(scene: Scene, object: Int) -> Description {
 
 // Returns the easiest description that's found, or none if nothing singles out the object. Its
 // landmarks come from the plan, and it has none of the avoided parts.
-pub fn choose(scene: Scene, plan: Plan, object: Int, role: Role, avoided: [Part]) -> Description? {
+pub fn choose(scene: Scene, plan: Plan, object: Int, request: Request) -> Description? {
   claim if result is some(chosen) {
     chosen.object == object
       and chosen.is_just_enough(scene.things)
       and plan.has_landmarks_of(chosen.details)
+      and suits(chosen, scene, request)
   }
 
   // If its attributes are enough, an object is always described.
   claim if by_attributes(scene, object).identifies(scene.things) { result is not none }
 
-  usable = proposals(scene, plan, object, role, avoided)
-    .filter(proposal => proposal.singles_out(scene.things))
+  usable =
+    proposals(scene, plan, object, request).filter(proposal => proposal.singles_out(scene.things))
   usable.map(proposal => proposal.trimmed(scene.things)).min_by(each => plan.effort(each))
 }
 
 // Returns descriptions that are worth trying. They may say too much, or too little.
-fn proposals(
-  scene: Scene,
-  plan: Plan,
-  object: Int,
-  role: Role,
-  avoided: [Part],
-) -> List<Description> {
+fn proposals(scene: Scene, plan: Plan, object: Int, request: Request) -> List<Description> {
   claim every each in result {
-    each.object == object and plan.has_landmarks_of(each.details)
+    each.object == object and plan.has_landmarks_of(each.details) and suits(each, scene, request)
   }
 
   claim if by_attributes(scene, object).identifies(scene.things) {
@@ -56,42 +73,44 @@ fn proposals(
 
   plain = by_attributes(scene, object)
   var starts: List<Description> = [plain]
-  if with_other(scene, plain, role, avoided) is some(other) { starts.insert(0, other) }
+  if with_other(scene, plain, request) is some(other) { starts.insert(0, other) }
   if starts.any(start => start.singles_out(scene.things)) { return starts }
-  starts.flat_map(start => extended(scene, plan, start, role, avoided))
+  starts.flat_map(start => extended(scene, plan, start, request))
 }
 
 // Adds "other" as the most preferred detail, if something was mentioned and the object wasn't.
-fn with_other(scene: Scene, plain: Description, role: Role, avoided: [Part]) -> Description? {
-  :target(mentioned) = role else return none
+fn with_other(scene: Scene, plain: Description, request: Request) -> Description? {
+  if plain.object != request.target { return none }
+  mentioned = request.mentioned
   if mentioned.is_empty() or mentioned.has(scene.things[plain.object].id) { return none }
   other = Detail.other_than(mentioned)
-  if avoided.has(:detail(plain.object, other)) { return none }
+  if request.avoided.has(:detail(plain.object, other)) { return none }
   Description { ..plain, details: [other] + plain.details }
 }
 
 // Adds landmarks for as long as they rule out rivals, and tries a rank in place of each one.
-fn extended(
-  scene: Scene,
-  plan: Plan,
-  start: Description,
-  role: Role,
-  avoided: [Part],
-) -> List<Description> {
+fn extended(scene: Scene, plan: Plan, start: Description, request: Request) -> List<Description> {
   proved require plan.has_landmarks_of(start.details)
+    and suits(start, scene, request)
+    and start.rank is none
   claim every each in result {
-    each.object == start.object and plan.has_landmarks_of(each.details)
+    each.object == start.object
+      and plan.has_landmarks_of(each.details)
+      and suits(each, scene, request)
   }
 
-  locations = locations_of(scene, plan, start.object, role, avoided)
+  locations = locations_of(scene, plan, start.object, request)
   var found = List<Description>(), description = start, rivals = start.rivals(scene.things)
   while not rivals.is_empty() {
     invariant description.object == start.object and plan.has_landmarks_of(description.details)
+    invariant suits(description, scene, request) and description.rank is none
     invariant every each in found {
-      each.object == start.object and plan.has_landmarks_of(each.details)
+      each.object == start.object
+        and plan.has_landmarks_of(each.details)
+        and suits(each, scene, request)
     }
 
-    found.append(ranked(scene, description, rivals, avoided))
+    found.append(ranked(scene, description, rivals, request.avoided))
     location = most_telling(scene, plan, locations, rivals) else return found
     description.details.push(location)
     rivals.retain(rival => location.is_true_of(scene.things[rival]))
@@ -100,14 +119,8 @@ fn extended(
   found + [description]
 }
 
-fn locations_of(
-  scene: Scene,
-  plan: Plan,
-  object: Int,
-  role: Role,
-  avoided: [Part],
-) -> List<Detail> {
-  claim plan.has_landmarks_of(result)
+fn locations_of(scene: Scene, plan: Plan, object: Int, request: Request) -> List<Detail> {
+  claim plan.has_landmarks_of(result) and request.allows(object, result)
 
   var locations = List<Detail>(), offered = Set<KindRelation>()
   for landmark, relations in scene.things[object].relations {
@@ -115,7 +128,7 @@ fn locations_of(
     for relation in relations {
       // This goes first, so that "on a table" wins a tie with "on the red table".
       kind_relation = KindRelation { relation, kind: thing.kind }
-      if role is :target(_) and offered.add(kind_relation) {
+      if object == request.target and offered.add(kind_relation) {
         locations.push(:indefinite(kind_relation, thing.article else english.article(thing.kind)))
       }
 
@@ -123,7 +136,7 @@ fn locations_of(
     }
   }
 
-  for part in avoided {
+  for part in request.avoided {
     if part is :detail(owner, detail) and owner == object {
       locations.retain(each => each != detail)
     }

@@ -114,7 +114,7 @@ fn Description.place(self, things: [Thing], direction: Direction) -> Int? {
 
 fn Description.unranked(self) -> Description { Description { ..self, rank: none } }
 
-fn Description.without(self, at: Int) -> Description {
+pub fn Description.without(self, at: Int) -> Description {
   require 0 <= at < @details.size
   claim result.details == @details.without(at)
   claim identical(result, Description { ..self, details: result.details })
@@ -127,7 +127,12 @@ fn Description.without(self, at: Int) -> Description {
 // Drops every part that isn't needed. Later details go first, so the preferred ones stay.
 pub fn Description.trimmed(self, things: [Thing]) -> Description {
   claim if @identifies(things) { result.is_just_enough(things) }
-  claim result.object == @object and every detail in result.details { @details.has(detail) }
+  claim result.object == @object
+    and result.kind == @kind
+    and (result.rank is none or @rank is not none)
+  claim every detail in result.details {
+    any own in @details { identical(own, detail) }
+  }
 
   var shortest = self
   while shortest.shortened(things) is some(shorter) {

@@ -1,6 +1,10 @@
-// Laws that span several descriptions. This file is only here for its proofs.
+// Laws that follow from the claims about a plan. This file is only here for its proofs.
 
+import ./choice { Request }
+import ./description { Description }
 import ./plan { Plan }
+import ./scene { Scene }
+import ./search
 
 pub spec fn is_described_by(plan: Plan, object: Int, landmark: Int) -> Bool {
   entry = plan.entries.get(object) else return false
@@ -24,4 +28,28 @@ proof fn chain_ends_earlier(plan: Plan, chain: [Int], end: Int) {
     and last.order < first.order
 
   if end > 1 { chain_ends_earlier(plan, chain, end - 1) }
+}
+
+// "The other box" wasn't mentioned recently, but every other box was, and there is another box.
+// With more words, as in "the other red box", the same holds of the objects that those words fit.
+pub proof fn other_is_the_only_one_not_mentioned(
+  plan: Plan,
+  scene: Scene,
+  request: Request,
+  object: Int,
+  at: Int,
+) {
+  require search.is_sound(plan, scene, request) and plan.has(object)
+
+  spec said = plan.entries[object].description
+
+  require said.details.get(at) is some(:other_than(_))
+
+  spec rest = said.without(at)
+  claim object == request.target and not request.mentioned.has(scene.things[object].id)
+  claim every rival, thing in scene.things {
+    if rival != object and rest.fits(thing) { request.mentioned.has(thing.id) }
+  }
+
+  claim any rival, thing in scene.things { rival != object and rest.fits(thing) }
 }

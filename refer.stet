@@ -3,8 +3,7 @@
 
 pub module
 
-import ./choice
-import ./description { Part }
+import ./choice { Request }
 import ./english
 import ./plan { Plan }
 import ./scene as scenes
@@ -51,7 +50,7 @@ pub fn describe(scene: Scene, id: Str, max_landmarks: Size = default_max_landmar
   claim (fails NotInView) == not scene.things.any(thing => thing.id == id)
   claim if fails Ambiguous(report) { is_true_report(report, scene, id) }
   claim if succeeds {
-    any plan: Plan { is_worded_from(result, plan, scene, id) }
+    any plan: Plan { is_worded_from(result, plan, scene, id, Set()) }
   }
 
   phrase_for(scene, id, Set(), max_landmarks).text
@@ -106,13 +105,13 @@ fn phrase_for(scene: Scene, id: Str, recent: Set<Text>, max_landmarks: Size) -> 
   claim (fails NotInView) == not scene.things.any(thing => thing.id == id)
   claim if fails Ambiguous(report) { is_true_report(report, scene, id) }
   claim if succeeds {
-    any plan: Plan { is_worded_from(result.text, plan, scene, id) }
+    any plan: Plan { is_worded_from(result.text, plan, scene, id, recent) }
   }
 
   object = scene.positions.get(id) else fail NotInView { id }
-  var avoided = List<Part>()
+  var request = Request { target: object, mentioned: recent }
   loop {
-    plan = search.plan_for(scene, object, recent, avoided) else fail Ambiguous {
+    plan = search.plan_for(scene, request) else fail Ambiguous {
       id,
       lookalikes: scene.ids_of(choice.by_attributes(scene, object).rivals(scene.things)),
     }
@@ -125,19 +124,19 @@ fn phrase_for(scene: Scene, id: Str, recent: Set<Text>, max_landmarks: Size) -> 
     }
 
     // The search goes again without the part that could be misheard.
-    if avoided.has(part) {
+    if request.avoided.has(part) {
       panic("the search never uses a part that it's told to avoid")
     }
 
-    avoided.push(part)
+    request.avoided.push(part)
   }
 }
 
 // Whether a text is the wording of a sound plan's description of the object that has this id.
-spec fn is_worded_from(text: Text, plan: Plan, scene: Scene, id: Str) -> Bool {
+spec fn is_worded_from(text: Text, plan: Plan, scene: Scene, id: Str, recent: Set<Text>) -> Bool {
   object = scene.positions.get(id) else return false
   plan.has(object)
-    and search.is_sound(plan, scene)
+    and search.is_sound(plan, scene, Request { target: object, mentioned: recent })
     and english.text_of(english.phrase(scene, plan, object)) == text
 }
 

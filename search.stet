@@ -4,43 +4,43 @@
 // each may use only landmarks that are already settled. The search ends when the target is settled,
 // so no landmark can use it. Trying each chain of landmarks in turn would take exponential time.
 
-import ./choice
-import ./description { Description, Part }
+import ./choice { Request }
+import ./description { Description }
 import ./plan { Plan }
 import ./scene { Scene }
 
 // The easiest description so far of each object that isn't settled yet.
 type Drafts = Map<Int, Description>
 
-// Returns none if nothing singles out the target. `mentioned` has the ids of recent mentions.
-pub fn plan_for(scene: Scene, target: Int, mentioned: Set<Text>, avoided: [Part]) -> Plan? {
-  claim if result is some(found) { found.has(target) and is_sound(found, scene) }
+// Returns none if nothing singles out the target.
+pub fn plan_for(scene: Scene, request: Request) -> Plan? {
+  claim if result is some(found) {
+    found.has(request.target) and is_sound(found, scene, request)
+  }
 
-  spec has_no_lookalike = choice.by_attributes(scene, target).identifies(scene.things)
+  spec has_no_lookalike = choice.by_attributes(scene, request.target).identifies(scene.things)
   claim if has_no_lookalike { result is not none }
 
-  target_role = choice.Role.target(mentioned)
-  landmark_role = choice.Role.landmark
+  target = request.target
   dependents = possible_dependents(scene, target)
   var plan = Plan(), drafts: Drafts = Map(), to_revise = dependents.keys()
   while not plan.has(target) {
-    invariant is_sound(plan, scene) and are_ready(drafts, plan, scene)
+    invariant is_sound(plan, scene, request) and are_ready(drafts, plan, scene, request)
     invariant if has_no_lookalike {
       plan.has(target) or drafts.has(target) or to_revise.has(target)
     }
 
     for at, object in to_revise {
-      invariant are_ready(drafts, plan, scene)
+      invariant are_ready(drafts, plan, scene, request)
       invariant if has_no_lookalike { drafts.has(target) or to_revise[at..].has(target) }
 
-      role = if object == target { target_role } else { landmark_role }
-      revise(edit drafts, scene, plan, object, role, avoided)
+      revise(edit drafts, scene, plan, object, request)
     }
 
     if drafts.is_empty() { return none }
     settled = easiest(drafts, plan)
     for object in settled {
-      invariant is_sound(plan, scene) and are_ready(drafts, plan, scene)
+      invariant is_sound(plan, scene, request) and are_ready(drafts, plan, scene, request)
       invariant if has_no_lookalike { plan.has(target) or drafts.has(target) }
 
       plan.settle(drafts.swap_remove(object) else panic("each of the easiest has a draft"))
@@ -70,22 +70,15 @@ fn possible_dependents(scene: Scene, target: Int) -> Map<Int, List<Int>> {
   dependents
 }
 
-fn revise(
-  edit drafts: Drafts,
-  scene: Scene,
-  plan: Plan,
-  object: Int,
-  role: choice.Role,
-  avoided: [Part],
-) {
-  claim if are_ready(old drafts, plan, scene) { are_ready(drafts, plan, scene) }
+fn revise(edit drafts: Drafts, scene: Scene, plan: Plan, object: Int, request: Request) {
+  claim if are_ready(old drafts, plan, scene, request) { are_ready(drafts, plan, scene, request) }
   claim every other, _ in old drafts { drafts.has(other) }
   claim if not plan.has(object) and choice.by_attributes(scene, object).identifies(scene.things) {
     drafts.has(object)
   }
 
   if plan.has(object) { return }
-  chosen = choice.choose(scene, plan, object, role, avoided) else return
+  chosen = choice.choose(scene, plan, object, request) else return
   if drafts.get(object) is some(draft) and plan.effort(draft) <= plan.effort(chosen) { return }
   drafts[object] = chosen
 }
@@ -96,14 +89,18 @@ fn easiest(drafts: Drafts, plan: Plan) -> List<Int> {
   drafts.keys().filter(object => plan.effort(drafts[object]) == least)
 }
 
-pub spec fn is_sound(plan: Plan, scene: Scene) -> Bool {
-  every _, entry in plan.entries { entry.description.is_just_enough(scene.things) }
+pub spec fn is_sound(plan: Plan, scene: Scene, request: Request) -> Bool {
+  every _, entry in plan.entries {
+    entry.description.is_just_enough(scene.things)
+      and choice.suits(entry.description, scene, request)
+  }
 }
 
-spec fn are_ready(drafts: Drafts, plan: Plan, scene: Scene) -> Bool {
+spec fn are_ready(drafts: Drafts, plan: Plan, scene: Scene, request: Request) -> Bool {
   every object, draft in drafts {
     draft.object == object
       and draft.is_just_enough(scene.things)
+      and choice.suits(draft, scene, request)
       and not plan.has(object)
       and plan.has_landmarks_of(draft.details)
   }
