@@ -59,12 +59,17 @@ pub fn describe(scene: Scene, id: Str, max_landmarks: Size = default_max_landmar
 // Remembers what was mentioned lately, so that a phrase can be "it" or "the other box". It keeps
 // only ids, so the scene may change from one turn to the next.
 pub type Conversation { memory: Size, turns: List<Turn> }
+  claim @turns.size <= @memory
 
 // The subject is what "it" would mean in the next turn.
 data Turn { subject: Text?, mentioned: List<Text> }
 
 // A mention stays recent for `memory` turns. Each `mention` or `note` is one turn.
-pub fn Conversation.new(memory: Size = 3) -> Conversation { Conversation { memory, turns: [] } }
+pub fn Conversation.new(memory: Size = 3) -> Conversation {
+  claim result.memory == memory and result.turns.is_empty()
+
+  Conversation { memory, turns: [] }
+}
 
 // Returns a phrase for the object, given what was said before, and remembers it.
 pub fn Conversation.mention(
@@ -74,6 +79,22 @@ pub fn Conversation.mention(
   max_landmarks: Size = default_max_landmarks,
 ) -> Text fails Ambiguous | NotInView | TooLong {
   claim if fails { identical(self, old self) }
+  claim (fails NotInView) == not scene.things.any(thing => thing.id == id)
+  claim if fails Ambiguous(report) { is_true_report(report, scene, id) }
+
+  // The pronoun is said just when the object was the subject of the last turn, and has one.
+  spec was_subject = (old @turns).last() is some(turn) and turn.subject == id
+  spec pronoun = scene.things.first_where(thing => thing.id == id)?.pronoun
+  claim if was_subject and pronoun is some(word) {
+    succeeds and result == word
+  } else if succeeds {
+    any plan: Plan { is_worded_from(result, plan, scene, id, (old self).recent()) }
+  }
+
+  claim if succeeds { @is_one_turn_after(old self) }
+  claim if succeeds and @turns.last() is some(turn) {
+    turn.subject == id and turn.mentioned.has(id)
+  }
 
   phrase = @pronoun_for(scene, id) else phrase_for(scene, id, @recent(), max_landmarks)
   @remember(Turn { subject: id, mentioned: phrase.mentioned })
@@ -83,6 +104,11 @@ pub fn Conversation.mention(
 // Remembers objects that came up in some other way, as when the listener points to them. After
 // several objects, or none, "it" has no meaning.
 pub fn Conversation.note(edit self, ids: [Text]) {
+  claim @is_one_turn_after(old self)
+  claim if @turns.last() is some(turn) {
+    turn.mentioned == ids and every id: Text { (turn.subject == id) == (ids == [id]) }
+  }
+
   @remember(Turn { subject: if ids is [only] { only } else { none }, mentioned: ids })
 }
 
@@ -91,7 +117,20 @@ fn Conversation.pronoun_for(self, scene: Scene, id: Str) -> Phrase? {
   Phrase { text: try scene.things[try scene.positions.get(id)].pronoun, mentioned: [id] }
 }
 
-fn Conversation.recent(self) -> Set<Text> { Set.of(@turns.flat_map(turn => turn.mentioned)) }
+fn Conversation.recent(self) -> Set<Text> {
+  claim every id: Text { result.has(id) == @turns.any(turn => turn.mentioned.has(id)) }
+
+  Set.of(@turns.flat_map(turn => turn.mentioned))
+}
+
+// Whether a conversation has one more turn than before, and has forgotten only the oldest turn, if
+// its memory was full.
+spec fn Conversation.is_one_turn_after(self, before: Conversation) -> Bool {
+  kept = @turns.size - 1
+  @memory == before.memory
+    and @turns.size == min(before.turns.size + 1, @memory)
+    and (@memory == 0 or @turns[..kept] == before.turns[before.turns.size - kept..])
+}
 
 fn Conversation.remember(edit self, take turn: Turn) {
   @turns.push(turn)
@@ -107,6 +146,8 @@ fn phrase_for(scene: Scene, id: Str, recent: Set<Text>, max_landmarks: Size) -> 
   claim if succeeds {
     any plan: Plan { is_worded_from(result.text, plan, scene, id, recent) }
   }
+
+  claim if succeeds { result.mentioned.has(id) }
 
   object = scene.positions.get(id) else fail NotInView { id }
   var request = Request { target: object, mentioned: recent }
