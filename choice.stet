@@ -3,7 +3,7 @@
 import ./description { Description, Detail, Part, Rank }
 import ./english
 import ./plan { Plan }
-import ./scene { Direction, KindRelation, Scene }
+import ./scene { Adjective, Direction, KindRelation, Scene }
 
 // What a phrase is wanted for. Only the target is said to be "under a cup" or "the other cup",
 // since for a landmark either might refer to the target.
@@ -33,6 +33,34 @@ spec fn Request.allows(self, object: Int, details: [Detail]) -> Bool {
   }
 }
 
+// Wherever the first few preferred attributes would be enough, a description has nothing but some
+// of those, and perhaps "other".
+pub spec fn follows_preference(description: Description, scene: Scene) -> Bool {
+  thing = scene.things.get(description.object) else return false
+  every count in 0..=thing.adjectives.size {
+    if are_enough(scene, description.object, count) {
+      stays_within(description, thing.adjectives[..count])
+    }
+  }
+}
+
+// Whether no other object has this one's kind and its first `count` attributes.
+spec fn are_enough(scene: Scene, object: Int, count: Int) -> Bool {
+  thing = scene.things.get(object) else return false
+  preferred = thing.adjectives.first_items(count)
+  every at, rival in scene.things {
+    at == object
+      or not rival.is_a(thing.kind)
+      or preferred.any(each => not rival.has_word(each.word))
+  }
+}
+
+spec fn stays_within(description: Description, adjectives: [Adjective]) -> Bool {
+  description.rank is none and every detail in description.details {
+    detail is :other_than(_) or (detail is :adjective(adjective) and adjectives.has(adjective))
+  }
+}
+
 // Returns the object's kind with all of its attributes, the preferred ones first.
 pub fn by_attributes(scene: Scene, object: Int) -> Description {
   claim result.object == object and result.kind == scene.things[object].kind and result.rank is none
@@ -51,6 +79,7 @@ pub fn choose(scene: Scene, plan: Plan, object: Int, request: Request) -> Descri
       and chosen.is_just_enough(scene.things)
       and plan.has_landmarks_of(chosen.details)
       and suits(chosen, scene, request)
+      and follows_preference(chosen, scene)
   }
 
   // If its attributes are enough, an object is always described.
@@ -58,7 +87,49 @@ pub fn choose(scene: Scene, plan: Plan, object: Int, request: Request) -> Descri
 
   usable =
     proposals(scene, plan, object, request).filter(proposal => proposal.singles_out(scene.things))
-  usable.map(proposal => proposal.trimmed(scene.things)).min_by(each => plan.effort(each))
+  usable.map(proposal => shortest_form(scene, proposal)).min_by(each => plan.effort(each))
+}
+
+fn shortest_form(scene: Scene, proposal: Description) -> Description {
+  proved require proposal.identifies(scene.things) and is_plain_if_enough(proposal, scene)
+  claim result.is_just_enough(scene.things) and follows_preference(result, scene)
+  claim result.object == proposal.object
+    and result.kind == proposal.kind
+    and result.is_within(proposal)
+
+  shortest = proposal.trimmed(scene.things)
+  spec adjectives = scene.things[proposal.object].adjectives
+  spec extra = proposal.details.size - adjectives.size
+  prove every count in 0..=adjectives.size {
+    if are_enough(scene, proposal.object, count) { stays_within(shortest, adjectives[..count]) }
+  } by {
+    prove are_enough(scene, proposal.object, adjectives.size)
+    prove every at in 0..count {
+      identical(
+        proposal.cut_to(extra + count).details[extra + at],
+        Detail.adjective(adjectives[at]),
+      )
+    }
+
+    prove proposal.cut_to(extra + count).identifies(scene.things)
+    prove shortest.is_within(proposal.cut_to(extra + count))
+    prove stays_within(proposal.cut_to(extra + count), adjectives[..count])
+  }
+
+  shortest
+}
+
+// If an object's attributes are enough, a proposal has just those, in order, after any "other".
+spec fn is_plain_if_enough(proposal: Description, scene: Scene) -> Bool {
+  thing = scene.things.get(proposal.object) else return false
+  if not are_enough(scene, proposal.object, thing.adjectives.size) { return true }
+  extra = if proposal.details.first() is some(:other_than(_)) { 1 } else { 0 }
+  proposal.kind == thing.kind
+    and proposal.rank is none
+    and proposal.details.size == extra + thing.adjectives.size
+    and every at, adjective in thing.adjectives {
+      proposal.details[extra + at] is :adjective(own) and own == adjective
+    }
 }
 
 // Returns descriptions that are worth trying. They may say too much, or too little.
@@ -67,6 +138,7 @@ fn proposals(scene: Scene, plan: Plan, object: Int, request: Request) -> List<De
     each.object == object and plan.has_landmarks_of(each.details) and suits(each, scene, request)
   }
 
+  claim every each in result { is_plain_if_enough(each, scene) }
   claim if by_attributes(scene, object).identifies(scene.things) {
     any each in result { each.identifies(scene.things) }
   }

@@ -124,19 +124,39 @@ pub fn Description.without(self, at: Int) -> Description {
   shorter
 }
 
+// The same description, with only its first few details.
+pub spec fn Description.cut_to(self, count: Int) -> Description {
+  Description { ..self, details: @details.first_items(count) }
+}
+
+// Whether it has no part that the longer one lacks.
+pub spec fn Description.is_within(self, longer: Description) -> Bool {
+  (@rank is none or longer.rank is not none) and every detail in @details {
+    any own in longer.details { identical(own, detail) }
+  }
+}
+
 // Drops every part that isn't needed. Later details go first, so the preferred ones stay.
 pub fn Description.trimmed(self, things: [Thing]) -> Description {
   claim if @identifies(things) { result.is_just_enough(things) }
-  claim result.object == @object
-    and result.kind == @kind
-    and (result.rank is none or @rank is not none)
-  claim every detail in result.details {
-    any own in @details { identical(own, detail) }
+  claim result.object == @object and result.kind == @kind and result.is_within(self)
+
+  claim every count in 0..=@details.size {
+    if @rank is none and @identifies(things) and @cut_to(count).identifies(things) {
+      result.is_within(@cut_to(count))
+    }
   }
 
   var shortest = self
   while shortest.shortened(things) is some(shorter) {
     invariant if @identifies(things) { shortest.identifies(things) }
+    invariant shortest.object == @object and shortest.kind == @kind and shortest.is_within(self)
+    invariant shortest.details.size <= @details.size
+    invariant every count in 0..=@details.size {
+      if @rank is none and @identifies(things) and @cut_to(count).identifies(things) {
+        shortest.is_within(@cut_to(count)) or identical(shortest, @cut_to(shortest.details.size))
+      }
+    }
 
     shortest = shorter
   }
@@ -145,6 +165,19 @@ pub fn Description.trimmed(self, things: [Thing]) -> Description {
 }
 
 fn Description.shortened(self, things: [Thing]) -> Description? {
+  claim if result is some(shorter) {
+    shorter.identifies(things)
+      and shorter.object == @object
+      and shorter.kind == @kind
+      and shorter.is_within(self)
+      and shorter.details.size <= @details.size
+  }
+
+  claim if result is none and @identifies(things) { @is_just_enough(things) }
+  claim if @rank is none and @details.size > 0 and @without(@details.size - 1).identifies(things) {
+    identical(result, some(@without(@details.size - 1)))
+  }
+
   if @rank is not none and @unranked().singles_out(things) { return @unranked() }
   for at in reverse 0..@details.size {
     shorter = @without(at)

@@ -93,6 +93,7 @@ pub spec fn is_sound(plan: Plan, scene: Scene, request: Request) -> Bool {
   every _, entry in plan.entries {
     entry.description.is_just_enough(scene.things)
       and choice.suits(entry.description, scene, request)
+      and choice.follows_preference(entry.description, scene)
   }
 }
 
@@ -101,6 +102,7 @@ spec fn are_ready(drafts: Drafts, plan: Plan, scene: Scene, request: Request) ->
     draft.object == object
       and draft.is_just_enough(scene.things)
       and choice.suits(draft, scene, request)
+      and choice.follows_preference(draft, scene)
       and not plan.has(object)
       and plan.has_landmarks_of(draft.details)
   }
