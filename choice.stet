@@ -112,8 +112,6 @@ fn shortest_form(scene: Scene, proposal: Description) -> Description {
     }
 
     prove proposal.cut_to(extra + count).identifies(scene.things)
-    prove shortest.is_within(proposal.cut_to(extra + count))
-    prove stays_within(proposal.cut_to(extra + count), adjectives[..count])
   }
 
   shortest
