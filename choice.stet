@@ -90,6 +90,7 @@ pub fn choose(scene: Scene, plan: Plan, object: Int, request: Request) -> Descri
   usable.map(proposal => shortest_form(scene, proposal)).min_by(each => plan.effort(each))
 }
 
+// Trims a proposal. This is a function of its own for the proof that preference is followed.
 fn shortest_form(scene: Scene, proposal: Description) -> Description {
   proved require proposal.identifies(scene.things) and is_plain_if_enough(proposal, scene)
   claim result.is_just_enough(scene.things) and follows_preference(result, scene)

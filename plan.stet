@@ -58,6 +58,10 @@ pub fn Plan.detail_effort(self, detail: Detail) -> Int {
 // Returns each landmark that an object's phrase names, at any depth and as often as it's named, or
 // none if there are more than `limit`.
 pub fn Plan.landmarks_named(self, object: Int, limit: Size) -> List<Int>? {
+  claim if every detail in @entries[object].description.details { detail is not :landmark(_, _) } {
+    result is not none
+  }
+
   var named = @entries[object].description.landmarks(), next = 0
   while next < named.size {
     decreases limit - next

@@ -49,6 +49,7 @@ pub fn describe(scene: Scene, id: Str, max_landmarks: Size = default_max_landmar
     fails Ambiguous | NotInView | TooLong {
   claim (fails NotInView) == not scene.things.any(thing => thing.id == id)
   claim if fails Ambiguous(report) { is_true_report(report, scene, id) }
+  claim if is_set_apart(scene, id) { succeeds }
   claim if succeeds {
     any plan: Plan { is_worded_from(result, plan, scene, id, Set()) }
   }
@@ -81,6 +82,7 @@ pub fn Conversation.mention(
   claim if fails { identical(self, old self) }
   claim (fails NotInView) == not scene.things.any(thing => thing.id == id)
   claim if fails Ambiguous(report) { is_true_report(report, scene, id) }
+  claim if is_set_apart(scene, id) { succeeds }
 
   // The pronoun is said just when the object was the subject of the last turn, and has one.
   spec was_subject = (old @turns).last() is some(turn) and turn.subject == id
@@ -143,6 +145,7 @@ data Phrase { text: Text, mentioned: List<Text> }
 fn phrase_for(scene: Scene, id: Str, recent: Set<Text>, max_landmarks: Size) -> Phrase {
   claim (fails NotInView) == not scene.things.any(thing => thing.id == id)
   claim if fails Ambiguous(report) { is_true_report(report, scene, id) }
+  claim if is_set_apart(scene, id) { succeeds }
   claim if succeeds {
     any plan: Plan { is_worded_from(result.text, plan, scene, id, recent) }
   }
@@ -181,14 +184,22 @@ spec fn is_worded_from(text: Text, plan: Plan, scene: Scene, id: Str, recent: Se
     and english.text_of(english.phrase(scene, plan, object)) == text
 }
 
-// Whether a report lists at least one lookalike, and lists just the other objects that have the
-// kind and every attribute of the one with this id.
+// Whether an object is in view, and has no lookalike.
+spec fn is_set_apart(scene: Scene, id: Str) -> Bool {
+  target = scene.things.first_where(thing => thing.id == id) else return false
+  every thing in scene.things { not looks_like(thing, target) }
+}
+
+// Whether a report lists at least one object, and lists just the lookalikes.
 spec fn is_true_report(report: Ambiguous, scene: Scene, id: Str) -> Bool {
   target = scene.things.first_where(thing => thing.id == id) else return false
-  report.id == id and not report.lookalikes.is_empty() and every thing in scene.things {
-    report.lookalikes.has(thing.id)
-      == (thing.id != id
-        and thing.is_a(target.kind)
-        and target.adjectives.all(adjective => thing.has_word(adjective.word)))
-  }
+  report.id == id
+    and not report.lookalikes.is_empty()
+    and every thing in scene.things { report.lookalikes.has(thing.id) == looks_like(thing, target) }
+}
+
+spec fn looks_like(thing: scenes.Thing, target: scenes.Thing) -> Bool {
+  thing.id != target.id
+    and thing.is_a(target.kind)
+    and target.adjectives.all(adjective => thing.has_word(adjective.word))
 }
