@@ -119,3 +119,8 @@ test "a word of an object's other noun makes it a rival, but isn't said of it" {
     Object { id: "e", kind: "coffee mug" },
   ]) == ["?", "?", "?", "?", "the coffee mug"]
 }
+
+test "a noun doesn't sound like attributes that have a noun after them" {
+  objects = [Object { id: "a", kind: "red wine" }, object("b", "red wine box")]
+  expect phrases(objects) == ["the red wine", "the box"]
+}

@@ -79,3 +79,34 @@ test "only one end of one scale is counted from each place" {
   expect phrases(row("box", "depth", 4), Vocabulary { scales: [depth] })[1..3]
     == ["the second box from the end", "the second outermost box"]
 }
+
+test "a comparison also gives way to an object's other nouns" {
+  mitten = Object { id: "a", kind: "mitten", also: ["left glove"] }
+  expect phrases([mitten] + row("glove", "across", 2))[1] == "the leftmost glove"
+}
+
+test "a relation that gives way for the object is still used for its landmark" {
+  objects = [
+    object("a", "jack", [("in", "box"), ("near", "c")]),
+    object("b", "jack", [("near", "d")]),
+    object("c", "ball", [("in", "box")]),
+    object("d", "ball"),
+    Object { id: "box", kind: "box", article: "the" },
+    Object { id: "toy", kind: "jack in the box" },
+  ]
+
+  expect phrases(objects)[0] == "the jack near the ball in the box"
+}
+
+test "a list of landmarks gives way to a kind that has a comma" {
+  places: List<(Text, Text)> = [("by", "door"), ("under", "lamp"), ("on", "rug")]
+  title = "table by the door, under the lamp and on the rug"
+  var objects: List<Object> = [Object { id: "painting", kind: title }, object("t", "table", places)]
+  for (_, id) in places {
+    objects.push(object(id, id))
+    objects.push(object("not {id}", "table", places.filter(place => place.1 != id)))
+  }
+
+  expect phrases(objects)[..2]
+    == ["the {title}", "the table under the lamp, on the rug and by a door"]
+}
