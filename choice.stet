@@ -226,7 +226,7 @@ fn most_telling(scene: Scene, plan: Plan, details: [Detail], rivals: [Int]) -> D
   if rivals.all(rival => best.is_true_of(scene.things[rival])) { none } else { best }
 }
 
-// Returns the description with each rank that a listener could work out, the lowest places first.
+// Returns the description with each rank that a listener might work out, the lowest places first.
 fn ranked(
   scene: Scene,
   description: Description,
@@ -247,17 +247,16 @@ fn ranked(
   ranks.sorted_by(rank => rank.place).map(rank => Description { ..description, rank })
 }
 
-// Returns none unless a listener can count up to the object. That takes a measure for every rival,
-// and no tie on the way: behind two boxes that tie, the next could be called second or third.
+// Returns none if a rival has no measure, or ties with the object. Ties between rivals take a sort
+// to find, so they're left to the check that every proposal gets.
 fn rank_among(scene: Scene, object: Int, rivals: [Int], direction: Direction) -> Rank? {
   own = try scene.things[object].along(direction)
-  var before = List<F64>()
+  var place = 1
   for rival in rivals {
     value = try scene.things[rival].along(direction)
     if not direction.tells_apart(value, own) { return none }
-    if value < own { before.push(value) }
+    if value < own { place += 1 }
   }
 
-  if not direction.tells_all_apart(before) { return none }
-  Rank { direction, place: before.size + 1 }
+  Rank { direction, place }
 }

@@ -28,7 +28,8 @@ pub fn Detail.is_true_of(self, thing: Thing) -> Bool {
 }
 
 // Whether the kind and every detail are true of an object. The rank isn't considered.
-pub fn Description.fits(self, thing: Thing) -> Bool {
+// It's inline because the search spends most of its time here.
+pub inline fn Description.fits(self, thing: Thing) -> Bool {
   thing.is_a(@kind) and @details.all(detail => detail.is_true_of(thing))
 }
 
@@ -97,6 +98,7 @@ pub fn Description.singles_out(self, things: [Thing]) -> Bool {
 }
 
 // Returns the object's place among those that fit, or none if a tie or a missing measure hides it.
+// Behind two boxes that tie, the next could be called second or third.
 fn Description.place(self, things: [Thing], direction: Direction) -> Int? {
   own = try things[@object].along(direction)
   var before = List<F64>()
