@@ -2,9 +2,10 @@
 
 ## Open questions
 - Does a landmark's own "the" have to fit exactly one object? We take it that it does. With two tables in view, the package never says "the bowl on the table", even if only one bowl is on a table. It says "the bowl on a table".
+- Should a phrase be refused when its words have a second reading that's true of nothing in view? We take it that it should. If a tray has the attribute "other", the package never says "the other box", and reports ambiguity if that was the only phrase.
 
 ## Rules that must always hold
-1. A phrase fits the object that I asked about and no other, and so does each "the …" inside it.
+1. A phrase fits the object that I asked about and no other, and so does each "the …" inside it. Two objects are never described by the same text.
 2. I'm told that an object is ambiguous only when no phrase that the package can form singles it out.
 3. No word is wasted: without any one attribute, landmark, comparison or "other", the phrase would no longer identify the object.
 4. A landmark is never described by way of the object being described, however long the chain of landmarks.
@@ -20,9 +21,10 @@
 - An `article` of "the" is never used for one of several objects.
 - Words that differ only in case or spacing are one word, spelled as it first appeared. Ids, and the names of attributes and scales, are compared exactly.
 - A word fits an object whichever attribute it belongs to. If a scene has both "dark red" and an object that's "dark" and "red", they count as the same, and likewise for a noun such as "coffee cup", or a "red" "wine glass" and a "red wine" "glass".
-- An object is always called by its `kind`. Its `also` nouns only make it a rival to others.
+- An object is always called by its `kind`. Its `also` nouns, and words that it has only by sounding like another object, just make it a rival to others.
 - "It", "other" and indefinite landmarks apply only to the object being described, and never to a landmark. An indefinite landmark has no attributes, and "other" is never joined to a comparison.
 - A definite landmark counts as mentioned for "other", but is never what "it" means. An indefinite one doesn't count.
+- A `pronoun` is said as given, even if it sounds like another object's phrase.
 - After a `note` of several objects, or of none, nothing is "it".
 - Where a second landmark could belong to either of two nouns, the phrase says "that is both … and …".
 - `max_landmarks` refuses a phrase, and doesn't steer the search to another. It's there because a phrase can double in length with each level of landmarks.

@@ -49,15 +49,30 @@ demo/main.stet is a longer example, which also handles ambiguity. Build it with 
 The package knows only what you tell it. If a mug could be taken for a cup, give it `also: ["cup"]`, and if a crimson box could be called red, give it both words. Give a person a `pronoun`, or `none`, so that they aren't called "it".
 
 ## What's proved, and what isn't
-These are proved of the descriptions that the search chooses, before they're put into words:
-- The object's description, and each landmark's, identifies exactly one object. The proof rests on a check of each proposal, which runs on every call.
-- Without any one of its attributes, landmarks, its comparison or "other", a description would no longer identify its object.
-- No chain of landmarks leads back to the object that it started from.
-- An object whose kind and attributes set it apart always gets a description.
+The proofs start from a scene as the package has read it, and stop at a description, before it's put into words. They cover calls that return: indexes and arithmetic are checked at run time, and the search isn't proved to end.
 
-It's also proved that a `mention` that fails leaves the conversation as it was.
+**Proved.** Whatever `describe` or `mention` returns, apart from a pronoun, is the wording of a description of the object whose id you gave. Of that description, and of each landmark's:
+- It has its object's kind, and fits that object and no other. A comparison or an ordinal has a measure for every rival, and no tie at or before the object's place. This rests on a check of each proposal, which runs on every call.
+- Without any one of its attributes, landmarks, its comparison or "other", it would no longer identify its object.
+- No chain of landmarks leads back to the object that it started from, and no landmark is described by "other" or by an indefinite such as "on a table".
+- If the first few attributes in order of preference would be enough, it has no later attribute, landmark or comparison.
+- "The other box" wasn't named in a remembered turn, every other box was, and there is another box.
 
-The rest is only tested: reading your objects into a scene, judging whether one word or relation is true of an object and whether two measures differ, the English wording, the order of preference, "it" and what counts as recent, that a landmark is never described by an indefinite or an "other" that could mean the object, and that ambiguity isn't reported when a landmark or a comparison would have done. Besides examples, the tests have an independent listener, which reads each phrase's text in random scenes and has to find the object. Indexes and arithmetic are checked at run time.
+And of the calls themselves:
+- `NotInView` is reported just when no object has the id.
+- An object whose kind and attributes set it apart always gets a phrase. `Ambiguous` lists every lookalike, at least one, and no other object in the scene.
+- `mention` takes the object's pronoun just when it has one and was the subject of the last remembered turn. That's the object of a `mention`, or the only id in a `note`.
+- A conversation remembers its latest `memory` turns, and a `mention` that fails leaves it as it was.
+
+**Only tested:**
+- Reading your objects into a scene, apart from their ids. That includes sorting attributes by your preference, converses, and which words count as the same.
+- Whether one word or relation is true of an object, and whether two measures differ. The proofs take the code's word for these.
+- The English wording, and that two objects never get the same text. Each phrase is also read back at run time, to find a comparison, "other" or relation that could be taken another way.
+- That ambiguity isn't reported when a landmark, a comparison or "other" would have done.
+- Which attributes are kept within those first few, or beside a landmark or a comparison.
+- Which landmarks count as mentioned, and when a phrase is `TooLong`.
+
+Besides examples, there are two kinds of random test. In one, an independent listener reads each phrase's text and has to find the object, in conversations with notes, pronouns, tolerances, preferences and changing scenes. It knows only single, distinct words. The other builds objects out of the words of other objects' phrases, and checks that no two get the same text.
 
 ## Speed
 With 100 objects, a phrase takes a few milliseconds at most, even if every pair is related. With 10,000 unrelated objects it takes about 2 ms. Large networks of lookalikes are slow: about 0.1 s for a chain of 1,000, 10 s for a chain of 10,000, and 30 s for 1,000 objects with a relation between every pair.
