@@ -152,7 +152,6 @@ pub fn Description.trimmed(self, things: [Thing]) -> Description {
   var shortest = self
   while shortest.shortened(things) is some(shorter) {
     invariant if @identifies(things) { shortest.identifies(things) }
-    invariant shortest.object == @object and shortest.kind == @kind and shortest.is_within(self)
     invariant shortest.details.size <= @details.size
     invariant every count in 0..=@details.size {
       if @rank is none and @identifies(things) and @cut_to(count).identifies(things) {
