@@ -75,4 +75,4 @@ And of the calls themselves:
 Besides examples, there are two kinds of random test. In one, an independent listener reads each phrase's text and has to find the object, in conversations with notes, pronouns, tolerances, preferences and changing scenes. It knows only single, distinct words. The other builds objects out of the words of other objects' phrases, and checks that no two get the same text.
 
 ## Speed
-With 100 objects, a phrase takes a few milliseconds at most, even if every pair is related. With 10,000 unrelated objects it takes about 2 ms. Large networks of lookalikes are slow: about 0.1 s for a chain of 1,000, 10 s for a chain of 10,000, and 30 s for 1,000 objects with a relation between every pair.
+With 100 objects that have a few relations each, a phrase takes a few milliseconds, and with 10,000 unrelated objects it takes about 2 ms. Networks of lookalikes can be slow: about 0.1 s for a chain of 1,000, 10 s for a chain of 10,000, and 30 s for 1,000 objects with a relation between every pair. Measures make that worse. A row of 100 lookalikes that are all "near" each other takes about 3 s, and a row of 200 about 10 s.
