@@ -1,4 +1,4 @@
-import refer { Object, Scene, TooLong, describe }
+import refer { Object, Scene, TooLong, Vocabulary, describe }
 import ./helpers { measured, object, phrases }
 
 test "the large red box on the top shelf" {
@@ -156,4 +156,14 @@ test "a landmark isn't described by an indefinite that could be the object" {
   cups = [object("a", "cup", [("above", "x")]), object("b", "cup", [("above", "y")])]
   tables = [object("x", "table", [("holding", "a")]), object("y", "table")]
   expect phrases(cups[..] + tables) == ["?", "?", "the table holding a cup", "?"]
+}
+
+test "two relations that have the same converse mean the same" {
+  var vocabulary = Vocabulary {}
+  vocabulary.converses.push(("above", "under"))
+  table_and_cat = [object("t", "table"), object("a", "cat", [("under", "t")])]
+  expect phrases(table_and_cat[..] + [object("b", "cat", [("below", "t")])], vocabulary)
+    == ["the table", "?", "?"]
+  expect phrases(table_and_cat[..] + [object("b", "cat")], vocabulary)[1]
+    == "the cat under the table"
 }
