@@ -92,3 +92,25 @@ test "a relation implies its converse, if it has one" {
   scene = Scene([box, Object { id: "lamp", kind: "lamp", relations: [("near", "box")] }])
   expect scene.things[1].relations[0] == ["near", "above"]
 }
+
+type Relation = over | under | above | below | near
+
+test "a scene has just the relations that follow from those given" (
+  pairs: List<(Relation, Relation)>,
+  given: Relation,
+) {
+  converses: List<(Text, Text)> = pairs.map(((one, other)) => ("{one.name}", "{other.name}"))
+  box = Object { id: "box", kind: "box", relations: [(given.name, "lamp")] }
+  scene = Scene([box, Object { id: "lamp", kind: "lamp" }], Vocabulary { converses })
+
+  var there = Set.of(["{given.name}"]), back = Set<Text>()
+  for _ in 0..2 * Relation.all.size {
+    for (one, other) in converses + converses.map(pair => (pair.1, pair.0)) {
+      if there.has(one) { back.add(other) }
+      if back.has(one) { there.add(other) }
+    }
+  }
+
+  expect Set.of(scene.things[0].relations[1]) == there
+  expect Set.of(scene.things[1].relations.get(0) else []) == back
+}
