@@ -18,6 +18,7 @@
 - A comparison or an ordinal is among the objects that fit the rest of the phrase. All of them need the measure, and there can be no tie at or before the object's place.
 - A word has one meaning in a scene. If an attribute or an earlier scale has "left", the comparison says "leftmost", and if that's taken too, that end of the scale isn't used. If two ends are counted from the same place, only the first is, and the other says "the second outermost box".
 - A comparison, an ordinal, "other" or a relation is left out of a phrase where its words could be read another way with the scene's terms, and another phrase is sought. If some kind is "left glove", the glove on the left is "the leftmost glove". Kinds and attributes never give way, and where two relations clash, both do.
+- Converses are followed all the way. If "under" and "below" both have the converse "above", a cat that's under a table is also below it.
 - An `article` of "the" is never used for one of several objects.
 - Words that differ only in case or spacing are one word, spelled as it first appeared. An invisible character, such as a zero-width space, counts as a letter. Ids, and the names of attributes and scales, are compared exactly.
 - A word fits an object whichever attribute it belongs to. If a scene has both "dark red" and an object that's "dark" and "red", they count as the same, and likewise for a noun such as "coffee cup", or a "red" "wine glass" and a "red wine" "glass".

@@ -237,12 +237,30 @@ fn add_relations(
       relation = spellings.standard(words, object.id)
       landmark = positions.get(id) else fail :unknown_landmark(id)
       if landmark == position { fail :related_to_itself(id) }
-      relate(edit things, position, relation, landmark)
-      for (given, implied) in converses {
-        if given == relation { relate(edit things, landmark, implied, position) }
+      for (implied, is_reversed) in implied_by(relation, converses) {
+        if is_reversed {
+          relate(edit things, landmark, implied, position)
+        } else {
+          relate(edit things, position, implied, landmark)
+        }
       }
     }
   }
+}
+
+// Returns a relation, its converses, their converses and so on, each with whether it runs the
+// other way. If "under" and "below" both have the converse "above", then each implies the other.
+fn implied_by(relation: Text, converses: [(Text, Text)]) -> List<(Text, Bool)> {
+  var implied: List<(Text, Bool)> = [(relation, false)], next = 0
+  while next < implied.size {
+    for (given, converse) in converses {
+      if given == implied[next].0 { implied.push_unique((converse, not implied[next].1)) }
+    }
+
+    next += 1
+  }
+
+  implied
 }
 
 fn relate(edit things: [Thing], object: Int, relation: Text, landmark: Int) {
