@@ -167,3 +167,33 @@ test "two relations that have the same converse mean the same" {
   expect phrases(table_and_cat[..] + [object("b", "cat")], vocabulary)[1]
     == "the cat under the table"
 }
+
+test "a landmark's attribute is dropped when a second landmark makes it needless" {
+  expect phrases([
+    object("a", "bowl", [("on", "red"), ("under", "tall")]),
+    object("b", "bowl", [("on", "red"), ("under", "short")]),
+    object("c", "bowl", [("on", "blue"), ("under", "short")]),
+    object("d", "bowl", [("under", "tall")]),
+    object("e", "bowl", [("under", "tall")]),
+    object("red", "red table"),
+    object("blue", "blue table"),
+    object("tall", "tall lamp"),
+    object("short", "short lamp"),
+  ])[0] == "the bowl on a table and under the tall lamp"
+}
+
+test "so is an attribute in a landmark's comparison" {
+  expect phrases([
+    object("a", "bowl", [("by", "0"), ("by", "1"), ("under", "lamp")]),
+    object("b", "bowl", [("by", "0"), ("by", "1"), ("under", "far lamp")]),
+    object("c", "bowl", [("by", "0")]),
+    object("d", "bowl", [("by", "2"), ("under", "lamp")]),
+    object("e", "bowl", [("by", "2"), ("under", "lamp")]),
+    measured(object("0", "box"), "level", 2),
+    measured(object("1", "red box"), "level", 1),
+    measured(object("2", "red box"), "level", 0),
+    object("lamp", "lamp", [("on", "wall")]),
+    object("far lamp", "lamp"),
+    object("wall", "wall"),
+  ])[0] == "the bowl by the top box and under the lamp on the wall"
+}
