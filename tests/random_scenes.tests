@@ -88,6 +88,36 @@ fn check_phrase(listener: Listener, heard: Heard, outer: [Text]) -> List<Text> {
   named
 }
 
+// Returns the phrase without each attribute in turn, including those of its landmarks.
+fn without_each_attribute(heard: Heard) -> List<Heard> {
+  var shorter = List<Heard>()
+  for at, part in heard.parts {
+    if part is :word(_) { shorter.push(without(heard, at)) }
+    :the(relation, landmark) = part else continue
+    for plainer in without_each_attribute(landmark) {
+      shorter.push(with_part(heard, at, :the(relation, plainer)))
+    }
+  }
+
+  shorter
+}
+
+fn with_part(take heard: Heard, at: Int, take part: Part) -> Heard {
+  heard.parts[at] = part
+  heard
+}
+
+// Checks that the object needs what's said of its landmarks, and not just that they do.
+fn check_landmarks_are_needed(listener: Listener, heard: Heard) {
+  meanings = listener.meanings(heard)
+  expect without_each_attribute(heard).filter(each => listener.meanings(each) == meanings) == []
+  for at, part in heard.parts {
+    if part is :the(relation, landmark) and not landmark.parts.is_empty() {
+      expect listener.meanings(with_part(heard, at, :a(relation, landmark.noun))) != meanings
+    }
+  }
+}
+
 // Checks that no attribute of a phrase or its landmarks could give way to more preferred ones, and
 // that landmarks and comparisons only come in where attributes aren't enough.
 fn check_preference(listener: Listener, heard: Heard, preference: [Text]) {
@@ -184,6 +214,7 @@ fn check_description(
   }
 
   named = check_phrase(listener, heard, [])
+  check_landmarks_are_needed(listener, heard)
   check_preference(listener, heard, preference)
   if named.size - 1 > max_landmarks {
     expect conversation.mention(scene, target.id, max_landmarks) fails TooLong { .. }
@@ -253,4 +284,20 @@ fn check_conversation(edit rng: Rng) {
 test "a listener finds the object from its phrase, or no phrase would do" (seed: u64) {
   var rng = random.new(seed)
   for _ in 0..5 { check_conversation(edit rng) }
+}
+
+// The scenes above seldom need two landmarks. Here a crowd of lamps has nothing else to go by.
+test "an object that needs several landmarks says no more of them than it has to" (seed: u64) {
+  var rng = random.new(seed), objects = random_objects(edit rng)
+  landmarks = objects.map(object => object.id)
+  for at in 0..12 {
+    relations: List<(Text, Text)> = landmarks.filter(_ => rng.chance(0.5)).map(id => ("on", id))
+    objects.push(Object { id: "lamp {at}", kind: "lamp", relations })
+  }
+
+  scene = Scene(objects)
+  for target in objects[landmarks.size..] {
+    var conversation = Conversation()
+    _ = check_description(edit conversation, scene, Listener { objects }, target, [], 100)
+  }
 }
