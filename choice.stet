@@ -87,7 +87,52 @@ pub fn choose(scene: Scene, plan: Plan, object: Int, request: Request) -> Descri
 
   usable =
     proposals(scene, plan, object, request).filter(proposal => proposal.singles_out(scene.things))
-  usable.map(proposal => shortest_form(scene, proposal)).min_by(each => plan.effort(each))
+  trimmed = usable.map(proposal => shortest_form(scene, proposal))
+  var easiest = try trimmed.min_by(each => plan.effort(each))
+  if object != request.target { return easiest }
+  while with_plainer_landmark(scene, plan, easiest, request) is some(plainer) {
+    easiest = shortest_form(scene, plainer)
+  }
+
+  easiest
+}
+
+// Swaps one landmark for one that takes less effort, if any will do. A bowl may need "on the red
+// table" until a second landmark is added, and then only "on a table".
+fn with_plainer_landmark(
+  scene: Scene,
+  plan: Plan,
+  description: Description,
+  request: Request,
+) -> Description? {
+  proved require plan.has_landmarks_of(description.details)
+    and suits(description, scene, request)
+    and follows_preference(description, scene)
+  claim if result is some(plainer) {
+    plainer.object == description.object
+      and plainer.identifies(scene.things)
+      and plan.has_landmarks_of(plainer.details)
+      and suits(plainer, scene, request)
+      and is_plain_if_enough(plainer, scene)
+  }
+
+  locations = locations_of(scene, plan, description.object, request)
+  for at, detail in description.details {
+    if detail is not :landmark(_, _) { continue }
+    for location in locations {
+      if not is_plainer(plan, location, detail) { continue }
+      var plainer = description
+      plainer.details[at] = location
+      if plainer.singles_out(scene.things) { return plainer }
+    }
+  }
+
+  none
+}
+
+fn is_plainer(plan: Plan, location: Detail, landmark: Detail) -> Bool {
+  (effort, to_beat) = (plan.detail_effort(location), plan.detail_effort(landmark))
+  effort < to_beat or (effort == to_beat and location is :indefinite(_, _))
 }
 
 // Trims a proposal. This is a function of its own for the proof that preference is followed.
@@ -192,6 +237,7 @@ fn extended(scene: Scene, plan: Plan, start: Description, request: Request) -> L
 
 fn locations_of(scene: Scene, plan: Plan, object: Int, request: Request) -> List<Detail> {
   claim plan.has_landmarks_of(result) and request.allows(object, result)
+  claim every location in result { location is not :other_than(_) }
 
   var locations = List<Detail>(), offered = Set<KindRelation>()
   for landmark, relations in scene.things[object].relations {
