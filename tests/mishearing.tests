@@ -69,6 +69,13 @@ test "an article of the is never said of one of several objects" {
   expect phrases(objects + [object("y", "floor")])[0] == "the bowl on the red floor"
 }
 
+test "an article of the doesn't stop another landmark of its kind from being used" {
+  rugs = [Object { ..object("x", "rug"), article: "the" }, object("y", "rug")]
+  (first, second) = each(("x", "y"), ("y", "x"))
+  bowls = [object("a", "bowl", [("on", first), ("on", second)]), object("b", "bowl")]
+  expect phrases(bowls[..] + rugs)[0] == "the bowl on a rug"
+}
+
 test "only one end of one scale is counted from each place" {
   depth = Scale {
     name: "depth",
