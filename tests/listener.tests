@@ -82,7 +82,7 @@ fn Words.locations(edit self, is_outermost: Bool) -> List<Part> {
 fn Words.location(edit self) -> Part {
   relation = @next()
   if @eat("the") { return :the(relation, @noun_phrase(is_outermost: false)) }
-  expect @eat("a") or @eat("another")
+  expect @eat("a") or @eat("another") or @eat("some")
   :a(relation, @next())
 }
 

@@ -28,6 +28,7 @@ fn random_objects(edit rng: Rng) -> List<Object> {
   for at in 0..count {
     var object = Object { id: "{at}", kind: pick(edit rng, kinds) }
     if object.kind == "mug" { object.also.push("cup") }
+    if rng.chance(0.2) { object.article = pick(edit rng, "the some") }
     if rng.chance(0.3) {
       object.pronoun = if rng.chance(0.5) { "her" } else { none }
     }
@@ -107,14 +108,19 @@ fn with_part(take heard: Heard, at: Int, take part: Part) -> Heard {
   heard
 }
 
+fn meant_by(listener: Listener, heard: Heard) -> Object {
+  meanings = listener.meanings(heard)
+  listener.objects.first_where(each => [each.id] == meanings) else panic("it means one object")
+}
+
 // Checks that the object needs what's said of its landmarks, and not just that they do.
 fn check_landmarks_are_needed(listener: Listener, heard: Heard) {
   meanings = listener.meanings(heard)
   expect without_each_attribute(heard).filter(each => listener.meanings(each) == meanings) == []
   for at, part in heard.parts {
-    if part is :the(relation, landmark) and not landmark.parts.is_empty() {
-      expect listener.meanings(with_part(heard, at, :a(relation, landmark.noun))) != meanings
-    }
+    :the(relation, landmark) = part else continue
+    if landmark.parts.is_empty() or meant_by(listener, landmark).article == "the" { continue }
+    expect listener.meanings(with_part(heard, at, :a(relation, landmark.noun))) != meanings
   }
 }
 
@@ -122,8 +128,7 @@ fn check_landmarks_are_needed(listener: Listener, heard: Heard) {
 // that landmarks and comparisons only come in where attributes aren't enough.
 fn check_preference(listener: Listener, heard: Heard, preference: [Text]) {
   meanings = listener.meanings(heard)
-  object =
-    listener.objects.first_where(each => [each.id] == meanings) else panic("it means one object")
+  object = meant_by(listener, heard)
   if listener.meanings(by_attributes(object)) == meanings {
     expect heard.parts.all(part => part is :word(_) | :other)
   }
@@ -158,7 +163,7 @@ fn can_name(listener: Listener, object: Object, landmarks: Set<Text>, is_target:
   for to in listener.objects {
     for relation in ["on", "near", "above", "below"] {
       if not is_related(object, relation, to) { continue }
-      if is_target { full.parts.push(:a(relation, to.kind)) }
+      if is_target and to.article != "the" { full.parts.push(:a(relation, to.kind)) }
       if landmarks.has(to.id) { full.parts.push(:known(relation, to)) }
     }
   }
