@@ -239,13 +239,13 @@ fn locations_of(scene: Scene, plan: Plan, object: Int, request: Request) -> List
   claim plan.has_landmarks_of(result) and request.allows(object, result)
   claim every location in result { location is not :other_than(_) }
 
-  var locations = List<Detail>(), offered = Set<KindRelation>()
+  var locations = List<Detail>(), offered = Set<(KindRelation, Text?)>()
   for landmark, relations in scene.things[object].relations {
     thing = scene.things[landmark]
     for relation in relations {
       // This goes first, so that "on a table" wins a tie with "on the red table".
       kind_relation = KindRelation { relation, kind: thing.kind }
-      if object == request.target and offered.add(kind_relation) {
+      if object == request.target and offered.add((kind_relation, thing.article)) {
         locations.push(:indefinite(kind_relation, thing.article else english.article(thing.kind)))
       }
 
