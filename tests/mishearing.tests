@@ -1,4 +1,4 @@
-import refer { Conversation, Object, Scale, ScaleEnd, Scene, Vocabulary }
+import refer { Conversation, Object, Scale, ScaleEnd, Scene, Vocabulary, describe }
 import ./helpers { measured, object, phrases }
 
 fn row(kind: Str, scale: Str, count: Int) -> List<Object> {
@@ -116,4 +116,14 @@ test "a list of landmarks gives way to a kind that has a comma" {
 
   expect phrases(objects)[..2]
     == ["the {title}", "the table under the lamp, on the rug and by a door"]
+}
+
+test "a landmark that gives way doesn't count toward max_landmarks" {
+  scene = Scene([
+    Object { id: "toy", kind: "jack in the box" },
+    object("a", "jack", [("in", "box")]),
+    object("b", "jack"),
+    object("box", "box"),
+  ])
+  expect describe(scene, "a", max_landmarks: 0) == "the jack in a box"
 }
