@@ -1,4 +1,5 @@
-// Checks that two objects never get the same text, in scenes whose words are drawn to overlap.
+// Checks the phrases in scenes whose words are drawn to overlap. Above all, two objects never get
+// the same text.
 
 import random { Rng }
 import refer { Ambiguous, Conversation, Object, Scale, ScaleEnd, Scene, Vocabulary, describe }
@@ -168,5 +169,27 @@ test "no two objects get the same text, though some are built from the words of 
     } else {
       add_mimic(edit objects, words, edit rng)
     }
+  }
+}
+
+fn outcome(scene: Scene, id: Str, max_landmarks: Size) -> Text {
+  describe(scene, id, max_landmarks) catch problem { "{problem}" }
+}
+
+test "a limit changes nothing for a phrase that's within it, or an object that has none" (
+  seed: u64,
+) {
+  var rng = random.new(seed)
+  var objects = random_objects(edit rng)
+  for text in texts(Scene(objects), objects, Conversation()) {
+    add_mimic(edit objects, text.words().map(word => "{word}")[1..], edit rng)
+  }
+
+  scene = Scene(objects)
+  for object in objects {
+    unlimited = outcome(scene, object.id, Size.largest())
+
+    // Each landmark that counts has a "the".
+    expect outcome(scene, object.id, unlimited.count(" the")) == unlimited
   }
 }
