@@ -28,4 +28,4 @@
 - A `pronoun` is said as given, even if it sounds like another object's phrase.
 - After a `note` of several objects, or of none, nothing is "it".
 - Where a second landmark could belong to either of two nouns, the phrase says "that is both … and …".
-- `max_landmarks` refuses a phrase, and doesn't steer the search to another. It's there because a phrase can double in length with each level of landmarks.
+- `max_landmarks` refuses a phrase, and doesn't steer the search to another. It's there because a phrase can double in length with each level of landmarks. An indefinite landmark doesn't count. A draft that's over both the limit and 100 is refused without asking whether it would give way to a shorter one.

@@ -59,7 +59,7 @@ pub fn Plan.detail_effort(self, detail: Detail) -> Int {
 // none if there are more than `limit`.
 pub fn Plan.landmarks_named(self, object: Int, limit: Size) -> List<Int>? {
   claim if every detail in @entries[object].description.details { detail is not :landmark(_, _) } {
-    result is not none
+    result is some(landmarks) and landmarks.is_empty()
   }
 
   var named = @entries[object].description.landmarks(), next = 0

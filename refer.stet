@@ -154,17 +154,20 @@ fn phrase_for(scene: Scene, id: Str, recent: Set<Text>, max_landmarks: Size) -> 
 
   object = scene.positions.get(id) else fail NotInView { id }
   var request = Request { target: object, mentioned: recent }
+
+  // A draft that's over a low limit is still read back, since it may give way to a shorter one.
+  max_in_draft = max(max_landmarks, default_max_landmarks)
   loop {
     plan = search.plan_for(scene, request) else fail Ambiguous {
       id,
       lookalikes: scene.ids_of(choice.by_attributes(scene, object).rivals(scene.things)),
     }
 
-    landmarks = plan.landmarks_named(object, max_landmarks) else fail TooLong { id, max_landmarks }
+    landmarks = plan.landmarks_named(object, max_in_draft) else fail TooLong { id, max_landmarks }
     pieces = english.phrase(scene, plan, object)
-    part = scene.lexicon.misheard(pieces) else return Phrase {
-      text: english.text_of(pieces),
-      mentioned: scene.ids_of([object] + landmarks),
+    part = scene.lexicon.misheard(pieces) else {
+      if landmarks.size > max_landmarks { fail TooLong { id, max_landmarks } }
+      return Phrase { text: english.text_of(pieces), mentioned: scene.ids_of([object] + landmarks) }
     }
 
     // The search goes again without the part that could be misheard.
