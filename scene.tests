@@ -4,7 +4,7 @@ test "two objects can't share an id" {
 }
 
 test "a blank word is refused, since nobody could hear it" {
-  blank = each("", " \t", "\u{a0}")
+  blank = each("", " \t", "\u{a0}", "\u{200b}", "\u{ad} \u{0}")
   object = each(
     Object { id: "a", kind: blank },
     Object { id: "a", kind: "box", also: [blank] },

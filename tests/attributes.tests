@@ -124,3 +124,15 @@ test "a noun doesn't sound like attributes that have a noun after them" {
   objects = [Object { id: "a", kind: "red wine" }, object("b", "red wine box")]
   expect phrases(objects) == ["the red wine", "the box"]
 }
+
+test "an invisible character, or a space after a comma, doesn't tell two objects apart" {
+  (one, other) = each(("red", "red\u{200b}"), ("red", "\u{feff}red"), ("red, tall", "red,tall"))
+  expect phrases([glass("a", "glass", one), glass("b", "glass", other)]) == ["?", "?"]
+}
+
+test "flags that differ only in their tag characters look different" {
+  england = "\u{1f3f4}\u{e0067}\u{e0062}\u{e0065}\u{e006e}\u{e0067}\u{e007f}"
+  wales = "\u{1f3f4}\u{e0067}\u{e0062}\u{e0077}\u{e006c}\u{e0073}\u{e007f}"
+  expect phrases([glass("a", "glass", england), glass("b", "glass", wales)])
+    == ["the {england} glass", "the {wales} glass"]
+}
