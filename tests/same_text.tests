@@ -193,3 +193,40 @@ test "a limit changes nothing for a phrase that's within it, or an object that h
     expect outcome(scene, object.id, unlimited.count(" the")) == unlimited
   }
 }
+
+const invisibles: List<Text> = ["\u{0}", "\u{ad}", "\u{200b}", "\u{200e}", "\u{fe0f}", "\u{feff}"]
+
+// Writes a term in another way that reads the same.
+fn disguised(term: Str, edit rng: Rng) -> Text {
+  var text = ""
+  for char in term.chars {
+    if rng.chance(0.1) { text.add(invisibles[rng.below(invisibles.size)]) }
+    if char == ' ' and rng.chance(0.3) { text.add("\u{a0}\u{200b}") }
+    text.add(if rng.chance(0.1) { "{char}".upper_ascii() } else { "{char}" })
+  }
+
+  text
+}
+
+fn as_read(take text: Text) -> Text {
+  for invisible in invisibles { text = text.replace(invisible, "") }
+  text
+}
+
+test "phrases read the same however their words were typed" (seed: u64) {
+  var rng = random.new(seed)
+  var objects = random_objects(edit rng)
+  for text in texts(Scene(objects), objects, Conversation()).first_items(2) {
+    add_mimic(edit objects, text.words().map(word => "{word}")[1..], edit rng)
+  }
+
+  expected = texts(Scene(objects), objects, Conversation())
+  for edit object in objects {
+    object.kind = disguised(object.kind, edit rng)
+    object.article = object.article.map(article => disguised(article, edit rng))
+    for edit attribute in object.attributes { attribute.1 = disguised(attribute.1, edit rng) }
+    for edit relation in object.relations { relation.0 = disguised(relation.0, edit rng) }
+  }
+
+  expect texts(Scene(objects), objects, Conversation()).map(text => as_read(text)) == expected
+}
