@@ -3,8 +3,8 @@
 // both forms, each object that has one is given the other, so that two objects can't get the same
 // text by different routes.
 
-import unicode
 import ./scene { Thing, have_same_ids }
+import ./spelling { sound_of }
 
 // A noun or an adjective, of one word or several.
 data Term { text: Text, is_noun: Bool }
@@ -83,7 +83,7 @@ fn same_sounding(things: [Thing]) -> List<(Wording, Wording)> {
   pairs
 }
 
-// The terms in a scene. A term's sound is its words, without regard to case.
+// The terms in a scene.
 type Glossary {
   owners: Map<Term, List<Int>> = Map(),
   by_sound: Map<Text, List<Term>> = Map(),
@@ -97,7 +97,7 @@ fn Glossary.new(things: [Thing]) -> Glossary {
   }
 
   for term, _ in glossary.owners {
-    glossary.by_sound.get_or_insert(unicode.name_key(term.text), []).push(term)
+    glossary.by_sound.get_or_insert(sound_of(term.text), []).push(term)
   }
 
   for sound, _ in glossary.by_sound {

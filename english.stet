@@ -3,6 +3,7 @@
 import ./description { Description, Detail, Part, Rank }
 import ./plan { Plan }
 import ./scene { Adjective, Scene }
+import ./spelling { sound_of }
 
 // The job that some words do in a phrase.
 pub type WordClass =
@@ -85,7 +86,7 @@ fn add_description(
       // allow(deep-input): the caller has checked the phrase against max_landmarks.
       add_description(edit pieces, scene, plan, landmark, is_landmark: true)
     } else if location is :indefinite(to, given) {
-      is_another = to.kind == description.kind and given is "a" | "an"
+      is_another = to.kind == description.kind and sound_of(given) is "a" | "an"
       pieces.push(Piece { text: to.relation, class: :relation, part })
       pieces.push(Piece { text: if is_another { "another" } else { given }, class: :article, part })
       pieces.push(Piece { text: to.kind, class: :noun })
@@ -154,7 +155,7 @@ fn rank_before_noun(object: Int, rank: Rank, rival_count: Int) -> List<Piece> {
 
 // Guesses the indefinite article from a noun's spelling.
 pub fn article(noun: Str) -> Text {
-  lower = noun.lower_ascii()
+  lower = sound_of(noun)
   if ["eu", "ewe", "uk", "uni", "usb", "use", "ute"].any(start => lower.starts_with(start)) {
     return "a"
   }

@@ -5,10 +5,10 @@
 // relations are the same in each reading, then only its attributes and nouns could differ, and
 // compounds.stet has made those mean the same.
 
-import unicode
 import ./description { Part }
 import ./english { Piece, WordClass }
 import ./scene { Direction, Thing }
+import ./spelling { words_of }
 
 // Every term that a phrase could have in one scene, apart from ordinals.
 pub type Lexicon {
@@ -58,10 +58,6 @@ pub fn Lexicon.new(things: [Thing], directions: [Direction]) -> Lexicon {
   }
 
   lexicon
-}
-
-fn words_of(text: Str) -> List<Text> {
-  unicode.name_key(text).replace(",", " , ").words().map(word => "{word}")
 }
 
 // What a listener expects next. In a "counted" state, an ordinal has yet to get its "from the

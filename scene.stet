@@ -1,8 +1,8 @@
 // The objects in view: as a caller gives them, and as they're kept once they've been checked.
 
-import unicode
 import ./compounds
 import ./hearing { Lexicon }
+import ./spelling { sound_of }
 import ./vocabulary { Scale, ScaleEnd, Vocabulary }
 
 pub data Object {
@@ -307,9 +307,9 @@ fn directions_for(things: [Thing], scales: [Scale], edit spellings: Spellings) -
 type Spellings { by_key: Map<Text, Text> = Map() }
 
 fn Spellings.standard(edit self, word: Str, owner: Str) -> Text {
-  tidy = unicode.words(word).join(" ")
+  tidy = spelling.tidied(word)
   if tidy.is_empty() { fail SceneError.blank_word(owner) }
-  @by_key.get_or_insert(unicode.name_key(tidy), tidy)
+  @by_key.get_or_insert(sound_of(tidy), tidy)
 }
 
 fn Spellings.standard_end(edit self, end: ScaleEnd, owner: Str) -> ScaleEnd {
