@@ -68,3 +68,9 @@ test "an object that has left the view is neither it nor a reason to say other" 
   expect conversation.mention(later, "red") fails NotInView { id: "red" }
   expect conversation.mention(later, "blue") == "the box"
 }
+
+test "the pronoun it and the word IT keep their own spellings" {
+  managers = [object("a", "IT manager"), object("b", "HR manager")]
+  expect talk(managers, "a a") == "the IT manager, it"
+  expect talk([object("a", "IT"), object("b", "box")], "b b") == "the box, it"
+}

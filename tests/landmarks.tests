@@ -197,3 +197,9 @@ test "so is an attribute in a landmark's comparison" {
     object("wall", "wall"),
   ])[0] == "the bowl by the top box and under the lamp on the wall"
 }
+
+test "a relation isn't spelled like an attribute that sounds the same" {
+  bowls = [object("a", "bowl", [("on", "t")]), object("b", "bowl")]
+  expect phrases(bowls[..] + [object("t", "table"), object("s", "ON switch")])[0]
+    == "the bowl on the table"
+}
