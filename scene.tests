@@ -1,3 +1,5 @@
+import arrays
+
 test "two objects can't share an id" {
   objects = [Object { id: "a", kind: "box" }, Object { id: "a", kind: "cup" }]
   expect Scene(objects) fails :duplicate_id("a")
@@ -113,4 +115,30 @@ test "a scene has just the relations that follow from those given" (
 
   expect Set.of(scene.things[0].relations[1]) == there
   expect Set.of(scene.things[1].relations.get(0) else []) == back
+}
+
+table Casing | text: Str {
+  lower      | "top"
+  title      | "Top"
+  upper      | "TOP"
+}
+
+test "a word keeps its spelling, whatever other jobs it has" (casings: [Casing; 6]) {
+  [noun, article, pronoun, adjective, relation, origin] = arrays.map(casings, each => each.text)
+  object = Object {
+    id: "a",
+    kind: noun,
+    article,
+    pronoun,
+    attributes: [("grade", adjective)],
+    measures: [("length", 1.0)],
+    relations: [(relation, "b")],
+  }
+
+  scale = Scale { ..length(), low: ScaleEnd("least", "least", origin) }
+  scene = Scene([object, Object { id: "b", kind: "Least" }], Vocabulary { scales: [scale] })
+  thing = scene.things[0]
+  expect thing.kind == noun and thing.article == article and thing.pronoun == pronoun
+  expect thing.adjectives[0].word == adjective and thing.relations[1] == [relation]
+  expect scene.directions[0].words == scale.low
 }
