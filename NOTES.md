@@ -20,7 +20,7 @@
 - A comparison, an ordinal, "other" or a relation is left out of a phrase where its words could be read another way with the scene's terms, and another phrase is sought. If some kind is "left glove", the glove on the left is "the leftmost glove". Kinds and attributes never give way, and where two relations clash, both do.
 - Converses are followed all the way. If "under" and "below" both have the converse "above", a cat that's under a table is also below it.
 - An `article` of "the" is never used for one of several objects.
-- Words that differ only in case, spacing or invisible characters are one word, spelled as it first appeared. A word that has only invisible characters is blank. Letters that merely look alike, such as a Latin and a Cyrillic "a", differ. Ids, and the names of attributes and scales, are compared exactly.
+- Words that differ only in case, spacing or invisible characters are one word. A noun is spelled as it first appeared among the nouns, and likewise an attribute or a relation. A word that has only invisible characters is blank. Letters that merely look alike, such as a Latin and a Cyrillic "a", differ. Ids, and the names of attributes and scales, are compared exactly.
 - A word fits an object whichever attribute it belongs to. If a scene has both "dark red" and an object that's "dark" and "red", they count as the same, and likewise for a noun such as "coffee cup", or a "red" "wine glass" and a "red wine" "glass".
 - An object is always called by its `kind`. Its `also` nouns, and words that it has only by sounding like another object, just make it a rival to others.
 - "It", "other" and indefinite landmarks apply only to the object being described, and never to a landmark. An indefinite landmark has no attributes, and "other" is never joined to a comparison.

@@ -1,6 +1,7 @@
 // The objects in view: as a caller gives them, and as they're kept once they've been checked.
 
 import ./compounds
+import ./english { WordClass }
 import ./hearing { Lexicon }
 import ./spelling { sound_of }
 import ./vocabulary { Scale, ScaleEnd, Vocabulary }
@@ -163,10 +164,10 @@ pub fn Scene.new(objects: [Object], vocabulary: Vocabulary = Vocabulary {}) -> S
 
     things.push(Thing {
       id: object.id,
-      kind: spellings.standard(object.kind, object.id),
-      also: object.also.map(noun => spellings.standard(noun, object.id)),
-      article: object.article.map(word => spellings.standard(word, object.id)),
-      pronoun: object.pronoun.map(word => spellings.standard(word, object.id)),
+      kind: spellings.standard(:noun, object.kind, object.id),
+      also: object.also.map(noun => spellings.standard(:noun, noun, object.id)),
+      article: object.article.map(word => as_said(word, object.id)),
+      pronoun: object.pronoun.map(word => as_said(word, object.id)),
       adjectives: adjectives_of(object, vocabulary, edit spellings),
       measures: measures_of(object, vocabulary.scales),
     })
@@ -174,7 +175,7 @@ pub fn Scene.new(objects: [Object], vocabulary: Vocabulary = Vocabulary {}) -> S
 
   compounds.equate(edit things)
   add_relations(edit things, objects, positions, vocabulary, edit spellings)
-  directions = directions_for(things, vocabulary.scales, edit spellings)
+  directions = directions_for(things, vocabulary.scales)
   lexicon = Lexicon(things, directions)
   Scene { things, positions, directions, lexicon }
 }
@@ -192,7 +193,7 @@ fn adjectives_of(
   preferred_first =
     object.attributes.sorted_by(((name, _)) => preference.find(name) else preference.size)
   preferred_first.map(((name, word)) => Adjective {
-    word: spellings.standard(word, object.id),
+    word: spellings.standard(:adjective, word, object.id),
     slot: vocabulary.word_order.find(name) else -1,
   })
 }
@@ -227,14 +228,14 @@ fn add_relations(
 
   var converses = List<(Text, Text)>()
   for pair in vocabulary.converses {
-    one = spellings.standard(pair.0, "converses")
-    other = spellings.standard(pair.1, "converses")
+    one = spellings.standard(:relation, pair.0, "converses")
+    other = spellings.standard(:relation, pair.1, "converses")
     converses.extend([(one, other), (other, one)])
   }
 
   for position, object in objects {
     for (words, id) in object.relations {
-      relation = spellings.standard(words, object.id)
+      relation = spellings.standard(:relation, words, object.id)
       landmark = positions.get(id) else fail :unknown_landmark(id)
       if landmark == position { fail :related_to_itself(id) }
       for (implied, is_reversed) in implied_by(relation, converses) {
@@ -276,17 +277,18 @@ fn relate(edit things: [Thing], object: Int, relation: Text, landmark: Int) {
 // scene, so where a glove has the attribute "left", the one further left is "the leftmost glove".
 // If that word is taken too, the direction is left out. Likewise only one direction is counted from
 // "the left".
-fn directions_for(things: [Thing], scales: [Scale], edit spellings: Spellings) -> List<Direction> {
-  var taken = Set.of(things.flat_map(thing => thing.adjectives.map(adjective => adjective.word)))
+fn directions_for(things: [Thing], scales: [Scale]) -> List<Direction> {
+  adjectives = Set.of(things.flat_map(thing => thing.adjectives.map(adjective => adjective.word)))
+  var taken = Set.of(adjectives.map(word => sound_of(word)))
   var directions = List<Direction>(), origins = Set<Text>()
   for position, scale in scales {
     if not things.any(thing => thing.measures.has(position)) { continue }
     for is_high_first in [false, true] {
       end = if is_high_first { scale.high } else { scale.low }
-      var words = spellings.standard_end(end, scale.name)
-      if not taken.add(words.of_many) { continue }
-      if not taken.add(words.of_two) { words.of_two = words.of_many }
-      if words.counted_from is some(origin) and not origins.add(origin) {
+      var words = end_as_said(end, scale.name)
+      if not taken.add(sound_of(words.of_many)) { continue }
+      if not taken.add(sound_of(words.of_two)) { words.of_two = words.of_many }
+      if words.counted_from is some(origin) and not origins.add(sound_of(origin)) {
         words.counted_from = none
       }
 
@@ -303,19 +305,23 @@ fn directions_for(things: [Thing], scales: [Scale], edit spellings: Spellings) -
 }
 
 // A listener can't tell "Red" from "red", so each word is kept as it was first spelled, and can
-// then be compared with ==.
-type Spellings { by_key: Map<Text, Text> = Map() }
+// then be compared with == to others of its class. An "ON" switch doesn't respell "on the table".
+type Spellings { by_sound: Map<(WordClass, Text), Text> = Map() }
 
-fn Spellings.standard(edit self, word: Str, owner: Str) -> Text {
-  tidy = spelling.tidied(word)
-  if tidy.is_empty() { fail SceneError.blank_word(owner) }
-  @by_key.get_or_insert(sound_of(tidy), tidy)
+fn Spellings.standard(edit self, class: WordClass, word: Str, owner: Str) -> Text {
+  @by_sound.get_or_insert((class, sound_of(word)), as_said(word, owner))
 }
 
-fn Spellings.standard_end(edit self, end: ScaleEnd, owner: Str) -> ScaleEnd {
+fn as_said(word: Str, owner: Str) -> Text {
+  tidy = spelling.tidied(word)
+  if tidy.is_empty() { fail SceneError.blank_word(owner) }
+  tidy
+}
+
+fn end_as_said(end: ScaleEnd, owner: Str) -> ScaleEnd {
   ScaleEnd {
-    of_two: @standard(end.of_two, owner),
-    of_many: @standard(end.of_many, owner),
-    counted_from: end.counted_from.map(origin => @standard(origin, owner)),
+    of_two: as_said(end.of_two, owner),
+    of_many: as_said(end.of_many, owner),
+    counted_from: end.counted_from.map(origin => as_said(origin, owner)),
   }
 }
