@@ -22,3 +22,15 @@ test "objects that are all near each other are found to be ambiguous without try
 
   expect describe(Scene(heap), "0") fails refer.Ambiguous { id: "0", .. }
 }
+
+test "attributes that overlap in millions of ways don't fill memory" {
+  colors = ["red", "white", "blue", "green"]
+  var quilt = object("quilt", "quilt")
+  for one in colors {
+    for other in colors {
+      quilt.attributes.push(("color", if one == other { "{one}" } else { "{one} {other}" }))
+    }
+  }
+
+  _ = Scene([quilt]) catch _ { return }
+}
