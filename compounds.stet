@@ -15,12 +15,12 @@ type Wording = List<Term>
 // Two wordings that start alike. `lead` has the words that only the longer one has said so far.
 data Overlap { longer: Wording, shorter: Wording, lead: Text }
 
-pub fn equate(edit things: [Thing]) {
+pub fn equate(edit things: [Thing], max_overlaps: Size) {
   claim have_same_ids(things, old things)
 
   // Each wording is filed under its last term, with one that sounds the same.
   var twins = Map<Term, Set<(Wording, Wording)>>()
-  for (one, other) in same_sounding(things) {
+  for (one, other) in same_sounding(things, max_overlaps) {
     twins.get_or_insert(one[one.size - 1], Set()).add((one, other))
     twins.get_or_insert(other[other.size - 1], Set()).add((other, one))
   }
@@ -44,7 +44,10 @@ fn missing_twin(thing: Thing, twins: Map<Term, Set<(Wording, Wording)>>) -> Word
 
 // Returns pairs of wordings that have the same words, where each is true of some object. It keeps
 // adding a term to the shorter of two wordings, until they end together.
-fn same_sounding(things: [Thing]) -> List<(Wording, Wording)> {
+fn same_sounding(things: [Thing], max_overlaps: Size) -> List<(Wording, Wording)> {
+  claim terminates
+  claim if succeeds { result.size <= max_overlaps }
+
   glossary = Glossary(things)
   var pairs = List<(Wording, Wording)>(), overlaps = List<Overlap>()
   for sound, terms in glossary.by_sound {

@@ -173,7 +173,7 @@ pub fn Scene.new(objects: [Object], vocabulary: Vocabulary = Vocabulary {}) -> S
     })
   }
 
-  compounds.equate(edit things)
+  compounds.equate(edit things, vocabulary.max_overlaps)
   add_relations(edit things, objects, positions, vocabulary, edit spellings)
   directions = directions_for(things, vocabulary.scales)
   lexicon = Lexicon(things, directions)

@@ -10,6 +10,9 @@ pub data Vocabulary {
   // Pairs of relations that imply each other. If a lamp is "above" a box, a listener also sees a
   // box that's "below" the lamp, whether or not the box lists that.
   converses: List<(Text, Text)> = english_converses,
+  // How many ways the scene's terms may overlap, as "dark red" does with "dark" and "red".
+  // Without a limit, sixteen attributes that chain together take gigabytes.
+  max_overlaps: Size = 100_000,
 }
 
 // Something that's measured by a number, such as size or position from left to right.
