@@ -31,7 +31,7 @@ demo/main.stet is a longer example, which also handles ambiguity. Build it with 
 ## Calls
 | Call | What it does |
 |-|-|
-| `Scene(objects, vocabulary)` | Checks the objects, and fails with a `SceneError` if they're malformed. Make a new one when the view changes. |
+| `Scene(objects, vocabulary)` | Checks the objects, and fails with a `SceneError` if they're malformed, or if their words overlap in more ways than `Vocabulary.max_overlaps` allows, which is 100,000 by default. Make a new one when the view changes. |
 | `describe(scene, id)` | Returns a phrase that fits that object and no other. |
 | `Conversation(memory: 3)` | Starts a conversation, which remembers that many turns. |
 | `talk.mention(scene, id)` | Like `describe`, but may say "it" or "the other box". It takes one turn. |

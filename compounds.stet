@@ -3,7 +3,7 @@
 // both forms, each object that has one is given the other, so that two objects can't get the same
 // text by different routes.
 
-import ./scene { Thing, have_same_ids }
+import ./scene { SceneError, Thing, have_same_ids }
 import ./spelling { sound_of }
 
 // A noun or an adjective, of one word or several.
@@ -49,29 +49,33 @@ fn same_sounding(things: [Thing], max_overlaps: Size) -> List<(Wording, Wording)
   claim if succeeds { result.size <= max_overlaps }
 
   glossary = Glossary(things)
-  var pairs = List<(Wording, Wording)>(), overlaps = List<Overlap>()
+  var pairs = List<(Wording, Wording)>(), overlaps = Deque<Overlap>(), allowed = max_overlaps
   for sound, terms in glossary.by_sound {
     for opening in openings_of(sound) {
       for start in glossary.by_sound.get(opening) else continue {
         lead = sound[opening.size + 1..]
         for term in terms {
-          overlaps.push(Overlap { longer: [term], shorter: [start], lead })
+          overlaps.push_back(Overlap { longer: [term], shorter: [start], lead })
         }
       }
     }
   }
 
-  while overlaps.pop() is some(overlap) {
+  while overlaps.pop_front() is some(overlap) {
+    decreases overlaps.size + allowed
+
     if ends_in_noun(overlap.shorter) { continue }
     lead = overlap.lead
     for sound in openings_of(lead) + [lead] + (glossary.by_opening.get(lead) else []) {
       for term in glossary.by_sound.get(sound) else continue {
         grown = overlap.shorter + [term]
-        if not glossary.owners[term].any(owner => can_supply(things[owner], grown)) { continue }
+        owner = glossary.owners[term].first_where(at => can_supply(things[at], grown)) else continue
+        if allowed == 0 { fail SceneError.too_many_overlaps(things[owner].id) }
+        allowed -= 1
         if sound.size < lead.size {
-          overlaps.push(Overlap { ..overlap, shorter: grown, lead: lead[sound.size + 1..] })
+          overlaps.push_back(Overlap { ..overlap, shorter: grown, lead: lead[sound.size + 1..] })
         } else if sound.size > lead.size {
-          overlaps.push(Overlap {
+          overlaps.push_back(Overlap {
             longer: grown,
             shorter: overlap.longer,
             lead: sound[lead.size + 1..],

@@ -34,6 +34,7 @@ pub type SceneError =
   | bad_measure(Text, Text)  // This holds an object's id and a scale's name.
   | unknown_landmark(Text)
   | related_to_itself(Text)
+  | too_many_overlaps(Text)
 
 pub SceneError is Shown {
   fn text(self) -> Text {
@@ -46,6 +47,7 @@ pub SceneError is Shown {
       :bad_measure(id, name) => "the {name} of {id} has to be a single finite number"
       :unknown_landmark(id) => "a relation names {id}, which isn't in the scene"
       :related_to_itself(id) => "{id} has a relation to itself"
+      :too_many_overlaps(id) => "the words of {id} take the scene past max_overlaps"
     }
   }
 }

@@ -1,4 +1,4 @@
-import refer { Object, Scene, describe }
+import refer { Object, Scene, Vocabulary, describe }
 import ./helpers { measured, object }
 
 test "an object is found in a row of ten thousand" {
@@ -32,5 +32,15 @@ test "attributes that overlap in millions of ways don't fill memory" {
     }
   }
 
-  _ = Scene([quilt]) catch _ { return }
+  expect Scene([quilt], Vocabulary { max_overlaps: 5000 }) fails :too_many_overlaps("quilt")
+}
+
+test "ten thousand objects that each sound like another are within the usual limit" {
+  var objects = List<Object>()
+  for at in 0..5000 {
+    objects.push(Object { id: "whole {at}", kind: "{at} piece jigsaw" })
+    objects.push(object("apart {at}", "{at} piece jigsaw"))
+  }
+
+  expect describe(Scene(objects), "whole 7") fails refer.Ambiguous { lookalikes: ["apart 7"], .. }
 }

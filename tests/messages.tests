@@ -24,4 +24,5 @@ test message {
   :bad_measure("tea", "size") => "the size of tea has to be a single finite number"
   :unknown_landmark("oak")    => "a relation names oak, which isn't in the scene"
   :related_to_itself("tea")   => "tea has a relation to itself"
+  :too_many_overlaps("tea")   => "the words of tea take the scene past max_overlaps"
 }
