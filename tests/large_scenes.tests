@@ -44,3 +44,14 @@ test "ten thousand objects that each sound like another are within the usual lim
 
   expect describe(Scene(objects), "whole 7") fails refer.Ambiguous { lookalikes: ["apart 7"], .. }
 }
+
+test "a box is found in a row of a hundred that are all near each other, half with labels" {
+  row = List.filled_by(100, at => {
+    var box =
+      measured(object("{at}", if at % 2 == 1 { "no.{at} box" } else { "box" }), "across", at)
+    for other in 0..at { box.relations.push(("near", "{other}")) }
+    box
+  })
+
+  expect describe(Scene(row), "50") == "the 50th box from the right"
+}
