@@ -55,3 +55,23 @@ test "a box is found in a row of a hundred that are all near each other, half wi
 
   expect describe(Scene(row), "50") == "the 50th box from the right"
 }
+
+// Each of these takes a few seconds at most, so a search that grows too fast meets the time limit.
+test "a scene with a relation between every pair is searched in time, whatever else it has" {
+  relation = each("near", "to the right of")
+  has_labels = each(false, true)
+  boxes_per_size = each(1, 2, 80)
+  row = List.filled_by(80, at => {
+    var box = measured(object("{at}", "box"), "size", at / boxes_per_size)
+    if has_labels and at % 2 == 1 { box.attributes.push(("label", "no.{at}")) }
+    for other in 0..at { box.relations.push((relation, "{other}")) }
+    box
+  })
+
+  has_phrase = boxes_per_size == 1 or (has_labels and (boxes_per_size == 2 or relation != "near"))
+  if has_phrase {
+    expect describe(Scene(row), "40") succeeds
+  } else {
+    expect describe(Scene(row), "40") fails refer.Ambiguous { .. }
+  }
+}
