@@ -85,9 +85,7 @@ pub fn choose(scene: Scene, plan: Plan, object: Int, request: Request) -> Descri
   // If its attributes are enough, an object is always described.
   claim if by_attributes(scene, object).identifies(scene.things) { result is not none }
 
-  usable =
-    proposals(scene, plan, object, request).filter(proposal => proposal.singles_out(scene.things))
-  trimmed = usable.map(proposal => shortest_form(scene, proposal))
+  trimmed = proposals(scene, plan, object, request).map(proposal => shortest_form(scene, proposal))
   var easiest = try trimmed.min_by(each => plan.effort(each))
   if object != request.target { return easiest }
   while with_plainer_landmark(scene, plan, easiest, request) is some(plainer) {
@@ -176,22 +174,27 @@ spec fn is_plain_if_enough(proposal: Description, scene: Scene) -> Bool {
     }
 }
 
-// Returns descriptions that are worth trying. They may say too much, or too little.
+// Returns descriptions that single out the object. They may say too much.
 fn proposals(scene: Scene, plan: Plan, object: Int, request: Request) -> List<Description> {
   claim every each in result {
     each.object == object and plan.has_landmarks_of(each.details) and suits(each, scene, request)
   }
 
+  claim every each in result { each.identifies(scene.things) }
   claim every each in result { is_plain_if_enough(each, scene) }
-  claim if by_attributes(scene, object).identifies(scene.things) {
-    any each in result { each.identifies(scene.things) }
-  }
+  claim if by_attributes(scene, object).identifies(scene.things) { not result.is_empty() }
 
   plain = by_attributes(scene, object)
   var starts: List<Description> = [plain]
   if with_other(scene, plain, request) is some(other) { starts.insert(0, other) }
-  if starts.any(start => start.singles_out(scene.things)) { return starts }
-  starts.flat_map(start => extended(scene, plan, start, request))
+  enough = starts.filter(start => start.singles_out(scene.things))
+  prove identical(starts[starts.size - 1], plain)
+  prove if plain.identifies(scene.things) { not enough.is_empty() }
+  if not enough.is_empty() { return enough }
+
+  var longer = List<Description>()
+  for start in starts { longer.append(extended(scene, plan, start, request)) }
+  longer
 }
 
 // Adds "other" as the most preferred detail, if something was mentioned and the object wasn't.
@@ -204,34 +207,50 @@ fn with_other(scene: Scene, plain: Description, request: Request) -> Description
   Description { ..plain, details: [other] + plain.details }
 }
 
-// Adds landmarks for as long as they rule out rivals, and tries a rank in place of each one.
+// Adds landmarks for as long as they rule out rivals, and tries a rank in place of each one. It
+// stops early once the landmarks alone take more effort than a ranked description that works.
 fn extended(scene: Scene, plan: Plan, start: Description, request: Request) -> List<Description> {
   proved require plan.has_landmarks_of(start.details)
     and suits(start, scene, request)
     and start.rank is none
   claim every each in result {
     each.object == start.object
+      and each.identifies(scene.things)
       and plan.has_landmarks_of(each.details)
       and suits(each, scene, request)
   }
 
   locations = locations_of(scene, plan, start.object, request)
   var found = List<Description>(), description = start, rivals = start.rivals(scene.things)
+  var rivals_left = locations.map(location => count_fitting(scene, location, rivals))
+  var least_effort = Int.max_value()
   while not rivals.is_empty() {
     invariant description.object == start.object and plan.has_landmarks_of(description.details)
     invariant suits(description, scene, request) and description.rank is none
     invariant every each in found {
       each.object == start.object
+        and each.identifies(scene.things)
         and plan.has_landmarks_of(each.details)
         and suits(each, scene, request)
     }
 
-    found.append(ranked(scene, description, rivals, request.avoided))
-    location = most_telling(scene, plan, locations, rivals) else return found
+    for each in ranked(scene, description, rivals, request.avoided) {
+      if not each.singles_out(scene.things) { continue }
+      least_effort = min(least_effort, plan.effort(each))
+      found.push(each)
+    }
+
+    location = most_telling(plan, locations, rivals_left) else return found
+    ruled_out = rivals.filter(rival => not location.is_true_of(scene.things[rival]))
+    if ruled_out.is_empty() { return found }
     description.details.push(location)
+    if plan.effort(description) - plan.effort(start) > least_effort { return found }
+
     rivals.retain(rival => location.is_true_of(scene.things[rival]))
+    for at, each in locations { rivals_left[at] -= count_fitting(scene, each, ruled_out) }
   }
 
+  if not description.singles_out(scene.things) { panic("each rival has been ruled out") }
   found + [description]
 }
 
@@ -262,14 +281,14 @@ fn locations_of(scene: Scene, plan: Plan, object: Int, request: Request) -> List
   locations
 }
 
-// Returns the easiest of the details that rule out the most rivals, if any rules out one.
-fn most_telling(scene: Scene, plan: Plan, details: [Detail], rivals: [Int]) -> Detail? {
-  best = try details.min_by(detail => {
-    rivals_left = rivals.count(rival => detail.is_true_of(scene.things[rival]))
-    (rivals_left, plan.detail_effort(detail))
-  })
+fn count_fitting(scene: Scene, detail: Detail, objects: [Int]) -> Int {
+  objects.count(object => detail.is_true_of(scene.things[object]))
+}
 
-  if rivals.all(rival => best.is_true_of(scene.things[rival])) { none } else { best }
+// Returns the easiest of the locations that leave the fewest rivals.
+fn most_telling(plan: Plan, locations: [Detail], rivals_left: [Int]) -> Detail? {
+  costs = List.filled_by(locations.size, at => (rivals_left[at], plan.detail_effort(locations[at])))
+  locations[try costs.find_min_by(cost => cost)]
 }
 
 // Returns the description with each rank that a listener might work out, the lowest places first.
