@@ -75,3 +75,13 @@ test "a scene with a relation between every pair is searched in time, whatever e
     expect describe(Scene(row), "40") fails refer.Ambiguous { .. }
   }
 }
+
+test "a term of thousands of repeated words is read back in time" {
+  song = "la ".repeat(8000) + "song"
+  scene = Scene([
+    Object { id: "a", kind: song, relations: [("on", "radio")] },
+    Object { id: "b", kind: song },
+    object("radio", "la radio"),
+  ])
+  expect describe(scene, "a") == "the {song} on the radio"
+}
