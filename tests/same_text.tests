@@ -230,3 +230,16 @@ test "phrases read the same however their words were typed" (seed: u64) {
 
   expect texts(Scene(objects), objects, Conversation()).map(text => as_read(text)) == expected
 }
+
+test "any text can be a term, unless it's blank" (terms: [Text; 4]) {
+  [kind, look, relation, article] = terms
+  objects = [
+    Object { id: "a", kind, attributes: [("look", look)], article },
+    Object { id: "b", kind, relations: [(relation, "a")] },
+    Object { id: "c", kind },
+  ]
+
+  scene = Scene(objects) catch :blank_word(_) { return }
+  said = texts(scene, objects, Conversation())
+  expect said.size == 1 or (said.size == 2 and said[0] != said[1])
+}
