@@ -66,7 +66,8 @@ fn same_sounding(things: [Thing], max_overlaps: Size) -> List<(Wording, Wording)
 
     if ends_in_noun(overlap.shorter) { continue }
     lead = overlap.lead
-    for sound in openings_of(lead) + [lead] + (glossary.by_opening.get(lead) else []) {
+    longer = glossary.longer_than(lead)
+    for sound in openings_of(lead) + [lead[..]] + longer.map(each => each[..]) {
       for term in glossary.by_sound.get(sound) else continue {
         grown = overlap.shorter + [term]
         owner = glossary.owners[term].first_where(at => can_supply(things[at], grown)) else continue
@@ -94,7 +95,7 @@ fn same_sounding(things: [Thing], max_overlaps: Size) -> List<(Wording, Wording)
 type Glossary {
   owners: Map<Term, List<Int>> = Map(),
   by_sound: Map<Text, List<Term>> = Map(),
-  by_opening: Map<Text, List<Text>> = Map(),  // These are the sounds that go on from some words.
+  by_first_word: Map<Text, List<Text>> = Map(),  // These are sounds.
 }
 
 fn Glossary.new(things: [Thing]) -> Glossary {
@@ -108,15 +109,21 @@ fn Glossary.new(things: [Thing]) -> Glossary {
   }
 
   for sound, _ in glossary.by_sound {
-    for opening in openings_of(sound) { glossary.by_opening.get_or_insert(opening, []).push(sound) }
+    glossary.by_first_word.get_or_insert(sound.cut(' ').0, []).push(sound)
   }
 
   glossary
 }
 
+// Returns the sounds that go on from some words.
+fn Glossary.longer_than(self, words: Str) -> List<Text> {
+  sounds = @by_first_word.get(words.cut(' ').0) else return []
+  sounds.filter(sound => sound.starts_with("{words} "))
+}
+
 // For "very dark red", this returns "very" and "very dark".
-fn openings_of(sound: Str) -> List<Text> {
-  var openings = List<Text>()
+fn openings_of(sound: Str) -> List<Str> {
+  var openings = List<Str>()
   for at, byte in sound.bytes {
     if byte == ' ' { openings.push(sound[..at]) }
   }

@@ -10,11 +10,13 @@ import ./english { Piece, WordClass }
 import ./scene { Direction, Thing }
 import ./spelling { words_of }
 
-// Every term that a phrase could have in one scene, apart from ordinals.
-pub type Lexicon {
-  classes: Map<Text, List<WordClass>> = Map(),
-  openings: Set<Text> = Set(),  // These are the first words of longer terms.
-}
+// Every term that a phrase could have in one scene, apart from ordinals. They're kept as a tree of
+// words, whose root is the first opening.
+pub type Lexicon { openings: List<Opening> = [Opening {}] }
+
+// The first words of some terms. `classes` has the jobs of any term that ends here, and `longer`
+// has the position of the opening that each next word leads to.
+data Opening { classes: List<WordClass> = [], longer: Map<Text, Int> = Map() }
 
 pub fn Lexicon.new(things: [Thing], directions: [Direction]) -> Lexicon {
   var terms = Set.of(english.own_terms)
@@ -43,21 +45,19 @@ pub fn Lexicon.new(things: [Thing], directions: [Direction]) -> Lexicon {
   }
 
   var lexicon = Lexicon {}
-  for (text, class) in terms {
-    var sound = ""
-    for at, word in words_of(text) {
-      if at > 0 {
-        lexicon.openings.add(sound)
-        sound.add(" ")
-      }
+  for (text, class) in terms { lexicon.add(text, class) }
+  lexicon
+}
 
-      sound.add(word)
-    }
-
-    lexicon.classes.get_or_insert(sound, []).push_unique(class)
+fn Lexicon.add(edit self, term: Str, class: WordClass) {
+  var at = 0
+  for word in words_of(term) {
+    unused = @openings.size
+    at = @openings[at].longer.get_or_insert(word, unused)
+    if at == unused { @openings.push(Opening {}) }
   }
 
-  lexicon
+  @openings[at].classes.push_unique(class)
 }
 
 // What a listener expects next. In a "counted" state, an ordinal has yet to get its "from the
@@ -111,7 +111,10 @@ pub fn Lexicon.misheard(self, pieces: [Piece]) -> Part? {
 
   var heard = List.filled(words.size, List<Span>())
   for span in @spans_in_readings(words) {
-    for at in span.start..span.end { heard[at].push_unique(span) }
+    for at in span.start..span.end {
+      // Two spans are enough to show that a word is in doubt.
+      if heard[at].size < 2 { heard[at].push_unique(span) }
+    }
   }
 
   // A reading that has a piece's span at its first word has it at the rest too.
@@ -127,6 +130,7 @@ fn Lexicon.spans_in_readings(self, words: [Text]) -> List<Span> {
   var steps = List<Step>(), reached = List.filled(words.size + 1, List<State>())
   reached[0].push(:beginning)
   for start in 0..words.size {
+    if reached[start].is_empty() { continue }
     for span in @spans_from(words, start) {
       for before in copy reached[start] {
         after = next(before, span.class) else continue
@@ -148,16 +152,14 @@ fn Lexicon.spans_in_readings(self, words: [Text]) -> List<Span> {
 }
 
 fn Lexicon.spans_from(self, words: [Text], start: Int) -> List<Span> {
-  var spans = List<Span>(), sound = ""
+  var spans = List<Span>(), at = 0
   if english.is_ordinal(words[start]) {
     spans.push(Span { start, end: start + 1, class: :ordinal })
   }
 
   for end in start + 1..=words.size {
-    sound.add(words[end - 1])
-    for class in @classes.get(sound) else [] { spans.push(Span { start, end, class }) }
-    if not @openings.has(sound) { break }
-    sound.add(" ")
+    at = @openings[at].longer.get(words[end - 1]) else break
+    for class in @openings[at].classes { spans.push(Span { start, end, class }) }
   }
 
   spans
