@@ -2,7 +2,11 @@
 
 ## Open questions
 - Does a landmark's own "the" have to fit exactly one object? We take it that it does. With two tables in view, the package never says "the bowl on the table", even if only one bowl is on a table. It says "the bowl on a table".
-- Should a phrase be refused when its words have a second reading that's true of nothing in view? We take it that it should. If a tray has the attribute "other", the package never says "the other box", and reports ambiguity if that was the only phrase.
+- Should a phrase be refused when its words have a second reading that's true of nothing in view? We take it that it should. If a tray has the attribute "other", the package never says "the other box", and reports ambiguity if that was the only phrase. If two drawers have the attributes "top" and "bottom", two shelves that differ only in level are both ambiguous.
+- Should a kind or an attribute give way when it sounds like a comparison? We take it that it shouldn't. An object whose kind is "top shelf" is "the top shelf", even while another shelf is the highest.
+- Is a landmark described "by way of" the object if its comparison counts the object among others? We take it that it isn't, since a listener can count without knowing which is meant. In "the mug near the second smallest cup", the mug may be one of the cups.
+- Is an attribute needless if the phrase without it would name a different landmark, and still fit only the object? We drop it where that landmark's own phrase takes less effort. Otherwise it stays, so "by the top red box" can be said though "by the top box" would do, if the top box is known as "the large old blue box".
+- Should a low `max_landmarks` make the search look for another phrase? It doesn't. With 0, "the box tied to the lamp" is `TooLong`, even if "the fourth box from the left" would do.
 
 ## Rules that must always hold
 1. A phrase fits the object that I asked about and no other, and so does each "the …" inside it. Two objects are never described by the same text.
@@ -15,7 +19,7 @@
 ## Other rules
 - Among the phrases that it finds, the package takes the one with the least effort. An attribute or "other" counts 1, a comparison 2, a landmark 3 plus its own effort, "on a table" 4, and the nth place 3 + n, up to 13. It doesn't try every combination, so a phrase has no needless part but may not be the shortest.
 - Between comparisons that take equal effort, the lower place wins, and then the earlier scale.
-- A comparison or an ordinal is among the objects that fit the rest of the phrase. All of them need the measure, and there can be no tie at or before the object's place.
+- A comparison or an ordinal is among the objects that fit the rest of the phrase. All of them need the measure, and there can be no tie at or before the object's place. Differences are worked out in floating point, so 1.0 and 1.1 are just outside a tolerance of 0.1.
 - A word has one meaning in a scene. If an attribute or an earlier scale has "left", the comparison says "leftmost", and if that's taken too, that end of the scale isn't used. If two ends are counted from the same place, only the first is, and the other says "the second outermost box".
 - A comparison, an ordinal, "other" or a relation is left out of a phrase where its words could be read another way with the scene's terms, and another phrase is sought. If some kind is "left glove", the glove on the left is "the leftmost glove". Kinds and attributes never give way, and where two relations clash, both do.
 - Converses are followed all the way. If "under" and "below" both have the converse "above", a cat that's under a table is also below it.
@@ -26,6 +30,6 @@
 - "It", "other" and indefinite landmarks apply only to the object being described, and never to a landmark. An indefinite landmark has no attributes, and "other" is never joined to a comparison.
 - A definite landmark counts as mentioned for "other", but is never what "it" means. An indefinite one doesn't count.
 - A `pronoun` is said as given, even if it sounds like another object's phrase.
-- After a `note` of several objects, or of none, nothing is "it".
+- After a `note` of several objects, or of none, nothing is "it". An id that's given twice counts as several.
 - Where a second landmark could belong to either of two nouns, the phrase says "that is both … and …".
-- `max_landmarks` refuses a phrase, and doesn't steer the search to another. It's there because a phrase can double in length with each level of landmarks. An indefinite landmark doesn't count. A draft that's over both the limit and 100 is refused without asking whether it would give way to a shorter one.
+- `max_landmarks` is there because a phrase can double in length with each level of landmarks. An indefinite landmark doesn't count. A draft that's over both the limit and 100 is refused without asking whether it would give way to a shorter one.

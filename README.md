@@ -46,7 +46,7 @@ demo/main.stet is a longer example, which also handles ambiguity. Build it with 
 | the box on the shelf, the bowl on a table | `relations`, in any words. `Vocabulary.converses` lists those that imply each other, such as "above" and "below". |
 | the larger box, the top shelf, the third jar from the left | `measures`. The scales "size", "height", "level" (upward), "across" (rightward) and "distance" are built in. Change `Vocabulary.scales` to add your own, or to give one a `tolerance` for differences too small to see. |
 
-The package knows only what you tell it. If a mug could be taken for a cup, give it `also: ["cup"]`, and if a crimson box could be called red, give it both words. Give a person a `pronoun`, or `none`, so that they aren't called "it".
+The package knows only what you tell it. If a mug could be taken for a cup, give it `also: ["cup"]`, and if a crimson box could be called red, give it both words. Give a person a `pronoun`, or `none`, so that they aren't called "it". "A" or "an" is a guess from the kind's first letters, so give a kind such as "LED" or "utility knife" its `article`.
 
 ## What's proved, and what isn't
 The proofs start from a scene as the package has read it, and stop at a description, before it's put into words. They cover calls that return: indexes and arithmetic are checked at run time, and the search isn't proved to end.
@@ -65,14 +65,15 @@ And of the calls themselves:
 - A conversation remembers its latest `memory` turns, and a `mention` that fails leaves it as it was.
 
 **Only tested:**
-- Reading your objects into a scene, apart from their ids. That includes sorting attributes by your preference, converses, and which words count as the same.
-- Whether one word or relation is true of an object, and whether two measures differ. The proofs take the code's word for these.
+- Reading your objects into a scene, apart from their ids. That includes which scenes are refused, sorting attributes by your preference, converses, and which words count as the same.
+- Whether one word or relation is true of an object, whether two measures differ, and which comes first. The proofs take the code's word for these.
 - The English wording, and that two objects never get the same text. Each phrase is also read back at run time, to find a comparison, "other" or relation that could be taken another way.
-- That ambiguity isn't reported when a landmark, a comparison or "other" would have done.
+- That ambiguity isn't reported when a landmark, a comparison or "other" would have done, and that "the other box" is said where it could be.
+- That the object needs all that's said of its landmarks, so that "on the red table" isn't said where "on a table" would do. NOTES.md has one exception among its open questions.
 - Which attributes are kept within those first few, or beside a landmark or a comparison.
 - Which landmarks count as mentioned, and when a phrase is `TooLong`.
 
-Besides examples, there are two kinds of random test. In one, an independent listener reads each phrase's text and has to find the object, in conversations with notes, pronouns, tolerances, preferences and changing scenes. It knows only single, distinct words. The other builds objects out of the words of other objects' phrases, and checks that no two get the same text.
+Besides examples, there are two main kinds of random test. In one, an independent listener reads each phrase's text and has to find the object, in conversations with notes, pronouns, tolerances, preferences and changing scenes. It knows only single, distinct words. The other builds objects out of the words of other objects' phrases, and checks that no two get the same text, however their words were typed.
 
 ## Speed
-With 100 objects that have a few relations each, a phrase takes a few milliseconds, and with 10,000 unrelated objects it takes about 2 ms. Networks of lookalikes can be slow: about 0.1 s for a chain of 1,000, 10 s for a chain of 10,000, and 30 s for 1,000 objects with a relation between every pair. Measures make that worse. A row of 100 lookalikes that are all "near" each other takes about 3 s, and a row of 200 about 10 s.
+With 100 objects that have a few relations each, a phrase takes a few milliseconds, and with 10,000 unrelated objects it takes about 2 ms. Networks of lookalikes are slower: about 0.02 s for a chain of 1,000, and 2 s for a chain of 10,000. A measured row of lookalikes that are all "near" each other takes 0.03 s for 100, and 9 s for 1,000. The slowest scene of 100 that we've found takes 2 s, and has ties that only dozens of landmarks can break.
