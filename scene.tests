@@ -1,5 +1,3 @@
-import arrays
-
 test "two objects can't share an id" {
   objects = [Object { id: "a", kind: "box" }, Object { id: "a", kind: "cup" }]
   expect Scene(objects) fails :duplicate_id("a")
@@ -124,7 +122,8 @@ table Casing | text: Str {
 }
 
 test "a word keeps its spelling, whatever other jobs it has" (casings: [Casing; 6]) {
-  [noun, article, pronoun, adjective, relation, origin] = arrays.map(casings, each => each.text)
+  words = casings.map(each => each.text)
+  [noun, article, pronoun, adjective, relation, origin] = words else panic("there are six words")
   object = Object {
     id: "a",
     kind: noun,
