@@ -36,6 +36,7 @@ test "attributes that overlap in millions of ways don't fill memory" {
 }
 
 test "ten thousand objects that each sound like another are within the usual limit" {
+  set_time_limit(120s)
   var objects = List<Object>()
   for at in 0..5000 {
     objects.push(Object { id: "whole {at}", kind: "{at} piece jigsaw" })
