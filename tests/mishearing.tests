@@ -127,3 +127,49 @@ test "a landmark that gives way doesn't count toward max_landmarks" {
   ])
   expect describe(scene, "a", max_landmarks: 0) == "the jack in a box"
 }
+
+fn drawers() -> List<Object> {
+  [object("upper", "top drawer"), object("lower", "bottom drawer")]
+}
+
+test "a drawer's attribute leaves a shelf its comparison, as an object or a landmark" {
+  boxes = [object("a", "box", [("on", "shelf 0")]), object("b", "box", [("on", "shelf 1")])]
+  expect phrases(drawers() + row("shelf", "level", 2) + boxes) == [
+    "the top drawer",
+    "the bottom drawer",
+    "the bottom shelf",
+    "the top shelf",
+    "the box on the bottom shelf",
+    "the box on the top shelf",
+  ]
+  expect phrases(drawers() + row("shelf", "level", 4))[2..] == [
+    "the bottom shelf",
+    "the second shelf from the bottom",
+    "the second shelf from the top",
+    "the top shelf",
+  ]
+  expect phrases(drawers()[..1] + row("shelf", "level", 2))[2] == "the top shelf"
+}
+
+test "a door's attribute doesn't make the left cup the leftmost" {
+  doors = [object("a", "left door"), object("b", "right door")]
+  expect phrases(row("cup", "across", 2) + doors)[..2] == ["the left cup", "the right cup"]
+}
+
+test "a tray's attribute leaves a box its other" {
+  scene = Scene([object("tray", "other tray"), object("red", "red box"), object("plain", "box")])
+  var conversation = Conversation()
+  expect conversation.mention(scene, "red") == "the red box"
+  expect conversation.mention(scene, "plain") == "the other box"
+}
+
+test "a comparison gives way to an object that has its word and its noun" {
+  mug = Object { ..measured(object("mug", "left mug"), "across", 2), also: ["cup"] }
+  expect phrases([measured(object("cup", "cup"), "across", 1), mug])
+    == ["the leftmost cup", "the mug"]
+  shelves = [
+    measured(object("a", "top shelf"), "level", 1),
+    measured(object("b", "shelf"), "level", 2),
+  ]
+  expect phrases(shelves) == ["the top shelf", "the second shelf from the bottom"]
+}
