@@ -306,3 +306,27 @@ test "an object that needs several landmarks says no more of them than it has to
     _ = check_description(edit conversation, scene, Listener { objects }, target, [], 100)
   }
 }
+
+fn next_phrases(objects: [Object], conversation: Conversation) -> List<Text> {
+  scene = Scene(objects)
+  objects.map(object => {
+    var branch = copy conversation
+    branch.mention(scene, object.id) catch Ambiguous(_) { "?" }
+  })
+}
+
+test "an object of another kind changes no phrase, whatever attributes it has" (seed: u64) {
+  var rng = random.new(seed), conversation = Conversation()
+  objects = random_objects(edit rng)
+  conversation.note(objects.filter(_ => rng.chance(0.4)).map(object => object.id))
+  said = next_phrases(objects, conversation)
+
+  var drawer = Object { id: "drawer", kind: "drawer" }
+  for phrase in said {
+    for words in phrase.words().list()[1..].chunks(1 + rng.below(3)) {
+      drawer.attributes.push(("look", words.join(" ")))
+    }
+  }
+
+  expect next_phrases(objects + [drawer], conversation) == said + ["the drawer"]
+}

@@ -1,0 +1,88 @@
+// Checks when a comparison, an ordinal or "other" gives way, in scenes where those words are
+// attributes too. The scenes are small enough to list every phrase that an object could have.
+
+import random { Rng }
+import refer { Ambiguous, Conversation, Object, Scene }
+import ./listener { Comparison, Heard, Listener, Part }
+
+fn random_objects(edit rng: Rng) -> List<Object> {
+  List.filled_by(2 + rng.below(5), at => {
+    var object = Object { id: "{at}", kind: ["box", "box", "box", "crate", "cup"][rng.below(5)] }
+    if object.kind == "crate" { object.also.push("box") }
+    object.measures.push(("level", F64(rng.below(4))))
+    for word in ["top", "bottom", "other", "second", "red", "old"] {
+      odds = if word is "red" | "old" { 0.6 } else { 0.15 }
+      if rng.chance(odds) { object.attributes.push(("look", word)) }
+    }
+
+    object
+  })
+}
+
+// The words that go around some attributes and a noun, and what they mean.
+data Frame { before: List<Text>, after: Text = "", parts: List<Part> }
+
+fn frames() -> List<Frame> {
+  var all: List<Frame> = [
+    Frame { before: [], parts: [] },
+    Frame { before: ["other"], parts: [:other] },
+  ]
+  for (end, sign) in [("top", 1.0), ("bottom", -1.0)] {
+    for at, word in [end, "second", "third", "fourth", "fifth", "sixth"] {
+      rank = Comparison { scale: "level", sign, place: at + 1 }
+      after = if at == 0 { "" } else { " from the {end}" }
+      all.push(Frame { before: [word], after, parts: [:rank(rank)] })
+    }
+  }
+
+  all
+}
+
+fn plain(words: [Text], noun: Text) -> Heard {
+  Heard { noun, parts: words.map(word => Part.word(word)) }
+}
+
+// Returns each phrase that finds the target, unless its frame could be an attribute of some object
+// that has the rest of its words.
+fn good_phrases(listener: Listener, target: Object) -> List<Text> {
+  var choices: List<List<Text>> = [[]], good = List<Text>()
+  for (_, word) in target.attributes { choices.append(choices.map(words => words + [word])) }
+  for frame in frames() {
+    for words in choices {
+      var meant = plain(words, target.kind)
+      meant.parts.extend(frame.parts)
+      if listener.meanings(meant) != [target.id] { continue }
+      mistaken = listener.meanings(plain(frame.before + words, target.kind))
+      if frame.before.is_empty() or mistaken.is_empty() {
+        good.push("the {(frame.before + words + [target.kind]).join(" ")}{frame.after}")
+      }
+    }
+  }
+
+  good
+}
+
+test "a phrase gives way just where some object has its second reading" (seed: u64) {
+  var rng = random.new(seed)
+  for _ in 0..5 {
+    objects = random_objects(edit rng)
+    recent = objects.filter(_ => rng.chance(0.4)).map(object => object.id)
+    for target in objects {
+      good = good_phrases(Listener { objects, recent }, target)
+      var conversation = Conversation()
+      conversation.note(recent + ["x", "y"])
+      phrase = conversation.mention(Scene(objects), target.id) catch Ambiguous(_) {
+        // The package counts an object's place only among its lookalikes.
+        in_full = (target.attributes.map(each => each.1) + [target.kind]).join(" ")
+        expect good.filter(each => each.contains(in_full)) == []
+        continue
+      }
+
+      expect good.has(phrase)
+      words = phrase.words().list()
+      for at in 0..words.size {
+        expect not good.has((words[..at] + words[at + 1..]).join(" "))
+      }
+    }
+  }
+}
