@@ -2,15 +2,14 @@
 
 ## Open questions
 - Does a landmark's own "the" have to fit exactly one object? We take it that it does. With two tables in view, the package never says "the bowl on the table", even if only one bowl is on a table. It says "the bowl on a table".
-- Should a phrase be refused when its words have a second reading that's true of nothing in view? We take it that it should. If a tray has the attribute "other", the package never says "the other box", and reports ambiguity if that was the only phrase. If two drawers have the attributes "top" and "bottom", two shelves that differ only in level are both ambiguous.
 - Should a kind or an attribute give way when it sounds like a comparison? We take it that it shouldn't. An object whose kind is "top shelf" is "the top shelf", even while another shelf is the highest.
 - Is a landmark described "by way of" the object if its comparison counts the object among others? We take it that it isn't, since a listener can count without knowing which is meant. In "the mug near the second smallest cup", the mug may be one of the cups.
 - Is an attribute needless if the phrase without it would name a different landmark, and still fit only the object? We drop it where that landmark's own phrase takes less effort. Otherwise it stays, so "by the top red box" can be said though "by the top box" would do, if the top box is known as "the large old blue box".
 - Should a low `max_landmarks` make the search look for another phrase? It doesn't. With 0, "the box tied to the lamp" is `TooLong`, even if "the fourth box from the left" would do.
 
 ## Rules that must always hold
-1. A phrase fits the object that I asked about and no other, and so does each "the …" inside it. Two objects are never described by the same text.
-2. I'm told that an object is ambiguous only when no phrase that the package can form singles it out.
+1. A phrase fits the object that I asked about and no other, and so does each "the …" inside it. Two objects are never described by the same text, whatever words I use.
+2. I'm told that an object is ambiguous only when no phrase that the package can form singles it out. No object is refused because of a second reading, as attributes and a noun, that nothing in view has.
 3. No word is wasted: without any one attribute, landmark, comparison or "other", the phrase would no longer identify the object.
 4. A landmark is never described by way of the object being described, however long the chain of landmarks.
 5. Attributes are chosen in my order of preference, and landmarks, comparisons and ordinals come in only when attributes aren't enough.
@@ -20,8 +19,10 @@
 - Among the phrases that it finds, the package takes the one with the least effort. An attribute or "other" counts 1, a comparison 2, a landmark 3 plus its own effort, "on a table" 4, and the nth place 3 + n, up to 13. It doesn't try every combination, so a phrase has no needless part but may not be the shortest.
 - Between comparisons that take equal effort, the lower place wins, and then the earlier scale.
 - A comparison or an ordinal is among the objects that fit the rest of the phrase. All of them need the measure, and there can be no tie at or before the object's place. Differences are worked out in floating point, so 1.0 and 1.1 are just outside a tolerance of 0.1.
-- A word has one meaning in a scene. If an attribute or an earlier scale has "left", the comparison says "leftmost", and if that's taken too, that end of the scale isn't used. If two ends are counted from the same place, only the first is, and the other says "the second outermost box".
-- A comparison, an ordinal, "other" or a relation is left out of a phrase where its words could be read another way with the scene's terms, and another phrase is sought. If some kind is "left glove", the glove on the left is "the leftmost glove". Kinds and attributes never give way, and where two relations clash, both do.
+- A word that two scales share belongs to the earlier. If an earlier scale has "left", the comparison says "leftmost", and if that's taken too, that end of the scale isn't used. If two ends are counted from the same place, only the first is, and the other says "the second outermost box".
+- A comparison, an ordinal or "other" gives way only if some object in view has all the attributes and the noun that its words could be taken for, and then another phrase is sought. An `also` noun counts as the kind does, and where that object is doesn't matter. If some kind is "left glove", the glove on the left is "the leftmost glove".
+- Where that leaves no other phrase, an attribute or a landmark is kept to rule out the second reading. So it's "the top red box", and not ambiguous, if "the top box" could be a blue box with the attribute "top". A place is still counted only among the object's lookalikes.
+- A relation likewise gives way to an object that its words could name, such as a "jack in the box". Where two relations clash, as "by" and "stand by" do in "the tv stand by the door", both give way, whatever fits the other reading. Kinds and attributes never give way.
 - Converses are followed all the way. If "under" and "below" both have the converse "above", a cat that's under a table is also below it.
 - An `article` of "the" is never used for one of several objects.
 - Words that differ only in case, spacing or invisible characters are one word. A noun is spelled as it first appeared among the nouns, and likewise an attribute or a relation. A word that has only invisible characters is blank. Letters that merely look alike, such as a Latin and a Cyrillic "a", differ. Ids, and the names of attributes and scales, are compared exactly.

@@ -48,12 +48,14 @@ demo/main.stet is a longer example, which also handles ambiguity. Build it with 
 
 The package knows only what you tell it. If a mug could be taken for a cup, give it `also: ["cup"]`, and if a crimson box could be called red, give it both words. Give a person a `pronoun`, or `none`, so that they aren't called "it". "A" or "an" is a guess from the kind's first letters, so give a kind such as "LED" or "utility knife" its `article`.
 
+A comparison, an ordinal or "other" gives way to another phrase only if some object in view has all the attributes and the noun that its words could be taken for. The highest shelf isn't "the top shelf" while a shelf has the attribute "top", or an object has "top shelf" as its `kind` or in `also`, wherever that object is. A drawer with the attribute "top" makes no difference.
+
 ## What's proved, and what isn't
 The proofs start from a scene as the package has read it, and stop at a description, before it's put into words. They cover calls that return: indexes and arithmetic are checked at run time, and the search isn't proved to end.
 
 **Proved.** Whatever `describe` or `mention` returns, apart from a pronoun, is the wording of a description of the object whose id you gave. Of that description, and of each landmark's:
 - It has its object's kind, and fits that object and no other. A comparison or an ordinal has a measure for every rival, and no tie at or before the object's place. This rests on a check of each proposal, which runs on every call.
-- Without any one of its attributes, landmarks, its comparison or "other", it would no longer identify its object.
+- Without any one of its attributes, landmarks, its comparison or "other", it would no longer identify its object, or else its comparison or "other" would have a second reading. Finding those readings is only tested.
 - No chain of landmarks leads back to the object that it started from, and no landmark is described by "other" or by an indefinite such as "on a table".
 - If the first few attributes in order of preference would be enough, it has no later attribute, landmark or comparison.
 - "The other box" wasn't named in a remembered turn, every other box was, and there is another box.

@@ -2,6 +2,7 @@
 
 import ./description { Description, Detail, Part, Rank }
 import ./english
+import ./hearing
 import ./plan { Plan }
 import ./scene { Adjective, Direction, KindRelation, Scene }
 
@@ -11,6 +12,7 @@ pub data Request {
   target: Int,
   mentioned: Set<Text>,  // These are the ids that were mentioned recently.
   avoided: List<Part> = [],
+  is_careful: Bool = false,  // Whether a detail may stay just so that the rest isn't misheard.
 }
 
 // Whether a description has its object's kind, and only what the request allows. "Other" has to
@@ -76,7 +78,7 @@ pub fn by_attributes(scene: Scene, object: Int) -> Description {
 pub fn choose(scene: Scene, plan: Plan, object: Int, request: Request) -> Description? {
   claim if result is some(chosen) {
     chosen.object == object
-      and chosen.is_just_enough(scene.things)
+      and chosen.is_just_enough(scene)
       and plan.has_landmarks_of(chosen.details)
       and suits(chosen, scene, request)
       and follows_preference(chosen, scene)
@@ -85,11 +87,12 @@ pub fn choose(scene: Scene, plan: Plan, object: Int, request: Request) -> Descri
   // If its attributes are enough, an object is always described.
   claim if by_attributes(scene, object).identifies(scene.things) { result is not none }
 
-  trimmed = proposals(scene, plan, object, request).map(proposal => shortest_form(scene, proposal))
+  trimmed =
+    proposals(scene, plan, object, request).map(proposal => shortest_form(scene, proposal, request))
   var easiest = try trimmed.min_by(each => plan.effort(each))
   if object != request.target { return easiest }
   while with_plainer_landmark(scene, plan, easiest, request) is some(plainer) {
-    easiest = shortest_form(scene, plainer)
+    easiest = shortest_form(scene, plainer, request)
   }
 
   easiest
@@ -134,14 +137,17 @@ fn is_plainer(plan: Plan, location: Detail, landmark: Detail) -> Bool {
 }
 
 // Trims a proposal. This is a function of its own for the proof that preference is followed.
-fn shortest_form(scene: Scene, proposal: Description) -> Description {
+fn shortest_form(scene: Scene, proposal: Description, request: Request) -> Description {
   proved require proposal.identifies(scene.things) and is_plain_if_enough(proposal, scene)
-  claim result.is_just_enough(scene.things) and follows_preference(result, scene)
+  claim result.is_just_enough(scene) and follows_preference(result, scene)
   claim result.object == proposal.object
     and result.kind == proposal.kind
     and result.is_within(proposal)
 
-  shortest = proposal.trimmed(scene.things)
+  // Where attributes are enough, none is kept for the sake of "other".
+  is_careful =
+    request.is_careful and not by_attributes(scene, proposal.object).singles_out(scene.things)
+  shortest = proposal.trimmed(scene, is_careful)
   spec adjectives = scene.things[proposal.object].adjectives
   spec extra = proposal.details.size - adjectives.size
   prove every count in 0..=adjectives.size {
@@ -234,7 +240,7 @@ fn extended(scene: Scene, plan: Plan, start: Description, request: Request) -> L
         and suits(each, scene, request)
     }
 
-    for each in ranked(scene, description, rivals, request.avoided) {
+    for each in ranked(scene, description, rivals, request) {
       if not each.singles_out(scene.things) { continue }
       least_effort = min(least_effort, plan.effort(each))
       found.push(each)
@@ -296,7 +302,7 @@ fn ranked(
   scene: Scene,
   description: Description,
   rivals: [Int],
-  avoided: [Part],
+  request: Request,
 ) -> List<Description> {
   // "The other largest box" wouldn't be heard as the largest of the others.
   if description.details.any(detail => detail is :other_than(_)) { return [] }
@@ -305,11 +311,17 @@ fn ranked(
     var rank = try rank_among(scene, object, rivals, direction)
 
     // Where "the left glove" could be misheard, "the leftmost glove" may do.
-    if avoided.has(:rank(object, rank)) { rank.direction.words.of_two = direction.words.of_many }
-    if avoided.has(:rank(object, rank)) { none } else { rank }
+    if not gives_way(scene, description, rank, request) { return rank }
+    rank.direction.words.of_two = direction.words.of_many
+    if gives_way(scene, description, rank, request) { none } else { rank }
   })
 
   ranks.sorted_by(rank => rank.place).map(rank => Description { ..description, rank })
+}
+
+fn gives_way(scene: Scene, description: Description, rank: Rank, request: Request) -> Bool {
+  request.avoided.has(:rank(description.object, rank))
+    or (request.is_careful and not hearing.is_clear(scene, Description { ..description, rank }))
 }
 
 // Returns none if a rival has no measure, or ties with the object. Ties between rivals take a sort

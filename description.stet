@@ -1,6 +1,7 @@
 // What a description means to a listener, apart from how it's chosen or worded.
 
-import ./scene { Adjective, Direction, KindRelation, Thing }
+import ./hearing
+import ./scene { Adjective, Direction, KindRelation, Scene, Thing }
 
 // Something that's true or false of each object by itself.
 pub type Detail =
@@ -78,11 +79,21 @@ spec fn Description.values_before(self, things: [Thing], direction: Direction, o
   })
 }
 
-// Whether it identifies its object, and would stop doing so if any one part were left out.
-pub spec fn Description.is_just_enough(self, things: [Thing]) -> Bool {
-  @identifies(things)
-    and (@rank is none or not @unranked().identifies(things))
-    and every at in 0..@details.size { not @without(at).identifies(things) }
+// Whether it identifies its object, and without any one part would stop doing so or be misheard.
+pub spec fn Description.is_just_enough(self, scene: Scene) -> Bool {
+  @identifies(scene.things)
+    and (@rank is none or not @unranked().identifies(scene.things))
+    and every at in 0..@details.size {
+      not @without(at).identifies(scene.things) or @is_misheard_without(scene, at)
+    }
+}
+
+// Whether its rank or "other" would have a second reading if one detail were left out. Where a blue
+// box has the attribute "top", "the top red box" is misheard without "red".
+fn Description.is_misheard_without(self, scene: Scene, at: Int) -> Bool {
+  (@rank is not none or @details.any(detail => detail is :other_than(_)))
+    and @details[at] is not :other_than(_)
+    and not hearing.is_clear(scene, @without(at))
 }
 
 pub fn Description.singles_out(self, things: [Thing]) -> Bool {
@@ -139,22 +150,30 @@ pub spec fn Description.is_within(self, longer: Description) -> Bool {
 }
 
 // Drops every part that isn't needed. Later details go first, so the preferred ones stay.
-pub fn Description.trimmed(self, things: [Thing]) -> Description {
-  claim if @identifies(things) { result.is_just_enough(things) }
+// If it's careful, it also keeps a detail without which the rest would be misheard.
+pub fn Description.trimmed(self, scene: Scene, is_careful: Bool) -> Description {
+  spec things = scene.things
+  claim if @identifies(things) { result.is_just_enough(scene) }
   claim result.object == @object and result.kind == @kind and result.is_within(self)
 
   claim every count in 0..=@details.size {
-    if @rank is none and @identifies(things) and @cut_to(count).identifies(things) {
+    if not is_careful
+        and @rank is none
+        and @identifies(things)
+        and @cut_to(count).identifies(things) {
       result.is_within(@cut_to(count))
     }
   }
 
   var shortest = self
-  while shortest.shortened(things) is some(shorter) {
+  while shortest.shortened(scene, is_careful) is some(shorter) {
     invariant if @identifies(things) { shortest.identifies(things) }
     invariant shortest.details.size <= @details.size
     invariant every count in 0..=@details.size {
-      if @rank is none and @identifies(things) and @cut_to(count).identifies(things) {
+      if not is_careful
+          and @rank is none
+          and @identifies(things)
+          and @cut_to(count).identifies(things) {
         shortest.is_within(@cut_to(count)) or identical(shortest, @cut_to(shortest.details.size))
       }
     }
@@ -165,24 +184,28 @@ pub fn Description.trimmed(self, things: [Thing]) -> Description {
   shortest
 }
 
-fn Description.shortened(self, things: [Thing]) -> Description? {
+fn Description.shortened(self, scene: Scene, is_careful: Bool) -> Description? {
   claim if result is some(shorter) {
-    shorter.identifies(things)
+    shorter.identifies(scene.things)
       and shorter.object == @object
       and shorter.kind == @kind
       and shorter.is_within(self)
       and shorter.details.size <= @details.size
   }
 
-  claim if result is none and @identifies(things) { @is_just_enough(things) }
-  claim if @rank is none and @details.size > 0 and @without(@details.size - 1).identifies(things) {
+  claim if result is none and @identifies(scene.things) { @is_just_enough(scene) }
+  claim if not is_careful
+      and @rank is none
+      and @details.size > 0
+      and @without(@details.size - 1).identifies(scene.things) {
     identical(result, some(@without(@details.size - 1)))
   }
 
-  if @rank is not none and @unranked().singles_out(things) { return @unranked() }
+  if @rank is not none and @unranked().singles_out(scene.things) { return @unranked() }
   for at in reverse 0..@details.size {
     shorter = @without(at)
-    if shorter.singles_out(things) { return shorter }
+    if not shorter.singles_out(scene.things) { continue }
+    if not (is_careful and @is_misheard_without(scene, at)) { return shorter }
   }
 
   none

@@ -110,7 +110,7 @@ fn joiner(at: Int, count: Int, is_in_doubt: Bool) -> Text? {
   if count == 2 { "that is both" } else { "that is" }
 }
 
-fn before_locations(scene: Scene, description: Description) -> List<Piece> {
+pub fn before_locations(scene: Scene, description: Description) -> List<Piece> {
   object = description.object
   var pieces = List<Piece>(), adjectives = List<Adjective>()
   for detail in description.details {

@@ -4,19 +4,22 @@
 // phrase is read back in every way that the scene's terms allow. If its comparisons, "other" and
 // relations are the same in each reading, then only its attributes and nouns could differ, and
 // compounds.stet has made those mean the same.
+//
+// "Left" is read as an attribute there only if some glove has it. That can't let two objects share
+// a text, since each has the attributes and the noun of its own reading.
 
-import ./description { Part }
+import ./description { Description, Part }
 import ./english { Piece, WordClass }
-import ./scene { Direction, Thing }
+import ./scene { Direction, Scene, Thing }
 import ./spelling { words_of }
 
 // Every term that a phrase could have in one scene, apart from ordinals. They're kept as a tree of
 // words, whose root is the first opening.
 pub type Lexicon { openings: List<Opening> = [Opening {}] }
 
-// The first words of some terms. `classes` has the jobs of any term that ends here, and `longer`
-// has the position of the opening that each next word leads to.
-data Opening { classes: List<WordClass> = [], longer: Map<Text, Int> = Map() }
+// The first words of some terms. `terms` has those that end here, and `longer` has the position of
+// the opening that each next word leads to.
+data Opening { terms: List<(Text, WordClass)> = [], longer: Map<Text, Int> = Map() }
 
 pub fn Lexicon.new(things: [Thing], directions: [Direction]) -> Lexicon {
   var terms = Set.of(english.own_terms)
@@ -57,17 +60,15 @@ fn Lexicon.add(edit self, term: Str, class: WordClass) {
     if at == unused { @openings.push(Opening {}) }
   }
 
-  @openings[at].classes.push_unique(class)
+  @openings[at].terms.push((term, class))
 }
 
-// What a listener expects next. In a "counted" state, an ordinal has yet to get its "from the
-// left".
+// What a listener expects next.
 type State =
   | beginning
   | after_the
   | after_ordinal
   | noun
-  | counted_noun
   | origin
   | anything
   | relation
@@ -75,42 +76,50 @@ type State =
   | bare_noun
 
 table next(state: State, class: WordClass) -> State? {
-  :beginning or :landmark           | :the                  => :after_the
-  :after_the                        | :other or :comparison => :noun
-  :after_the                        | :ordinal              => :after_ordinal
-  :after_ordinal                    | :superlative          => :noun
-  :after_ordinal or :counted_noun   | :adjective            => :counted_noun
-  :after_ordinal or :counted_noun   | :noun                 => :origin
-  :origin                           | :origin               => :anything
-  :after_the or :noun               | :adjective            => :noun
-  :after_the or :noun or :bare_noun | :noun                 => :anything
-  :anything                         | :joiner               => :relation
-  :anything or :relation            | :relation             => :landmark
-  :landmark                         | :article              => :bare_noun
-  _                                 | _                     => none
+  :beginning or :landmark | :the                  => :after_the
+  :after_the              | :other or :comparison => :noun
+  :after_the              | :ordinal              => :after_ordinal
+  :after_ordinal          | :superlative          => :noun
+  :after_ordinal          | :adjective or :noun   => :origin
+  :origin                 | :origin               => :anything
+  :after_the or :noun     | :adjective or :noun   => :anything
+  :anything               | :joiner               => :relation
+  :anything or :relation  | :relation             => :landmark
+  :landmark               | :article              => :bare_noun
+  :bare_noun              | :noun                 => :anything
+  _                       | _                     => none
 }
 
-// The words from `start` up to `end`, taken as one term.
+// The words from `start` up to `end`, taken as one term. In a reading, a span that starts with an
+// adjective runs on through any others, to the end of their noun.
 data Span { start: Int, end: Int, class: WordClass }
+
+data Word { sound: Text, meant_as: WordClass }
 
 data Step { span: Span, before: State, after: State }
 
+// Whether a description's rank or "other" has no second reading, leaving its landmarks aside.
+pub fn is_clear(scene: Scene, description: Description) -> Bool {
+  pieces = [Piece { text: "the", class: :the }] + english.before_locations(scene, description)
+  scene.lexicon.misheard(scene.things, pieces) is none
+}
+
 // Returns the first part of a phrase whose words have another job in some reading.
-pub fn Lexicon.misheard(self, pieces: [Piece]) -> Part? {
+pub fn Lexicon.misheard(self, things: [Thing], pieces: [Piece]) -> Part? {
   claim if result is some(part) {
     any piece in pieces { identical(piece.part, some(part)) }
   }
 
   if pieces.all(piece => piece.part is none) { return none }
-  var words = List<Text>(), meant = List<Span>()
+  var words = List<Word>(), meant = List<Span>()
   for piece in pieces {
     start = words.size
-    words.append(words_of(piece.text))
+    words.append(words_of(piece.text).map(sound => Word { sound, meant_as: piece.class }))
     meant.push(Span { start, end: words.size, class: piece.class })
   }
 
   var heard = List.filled(words.size, List<Span>())
-  for span in @spans_in_readings(words) {
+  for span in @spans_in_readings(things, words) {
     for at in span.start..span.end {
       // Two spans are enough to show that a word is in doubt.
       if heard[at].size < 2 { heard[at].push_unique(span) }
@@ -126,12 +135,12 @@ pub fn Lexicon.misheard(self, pieces: [Piece]) -> Part? {
 }
 
 // Returns each span that's in some reading of all the words.
-fn Lexicon.spans_in_readings(self, words: [Text]) -> List<Span> {
+fn Lexicon.spans_in_readings(self, things: [Thing], words: [Word]) -> List<Span> {
   var steps = List<Step>(), reached = List.filled(words.size + 1, List<State>())
   reached[0].push(:beginning)
   for start in 0..words.size {
     if reached[start].is_empty() { continue }
-    for span in @spans_from(words, start) {
+    for span in @spans_from(things, words, start) {
       for before in copy reached[start] {
         after = next(before, span.class) else continue
         reached[span.end].push_unique(after)
@@ -151,16 +160,57 @@ fn Lexicon.spans_in_readings(self, words: [Text]) -> List<Span> {
   spans
 }
 
-fn Lexicon.spans_from(self, words: [Text], start: Int) -> List<Span> {
-  var spans = List<Span>(), at = 0
-  if english.is_ordinal(words[start]) {
+fn Lexicon.spans_from(self, things: [Thing], words: [Word], start: Int) -> List<Span> {
+  var spans = @terms_from(words, start).map(term => term.0).filter(span => span.class != :adjective)
+  if english.is_ordinal(words[start].sound) {
     spans.push(Span { start, end: start + 1, class: :ordinal })
   }
 
-  for end in start + 1..=words.size {
-    at = @openings[at].longer.get(words[end - 1]) else break
-    for class in @openings[at].classes { spans.push(Span { start, end, class }) }
+  var ends = @noun_ends(words, start, (_, _) => true), possible = ends.size
+  ends.retain(end => not needs_owner(words[start..end]))
+  for thing in things {
+    if ends.size == possible { break }
+    owned = @noun_ends(words, start, (text, class) => {
+      if class == :noun { thing.is_a(text) } else { thing.has_word(text) }
+    })
+
+    for end in owned { ends.push_unique(end) }
   }
 
-  spans
+  spans + ends.map(end => Span { start, end, class: :adjective })
+}
+
+// Whether some object has to have these words for them to be heard as attributes and a noun. Where
+// only the start of a relation is in doubt, as in "the tv stand by the door", none has to.
+fn needs_owner(words: [Word]) -> Bool {
+  words.any(word => word.meant_as is not :adjective | :noun | :relation)
+}
+
+// Returns where a noun could end, after one or more adjectives from `start`.
+fn Lexicon.noun_ends(
+  self,
+  words: [Word],
+  start: Int,
+  may_use: fn(Text, WordClass) -> Bool,
+) -> List<Int> {
+  var ends = List<Int>(), reached = Set<Int>(), to_visit: List<Int> = [start]
+  while to_visit.pop() is some(at) {
+    for (span, text) in @terms_from(words, at) {
+      if not may_use(text, span.class) { continue }
+      if span.class == :adjective and reached.add(span.end) { to_visit.push(span.end) }
+      if span.class == :noun and at > start { ends.push_unique(span.end) }
+    }
+  }
+
+  ends
+}
+
+fn Lexicon.terms_from(self, words: [Word], start: Int) -> List<(Span, Text)> {
+  var terms = List<(Span, Text)>(), at = 0
+  for end in start + 1..=words.size {
+    at = @openings[at].longer.get(words[end - 1].sound) else break
+    for (text, class) in @openings[at].terms { terms.push((Span { start, end, class }, text)) }
+  }
+
+  terms
 }

@@ -158,14 +158,21 @@ fn phrase_for(scene: Scene, id: Str, recent: Set<Text>, max_landmarks: Size) -> 
   // A draft that's over a low limit is still read back, since it may give way to a shorter one.
   max_in_draft = max(max_landmarks, default_max_landmarks)
   loop {
-    plan = search.plan_for(scene, request) else fail Ambiguous {
-      id,
-      lookalikes: scene.ids_of(choice.by_attributes(scene, object).rivals(scene.things)),
+    plan = search.plan_for(scene, request) else {
+      // Where "the top box" gave way and nothing else will do, "the top red box" still might.
+      if not request.is_careful
+          and request.avoided.any(part => part is :rank(_, _) | :detail(_, :other_than(_))) {
+        request = Request { target: object, mentioned: recent, is_careful: true }
+        continue
+      }
+
+      lookalikes = choice.by_attributes(scene, object).rivals(scene.things)
+      fail Ambiguous { id, lookalikes: scene.ids_of(lookalikes) }
     }
 
     landmarks = plan.landmarks_named(object, max_in_draft) else fail TooLong { id, max_landmarks }
     pieces = english.phrase(scene, plan, object)
-    part = scene.lexicon.misheard(pieces) else {
+    part = scene.lexicon.misheard(scene.things, pieces) else {
       if landmarks.size > max_landmarks { fail TooLong { id, max_landmarks } }
       return Phrase { text: english.text_of(pieces), mentioned: scene.ids_of([object] + landmarks) }
     }

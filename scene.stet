@@ -275,14 +275,11 @@ fn relate(edit things: [Thing], object: Int, relation: Text, landmark: Int) {
   for kind in nouns { thing.kind_relations.add(KindRelation { relation, kind }) }
 }
 
-// Returns the directions that objects can be compared in. A word may have only one meaning in a
-// scene, so where a glove has the attribute "left", the one further left is "the leftmost glove".
-// If that word is taken too, the direction is left out. Likewise only one direction is counted from
-// "the left".
+// Returns the directions that objects can be compared in. A word belongs to only one of them, so
+// where an earlier scale has "left", the glove further left is "the leftmost glove". If that word
+// is taken too, the direction is left out. Likewise only one direction is counted from "the left".
 fn directions_for(things: [Thing], scales: [Scale]) -> List<Direction> {
-  adjectives = Set.of(things.flat_map(thing => thing.adjectives.map(adjective => adjective.word)))
-  var taken = Set.of(adjectives.map(word => sound_of(word)))
-  var directions = List<Direction>(), origins = Set<Text>()
+  var directions = List<Direction>(), taken = Set<Text>(), origins = Set<Text>()
   for position, scale in scales {
     if not things.any(thing => thing.measures.has(position)) { continue }
     for is_high_first in [false, true] {

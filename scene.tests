@@ -57,16 +57,6 @@ test "a scale needs its own name, and a tolerance of 0 or more" {
   expect Scene([], Vocabulary { scales: [scale] }) fails :bad_tolerance("length")
 }
 
-test "a comparison never uses an attribute's word" {
-  object = Object {
-    ..measured([("level", 1.0), ("across", 1.0)]),
-    attributes: [("hand", "Left"), ("grade", "top")],
-  }
-
-  expect Scene([object]).directions.map(each => each.words.of_two)
-    == ["bottom", "leftmost", "right"]
-}
-
 test "a word that two scales share belongs to the first" {
   var vocabulary = Vocabulary {}
   vocabulary.scales.push(length())

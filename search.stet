@@ -91,7 +91,7 @@ fn easiest(drafts: Drafts, plan: Plan) -> List<Int> {
 
 pub spec fn is_sound(plan: Plan, scene: Scene, request: Request) -> Bool {
   every _, entry in plan.entries {
-    entry.description.is_just_enough(scene.things)
+    entry.description.is_just_enough(scene)
       and choice.suits(entry.description, scene, request)
       and choice.follows_preference(entry.description, scene)
   }
@@ -100,7 +100,7 @@ pub spec fn is_sound(plan: Plan, scene: Scene, request: Request) -> Bool {
 spec fn are_ready(drafts: Drafts, plan: Plan, scene: Scene, request: Request) -> Bool {
   every object, draft in drafts {
     draft.object == object
-      and draft.is_just_enough(scene.things)
+      and draft.is_just_enough(scene)
       and choice.suits(draft, scene, request)
       and choice.follows_preference(draft, scene)
       and not plan.has(object)

@@ -15,14 +15,18 @@ test "a comparison gives way to a kind that it would sound like" {
 
 test "an ordinal gives way to an attribute that it would sound like" {
   prize = Object { id: "a", kind: "cup", attributes: [("prize", "second largest")] }
-  expect phrases(row("box", "size", 4) + [prize])[2] == "the third smallest box"
+  boxes = row("box", "size", 4)
+  expect phrases(boxes + [prize])[2] == "the second largest box"
+  prize_box = measured(Object { ..prize, kind: "box" }, "size", -1)
+  expect phrases(boxes + [prize_box])[2] == "the fourth smallest box"
 }
 
 test "other isn't said where it could be heard as an attribute" {
-  scene = Scene([object("a", "red form"), object("b", "blue form"), object("c", "other tray")])
+  (words, expected) = each(("other form", "the blue form"), ("other tray", "the other form"))
+  scene = Scene([object("a", "red form"), object("b", "blue form"), object("c", words)])
   var conversation = Conversation()
-  conversation.note(["a"])
-  expect conversation.mention(scene, "b") == "the blue form"
+  conversation.note(["a", "c"])
+  expect conversation.mention(scene, "b") == expected
 }
 
 test "a relation gives way to a kind, and is still used for other objects" {
@@ -172,4 +176,54 @@ test "a comparison gives way to an object that has its word and its noun" {
     measured(object("b", "shelf"), "level", 2),
   ]
   expect phrases(shelves) == ["the top shelf", "the second shelf from the bottom"]
+}
+
+test "an attribute stays to keep a comparison clear, if no other phrase will do" {
+  boxes = [
+    measured(object("a", "old red box"), "level", 2),
+    measured(object("b", "top blue box"), "level", 1),
+    measured(object("c", "old red box"), "level", 1),
+    measured(object("d", "old red box"), "level", 1),
+  ]
+
+  expect phrases(boxes[..3])[0] == "the second old box from the bottom"
+  cups = [object("x", "cup", [("on", "a")]), object("y", "cup", [("on", "b")])]
+  expect phrases(boxes[..] + cups) == [
+    "the top old box",
+    "the top box",
+    "?",
+    "?",
+    "the cup on the top old box",
+    "the cup on the top box",
+  ]
+}
+
+test "or to keep other clear" {
+  scene = Scene([object("a", "red box"), object("b", "red box"), object("c", "other box")])
+  var conversation = Conversation()
+  conversation.note(["a", "c"])
+  expect conversation.mention(scene, "b") == "the other red box"
+}
+
+test "a landmark stays where it turns a word that's misheard into one that isn't" {
+  var boxes = row("box", "size", 3)
+  for at in 1..3 { boxes[at].relations.push(("on", "rug")) }
+  boxes[0].attributes = [
+    ("look", "largest"),
+    ("look", "second smallest"),
+    ("look", "third smallest"),
+  ]
+  expect phrases(boxes + [object("rug", "rug")])[2] == "the larger box on the rug"
+}
+
+test "two relations clash whatever has the attributes before them" {
+  objects = [
+    Object { ..object("a", "red tv", [("by", "door")]), kind: "tv stand" },
+    Object { ..object("b", "red tv"), kind: "tv stand" },
+    Object { id: "c", kind: "tv stand", relations: [("by", "door")] },
+    object("d", "tv", [("stand by", "door")]),
+    object("door", "door"),
+  ]
+
+  expect phrases(objects)[0] == "?"
 }

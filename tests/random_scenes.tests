@@ -320,13 +320,12 @@ test "an object of another kind changes no phrase, whatever attributes it has" (
   objects = random_objects(edit rng)
   conversation.note(objects.filter(_ => rng.chance(0.4)).map(object => object.id))
   said = next_phrases(objects, conversation)
-
-  var drawer = Object { id: "drawer", kind: "drawer" }
   for phrase in said {
+    var drawer = Object { id: "drawer", kind: "drawer" }
     for words in phrase.words().list()[1..].chunks(1 + rng.below(3)) {
-      drawer.attributes.push(("look", words.join(" ")))
+      drawer.attributes.push_unique(("look", words.join(" ")))
     }
-  }
 
-  expect next_phrases(objects + [drawer], conversation) == said + ["the drawer"]
+    expect next_phrases(objects + [drawer], conversation) == said + ["the drawer"]
+  }
 }

@@ -42,24 +42,27 @@ fn plain(words: [Text], noun: Text) -> Heard {
   Heard { noun, parts: words.map(word => Part.word(word)) }
 }
 
-// Returns each phrase that finds the target, unless its frame could be an attribute of some object
-// that has the rest of its words.
-fn good_phrases(listener: Listener, target: Object) -> List<Text> {
-  var choices: List<List<Text>> = [[]], good = List<Text>()
-  for (_, word) in target.attributes { choices.append(choices.map(words => words + [word])) }
+// Returns each phrase with these attributes that finds the target, unless its frame could be an
+// attribute of some object that has the rest. With "from the top" after it, "second" can't be one.
+fn good_phrases(listener: Listener, target: Object, words: [Text]) -> List<Text> {
+  var good = List<Text>()
   for frame in frames() {
-    for words in choices {
-      var meant = plain(words, target.kind)
-      meant.parts.extend(frame.parts)
-      if listener.meanings(meant) != [target.id] { continue }
-      mistaken = listener.meanings(plain(frame.before + words, target.kind))
-      if frame.before.is_empty() or mistaken.is_empty() {
-        good.push("the {(frame.before + words + [target.kind]).join(" ")}{frame.after}")
-      }
+    var meant = plain(words, target.kind)
+    meant.parts.extend(frame.parts)
+    if listener.meanings(meant) != [target.id] { continue }
+    mistaken = listener.meanings(plain(frame.before + words, target.kind))
+    if frame.before.is_empty() or frame.after != "" or mistaken.is_empty() {
+      good.push("the {(frame.before + words + [target.kind]).join(" ")}{frame.after}")
     }
   }
 
   good
+}
+
+fn subsets(words: [Text]) -> List<List<Text>> {
+  var all: List<List<Text>> = [[]]
+  for word in words { all.append(all.map(subset => subset + [word])) }
+  all
 }
 
 test "a phrase gives way just where some object has its second reading" (seed: u64) {
@@ -67,17 +70,18 @@ test "a phrase gives way just where some object has its second reading" (seed: u
   for _ in 0..5 {
     objects = random_objects(edit rng)
     recent = objects.filter(_ => rng.chance(0.4)).map(object => object.id)
+    listener = Listener { objects, recent }
     for target in objects {
-      good = good_phrases(Listener { objects, recent }, target)
+      attributes = target.attributes.map(attribute => attribute.1)
       var conversation = Conversation()
       conversation.note(recent + ["x", "y"])
       phrase = conversation.mention(Scene(objects), target.id) catch Ambiguous(_) {
         // The package counts an object's place only among its lookalikes.
-        in_full = (target.attributes.map(each => each.1) + [target.kind]).join(" ")
-        expect good.filter(each => each.contains(in_full)) == []
+        expect good_phrases(listener, target, attributes) == []
         continue
       }
 
+      good = subsets(attributes).flat_map(subset => good_phrases(listener, target, subset))
       expect good.has(phrase)
       words = phrase.words().list()
       for at in 0..words.size {
