@@ -61,14 +61,17 @@ fn random_vocabulary(edit rng: Rng) -> Vocabulary {
   vocabulary
 }
 
-// Leaves out one part. That may turn "larger" into "largest", so the form is left open.
 fn without(heard: Heard, at: Int) -> Heard {
-  var parts = heard.parts[..at] + heard.parts[at + 1..]
-  for edit part in parts {
+  in_any_form(Heard { ..heard, parts: heard.parts[..at] + heard.parts[at + 1..] })
+}
+
+// A change to a phrase may turn its "larger" into "largest", so this leaves the form open.
+fn in_any_form(take heard: Heard) -> Heard {
+  for edit part in heard.parts {
     if part is :rank(by) { part = :rank(Comparison { ..by, among: :any_number }) }
   }
 
-  Heard { ..heard, parts }
+  heard
 }
 
 // Checks a phrase and its landmarks, and returns all that they name. `outer` has the objects that
@@ -96,7 +99,7 @@ fn without_each_attribute(heard: Heard) -> List<Heard> {
     if part is :word(_) { shorter.push(without(heard, at)) }
     :the(relation, landmark) = part else continue
     for plainer in without_each_attribute(landmark) {
-      shorter.push(with_part(heard, at, :the(relation, plainer)))
+      shorter.push(in_any_form(with_part(heard, at, :the(relation, plainer))))
     }
   }
 
@@ -113,10 +116,21 @@ fn meant_by(listener: Listener, heard: Heard) -> Object {
   listener.objects.first_where(each => [each.id] == meanings) else panic("it means one object")
 }
 
-// Checks that the object needs what's said of its landmarks, and not just that they do.
+fn has_landmark(listener: Listener, heard: Heard, id: Text) -> Bool {
+  heard.parts.any(
+    part => part is :the(_, landmark)
+      and (listener.meanings(landmark) == [id] or has_landmark(listener, landmark, id))
+  )
+}
+
+// Checks that the object needs what's said of its landmarks, and not just that they do. It needs an
+// attribute without which it would be its own landmark.
 fn check_landmarks_are_needed(listener: Listener, heard: Heard) {
   meanings = listener.meanings(heard)
-  expect without_each_attribute(heard).filter(each => listener.meanings(each) == meanings) == []
+  for shorter in without_each_attribute(heard) {
+    expect listener.meanings(shorter) != meanings or has_landmark(listener, shorter, meanings[0])
+  }
+
   for at, part in heard.parts {
     :the(relation, landmark) = part else continue
     if landmark.parts.is_empty() or meant_by(listener, landmark).article == "the" { continue }
@@ -304,6 +318,61 @@ test "an object that needs several landmarks says no more of them than it has to
   for target in objects[landmarks.size..] {
     var conversation = Conversation()
     _ = check_description(edit conversation, scene, Listener { objects }, target, [], 100)
+  }
+}
+
+// Returns boxes that are alike enough to need both comparisons and attributes. The first is near
+// the end of each scale, and only it is blue, tin and old, so its own phrase is often a long one.
+fn alike_boxes(edit rng: Rng) -> List<Object> {
+  List.filled_by(8, at => {
+    var box = Object { id: "box {at}", kind: "box" }
+    if rng.chance(0.2) { box = Object { ..box, kind: "mug", also: ["box"] } }
+    if rng.chance(0.1) { box.article = "the" }
+    box.attributes = [("color", "blue"), ("material", "tin"), ("age", "old")]
+    if at > 0 {
+      box.attributes = rng.sample(box.attributes, 2)
+      if rng.chance(0.6) { box.attributes.push(("color", "red")) }
+      rng.shuffle(edit box.attributes)
+    }
+
+    for scale in ["size", "across"] {
+      box.measures.push((scale, F64(if at == 0 { 0 } else { rng.below(30) - 2 })))
+    }
+
+    box
+  })
+}
+
+// Returns objects that are each on some of the landmarks, or near them.
+fn tier(kind: Str, landmarks: [Object], edit rng: Rng) -> List<Object> {
+  is_measured = rng.chance(0.3)
+  relation = pick(edit rng, "on on near")
+  List.filled_by(4, at => {
+    var object = Object { id: "{landmarks[0].id}/{at}", kind }
+    if is_measured { object.measures.push(("size", F64(rng.below(30) - 10))) }
+    for to in landmarks {
+      if rng.chance(0.4) { object.relations.push((relation, to.id)) }
+    }
+
+    rng.shuffle(edit object.relations)
+    object
+  })
+}
+
+test "no attribute of a landmark is needless, at any depth, among landmarks that are much alike" (
+  seed: u64,
+) {
+  var rng = random.new(seed)
+  for _ in 0..5 {
+    boxes = alike_boxes(edit rng)
+    middle = tier(pick(edit rng, "cup cup mug"), boxes, edit rng)
+    objects = boxes + middle + tier(pick(edit rng, "lamp lamp box"), middle, edit rng)
+    preference = random_vocabulary(edit rng).preference
+    scene = Scene(objects, Vocabulary { preference })
+    for target in objects[boxes.size..] {
+      var conversation = Conversation()
+      _ = check_description(edit conversation, scene, Listener { objects }, target, preference, 100)
+    }
   }
 }
 
