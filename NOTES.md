@@ -4,15 +4,14 @@
 - Does a landmark's own "the" have to fit exactly one object? We take it that it does. With two tables in view, the package never says "the bowl on the table", even if only one bowl is on a table. It says "the bowl on a table".
 - Should a kind or an attribute give way when it sounds like a comparison? We take it that it shouldn't. An object whose kind is "top shelf" is "the top shelf", even while another shelf is the highest.
 - Is a landmark described "by way of" the object if its comparison counts the object among others? We take it that it isn't, since a listener can count without knowing which is meant. In "the mug near the second smallest cup", the mug may be one of the cups.
-- Is an attribute needless if the phrase without it would name a different landmark, and still fit only the object? We drop it where that landmark's own phrase takes less effort. Otherwise it stays, so "by the top red box" can be said though "by the top box" would do, if the top box is known as "the large old blue box".
 - Should a low `max_landmarks` make the search look for another phrase? It doesn't. With 0, "the box tied to the lamp" is `TooLong`, even if "the fourth box from the left" would do.
 
 ## Rules that must always hold
 1. A phrase fits the object that I asked about and no other, and so does each "the …" inside it. Two objects are never described by the same text, whatever words I use.
 2. I'm told that an object is ambiguous only when no phrase that the package can form singles it out. No object is refused because of a second reading, as attributes and a noun, that nothing in view has.
-3. No word is wasted: without any one attribute, landmark, comparison or "other", the phrase would no longer identify the object.
+3. No word is wasted: without any one attribute, landmark, comparison or "other", the phrase would no longer identify the object. An attribute, at any depth, is needless if without it each "the" still fits exactly one object, no landmark is described by way of the object, and the whole phrase fits only the object. It makes no difference that the shorter words name another landmark. No object becomes ambiguous for this.
 4. A landmark is never described by way of the object being described, however long the chain of landmarks.
-5. Attributes are chosen in my order of preference, and landmarks, comparisons and ordinals come in only when attributes aren't enough.
+5. Attributes are chosen in my order of preference, and landmarks, comparisons and ordinals come in only when attributes aren't enough. If a landmark can't both follow this and be rid of a needless attribute, the attribute goes.
 6. "It" is only ever the object that was just spoken of, and "the other box" is the only box that wasn't mentioned recently.
 
 ## Other rules
@@ -27,7 +26,8 @@
 - An `article` of "the" is never used for one of several objects.
 - Words that differ only in case, spacing or invisible characters are one word. A noun is spelled as it first appeared among the nouns, and likewise an attribute or a relation. A word that has only invisible characters is blank. Letters that merely look alike, such as a Latin and a Cyrillic "a", differ. Ids, and the names of attributes and scales, are compared exactly.
 - A word fits an object whichever attribute it belongs to. If a scene has both "dark red" and an object that's "dark" and "red", they count as the same, and likewise for a noun such as "coffee cup", or a "red" "wine glass" and a "red wine" "glass".
-- An object is always called by its `kind`. Its `also` nouns, and words that it has only by sounding like another object, just make it a rival to others.
+- Where dropping an attribute names another landmark, that landmark gets its own phrase, so "by the top red box" may become "by the large old blue box". It keeps the words that were left, such as "the top box", only if no phrase of its own is found that's clear and has no needless attribute. An attribute stays if the phrase that's left could be misheard.
+- Apart from such a landmark, an object is always called by its `kind`. Its `also` nouns, and words that it has only by sounding like another object, just make it a rival to others.
 - "It", "other" and indefinite landmarks apply only to the object being described, and never to a landmark. An indefinite landmark has no attributes, and "other" is never joined to a comparison.
 - A definite landmark counts as mentioned for "other", but is never what "it" means. An indefinite one doesn't count.
 - A `pronoun` is said as given, even if it sounds like another object's phrase.

@@ -54,10 +54,10 @@ A comparison, an ordinal or "other" gives way to another phrase only if some obj
 The proofs start from a scene as the package has read it, and stop at a description, before it's put into words. They cover calls that return: indexes and arithmetic are checked at run time, and the search isn't proved to end.
 
 **Proved.** Whatever `describe` or `mention` returns, apart from a pronoun, is the wording of a description of the object whose id you gave. Of that description, and of each landmark's:
-- It has its object's kind, and fits that object and no other. A comparison or an ordinal has a measure for every rival, and no tie at or before the object's place. This rests on a check of each proposal, which runs on every call.
+- It fits its object and no other. A comparison or an ordinal has a measure for every rival, and no tie at or before the object's place. This rests on a check of each proposal, which runs on every call.
 - Without any one of its attributes, landmarks, its comparison or "other", it would no longer identify its object, or else its comparison or "other" would have a second reading. Finding those readings is only tested.
 - No chain of landmarks leads back to the object that it started from, and no landmark is described by "other" or by an indefinite such as "on a table".
-- If the first few attributes in order of preference would be enough, it has no later attribute, landmark or comparison.
+- It has its object's kind. If the first few attributes in order of preference would be enough, it has no later attribute, landmark or comparison. These two aren't proved of the landmarks in a phrase where the package found a needless attribute, as below.
 - "The other box" wasn't named in a remembered turn, every other box was, and there is another box.
 
 And of the calls themselves:
@@ -71,7 +71,7 @@ And of the calls themselves:
 - Whether one word or relation is true of an object, whether two measures differ, and which comes first. The proofs take the code's word for these.
 - The English wording, and that two objects never get the same text. Each phrase is also read back at run time, to find a comparison, "other" or relation that could be taken another way.
 - That ambiguity isn't reported when a landmark, a comparison or "other" would have done, and that "the other box" is said where it could be.
-- That the object needs all that's said of its landmarks, so that "on the red table" isn't said where "on a table" would do. NOTES.md has one exception among its open questions.
+- That the object needs all that's said of its landmarks, so that "on the red table" isn't said where "on a table" would do. Nor is "the cup by the top red box", if "the cup by the top box" finds the same cup by way of another box. That box then gets its own kind and preferred attributes where it can.
 - Which attributes are kept within those first few, or beside a landmark or a comparison.
 - Which landmarks count as mentioned, and when a phrase is `TooLong`.
 

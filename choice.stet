@@ -25,7 +25,7 @@ pub spec fn suits(description: Description, scene: Scene, request: Request) -> B
       or every detail in description.details { detail is not :other_than(_) })
 }
 
-spec fn Request.allows(self, object: Int, details: [Detail]) -> Bool {
+pub spec fn Request.allows(self, object: Int, details: [Detail]) -> Bool {
   every detail in details {
     match detail {
       :other_than(ids) => object == @target and identical(ids, @mentioned)
@@ -89,13 +89,36 @@ pub fn choose(scene: Scene, plan: Plan, object: Int, request: Request) -> Descri
 
   trimmed =
     proposals(scene, plan, object, request).map(proposal => shortest_form(scene, proposal, request))
-  var easiest = try trimmed.min_by(each => plan.effort(each))
-  if object != request.target { return easiest }
-  while with_plainer_landmark(scene, plan, easiest, request) is some(plainer) {
-    easiest = shortest_form(scene, plainer, request)
+  easiest = try trimmed.min_by(each => plan.effort(each))
+  if object == request.target {
+    with_plainest_landmarks(scene, plan, easiest, request)
+  } else {
+    easiest
+  }
+}
+
+pub fn with_plainest_landmarks(
+  scene: Scene,
+  plan: Plan,
+  description: Description,
+  request: Request,
+) -> Description {
+  proved require description.is_just_enough(scene)
+    and plan.has_landmarks_of(description.details)
+    and suits(description, scene, request)
+    and follows_preference(description, scene)
+  claim result.object == description.object
+    and result.is_just_enough(scene)
+    and plan.has_landmarks_of(result.details)
+    and suits(result, scene, request)
+    and follows_preference(result, scene)
+
+  var plainest = description
+  while with_plainer_landmark(scene, plan, plainest, request) is some(plainer) {
+    plainest = shortest_form(scene, plainer, request)
   }
 
-  easiest
+  plainest
 }
 
 // Swaps one landmark for one that takes less effort, if any will do. A bowl may need "on the red
@@ -306,17 +329,25 @@ fn ranked(
 ) -> List<Description> {
   // "The other largest box" wouldn't be heard as the largest of the others.
   if description.details.any(detail => detail is :other_than(_)) { return [] }
-  object = description.object
   ranks = scene.directions.filter_map(direction => {
-    var rank = try rank_among(scene, object, rivals, direction)
-
-    // Where "the left glove" could be misheard, "the leftmost glove" may do.
-    if not gives_way(scene, description, rank, request) { return rank }
-    rank.direction.words.of_two = direction.words.of_many
-    if gives_way(scene, description, rank, request) { none } else { rank }
+    rank = try rank_among(scene, description.object, rivals, direction)
+    sayable_rank(scene, description, rank, request)
   })
 
   ranks.sorted_by(rank => rank.place).map(rank => Description { ..description, rank })
+}
+
+// Returns the rank in words that don't give way. Where "the left glove" could be misheard, "the
+// leftmost glove" may do.
+pub fn sayable_rank(
+  scene: Scene,
+  description: Description,
+  take rank: Rank,
+  request: Request,
+) -> Rank? {
+  if not gives_way(scene, description, rank, request) { return rank }
+  rank.direction.words.of_two = rank.direction.words.of_many
+  if gives_way(scene, description, rank, request) { none } else { rank }
 }
 
 fn gives_way(scene: Scene, description: Description, rank: Rank, request: Request) -> Bool {

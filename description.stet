@@ -108,6 +108,18 @@ pub fn Description.singles_out(self, things: [Thing]) -> Bool {
   true
 }
 
+// Returns the only object that it could single out, whichever was intended.
+pub fn Description.candidate(self, things: [Thing]) -> Int? {
+  var fitting = List<(F64, Int)>()
+  for at, thing in things {
+    if not @fits(thing) { continue }
+    fitting.push((if @rank is some(rank) { try thing.along(rank.direction) } else { 0.0 }, at))
+  }
+
+  fitting.sort_by(((value, _)) => value)
+  fitting.get((@rank?.place else 1) - 1).map(((_, object)) => object)
+}
+
 // Returns the object's place among those that fit, or none if a tie or a missing measure hides it.
 // Behind two boxes that tie, the next could be called second or third.
 fn Description.place(self, things: [Thing], direction: Direction) -> Int? {

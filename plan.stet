@@ -27,6 +27,12 @@ pub spec fn Plan.has_landmarks_of(self, details: [Detail]) -> Bool {
   }
 }
 
+pub fn Plan.is_ready_for(self, description: Description) -> Bool {
+  claim result == @has_landmarks_of(description.details)
+
+  not description.details.any(detail => detail is :landmark(_, landmark) and not @has(landmark))
+}
+
 pub fn Plan.settle(edit self, description: Description) {
   proved require not @has(description.object) and @has_landmarks_of(description.details)
 
@@ -60,6 +66,12 @@ pub fn Plan.detail_effort(self, detail: Detail) -> Int {
 pub fn Plan.landmarks_named(self, object: Int, limit: Size) -> List<Int>? {
   claim if every detail in @entries[object].description.details { detail is not :landmark(_, _) } {
     result is some(landmarks) and landmarks.is_empty()
+  }
+
+  claim if result is some(landmarks) {
+    every landmark in landmarks {
+      @entries.get(landmark) is some(entry) and entry.order < @entries[object].order
+    }
   }
 
   var named = @entries[object].description.landmarks(), next = 0

@@ -3,8 +3,8 @@
 import ./choice { Request }
 import ./description { Description }
 import ./plan { Plan }
+import ./pruning
 import ./scene { Scene }
-import ./search
 
 pub spec fn is_described_by(plan: Plan, object: Int, landmark: Int) -> Bool {
   entry = plan.entries.get(object) else return false
@@ -39,7 +39,7 @@ pub proof fn other_is_the_only_one_not_mentioned(
   object: Int,
   at: Int,
 ) {
-  require search.is_sound(plan, scene, request) and plan.has(object)
+  require pruning.keeps_rules(plan, scene, request) and plan.has(object)
 
   spec said = plan.entries[object].description
 

@@ -6,6 +6,7 @@ pub module
 import ./choice { Request }
 import ./english
 import ./plan { Plan }
+import ./pruning
 import ./scene as scenes
 import ./search
 import ./vocabulary
@@ -51,7 +52,7 @@ pub fn describe(scene: Scene, id: Str, max_landmarks: Size = default_max_landmar
   claim if fails Ambiguous(report) { is_true_report(report, scene, id) }
   claim if is_set_apart(scene, id) { succeeds }
   claim if succeeds {
-    any plan: Plan { is_worded_from(result, plan, scene, id, Set()) }
+    any plan: Plan, draft: Plan { is_worded_from(result, plan, draft, scene, id, Set()) }
   }
 
   phrase_for(scene, id, Set(), max_landmarks).text
@@ -90,7 +91,9 @@ pub fn Conversation.mention(
   claim if was_subject and pronoun is some(word) {
     succeeds and result == word
   } else if succeeds {
-    any plan: Plan { is_worded_from(result, plan, scene, id, (old self).recent()) }
+    any plan: Plan, draft: Plan {
+      is_worded_from(result, plan, draft, scene, id, (old self).recent())
+    }
   }
 
   claim if succeeds { @is_one_turn_after(old self) }
@@ -147,35 +150,54 @@ fn phrase_for(scene: Scene, id: Str, recent: Set<Text>, max_landmarks: Size) -> 
   claim if fails Ambiguous(report) { is_true_report(report, scene, id) }
   claim if is_set_apart(scene, id) { succeeds }
   claim if succeeds {
-    any plan: Plan { is_worded_from(result.text, plan, scene, id, recent) }
+    any plan: Plan, draft: Plan { is_worded_from(result.text, plan, draft, scene, id, recent) }
   }
 
   claim if succeeds { result.mentioned.has(id) }
 
   object = scene.positions.get(id) else fail NotInView { id }
+  draft = clear_draft(scene, object, recent, max_landmarks) else fail Ambiguous {
+    id,
+    lookalikes: scene.ids_of(choice.by_attributes(scene, object).rivals(scene.things)),
+  }
+
+  plan = pruning.pruned(scene, draft, object, recent)
+  landmarks = plan.landmarks_named(object, max_landmarks) else fail TooLong { id, max_landmarks }
+  text = english.text_of(english.phrase(scene, plan, object))
+  Phrase { text, mentioned: scene.ids_of([object] + landmarks) }
+}
+
+// Searches for a plan whose phrase isn't misheard, and returns none if there's none to be found.
+fn clear_draft(scene: Scene, object: Int, recent: Set<Text>, max_landmarks: Size) -> Plan? {
+  claim if succeeds and result is some(plan) {
+    plan.has(object) and search.is_sound(plan, scene, Request { target: object, mentioned: recent })
+  }
+
+  claim if choice.by_attributes(scene, object).identifies(scene.things) {
+    succeeds and result is not none
+  }
+
   var request = Request { target: object, mentioned: recent }
 
   // A draft that's over a low limit is still read back, since it may give way to a shorter one.
   max_in_draft = max(max_landmarks, default_max_landmarks)
   loop {
+    invariant request.target == object and identical(request.mentioned, recent)
+
     plan = search.plan_for(scene, request) else {
       // Where "the top box" gave way and nothing else will do, "the top red box" still might.
-      if not request.is_careful
-          and request.avoided.any(part => part is :rank(_, _) | :detail(_, :other_than(_))) {
-        request = Request { target: object, mentioned: recent, is_careful: true }
-        continue
-      }
-
-      lookalikes = choice.by_attributes(scene, object).rivals(scene.things)
-      fail Ambiguous { id, lookalikes: scene.ids_of(lookalikes) }
+      gave_way = request.avoided.any(part => part is :rank(_, _) | :detail(_, :other_than(_)))
+      if request.is_careful or not gave_way { return none }
+      request = Request { target: object, mentioned: recent, is_careful: true }
+      continue
     }
 
-    landmarks = plan.landmarks_named(object, max_in_draft) else fail TooLong { id, max_landmarks }
+    if plan.landmarks_named(object, max_in_draft) is none {
+      fail TooLong { id: scene.things[object].id, max_landmarks }
+    }
+
     pieces = english.phrase(scene, plan, object)
-    part = scene.lexicon.misheard(scene.things, pieces) else {
-      if landmarks.size > max_landmarks { fail TooLong { id, max_landmarks } }
-      return Phrase { text: english.text_of(pieces), mentioned: scene.ids_of([object] + landmarks) }
-    }
+    part = scene.lexicon.misheard(scene.things, pieces) else return plan
 
     // The search goes again without the part that could be misheard.
     if request.avoided.has(part) {
@@ -186,11 +208,19 @@ fn phrase_for(scene: Scene, id: Str, recent: Set<Text>, max_landmarks: Size) -> 
   }
 }
 
-// Whether a text is the wording of a sound plan's description of the object that has this id.
-spec fn is_worded_from(text: Text, plan: Plan, scene: Scene, id: Str, recent: Set<Text>) -> Bool {
+// Whether a text is the wording of a plan for the object that has this id, which was pruned from
+// a sound draft.
+spec fn is_worded_from(
+  text: Text,
+  plan: Plan,
+  draft: Plan,
+  scene: Scene,
+  id: Str,
+  recent: Set<Text>,
+) -> Bool {
   object = scene.positions.get(id) else return false
-  plan.has(object)
-    and search.is_sound(plan, scene, Request { target: object, mentioned: recent })
+  search.is_sound(draft, scene, Request { target: object, mentioned: recent })
+    and pruning.is_pruned_from(plan, draft, scene, object, recent)
     and english.text_of(english.phrase(scene, plan, object)) == text
 }
 

@@ -86,3 +86,20 @@ test "a term of thousands of repeated words is read back in time" {
   ])
   expect describe(scene, "a") == "the {song} on the radio"
 }
+
+test "a needless attribute is found at the end of as many landmarks as are allowed" {
+  var objects = List<Object>()
+  for at, words in [
+    "red box", "red box", "old tin box", "old tan box", "tin tan box", "old tin tan box",
+  ] {
+    objects.push(measured(object("{at}.0", words), "level", at))
+    for height in 1..100 {
+      objects.push(object("{at}.{height}", "tray", [("on", "{at}.{height - 1}")]))
+    }
+  }
+
+  objects.push(object("a", "cup", [("on", "1.99"), ("on", "5.99")]))
+  objects.push(object("b", "cup", [("on", "0.99")]))
+  expect describe(Scene(objects), "a")
+    == "the cup on {"the tray on ".repeat(99)}the old tin tan box"
+}

@@ -26,7 +26,10 @@ pub fn hear(phrase: Str) -> Heard {
   heard
 }
 
-const ordinals: List<Text> = ["second", "third", "fourth", "fifth", "sixth", "seventh", "eighth", "ninth", "tenth", "11th", "12th"]
+const ordinals: List<Text> = [
+  "second", "third", "fourth", "fifth", "sixth", "seventh", "eighth", "ninth", "tenth", "11th",
+  "12th",
+]
 
 type Words { rest: List<Text> }
 

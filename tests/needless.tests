@@ -1,6 +1,6 @@
 // Checks phrases where leaving out an attribute names another landmark, and finds the same object.
 
-import refer { Object }
+import refer { Conversation, Object, Scene }
 import ./helpers { measured, object, phrases }
 
 // Returns objects at levels 1, 2 and so on, which are also their ids.
@@ -36,4 +36,99 @@ test "and though that changes each landmark on the way to the object" {
   ]
 
   expect phrases(boxes() + others)[6] == "the spoon near the cup by the large old blue box"
+}
+
+fn cups_by(first: Str, second: Str, rival: Str) -> List<Object> {
+  [object("a", "cup", [("by", first), ("by", second)]), object("b", "cup", [("by", rival)])]
+}
+
+test "a landmark gives up its preferred attributes if they would be misheard" {
+  painting = Object { id: "painting", kind: "cup by the large old blue box" }
+  expect phrases(boxes() + cups_by("2", "6", "1") + [painting])[6] == "the cup by the top box"
+}
+
+test "an attribute stays if the phrase would be misheard without it" {
+  painting = Object { id: "painting", kind: each("top box", "cup by the top box") }
+  expect phrases(boxes() + cups_by("2", "6", "1") + [painting])[6] == "the cup by the top red box"
+}
+
+test "an attribute stays if the object would be its own landmark without it" {
+  var objects = stack(["red box", "red box", "crate"])
+  objects[2] = Object { ..objects[2], also: ["box"], relations: [("by", "x")] }
+  objects.extend([
+    object("other crate", "crate", [("by", "y")]),
+    object("x", "cup", [("by", "2"), ("by", "3")]),
+    object("y", "cup"),
+  ])
+  expect phrases(objects)[2] == "the crate by the cup by the top red box"
+}
+
+test "a landmark that has no phrase of its own is called by one of its other nouns" {
+  var objects = stack(["red box", "red box", "crate"]) + [object("4", "crate")]
+  objects[2].also.push("box")
+  objects.extend(cups_by("2", "3", "1"))
+  objects[5].relations.push(("by", "4"))
+  expect phrases(objects)[2..5] == ["?", "?", "the cup by the top box"]
+}
+
+test "the landmark that's said is the one that counts as mentioned" {
+  var conversation = Conversation()
+  conversation.note(["1", "3", "4", "5"])
+  scene = Scene(boxes() + cups_by("2", "6", "1"))
+  expect conversation.mention(scene, "a") == "the cup by the large old blue box"
+  expect conversation.mention(scene, "2") == "the other box"
+}
+
+test "a landmark that would be described by way of itself takes the shorter phrase" {
+  var objects = stack(["red box", "red box", "crate"]) + [object("4", "crate", [("by", "y")])]
+  objects[2] = Object { ..objects[2], also: ["box"], relations: [("by", "x")] }
+  objects.extend([
+    object("x", "cup", [("by", "2"), ("by", "3")]),
+    object("y", "cup"),
+    object("a", "spoon", [("in", "3")]),
+    object("b", "spoon", [("in", "4")]),
+  ])
+  expect phrases(objects)[6] == "the spoon in the top box"
+}
+
+test "each of two landmarks loses its needless attribute" {
+  var objects = boxes() + boxes().map(box => Object { ..box, id: "jar {box.id}", kind: "jar" })
+  for (id, landmarks) in [("a", "2,6,jar 2,jar 6"), ("b", "2,6,jar 1"), ("c", "1,jar 2,jar 6")] {
+    objects.push(object(id, "cup", landmarks.split(',').map(landmark => ("by", "{landmark}"))))
+  }
+
+  expect phrases(objects)[12] == "the cup by the large old blue box and by the large old blue jar"
+}
+
+test "a new landmark can make another plainer, unless that would be misheard" {
+  (article, expected) = each(("a", "on a rug"), ("the", "on the red rug"))
+  others = [
+    object("a", "cup", [("by", "2"), ("by", "6"), ("on", "red")]),
+    object("b", "cup", [("by", "2"), ("on", "tan")]),
+    object("c", "cup", [("by", "6")]),
+    object("d", "cup", [("by", "1"), ("on", "red")]),
+    object("e", "cup", [("by", "1"), ("on", "red")]),
+    Object { ..object("red", "red rug"), article },
+    object("tan", "tan rug"),
+  ]
+
+  expect phrases(boxes() + others)[6] == "the cup by the large old blue box and {expected}"
+}
+
+test "a landmark doesn't get its own phrase if that has a needless attribute too" {
+  var crates = boxes().map(box => Object {
+    ..box,
+    id: "crate {box.id}",
+    kind: "crate",
+    measures: [("size", box.measures[0].1)],
+  })
+
+  crates[1] = measured(Object { ..crates[1], also: ["box"] }, "level", 3)
+  cups = [
+    object("a", "cup", [("by", "2"), ("by", "crate 2"), ("by", "crate 6")]),
+    object("b", "cup", [("by", "1"), ("by", "crate 1")]),
+  ]
+
+  said = phrases(crates + stack(["tin box", "tin box"]) + cups)
+  expect said[1] == "the larger red crate" and said[8] == "the cup by the top box"
 }

@@ -1,0 +1,241 @@
+// Drops each attribute that a landmark needs, but the whole phrase doesn't.
+//
+// Without "red", "the top red box" names another box. If the cup is by both, "the cup by the top
+// box" still finds it. The search can't see that, since it describes one object at a time. So each
+// attribute is struck out of its draft in turn, to see what the rest would mean.
+
+import ./choice { Request }
+import ./description { Description }
+import ./english
+import ./plan { Entry, Plan }
+import ./scene { Scene }
+import ./search
+
+// Whether a plan is the draft itself, or stands in for one that has a needless attribute.
+pub spec fn is_pruned_from(
+  plan: Plan,
+  draft: Plan,
+  scene: Scene,
+  target: Int,
+  mentioned: Set<Text>,
+) -> Bool {
+  request = Request { target, mentioned, is_careful: true }
+  keeps_rules(plan, scene, request)
+    and keeps_rules(draft, scene, request)
+    and (identical(plan, draft) or not strikes(scene, draft, target, request).is_empty())
+}
+
+// This is `search.is_sound`, except that a landmark may have any noun and attributes that fit it.
+pub spec fn keeps_rules(plan: Plan, scene: Scene, request: Request) -> Bool {
+  plan.has(request.target) and every _, entry in plan.entries {
+    entry.description.is_just_enough(scene) and is_allowed(entry.description, scene, request)
+  }
+}
+
+spec fn is_allowed(description: Description, scene: Scene, request: Request) -> Bool {
+  if description.object == request.target {
+    choice.suits(description, scene, request) and choice.follows_preference(description, scene)
+  } else {
+    request.allows(description.object, description.details)
+  }
+}
+
+spec fn is_good_landmark(description: Description, scene: Scene, request: Request) -> Bool {
+  description.object != request.target
+    and description.is_just_enough(scene)
+    and request.allows(description.object, description.details)
+}
+
+// Takes a draft that isn't misheard, and returns a plan that isn't either.
+pub fn pruned(scene: Scene, take draft: Plan, target: Int, mentioned: Set<Text>) -> Plan {
+  proved require draft.has(target) and search.is_sound(draft, scene, Request { target, mentioned })
+  claim is_pruned_from(result, draft, scene, target, mentioned)
+  claim if every detail in draft.entries[target].description.details {
+    detail is not :landmark(_, _)
+  } {
+    identical(result, draft)
+  }
+
+  request = Request { target, mentioned, is_careful: true }
+  var plan = shortened(scene, draft, request) else return draft
+  while shortened(scene, plan, request) is some(shorter) { plan = shorter }
+  with_own_words(scene, plan, draft, request)
+}
+
+// A new landmark has words that were chosen for another. This gives it its own kind and preferred
+// attributes, unless they'd be misheard or would bring back a needless attribute.
+fn with_own_words(scene: Scene, take plan: Plan, draft: Plan, request: Request) -> Plan {
+  proved require keeps_rules(plan, scene, request)
+  claim keeps_rules(result, scene, request)
+
+  main = plan.entries[request.target].description
+  var landmarks = easiest_first(named_entries(plan, request.target))
+  for at in 0..landmarks.size {
+    invariant every landmark in landmarks { is_good_landmark(landmark, scene, request) }
+
+    object = landmarks[at].object
+    if draft.entries.get(object)?.description == landmarks[at] { continue }
+    own = choice.choose(scene, plan_of(landmarks[..at]), object, request) else continue
+    var reworded = landmarks
+    reworded[at] = own
+    trial = clear_plan(scene, plan_of(reworded), main, request) else continue
+    if shortened(scene, trial, request) is not none { continue }
+    landmarks = reworded
+    plan = trial
+  }
+
+  plan
+}
+
+// Returns a plan that takes less effort, if this one has a needless attribute.
+fn shortened(scene: Scene, plan: Plan, request: Request) -> Plan? {
+  proved require keeps_rules(plan, scene, request)
+  claim if result is some(shorter) {
+    keeps_rules(shorter, scene, request)
+      and not strikes(scene, plan, request.target, request).is_empty()
+  }
+
+  for strike in strikes(scene, plan, request.target, request) {
+    landmarks = plan_of(easiest_first(named_entries(plan, request.target) + strike.landmarks))
+    main = strike.main.trimmed(scene, is_careful: true)
+    if clear_plan(scene, landmarks, main, request) is some(shorter) { return shorter }
+  }
+
+  none
+}
+
+// What a phrase means once an attribute is struck out. `landmarks` has those on the way from that
+// attribute to the main description, each of which may now be another object.
+data Strike { main: Description, landmarks: List<Entry> = [] }
+
+spec fn is_good_strike(strike: Strike, scene: Scene, object: Int, request: Request) -> Bool {
+  (strike.main.object == request.target) == (object == request.target)
+    and strike.main.identifies(scene.things)
+    and is_allowed(strike.main, scene, request)
+    and every entry in strike.landmarks { is_good_landmark(entry.description, scene, request) }
+}
+
+// Returns each way to strike an attribute from an object's phrase so that it still means one
+// object. The target's phrase has to mean the target, and a landmark's mustn't.
+fn strikes(scene: Scene, plan: Plan, object: Int, request: Request) -> List<Strike> {
+  proved require keeps_rules(plan, scene, request)
+  proved require plan.has(object)
+    and plan.entries[object].order <= plan.entries[request.target].order
+  claim every strike in result { is_good_strike(strike, scene, object, request) }
+  claim if object == request.target and not result.is_empty() {
+    any detail in plan.entries[object].description.details { detail is :landmark(_, _) }
+  }
+
+  description = plan.entries[object].description
+  var found = List<Strike>()
+  for at, detail in description.details {
+    invariant every strike in found { is_good_strike(strike, scene, object, request) }
+
+    // Only with a rank can fewer attributes still fit one object.
+    if detail is :adjective(_) and description.rank is not none and object != request.target {
+      found.push(Strike { main: reread(scene, description.without(at), request) else continue })
+    }
+
+    :landmark(relation, landmark) = detail else continue
+    entry = plan.entries[landmark]
+
+    // allow(may-not-terminate): a plan has no circles, and was checked against max_landmarks.
+    for inner in strikes(scene, plan, landmark, request) {
+      invariant every strike in found { is_good_strike(strike, scene, object, request) }
+
+      var changed = description
+      changed.details[at] = :landmark(relation, inner.main.object)
+      main = reread(scene, changed, request) else continue
+      struck = Entry {
+        ..entry,
+        description: inner.main.trimmed(scene, is_careful: true),
+        effort: entry.effort - 1,
+      }
+
+      prove is_good_strike(inner, scene, landmark, request) and landmark != request.target
+      prove is_good_landmark(struck.description, scene, request)
+      strike = Strike { main, landmarks: inner.landmarks + [struck] }
+      prove is_good_strike(strike, scene, object, request)
+      found.push(strike)
+    }
+  }
+
+  found
+}
+
+// Gives a description that has been changed to the object that it now means, if there is one.
+fn reread(scene: Scene, changed: Description, request: Request) -> Description? {
+  proved require is_allowed(changed, scene, request)
+  claim if result is some(found) {
+    (found.object == request.target) == (changed.object == request.target)
+      and found.identifies(scene.things)
+      and is_allowed(found, scene, request)
+  }
+
+  var meant = Description { ..changed, object: try changed.candidate(scene.things) }
+  if (meant.object == request.target) != (changed.object == request.target) { return none }
+  if changed.rank is some(rank) {
+    meant.rank = try choice.sayable_rank(scene, meant, rank, request)
+  }
+
+  if meant.singles_out(scene.things) { meant } else { none }
+}
+
+// Returns the entry of each landmark that the target's phrase names.
+fn named_entries(plan: Plan, target: Int) -> List<Entry> {
+  claim every entry in result {
+    entry.description.object != target
+      and identical(plan.entries.get(entry.description.object), some(entry))
+  }
+
+  named = plan.landmarks_named(target, Size.largest()) else panic("there's no limit")
+  named.map(landmark => plan.entries[landmark])
+}
+
+// A landmark takes less effort than what it describes, so this is an order to settle them in.
+fn easiest_first(entries: [Entry]) -> List<Description> {
+  entries.sorted_by(entry => entry.effort).map(entry => entry.description)
+}
+
+// An object that has several descriptions gets the first, so none is described by way of itself.
+fn plan_of(descriptions: [Description]) -> Plan {
+  claim every _, entry in result.entries {
+    any description in descriptions { identical(entry.description, description) }
+  }
+
+  var plan = Plan()
+  for description in descriptions {
+    if plan.has(description.object) { continue }
+    if not plan.is_ready_for(description) { panic("a landmark comes before what it describes") }
+    plan.settle(description)
+  }
+
+  plan
+}
+
+// Adds the target's description to its landmarks', or returns none if the phrase would be misheard.
+fn clear_plan(scene: Scene, landmarks: Plan, main: Description, request: Request) -> Plan? {
+  proved require main.object == request.target
+    and main.is_just_enough(scene)
+    and is_allowed(main, scene, request)
+  proved require every _, entry in landmarks.entries {
+    is_good_landmark(entry.description, scene, request)
+  }
+
+  require landmarks.is_ready_for(main)
+  claim if result is some(plan) { keeps_rules(plan, scene, request) }
+
+  var asked = copy request
+  loop {
+    invariant asked.target == request.target and identical(asked.mentioned, request.mentioned)
+
+    var plan = landmarks
+    plan.settle(choice.with_plainest_landmarks(scene, landmarks, main, asked))
+    pieces = english.phrase(scene, plan, main.object)
+    part = scene.lexicon.misheard(scene.things, pieces) else return plan
+
+    // Only a plainer landmark can be avoided, so any other part is misheard a second time.
+    if asked.avoided.has(part) { return none }
+    asked.avoided.push(part)
+  }
+}
