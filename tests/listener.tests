@@ -112,9 +112,16 @@ pub data Listener {
 
 // Returns the ids of the objects that a phrase could mean.
 pub fn Listener.meanings(self, heard: Heard) -> List<Text> {
-  fitting = @objects.filter(
-    object => is_a(object, heard.noun) and heard.parts.all(part => @holds(part, object))
-  )
+  // Each landmark is found once, or a deep phrase would take exponential time.
+  var parts = copy heard.parts
+  for edit part in parts {
+    :the(relation, landmark) = part else continue
+    meant = @meanings(landmark)
+    part = :known(relation, @objects.first_where(to => [to.id] == meant) else return [])
+  }
+
+  fitting =
+    @objects.filter(object => is_a(object, heard.noun) and parts.all(part => @holds(part, object)))
   for part in heard.parts {
     if part is :rank(by) {
       return count_to(fitting, by, @tolerances.get(by.scale) else 0.0)
@@ -133,8 +140,7 @@ fn Listener.holds(self, part: Part, object: Object) -> Bool {
     :rank(_) => true
     :known(relation, to) => is_related(object, relation, to)
     :a(relation, noun) => @objects.any(to => is_related(object, relation, to) and is_a(to, noun))
-    :the(relation, landmark) =>
-      @objects.any(to => is_related(object, relation, to) and @meanings(landmark) == [to.id])
+    :the(_, _) => panic("each landmark has been found")
   }
 }
 
