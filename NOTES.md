@@ -1,10 +1,8 @@
 # Notes
 
 ## Open questions
-- Does a landmark's own "the" have to fit exactly one object? We take it that it does. With two tables in view, the package never says "the bowl on the table", even if only one bowl is on a table. It says "the bowl on a table".
-- Should a kind or an attribute give way when it sounds like a comparison? We take it that it shouldn't. An object whose kind is "top shelf" is "the top shelf", even while another shelf is the highest.
-- Is a landmark described "by way of" the object if its comparison counts the object among others? We take it that it isn't, since a listener can count without knowing which is meant. In "the mug near the second smallest cup", the mug may be one of the cups.
-- Should a low `max_landmarks` make the search look for another phrase? It doesn't. With 0, "the box tied to the lamp" is `TooLong`, even if "the fourth box from the left" would do.
+- Is an attribute needless if all it does is rule out a second reading? We take it that it isn't, since "the top box" fits two objects while another box has the attribute "top". So "the top red box" is said, but only where the object would otherwise be ambiguous.
+- May a landmark be called by one of its `also` nouns? We take it that it may, as the last way to be rid of a needless attribute. In "the cup by the top box", that box may be a crate that has no phrase of its own.
 
 ## Rules that must always hold
 1. A phrase fits the object that I asked about and no other, and so does each "the …" inside it. Two objects are never described by the same text, whatever words I use.
@@ -15,13 +13,16 @@
 6. "It" is only ever the object that was just spoken of, and "the other box" is the only box that wasn't mentioned recently.
 
 ## Other rules
+- A landmark's own "the" fits exactly one object. With two tables in view, it's "the bowl on a table" and never "the bowl on the table", even if only one bowl is on a table.
+- A kind or an attribute never gives way to a comparison. An object whose kind is "top shelf" is "the top shelf", even while another shelf is the highest.
+- A landmark's comparison or ordinal may count the object being described. In "the mug near the second smallest cup", the mug may be one of the cups.
 - Among the phrases that it finds, the package takes the one with the least effort. An attribute or "other" counts 1, a comparison 2, a landmark 3 plus its own effort, "on a table" 4, and the nth place 3 + n, up to 13. It doesn't try every combination, so a phrase has no needless part but may not be the shortest.
 - Between comparisons that take equal effort, the lower place wins, and then the earlier scale.
 - A comparison or an ordinal is among the objects that fit the rest of the phrase. All of them need the measure, and there can be no tie at or before the object's place. Differences are worked out in floating point, so 1.0 and 1.1 are just outside a tolerance of 0.1.
 - A word that two scales share belongs to the earlier. If an earlier scale has "left", the comparison says "leftmost", and if that's taken too, that end of the scale isn't used. If two ends are counted from the same place, only the first is, and the other says "the second outermost box".
 - A comparison, an ordinal or "other" gives way only if some object in view has all the attributes and the noun that its words could be taken for, and then another phrase is sought. An `also` noun counts as the kind does, and where that object is doesn't matter. If some kind is "left glove", the glove on the left is "the leftmost glove".
 - Where that leaves no other phrase, an attribute or a landmark is kept to rule out the second reading. So it's "the top red box", and not ambiguous, if "the top box" could be a blue box with the attribute "top". A place is still counted only among the object's lookalikes.
-- A relation likewise gives way to an object that its words could name, such as a "jack in the box". Where two relations clash, as "by" and "stand by" do in "the tv stand by the door", both give way, whatever fits the other reading. Kinds and attributes never give way.
+- A relation likewise gives way to an object that its words could name, such as a "jack in the box". Where two relations clash, as "by" and "stand by" do in "the tv stand by the door", both give way, whatever fits the other reading. Kinds and attributes never give way to a relation.
 - Converses are followed all the way. If "under" and "below" both have the converse "above", a cat that's under a table is also below it.
 - An `article` of "the" is never used for one of several objects.
 - Words that differ only in case, spacing or invisible characters are one word. A noun is spelled as it first appeared among the nouns, and likewise an attribute or a relation. A word that has only invisible characters is blank. Letters that merely look alike, such as a Latin and a Cyrillic "a", differ. Ids, and the names of attributes and scales, are compared exactly.
@@ -33,4 +34,4 @@
 - A `pronoun` is said as given, even if it sounds like another object's phrase.
 - After a `note` of several objects, or of none, nothing is "it". An id that's given twice counts as several.
 - Where a second landmark could belong to either of two nouns, the phrase says "that is both … and …".
-- `max_landmarks` is there because a phrase can double in length with each level of landmarks. An indefinite landmark doesn't count. A draft that's over both the limit and 100 is refused without asking whether it would give way to a shorter one.
+- `max_landmarks` is there because a phrase can double in length with each level of landmarks. A low one doesn't make the package look for another phrase: with 0, "the box tied to the lamp" is `TooLong`, even if "the fourth box from the left" would do. An indefinite landmark doesn't count. A draft that's over both the limit and 100 is refused without asking whether it would give way to a shorter one.

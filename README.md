@@ -37,7 +37,7 @@ demo/main.stet is a longer example, which also handles ambiguity. Build it with 
 | `talk.mention(scene, id)` | Like `describe`, but may say "it" or "the other box". It takes one turn. |
 | `talk.note(ids)` | Takes one turn to record objects that came up another way, as when the listener points. |
 
-`describe` and `mention` fail with `Ambiguous`, which lists the lookalikes, if no phrase singles out the object. They fail with `NotInView` for an unknown id, and with `TooLong` if the phrase would name more than `max_landmarks` landmarks, which is an optional last argument and 100 by default.
+`describe` and `mention` fail with `Ambiguous`, which lists the lookalikes, if no phrase singles out the object. They fail with `NotInView` for an unknown id, and with `TooLong` if the phrase would name more than `max_landmarks` landmarks, which is an optional last argument and 100 by default. It only guards against runaway phrases, and doesn't steer the choice: a low limit doesn't make the package look for a phrase with fewer landmarks.
 
 ## What it can say
 | Phrase | What you give |

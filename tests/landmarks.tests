@@ -42,6 +42,9 @@ test "an ordinal is preferred to a long chain of landmarks" {
   expect phrases(row)[4] == "the fourth box from the left"
   row[4].relations.push(("tied to", "0"))
   expect phrases(row)[4] == "the box tied to the lamp"
+
+  // A low limit doesn't bring the ordinal back.
+  expect describe(Scene(row), "4", max_landmarks: 0) fails TooLong { .. }
 }
 
 test "an ordinal counts only the objects at the landmark" {
@@ -202,4 +205,11 @@ test "a relation isn't spelled like an attribute that sounds the same" {
   bowls = [object("a", "bowl", [("on", "t")]), object("b", "bowl")]
   expect phrases(bowls[..] + [object("t", "table"), object("s", "ON switch")])[0]
     == "the bowl on the table"
+}
+
+test "a landmark's ordinal may count the object being described" {
+  var cups = List.filled_by(5, at => measured(object("{at}", "cup"), "size", at))
+  cups[0] = Object { ..cups[0], kind: "mug", also: ["cup"], relations: [("by", "1")] }
+  expect phrases(cups + [object("b", "mug", [("by", "2")])])[0]
+    == "the mug by the second smallest cup"
 }
