@@ -1,7 +1,7 @@
 # Notes
 
 ## Open questions
-- Is an attribute needless if all it does is rule out a second reading? We take it that it isn't, since "the top box" fits two objects while another box has the attribute "top". So "the top red box" is said, but only where the object would otherwise be ambiguous.
+- Is an attribute needless if all it does is rule out a second reading? We take it that it isn't, since "the top box" fits two objects while another box has the attribute "top". So "the top red box" is said where the object would otherwise be ambiguous.
 - May a landmark be called by one of its `also` nouns? We take it that it may, as the last way to be rid of a needless attribute. In "the cup by the top box", that box may be a crate that has no phrase of its own.
 
 ## Rules that must always hold

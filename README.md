@@ -57,7 +57,7 @@ The proofs start from a scene as the package has read it, and stop at a descript
 - It fits its object and no other. A comparison or an ordinal has a measure for every rival, and no tie at or before the object's place. This rests on a check of each proposal, which runs on every call.
 - Without any one of its attributes, landmarks, its comparison or "other", it would no longer identify its object, or else its comparison or "other" would have a second reading. Finding those readings is only tested.
 - No chain of landmarks leads back to the object that it started from, and no landmark is described by "other" or by an indefinite such as "on a table".
-- It has its object's kind. If the first few attributes in order of preference would be enough, it has no later attribute, landmark or comparison. These two aren't proved of the landmarks in a phrase where the package found a needless attribute, as below.
+- It has its object's kind. If the first few attributes in order of preference would be enough, it has no later attribute, landmark or comparison. For landmarks, these two are only tested if the object could have been given a phrase like "the cup by the top red box", below.
 - "The other box" wasn't named in a remembered turn, every other box was, and there is another box.
 
 And of the calls themselves:
@@ -75,7 +75,7 @@ And of the calls themselves:
 - Which attributes are kept within those first few, or beside a landmark or a comparison.
 - Which landmarks count as mentioned, and when a phrase is `TooLong`.
 
-Besides examples, there are two main kinds of random test. In one, an independent listener reads each phrase's text and has to find the object, in conversations with notes, pronouns, tolerances, preferences and changing scenes. It knows only single, distinct words. The other builds objects out of the words of other objects' phrases, and checks that no two get the same text, however their words were typed.
+Besides examples, there are three main kinds of random test. In one, an independent listener reads each phrase's text and has to find the object, in conversations with notes, pronouns, tolerances, preferences and changing scenes. It knows only single, distinct words. The second builds objects out of the words of other objects' phrases, and checks that no two get the same text, however their words were typed. The third gives objects attributes such as "top" and "other", and checks which phrases give way.
 
 ## Speed
-With 100 objects that have a few relations each, a phrase takes a few milliseconds, and with 10,000 unrelated objects it takes about 2 ms. Networks of lookalikes are slower: about 0.02 s for a chain of 1,000, and 2 s for a chain of 10,000. A measured row of lookalikes that are all "near" each other takes 0.03 s for 100, and 9 s for 1,000. The slowest scene of 100 that we've found takes 2 s, and has ties that only dozens of landmarks can break.
+With 100 objects that have a few relations each, a phrase takes a few milliseconds, and with 10,000 unrelated objects it takes about 2 ms. Networks of lookalikes are slower: about 0.02 s for a chain of 1,000, and 2 s for a chain of 10,000. A measured row of lookalikes that are all "near" each other takes 0.03 s for 100, and 9 s for 1,000. The slowest scene of 100 that we've found takes 2 s, and has ties that only dozens of landmarks can break. The search goes again for each comparison that gives way, so a chain of 300 landmarks that each lose "top" takes about 6 s.
