@@ -73,7 +73,13 @@ internal data Thing {
 }
 
 // One way of looking along a scale, such as largest first.
-internal data Direction { scale: Int, is_high_first: Bool, tolerance: F64, words: ScaleEnd }
+internal data Direction {
+  scale: Int,
+  is_high_first: Bool,
+  tolerance: F64,
+  words: ScaleEnd,
+  line: Text?,
+}
 
 internal fn Thing.nouns(self) -> List<Text> { [@kind] + @also }
 
@@ -205,6 +211,7 @@ fn check_scales(scales: [Scale]) fails SceneError {
   for scale in scales {
     if not names.add(scale.name) { fail :duplicate_scale(scale.name) }
     if scale.tolerance.is_nan() or scale.tolerance < 0.0 { fail :bad_tolerance(scale.name) }
+    if scale.line is some(word) { _ = as_said(word, scale.name) }
   }
 }
 
@@ -296,6 +303,7 @@ fn directions_for(things: [Thing], scales: [Scale]) -> List<Direction> {
         is_high_first,
         tolerance: scale.tolerance,
         words,
+        line: scale.line.map(word => as_said(word, scale.name)),
       })
     }
   }

@@ -57,6 +57,18 @@ test "a scale needs its own name, and a tolerance of 0 or more" {
   expect Scene([], Vocabulary { scales: [scale] }) fails :bad_tolerance("length")
 }
 
+test "a blank word for a scale's lines is refused, whether or not anything is measured" {
+  scale = Scale { ..length(), line: each("", " \t", "\u{200b}") }
+  objects = List.filled(each(0, 1), measured([("length", 1.0)]))
+  expect Scene(objects, Vocabulary { scales: [scale] }) fails :blank_word("length")
+}
+
+test "only level and across have a word for their lines, unless one is given" {
+  scales = Vocabulary {}.scales + [length()]
+  expect scales.filter_map(scale => scale.line.map(word => "{scale.name}: {word}"))
+    == ["level: row", "across: column"]
+}
+
 test "a word that two scales share belongs to the first" {
   var vocabulary = Vocabulary {}
   vocabulary.scales.push(length())

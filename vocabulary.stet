@@ -22,6 +22,8 @@ pub data Scale {
   high: ScaleEnd,
   // Two measures that differ by no more than this look the same to a listener.
   tolerance: F64 = 0.0,
+  // What a line of objects that tie is called, as in "the top row". With none, they form no lines.
+  line: Text? = none,
 }
 
 // The words for one end of a scale.
@@ -55,11 +57,13 @@ const english_scales: List<Scale> = [
     name: "level",
     low: ScaleEnd("bottom", "bottom", "the bottom"),
     high: ScaleEnd("top", "top", "the top"),
+    line: "row",
   },
   Scale {
     name: "across",
     low: ScaleEnd("left", "leftmost", "the left"),
     high: ScaleEnd("right", "rightmost", "the right"),
+    line: "column",
   },
   Scale {
     name: "distance",
