@@ -30,7 +30,7 @@ pub spec fn Request.allows(self, object: Int, details: [Detail]) -> Bool {
     match detail {
       :other_than(ids) => object == @target and identical(ids, @mentioned)
       :indefinite(_, _) => object == @target
-      :adjective(_) | :landmark(_, _) => true
+      :adjective(_) | :landmark(_, _) | :line(_) => true
     }
   }
 }

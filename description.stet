@@ -1,6 +1,7 @@
 // What a description means to a listener, apart from how it's chosen or worded.
 
 import ./hearing
+import ./lines { Band }
 import ./scene { Adjective, Direction, KindRelation, Scene, Thing }
 
 // Something that's true or false of each object by itself.
@@ -9,9 +10,13 @@ pub type Detail =
   | landmark(Text, Int)             // A relation, and an object that has a description of its own.
   | indefinite(KindRelation, Text)  // The text is the article, such as "a".
   | other_than(Set<Text>)           // The word "other", with the ids that it rules out.
+  | line(Line)
 
 // A place among the objects that fit the rest of a description. "The largest" has place 1.
 pub data Rank { direction: Direction, place: Int }
+
+// A row or a column, which has the objects that tie with `measure`. Its rank is among the lines.
+pub data Line { rank: Rank, measure: F64 }
 
 pub data Description { object: Int, kind: Text, details: List<Detail>, rank: Rank? = none }
 
@@ -25,6 +30,7 @@ pub fn Detail.is_true_of(self, thing: Thing) -> Bool {
       thing.relations.get(landmark) is some(own) and own.has(relation)
     :indefinite(relation, _) => thing.kind_relations.has(relation)
     :other_than(mentioned) => not mentioned.has(thing.id)
+    :line(line) => thing.ties_with(line.measure, line.rank.direction)
   }
 }
 
@@ -36,6 +42,36 @@ pub inline fn Description.fits(self, thing: Thing) -> Bool {
 
 pub fn Description.landmarks(self) -> List<Int> {
   @details.filter_map(detail => if detail is :landmark(_, landmark) { landmark } else { none })
+}
+
+pub fn Description.lines(self) -> List<Line> {
+  @details.filter_map(detail => if detail is :line(line) { line } else { none })
+}
+
+// Returns just its noun and its landmarks, which fit the objects that lines are counted among.
+pub fn Description.counted(self) -> Description {
+  Description {
+    object: @object,
+    kind: @kind,
+    details: @details.filter(each => each is :landmark(_, _)),
+  }
+}
+
+// Returns the lines that are formed by the objects that it fits, or none if they form none.
+pub fn Description.bands(self, things: [Thing], direction: Direction) -> List<Band>? {
+  if direction.line is none { return none }
+  var values = List<F64>()
+  for thing in things {
+    if @fits(thing) { values.push(try thing.along(direction)) }
+  }
+
+  lines.formed_by(values, direction)
+}
+
+// Whether a listener who counts to a line's place arrives at that line.
+fn Description.is_in_place(self, things: [Thing], line: Line) -> Bool {
+  bands = @counted().bands(things, line.rank.direction) else return false
+  bands.get(line.rank.place - 1) is some(band) and band.has(line.measure)
 }
 
 // Returns the other objects that it fits.
@@ -51,10 +87,16 @@ pub fn Description.rivals(self, things: [Thing]) -> List<Int> {
   rivals
 }
 
-// Whether a listener would pick the intended object, and no other. Without a rank, it's the only
-// object that fits. With one, every other that fits is plainly before or after it, the right
-// number of them are before, and no two of those tie.
+// Whether a listener would pick the intended object, and no other.
 pub spec fn Description.identifies(self, things: [Thing]) -> Bool {
+  @leaves_only_object(things) and every detail in @details {
+    if detail is :line(line) { @is_in_place(things, line) }
+  }
+}
+
+// Without a rank, the object is the only one that fits. With one, every other that fits is plainly
+// before or after it, the right number of them are before, and no two of those tie.
+spec fn Description.leaves_only_object(self, things: [Thing]) -> Bool {
   if not (0 <= @object < things.size and @fits(things[@object])) { return false }
   rank = @rank else return every at, thing in things { at == @object or not @fits(thing) }
   direction = rank.direction
@@ -98,6 +140,14 @@ fn Description.is_misheard_without(self, scene: Scene, at: Int) -> Bool {
 
 pub fn Description.singles_out(self, things: [Thing]) -> Bool {
   claim result == @identifies(things)
+
+  // Lines take a sort to count, so they're left until last.
+  @rules_out_rivals(things)
+    and not @details.any(detail => detail is :line(line) and not @is_in_place(things, line))
+}
+
+fn Description.rules_out_rivals(self, things: [Thing]) -> Bool {
+  claim result == @leaves_only_object(things)
 
   if not @fits(things[@object]) { return false }
   if @rank is some(rank) { return @place(things, rank.direction) == rank.place }

@@ -14,8 +14,9 @@ pub type WordClass =
   | superlative  // The "largest" in "second largest".
   | adjective
   | noun
-  | origin  // "from the left"
-  | joiner  // "and", a comma, "that is" or "that is both"
+  | origin     // "from the left"
+  | joiner     // "and", a comma, "that is" or "that is both"
+  | next_line  // The "and" or the comma between a row and a column.
   | relation
   | article
 
@@ -39,7 +40,7 @@ pub data Piece { text: Text, class: WordClass, part: Part? = none }
 pub fn text_of(pieces: [Piece]) -> Text {
   var text = ""
   for at, piece in pieces {
-    if at > 0 and not (piece.class == :joiner and piece.text == ",") { text.add(" ") }
+    if at > 0 and not (piece.class is :joiner | :next_line and piece.text == ",") { text.add(" ") }
     text.add(piece.text)
   }
 
@@ -118,39 +119,59 @@ pub fn before_locations(scene: Scene, description: Description) -> List<Piece> {
       :other_than(_) =>
         pieces.push(Piece { text: "other", class: :other, part: :detail(object, detail) })
       :adjective(adjective) => adjectives.push(adjective)
-      :landmark(_, _) | :indefinite(_, _) => {}
+      :landmark(_, _) | :indefinite(_, _) | :line(_) => {}
     }
   }
 
+  var name = adjectives
+    .sorted_by(each => each.slot)
+    .map(each => Piece { text: each.word, class: :adjective })
+  name.push(Piece { text: description.kind, class: :noun })
   if description.rank is some(rank) {
-    pieces.append(rank_before_noun(object, rank, description.rivals(scene.things).size))
+    name = with_rank(name, rank, description.rivals(scene.things).size + 1, :rank(object, rank))
   }
 
-  for adjective in adjectives.sorted_by(each => each.slot) {
-    pieces.push(Piece { text: adjective.word, class: :adjective })
+  pieces + name + line_names(scene, description)
+}
+
+// Puts a comparison or an ordinal around the name of one of `count` objects or lines.
+fn with_rank(name: [Piece], rank: Rank, count: Int, part: Part) -> List<Piece> {
+  words = rank.direction.words
+  if rank.place == 1 {
+    text = if count == 2 { words.of_two } else { words.of_many }
+    return [Piece { text, class: :comparison, part }] + name
   }
 
-  pieces.push(Piece { text: description.kind, class: :noun })
-  if description.rank is some(rank)
-      and rank.place > 1
-      and rank.direction.words.counted_from is some(origin) {
-    pieces.push(Piece { text: "from {origin}", class: :origin, part: :rank(object, rank) })
+  nth = Piece { text: ordinal(rank.place), class: :ordinal, part }
+  if words.counted_from is some(origin) {
+    [nth] + name + [Piece { text: "from {origin}", class: :origin, part }]
+  } else {
+    [nth, Piece { text: words.of_many, class: :superlative, part }] + name
+  }
+}
+
+// "In the top row" has the classes of a landmark, since that's how it sounds.
+fn line_names(scene: Scene, description: Description) -> List<Piece> {
+  lines = description.lines()
+  var pieces = List<Piece>()
+  for at, line in lines {
+    part = Part.detail(description.object, :line(line))
+    direction = line.rank.direction
+    noun = direction.line else panic("only a scale with a word for them has lines")
+    bands = description.counted().bands(scene.things, direction) else panic("it has been checked")
+    if joiner(at, lines.size, is_in_doubt: false) is some(text) {
+      pieces.push(Piece { text, class: :next_line, part })
+    } else {
+      pieces.push(Piece { text: "in", class: :relation, part })
+    }
+
+    pieces.push(Piece { text: "the", class: :the, part })
+    pieces.append(
+      with_rank([Piece { text: noun, class: :noun, part }], line.rank, bands.size, part)
+    )
   }
 
   pieces
-}
-
-fn rank_before_noun(object: Int, rank: Rank, rival_count: Int) -> List<Piece> {
-  words = rank.direction.words
-  part = Part.rank(object, rank)
-  if rank.place == 1 {
-    text = if rival_count == 1 { words.of_two } else { words.of_many }
-    return [Piece { text, class: :comparison, part }]
-  }
-
-  place = Piece { text: ordinal(rank.place), class: :ordinal, part }
-  if words.counted_from is not none { return [place] }
-  [place, Piece { text: words.of_many, class: :superlative, part }]
 }
 
 // Guesses the indefinite article from a noun's spelling.

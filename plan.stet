@@ -1,6 +1,6 @@
 // The descriptions that have been settled on, for an object and its possible landmarks.
 
-import ./description { Description, Detail }
+import ./description { Description, Detail, Rank }
 
 // `order` counts the descriptions that were settled before this one.
 pub data Entry { description: Description, effort: Int, order: Size }
@@ -43,14 +43,13 @@ pub fn Plan.settle(edit self, description: Description) {
 // Roughly how much work a description and its landmarks are for a listener. With two landmarks at
 // each level this doubles at each level, and phrases that long are all equally bad.
 pub fn Plan.effort(self, description: Description) -> Int {
-  var effort = match description.rank {
-    none => 0
-    some(rank) if rank.place == 1 => 2
-    some(rank) => 3 + min(rank.place, 10)
-  }
-
+  var effort = description.rank.map(rank_effort) else 0
   for detail in description.details { effort = effort.saturating_add(@detail_effort(detail)) }
   effort
+}
+
+fn rank_effort(rank: Rank) -> Int {
+  if rank.place == 1 { 2 } else { 3 + min(rank.place, 10) }
 }
 
 pub fn Plan.detail_effort(self, detail: Detail) -> Int {
@@ -58,6 +57,7 @@ pub fn Plan.detail_effort(self, detail: Detail) -> Int {
     :adjective(_) | :other_than(_) => 1
     :landmark(_, landmark) => @entries[landmark].effort.saturating_add(3)
     :indefinite(_, _) => 4
+    :line(line) => 3 + rank_effort(line.rank)
   }
 }
 

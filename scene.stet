@@ -96,6 +96,10 @@ internal fn Thing.along(self, direction: Direction) -> F64? {
   if direction.is_high_first { -value } else { value }
 }
 
+internal fn Thing.ties_with(self, value: F64, direction: Direction) -> Bool {
+  @along(direction) is some(own) and not direction.tells_apart(own, value)
+}
+
 // This is written without `abs` so that proofs can see that the order of a and b doesn't matter.
 internal fn Direction.tells_apart(self, a: F64, b: F64) -> Bool {
   (a < b and b - a > @tolerance) or (b < a and a - b > @tolerance)
