@@ -9,6 +9,8 @@ pub type Part =
   | other
   | word(Text)
   | rank(Comparison)
+  | corner(Comparison, Comparison)
+  | line(Comparison)
   | the(Text, Heard)
   | a(Text, Text)
   | known(Text, Object)  // A landmark that's taken as found. This is never heard.
@@ -38,15 +40,32 @@ fn Words.next(edit self) -> Text { @rest.pop() else panic("the phrase ends too s
 fn Words.eat(edit self, word: Str) -> Bool { @rest.last() == word and @next() == word }
 
 fn Words.noun_phrase(edit self, is_outermost: Bool) -> Heard {
+  var heard = @name()
+  if @eat("in") {
+    heard.parts.push(@line())
+    if @rest.last_items(2) == ["the", "and"] and @eat("and") { heard.parts.push(@line()) }
+  }
+
+  heard.parts.append(@locations(is_outermost))
+  heard
+}
+
+// Hears a noun, the words before it, and any "from the left".
+fn Words.name(edit self) -> Heard {
   var parts = List<Part>(), place = 1, word = @next()
-  while word is not "box" | "cup" | "mug" | "lamp" {
+  while word is not "box" | "cup" | "mug" | "lamp" | "row" | "column" {
     if ordinals.find(word) is some(at) {
       place = at + 2
     } else if comparison(word) is some(found) {
-      if place > 1 { expect word is "smallest" | "largest" }
-      among = if place > 1 { Among.any_number } else { found.among }
-      parts.push(:rank(Comparison { ..found, place, among }))
-      place = 1
+      if word is "top" | "bottom" and @rest.last() is some("left" | "right") {
+        side = comparison(@next()) else panic("it's left or right")
+        parts.push(:corner(found, Comparison { ..side, among: :any_number }))
+      } else {
+        if place > 1 { expect word is "smallest" | "largest" }
+        among = if place > 1 { Among.any_number } else { found.among }
+        parts.push(:rank(Comparison { ..found, place, among }))
+        place = 1
+      }
     } else {
       parts.push(if word == "other" { :other } else { :word(word) })
     }
@@ -57,15 +76,21 @@ fn Words.noun_phrase(edit self, is_outermost: Bool) -> Heard {
   if place > 1 {
     expect @eat("from") and @eat("the")
     end = @next()
-    expect end is "left" | "right"
-    parts.push(:rank(Comparison {
-      scale: "across",
-      sign: if end == "left" { -1.0 } else { 1.0 },
-      place,
-    }))
+    expect end is "left" | "right" | "top" | "bottom"
+    from = comparison(end) else panic("it's the end of a scale")
+    parts.push(:rank(Comparison { ..from, place, among: :any_number }))
   }
 
-  Heard { noun: word, parts: parts + @locations(is_outermost) }
+  expect parts.count(part => part is not :word(_)) <= 1
+  Heard { noun: word, parts }
+}
+
+fn Words.line(edit self) -> Part {
+  expect @eat("the")
+  name = @name()
+  [:rank(by)] = name.parts else panic("a line has a place, and nothing else")
+  expect "{by.scale} {name.noun}" is "level row" | "across column"
+  :line(by)
 }
 
 // Only the outermost noun, or one that's followed by "that is", can have several locations.
@@ -99,6 +124,8 @@ fn comparison(word: Str) -> Comparison? {
     "leftmost" => Comparison { scale: "across", sign: -1.0, among: :many }
     "right" => Comparison { scale: "across", sign: 1.0, among: :two }
     "rightmost" => Comparison { scale: "across", sign: 1.0, among: :many }
+    "bottom" => Comparison { scale: "level", sign: -1.0 }
+    "top" => Comparison { scale: "level", sign: 1.0 }
     else => none
   }
 }
@@ -120,15 +147,62 @@ pub fn Listener.meanings(self, heard: Heard) -> List<Text> {
     part = :known(relation, @objects.first_where(to => [to.id] == meant) else return [])
   }
 
-  fitting =
-    @objects.filter(object => is_a(object, heard.noun) and parts.all(part => @holds(part, object)))
-  for part in heard.parts {
+  landmarks = parts.filter(part => part is :known(_, _) | :a(_, _))
+  counted = @objects.filter(
+    object => is_a(object, heard.noun) and landmarks.all(part => @holds(part, object))
+  )
+  var fitting = counted.filter(object => parts.all(part => @holds(part, object)))
+  for part in parts {
+    :line(by) = part else continue
+    line = @line_at(counted, by)
+    fitting.retain(object => line.has(object.id))
+  }
+
+  for part in parts {
     if part is :rank(by) {
       return count_to(fitting, by, @tolerances.get(by.scale) else 0.0)
+    }
+
+    if part is :corner(row, column) {
+      return @line_at(fitting, row).filter(id => @line_at(fitting, column).has(id))
     }
   }
 
   fitting.map(object => object.id)
+}
+
+// Returns the ids in each row or column from the low end, or nothing if the objects form none.
+pub fn Listener.lines(self, objects: [Object], scale: Text) -> List<List<Text>> {
+  tolerance = @tolerances.get(scale) else 0.0
+  var measured = List<(Text, F64)>(), lines = List<List<Text>>()
+  for object in objects {
+    measure = object.measures.first_where(each => each.0 == scale) else return []
+    measured.push((object.id, measure.1))
+  }
+
+  for (_, own) in measured.sorted_by(each => each.1) {
+    lines.push_unique(
+      measured.filter(each => (each.1 - own).abs() <= tolerance).map(each => each.0)
+    )
+  }
+
+  are_apart = lines.sum(line => line.size) == objects.size
+  if are_apart and lines.size >= 2 and lines.any(line => line.size >= 2) { lines } else { [] }
+}
+
+fn Listener.line_at(self, objects: [Object], by: Comparison) -> List<Text> {
+  var lines = @lines(objects, by.scale)
+  if not suits_count(by, lines.size) { return [] }
+  if by.sign > 0.0 { lines.reverse() }
+  lines.get(by.place - 1) else []
+}
+
+fn suits_count(by: Comparison, count: Int) -> Bool {
+  match by.among {
+    :two => count == 2
+    :many => count > 2
+    :any_number => true
+  }
 }
 
 fn is_a(object: Object, noun: Text) -> Bool { object.kind == noun or object.also.has(noun) }
@@ -137,7 +211,7 @@ fn Listener.holds(self, part: Part, object: Object) -> Bool {
   match part {
     :other => not @recent.has(object.id)
     :word(word) => object.attributes.any(attribute => attribute.1 == word)
-    :rank(_) => true
+    :rank(_) | :corner(_, _) | :line(_) => true
     :known(relation, to) => is_related(object, relation, to)
     :a(relation, noun) => @objects.any(to => is_related(object, relation, to) and is_a(to, noun))
     :the(_, _) => panic("each landmark has been found")
@@ -159,8 +233,7 @@ pub fn is_related(from: Object, relation: Str, to: Object) -> Bool {
 // Sets aside the foremost object until it reaches the place. At a tie or a missing measure, it
 // gives up.
 fn count_to(objects: [Object], by: Comparison, tolerance: F64) -> List<Text> {
-  if by.among == :two and objects.size != 2 { return [] }
-  if by.among == :many and objects.size <= 2 { return [] }
+  if not suits_count(by, objects.size) { return [] }
   var left = List<(Text, F64)>()
   for object in objects {
     measure = object.measures.first_where(each => each.0 == by.scale) else return []
@@ -202,4 +275,21 @@ test "the listener minds the form of a comparison, and can't see a difference wi
 
   blurry = Listener { ..trio, tolerances: Map.of_pairs([("size", 1.0)]) }
   expect blurry.meanings(hear("the largest box")).is_empty()
+}
+
+test "the listener counts rows among all the boxes, and a corner among those that fit" {
+  boxes = List.filled_by(9, at => Object {
+    id: "{at}",
+    kind: "box",
+    attributes: [("color", if at < 6 { "red" } else { "blue" })],
+    measures: [("level", F64(at / 3)), ("across", F64(at % 3))],
+  })
+
+  listener = Listener { objects: boxes }
+  expect listener.meanings(hear("the top left red box")) == ["3"]
+  expect listener.meanings(hear("the second box from the left in the top row")) == ["7"]
+  expect listener.meanings(hear("the box in the bottom row and the rightmost column")) == ["2"]
+  expect listener.meanings(
+    hear(each("the red box in the top row", "the top left blue box", "the box in the left column"))
+  ).is_empty()
 }
