@@ -2,6 +2,7 @@
 
 import ./description { Description, Detail, Part, Rank }
 import ./english
+import ./grid
 import ./hearing
 import ./plan { Plan }
 import ./scene { Adjective, Direction, KindRelation, Scene }
@@ -16,13 +17,15 @@ pub data Request {
 }
 
 // Whether a description has its object's kind, and only what the request allows. "Other" has to
-// rule out just the recent mentions, and can't go with a rank.
+// rule out just the recent mentions, and can't go with a rank. A row can't go with "on a panel".
 pub spec fn suits(description: Description, scene: Scene, request: Request) -> Bool {
   thing = scene.things.get(description.object) else return false
   description.kind == thing.kind
     and request.allows(description.object, description.details)
     and (description.rank is none
       or every detail in description.details { detail is not :other_than(_) })
+    and (not description.uses_grid()
+      or every detail in description.details { detail is not :indefinite(_, _) })
 }
 
 pub spec fn Request.allows(self, object: Int, details: [Detail]) -> Bool {
@@ -145,6 +148,7 @@ fn with_plainer_landmark(
     if detail is not :landmark(_, _) { continue }
     for location in locations {
       if not is_plainer(plan, location, detail) { continue }
+      if location is :indefinite(_, _) and description.uses_grid() { continue }
       var plainer = description
       plainer.details[at] = location
       if plainer.singles_out(scene.things) { return plainer }
@@ -222,7 +226,12 @@ fn proposals(scene: Scene, plan: Plan, object: Int, request: Request) -> List<De
   if not enough.is_empty() { return enough }
 
   var longer = List<Description>()
-  for start in starts { longer.append(extended(scene, plan, start, request)) }
+  for start in starts {
+    longer.append(extended(scene, plan, start, request, by_grid: false))
+    if scene.axes_for(start.kind).is_empty() { continue }
+    longer.append(extended(scene, plan, start, request, by_grid: true))
+  }
+
   longer
 }
 
@@ -238,7 +247,16 @@ fn with_other(scene: Scene, plain: Description, request: Request) -> Description
 
 // Adds landmarks for as long as they rule out rivals, and tries a rank in place of each one. It
 // stops early once the landmarks alone take more effort than a ranked description that works.
-fn extended(scene: Scene, plan: Plan, start: Description, request: Request) -> List<Description> {
+//
+// With `by_grid`, it tries lines instead. Attributes don't narrow their count, so every object with
+// the noun is a rival, and a landmark may be needed just to rule out one that spoils the rows.
+fn extended(
+  scene: Scene,
+  plan: Plan,
+  start: Description,
+  request: Request,
+  by_grid: Bool,
+) -> List<Description> {
   proved require plan.has_landmarks_of(start.details)
     and suits(start, scene, request)
     and start.rank is none
@@ -249,8 +267,15 @@ fn extended(scene: Scene, plan: Plan, start: Description, request: Request) -> L
       and suits(each, scene, request)
   }
 
-  locations = locations_of(scene, plan, start.object, request)
-  var found = List<Description>(), description = start, rivals = start.rivals(scene.things)
+  var locations = locations_of(scene, plan, start.object, request)
+  if by_grid { locations.retain(location => location is :landmark(_, _)) }
+  var found = List<Description>(), description = start
+  var rivals = if by_grid {
+    start.counted().rivals(scene.things)
+  } else {
+    start.rivals(scene.things)
+  }
+
   var rivals_left = locations.map(location => count_fitting(scene, location, rivals))
   var least_effort = Int.max_value()
   while not rivals.is_empty() {
@@ -263,7 +288,13 @@ fn extended(scene: Scene, plan: Plan, start: Description, request: Request) -> L
         and suits(each, scene, request)
     }
 
-    for each in ranked(scene, description, rivals, request) {
+    tries = if by_grid {
+      placed(scene, description, request)
+    } else {
+      ranked(scene, description, rivals, request)
+    }
+
+    for each in tries {
       if not each.singles_out(scene.things) { continue }
       least_effort = min(least_effort, plan.effort(each))
       found.push(each)
@@ -279,6 +310,7 @@ fn extended(scene: Scene, plan: Plan, start: Description, request: Request) -> L
     for at, each in locations { rivals_left[at] -= count_fitting(scene, each, ruled_out) }
   }
 
+  if by_grid { return found }
   if not description.singles_out(scene.things) { panic("each rival has been ruled out") }
   found + [description]
 }
@@ -320,6 +352,22 @@ fn most_telling(plan: Plan, locations: [Detail], rivals_left: [Int]) -> Detail? 
   locations[try costs.find_min_by(cost => cost)]
 }
 
+// Returns the description with each choice of lines, and with a rank where they leave any rivals.
+fn placed(scene: Scene, description: Description, request: Request) -> List<Description> {
+  var tries = List<Description>()
+  for lines in grid.line_choices(scene, description, request) {
+    lined = description.within(lines)
+    rivals = lined.rivals(scene.things)
+    if rivals.is_empty() {
+      tries.push(lined)
+    } else {
+      tries.append(ranked(scene, lined, rivals, request))
+    }
+  }
+
+  tries
+}
+
 // Returns the description with each rank that a listener might work out, the lowest places first.
 fn ranked(
   scene: Scene,
@@ -346,7 +394,7 @@ pub fn sayable_rank(
   request: Request,
 ) -> Rank? {
   if not gives_way(scene, description, rank, request) { return rank }
-  rank.direction.words.of_two = rank.direction.words.of_many
+  rank = rank.as_of_many()
   if gives_way(scene, description, rank, request) { none } else { rank }
 }
 

@@ -23,6 +23,14 @@ pub data Description { object: Int, kind: Text, details: List<Detail>, rank: Ran
 // One detail of an object's description, or its rank.
 pub type Part = detail(Int, Detail) | rank(Int, Rank)
 
+// The same rank, which is said as "leftmost" even among two.
+pub fn Rank.as_of_many(take self) -> Rank {
+  @direction.words.of_two = @direction.words.of_many
+  self
+}
+
+pub fn Part.is_of_grid(self) -> Bool { self is :detail(_, :line(_)) }
+
 pub fn Detail.is_true_of(self, thing: Thing) -> Bool {
   match self {
     :adjective(adjective) => thing.has_word(adjective.word)
@@ -46,6 +54,13 @@ pub fn Description.landmarks(self) -> List<Int> {
 
 pub fn Description.lines(self) -> List<Line> {
   @details.filter_map(detail => if detail is :line(line) { line } else { none })
+}
+
+pub fn Description.uses_grid(self) -> Bool { @details.any(detail => detail is :line(_)) }
+
+pub fn Description.within(take self, named: [Line]) -> Description {
+  @details.append(named.map(line => Detail.line(line)))
+  self
 }
 
 // Returns just its noun and its landmarks, which fit the objects that lines are counted among.

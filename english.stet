@@ -33,6 +33,12 @@ pub const own_terms: List<(Text, WordClass)> = [
   ("that is both", :joiner),
 ]
 
+pub const own_line_terms: List<(Text, WordClass)> = [
+  ("in", :relation),
+  ("and", :next_line),
+  (",", :next_line),
+]
+
 // One term of a phrase. `part` is what brought it in, and is none for a kind, an attribute or the
 // first "the".
 pub data Piece { text: Text, class: WordClass, part: Part? = none }

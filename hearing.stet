@@ -13,9 +13,13 @@ import ./english { Piece, WordClass }
 import ./scene { Direction, Scene, Thing }
 import ./spelling { words_of }
 
-// Every term that a phrase could have in one scene, apart from ordinals. They're kept as a tree of
-// words, whose root is the first opening.
-pub type Lexicon { openings: List<Opening> = [Opening {}] }
+// Every term that a phrase could have in one scene, apart from ordinals. They're kept as two trees
+// of words, whose roots are the first two openings.
+pub type Lexicon { openings: List<Opening> = [Opening {}, Opening {}] }
+
+// A grid's terms are heard only in a phrase that has some, so no other phrase gives way to them.
+const main_root = 0
+const grid_root = 1
 
 // The first words of some terms. `terms` has those that end here, and `longer` has the position of
 // the opening that each next word leads to.
@@ -48,12 +52,23 @@ pub fn Lexicon.new(things: [Thing], directions: [Direction]) -> Lexicon {
   }
 
   var lexicon = Lexicon {}
-  for (text, class) in terms { lexicon.add(text, class) }
+  for (text, class) in terms { lexicon.add(main_root, text, class) }
+  for (text, class) in grid_terms(directions) { lexicon.add(grid_root, text, class) }
   lexicon
 }
 
-fn Lexicon.add(edit self, term: Str, class: WordClass) {
-  var at = 0
+fn grid_terms(directions: [Direction]) -> Set<(Text, WordClass)> {
+  var terms = Set<(Text, WordClass)>()
+  for direction in directions {
+    terms.add((direction.line else continue, :noun))
+    terms.extend(english.own_line_terms)
+  }
+
+  terms
+}
+
+fn Lexicon.add(edit self, root: Int, term: Str, class: WordClass) {
+  var at = root
   for word in words_of(term) {
     unused = @openings.size
     at = @openings[at].longer.get_or_insert(word, unused)
@@ -84,6 +99,7 @@ table next(state: State, class: WordClass) -> State? {
   :origin                 | :origin               => :anything
   :after_the or :noun     | :adjective or :noun   => :anything
   :anything               | :joiner               => :relation
+  :anything               | :next_line            => :landmark
   :anything or :relation  | :relation             => :landmark
   :landmark               | :article              => :bare_noun
   :bare_noun              | :noun                 => :anything
@@ -119,7 +135,8 @@ pub fn Lexicon.misheard(self, things: [Thing], pieces: [Piece]) -> Part? {
   }
 
   var heard = List.filled(words.size, List<Span>())
-  for span in @spans_in_readings(things, words) {
+  uses_grid = pieces.any(piece => piece.part is some(part) and part.is_of_grid())
+  for span in @spans_in_readings(things, words, uses_grid) {
     for at in span.start..span.end {
       // Two spans are enough to show that a word is in doubt.
       if heard[at].size < 2 { heard[at].push_unique(span) }
@@ -135,12 +152,17 @@ pub fn Lexicon.misheard(self, things: [Thing], pieces: [Piece]) -> Part? {
 }
 
 // Returns each span that's in some reading of all the words.
-fn Lexicon.spans_in_readings(self, things: [Thing], words: [Word]) -> List<Span> {
+fn Lexicon.spans_in_readings(self, things: [Thing], words: [Word], uses_grid: Bool) -> List<Span> {
   var steps = List<Step>(), reached = List.filled(words.size + 1, List<State>())
   reached[0].push(:beginning)
   for start in 0..words.size {
     if reached[start].is_empty() { continue }
-    for span in @spans_from(things, words, start) {
+    var from_here = @spans_from(things, words, start)
+    if uses_grid {
+      from_here.append(@terms_from(words, start, grid_root).map(term => term.0))
+    }
+
+    for span in from_here {
       for before in copy reached[start] {
         after = next(before, span.class) else continue
         reached[span.end].push_unique(after)
@@ -205,8 +227,13 @@ fn Lexicon.noun_ends(
   ends
 }
 
-fn Lexicon.terms_from(self, words: [Word], start: Int) -> List<(Span, Text)> {
-  var terms = List<(Span, Text)>(), at = 0
+fn Lexicon.terms_from(
+  self,
+  words: [Word],
+  start: Int,
+  root: Int = main_root,
+) -> List<(Span, Text)> {
+  var terms = List<(Span, Text)>(), at = root
   for end in start + 1..=words.size {
     at = @openings[at].longer.get(words[end - 1].sound) else break
     for (text, class) in @openings[at].terms { terms.push((Span { start, end, class }, text)) }

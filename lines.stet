@@ -23,3 +23,15 @@ pub fn formed_by(values: [F64], direction: Direction) -> List<Band>? {
 
   if 2 <= bands.size < values.size { bands } else { none }
 }
+
+// Whether two of the values tie and two don't, without which no choice of them could form lines.
+pub fn may_be_among(values: [F64], direction: Direction) -> Bool {
+  rising = values.sorted_by(each => each)
+  for at in 1..rising.size {
+    if not direction.tells_apart(rising[at - 1], rising[at]) {
+      return direction.tells_apart(rising[0], rising[rising.size - 1])
+    }
+  }
+
+  false
+}

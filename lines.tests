@@ -34,6 +34,7 @@ test "rows are formed just where ties split the values into groups" (drawn: List
   bands = formed_by(values, upward(tolerance))
   expect (bands is not none) == are_rows
   if bands is some(rows) {
+    expect may_be_among(drawn.map(each => F64(each % 12)), upward(tolerance))
     expect rows.map(row => values.filter(value => row.has(value)))
       == groups.sorted_by(group => group[0])
   }

@@ -3,6 +3,7 @@
 import ./compounds
 import ./english { WordClass }
 import ./hearing { Lexicon }
+import ./lines
 import ./spelling { sound_of }
 import ./vocabulary { Scale, ScaleEnd, Vocabulary }
 
@@ -81,6 +82,9 @@ internal data Direction {
   line: Text?,
 }
 
+// A scale on which some objects with one noun may form lines. Its low end comes first.
+internal data Axis { ends: List<Direction> }
+
 internal fn Thing.nouns(self) -> List<Text> { [@kind] + @also }
 
 internal fn Thing.is_a(self, noun: Text) -> Bool { @kind == noun or @also.has(noun) }
@@ -141,6 +145,7 @@ pub type Scene {
   internal readonly things: List<Thing>,
   internal readonly positions: Map<Text, Int>,
   internal directions: List<Direction>,
+  axes: Map<Text, List<Axis>>,  // A key is a noun.
   internal lexicon: Lexicon,
 }
   // An id leads to the one object that has it.
@@ -189,8 +194,11 @@ pub fn Scene.new(objects: [Object], vocabulary: Vocabulary = Vocabulary {}) -> S
   add_relations(edit things, objects, positions, vocabulary, edit spellings)
   directions = directions_for(things, vocabulary.scales)
   lexicon = Lexicon(things, directions)
-  Scene { things, positions, directions, lexicon }
+  axes = axes_by_noun(things, directions)
+  Scene { things, positions, directions, axes, lexicon }
 }
+
+internal fn Scene.axes_for(self, noun: Text) -> [Axis] { @axes.get(noun) else return [] }
 
 internal fn Scene.ids_of(self, objects: [Int]) -> List<Text> {
   objects.map(object => @things[object].id)
@@ -313,6 +321,26 @@ fn directions_for(things: [Thing], scales: [Scale]) -> List<Direction> {
   }
 
   directions
+}
+
+// This saves the search from looking for lines where there can't be any.
+fn axes_by_noun(things: [Thing], directions: [Direction]) -> Map<Text, List<Axis>> {
+  var axes = Map<Text, List<Axis>>()
+  for ends in directions.chunks_by(direction => direction.scale) {
+    direction = ends[0]
+    if direction.line is none { continue }
+    var by_noun = Map<Text, List<F64>>()
+    for thing in things {
+      value = thing.along(direction) else continue
+      for noun in thing.nouns() { by_noun.get_or_insert(noun, []).push(value) }
+    }
+
+    for noun, values in by_noun {
+      if lines.may_be_among(values, direction) { axes.get_or_insert(noun, []).push(Axis { ends }) }
+    }
+  }
+
+  axes
 }
 
 // A listener can't tell "Red" from "red", so each word is kept as it was first spelled, and can

@@ -19,3 +19,18 @@ pub fn measured(take base: Object, scale: Str, value: Int) -> Object {
   base.measures.push((scale, F64(value)))
   base
 }
+
+// Makes an object whose id is its place, such as "3,1".
+pub fn placed(words: Str, level: Int, across: Int) -> Object {
+  measured(measured(object("{level},{across}", words), "level", level), "across", across)
+}
+
+// Fills levels from 1 upward, each from 1 across.
+pub fn grid(words: Str, levels: Int, width: Int) -> List<Object> {
+  List.filled_by(levels * width, at => placed(words, 1 + at / width, 1 + at % width))
+}
+
+pub fn without_lines(take vocabulary: Vocabulary = Vocabulary {}) -> Vocabulary {
+  for edit scale in vocabulary.scales { scale.line = none }
+  vocabulary
+}

@@ -1,5 +1,5 @@
 import refer { Conversation, Object, Scale, ScaleEnd, Scene, Vocabulary, describe }
-import ./helpers { measured, object, phrases }
+import ./helpers { measured, object, phrases, without_lines }
 
 fn row(kind: Str, scale: Str, count: Int) -> List<Object> {
   List.filled_by(count, at => measured(object("{kind} {at}", kind), scale, at))
@@ -186,9 +186,10 @@ test "an attribute stays to keep a comparison clear, if no other phrase will do"
     measured(object("d", "old red box"), "level", 1),
   ]
 
-  expect phrases(boxes[..3])[0] == "the second old box from the bottom"
+  expect phrases(boxes)[0] == "the box in the top row"
+  expect phrases(boxes[..3], without_lines())[0] == "the second old box from the bottom"
   cups = [object("x", "cup", [("on", "a")]), object("y", "cup", [("on", "b")])]
-  expect phrases(boxes[..] + cups) == [
+  expect phrases(boxes[..] + cups, without_lines()) == [
     "the top old box",
     "the top box",
     "?",

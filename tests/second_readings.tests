@@ -32,6 +32,9 @@ fn frames() -> List<Frame> {
       rank = Comparison { scale: "level", sign, place: at + 1 }
       after = if at == 0 { "" } else { " from the {end}" }
       all.push(Frame { before: [word], after, parts: [:rank(rank)] })
+      row = " in the {word} row{after}"
+      all.push(Frame { before: [], after: row, parts: [:line(rank)] })
+      all.push(Frame { before: ["other"], after: row, parts: [:other, :line(rank)] })
     }
   }
 
@@ -51,7 +54,7 @@ fn good_phrases(listener: Listener, target: Object, words: [Text]) -> List<Text>
     meant.parts.extend(frame.parts)
     if listener.meanings(meant) != [target.id] { continue }
     mistaken = listener.meanings(plain(frame.before + words, target.kind))
-    if frame.before.is_empty() or frame.after != "" or mistaken.is_empty() {
+    if frame.before.is_empty() or frame.after.starts_with(" from") or mistaken.is_empty() {
       good.push("the {(frame.before + words + [target.kind]).join(" ")}{frame.after}")
     }
   }

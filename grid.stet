@@ -1,0 +1,36 @@
+// Finds the rows and columns that an object is in.
+
+import ./choice { Request }
+import ./description { Description, Detail, Line, Rank }
+import ./scene { Axis, Scene }
+
+// Returns the lines that could be named together: each one, each pair, and then all of them. Each
+// list is in the order of its scales.
+pub fn line_choices(scene: Scene, description: Description, request: Request) -> List<List<Line>> {
+  lines =
+    scene.axes_for(description.kind).filter_map(axis => line_on(scene, description, axis, request))
+  var choices: List<List<Line>> = lines.map(line => [line])
+  for at, line in lines {
+    for later in lines[at + 1..] { choices.push([line, later]) }
+  }
+
+  if lines.size > 2 { choices.push(lines) }
+  choices
+}
+
+// Returns the object's line, by the easiest of its names that doesn't give way.
+fn line_on(scene: Scene, description: Description, axis: Axis, request: Request) -> Line? {
+  bands = try description.counted().bands(scene.things, axis.ends[0])
+  thing = scene.things[description.object]
+  own = try thing.along(axis.ends[0])
+  before = bands.count(band => band.last < own)
+  var names = List<Line>()
+  for at, direction in axis.ends {
+    rank = Rank { direction, place: if at == 0 { before + 1 } else { bands.size - before } }
+    measure = try thing.along(direction)
+    names.extend([Line { rank, measure }, Line { rank: rank.as_of_many(), measure }])
+  }
+
+  names.sort_by(line => line.rank.place)
+  names.first_where(line => not request.avoided.has(:detail(description.object, :line(line))))
+}

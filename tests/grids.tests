@@ -1,0 +1,125 @@
+import refer { Conversation, Object, Scale, ScaleEnd, Scene, Vocabulary, describe }
+import ./helpers { grid, measured, object, phrases, placed }
+
+test "a button in a keypad has a place in its row" {
+  scene = Scene(grid("button", 3, 3))
+  expect describe(scene, "3,2") == "the second button from the left in the top row"
+  expect describe(scene, "2,1") == "the leftmost button in the second row from the bottom"
+  expect describe(scene, "2,2")
+    == "the second button from the left in the second row from the bottom"
+}
+
+fn depth(line: Text?) -> Scale {
+  Scale {
+    name: "depth",
+    low: ScaleEnd("front", "front", "the front"),
+    high: ScaleEnd("back", "back", "the back"),
+    line,
+  }
+}
+
+fn theater(line: Text?) -> Scene {
+  var seats = grid("seat", 10, 10)
+  for edit seat in seats { seat.measures[0].0 = "depth" }
+  Scene(seats, Vocabulary { scales: [depth(line)] + Vocabulary {}.scales })
+}
+
+test "a scale of my own has rows only if I give it the word" {
+  expect describe(theater("row"), "3,9")
+    == "the second seat from the right in the third row from the front"
+  expect describe(theater(none), "3,9")
+    == "the third seat from the front in the second column from the right"
+  expect describe(theater(none), "1,1") == "the front seat in the leftmost column"
+}
+
+test "a line takes the form that a comparison would" {
+  var vocabulary = Vocabulary {}
+  vocabulary.scales[0].line = "set"
+  cups = List.filled_by(7, at => measured(object("{at}", "cup"), "size", [1, 1, 2, 2, 3, 4, 4][at]))
+  expect phrases(cups, vocabulary)[4] == "the cup in the second largest set"
+}
+
+test "at equal effort, the earlier scale's line is named" {
+  var vocabulary = Vocabulary {}
+  vocabulary.scales.reverse()
+  expect describe(Scene(grid("key", 3, 2), vocabulary), "2,1")
+    == "the second key from the bottom in the left column"
+}
+
+test "attributes narrow a comparison, but not the count of rows" {
+  var buttons = grid("button", 5, 5)
+  for edit button in buttons {
+    if button.measures.all(each => 1.0 < each.1 < 5.0) { button.attributes = [("color", "red")] }
+    if button.id == "5,1" { button.attributes = [("color", "green")] }
+  }
+
+  scene = Scene(buttons)
+  expect describe(scene, "5,1") == "the green button"
+  expect describe(scene, "3,2") == "the leftmost red button in the third row from the bottom"
+  expect describe(scene, "4,3") == "the top red button in the third column from the left"
+}
+
+fn on(panel: Str, buttons: [Object]) -> List<Object> {
+  buttons.map(button => Object { ..button, relations: [("on", panel)] }) + [object(panel, panel)]
+}
+
+test "rows are counted among the objects that have the landmark, which is never indefinite" {
+  buttons = grid("button", 4, 3)
+  scene = Scene(
+    on("red panel", buttons[..6]) + on("blue panel", buttons[6..]) + [object("x", "green button")]
+  )
+  expect describe(scene, "2,2") == "the second button from the left in the top row on the red panel"
+}
+
+test "a landmark may be needed only to rule out an object that spoils the rows" {
+  objects = on("panel", grid("gray button", 3, 3))
+  expect describe(Scene(objects), "3,2") == "the second button from the left in the top row"
+  expect describe(Scene(objects + [object("x", "green button")]), "3,2")
+    == "the second button from the left in the top row on the panel"
+}
+
+fn keys(third_level: F64) -> List<Text> {
+  var vocabulary = Vocabulary {}, objects = List<Object>()
+  vocabulary.scales[2].tolerance = 0.5
+  for at, level in [2.0, 2.1, third_level, 1.0, 1.1, 0.9] {
+    objects.push(Object {
+      id: "{at}",
+      kind: "key",
+      measures: [("level", level), ("across", F64(1 + at % 3 * 2))],
+    })
+  }
+
+  phrases(objects, vocabulary)[..2]
+}
+
+test "a row may be uneven within the tolerance, but may not run into the next" {
+  expect keys(1.9)[1] == "the second key from the left in the top row"
+  expect keys(1.55)
+    == ["the top key in the leftmost column", "the top key in the second column from the left"]
+}
+
+test "a row and a column are both named where ties hide any place within either" {
+  tiles = grid("tile", 3, 3)
+  twins =
+    tiles.filter(tile => tile.id != "2,2").map(tile => Object { ..tile, id: "{tile.id} twin" })
+  var said = phrases(tiles + twins)
+  expect said.remove(4)
+    == "the tile in the second row from the bottom and the second column from the left"
+  expect said == List.filled(16, "?")
+}
+
+test "and so are three lines" {
+  var crates = List<Object>()
+  for layer in 1..=3 {
+    for crate in grid("crate", 3, 3) {
+      for twin in 0..if layer == 2 and crate.id == "2,2" { 1 } else { 2 } {
+        crates.push(measured(Object { ..crate, id: "{crate.id},{layer} {twin}" }, "depth", layer))
+      }
+    }
+  }
+
+  scene = Scene(crates, Vocabulary { scales: Vocabulary {}.scales + [depth("layer")] })
+  expect describe(scene, "2,2,2 0")
+    == "the crate in the second row from the bottom, "
+      + "the second column from the left and the second layer from the front"
+}
