@@ -1,6 +1,6 @@
 // Chooses what to say about one object.
 
-import ./description { Description, Detail, Part, Rank }
+import ./description { Description, Detail, Part, Place, Rank }
 import ./english
 import ./grid
 import ./hearing
@@ -17,7 +17,8 @@ pub data Request {
 }
 
 // Whether a description has its object's kind, and only what the request allows. "Other" has to
-// rule out just the recent mentions, and can't go with a rank. A row can't go with "on a panel".
+// rule out just the recent mentions, and can't go with a rank. A row or a corner can't go with
+// "on a panel".
 pub spec fn suits(description: Description, scene: Scene, request: Request) -> Bool {
   thing = scene.things.get(description.object) else return false
   description.kind == thing.kind
@@ -248,8 +249,8 @@ fn with_other(scene: Scene, plain: Description, request: Request) -> Description
 // Adds landmarks for as long as they rule out rivals, and tries a rank in place of each one. It
 // stops early once the landmarks alone take more effort than a ranked description that works.
 //
-// With `by_grid`, it tries lines instead. Attributes don't narrow their count, so every object with
-// the noun is a rival, and a landmark may be needed just to rule out one that spoils the rows.
+// With `by_grid`, it tries lines and corners instead. Attributes don't narrow a count of lines, so
+// every object with the noun is a rival, since any of them could spoil the rows.
 fn extended(
   scene: Scene,
   plan: Plan,
@@ -291,7 +292,7 @@ fn extended(
     tries = if by_grid {
       placed(scene, description, request)
     } else {
-      ranked(scene, description, rivals, request)
+      ranked(scene, description, places(scene, start.object, rivals), request)
     }
 
     for each in tries {
@@ -352,37 +353,42 @@ fn most_telling(plan: Plan, locations: [Detail], rivals_left: [Int]) -> Detail? 
   locations[try costs.find_min_by(cost => cost)]
 }
 
-// Returns the description with each choice of lines, and with a rank where they leave any rivals.
+// Returns the description with each corner, and with each choice of lines. Lines that leave any
+// rivals are given a rank too.
 fn placed(scene: Scene, description: Description, request: Request) -> List<Description> {
-  var tries = List<Description>()
+  lookalikes = description.rivals(scene.things)
+  var tries = ranked(scene, description, grid.corners(scene, description, lookalikes), request)
   for lines in grid.line_choices(scene, description, request) {
     lined = description.within(lines)
-    rivals = lined.rivals(scene.things)
+    rivals = lookalikes.filter(rival => lined.fits(scene.things[rival]))
     if rivals.is_empty() {
       tries.push(lined)
     } else {
-      tries.append(ranked(scene, lined, rivals, request))
+      ranks = places(scene, lined.object, rivals) + grid.corners(scene, lined, rivals)
+      tries.append(ranked(scene, lined, ranks, request))
     }
   }
 
   tries
 }
 
-// Returns the description with each rank that a listener might work out, the lowest places first.
+// Returns the description with each of the ranks that can be said.
 fn ranked(
   scene: Scene,
   description: Description,
-  rivals: [Int],
+  ranks: [Rank],
   request: Request,
 ) -> List<Description> {
   // "The other largest box" wouldn't be heard as the largest of the others.
   if description.details.any(detail => detail is :other_than(_)) { return [] }
-  ranks = scene.directions.filter_map(direction => {
-    rank = try rank_among(scene, description.object, rivals, direction)
-    sayable_rank(scene, description, rank, request)
-  })
+  sayable = ranks.filter_map(rank => sayable_rank(scene, description, rank, request))
+  sayable.map(rank => Description { ..description, rank })
+}
 
-  ranks.sorted_by(rank => rank.place).map(rank => Description { ..description, rank })
+// Returns each place that a listener might work out, the lowest first.
+fn places(scene: Scene, object: Int, rivals: [Int]) -> List<Rank> {
+  found = scene.directions.filter_map(direction => place_among(scene, object, rivals, direction))
+  found.sorted_by(place => place.number).map(place => Rank.nth(place))
 }
 
 // Returns the rank in words that don't give way. Where "the left glove" could be misheard, "the
@@ -394,8 +400,9 @@ pub fn sayable_rank(
   request: Request,
 ) -> Rank? {
   if not gives_way(scene, description, rank, request) { return rank }
-  rank = rank.as_of_many()
-  if gives_way(scene, description, rank, request) { none } else { rank }
+  :nth(place) = take rank else return none
+  longer = Rank.nth(place.as_of_many())
+  if gives_way(scene, description, longer, request) { none } else { longer }
 }
 
 fn gives_way(scene: Scene, description: Description, rank: Rank, request: Request) -> Bool {
@@ -405,14 +412,14 @@ fn gives_way(scene: Scene, description: Description, rank: Rank, request: Reques
 
 // Returns none if a rival has no measure, or ties with the object. Ties between rivals take a sort
 // to find, so they're left to the check that every proposal gets.
-fn rank_among(scene: Scene, object: Int, rivals: [Int], direction: Direction) -> Rank? {
+fn place_among(scene: Scene, object: Int, rivals: [Int], direction: Direction) -> Place? {
   own = try scene.things[object].along(direction)
-  var place = 1
+  var number = 1
   for rival in rivals {
     value = try scene.things[rival].along(direction)
     if not direction.tells_apart(value, own) { return none }
-    if value < own { place += 1 }
+    if value < own { number += 1 }
   }
 
-  Rank { direction, place }
+  Place { direction, number }
 }

@@ -12,24 +12,28 @@ pub type Detail =
   | other_than(Set<Text>)           // The word "other", with the ids that it rules out.
   | line(Line)
 
-// A place among the objects that fit the rest of a description. "The largest" has place 1.
-pub data Rank { direction: Direction, place: Int }
+// Where an object or a line comes, counting from one end. "The largest" has number 1.
+pub data Place { direction: Direction, number: Int }
 
-// A row or a column, which has the objects that tie with `measure`. Its rank is among the lines.
-pub data Line { rank: Rank, measure: F64 }
+// Where an object is among those that fit the rest of its description. A corner's earlier scale
+// comes first.
+pub type Rank = nth(Place) | corner(Direction, Direction)
+
+// A row or a column, which has the objects that tie with `measure`.
+pub data Line { place: Place, measure: F64 }
 
 pub data Description { object: Int, kind: Text, details: List<Detail>, rank: Rank? = none }
 
 // One detail of an object's description, or its rank.
 pub type Part = detail(Int, Detail) | rank(Int, Rank)
 
-// The same rank, which is said as "leftmost" even among two.
-pub fn Rank.as_of_many(take self) -> Rank {
+// The same place, which is said as "leftmost" even among two.
+pub fn Place.as_of_many(take self) -> Place {
   @direction.words.of_two = @direction.words.of_many
   self
 }
 
-pub fn Part.is_of_grid(self) -> Bool { self is :detail(_, :line(_)) }
+pub fn Part.is_of_grid(self) -> Bool { self is :detail(_, :line(_)) | :rank(_, :corner(_, _)) }
 
 pub fn Detail.is_true_of(self, thing: Thing) -> Bool {
   match self {
@@ -38,7 +42,7 @@ pub fn Detail.is_true_of(self, thing: Thing) -> Bool {
       thing.relations.get(landmark) is some(own) and own.has(relation)
     :indefinite(relation, _) => thing.kind_relations.has(relation)
     :other_than(mentioned) => not mentioned.has(thing.id)
-    :line(line) => thing.ties_with(line.measure, line.rank.direction)
+    :line(line) => thing.ties_with(line.measure, line.place.direction)
   }
 }
 
@@ -56,7 +60,9 @@ pub fn Description.lines(self) -> List<Line> {
   @details.filter_map(detail => if detail is :line(line) { line } else { none })
 }
 
-pub fn Description.uses_grid(self) -> Bool { @details.any(detail => detail is :line(_)) }
+pub fn Description.uses_grid(self) -> Bool {
+  @rank is some(:corner(_, _)) or @details.any(detail => detail is :line(_))
+}
 
 pub fn Description.within(take self, named: [Line]) -> Description {
   @details.append(named.map(line => Detail.line(line)))
@@ -85,8 +91,8 @@ pub fn Description.bands(self, things: [Thing], direction: Direction) -> List<Ba
 
 // Whether a listener who counts to a line's place arrives at that line.
 fn Description.is_in_place(self, things: [Thing], line: Line) -> Bool {
-  bands = @counted().bands(things, line.rank.direction) else return false
-  bands.get(line.rank.place - 1) is some(band) and band.has(line.measure)
+  bands = @counted().bands(things, line.place.direction) else return false
+  bands.get(line.place.number - 1) is some(band) and band.has(line.measure)
 }
 
 // Returns the other objects that it fits.
@@ -109,12 +115,30 @@ pub spec fn Description.identifies(self, things: [Thing]) -> Bool {
   }
 }
 
-// Without a rank, the object is the only one that fits. With one, every other that fits is plainly
-// before or after it, the right number of them are before, and no two of those tie.
+// Without a rank, the object is the only one that fits.
 spec fn Description.leaves_only_object(self, things: [Thing]) -> Bool {
   if not (0 <= @object < things.size and @fits(things[@object])) { return false }
-  rank = @rank else return every at, thing in things { at == @object or not @fits(thing) }
-  direction = rank.direction
+  match @rank {
+    none => every at, thing in things { at == @object or not @fits(thing) }
+    some(:nth(place)) => @has_place(things, place)
+    some(:corner(one, other)) => @has_corner(things, one, other)
+  }
+}
+
+// The objects that fit form lines both ways, and only this one is in the first of each.
+spec fn Description.has_corner(self, things: [Thing], one: Direction, other: Direction) -> Bool {
+  row = @end_band(things, one) else return false
+  column = @end_band(things, other) else return false
+  every at, thing in things {
+    (at == @object) == (@fits(thing) and is_in(thing, row, one) and is_in(thing, column, other))
+  }
+}
+
+// Every other object that fits is plainly before or after this one, the right number of them are
+// before, and no two of those tie.
+spec fn Description.has_place(self, things: [Thing], place: Place) -> Bool {
+  if not (0 <= @object < things.size) { return false }
+  direction = place.direction
   own = things[@object].along(direction) else return false
   is_clear = every at, thing in things {
     if at != @object and @fits(thing) {
@@ -123,7 +147,7 @@ spec fn Description.leaves_only_object(self, things: [Thing]) -> Bool {
   }
 
   before = @values_before(things, direction, own)
-  is_clear and rank.place == 1 + before.size and direction.has_no_tie(before)
+  is_clear and place.number == 1 + before.size and direction.has_no_tie(before)
 }
 
 spec fn Description.values_before(self, things: [Thing], direction: Direction, own: F64) -> [F64] {
@@ -165,7 +189,8 @@ fn Description.rules_out_rivals(self, things: [Thing]) -> Bool {
   claim result == @leaves_only_object(things)
 
   if not @fits(things[@object]) { return false }
-  if @rank is some(rank) { return @place(things, rank.direction) == rank.place }
+  if @rank is some(:nth(place)) { return @place(things, place.direction) == place.number }
+  if @rank is some(:corner(one, other)) { return @alone_in_corner(things, one, other) == @object }
   for at, rival in things {
     if at != @object and @fits(rival) { return false }
   }
@@ -175,14 +200,38 @@ fn Description.rules_out_rivals(self, things: [Thing]) -> Bool {
 
 // Returns the only object that it could single out, whichever was intended.
 pub fn Description.candidate(self, things: [Thing]) -> Int? {
+  if @rank is some(:corner(one, other)) { return @alone_in_corner(things, one, other) }
+  place: Place? = if @rank is some(:nth(given)) { given } else { none }
   var fitting = List<(F64, Int)>()
   for at, thing in things {
     if not @fits(thing) { continue }
-    fitting.push((if @rank is some(rank) { try thing.along(rank.direction) } else { 0.0 }, at))
+    fitting.push((if place is some(nth) { try thing.along(nth.direction) } else { 0.0 }, at))
   }
 
   fitting.sort_by(((value, _)) => value)
-  fitting.get((@rank?.place else 1) - 1).map(((_, object)) => object)
+  fitting.get((place?.number else 1) - 1).map(((_, object)) => object)
+}
+
+// Returns the only object that fits and is in both end lines, if there's just one.
+fn Description.alone_in_corner(self, things: [Thing], one: Direction, other: Direction) -> Int? {
+  row = try @end_band(things, one)
+  column = try @end_band(things, other)
+  var found: Int? = none
+  for at, thing in things {
+    if not (@fits(thing) and is_in(thing, row, one) and is_in(thing, column, other)) { continue }
+    if found is not none { return none }
+    found = at
+  }
+
+  found
+}
+
+fn Description.end_band(self, things: [Thing], direction: Direction) -> Band? {
+  (try @bands(things, direction)).first()
+}
+
+fn is_in(thing: Thing, band: Band, direction: Direction) -> Bool {
+  thing.along(direction) is some(value) and band.has(value)
 }
 
 // Returns the object's place among those that fit, or none if a tie or a missing measure hides it.

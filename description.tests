@@ -9,7 +9,7 @@ test "the check refuses an ordinal that counts past two objects that tie" {
     measures: [("size", sizes[at])],
   }))
 
-  rank = Rank { direction: scene.directions[0], place: 3 }
+  rank = Rank.nth(Place { direction: scene.directions[0], number: 3 })
   third_smallest = Description { object: 2, kind: "box", details: [], rank }
   expect third_smallest.singles_out(scene.things) == is_clear
 }
@@ -25,13 +25,13 @@ fn stacked_pairs() -> Scene {
 
 test "a row is counted among the objects that fit the noun and its landmarks, and named by that count" {
   scene = stacked_pairs()
-  (is_on_rug, place, wording) = each<(Bool, Int, Text?)>(
+  (is_on_rug, number, wording) = each<(Bool, Int, Text?)>(
     (false, 1, none),
     (false, 2, "red box in the second row from the bottom"),
     (true, 1, "red box in the bottom row"),
     (true, 2, none),
   )
-  row = Line { rank: Rank { direction: scene.directions[0], place }, measure: 1.0 }
+  row = Line { place: Place { direction: scene.directions[0], number }, measure: 1.0 }
   red = scene.things[2].adjectives[0]
   var middle = Description { object: 2, kind: "box", details: [:adjective(red), :line(row)] }
   if is_on_rug { middle.details.push(:landmark("on", 6)) }

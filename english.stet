@@ -1,6 +1,6 @@
 // Puts a description into words.
 
-import ./description { Description, Detail, Part, Rank }
+import ./description { Description, Detail, Part, Place }
 import ./plan { Plan }
 import ./scene { Adjective, Scene }
 import ./spelling { sound_of }
@@ -10,6 +10,7 @@ pub type WordClass =
   | the
   | other
   | comparison  // "larger" or "largest", by itself.
+  | corner      // Either word of "top left".
   | ordinal
   | superlative  // The "largest" in "second largest".
   | adjective
@@ -134,21 +135,26 @@ pub fn before_locations(scene: Scene, description: Description) -> List<Piece> {
     .map(each => Piece { text: each.word, class: :adjective })
   name.push(Piece { text: description.kind, class: :noun })
   if description.rank is some(rank) {
-    name = with_rank(name, rank, description.rivals(scene.things).size + 1, :rank(object, rank))
+    part = Part.rank(object, rank)
+    name = match rank {
+      :nth(place) => with_place(name, place, description.rivals(scene.things).size + 1, part)
+      :corner(one, other) =>
+        [one, other].map(end => Piece { text: end.words.of_two, class: :corner, part }) + name
+    }
   }
 
   pieces + name + line_names(scene, description)
 }
 
 // Puts a comparison or an ordinal around the name of one of `count` objects or lines.
-fn with_rank(name: [Piece], rank: Rank, count: Int, part: Part) -> List<Piece> {
-  words = rank.direction.words
-  if rank.place == 1 {
+fn with_place(name: [Piece], place: Place, count: Int, part: Part) -> List<Piece> {
+  words = place.direction.words
+  if place.number == 1 {
     text = if count == 2 { words.of_two } else { words.of_many }
     return [Piece { text, class: :comparison, part }] + name
   }
 
-  nth = Piece { text: ordinal(rank.place), class: :ordinal, part }
+  nth = Piece { text: ordinal(place.number), class: :ordinal, part }
   if words.counted_from is some(origin) {
     [nth] + name + [Piece { text: "from {origin}", class: :origin, part }]
   } else {
@@ -162,7 +168,7 @@ fn line_names(scene: Scene, description: Description) -> List<Piece> {
   var pieces = List<Piece>()
   for at, line in lines {
     part = Part.detail(description.object, :line(line))
-    direction = line.rank.direction
+    direction = line.place.direction
     noun = direction.line else panic("only a scale with a word for them has lines")
     bands = description.counted().bands(scene.things, direction) else panic("it has been checked")
     if joiner(at, lines.size, is_in_doubt: false) is some(text) {
@@ -173,7 +179,7 @@ fn line_names(scene: Scene, description: Description) -> List<Piece> {
 
     pieces.push(Piece { text: "the", class: :the, part })
     pieces.append(
-      with_rank([Piece { text: noun, class: :noun, part }], line.rank, bands.size, part)
+      with_place([Piece { text: noun, class: :noun, part }], line.place, bands.size, part)
     )
   }
 

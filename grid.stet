@@ -1,8 +1,8 @@
-// Finds the rows and columns that an object is in.
+// Finds the rows, columns and corners that an object is in.
 
 import ./choice { Request }
-import ./description { Description, Detail, Line, Rank }
-import ./scene { Axis, Scene }
+import ./description { Description, Detail, Line, Place, Rank }
+import ./scene { Axis, Direction, Scene }
 
 // Returns the lines that could be named together: each one, each pair, and then all of them. Each
 // list is in the order of its scales.
@@ -26,11 +26,35 @@ fn line_on(scene: Scene, description: Description, axis: Axis, request: Request)
   before = bands.count(band => band.last < own)
   var names = List<Line>()
   for at, direction in axis.ends {
-    rank = Rank { direction, place: if at == 0 { before + 1 } else { bands.size - before } }
+    place = Place { direction, number: if at == 0 { before + 1 } else { bands.size - before } }
     measure = try thing.along(direction)
-    names.extend([Line { rank, measure }, Line { rank: rank.as_of_many(), measure }])
+    names.extend([Line { place, measure }, Line { place: place.as_of_many(), measure }])
   }
 
-  names.sort_by(line => line.rank.place)
+  names.sort_by(line => line.place.number)
   names.first_where(line => not request.avoided.has(:detail(description.object, :line(line))))
+}
+
+// Returns each corner that no rival is plainly beyond. Whether they form lines, and whether the
+// object is alone there, is left to the check that every proposal gets.
+pub fn corners(scene: Scene, description: Description, rivals: [Int]) -> List<Rank> {
+  ends = scene.axes_for(description.kind)
+    .flat_map(axis => axis.ends)
+    .filter(end => is_at_end(scene, description.object, rivals, end))
+  var found = List<Rank>()
+  for one in ends {
+    for other in ends {
+      if one.scale < other.scale { found.push(:corner(one, other)) }
+    }
+  }
+
+  found
+}
+
+fn is_at_end(scene: Scene, object: Int, rivals: [Int], end: Direction) -> Bool {
+  own = scene.things[object].along(end) else return false
+  rivals.all(
+    rival => scene.things[rival].along(end) is some(value)
+      and (own <= value or not end.tells_apart(own, value))
+  )
 }

@@ -61,6 +61,7 @@ fn grid_terms(directions: [Direction]) -> Set<(Text, WordClass)> {
   var terms = Set<(Text, WordClass)>()
   for direction in directions {
     terms.add((direction.line else continue, :noun))
+    terms.add((direction.words.of_two, :corner))
     terms.extend(english.own_line_terms)
   }
 
@@ -83,6 +84,7 @@ type State =
   | beginning
   | after_the
   | after_ordinal
+  | mid_corner
   | noun
   | origin
   | anything
@@ -94,6 +96,8 @@ table next(state: State, class: WordClass) -> State? {
   :beginning or :landmark | :the                  => :after_the
   :after_the              | :other or :comparison => :noun
   :after_the              | :ordinal              => :after_ordinal
+  :after_the              | :corner               => :mid_corner
+  :mid_corner             | :corner               => :noun
   :after_ordinal          | :superlative          => :noun
   :after_ordinal          | :adjective or :noun   => :origin
   :origin                 | :origin               => :anything

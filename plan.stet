@@ -1,6 +1,6 @@
 // The descriptions that have been settled on, for an object and its possible landmarks.
 
-import ./description { Description, Detail, Rank }
+import ./description { Description, Detail, Place }
 
 // `order` counts the descriptions that were settled before this one.
 pub data Entry { description: Description, effort: Int, order: Size }
@@ -43,13 +43,18 @@ pub fn Plan.settle(edit self, description: Description) {
 // Roughly how much work a description and its landmarks are for a listener. With two landmarks at
 // each level this doubles at each level, and phrases that long are all equally bad.
 pub fn Plan.effort(self, description: Description) -> Int {
-  var effort = description.rank.map(rank_effort) else 0
+  var effort = match description.rank {
+    none => 0
+    some(:nth(place)) => place_effort(place)
+    some(:corner(_, _)) => 4
+  }
+
   for detail in description.details { effort = effort.saturating_add(@detail_effort(detail)) }
   effort
 }
 
-fn rank_effort(rank: Rank) -> Int {
-  if rank.place == 1 { 2 } else { 3 + min(rank.place, 10) }
+fn place_effort(place: Place) -> Int {
+  if place.number == 1 { 2 } else { 3 + min(place.number, 10) }
 }
 
 pub fn Plan.detail_effort(self, detail: Detail) -> Int {
@@ -57,7 +62,7 @@ pub fn Plan.detail_effort(self, detail: Detail) -> Int {
     :adjective(_) | :other_than(_) => 1
     :landmark(_, landmark) => @entries[landmark].effort.saturating_add(3)
     :indefinite(_, _) => 4
-    :line(line) => 3 + rank_effort(line.rank)
+    :line(line) => 3 + place_effort(line.place)
   }
 }
 

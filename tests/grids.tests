@@ -1,9 +1,12 @@
 import refer { Conversation, Object, Scale, ScaleEnd, Scene, Vocabulary, describe }
 import ./helpers { grid, measured, object, phrases, placed }
 
-test "a button in a keypad has a place in its row" {
+test "a button in a keypad has a corner, or a place in its row" {
   scene = Scene(grid("button", 3, 3))
   expect describe(scene, "3,2") == "the second button from the left in the top row"
+  expect describe(scene, "3,1") == "the top left button"
+  expect describe(scene, "3,3") == "the top right button"
+  expect describe(scene, "1,3") == "the bottom right button"
   expect describe(scene, "2,1") == "the leftmost button in the second row from the bottom"
   expect describe(scene, "2,2")
     == "the second button from the left in the second row from the bottom"
@@ -27,6 +30,7 @@ fn theater(line: Text?) -> Scene {
 test "a scale of my own has rows only if I give it the word" {
   expect describe(theater("row"), "3,9")
     == "the second seat from the right in the third row from the front"
+  expect describe(theater("row"), "1,1") == "the front left seat"
   expect describe(theater(none), "3,9")
     == "the third seat from the front in the second column from the right"
   expect describe(theater(none), "1,1") == "the front seat in the leftmost column"
@@ -55,6 +59,7 @@ test "attributes narrow a comparison, but not the count of rows" {
 
   scene = Scene(buttons)
   expect describe(scene, "5,1") == "the green button"
+  expect describe(scene, "4,2") == "the top left red button"
   expect describe(scene, "3,2") == "the leftmost red button in the third row from the bottom"
   expect describe(scene, "4,3") == "the top red button in the third column from the left"
 }
@@ -69,6 +74,8 @@ test "rows are counted among the objects that have the landmark, which is never 
     on("red panel", buttons[..6]) + on("blue panel", buttons[6..]) + [object("x", "green button")]
   )
   expect describe(scene, "2,2") == "the second button from the left in the top row on the red panel"
+  expect describe(scene, "2,1") == "the top left button on the red panel"
+  expect describe(scene, "1,1") == "the bottom left button on the red panel"
 }
 
 test "a landmark may be needed only to rule out an object that spoils the rows" {
@@ -93,7 +100,7 @@ fn keys(third_level: F64) -> List<Text> {
 }
 
 test "a row may be uneven within the tolerance, but may not run into the next" {
-  expect keys(1.9)[1] == "the second key from the left in the top row"
+  expect keys(1.9) == ["the top left key", "the second key from the left in the top row"]
   expect keys(1.55)
     == ["the top key in the leftmost column", "the top key in the second column from the left"]
 }
@@ -122,4 +129,38 @@ test "and so are three lines" {
   expect describe(scene, "2,2,2 0")
     == "the crate in the second row from the bottom, "
       + "the second column from the left and the second layer from the front"
+}
+
+test "an object has a corner only if it's at both ends, and its lookalikes form rows and columns" {
+  expect phrases(grid("key", 2, 3)[1..]) == [
+    "the left key in the bottom row",
+    "the bottom right key",
+    "the leftmost key",
+    "the second key from the left in the top row",
+    "the top right key",
+  ]
+
+  staggered = [placed("key", 2, 1), placed("key", 2, 3), placed("key", 1, 2), placed("key", 1, 4)]
+  expect phrases(staggered)[..2] == ["the leftmost key", "the second key from the right"]
+}
+
+test "a landmark may have a corner, other is among those in the row, and a row isn't a landmark" {
+  keys = [object("a", "key", [("in", "3,1")]), object("b", "key", [("in", "1,2")])]
+  scene = Scene(grid("locker", 3, 2) + keys)
+  var conversation = Conversation()
+  expect conversation.mention(scene, "a") == "the key in the top left locker"
+  expect conversation.mention(scene, "2,1") == "the left locker in the second row from the bottom"
+  expect conversation.mention(scene, "2,2") == "the other locker in the second row from the bottom"
+  expect conversation.mention(scene, "2,2") == "it"
+  expect describe(scene, "2,1", max_landmarks: 0)
+    == "the left locker in the second row from the bottom"
+}
+
+test "a landmark's corner may count the object being described" {
+  var buttons = grid("button", 3, 3)
+  buttons[4].relations = [("wired to", "3,1")]
+  buttons[5].relations = [("wired to", "1,1")]
+  buttons[3].relations = [("wired to", "1,1")]
+  buttons[1].relations = [("wired to", "1,1")]
+  expect phrases(buttons)[4] == "the button wired to the top left button"
 }
