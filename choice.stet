@@ -93,7 +93,7 @@ pub fn choose(scene: Scene, plan: Plan, object: Int, request: Request) -> Descri
 
   trimmed =
     proposals(scene, plan, object, request).map(proposal => shortest_form(scene, proposal, request))
-  easiest = try trimmed.min_by(each => plan.effort(each))
+  easiest = try trimmed.min_by(each => plan.cost(each))
   if object == request.target {
     with_plainest_landmarks(scene, plan, easiest, request)
   } else {
@@ -160,8 +160,8 @@ fn with_plainer_landmark(
 }
 
 fn is_plainer(plan: Plan, location: Detail, landmark: Detail) -> Bool {
-  (effort, to_beat) = (plan.detail_effort(location), plan.detail_effort(landmark))
-  effort < to_beat or (effort == to_beat and location is :indefinite(_, _))
+  (cost, to_beat) = (plan.location_cost(location), plan.location_cost(landmark))
+  cost < to_beat or (cost == to_beat and location is :indefinite(_, _))
 }
 
 // Trims a proposal. This is a function of its own for the proof that preference is followed.
@@ -349,7 +349,7 @@ fn count_fitting(scene: Scene, detail: Detail, objects: [Int]) -> Int {
 
 // Returns the easiest of the locations that leave the fewest rivals.
 fn most_telling(plan: Plan, locations: [Detail], rivals_left: [Int]) -> Detail? {
-  costs = List.filled_by(locations.size, at => (rivals_left[at], plan.detail_effort(locations[at])))
+  costs = List.filled_by(locations.size, at => (rivals_left[at], plan.location_cost(locations[at])))
   locations[try costs.find_min_by(cost => cost)]
 }
 

@@ -2,8 +2,11 @@
 
 import ./description { Description, Detail, Place }
 
+// This is 0 for no row or corner, 1 for a corner, and more for a line, the later its scale.
+pub type GridUse = Int
+
 // `order` counts the descriptions that were settled before this one.
-pub data Entry { description: Description, effort: Int, order: Size }
+pub data Entry { description: Description, effort: Int, grid_use: GridUse, order: Size }
 
 pub type Plan { pub readonly entries: Map<Int, Entry> }
   // A landmark is settled before anything that's described by way of it, so there are no circles.
@@ -36,8 +39,41 @@ pub fn Plan.is_ready_for(self, description: Description) -> Bool {
 pub fn Plan.settle(edit self, description: Description) {
   proved require not @has(description.object) and @has_landmarks_of(description.details)
 
-  entry = Entry { description, effort: @effort(description), order: @entries.size }
+  entry = Entry {
+    description,
+    effort: @effort(description),
+    grid_use: @grid_use(description),
+    order: @entries.size,
+  }
+
   @entries[description.object] = entry
+}
+
+// Of two descriptions, the one with the lower cost is chosen.
+pub fn Plan.cost(self, description: Description) -> (Int, GridUse, GridUse) {
+  (@effort(description), @grid_use(description), own_grid_use(description))
+}
+
+pub fn Plan.location_cost(self, location: Detail) -> (Int, GridUse) {
+  (@detail_effort(location), @landmark_grid_use(location))
+}
+
+fn Plan.grid_use(self, description: Description) -> GridUse {
+  var most = own_grid_use(description)
+  for detail in description.details { most = max(most, @landmark_grid_use(detail)) }
+  most
+}
+
+fn Plan.landmark_grid_use(self, detail: Detail) -> GridUse {
+  if detail is :landmark(_, landmark) { @entries[landmark].grid_use } else { 0 }
+}
+
+fn own_grid_use(description: Description) -> GridUse {
+  for detail in description.details {
+    if detail is :line(line) { return 2 + line.place.direction.scale }
+  }
+
+  if description.rank is some(:corner(_, _)) { 1 } else { 0 }
 }
 
 // Roughly how much work a description and its landmarks are for a listener. With two landmarks at

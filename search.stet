@@ -79,7 +79,7 @@ fn revise(edit drafts: Drafts, scene: Scene, plan: Plan, object: Int, request: R
 
   if plan.has(object) { return }
   chosen = choice.choose(scene, plan, object, request) else return
-  if drafts.get(object) is some(draft) and plan.effort(draft) <= plan.effort(chosen) { return }
+  if drafts.get(object) is some(draft) and plan.cost(draft) <= plan.cost(chosen) { return }
   drafts[object] = chosen
 }
 

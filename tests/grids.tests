@@ -164,3 +164,23 @@ test "a landmark's corner may count the object being described" {
   buttons[1].relations = [("wired to", "1,1")]
   expect phrases(buttons)[4] == "the button wired to the top left button"
 }
+
+test "at equal effort, a phrase with no row or corner wins" {
+  var buttons = grid("button", 2, 2)
+  buttons[2].relations = [("by", "red")]
+  (article, expected) = each(("a", "the button by a lamp"), ("the", "the button by the red lamp"))
+  lamps = [Object { ..object("red", "red lamp"), article }, object("tan", "tan lamp")]
+  expect phrases(buttons + lamps)[2] == expected
+}
+
+test "and a landmark's corner counts against a phrase too" {
+  var keys = List.filled_by(7, at => measured(object("{at}", "key", [("in", "1,1")]), "size", at))
+  keys[3].relations = [("in", "2,1")]
+  expect phrases(keys + grid("locker", 2, 2))[3] == "the fourth smallest key"
+}
+
+test "at equal effort, a corner wins over a row" {
+  buttons = grid("button", 3, 2)
+  scene = Scene(on("panel", buttons) + [placed("button", 1, 0), placed("button", 1, 3)])
+  expect describe(scene, "3,1") == "the top left button on the panel"
+}
