@@ -169,10 +169,10 @@ pub spec fn Description.is_just_enough(self, scene: Scene) -> Bool {
     }
 }
 
-// Whether its rank or "other" would have a second reading if one detail were left out. Where a blue
-// box has the attribute "top", "the top red box" is misheard without "red".
+// Whether its rank, a line or "other" would have a second reading if one detail were left out.
+// Where a blue box has the attribute "top", "the top red box" is misheard without "red".
 fn Description.is_misheard_without(self, scene: Scene, at: Int) -> Bool {
-  (@rank is not none or @details.any(detail => detail is :other_than(_)))
+  (@rank is not none or @details.any(detail => detail is :other_than(_) | :line(_)))
     and @details[at] is not :other_than(_)
     and not hearing.is_clear(scene, @without(at))
 }

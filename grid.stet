@@ -2,6 +2,7 @@
 
 import ./choice { Request }
 import ./description { Description, Detail, Line, Place, Rank }
+import ./hearing
 import ./scene { Axis, Direction, Scene }
 
 // Returns the lines that could be named together: each one, each pair, and then all of them. Each
@@ -20,6 +21,7 @@ pub fn line_choices(scene: Scene, description: Description, request: Request) ->
 
 // Returns the object's line, by the easiest of its names that doesn't give way.
 fn line_on(scene: Scene, description: Description, axis: Axis, request: Request) -> Line? {
+  if axis.sounds_like_landmark { return none }
   bands = try description.counted().bands(scene.things, axis.ends[0])
   thing = scene.things[description.object]
   own = try thing.along(axis.ends[0])
@@ -32,7 +34,12 @@ fn line_on(scene: Scene, description: Description, axis: Axis, request: Request)
   }
 
   names.sort_by(line => line.place.number)
-  names.first_where(line => not request.avoided.has(:detail(description.object, :line(line))))
+  names.first_where(line => not gives_way(scene, description, line, request))
+}
+
+fn gives_way(scene: Scene, description: Description, line: Line, request: Request) -> Bool {
+  request.avoided.has(:detail(description.object, :line(line)))
+    or (request.is_careful and not hearing.is_clear(scene, description.within([line])))
 }
 
 // Returns each corner that no rival is plainly beyond. Whether they form lines, and whether the

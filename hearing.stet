@@ -118,7 +118,7 @@ data Word { sound: Text, meant_as: WordClass }
 
 data Step { span: Span, before: State, after: State }
 
-// Whether a description's rank or "other" has no second reading, leaving its landmarks aside.
+// Whether a description's rank, lines and "other" have no second reading, its landmarks aside.
 pub fn is_clear(scene: Scene, description: Description) -> Bool {
   pieces = [Piece { text: "the", class: :the }] + english.before_locations(scene, description)
   scene.lexicon.misheard(scene.things, pieces) is none

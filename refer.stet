@@ -186,7 +186,8 @@ fn clear_draft(scene: Scene, object: Int, recent: Set<Text>, max_landmarks: Size
 
     plan = search.plan_for(scene, request) else {
       // Where "the top box" gave way and nothing else will do, "the top red box" still might.
-      gave_way = request.avoided.any(part => part is :rank(_, _) | :detail(_, :other_than(_)))
+      gave_way =
+        request.avoided.any(part => part is :rank(_, _) | :detail(_, :other_than(_) | :line(_)))
       if request.is_careful or not gave_way { return none }
       request = Request { target: object, mentioned: recent, is_careful: true }
       continue

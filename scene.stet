@@ -83,7 +83,10 @@ internal data Direction {
 }
 
 // A scale on which some objects with one noun may form lines. Its low end comes first.
-internal data Axis { ends: List<Direction> }
+internal data Axis {
+  ends: List<Direction>,
+  sounds_like_landmark: Bool,  // Whether one of those objects is "in" a "row" of the caller's.
+}
 
 internal fn Thing.nouns(self) -> List<Text> { [@kind] + @also }
 
@@ -194,7 +197,7 @@ pub fn Scene.new(objects: [Object], vocabulary: Vocabulary = Vocabulary {}) -> S
   add_relations(edit things, objects, positions, vocabulary, edit spellings)
   directions = directions_for(things, vocabulary.scales)
   lexicon = Lexicon(things, directions)
-  axes = axes_by_noun(things, directions)
+  axes = axes_by_noun(things, directions, spellings)
   Scene { things, positions, directions, axes, lexicon }
 }
 
@@ -324,11 +327,15 @@ fn directions_for(things: [Thing], scales: [Scale]) -> List<Direction> {
 }
 
 // This saves the search from looking for lines where there can't be any.
-fn axes_by_noun(things: [Thing], directions: [Direction]) -> Map<Text, List<Axis>> {
+fn axes_by_noun(
+  things: [Thing],
+  directions: [Direction],
+  spellings: Spellings,
+) -> Map<Text, List<Axis>> {
   var axes = Map<Text, List<Axis>>()
   for ends in directions.chunks_by(direction => direction.scale) {
     direction = ends[0]
-    if direction.line is none { continue }
+    in_landmark = nouns_in(direction.line else continue, things, spellings)
     var by_noun = Map<Text, List<F64>>()
     for thing in things {
       value = thing.along(direction) else continue
@@ -336,11 +343,27 @@ fn axes_by_noun(things: [Thing], directions: [Direction]) -> Map<Text, List<Axis
     }
 
     for noun, values in by_noun {
-      if lines.may_be_among(values, direction) { axes.get_or_insert(noun, []).push(Axis { ends }) }
+      if lines.may_be_among(values, direction) {
+        axes.get_or_insert(noun, [])
+          .push(Axis { ends, sounds_like_landmark: in_landmark.has(noun) })
+      }
     }
   }
 
   axes
+}
+
+// Returns the nouns of the objects that are "in" an object with this noun.
+fn nouns_in(noun: Str, things: [Thing], spellings: Spellings) -> Set<Text> {
+  relation = spellings.by_sound.get((:relation, "in")) else return Set()
+  kind = spellings.by_sound.get((:noun, sound_of(noun))) else return Set()
+  inside = KindRelation { relation, kind }
+  var nouns = Set<Text>()
+  for thing in things {
+    if thing.kind_relations.has(inside) { nouns.extend(thing.nouns()) }
+  }
+
+  nouns
 }
 
 // A listener can't tell "Red" from "red", so each word is kept as it was first spelled, and can
