@@ -95,6 +95,19 @@ fn Description.is_in_place(self, things: [Thing], line: Line) -> Bool {
   bands.get(line.place.number - 1) is some(band) and band.has(line.measure)
 }
 
+// Once its landmarks have changed, "the top row" may be another row. This finds each line again.
+pub fn Description.recounted(self, things: [Thing]) -> Description? {
+  var found = self
+  for at, detail in @details {
+    :line(line) = detail else continue
+    bands = try @counted().bands(things, line.place.direction)
+    band = try bands.get(line.place.number - 1)
+    found.details[at] = :line(Line { ..line, measure: band.first })
+  }
+
+  found
+}
+
 // Returns the other objects that it fits.
 pub fn Description.rivals(self, things: [Thing]) -> List<Int> {
   claim every at in result { 0 <= at < things.size }

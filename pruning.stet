@@ -1,11 +1,12 @@
-// Drops each attribute that a landmark needs, but the whole phrase doesn't.
+// Drops each attribute or row that a landmark needs, but the whole phrase doesn't.
 //
 // Without "red", "the top red box" names another box. If the cup is by both, "the cup by the top
 // box" still finds it. The search can't see that, since it describes one object at a time. So each
-// attribute is struck out of its draft in turn, to see what the rest would mean.
+// attribute is struck out of its draft in turn, to see what the rest would mean. What's said of
+// attributes here holds for every detail that `may_strike` allows.
 
 import ./choice { Request }
-import ./description { Description }
+import ./description { Description, Detail }
 import ./english
 import ./plan { Entry, Plan }
 import ./scene { Scene }
@@ -127,13 +128,15 @@ fn strikes(scene: Scene, plan: Plan, object: Int, request: Request) -> List<Stri
   }
 
   description = plan.entries[object].description
+  uses_grid = plan.entries[request.target].grid_use > 0
   var found = List<Strike>()
   for at, detail in description.details {
     invariant every strike in found { is_good_strike(strike, scene, object, request) }
 
-    // Only with a rank can fewer attributes still fit one object.
-    if detail is :adjective(_) and description.rank is not none and object != request.target {
-      found.push(Strike { main: reread(scene, description.without(at), request) else continue })
+    if object != request.target
+        and may_strike(description, detail, uses_grid)
+        and reread(scene, description.without(at), request) is some(shorter) {
+      found.push(Strike { main: shorter })
     }
 
     :landmark(relation, landmark) = detail else continue
@@ -163,6 +166,13 @@ fn strikes(scene: Scene, plan: Plan, object: Int, request: Request) -> List<Stri
   found
 }
 
+// Fewer details can still fit one object only if they change what's counted. A phrase that has no
+// row or corner keeps its landmarks' landmarks, which is an open question in NOTES.md.
+fn may_strike(description: Description, detail: Detail, phrase_uses_grid: Bool) -> Bool {
+  if detail is not :landmark(_, _) { return description.rank is not none }
+  phrase_uses_grid and (description.rank is not none or description.uses_grid())
+}
+
 // Gives a description that has been changed to the object that it now means, if there is one.
 fn reread(scene: Scene, changed: Description, request: Request) -> Description? {
   proved require is_allowed(changed, scene, request)
@@ -172,7 +182,14 @@ fn reread(scene: Scene, changed: Description, request: Request) -> Description? 
       and is_allowed(found, scene, request)
   }
 
-  var meant = Description { ..changed, object: try changed.candidate(scene.things) }
+  // The target is in no lines but those it has.
+  var meant = if changed.object == request.target {
+    changed
+  } else {
+    try changed.recounted(scene.things)
+  }
+
+  meant.object = try meant.candidate(scene.things)
   if (meant.object == request.target) != (changed.object == request.target) { return none }
   if changed.rank is some(rank) {
     meant.rank = try choice.sayable_rank(scene, meant, rank, request)

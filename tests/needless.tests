@@ -1,7 +1,7 @@
 // Checks phrases where leaving out an attribute names another landmark, and finds the same object.
 
 import refer { Conversation, Object, Scene }
-import ./helpers { measured, object, phrases }
+import ./helpers { grid, measured, object, phrases, placed }
 
 // Returns objects at levels 1, 2 and so on, which are also their ids.
 fn stack(names: [Text]) -> List<Object> {
@@ -131,4 +131,34 @@ test "a landmark doesn't get its own phrase if that has a needless attribute too
 
   said = phrases(crates + stack(["tin box", "tin box"]) + cups)
   expect said[1] == "the larger red crate" and said[8] == "the cup by the top box"
+}
+
+// Returns the box with more attributes than a row is worth, and boxes at (0, 0) that each lack one.
+fn hard_to_name(box: Object) -> List<Object> {
+  attributes: List<(Text, Text)> = List.filled_by(12, at => ("label", "no.{at}"))
+  [Object { ..box, attributes }] + List.filled_by(12, at => Object {
+    ..placed("box", 0, 0),
+    id: "lacks {at}",
+    attributes: attributes[..at] + attributes[at + 1..],
+  })
+}
+
+const hard_name = "the no.0 no.1 no.2 no.3 no.4 no.5 no.6 no.7 no.8 no.9 no.10 no.11 box"
+
+test "a landmark's row goes too, if the words that are left name another landmark" {
+  objects = grid("box", 2, 3) + hard_to_name(placed("box", 1, 9))
+  expect phrases(cups_by("2,3", "2,3", "1,1") + objects)[0]
+    == "the cup by the rightmost box in the top row"
+  expect phrases(cups_by("2,3", "1,9", "1,1") + objects)[0] == "the cup by {hard_name}"
+}
+
+test "and so does the landmark that a row was counted by" {
+  var objects =
+    [(1, 0), (1, 1), (2, 0), (5, 0), (5, 1)].map(((level, across)) => placed("box", level, across))
+  for at in 0..3 { objects[at].relations = [("on", "rug")] }
+  objects.extend([object("rug", "rug"), placed("top left box", 0, 1)])
+  objects.append(hard_to_name(placed("box", 9, 0)))
+  expect phrases(cups_by("2,0", "2,0", "1,0") + objects)[0]
+    == "the cup by the box in the top row on the rug"
+  expect phrases(cups_by("2,0", "9,0", "1,0") + objects)[0] == "the cup by {hard_name}"
 }

@@ -69,6 +69,7 @@ fn without(heard: Heard, at: Int) -> Heard {
 fn in_any_form(take heard: Heard) -> Heard {
   for edit part in heard.parts {
     if part is :rank(by) { part = :rank(Comparison { ..by, among: :any_number }) }
+    if part is :line(by) { part = :line(Comparison { ..by, among: :any_number }) }
   }
 
   heard
@@ -84,6 +85,7 @@ fn check_phrase(listener: Listener, heard: Heard, outer: [Text]) -> List<Text> {
   for at, part in heard.parts {
     expect listener.meanings(without(heard, at)) != meanings
     if part is :other | :a(_, _) { expect outer.is_empty() }
+    if part is :a(_, _) { expect not has_row_or_corner(heard) }
     if part is :the(_, landmark) {
       named.append(check_phrase(listener, landmark, outer + meanings))
     }
@@ -92,13 +94,25 @@ fn check_phrase(listener: Listener, heard: Heard, outer: [Text]) -> List<Text> {
   named
 }
 
-// Returns the phrase without each attribute in turn, including those of its landmarks.
-fn without_each_attribute(heard: Heard) -> List<Heard> {
+fn has_row_or_corner(heard: Heard) -> Bool {
+  heard.parts.any(part => part is :line(_) | :corner(_, _))
+}
+
+fn uses_grid(heard: Heard) -> Bool {
+  has_row_or_corner(heard)
+    or heard.parts.any(part => part is :the(_, landmark) and uses_grid(landmark))
+}
+
+// Returns the phrase without each attribute or line in turn, including those of its landmarks.
+fn without_each(heard: Heard, landmarks_too: Bool) -> List<Heard> {
   var shorter = List<Heard>()
   for at, part in heard.parts {
-    if part is :word(_) { shorter.push(without(heard, at)) }
+    if part is :word(_) | :line(_) or (landmarks_too and part is :the(_, _)) {
+      shorter.push(without(heard, at))
+    }
+
     :the(relation, landmark) = part else continue
-    for plainer in without_each_attribute(landmark) {
+    for plainer in without_each(landmark, landmarks_too) {
       shorter.push(in_any_form(with_part(heard, at, :the(relation, plainer))))
     }
   }
@@ -127,10 +141,11 @@ fn has_landmark(listener: Listener, heard: Heard, id: Text) -> Bool {
 // attribute without which it would be its own landmark.
 fn check_landmarks_are_needed(listener: Listener, heard: Heard) {
   meanings = listener.meanings(heard)
-  for shorter in without_each_attribute(heard) {
+  for shorter in without_each(heard, landmarks_too: uses_grid(heard)) {
     expect listener.meanings(shorter) != meanings or has_landmark(listener, shorter, meanings[0])
   }
 
+  if has_row_or_corner(heard) { return }
   for at, part in heard.parts {
     :the(relation, landmark) = part else continue
     if landmark.parts.is_empty() or meant_by(listener, landmark).article == "the" { continue }
@@ -183,12 +198,46 @@ fn can_name(listener: Listener, object: Object, landmarks: Set<Text>, is_target:
   }
 
   var extras: List<Part> = if is_target { [:other] } else { [] }
-  for (scale, sign) in [("size", 1.0), ("size", -1.0), ("across", 1.0), ("across", -1.0)] {
-    for place in 1..=listener.objects.size { extras.push(:rank(Comparison { scale, sign, place })) }
+  for (scale, _) in object.measures {
+    extras.append(places(scale, listener.meanings(full).size).map(by => Part.rank(by)))
   }
 
-  tries = [full] + extras.map(extra => Heard { ..full, parts: full.parts + [extra] })
-  tries.any(heard => listener.meanings(heard) == [object.id])
+  with_each(full, extras).any(heard => listener.meanings(heard) == [object.id])
+    or grid_phrases(listener, object, full, extras)
+      .any(heard => listener.meanings(heard) == [object.id])
+}
+
+fn places(scale: Text, count: Int) -> List<Comparison> {
+  [1.0, -1.0].flat_map(sign => List.filled_by(count, at => Comparison {
+    scale,
+    sign,
+    place: at + 1,
+  }))
+}
+
+// Returns the phrase as it is, and with each one of the extra parts.
+fn with_each(heard: Heard, extras: [Part]) -> List<Heard> {
+  [heard] + extras.map(extra => Heard { ..heard, parts: heard.parts + [extra] })
+}
+
+// Tries every row, column and corner. A part that's true can leave too few objects to form rows, so
+// this also tries the noun alone, and with each one part.
+fn grid_phrases(listener: Listener, object: Object, full: Heard, extras: [Part]) -> List<Heard> {
+  if object.measures.all(each => each.0 == "size") { return [] }
+  definite = Heard { ..full, parts: full.parts.filter(part => part is not :a(_, _)) }
+  var tries = with_each(Heard { ..full, parts: [] }, definite.parts) + [definite]
+  for scale in ["level", "across"] {
+    lines = places(scale, listener.objects.size).map(by => Part.line(by))
+    tries = tries.flat_map(heard => {
+      lined =
+        with_each(heard, lines)[1..].first_where(each => listener.meanings(each).has(object.id))
+      if lined is some(own) { [heard, own] } else { [heard] }
+    })
+  }
+
+  corners =
+    places("level", 1).flat_map(row => places("across", 1).map(column => Part.corner(row, column)))
+  tries.flat_map(heard => with_each(heard, extras + corners))
 }
 
 // Whether any phrase singles out the target, using landmarks that can be named without it.
@@ -256,11 +305,11 @@ fn changed(objects: [Object], edit rng: Rng) -> List<Object> {
 // What the listener remembers of one turn.
 data Turn { subject: Text?, named: List<Text> }
 
-fn check_conversation(edit rng: Rng) {
+fn check_conversation(edit rng: Rng, take objects: List<Object>) {
   vocabulary = random_vocabulary(edit rng)
   tolerances = Map.of(vocabulary.scales, scale => (scale.name, scale.tolerance))
   memory = rng.below(4)
-  var objects = random_objects(edit rng), conversation = Conversation(memory), turns = List<Turn>()
+  var conversation = Conversation(memory), turns = List<Turn>()
   for _ in 0..12 {
     if rng.chance(0.15) { objects = changed(objects, edit rng) }
     ids = objects.map(object => object.id) + ["8"]  // The last is seldom in view.
@@ -302,7 +351,54 @@ fn check_conversation(edit rng: Rng) {
 
 test "a listener finds the object from its phrase, or no phrase would do" (seed: u64) {
   var rng = random.new(seed)
-  for _ in 0..5 { check_conversation(edit rng) }
+  for _ in 0..5 {
+    objects = random_objects(edit rng)
+    check_conversation(edit rng, objects)
+  }
+}
+
+// Puts the objects at random in a small grid, so that it has gaps and shared places. In some grids
+// they're a little out of line, by more or less than the tolerance.
+fn in_grid(take objects: List<Object>, edit rng: Rng) -> List<Object> {
+  for scale in ["level", "across"] {
+    lines = 2 + rng.below(3)
+    wobble = [1, 1, 2, 3][rng.below(4)]
+    for edit object in objects {
+      object.measures.retain(each => each.0 != scale and (each.0 != "size" or lines == 2))
+      if rng.chance(0.02) { continue }
+      object.measures.push((scale, F64(4 * rng.below(lines) + rng.below(wobble))))
+    }
+  }
+
+  objects
+}
+
+test "and so does one who counts rows, columns and corners" (seed: u64) {
+  var rng = random.new(seed)
+  for _ in 0..5 {
+    scattered = random_objects(edit rng)
+    objects = in_grid(scattered, edit rng)
+    check_conversation(edit rng, objects)
+  }
+}
+
+test "among rows and columns, an object that's alone in its place always has a phrase" (seed: u64) {
+  var rng = random.new(seed)
+  vocabulary = random_vocabulary(edit rng)
+  objects =
+    in_grid(List.filled_by(3 + rng.below(10), at => Object { id: "{at}", kind: "box" }), edit rng)
+  listener = Listener {
+    objects,
+    tolerances: Map.of(vocabulary.scales, scale => (scale.name, scale.tolerance)),
+  }
+
+  scene = Scene(objects, vocabulary)
+  for row in listener.lines(objects, "level") {
+    for column in listener.lines(objects, "across") {
+      [id] = row.filter(each => column.has(each)) else continue
+      expect check_phrase(listener, hear(refer.describe(scene, id)), []) == [id]
+    }
+  }
 }
 
 // The scenes above seldom need two landmarks. Here a crowd of lamps has nothing else to go by.
@@ -372,6 +468,23 @@ test "no attribute of a landmark is needless, at any depth, among landmarks that
     for target in objects[boxes.size..] {
       var conversation = Conversation()
       _ = check_description(edit conversation, scene, Listener { objects }, target, preference, 100)
+    }
+  }
+}
+
+test "nor is a landmark's row, or a landmark that its row is counted by" (seed: u64) {
+  var rng = random.new(seed)
+  for _ in 0..3 {
+    alike = alike_boxes(edit rng)
+    boxes = in_grid(alike, edit rng)
+    cups = tier("cup", boxes, edit rng) + tier("cup", boxes.reversed(), edit rng)
+    middle = in_grid(cups, edit rng)
+    objects = boxes + middle + tier("lamp", middle, edit rng)
+    scene = Scene(objects)
+    for target in objects[boxes.size..] {
+      phrase = refer.describe(scene, target.id) catch Ambiguous(_) { continue }
+      expect check_phrase(Listener { objects }, hear(phrase), [])[0] == target.id
+      check_landmarks_are_needed(Listener { objects }, hear(phrase))
     }
   }
 }
