@@ -14,6 +14,7 @@ pub data Request {
   mentioned: Set<Text>,  // These are the ids that were mentioned recently.
   avoided: List<Part> = [],
   is_careful: Bool = false,  // Whether a detail may stay just so that the rest isn't misheard.
+  may_use_grids: Bool = true,
 }
 
 // Whether a description has its object's kind, and only what the request allows. "Other" has to
@@ -229,7 +230,7 @@ fn proposals(scene: Scene, plan: Plan, object: Int, request: Request) -> List<De
   var longer = List<Description>()
   for start in starts {
     longer.append(extended(scene, plan, start, request, by_grid: false))
-    if scene.axes_for(start.kind).is_empty() { continue }
+    if not request.may_use_grids or scene.axes_for(start.kind).is_empty() { continue }
     longer.append(extended(scene, plan, start, request, by_grid: true))
   }
 

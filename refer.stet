@@ -185,11 +185,7 @@ fn clear_draft(scene: Scene, object: Int, recent: Set<Text>, max_landmarks: Size
     invariant request.target == object and identical(request.mentioned, recent)
 
     plan = search.plan_for(scene, request) else {
-      // Where "the top box" gave way and nothing else will do, "the top red box" still might.
-      gave_way =
-        request.avoided.any(part => part is :rank(_, _) | :detail(_, :other_than(_) | :line(_)))
-      if request.is_careful or not gave_way { return none }
-      request = Request { target: object, mentioned: recent, is_careful: true }
+      request = try next_resort(scene, request)
       continue
     }
 
@@ -207,6 +203,21 @@ fn clear_draft(scene: Scene, object: Int, recent: Set<Text>, max_landmarks: Size
 
     request.avoided.push(part)
   }
+}
+
+// Returns another way to search, once a request has found nothing.
+fn next_resort(scene: Scene, request: Request) -> Request? {
+  // Where "the top box" gave way and nothing else will do, "the top red box" still might.
+  gave_way =
+    request.avoided.any(part => part is :rank(_, _) | :detail(_, :other_than(_) | :line(_)))
+  if gave_way and not request.is_careful {
+    return Request { ..request, avoided: [], is_careful: true }
+  }
+
+  // A part that was misheard beside a row or a corner may be clear without it.
+  was_misheard = request.is_careful or not request.avoided.is_empty()
+  if not (was_misheard and request.may_use_grids and scene.has_axes()) { return none }
+  Request { ..request, avoided: [], is_careful: false, may_use_grids: false }
 }
 
 // Whether a text is the wording of a plan for the object that has this id, which was pruned from

@@ -201,6 +201,8 @@ pub fn Scene.new(objects: [Object], vocabulary: Vocabulary = Vocabulary {}) -> S
   Scene { things, positions, directions, axes, lexicon }
 }
 
+internal fn Scene.has_axes(self) -> Bool { not @axes.is_empty() }
+
 internal fn Scene.axes_for(self, noun: Text) -> [Axis] { @axes.get(noun) else return [] }
 
 internal fn Scene.ids_of(self, objects: [Int]) -> List<Text> {

@@ -63,3 +63,12 @@ test "an attribute stays to keep a row clear, if no other phrase will do" {
   expect phrases(boxes + signs[..1])[2] == "the box in the second row from the top"
   expect phrases(boxes + signs)[2] == "the red box in the second row from the bottom"
 }
+
+test "an object keeps its only landmark though the relation is misheard beside a corner" {
+  var boxes = grid("box", 2, 2)
+  for at, edit box in boxes { box.measures.push(("size", F64(at))) }
+  cups = [object("a", "cup", [("on", "2,1")]), object("b", "cup", [("on", "1,1")])]
+  expect phrases(boxes + cups)[4] == "the cup on the top left box"
+  expect phrases(boxes + cups + called(["cup on the top left box"]))[4]
+    == "the cup on the second largest box"
+}

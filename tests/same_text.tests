@@ -3,6 +3,7 @@
 
 import random { Rng }
 import refer { Ambiguous, Conversation, Object, Scale, ScaleEnd, Scene, Vocabulary, describe }
+import ./helpers { without_lines }
 
 // Cuts some words into terms at random places, and gives a few of the terms a capital.
 fn cut_up(words: [Text], edit rng: Rng) -> List<Text> {
@@ -162,6 +163,58 @@ test "no two objects get the same text, though some are built from the words of 
   for _ in 0..4 {
     said = texts(Scene(objects, vocabulary), objects, conversation)
     expect said.filter(text => said.count(each => each == text) > 1) == []
+    model = rng.choice(said.filter(text => text.count(" ") > 1)) else return
+    words = model.words().map(word => "{word}")[1..]
+    if rng.chance(0.2) {
+      add_row(edit objects, edit vocabulary, words, edit rng)
+    } else {
+      add_mimic(edit objects, words, edit rng)
+    }
+  }
+}
+
+// Returns objects in a small grid, some of which have a grid's words as their own.
+fn random_grid(edit rng: Rng) -> List<Object> {
+  var objects = random_objects(edit rng)
+  for edit object in objects {
+    object.measures = [("level", F64(rng.below(3))), ("across", F64(rng.below(3)))]
+    if rng.chance(0.15) {
+      object.kind = pick(edit rng, "row,row,column,top row,box in")
+    }
+
+    if rng.chance(0.3) {
+      object.attributes.push(("look", pick(edit rng, "red,old,top,row")))
+    }
+
+    object.relations.retain(_ => rng.chance(0.5))
+    for edit relation in object.relations {
+      if rng.chance(0.4) { relation.0 = pick(edit rng, "in,in,and,stand in") }
+    }
+  }
+
+  objects
+}
+
+fn has_phrase(scene: Scene, id: Str, take conversation: Conversation) -> Bool {
+  _ = conversation.mention(scene, id) catch Ambiguous(_) { return false }
+  true
+}
+
+test "rows and corners never share a text, or take away an object's only phrase" (seed: u64) {
+  var rng = random.new(seed), vocabulary = Vocabulary {}, conversation = Conversation()
+  var objects = random_grid(edit rng)
+  conversation.note(objects.filter(_ => rng.chance(0.2)).map(object => object.id) + ["x", "y"])
+  for _ in 0..5 {
+    scene = Scene(objects, vocabulary)
+    said = texts(scene, objects, conversation)
+    expect said.filter(text => said.count(each => each == text) > 1) == []
+
+    unlined = Scene(objects, without_lines(vocabulary))
+    for object in objects {
+      expect has_phrase(scene, object.id, conversation)
+        or not has_phrase(unlined, object.id, conversation)
+    }
+
     model = rng.choice(said.filter(text => text.count(" ") > 1)) else return
     words = model.words().map(word => "{word}")[1..]
     if rng.chance(0.2) {
