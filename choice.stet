@@ -4,7 +4,7 @@ import ./description { Description, Detail, Part, Place, Rank }
 import ./english
 import ./grid
 import ./hearing
-import ./plan { Plan }
+import ./plan { Plan, unlimited }
 import ./scene { Adjective, Direction, KindRelation, Scene }
 
 // What a phrase is wanted for. Only the target is said to be "under a cup" or "the other cup",
@@ -79,8 +79,15 @@ pub fn by_attributes(scene: Scene, object: Int) -> Description {
 }
 
 // Returns the easiest description that's found, or none if nothing singles out the object. Its
-// landmarks come from the plan, and it has none of the avoided parts.
-pub fn choose(scene: Scene, plan: Plan, object: Int, request: Request) -> Description? {
+// landmarks come from the plan, and it has none of the avoided parts. Rows and corners that would
+// take it over the budget aren't tried.
+pub fn choose(
+  scene: Scene,
+  plan: Plan,
+  object: Int,
+  request: Request,
+  budget: Int = unlimited,
+) -> Description? {
   claim if result is some(chosen) {
     chosen.object == object
       and chosen.is_just_enough(scene)
@@ -92,8 +99,8 @@ pub fn choose(scene: Scene, plan: Plan, object: Int, request: Request) -> Descri
   // If its attributes are enough, an object is always described.
   claim if by_attributes(scene, object).identifies(scene.things) { result is not none }
 
-  trimmed =
-    proposals(scene, plan, object, request).map(proposal => shortest_form(scene, proposal, request))
+  trimmed = proposals(scene, plan, object, request, budget)
+    .map(proposal => shortest_form(scene, proposal, request))
   easiest = try trimmed.min_by(each => plan.cost(each))
   if object == request.target {
     with_plainest_landmarks(scene, plan, easiest, request)
@@ -210,7 +217,13 @@ spec fn is_plain_if_enough(proposal: Description, scene: Scene) -> Bool {
 }
 
 // Returns descriptions that single out the object. They may say too much.
-fn proposals(scene: Scene, plan: Plan, object: Int, request: Request) -> List<Description> {
+fn proposals(
+  scene: Scene,
+  plan: Plan,
+  object: Int,
+  request: Request,
+  budget: Int,
+) -> List<Description> {
   claim every each in result {
     each.object == object and plan.has_landmarks_of(each.details) and suits(each, scene, request)
   }
@@ -229,9 +242,9 @@ fn proposals(scene: Scene, plan: Plan, object: Int, request: Request) -> List<De
 
   var longer = List<Description>()
   for start in starts {
-    longer.append(extended(scene, plan, start, request, by_grid: false))
+    longer.append(extended(scene, plan, start, request))
     if not request.may_use_grids or scene.axes_for(start.kind).is_empty() { continue }
-    longer.append(extended(scene, plan, start, request, by_grid: true))
+    longer.append(extended(scene, plan, start, request, by_grid: true, budget))
   }
 
   longer
@@ -257,7 +270,8 @@ fn extended(
   plan: Plan,
   start: Description,
   request: Request,
-  by_grid: Bool,
+  by_grid: Bool = false,
+  budget: Int = unlimited,
 ) -> List<Description> {
   proved require plan.has_landmarks_of(start.details)
     and suits(start, scene, request)
@@ -279,7 +293,7 @@ fn extended(
   }
 
   var rivals_left = locations.map(location => count_fitting(scene, location, rivals))
-  var least_effort = Int.max_value()
+  var least_effort = budget
   while not rivals.is_empty() {
     invariant description.object == start.object and plan.has_landmarks_of(description.details)
     invariant suits(description, scene, request) and description.rank is none
@@ -297,6 +311,7 @@ fn extended(
     }
 
     for each in tries {
+      if by_grid and plan.effort(each) - plan.effort(start) > least_effort { continue }
       if not each.singles_out(scene.things) { continue }
       least_effort = min(least_effort, plan.effort(each))
       found.push(each)

@@ -3,6 +3,7 @@
 import ./choice { Request }
 import ./description { Description, Detail, Line, Place, Rank }
 import ./hearing
+import ./lines { Band }
 import ./scene { Axis, Direction, Scene }
 
 // Returns the lines that could be named together: each one, each pair, and then all of them. Each
@@ -22,7 +23,7 @@ pub fn line_choices(scene: Scene, description: Description, request: Request) ->
 // Returns the object's line, by the easiest of its names that doesn't give way.
 fn line_on(scene: Scene, description: Description, axis: Axis, request: Request) -> Line? {
   if axis.sounds_like_landmark { return none }
-  bands = try description.counted().bands(scene.things, axis.ends[0])
+  bands = try bands_on(scene, description.counted(), axis)
   thing = scene.things[description.object]
   own = try thing.along(axis.ends[0])
   before = bands.count(band => band.last < own)
@@ -35,6 +36,12 @@ fn line_on(scene: Scene, description: Description, axis: Axis, request: Request)
 
   names.sort_by(line => line.place.number)
   names.first_where(line => not gives_way(scene, description, line, request))
+}
+
+// The scene already has the lines for a noun with no landmarks.
+fn bands_on(scene: Scene, counted: Description, axis: Axis) -> List<Band>? {
+  if not counted.details.is_empty() { return counted.bands(scene.things, axis.ends[0]) }
+  if axis.are_all_measured { axis.bands } else { none }
 }
 
 fn gives_way(scene: Scene, description: Description, line: Line, request: Request) -> Bool {

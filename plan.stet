@@ -2,6 +2,12 @@
 
 import ./description { Description, Detail, Place }
 
+// What a landmark takes besides its own description.
+pub const relation_effort = 3
+
+// No description takes more effort than this.
+pub const unlimited = Int.max_value()
+
 // This is 0 for no row or corner, 1 for a corner, and more for a line, the later its scale.
 pub type GridUse = Int
 
@@ -96,7 +102,7 @@ fn place_effort(place: Place) -> Int {
 pub fn Plan.detail_effort(self, detail: Detail) -> Int {
   match detail {
     :adjective(_) | :other_than(_) => 1
-    :landmark(_, landmark) => @entries[landmark].effort.saturating_add(3)
+    :landmark(_, landmark) => @entries[landmark].effort.saturating_add(relation_effort)
     :indefinite(_, _) => 4
     :line(line) => 3 + place_effort(line.place)
   }

@@ -3,7 +3,7 @@
 import ./compounds
 import ./english { WordClass }
 import ./hearing { Lexicon }
-import ./lines
+import ./lines { Band }
 import ./spelling { sound_of }
 import ./vocabulary { Scale, ScaleEnd, Vocabulary }
 
@@ -85,6 +85,8 @@ internal data Direction {
 // A scale on which some objects with one noun may form lines. Its low end comes first.
 internal data Axis {
   ends: List<Direction>,
+  bands: List<Band>?,  // These are the lines of the objects that have the measure.
+  are_all_measured: Bool,
   sounds_like_landmark: Bool,  // Whether one of those objects is "in" a "row" of the caller's.
 }
 
@@ -202,6 +204,10 @@ pub fn Scene.new(objects: [Object], vocabulary: Vocabulary = Vocabulary {}) -> S
 }
 
 internal fn Scene.has_axes(self) -> Bool { not @axes.is_empty() }
+
+internal fn Scene.has_lines(self) -> Bool {
+  @axes.any((_, axes) => axes.any(axis => axis.bands is not none))
+}
 
 internal fn Scene.axes_for(self, noun: Text) -> [Axis] { @axes.get(noun) else return [] }
 
@@ -338,17 +344,21 @@ fn axes_by_noun(
   for ends in directions.chunks_by(direction => direction.scale) {
     direction = ends[0]
     in_landmark = nouns_in(direction.line else continue, things, spellings)
-    var by_noun = Map<Text, List<F64>>()
+    var by_noun = Map<Text, List<F64?>>()
     for thing in things {
-      value = thing.along(direction) else continue
+      value = thing.along(direction)
       for noun in thing.nouns() { by_noun.get_or_insert(noun, []).push(value) }
     }
 
-    for noun, values in by_noun {
-      if lines.may_be_among(values, direction) {
-        axes.get_or_insert(noun, [])
-          .push(Axis { ends, sounds_like_landmark: in_landmark.has(noun) })
-      }
+    for noun, measures in by_noun {
+      values = measures.filter_map(measure => measure)
+      if not lines.may_be_among(values, direction) { continue }
+      axes.get_or_insert(noun, []).push(Axis {
+        ends,
+        bands: lines.formed_by(values, direction),
+        are_all_measured: values.size == measures.size,
+        sounds_like_landmark: in_landmark.has(noun),
+      })
     }
   }
 

@@ -7,6 +7,7 @@
 import ./choice { Request }
 import ./description { Description }
 import ./plan { Plan }
+import ./reach { Reach }
 import ./scene { Scene }
 
 // The easiest description so far of each object that isn't settled yet.
@@ -18,12 +19,49 @@ pub fn plan_for(scene: Scene, request: Request) -> Plan? {
     found.has(request.target) and is_sound(found, scene, request)
   }
 
+  claim if choice.by_attributes(scene, request.target).identifies(scene.things) {
+    result is not none
+  }
+
+  // If each seat is "next to" others, any of them could be a landmark, and placing them all is
+  // slow. So among rows, the search starts near the target, and what it finds limits how far it
+  // goes.
+  target = request.target
+  var known = Plan(), depth = if scene.has_lines() { 0 } else { scene.things.size }
+  loop {
+    invariant is_sound(known, scene, request)
+
+    reach = Reach(scene, target, depth, known)
+
+    // Landmarks are kept until the target has a phrase, so that a budget can't cost it that phrase.
+    is_fresh = known.has(target) or known.entries.is_empty()
+    plan = settled(scene, request, reach, if is_fresh { Plan() } else { known })
+    if not is_better(known, plan, target) { known = plan }
+    if not reach.is_cut_short {
+      if not known.has(target) { return none }
+      if is_fresh { return known }
+    }
+
+    depth = 4 * depth + 1
+  }
+}
+
+fn is_better(plan: Plan, other: Plan, target: Int) -> Bool {
+  own = plan.entries.get(target) else return false
+  rival = other.entries.get(target) else return true
+  plan.cost(own.description) < other.cost(rival.description)
+}
+
+// Adds to a plan until it has the target, or nothing more within reach can be described.
+fn settled(scene: Scene, request: Request, reach: Reach, take plan: Plan) -> Plan {
+  proved require is_sound(plan, scene, request) and reach.prospects.has(request.target)
+  claim is_sound(result, scene, request)
+
   spec has_no_lookalike = choice.by_attributes(scene, request.target).identifies(scene.things)
-  claim if has_no_lookalike { result is not none }
+  claim if has_no_lookalike { result.has(request.target) }
 
   target = request.target
-  dependents = possible_dependents(scene, target)
-  var plan = Plan(), drafts: Drafts = Map(), to_revise = dependents.keys()
+  var drafts: Drafts = Map(), to_revise = reach.prospects.keys()
   while not plan.has(target) {
     invariant is_sound(plan, scene, request) and are_ready(drafts, plan, scene, request)
     invariant if has_no_lookalike {
@@ -34,43 +72,32 @@ pub fn plan_for(scene: Scene, request: Request) -> Plan? {
       invariant are_ready(drafts, plan, scene, request)
       invariant if has_no_lookalike { drafts.has(target) or to_revise[at..].has(target) }
 
-      revise(edit drafts, scene, plan, object, request)
+      revise(edit drafts, scene, plan, object, request, reach.prospects[object].budget)
     }
 
-    if drafts.is_empty() { return none }
-    settled = easiest(drafts, plan)
-    for object in settled {
+    if drafts.is_empty() { return plan }
+    next = easiest(drafts, plan)
+    for object in next {
       invariant is_sound(plan, scene, request) and are_ready(drafts, plan, scene, request)
       invariant if has_no_lookalike { plan.has(target) or drafts.has(target) }
 
       plan.settle(drafts.swap_remove(object) else panic("each of the easiest has a draft"))
     }
 
-    to_revise = Set.of(settled.flat_map(object => dependents[object])).into_list()
+    to_revise = Set.of(next.flat_map(object => reach.prospects[object].dependents)).into_list()
   }
 
   plan
 }
 
-// Returns the objects that the target's phrase could name, each with those that could use it as a
-// landmark.
-fn possible_dependents(scene: Scene, target: Int) -> Map<Int, List<Int>> {
-  claim result.has(target)
-
-  var dependents = Map<Int, List<Int>>(), to_visit: List<Int> = [target]
-  dependents[target] = []
-  while to_visit.pop() is some(object) {
-    if choice.by_attributes(scene, object).singles_out(scene.things) { continue }
-    for landmark, _ in scene.things[object].relations {
-      if not dependents.has(landmark) { to_visit.push(landmark) }
-      dependents.get_or_insert(landmark, []).push(object)
-    }
-  }
-
-  dependents
-}
-
-fn revise(edit drafts: Drafts, scene: Scene, plan: Plan, object: Int, request: Request) {
+fn revise(
+  edit drafts: Drafts,
+  scene: Scene,
+  plan: Plan,
+  object: Int,
+  request: Request,
+  budget: Int,
+) {
   claim if are_ready(old drafts, plan, scene, request) { are_ready(drafts, plan, scene, request) }
   claim every other, _ in old drafts { drafts.has(other) }
   claim if not plan.has(object) and choice.by_attributes(scene, object).identifies(scene.things) {
@@ -78,7 +105,7 @@ fn revise(edit drafts: Drafts, scene: Scene, plan: Plan, object: Int, request: R
   }
 
   if plan.has(object) { return }
-  chosen = choice.choose(scene, plan, object, request) else return
+  chosen = choice.choose(scene, plan, object, request, budget) else return
   if drafts.get(object) is some(draft) and plan.cost(draft) <= plan.cost(chosen) { return }
   drafts[object] = chosen
 }

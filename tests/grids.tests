@@ -184,3 +184,18 @@ test "at equal effort, a corner wins over a row" {
   scene = Scene(on("panel", buttons) + [placed("button", 1, 0), placed("button", 1, 3)])
   expect describe(scene, "3,1") == "the top left button on the panel"
 }
+
+test "a chain of landmarks wins over a row for as long as it takes no more effort" {
+  length = each(0..7)
+  var objects = grid("button", 5, 5) + [object("0", "floor")]
+  for at in 1..=length { objects.push(object("{at}", "box", [("on", "{at - 1}")])) }
+  objects[12].relations = [("on", "{length}")]
+  objects.push(object("spare", "box"))
+  for edit each in objects { each.article = "the" }  // This rules out "on a box".
+  expect describe(Scene(objects), "3,3")
+    == if length < 5 {
+      "the button on {"the box on ".repeat(length)}the floor"
+    } else {
+      "the third button from the left in the third row from the bottom"
+    }
+}

@@ -1,5 +1,5 @@
 import refer { Object, Scene, Vocabulary, describe }
-import ./helpers { measured, object }
+import ./helpers { grid, measured, object }
 
 test "an object is found in a row of ten thousand" {
   row = List.filled_by(10_000, at => measured(object("{at}", "red box"), "across", at))
@@ -102,4 +102,22 @@ test "a needless attribute is found at the end of as many landmarks as are allow
   objects.push(object("b", "cup", [("on", "0.99")]))
   expect describe(Scene(objects), "a")
     == "the cup on {"the tray on ".repeat(99)}the old tin tan box"
+}
+
+test "a seat is found in a grid of 100 by 100, even if each is related to its neighbors" {
+  set_time_limit(120s)
+  var seats = grid("seat", 100, 100)
+  if each(false, true) {
+    for at in 0..seats.size {
+      if at % 100 > 0 { seats[at].relations.push(("next to", seats[at - 1].id)) }
+      if at >= 100 { seats[at].relations.push(("above", seats[at - 100].id)) }
+    }
+  }
+
+  hats = [object("a", "hat", [("on", "40,70")]), object("b", "hat", [("on", "1,1")])]
+  scene = Scene(seats + hats + [object("c", "hat", [("on", "1,1")])])
+  expect describe(scene, "100,1") == "the top left seat"
+  expect describe(scene, "a")
+    == "the hat on the 31st seat from the right in the 40th row from the bottom"
+  expect describe(scene, "b") fails refer.Ambiguous { .. }
 }
