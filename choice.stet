@@ -276,6 +276,7 @@ fn extended(
   proved require plan.has_landmarks_of(start.details)
     and suits(start, scene, request)
     and start.rank is none
+    and every detail in start.details { detail is :adjective(_) | :other_than(_) }
   claim every each in result {
     each.object == start.object
       and each.identifies(scene.things)
@@ -297,6 +298,10 @@ fn extended(
   while not rivals.is_empty() {
     invariant description.object == start.object and plan.has_landmarks_of(description.details)
     invariant suits(description, scene, request) and description.rank is none
+    invariant every detail in description.details {
+      if by_grid { detail is not :indefinite(_, _) } else { detail is not :line(_) }
+    }
+
     invariant every each in found {
       each.object == start.object
         and each.identifies(scene.things)
@@ -334,7 +339,7 @@ fn extended(
 
 fn locations_of(scene: Scene, plan: Plan, object: Int, request: Request) -> List<Detail> {
   claim plan.has_landmarks_of(result) and request.allows(object, result)
-  claim every location in result { location is not :other_than(_) }
+  claim every location in result { location is :landmark(_, _) | :indefinite(_, _) }
 
   var locations = List<Detail>(), offered = Set<(KindRelation, Text?)>()
   for landmark, relations in scene.things[object].relations {
@@ -372,6 +377,16 @@ fn most_telling(plan: Plan, locations: [Detail], rivals_left: [Int]) -> Detail? 
 // Returns the description with each corner, and with each choice of lines. Lines that leave any
 // rivals are given a rank too.
 fn placed(scene: Scene, description: Description, request: Request) -> List<Description> {
+  proved require suits(description, scene, request) and description.rank is none
+  proved require every detail in description.details { detail is not :indefinite(_, _) }
+  claim every each in result {
+    each.object == description.object
+      and suits(each, scene, request)
+      and every detail in each.details {
+        detail is :line(_) or any own in description.details { identical(own, detail) }
+      }
+  }
+
   lookalikes = description.rivals(scene.things)
   var tries = ranked(scene, description, grid.corners(scene, description, lookalikes), request)
   for lines in grid.line_choices(scene, description, request) {

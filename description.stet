@@ -227,12 +227,25 @@ pub fn Description.candidate(self, things: [Thing]) -> Int? {
 
 // Returns the only object that fits and is in both end lines, if there's just one.
 fn Description.alone_in_corner(self, things: [Thing], one: Direction, other: Direction) -> Int? {
+  claim if 0 <= @object < things.size { (result == @object) == @has_corner(things, one, other) }
+
   row = try @end_band(things, one)
   column = try @end_band(things, other)
   var found: Int? = none
   for at, thing in things {
+    invariant if found is some(earlier) { 0 <= earlier < at }
+    invariant every earlier, seen in things[..at] {
+      (found == earlier) == (@fits(seen) and is_in(seen, row, one) and is_in(seen, column, other))
+    }
+
     if not (@fits(thing) and is_in(thing, row, one) and is_in(thing, column, other)) { continue }
-    if found is not none { return none }
+    if found is some(first) {
+      prove @fits(things[first])
+        and is_in(things[first], row, one)
+        and is_in(things[first], column, other)
+      return none
+    }
+
     found = at
   }
 
@@ -268,7 +281,7 @@ fn Description.unranked(self) -> Description { Description { ..self, rank: none 
 
 pub fn Description.without(self, at: Int) -> Description {
   require 0 <= at < @details.size
-  claim result.details == @details.without(at)
+  claim identical(result.details, @details.without(at))
   claim identical(result, Description { ..self, details: result.details })
 
   var shorter = self
@@ -281,9 +294,14 @@ pub spec fn Description.cut_to(self, count: Int) -> Description {
   Description { ..self, details: @details.first_items(count) }
 }
 
+// Without a rank or a line, what one detail means doesn't depend on the others.
+spec fn Description.counts_nothing(self) -> Bool {
+  @rank is none and every detail in @details { detail is not :line(_) }
+}
+
 // Whether it has no part that the longer one lacks.
 pub spec fn Description.is_within(self, longer: Description) -> Bool {
-  (@rank is none or longer.rank is not none) and every detail in @details {
+  (@rank is none or identical(@rank, longer.rank)) and every detail in @details {
     any own in longer.details { identical(own, detail) }
   }
 }
@@ -297,7 +315,7 @@ pub fn Description.trimmed(self, scene: Scene, is_careful: Bool) -> Description 
 
   claim every count in 0..=@details.size {
     if not is_careful
-        and @rank is none
+        and @counts_nothing()
         and @identifies(things)
         and @cut_to(count).identifies(things) {
       result.is_within(@cut_to(count))
@@ -310,7 +328,7 @@ pub fn Description.trimmed(self, scene: Scene, is_careful: Bool) -> Description 
     invariant shortest.details.size <= @details.size
     invariant every count in 0..=@details.size {
       if not is_careful
-          and @rank is none
+          and @counts_nothing()
           and @identifies(things)
           and @cut_to(count).identifies(things) {
         shortest.is_within(@cut_to(count)) or identical(shortest, @cut_to(shortest.details.size))

@@ -44,6 +44,9 @@ pub fn Plan.is_ready_for(self, description: Description) -> Bool {
 
 pub fn Plan.settle(edit self, description: Description) {
   proved require not @has(description.object) and @has_landmarks_of(description.details)
+  claim every object: Int {
+    @has(object) == ((old self).has(object) or object == description.object)
+  }
 
   entry = Entry {
     description,

@@ -1,10 +1,11 @@
-// Laws that follow from the claims about a plan. This file is only here for its proofs.
+// Laws that follow from the claims about plans and lines. This file is only here for its proofs.
 
 import ./choice { Request }
 import ./description { Description }
+import ./lines { Band }
 import ./plan { Plan }
 import ./pruning
-import ./scene { Scene }
+import ./scene { Direction, Scene, gap_widens }
 
 pub spec fn is_described_by(plan: Plan, object: Int, landmark: Int) -> Bool {
   entry = plan.entries.get(object) else return false
@@ -52,4 +53,48 @@ pub proof fn other_is_the_only_one_not_mentioned(
   }
 
   claim any rival, thing in scene.things { rival != object and rest.fits(thing) }
+}
+
+// Any two measures in one row tie, no two in different rows do, and the rows are in order.
+pub proof fn ties_are_just_within_rows(
+  values: [F64],
+  direction: Direction,
+  a: F64,
+  b: F64,
+  row_of_a: Int,
+  row_of_b: Int,
+) {
+  require values.all(value => not value.is_nan())
+  require lines.formed_by(values, direction) is some(rows)
+    and 0 <= row_of_a <= row_of_b < rows.size
+    and rows[row_of_a].has(a)
+    and rows[row_of_b].has(b)
+  claim direction.tells_apart(a, b) == (row_of_a != row_of_b)
+  claim row_of_a == row_of_b or a < b
+
+  rows = lines.formed_by(values, direction) else return
+  (low, high) = (rows[row_of_a], rows[row_of_b])
+  if row_of_a < row_of_b { bands_are_apart(rows, direction, row_of_a, row_of_b) }
+  gap_widens_both_ways(direction, a, low.last, high.first, b)
+  gap_widens_both_ways(direction, low.first, a, b, low.last)
+  gap_widens_both_ways(direction, low.first, b, a, low.last)
+}
+
+proof fn bands_are_apart(bands: [Band], direction: Direction, low: Int, high: Int) {
+  require lines.are_distinct(bands, direction) and 0 <= low < high < bands.size
+  claim bands[low].last < bands[high].first
+    and direction.tells_apart(bands[low].last, bands[high].first)
+
+  if low + 1 < high {
+    bands_are_apart(bands, direction, low, high - 1)
+    gap_widens(direction, bands[low].last, bands[high - 1].last, bands[high].first)
+  }
+}
+
+proof fn gap_widens_both_ways(direction: Direction, lower: F64, low: F64, high: F64, higher: F64) {
+  claim if lower <= low <= high <= higher and direction.tells_apart(low, high) {
+    direction.tells_apart(lower, higher)
+  }
+
+  gap_widens(direction, lower, low, high)
 }

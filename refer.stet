@@ -206,7 +206,7 @@ fn clear_draft(scene: Scene, object: Int, recent: Set<Text>, max_landmarks: Size
 }
 
 // Returns another way to search, once a request has found nothing.
-fn next_resort(scene: Scene, request: Request) -> Request? {
+fn next_resort(scene: Scene, take request: Request) -> Request? {
   // Where "the top box" gave way and nothing else will do, "the top red box" still might.
   gave_way =
     request.avoided.any(part => part is :rank(_, _) | :detail(_, :other_than(_) | :line(_)))

@@ -139,7 +139,7 @@ internal fn Direction.tells_all_apart(self, values: [F64]) -> Bool {
   true
 }
 
-proof fn gap_widens(direction: Direction, low: F64, middle: F64, high: F64) {
+internal proof fn gap_widens(direction: Direction, low: F64, middle: F64, high: F64) {
   claim if low <= middle and middle <= high and direction.tells_apart(middle, high) {
     direction.tells_apart(low, high)
   }
