@@ -182,13 +182,9 @@ fn reread(scene: Scene, changed: Description, request: Request) -> Description? 
       and is_allowed(found, scene, request)
   }
 
-  // The target is in no lines but those it has.
-  var meant = if changed.object == request.target {
-    changed
-  } else {
-    try changed.recounted(scene.things)
-  }
-
+  // The target's lines have to be there to count too, though it can't move to others.
+  recounted = try changed.recounted(scene.things)
+  var meant = if changed.object == request.target { changed } else { recounted }
   meant.object = try meant.candidate(scene.things)
   if (meant.object == request.target) != (changed.object == request.target) { return none }
   if changed.rank is some(rank) {

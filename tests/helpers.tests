@@ -34,3 +34,13 @@ pub fn without_lines(take vocabulary: Vocabulary = Vocabulary {}) -> Vocabulary 
   for edit scale in vocabulary.scales { scale.line = none }
   vocabulary
 }
+
+// Returns the box with more attributes than a row is worth, and boxes at (0, 0) that each lack one.
+pub fn hard_to_name(box: Object) -> List<Object> {
+  attributes: List<(Text, Text)> = List.filled_by(12, at => ("label", "no.{at}"))
+  [Object { ..box, attributes }] + List.filled_by(12, at => Object {
+    ..placed("box", 0, 0),
+    id: "lacks {at}",
+    attributes: attributes[..at] + attributes[at + 1..],
+  })
+}

@@ -1,7 +1,7 @@
 // Checks phrases where leaving out an attribute names another landmark, and finds the same object.
 
 import refer { Conversation, Object, Scene }
-import ./helpers { grid, measured, object, phrases, placed }
+import ./helpers { grid, hard_to_name, measured, object, phrases, placed }
 
 // Returns objects at levels 1, 2 and so on, which are also their ids.
 fn stack(names: [Text]) -> List<Object> {
@@ -133,16 +133,6 @@ test "a landmark doesn't get its own phrase if that has a needless attribute too
   expect said[1] == "the larger red crate" and said[8] == "the cup by the top box"
 }
 
-// Returns the box with more attributes than a row is worth, and boxes at (0, 0) that each lack one.
-fn hard_to_name(box: Object) -> List<Object> {
-  attributes: List<(Text, Text)> = List.filled_by(12, at => ("label", "no.{at}"))
-  [Object { ..box, attributes }] + List.filled_by(12, at => Object {
-    ..placed("box", 0, 0),
-    id: "lacks {at}",
-    attributes: attributes[..at] + attributes[at + 1..],
-  })
-}
-
 const hard_name = "the no.0 no.1 no.2 no.3 no.4 no.5 no.6 no.7 no.8 no.9 no.10 no.11 box"
 
 test "a landmark's row goes too, if the words that are left name another landmark" {
@@ -161,4 +151,25 @@ test "and so does the landmark that a row was counted by" {
   expect phrases(cups_by("2,0", "2,0", "1,0") + objects)[0]
     == "the cup by the box in the top row on the rug"
   expect phrases(cups_by("2,0", "9,0", "1,0") + objects)[0] == "the cup by {hard_name}"
+}
+
+test "an attribute stays if the landmark that's left has no rows to count" {
+  var cups =
+    grid("cup", 3, 3).map(cup => Object { ..cup, id: "cup {cup.id}", relations: [("by", "2,0")] })
+  cups[3].relations.push(("by", "9,0"))
+  others = [object("x", "cup", [("by", "1,0")]), placed("red box", 1, 0), placed("red box", 2, 0)]
+  expect phrases(cups + others + hard_to_name(placed("box", 9, 0)))[3] == "the cup by {hard_name}"
+  cups[6].relations.push(("by", "9,0"))
+  expect phrases(cups + others + hard_to_name(placed("box", 9, 0)))[3]
+    == "the leftmost cup in the second row from the bottom by the top red box"
+}
+
+test "a phrase with no row or corner keeps its landmark's landmark" {
+  var objects = [placed("box", 1, 0), placed("box", 2, 0)].map(box => Object {
+    ..box,
+    relations: [("on", "rug")],
+  })
+
+  objects.append([object("rug", "rug"), placed("box", 3, 0)] + hard_to_name(placed("box", 9, 0)))
+  expect phrases(cups_by("2,0", "9,0", "1,0") + objects)[0] == "the cup by the top box on the rug"
 }

@@ -2,6 +2,7 @@
 
 import random { Rng }
 import refer { Ambiguous, Conversation, NotInView, Object, Scene, TooLong, Vocabulary }
+import ./helpers { hard_to_name, placed }
 import ./listener { Comparison, Heard, Listener, Part, hear, is_related }
 
 // Each is a name and its words. An object may have two colors, and "gold" has two names.
@@ -472,13 +473,25 @@ test "no attribute of a landmark is needless, at any depth, among landmarks that
   }
 }
 
+// One box is far out and hard to name, so shorter words often mean it where the search chose
+// another.
 test "nor is a landmark's row, or a landmark that its row is counted by" (seed: u64) {
   var rng = random.new(seed)
   for _ in 0..3 {
-    alike = alike_boxes(edit rng)
-    boxes = in_grid(alike, edit rng)
-    cups = tier("cup", boxes, edit rng) + tier("cup", boxes.reversed(), edit rng)
-    middle = in_grid(cups, edit rng)
+    near = List.filled_by(6, at => Object {
+      ..placed(["box", "red box"][rng.below(2)], 0, 0),
+      id: "{at}",
+    })
+
+    far = hard_to_name(placed("box", [4, 20][rng.below(2)], 20))
+    boxes = in_grid(near, edit rng) + far
+    cups = tier("cup", boxes[..7], edit rng) + tier("cup", boxes[..7].reversed(), edit rng)
+    middle = if rng.chance(0.5) {
+      in_grid(cups, edit rng) + [Object { id: "stray", kind: "cup" }]
+    } else {
+      cups
+    }
+
     objects = boxes + middle + tier("lamp", middle, edit rng)
     scene = Scene(objects)
     for target in objects[boxes.size..] {
