@@ -23,7 +23,7 @@ fn stacked_pairs() -> Scene {
   Scene(objects + [Object { id: "rug", kind: "rug" }])
 }
 
-test "a row is counted among the objects that fit the noun and its landmarks, and named by that count" {
+test "a row is counted and named among the objects that fit the noun and its landmarks" {
   scene = stacked_pairs()
   (is_on_rug, number, wording) = each<(Bool, Int, Text?)>(
     (false, 1, none),

@@ -1,7 +1,7 @@
 // Finds the rows, columns and corners that an object is in.
 
 import ./choice { Request }
-import ./description { Description, Detail, Line, Place, Rank }
+import ./description { Description, Line, Place, Rank }
 import ./hearing
 import ./lines { Band }
 import ./scene { Axis, Direction, Scene }

@@ -7,6 +7,9 @@
 //
 // "Left" is read as an attribute there only if some glove has it. That can't let two objects share
 // a text, since each has the attributes and the noun of its own reading.
+//
+// "In the top row" reads the same whether the row is a grid's or a landmark, so that clash isn't
+// found here. The scene rules it out with `sounds_like_landmark`.
 
 import ./description { Description, Part }
 import ./english { Piece, WordClass }

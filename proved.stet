@@ -85,10 +85,7 @@ proof fn bands_are_apart(bands: [Band], direction: Direction, low: Int, high: In
   claim bands[low].last < bands[high].first
     and direction.tells_apart(bands[low].last, bands[high].first)
 
-  if low + 1 < high {
-    bands_are_apart(bands, direction, low, high - 1)
-    gap_widens(direction, bands[low].last, bands[high - 1].last, bands[high].first)
-  }
+  if low + 1 < high { bands_are_apart(bands, direction, low, high - 1) }
 }
 
 proof fn gap_widens_both_ways(direction: Direction, lower: F64, low: F64, high: F64, higher: F64) {

@@ -24,8 +24,7 @@ pub fn plan_for(scene: Scene, request: Request) -> Plan? {
   }
 
   // If each seat is "next to" others, any of them could be a landmark, and placing them all is
-  // slow. So among rows, the search starts near the target, and what it finds limits how far it
-  // goes.
+  // slow. So among rows the search starts near the target, and what it finds limits its reach.
   target = request.target
   var known = Plan(), depth = if scene.has_lines() { 0 } else { scene.things.size }
   loop {
