@@ -24,8 +24,8 @@
 - A comparison or an ordinal is among the objects that fit the rest of the phrase. All of them need the measure, and there can be no tie at or before the object's place. Differences are worked out in floating point, so 1.0 and 1.1 are just outside a tolerance of 0.1.
 - A word that two scales share belongs to the earlier. If an earlier scale has "left", the comparison says "leftmost", and if that's taken too, that end of the scale isn't used. If two ends are counted from the same place, only the first is, and the other says "the second outermost box". Scales may share a word for their lines, since "the front row" can't be taken for "the top row". A blank one is refused even if nothing has that measure.
 - A comparison, an ordinal, a row, a corner or "other" gives way only if some object in view has all the attributes and the noun that its words could be taken for, and then another phrase is sought. An `also` noun counts as the kind does, and where that object is doesn't matter. If some kind is "left glove", the glove on the left is "the leftmost glove".
-- A row that gives way is tried as "the leftmost column" for "the left column", and then from its other end. A corner has no second wording. No row is named for a noun while some object with that noun is "in" an object with the noun "row", but corners still are. A phrase with no row or corner never gives way to one.
-- Where giving way leaves no other phrase, an attribute or a landmark is kept to rule out the second reading. So it's "the top red box", and not ambiguous, if "the top box" could be a blue box with the attribute "top". A place is still counted only among the object's lookalikes.
+- "In the top row" gives way to an object whose kind is "top row", or to a "row" with the attribute "top", even if nothing is in it. A row that gives way is tried as "the leftmost column" for "the left column", and then from its other end. A corner has no second wording. No row is named for a noun while some object with that noun is "in" an object with the noun "row", but corners still are. A phrase with no row or corner never gives way to one.
+- Where giving way leaves no other phrase, an attribute, a landmark or a row is kept to rule out the second reading. So it's "the top red box", and not ambiguous, if "the top box" could be a blue box with the attribute "top". A place is still counted only among the object's lookalikes.
 - A relation likewise gives way to an object that its words could name, such as a "jack in the box". Where two relations clash, as "by" and "stand by" do in "the tv stand by the door", both give way, whatever fits the other reading. Kinds and attributes never give way to a relation.
 - Converses are followed all the way. If "under" and "below" both have the converse "above", a cat that's under a table is also below it.
 - An `article` of "the" is never used for one of several objects.
