@@ -167,7 +167,7 @@ fn strikes(scene: Scene, plan: Plan, object: Int, request: Request) -> List<Stri
 }
 
 // Fewer details can still fit one object only if they change what's counted. A phrase that has no
-// row or corner keeps its landmarks' landmarks, which is an open question in NOTES.md.
+// row or corner keeps its landmarks' landmarks, as NOTES.md says.
 fn may_strike(description: Description, detail: Detail, phrase_uses_grid: Bool) -> Bool {
   if detail is not :landmark(_, _) { return description.rank is not none }
   phrase_uses_grid and (description.rank is not none or description.uses_grid())
