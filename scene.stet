@@ -4,6 +4,7 @@ import ./compounds
 import ./english { WordClass }
 import ./hearing { Lexicon }
 import ./lines { Band }
+import ./middles { Middle }
 import ./spelling { sound_of }
 import ./vocabulary { Scale, ScaleEnd, Vocabulary }
 
@@ -150,6 +151,7 @@ pub type Scene {
   internal readonly things: List<Thing>,
   internal readonly positions: Map<Text, Int>,
   internal directions: List<Direction>,
+  internal middles: List<Middle>,
   axes: Map<Text, List<Axis>>,  // A key is a noun.
   internal lexicon: Lexicon,
 }
@@ -198,9 +200,10 @@ pub fn Scene.new(objects: [Object], vocabulary: Vocabulary = Vocabulary {}) -> S
   compounds.equate(edit things, vocabulary.max_overlaps)
   add_relations(edit things, objects, positions, vocabulary, edit spellings)
   directions = directions_for(things, vocabulary.scales)
+  middles = middles_for(things, vocabulary.scales, directions)
   lexicon = Lexicon(things, directions)
   axes = axes_by_noun(things, directions, spellings)
-  Scene { things, positions, directions, axes, lexicon }
+  Scene { things, positions, directions, middles, axes, lexicon }
 }
 
 internal fn Scene.has_axes(self) -> Bool { not @axes.is_empty() }
@@ -235,6 +238,7 @@ fn check_scales(scales: [Scale]) fails SceneError {
     if not names.add(scale.name) { fail :duplicate_scale(scale.name) }
     if scale.tolerance.is_nan() or scale.tolerance < 0.0 { fail :bad_tolerance(scale.name) }
     if scale.line is some(word) { _ = as_said(word, scale.name) }
+    if scale.middle is some(word) { _ = as_said(word, scale.name) }
   }
 }
 
@@ -332,6 +336,27 @@ fn directions_for(things: [Thing], scales: [Scale]) -> List<Direction> {
   }
 
   directions
+}
+
+// Returns each word for a middle, with the scales that share it. A word that an end has is left
+// out.
+fn middles_for(things: [Thing], scales: [Scale], ends: [Direction]) -> List<Middle> {
+  taken = ends.flat_map(end => [sound_of(end.words.of_two), sound_of(end.words.of_many)])
+  var by_sound = Map<Text, Middle>()
+  for position, scale in scales {
+    word = as_said(scale.middle else continue, scale.name)
+    sound = sound_of(word)
+    if taken.has(sound) or not things.any(thing => thing.measures.has(position)) { continue }
+    by_sound.get_or_insert(sound, Middle { word, directions: [] }).directions.push(Direction {
+      scale: position,
+      is_high_first: false,
+      tolerance: scale.tolerance,
+      words: scale.low,
+      line: scale.line,
+    })
+  }
+
+  by_sound.values()
 }
 
 // This saves the search from looking for lines where there can't be any.

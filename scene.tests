@@ -69,6 +69,26 @@ test "only level and across have a word for their lines, unless one is given" {
     == ["level: row", "across: column"]
 }
 
+test "a blank word for a scale's middle is refused, whether or not anything is measured" {
+  scale = Scale { ..length(), middle: each("", " \t", "\u{200b}") }
+  objects = List.filled(each(0, 1), measured([("length", 1.0)]))
+  expect Scene(objects, Vocabulary { scales: [scale] }) fails :blank_word("length")
+}
+
+test "only level and across have a word for their middle, unless one is given" {
+  scales = Vocabulary {}.scales + [length()]
+  expect scales.filter_map(scale => scale.middle.map(word => "{scale.name}: {word}"))
+    == ["level: middle", "across: middle"]
+}
+
+test "scales share a word for their middle however it's spelled, but not with an end" {
+  (word, sharing) = each<(Text, List<Int>)>((" MIDDLE", [2]), ("medium", [1, 1]), ("Top", [1]))
+  var vocabulary = Vocabulary {}
+  vocabulary.scales[0].middle = word
+  scene = Scene([measured([("size", 1.0), ("level", 1.0)])], vocabulary)
+  expect scene.middles.map(middle => middle.directions.size) == sharing
+}
+
 test "a word that two scales share belongs to the first" {
   var vocabulary = Vocabulary {}
   vocabulary.scales.push(length())

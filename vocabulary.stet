@@ -24,6 +24,8 @@ pub data Scale {
   tolerance: F64 = 0.0,
   // What a line of objects that tie is called, as in "the top row". With none, they form no lines.
   line: Text? = none,
+  // The word for the central one of three or five, as in "the middle jar" or "the middle row".
+  middle: Text? = none,
 }
 
 // The words for one end of a scale.
@@ -58,12 +60,14 @@ const english_scales: List<Scale> = [
     low: ScaleEnd("bottom", "bottom", "the bottom"),
     high: ScaleEnd("top", "top", "the top"),
     line: "row",
+    middle: "middle",
   },
   Scale {
     name: "across",
     low: ScaleEnd("left", "leftmost", "the left"),
     high: ScaleEnd("right", "rightmost", "the right"),
     line: "column",
+    middle: "middle",
   },
   Scale {
     name: "distance",
