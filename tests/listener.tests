@@ -9,8 +9,10 @@ pub type Part =
   | other
   | word(Text)
   | rank(Comparison)
+  | middle
   | corner(Comparison, Comparison)
   | line(Comparison)
+  | middle_line(Text)  // This holds the scale.
   | the(Text, Heard)
   | a(Text, Text)
   | known(Text, Object)  // A landmark that's taken as found. This is never heard.
@@ -66,6 +68,9 @@ fn Words.name(edit self) -> Heard {
         parts.push(:rank(Comparison { ..found, place, among }))
         place = 1
       }
+    } else if word == "middle" {
+      expect place == 1
+      parts.push(:middle)
     } else {
       parts.push(if word == "other" { :other } else { :word(word) })
     }
@@ -88,6 +93,11 @@ fn Words.name(edit self) -> Heard {
 fn Words.line(edit self) -> Part {
   expect @eat("the")
   name = @name()
+  if name.parts is [:middle] {
+    expect name.noun is "row" | "column"
+    return :middle_line(if name.noun == "row" { "level" } else { "across" })
+  }
+
   [:rank(by)] = name.parts else panic("a line has a place, and nothing else")
   expect "{by.scale} {name.noun}" is "level row" | "across column"
   :line(by)
@@ -153,14 +163,22 @@ pub fn Listener.meanings(self, heard: Heard) -> List<Text> {
   )
   var fitting = counted.filter(object => parts.all(part => @holds(part, object)))
   for part in parts {
-    :line(by) = part else continue
-    line = @line_at(counted, by)
+    line = match part {
+      :line(by) => @line_at(counted, by)
+      :middle_line(scale) => @middle_line(counted, scale)
+      else => continue
+    }
+
     fitting.retain(object => line.has(object.id))
   }
 
   for part in parts {
     if part is :rank(by) {
       return count_to(fitting, by, @tolerances.get(by.scale) else 0.0)
+    }
+
+    if part is :middle {
+      return Set.of(@middle_of(fitting, "level") + @middle_of(fitting, "across")).into_list()
     }
 
     if part is :corner(row, column) {
@@ -197,6 +215,25 @@ fn Listener.line_at(self, objects: [Object], by: Comparison) -> List<Text> {
   lines.get(by.place - 1) else []
 }
 
+fn Listener.middle_line(self, objects: [Object], scale: Text) -> List<Text> {
+  match @lines(objects, scale) {
+    [_, line, _] | [_, _, line, _, _] => line
+    else => []
+  }
+}
+
+// The middle of three is second from both ends, and the middle of five is third.
+fn Listener.middle_of(self, objects: [Object], scale: Text) -> List<Text> {
+  tolerance = @tolerances.get(scale) else 0.0
+  for place in [2, 3] {
+    low = count_to(objects, Comparison { scale, sign: -1.0, place }, tolerance)
+    high = count_to(objects, Comparison { scale, sign: 1.0, place }, tolerance)
+    if low == high and not low.is_empty() { return low }
+  }
+
+  []
+}
+
 fn suits_count(by: Comparison, count: Int) -> Bool {
   match by.among {
     :two => count == 2
@@ -211,7 +248,7 @@ fn Listener.holds(self, part: Part, object: Object) -> Bool {
   match part {
     :other => not @recent.has(object.id)
     :word(word) => object.attributes.any(attribute => attribute.1 == word)
-    :rank(_) | :corner(_, _) | :line(_) => true
+    :rank(_) | :middle | :corner(_, _) | :line(_) | :middle_line(_) => true
     :known(relation, to) => is_related(object, relation, to)
     :a(relation, noun) => @objects.any(to => is_related(object, relation, to) and is_a(to, noun))
     :the(_, _) => panic("each landmark has been found")
@@ -292,4 +329,22 @@ test "the listener counts rows among all the boxes, and a corner among those tha
   expect listener.meanings(
     hear(each("the red box in the top row", "the top left blue box", "the box in the left column"))
   ).is_empty()
+}
+
+test "the listener finds a middle among three or five, by level or across" {
+  boxes = List.filled_by(6, at => Object {
+    id: "{at}",
+    kind: "box",
+    measures: [("level", F64(at / 2)), ("across", F64(at))],
+  })
+
+  middle = hear("the middle box")
+  expect Listener { objects: boxes[..5] }.meanings(middle) == ["2"]
+  expect Listener { objects: boxes[..each(2, 4, 6)] }.meanings(middle).is_empty()
+  expect Listener { objects: boxes }.meanings(hear("the left box in the middle row")) == ["2"]
+  expect Listener { objects: boxes[..4] }.meanings(hear("the box in the middle row")).is_empty()
+
+  var uneven = copy boxes[..3]
+  uneven[0].measures[0].1 = 0.5
+  expect Listener { objects: uneven }.meanings(middle) == ["0", "1"]
 }

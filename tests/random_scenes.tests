@@ -96,7 +96,7 @@ fn check_phrase(listener: Listener, heard: Heard, outer: [Text]) -> List<Text> {
 }
 
 fn has_row_or_corner(heard: Heard) -> Bool {
-  heard.parts.any(part => part is :line(_) | :corner(_, _))
+  heard.parts.any(part => part is :line(_) | :middle_line(_) | :corner(_, _))
 }
 
 fn uses_grid(heard: Heard) -> Bool {
@@ -108,7 +108,7 @@ fn uses_grid(heard: Heard) -> Bool {
 fn without_each(heard: Heard, landmarks_too: Bool) -> List<Heard> {
   var shorter = List<Heard>()
   for at, part in heard.parts {
-    if part is :word(_) | :line(_) or (landmarks_too and part is :the(_, _)) {
+    if part is :word(_) | :line(_) | :middle_line(_) or (landmarks_too and part is :the(_, _)) {
       shorter.push(without(heard, at))
     }
 
