@@ -4,6 +4,7 @@ import ./description { Description, Detail, Part, Place, Rank }
 import ./english
 import ./grid
 import ./hearing
+import ./middles
 import ./plan { Plan, unlimited }
 import ./scene { Adjective, Direction, KindRelation, Scene }
 
@@ -416,10 +417,27 @@ fn ranked(
   sayable.map(rank => Description { ..description, rank })
 }
 
-// Returns each place that a listener might work out, the lowest first.
+// Returns each place that a listener might work out, the lowest first, and then by scale. A middle
+// counts as the second or third place.
 fn places(scene: Scene, object: Int, rivals: [Int]) -> List<Rank> {
-  found = scene.directions.filter_map(direction => place_among(scene, object, rivals, direction))
-  found.sorted_by(place => place.number).map(place => Rank.nth(place))
+  var found = List<(Int, Int, Rank)>()
+  for direction in scene.directions {
+    place = place_among(scene, object, rivals, direction) else continue
+    found.push((place.number, direction.scale, :nth(place)))
+  }
+
+  if middles.is_three_or_five(rivals.size + 1) {
+    objects = rivals + [object]
+    for middle in scene.middles {
+      direction = middle.directions.first_where(
+        each => middles.along(scene.things, objects, each) == object
+      ) else continue
+      found.push((1 + rivals.size / 2, direction.scale, :middle(middle)))
+    }
+  }
+
+  found.sort_by(((number, scale, _)) => (number, scale))
+  found.map(((_, _, rank)) => rank)
 }
 
 // Returns the rank in words that don't give way. Where "the left glove" could be misheard, "the

@@ -2,6 +2,7 @@
 
 import ./hearing
 import ./lines { Band }
+import ./middles { Middle }
 import ./scene { Adjective, Direction, KindRelation, Scene, Thing }
 
 // Something that's true or false of each object by itself.
@@ -17,7 +18,7 @@ pub data Place { direction: Direction, number: Int }
 
 // Where an object is among those that fit the rest of its description. A corner's earlier scale
 // comes first.
-pub type Rank = nth(Place) | corner(Direction, Direction)
+pub type Rank = nth(Place) | middle(Middle) | corner(Direction, Direction)
 
 // A row or a column, which has the objects that tie with `measure`.
 pub data Line { place: Place, measure: F64 }
@@ -34,6 +35,8 @@ pub fn Place.as_of_many(take self) -> Place {
 }
 
 pub fn Part.is_of_grid(self) -> Bool { self is :detail(_, :line(_)) | :rank(_, :corner(_, _)) }
+
+pub fn Part.is_middle(self) -> Bool { self is :rank(_, :middle(_)) }
 
 pub fn Detail.is_true_of(self, thing: Thing) -> Bool {
   match self {
@@ -121,6 +124,16 @@ pub fn Description.rivals(self, things: [Thing]) -> List<Int> {
   rivals
 }
 
+// Returns all the objects that it fits.
+pub fn Description.fitting(self, things: [Thing]) -> List<Int> {
+  var fitting = List<Int>()
+  for at, thing in things {
+    if @fits(thing) { fitting.push(at) }
+  }
+
+  fitting
+}
+
 // Whether a listener would pick the intended object, and no other.
 pub spec fn Description.identifies(self, things: [Thing]) -> Bool {
   @leaves_only_object(things) and every detail in @details {
@@ -134,6 +147,7 @@ spec fn Description.leaves_only_object(self, things: [Thing]) -> Bool {
   match @rank {
     none => every at, thing in things { at == @object or not @fits(thing) }
     some(:nth(place)) => @has_place(things, place)
+    some(:middle(middle)) => middle.among(things, @fitting(things)) == @object
     some(:corner(one, other)) => @has_corner(things, one, other)
   }
 }
@@ -203,6 +217,7 @@ fn Description.rules_out_rivals(self, things: [Thing]) -> Bool {
 
   if not @fits(things[@object]) { return false }
   if @rank is some(:nth(place)) { return @place(things, place.direction) == place.number }
+  if @rank is some(:middle(middle)) { return middle.among(things, @fitting(things)) == @object }
   if @rank is some(:corner(one, other)) { return @alone_in_corner(things, one, other) == @object }
   for at, rival in things {
     if at != @object and @fits(rival) { return false }
@@ -213,6 +228,7 @@ fn Description.rules_out_rivals(self, things: [Thing]) -> Bool {
 
 // Returns the only object that it could single out, whichever was intended.
 pub fn Description.candidate(self, things: [Thing]) -> Int? {
+  if @rank is some(:middle(middle)) { return middle.among(things, @fitting(things)) }
   if @rank is some(:corner(one, other)) { return @alone_in_corner(things, one, other) }
   place: Place? = if @rank is some(:nth(given)) { given } else { none }
   var fitting = List<(F64, Int)>()

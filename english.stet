@@ -9,7 +9,7 @@ import ./spelling { sound_of }
 pub type WordClass =
   | the
   | other
-  | comparison  // "larger" or "largest", by itself.
+  | comparison  // "larger", "largest" or "middle", by itself.
   | corner      // Either word of "top left".
   | ordinal
   | superlative  // The "largest" in "second largest".
@@ -138,6 +138,7 @@ pub fn before_locations(scene: Scene, description: Description) -> List<Piece> {
     part = Part.rank(object, rank)
     name = match rank {
       :nth(place) => with_place(name, place, description.rivals(scene.things).size + 1, part)
+      :middle(middle) => [Piece { text: middle.word, class: :comparison, part }] + name
       :corner(one, other) =>
         [one, other].map(end => Piece { text: end.words.of_two, class: :corner, part }) + name
     }

@@ -13,22 +13,26 @@
 
 import ./description { Description, Part }
 import ./english { Piece, WordClass }
+import ./middles { Middle }
 import ./scene { Direction, Scene, Thing }
 import ./spelling { words_of }
 
-// Every term that a phrase could have in one scene, apart from ordinals. They're kept as two trees
-// of words, whose roots are the first two openings.
-pub type Lexicon { openings: List<Opening> = [Opening {}, Opening {}] }
+// Every term that a phrase could have in one scene, apart from ordinals. They're kept as three
+// trees of words, whose roots are the first three openings.
+pub type Lexicon { openings: List<Opening> = [Opening {}, Opening {}, Opening {}] }
 
 // A grid's terms are heard only in a phrase that has some, so no other phrase gives way to them.
+// The same goes for middles. A phrase with a middle hears a grid's terms too, or the two could
+// clash.
 const main_root = 0
 const grid_root = 1
+const middle_root = 2
 
 // The first words of some terms. `terms` has those that end here, and `longer` has the position of
 // the opening that each next word leads to.
 data Opening { terms: List<(Text, WordClass)> = [], longer: Map<Text, Int> = Map() }
 
-pub fn Lexicon.new(things: [Thing], directions: [Direction]) -> Lexicon {
+pub fn Lexicon.new(things: [Thing], directions: [Direction], middles: [Middle]) -> Lexicon {
   var terms = Set.of(english.own_terms)
   for thing in things {
     terms.add((thing.kind, :noun))
@@ -57,6 +61,7 @@ pub fn Lexicon.new(things: [Thing], directions: [Direction]) -> Lexicon {
   var lexicon = Lexicon {}
   for (text, class) in terms { lexicon.add(main_root, text, class) }
   for (text, class) in grid_terms(directions) { lexicon.add(grid_root, text, class) }
+  for middle in middles { lexicon.add(middle_root, middle.word, :comparison) }
   lexicon
 }
 
@@ -142,8 +147,7 @@ pub fn Lexicon.misheard(self, things: [Thing], pieces: [Piece]) -> Part? {
   }
 
   var heard = List.filled(words.size, List<Span>())
-  uses_grid = pieces.any(piece => piece.part is some(part) and part.is_of_grid())
-  for span in @spans_in_readings(things, words, uses_grid) {
+  for span in @spans_in_readings(things, words, extra_roots(pieces)) {
     for at in span.start..span.end {
       // Two spans are enough to show that a word is in doubt.
       if heard[at].size < 2 { heard[at].push_unique(span) }
@@ -158,15 +162,23 @@ pub fn Lexicon.misheard(self, things: [Thing], pieces: [Piece]) -> Part? {
   none
 }
 
+fn extra_roots(pieces: [Piece]) -> List<Int> {
+  if pieces.any(piece => piece.part is some(part) and part.is_middle()) {
+    return [grid_root, middle_root]
+  }
+
+  if pieces.any(piece => piece.part is some(part) and part.is_of_grid()) { [grid_root] } else { [] }
+}
+
 // Returns each span that's in some reading of all the words.
-fn Lexicon.spans_in_readings(self, things: [Thing], words: [Word], uses_grid: Bool) -> List<Span> {
+fn Lexicon.spans_in_readings(self, things: [Thing], words: [Word], roots: [Int]) -> List<Span> {
   var steps = List<Step>(), reached = List.filled(words.size + 1, List<State>())
   reached[0].push(:beginning)
   for start in 0..words.size {
     if reached[start].is_empty() { continue }
     var from_here = @spans_from(things, words, start)
-    if uses_grid {
-      from_here.append(@terms_from(words, start, grid_root).map(term => term.0))
+    for root in roots {
+      from_here.append(@terms_from(words, start, root).map(term => term.0))
     }
 
     for span in from_here {

@@ -5,6 +5,8 @@ import ./description { Description, Detail, Place }
 // What a landmark takes besides its own description.
 pub const relation_effort = 3
 
+const middle_effort = 3
+
 // No description takes more effort than this.
 pub const unlimited = Int.max_value()
 
@@ -91,6 +93,7 @@ pub fn Plan.effort(self, description: Description) -> Int {
   var effort = match description.rank {
     none => 0
     some(:nth(place)) => place_effort(place)
+    some(:middle(_)) => middle_effort
     some(:corner(_, _)) => 4
   }
 

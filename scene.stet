@@ -201,7 +201,7 @@ pub fn Scene.new(objects: [Object], vocabulary: Vocabulary = Vocabulary {}) -> S
   add_relations(edit things, objects, positions, vocabulary, edit spellings)
   directions = directions_for(things, vocabulary.scales)
   middles = middles_for(things, vocabulary.scales, directions)
-  lexicon = Lexicon(things, directions)
+  lexicon = Lexicon(things, directions, middles)
   axes = axes_by_noun(things, directions, spellings)
   Scene { things, positions, directions, middles, axes, lexicon }
 }

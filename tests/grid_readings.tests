@@ -30,13 +30,13 @@ test "no row is named for a noun while an object with that noun is in a row" {
   row = each(Object { id: "x", kind: "row" }, Object { id: "x", kind: "tray", also: ["ROW"] })
   var objects = grid("button", 3, 3) + [row]
   objects.append(grid("key", 3, 3).map(key => Object { ..key, id: "key {key.id}" }))
-  expect phrases(objects)[7] == "the second button from the left in the top row"
+  expect phrases(objects)[7] == "the middle button in the top row"
 
   objects[2].relations = [(each("in", "In"), "x")]
   scene = Scene(objects)
   expect describe(scene, "3,2") == "the top button in the second column from the left"
   expect describe(scene, "3,1") == "the top left button"
-  expect describe(scene, "key 3,2") == "the second key from the left in the top row"
+  expect describe(scene, "key 3,2") == "the middle key in the top row"
 }
 
 test "a landmark that's called a row never gives way to a row of the grid" {

@@ -1,15 +1,14 @@
 import refer { Conversation, Object, Scale, ScaleEnd, Scene, Vocabulary, describe }
-import ./helpers { grid, measured, object, phrases, placed }
+import ./helpers { grid, measured, object, phrases, placed, without_middles }
 
 test "a button in a keypad has a corner, or a place in its row" {
   scene = Scene(grid("button", 3, 3))
-  expect describe(scene, "3,2") == "the second button from the left in the top row"
+  expect describe(scene, "3,2") == "the middle button in the top row"
   expect describe(scene, "3,1") == "the top left button"
   expect describe(scene, "3,3") == "the top right button"
   expect describe(scene, "1,3") == "the bottom right button"
-  expect describe(scene, "2,1") == "the leftmost button in the second row from the bottom"
-  expect describe(scene, "2,2")
-    == "the second button from the left in the second row from the bottom"
+  expect describe(scene, "2,1") == "the middle button in the leftmost column"
+  expect describe(scene, "2,2") == "the middle button in the second row from the bottom"
 }
 
 fn depth(line: Text?) -> Scale {
@@ -47,7 +46,7 @@ test "at equal effort, the earlier scale's line is named" {
   var vocabulary = Vocabulary {}
   vocabulary.scales.reverse()
   expect describe(Scene(grid("key", 3, 2), vocabulary), "2,1")
-    == "the second key from the bottom in the left column"
+    == "the middle key in the left column"
 }
 
 test "attributes narrow a comparison, but not the count of rows" {
@@ -57,7 +56,7 @@ test "attributes narrow a comparison, but not the count of rows" {
     if button.id == "5,1" { button.attributes = [("color", "green")] }
   }
 
-  scene = Scene(buttons)
+  scene = Scene(buttons, without_middles())
   expect describe(scene, "5,1") == "the green button"
   expect describe(scene, "4,2") == "the top left red button"
   expect describe(scene, "3,2") == "the leftmost red button in the third row from the bottom"
@@ -73,16 +72,16 @@ test "rows are counted among the objects that have the landmark, which is never 
   scene = Scene(
     on("red panel", buttons[..6]) + on("blue panel", buttons[6..]) + [object("x", "green button")]
   )
-  expect describe(scene, "2,2") == "the second button from the left in the top row on the red panel"
+  expect describe(scene, "2,2") == "the middle button in the top row on the red panel"
   expect describe(scene, "2,1") == "the top left button on the red panel"
   expect describe(scene, "1,1") == "the bottom left button on the red panel"
 }
 
 test "a landmark may be needed only to rule out an object that spoils the rows" {
   objects = on("panel", grid("gray button", 3, 3))
-  expect describe(Scene(objects), "3,2") == "the second button from the left in the top row"
+  expect describe(Scene(objects), "3,2") == "the middle button in the top row"
   expect describe(Scene(objects + [object("x", "green button")]), "3,2")
-    == "the second button from the left in the top row on the panel"
+    == "the middle button in the top row on the panel"
 }
 
 fn keys(third_level: F64) -> List<Text> {
@@ -100,7 +99,7 @@ fn keys(third_level: F64) -> List<Text> {
 }
 
 test "a row may be uneven within the tolerance, but may not run into the next" {
-  expect keys(1.9) == ["the top left key", "the second key from the left in the top row"]
+  expect keys(1.9) == ["the top left key", "the middle key in the top row"]
   expect keys(1.55)
     == ["the top key in the leftmost column", "the top key in the second column from the left"]
 }
@@ -136,7 +135,7 @@ test "an object has a corner only if it's at both ends, and its lookalikes form 
     "the left key in the bottom row",
     "the bottom right key",
     "the leftmost key",
-    "the second key from the left in the top row",
+    "the middle key in the top row",
     "the top right key",
   ]
 
@@ -146,7 +145,7 @@ test "an object has a corner only if it's at both ends, and its lookalikes form 
 
 test "a landmark may have a corner, other is among those in the row, and a row isn't a landmark" {
   keys = [object("a", "key", [("in", "3,1")]), object("b", "key", [("in", "1,2")])]
-  scene = Scene(grid("locker", 3, 2) + keys)
+  scene = Scene(grid("locker", 3, 2) + keys, without_middles())
   var conversation = Conversation()
   expect conversation.mention(scene, "a") == "the key in the top left locker"
   expect conversation.mention(scene, "2,1") == "the left locker in the second row from the bottom"
@@ -192,7 +191,7 @@ test "a chain of landmarks wins over a row for as long as it takes no more effor
   objects[12].relations = [("on", "{length}")]
   objects.push(object("spare", "box"))
   for edit each in objects { each.article = "the" }  // This rules out "on a box".
-  expect describe(Scene(objects), "3,3")
+  expect describe(Scene(objects, without_middles()), "3,3")
     == if length < 5 {
       "the button on {"the box on ".repeat(length)}the floor"
     } else {

@@ -20,6 +20,11 @@ pub fn measured(take base: Object, scale: Str, value: Int) -> Object {
   base
 }
 
+// Returns objects at 1, 2 and so on across, which are also their ids.
+pub fn lined_up(names: [Str]) -> List<Object> {
+  List.filled_by(names.size, at => measured(object("{at + 1}", names[at]), "across", at + 1))
+}
+
 // Makes an object whose id is its place, such as "3,1".
 pub fn placed(words: Str, level: Int, across: Int) -> Object {
   measured(measured(object("{level},{across}", words), "level", level), "across", across)
@@ -32,6 +37,11 @@ pub fn grid(words: Str, levels: Int, width: Int) -> List<Object> {
 
 pub fn without_lines(take vocabulary: Vocabulary = Vocabulary {}) -> Vocabulary {
   for edit scale in vocabulary.scales { scale.line = none }
+  vocabulary
+}
+
+pub fn without_middles(take vocabulary: Vocabulary = Vocabulary {}) -> Vocabulary {
+  for edit scale in vocabulary.scales { scale.middle = none }
   vocabulary
 }
 

@@ -14,7 +14,7 @@ test "the large red box on the top shelf" {
     "the large red box on the top shelf",
     "the small box",
     "the blue box",
-    "the box on the second shelf from the bottom",
+    "the box on the middle shelf",
   ]
 }
 

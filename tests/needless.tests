@@ -1,7 +1,7 @@
 // Checks phrases where leaving out an attribute names another landmark, and finds the same object.
 
 import refer { Conversation, Object, Scene }
-import ./helpers { grid, hard_to_name, measured, object, phrases, placed }
+import ./helpers { grid, hard_to_name, measured, object, phrases, placed, without_middles }
 
 // Returns objects at levels 1, 2 and so on, which are also their ids.
 fn stack(names: [Text]) -> List<Object> {
@@ -158,9 +158,10 @@ test "an attribute stays if the landmark that's left has no rows to count" {
     grid("cup", 3, 3).map(cup => Object { ..cup, id: "cup {cup.id}", relations: [("by", "2,0")] })
   cups[3].relations.push(("by", "9,0"))
   others = [object("x", "cup", [("by", "1,0")]), placed("red box", 1, 0), placed("red box", 2, 0)]
-  expect phrases(cups + others + hard_to_name(placed("box", 9, 0)))[3] == "the cup by {hard_name}"
+  far = hard_to_name(placed("box", 9, 0))
+  expect phrases(cups + others + far, without_middles())[3] == "the cup by {hard_name}"
   cups[6].relations.push(("by", "9,0"))
-  expect phrases(cups + others + hard_to_name(placed("box", 9, 0)))[3]
+  expect phrases(cups + others + far, without_middles())[3]
     == "the leftmost cup in the second row from the bottom by the top red box"
 }
 

@@ -10,7 +10,7 @@ fn random_objects(edit rng: Rng) -> List<Object> {
     var object = Object { id: "{at}", kind: ["box", "box", "box", "crate", "cup"][rng.below(5)] }
     if object.kind == "crate" { object.also.push("box") }
     object.measures.push(("level", F64(rng.below(4))))
-    for word in ["top", "bottom", "other", "second", "red", "old"] {
+    for word in ["top", "bottom", "middle", "other", "second", "red", "old"] {
       odds = if word is "red" | "old" { 0.6 } else { 0.15 }
       if rng.chance(odds) { object.attributes.push(("look", word)) }
     }
@@ -26,6 +26,7 @@ fn frames() -> List<Frame> {
   var all: List<Frame> = [
     Frame { before: [], parts: [] },
     Frame { before: ["other"], parts: [:other] },
+    Frame { before: ["middle"], parts: [:middle] },
   ]
   for (end, sign) in [("top", 1.0), ("bottom", -1.0)] {
     for at, word in [end, "second", "third", "fourth", "fifth", "sixth"] {
