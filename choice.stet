@@ -450,7 +450,7 @@ pub fn sayable_rank(
 ) -> Rank? {
   if not gives_way(scene, description, rank, request) { return rank }
   :nth(place) = take rank else return none
-  longer = Rank.nth(place.as_of_many())
+  longer = Rank.nth(Place { ..place, direction: place.direction.as_of_many() })
   if gives_way(scene, description, longer, request) { none } else { longer }
 }
 

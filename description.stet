@@ -21,22 +21,21 @@ pub data Place { direction: Direction, number: Int }
 pub type Rank = nth(Place) | middle(Middle) | corner(Direction, Direction)
 
 // A row or a column, which has the objects that tie with `measure`.
-pub data Line { place: Place, measure: F64 }
+pub data Line { direction: Direction, place: LinePlace, measure: F64 }
+
+// A middle here has only the scales that also share the word for the line.
+pub type LinePlace = nth(Int) | middle(Middle)
 
 pub data Description { object: Int, kind: Text, details: List<Detail>, rank: Rank? = none }
 
 // One detail of an object's description, or its rank.
 pub type Part = detail(Int, Detail) | rank(Int, Rank)
 
-// The same place, which is said as "leftmost" even among two.
-pub fn Place.as_of_many(take self) -> Place {
-  @direction.words.of_two = @direction.words.of_many
-  self
-}
-
 pub fn Part.is_of_grid(self) -> Bool { self is :detail(_, :line(_)) | :rank(_, :corner(_, _)) }
 
-pub fn Part.is_middle(self) -> Bool { self is :rank(_, :middle(_)) }
+pub fn Part.is_middle(self) -> Bool {
+  self is :rank(_, :middle(_)) or (self is :detail(_, :line(line)) and line.place is :middle(_))
+}
 
 pub fn Detail.is_true_of(self, thing: Thing) -> Bool {
   match self {
@@ -45,7 +44,7 @@ pub fn Detail.is_true_of(self, thing: Thing) -> Bool {
       thing.relations.get(landmark) is some(own) and own.has(relation)
     :indefinite(relation, _) => thing.kind_relations.has(relation)
     :other_than(mentioned) => not mentioned.has(thing.id)
-    :line(line) => thing.ties_with(line.measure, line.place.direction)
+    :line(line) => thing.ties_with(line.measure, line.direction)
   }
 }
 
@@ -94,8 +93,31 @@ pub fn Description.bands(self, things: [Thing], direction: Direction) -> List<Ba
 
 // Whether a listener who counts to a line's place arrives at that line.
 fn Description.is_in_place(self, things: [Thing], line: Line) -> Bool {
-  bands = @counted().bands(things, line.place.direction) else return false
-  bands.get(line.place.number - 1) is some(band) and band.has(line.measure)
+  bands = @counted().bands(things, line.direction) else return false
+  band = band_at(bands, line.place) else return false
+  band.has(line.measure) and not @has_other_middle(things, line)
+}
+
+pub fn band_at(bands: [Band], place: LinePlace) -> Band? {
+  match place {
+    :nth(number) => bands.get(number - 1)
+    :middle(_) => if middles.is_three_or_five(bands.size) { bands[bands.size / 2] } else { none }
+  }
+}
+
+// Whether "the middle row" could mean other objects, by another scale that has both words.
+pub fn Description.has_other_middle(self, things: [Thing], line: Line) -> Bool {
+  :middle(middle) = line.place else return false
+  counted = @counted()
+  middle.directions.any(other => {
+    if other.scale == line.direction.scale { return false }
+    bands = counted.bands(things, other) else return false
+    band = band_at(bands, line.place) else return false
+    things.any(
+      thing => counted.fits(thing)
+        and is_in(thing, band, other) != thing.ties_with(line.measure, line.direction)
+    )
+  })
 }
 
 // Once its landmarks have changed, "the top row" may be another row. This finds each line again.
@@ -103,8 +125,8 @@ pub fn Description.recounted(self, things: [Thing]) -> Description? {
   var found = self
   for at, detail in @details {
     :line(line) = detail else continue
-    bands = try @counted().bands(things, line.place.direction)
-    band = try bands.get(line.place.number - 1)
+    bands = try @counted().bands(things, line.direction)
+    band = try band_at(bands, line.place)
     found.details[at] = :line(Line { ..line, measure: band.first })
   }
 

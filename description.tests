@@ -31,7 +31,7 @@ test "a row is counted and named among the objects that fit the noun and its lan
     (true, 1, "red box in the bottom row"),
     (true, 2, none),
   )
-  row = Line { place: Place { direction: scene.directions[0], number }, measure: 1.0 }
+  row = Line { direction: scene.directions[0], place: :nth(number), measure: 1.0 }
   red = scene.things[2].adjectives[0]
   var middle = Description { object: 2, kind: "box", details: [:adjective(red), :line(row)] }
   if is_on_rug { middle.details.push(:landmark("on", 6)) }

@@ -1,6 +1,7 @@
 // Puts a description into words.
 
 import ./description { Description, Detail, Part, Place }
+import ./middles { Middle }
 import ./plan { Plan }
 import ./scene { Adjective, Scene }
 import ./spelling { sound_of }
@@ -138,7 +139,7 @@ pub fn before_locations(scene: Scene, description: Description) -> List<Piece> {
     part = Part.rank(object, rank)
     name = match rank {
       :nth(place) => with_place(name, place, description.rivals(scene.things).size + 1, part)
-      :middle(middle) => [Piece { text: middle.word, class: :comparison, part }] + name
+      :middle(middle) => with_middle(name, middle, part)
       :corner(one, other) =>
         [one, other].map(end => Piece { text: end.words.of_two, class: :corner, part }) + name
     }
@@ -163,13 +164,17 @@ fn with_place(name: [Piece], place: Place, count: Int, part: Part) -> List<Piece
   }
 }
 
+fn with_middle(name: [Piece], middle: Middle, part: Part) -> List<Piece> {
+  [Piece { text: middle.word, class: :comparison, part }] + name
+}
+
 // "In the top row" has the classes of a landmark, since that's how it sounds.
 fn line_names(scene: Scene, description: Description) -> List<Piece> {
   lines = description.lines()
   var pieces = List<Piece>()
   for at, line in lines {
     part = Part.detail(description.object, :line(line))
-    direction = line.place.direction
+    direction = line.direction
     noun = direction.line else panic("only a scale with a word for them has lines")
     bands = description.counted().bands(scene.things, direction) else panic("it has been checked")
     if joiner(at, lines.size, is_in_doubt: false) is some(text) {
@@ -179,9 +184,11 @@ fn line_names(scene: Scene, description: Description) -> List<Piece> {
     }
 
     pieces.push(Piece { text: "the", class: :the, part })
-    pieces.append(
-      with_place([Piece { text: noun, class: :noun, part }], line.place, bands.size, part)
-    )
+    name = [Piece { text: noun, class: :noun, part }]
+    pieces.append(match line.place {
+      :nth(number) => with_place(name, Place { direction, number }, bands.size, part)
+      :middle(middle) => with_middle(name, middle, part)
+    })
   }
 
   pieces

@@ -1,7 +1,7 @@
 // Finds the rows, columns and corners that an object is in.
 
 import ./choice { Request }
-import ./description { Description, Line, Place, Rank }
+import ./description { Description, Line, LinePlace, Rank, band_at }
 import ./hearing
 import ./lines { Band }
 import ./scene { Axis, Direction, Scene }
@@ -24,18 +24,38 @@ pub fn line_choices(scene: Scene, description: Description, request: Request) ->
 fn line_on(scene: Scene, description: Description, axis: Axis, request: Request) -> Line? {
   if axis.sounds_like_landmark { return none }
   bands = try bands_on(scene, description.counted(), axis)
+  if middle_line(scene, description, axis, bands, request) is some(line) { return line }
   thing = scene.things[description.object]
   own = try thing.along(axis.ends[0])
   before = bands.count(band => band.last < own)
-  var names = List<Line>()
+  var names = List<(Int, Direction)>()
   for at, direction in axis.ends {
-    place = Place { direction, number: if at == 0 { before + 1 } else { bands.size - before } }
-    measure = try thing.along(direction)
-    names.extend([Line { place, measure }, Line { place: place.as_of_many(), measure }])
+    number = if at == 0 { before + 1 } else { bands.size - before }
+    names.extend([(number, direction), (number, direction.as_of_many())])
   }
 
-  names.sort_by(line => line.place.number)
-  names.first_where(line => not gives_way(scene, description, line, request))
+  for (number, direction) in names.sorted_by(name => name.0) {
+    line = Line { direction, place: :nth(number), measure: try thing.along(direction) }
+    if not gives_way(scene, description, line, request) { return line }
+  }
+
+  none
+}
+
+// Returns the object's line as "the middle row", if that's what it is and the words are clear.
+fn middle_line(
+  scene: Scene,
+  description: Description,
+  axis: Axis,
+  bands: [Band],
+  request: Request,
+) -> Line? {
+  place = LinePlace.middle(try axis.middle)
+  measure = try scene.things[description.object].along(axis.ends[0])
+  if not (try band_at(bands, place)).has(measure) { return none }
+  line = Line { direction: axis.ends[0], place, measure }
+  if description.has_other_middle(scene.things, line) { return none }
+  if gives_way(scene, description, line, request) { none } else { line }
 }
 
 // The scene already has the lines for a noun with no landmarks.

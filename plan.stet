@@ -1,6 +1,6 @@
 // The descriptions that have been settled on, for an object and its possible landmarks.
 
-import ./description { Description, Detail, Place }
+import ./description { Description, Detail }
 
 // What a landmark takes besides its own description.
 pub const relation_effort = 3
@@ -81,7 +81,7 @@ fn Plan.landmark_grid_use(self, detail: Detail) -> GridUse {
 
 fn own_grid_use(description: Description) -> GridUse {
   for detail in description.details {
-    if detail is :line(line) { return 2 + line.place.direction.scale }
+    if detail is :line(line) { return 2 + line.direction.scale }
   }
 
   if description.rank is some(:corner(_, _)) { 1 } else { 0 }
@@ -92,7 +92,7 @@ fn own_grid_use(description: Description) -> GridUse {
 pub fn Plan.effort(self, description: Description) -> Int {
   var effort = match description.rank {
     none => 0
-    some(:nth(place)) => place_effort(place)
+    some(:nth(place)) => place_effort(place.number)
     some(:middle(_)) => middle_effort
     some(:corner(_, _)) => 4
   }
@@ -101,8 +101,8 @@ pub fn Plan.effort(self, description: Description) -> Int {
   effort
 }
 
-fn place_effort(place: Place) -> Int {
-  if place.number == 1 { 2 } else { 3 + min(place.number, 10) }
+fn place_effort(number: Int) -> Int {
+  if number == 1 { 2 } else { 3 + min(number, 10) }
 }
 
 pub fn Plan.detail_effort(self, detail: Detail) -> Int {
@@ -110,7 +110,7 @@ pub fn Plan.detail_effort(self, detail: Detail) -> Int {
     :adjective(_) | :other_than(_) => 1
     :landmark(_, landmark) => @entries[landmark].effort.saturating_add(relation_effort)
     :indefinite(_, _) => 4
-    :line(line) => 3 + place_effort(line.place)
+    :line(line) => 3 + if line.place is :nth(number) { place_effort(number) } else { middle_effort }
   }
 }
 

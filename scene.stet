@@ -88,6 +88,7 @@ internal data Axis {
   ends: List<Direction>,
   bands: List<Band>?,  // These are the lines of the objects that have the measure.
   are_all_measured: Bool,
+  middle: Middle?,
   sounds_like_landmark: Bool,  // Whether one of those objects is "in" a "row" of the caller's.
 }
 
@@ -108,6 +109,12 @@ internal fn Thing.along(self, direction: Direction) -> F64? {
 
 internal fn Thing.ties_with(self, value: F64, direction: Direction) -> Bool {
   @along(direction) is some(own) and not direction.tells_apart(own, value)
+}
+
+// The same direction, which is said as "leftmost" even among two.
+internal fn Direction.as_of_many(take self) -> Direction {
+  @words.of_two = @words.of_many
+  self
 }
 
 // This is written without `abs` so that proofs can see that the order of a and b doesn't matter.
@@ -202,7 +209,7 @@ pub fn Scene.new(objects: [Object], vocabulary: Vocabulary = Vocabulary {}) -> S
   directions = directions_for(things, vocabulary.scales)
   middles = middles_for(things, vocabulary.scales, directions)
   lexicon = Lexicon(things, directions, middles)
-  axes = axes_by_noun(things, directions, spellings)
+  axes = axes_by_noun(things, directions, middles, spellings)
   Scene { things, positions, directions, middles, axes, lexicon }
 }
 
@@ -363,12 +370,14 @@ fn middles_for(things: [Thing], scales: [Scale], ends: [Direction]) -> List<Midd
 fn axes_by_noun(
   things: [Thing],
   directions: [Direction],
+  middles: [Middle],
   spellings: Spellings,
 ) -> Map<Text, List<Axis>> {
   var axes = Map<Text, List<Axis>>()
   for ends in directions.chunks_by(direction => direction.scale) {
     direction = ends[0]
     in_landmark = nouns_in(direction.line else continue, things, spellings)
+    middle = middle_of_lines(middles, direction)
     var by_noun = Map<Text, List<F64?>>()
     for thing in things {
       value = thing.along(direction)
@@ -382,12 +391,21 @@ fn axes_by_noun(
         ends,
         bands: lines.formed_by(values, direction),
         are_all_measured: values.size == measures.size,
+        middle,
         sounds_like_landmark: in_landmark.has(noun),
       })
     }
   }
 
   axes
+}
+
+// "The middle row" can't be taken for "the middle column", so this leaves out such other scales.
+fn middle_of_lines(middles: [Middle], direction: Direction) -> Middle? {
+  middle = try middles.first_where(each => each.directions.any(own => own.scale == direction.scale))
+  noun = direction.line.map(word => sound_of(word))
+  directions = middle.directions.filter(each => each.line.map(word => sound_of(word)) == noun)
+  Middle { ..middle, directions }
 }
 
 // Returns the nouns of the objects that are "in" an object with this noun.

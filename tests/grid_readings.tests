@@ -1,7 +1,7 @@
 // Checks when a row or a corner gives way.
 
 import refer { Object, Scale, ScaleEnd, Scene, Vocabulary, describe }
-import ./helpers { grid, measured, object, phrases }
+import ./helpers { grid, measured, object, phrases, without_middles }
 
 fn called(kinds: [Text]) -> List<Object> { kinds.map(kind => Object { id: kind, kind }) }
 
@@ -34,7 +34,7 @@ test "no row is named for a noun while an object with that noun is in a row" {
 
   objects[2].relations = [(each("in", "In"), "x")]
   scene = Scene(objects)
-  expect describe(scene, "3,2") == "the top button in the second column from the left"
+  expect describe(scene, "3,2") == "the top button in the middle column"
   expect describe(scene, "3,1") == "the top left button"
   expect describe(scene, "key 3,2") == "the middle key in the top row"
 }
@@ -60,8 +60,12 @@ test "a line that gives way takes its longer word, and is then counted from its 
 test "an attribute stays to keep a row clear, if no other phrase will do" {
   boxes = List.filled_by(5, at => measured(object("{at}", "red box"), "level", [1, 1, 2, 3, 3][at]))
   signs = called(["box in the second row from the bottom", "box in the second row from the top"])
-  expect phrases(boxes + signs[..1])[2] == "the box in the second row from the top"
-  expect phrases(boxes + signs)[2] == "the red box in the second row from the bottom"
+  expect phrases(boxes + signs)[2] == "the box in the middle row"
+  middle = called(["box in the middle row"])
+  expect phrases(boxes + middle + signs[..1])[2] == "the box in the second row from the top"
+  expect phrases(boxes + middle + signs)[2] == "the red box in the middle row"
+  expect phrases(boxes + signs, without_middles())[2]
+    == "the red box in the second row from the bottom"
 }
 
 test "an object keeps its only landmark though the relation is misheard beside a corner" {

@@ -7,8 +7,8 @@ test "a button in a keypad has a corner, or a place in its row" {
   expect describe(scene, "3,1") == "the top left button"
   expect describe(scene, "3,3") == "the top right button"
   expect describe(scene, "1,3") == "the bottom right button"
-  expect describe(scene, "2,1") == "the middle button in the leftmost column"
-  expect describe(scene, "2,2") == "the middle button in the second row from the bottom"
+  expect describe(scene, "2,1") == "the leftmost button in the middle row"
+  expect describe(scene, "2,2") == "the middle button in the middle row"
 }
 
 fn depth(line: Text?) -> Scale {
@@ -100,8 +100,7 @@ fn keys(third_level: F64) -> List<Text> {
 
 test "a row may be uneven within the tolerance, but may not run into the next" {
   expect keys(1.9) == ["the top left key", "the middle key in the top row"]
-  expect keys(1.55)
-    == ["the top key in the leftmost column", "the top key in the second column from the left"]
+  expect keys(1.55) == ["the top key in the leftmost column", "the top key in the middle column"]
 }
 
 test "a row and a column are both named where ties hide any place within either" {
@@ -109,8 +108,7 @@ test "a row and a column are both named where ties hide any place within either"
   twins =
     tiles.filter(tile => tile.id != "2,2").map(tile => Object { ..tile, id: "{tile.id} twin" })
   var said = phrases(tiles + twins)
-  expect said.remove(4)
-    == "the tile in the second row from the bottom and the second column from the left"
+  expect said.remove(4) == "the tile in the middle row and the middle column"
   expect said == List.filled(16, "?")
 }
 
@@ -126,8 +124,7 @@ test "and so are three lines" {
 
   scene = Scene(crates, Vocabulary { scales: Vocabulary {}.scales + [depth("layer")] })
   expect describe(scene, "2,2,2 0")
-    == "the crate in the second row from the bottom, "
-      + "the second column from the left and the second layer from the front"
+    == "the crate in the middle row, the middle column and the second layer from the front"
 }
 
 test "an object has a corner only if it's at both ends, and its lookalikes form rows and columns" {

@@ -148,9 +148,10 @@ test "and so does the landmark that a row was counted by" {
   for at in 0..3 { objects[at].relations = [("on", "rug")] }
   objects.extend([object("rug", "rug"), placed("top left box", 0, 1)])
   objects.append(hard_to_name(placed("box", 9, 0)))
-  expect phrases(cups_by("2,0", "2,0", "1,0") + objects)[0]
+  expect phrases(cups_by("2,0", "2,0", "1,0") + objects, without_middles())[0]
     == "the cup by the box in the top row on the rug"
-  expect phrases(cups_by("2,0", "9,0", "1,0") + objects)[0] == "the cup by {hard_name}"
+  expect phrases(cups_by("2,0", "9,0", "1,0") + objects, without_middles())[0]
+    == "the cup by {hard_name}"
 }
 
 test "an attribute stays if the landmark that's left has no rows to count" {

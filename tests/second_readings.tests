@@ -27,6 +27,12 @@ fn frames() -> List<Frame> {
     Frame { before: [], parts: [] },
     Frame { before: ["other"], parts: [:other] },
     Frame { before: ["middle"], parts: [:middle] },
+    Frame { before: [], after: " in the middle row", parts: [:middle_line("level")] },
+    Frame {
+      before: ["other"],
+      after: " in the middle row",
+      parts: [:other, :middle_line("level")],
+    },
   ]
   for (end, sign) in [("top", 1.0), ("bottom", -1.0)] {
     for at, word in [end, "second", "third", "fourth", "fifth", "sixth"] {
