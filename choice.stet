@@ -16,6 +16,7 @@ pub data Request {
   avoided: List<Part> = [],
   is_careful: Bool = false,  // Whether a detail may stay just so that the rest isn't misheard.
   may_use_grids: Bool = true,
+  may_use_middles: Bool = true,
 }
 
 // Whether a description has its object's kind, and only what the request allows. "Other" has to
@@ -455,6 +456,7 @@ pub fn sayable_rank(
 }
 
 fn gives_way(scene: Scene, description: Description, rank: Rank, request: Request) -> Bool {
+  if rank is :middle(_) and not request.may_use_middles { return true }
   request.avoided.has(:rank(description.object, rank))
     or (request.is_careful and not hearing.is_clear(scene, Description { ..description, rank }))
 }

@@ -66,6 +66,10 @@ pub fn Description.uses_grid(self) -> Bool {
   @rank is some(:corner(_, _)) or @details.any(detail => detail is :line(_))
 }
 
+pub fn Description.uses_middle(self) -> Bool {
+  @rank is some(:middle(_)) or @lines().any(line => line.place is :middle(_))
+}
+
 pub fn Description.within(take self, named: [Line]) -> Description {
   @details.append(named.map(line => Detail.line(line)))
   self

@@ -50,6 +50,7 @@ fn middle_line(
   bands: [Band],
   request: Request,
 ) -> Line? {
+  if not request.may_use_middles { return none }
   place = LinePlace.middle(try axis.middle)
   measure = try scene.things[description.object].along(axis.ends[0])
   if not (try band_at(bands, place)).has(measure) { return none }

@@ -177,7 +177,7 @@ fn clear_draft(scene: Scene, object: Int, recent: Set<Text>, max_landmarks: Size
     succeeds and result is not none
   }
 
-  var request = Request { target: object, mentioned: recent }
+  var request = Request { target: object, mentioned: recent }, had_middle = false
 
   // A draft that's over a low limit is still read back, since it may give way to a shorter one.
   max_in_draft = max(max_landmarks, default_max_landmarks)
@@ -185,7 +185,7 @@ fn clear_draft(scene: Scene, object: Int, recent: Set<Text>, max_landmarks: Size
     invariant request.target == object and identical(request.mentioned, recent)
 
     plan = search.plan_for(scene, request) else {
-      request = try next_resort(scene, request)
+      request = try next_resort(scene, request, had_middle)
       continue
     }
 
@@ -202,11 +202,13 @@ fn clear_draft(scene: Scene, object: Int, recent: Set<Text>, max_landmarks: Size
     }
 
     request.avoided.push(part)
+    if plan.entries.any((_, entry) => entry.description.uses_middle()) { had_middle = true }
   }
 }
 
-// Returns another way to search, once a request has found nothing.
-fn next_resort(scene: Scene, take request: Request) -> Request? {
+// Returns another way to search, once a request has found nothing. `had_middle` says whether any
+// draft that was misheard had a middle.
+fn next_resort(scene: Scene, take request: Request, had_middle: Bool) -> Request? {
   // Where "the top box" gave way and nothing else will do, "the top red box" still might.
   gave_way =
     request.avoided.any(part => part is :rank(_, _) | :detail(_, :other_than(_) | :line(_)))
@@ -216,8 +218,13 @@ fn next_resort(scene: Scene, take request: Request) -> Request? {
 
   // A part that was misheard beside a row or a corner may be clear without it.
   was_misheard = request.is_careful or not request.avoided.is_empty()
-  if not (was_misheard and request.may_use_grids and scene.has_axes()) { return none }
-  Request { ..request, avoided: [], is_careful: false, may_use_grids: false }
+  if was_misheard and request.may_use_grids and scene.has_axes() {
+    return Request { ..request, avoided: [], is_careful: false, may_use_grids: false }
+  }
+
+  // Likewise beside a middle, so it all starts again as if no scale had the word.
+  if not (had_middle and request.may_use_middles) { return none }
+  Request { target: request.target, mentioned: request.mentioned, may_use_middles: false }
 }
 
 // Whether a text is the wording of a plan for the object that has this id, which was pruned from

@@ -81,3 +81,11 @@ test "where two scales share both words, the middle row has to be the same by ea
   expect seat_phrases(crossed, "layer")[1..3]
     == ["the blue seat in the middle row", "the blue seat in the middle layer"]
 }
+
+test "an object keeps its only landmark though the relation is misheard beside a middle row" {
+  boxes = List.filled_by(5, at => measured(object("{at}", "box"), "level", [1, 1, 2, 3, 3][at]))
+  cups = [object("a", "cup", [("on", "2")]), object("b", "cup", [("on", "0")])]
+  painting = Object { id: "painting", kind: "cup on the box in the middle row" }
+  expect phrases(cups[..] + boxes + [painting])[0]
+    == "the cup on the box in the second row from the bottom"
+}

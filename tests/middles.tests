@@ -125,3 +125,10 @@ test "a phrase with no middle doesn't give way to one" {
 
   expect phrases(objects[..] + jars(2))[0] == "the middle stand by the door"
 }
+
+test "an object keeps its only landmark though the relation is misheard beside a middle" {
+  cups = [object("a", "cup", [("by", "2")]), object("b", "cup", [("by", "1")])]
+  expect phrases(cups[..] + jars(3))[0] == "the cup by the middle jar"
+  painting = Object { id: "painting", kind: "cup by the middle jar" }
+  expect phrases(cups[..] + jars(3) + [painting])[0] == "the cup by the second jar from the left"
+}

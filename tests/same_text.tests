@@ -3,7 +3,7 @@
 
 import random { Rng }
 import refer { Ambiguous, Conversation, Object, Scale, ScaleEnd, Scene, Vocabulary, describe }
-import ./helpers { without_lines }
+import ./helpers { without_lines, without_middles }
 
 // Cuts some words into terms at random places, and gives a few of the terms a capital.
 fn cut_up(words: [Text], edit rng: Rng) -> List<Text> {
@@ -222,6 +222,50 @@ test "rows and corners never share a text, or take away an object's only phrase"
     } else {
       add_mimic(edit objects, words, edit rng)
     }
+  }
+}
+
+// Returns objects that often have a middle, some of which have that word as their own.
+fn random_middles(edit rng: Rng) -> List<Object> {
+  var objects = if rng.chance(0.5) { random_grid(edit rng) } else { random_objects(edit rng) }
+  has_one_scale = rng.chance(0.5)
+  for edit object in objects {
+    if has_one_scale { object.measures = [("across", F64(rng.below(20)))] }
+    if rng.chance(0.5) { object.relations.clear() }
+    if rng.chance(0.1) { object.attributes.push(("look", "middle")) }
+    if rng.chance(0.05) { object.kind = pick(edit rng, "middle,middle box,middle row") }
+  }
+
+  // A cup can be found only by way of its landmark.
+  cups = objects.map(to => Object { id: "on {to.id}", kind: "cup", relations: [("on", to.id)] })
+  objects + cups
+}
+
+test "nor do middles, whatever word each scale has for one" (seed: u64) {
+  var rng = random.new(seed), vocabulary = Vocabulary {}, conversation = Conversation()
+  for edit scale in vocabulary.scales {
+    if rng.chance(0.2) {
+      scale.middle = pick(edit rng, "middle,Middle,top,top left,second,other")
+    }
+
+    if rng.chance(0.1) { scale.line = "row" }
+  }
+
+  var objects = random_middles(edit rng)
+  conversation.note(objects.filter(_ => rng.chance(0.2)).map(object => object.id) + ["x", "y"])
+  for _ in 0..3 {
+    scene = Scene(objects, vocabulary)
+    said = texts(scene, objects, conversation)
+    expect said.filter(text => said.count(each => each == text) > 1) == []
+
+    uncentered = Scene(objects, without_middles(vocabulary))
+    for object in objects {
+      expect has_phrase(scene, object.id, conversation)
+        or not has_phrase(uncentered, object.id, conversation)
+    }
+
+    model = rng.choice(said.filter(text => text.contains("middle "))) else return
+    add_mimic(edit objects, model.words().map(word => "{word}")[1..], edit rng)
   }
 }
 
