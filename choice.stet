@@ -1,5 +1,6 @@
 // Chooses what to say about one object.
 
+import ./centering
 import ./description { Description, Detail, Part, Place, Rank }
 import ./english
 import ./grid
@@ -102,7 +103,7 @@ pub fn choose(
   claim if by_attributes(scene, object).identifies(scene.things) { result is not none }
 
   trimmed = proposals(scene, plan, object, request, budget)
-    .map(proposal => shortest_form(scene, proposal, request))
+    .map(proposal => with_plainest_middles(scene, shortest_form(scene, proposal, request), request))
   easiest = try trimmed.min_by(each => plan.cost(each))
   if object == request.target {
     with_plainest_landmarks(scene, plan, easiest, request)
@@ -127,12 +128,24 @@ pub fn with_plainest_landmarks(
     and suits(result, scene, request)
     and follows_preference(result, scene)
 
-  var plainest = description
+  var plainest = with_plainest_middles(scene, description, request)
   while with_plainer_landmark(scene, plan, plainest, request) is some(plainer) {
-    plainest = shortest_form(scene, plainer, request)
+    plainest = with_plainest_middles(scene, shortest_form(scene, plainer, request), request)
   }
 
   plainest
+}
+
+fn with_plainest_middles(
+  scene: Scene,
+  take description: Description,
+  request: Request,
+) -> Description {
+  while centering.plainer(scene, description, request) is some(plainer) {
+    description = shortest_form(scene, plainer, request)
+  }
+
+  description
 }
 
 // Swaps one landmark for one that takes less effort, if any will do. A bowl may need "on the red
@@ -455,7 +468,7 @@ pub fn sayable_rank(
   if gives_way(scene, description, longer, request) { none } else { longer }
 }
 
-fn gives_way(scene: Scene, description: Description, rank: Rank, request: Request) -> Bool {
+pub fn gives_way(scene: Scene, description: Description, rank: Rank, request: Request) -> Bool {
   if rank is :middle(_) and not request.may_use_middles { return true }
   request.avoided.has(:rank(description.object, rank))
     or (request.is_careful and not hearing.is_clear(scene, Description { ..description, rank }))

@@ -42,6 +42,16 @@ fn line_on(scene: Scene, description: Description, axis: Axis, request: Request)
   none
 }
 
+// Returns a line that's counted from an end as "the middle row", if it can be called that.
+pub fn as_middle(scene: Scene, description: Description, line: Line, request: Request) -> Line? {
+  if line.place is not :nth(2 | 3) { return none }
+  axes = scene.axes_for(description.kind)
+  axis = try axes.first_where(each => each.ends[0].scale == line.direction.scale)
+  if axis.middle is none { return none }
+  bands = try bands_on(scene, description.counted(), axis)
+  middle_line(scene, description, axis, bands, request)
+}
+
 // Returns the object's line as "the middle row", if that's what it is and the words are clear.
 fn middle_line(
   scene: Scene,

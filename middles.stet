@@ -5,6 +5,10 @@ import ./scene { Direction, Thing }
 // A word such as "middle", and the scales that share it, each from its low end.
 pub data Middle { word: Text, directions: List<Direction> }
 
+pub fn of_scale(middles: [Middle], scale: Int) -> read Middle? {
+  middles.first_where(middle => middle.directions.any(direction => direction.scale == scale))
+}
+
 pub fn is_three_or_five(count: Int) -> Bool { count is 3 | 5 }
 
 // Returns the one of these objects that the word means. A listener isn't told the scale, so it

@@ -250,5 +250,6 @@ fn clear_plan(scene: Scene, landmarks: Plan, main: Description, request: Request
     // Only a plainer landmark can be avoided, so any other part is misheard a second time.
     if asked.avoided.has(part) { return none }
     asked.avoided.push(part)
+    asked.may_use_middles = false  // It may have been misheard only beside a new middle.
   }
 }

@@ -4,7 +4,7 @@ import ./compounds
 import ./english { WordClass }
 import ./hearing { Lexicon }
 import ./lines { Band }
-import ./middles { Middle }
+import ./middles { Middle, of_scale }
 import ./spelling { sound_of }
 import ./vocabulary { Scale, ScaleEnd, Vocabulary }
 
@@ -402,7 +402,7 @@ fn axes_by_noun(
 
 // "The middle row" can't be taken for "the middle column", so this leaves out such other scales.
 fn middle_of_lines(middles: [Middle], direction: Direction) -> Middle? {
-  middle = try middles.first_where(each => each.directions.any(own => own.scale == direction.scale))
+  middle = try of_scale(middles, direction.scale)
   noun = direction.line.map(word => sound_of(word))
   directions = middle.directions.filter(each => each.line.map(word => sound_of(word)) == noun)
   Middle { ..middle, directions }

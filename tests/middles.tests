@@ -132,3 +132,19 @@ test "an object keeps its only landmark though the relation is misheard beside a
   painting = Object { id: "painting", kind: "cup by the middle jar" }
   expect phrases(cups[..] + jars(3) + [painting])[0] == "the cup by the second jar from the left"
 }
+
+test "an ordinal isn't left in the middle once an attribute has gone" {
+  var names = List.filled(5, "red jar")
+  names[each(0, 1, 3, 4)] = "jar"
+  expect phrases(lined_up(names))[2] == "the middle jar"
+  both = "red old jar"
+  objects = lined_up(["red jar", both, both, both, both, "old jar", "red jar", "red jar"])
+  expect phrases(objects)[3] == "the middle old jar"
+}
+
+test "two attributes go together, though there's no middle with just one" {
+  expect phrases(lined_up(["red jar", "red old jar", "red old jar", "red old jar", "old jar"]))[2]
+    == "the middle jar"
+  expect phrases(lined_up(["red jar", "red old jar", "red old jar", "red jar", "old jar"]))[2]
+    == "the middle jar"
+}

@@ -172,6 +172,20 @@ fn check_preference(listener: Listener, heard: Heard, preference: [Text]) {
   }
 }
 
+// Checks that no ordinal is said by level or across where "middle" would find the same object.
+fn check_middles_are_said(listener: Listener, heard: Heard) {
+  meanings = listener.meanings(heard)
+  for at, part in heard.parts {
+    middle: Part = match part {
+      :rank(by) if by.place > 1 and by.scale != "size" => :middle
+      :line(by) if by.place > 1 => :middle_line(by.scale)
+      else => continue
+    }
+
+    expect listener.meanings(with_part(heard, at, middle)) != meanings
+  }
+}
+
 fn words_preferred_to(word: Text, object: Object, preference: [Text]) -> List<Text> {
   var preferred = List<Text>()
   for name in preference {
@@ -285,6 +299,7 @@ fn check_description(
   named = check_phrase(listener, heard, [])
   check_landmarks_are_needed(listener, heard)
   check_preference(listener, heard, preference)
+  check_middles_are_said(listener, heard)
   if named.size - 1 > max_landmarks {
     expect conversation.mention(scene, target.id, max_landmarks) fails TooLong { .. }
     return none
@@ -399,6 +414,33 @@ test "among rows and columns, an object that's alone in its place always has a p
       [id] = row.filter(each => column.has(each)) else continue
       expect check_phrase(listener, hear(refer.describe(scene, id)), []) == [id]
     }
+  }
+}
+
+// Each box has most of the words and landmarks, so that many phrases leave three to five boxes.
+fn crowded_boxes(edit rng: Rng) -> List<Object> {
+  has_levels = rng.chance(0.4)
+  boxes = List.filled_by(5 + rng.below(5), at => {
+    var box = Object { id: "{at}", kind: "box", measures: [("across", F64(rng.below(40)))] }
+    if has_levels { box.measures.push(("level", F64(rng.below(6)))) }
+    box.attributes = [("color", "red"), ("material", "tin"), ("age", "old")]
+    box.attributes.retain(_ => rng.chance(0.8))
+    box.relations = [("on", "lamp"), ("near", "mug")]
+    box.relations.retain(_ => rng.chance(0.7))
+    box
+  })
+
+  boxes + [Object { id: "lamp", kind: "lamp" }, Object { id: "mug", kind: "mug" }]
+}
+
+test "a middle is said where there is one, and has the preferred attributes" (seed: u64) {
+  var rng = random.new(seed)
+  objects = crowded_boxes(edit rng)
+  preference = random_vocabulary(edit rng).preference
+  scene = Scene(objects, Vocabulary { preference })
+  for target in objects {
+    var conversation = Conversation()
+    _ = check_description(edit conversation, scene, Listener { objects }, target, preference, 100)
   }
 }
 

@@ -1,0 +1,58 @@
+// Looks again for a middle in a description that has been trimmed or changed.
+//
+// Trimming drops one part at a time, which misses a middle: there's none among four objects, though
+// there may be among three and among five. And it can leave "the second jar from the left" of
+// three.
+
+import ./choice { Request }
+import ./description { Description, Detail, Rank }
+import ./grid
+import ./middles
+import ./scene { Adjective, Scene }
+
+// Returns the description with a middle in place of an ordinal, or with plainer attributes beside
+// its middle, if that still singles out the object.
+pub fn plainer(scene: Scene, description: Description, request: Request) -> Description? {
+  for at, detail in description.details {
+    :line(line) = detail else continue
+    var centered = description
+    centered.details[at] = :line(grid.as_middle(scene, description, line, request) else continue)
+    if centered.singles_out(scene.things) { return centered }
+  }
+
+  rank = try middle_for(scene, try description.rank)
+  rest = description.details.filter(detail => detail is not :adjective(_))
+  for adjectives in attribute_choices(scene, description) {
+    details = adjectives.map(each => Detail.adjective(each)) + rest
+    centered = Description { ..description, details, rank }
+    if centered.singles_out(scene.things) and not choice.gives_way(scene, centered, rank, request) {
+      return centered
+    }
+  }
+
+  none
+}
+
+// Returns the middle that a rank is, or might be.
+fn middle_for(scene: Scene, rank: Rank) -> Rank? {
+  match rank {
+    :middle(_) => rank
+    :nth(place) if place.number is 2 | 3 =>
+      Rank.middle(try middles.of_scale(scene.middles, place.direction.scale))
+    :nth(_) | :corner(_, _) => none
+  }
+}
+
+// No attributes are tried first. After that an ordinal keeps its own, and a middle swaps one of
+// them for all those that are preferred to it.
+fn attribute_choices(scene: Scene, description: Description) -> List<List<Adjective>> {
+  said = description.adjectives()
+  var choices: List<List<Adjective>> = if said.is_empty() { [] } else { [[]] }
+  if description.rank is some(:nth(_)) { return choices + [said] }
+  own = scene.things[description.object].adjectives
+  for at, adjective in said {
+    choices.push(own[..own.find(adjective) else panic("it's the object's own")] + said[at + 1..])
+  }
+
+  choices
+}
