@@ -56,3 +56,19 @@ fn attribute_choices(scene: Scene, description: Description) -> List<List<Adject
 
   choices
 }
+
+// Orders comparisons by place and then by scale. A middle is the second or third place, and comes
+// after an ordinal that it ties with. A description with no comparison comes last.
+pub fn precedence(scene: Scene, description: Description) -> (Int, Int, Bool) {
+  match description.rank {
+    some(:nth(place)) => (place.number, place.direction.scale, false)
+    some(:middle(middle)) => {
+      objects = description.fitting(scene.things)
+      direction = middle.directions.first_where(
+        each => middles.along(scene.things, objects, each) is not none
+      ) else panic("it has been checked")
+      (1 + objects.size / 2, direction.scale, true)
+    }
+    some(:corner(_, _)) | none => (Int.max_value(), 0, false)
+  }
+}

@@ -104,12 +104,26 @@ pub fn choose(
 
   trimmed = proposals(scene, plan, object, request, budget)
     .map(proposal => with_plainest_middles(scene, shortest_form(scene, proposal, request), request))
-  easiest = try trimmed.min_by(each => plan.cost(each))
+  easiest = try easiest_of(scene, plan, trimmed)
   if object == request.target {
     with_plainest_landmarks(scene, plan, easiest, request)
   } else {
     easiest
   }
+}
+
+// Of those with the least cost, this returns the first. But a middle's place isn't known until it
+// has been trimmed, so a tie with one is settled here.
+fn easiest_of(scene: Scene, plan: Plan, descriptions: [Description]) -> Description? {
+  first = try descriptions.min_by(each => plan.cost(each))
+  if first.rank is none or not descriptions.any(each => each.rank is some(:middle(_))) {
+    return first
+  }
+
+  tied = descriptions.filter(each => plan.cost(each) == plan.cost(first))
+  finalists = tied.filter(each => each.rank is some(:middle(_)))
+    + tied.filter(each => each.rank is not some(:middle(_))).first_items(1)
+  finalists.min_by(each => centering.precedence(scene, each))
 }
 
 pub fn with_plainest_landmarks(
@@ -431,27 +445,13 @@ fn ranked(
   sayable.map(rank => Description { ..description, rank })
 }
 
-// Returns each place that a listener might work out, the lowest first, and then by scale. A middle
-// counts as the second or third place.
+// Returns each place that a listener might work out, the lowest first, and then any middle.
 fn places(scene: Scene, object: Int, rivals: [Int]) -> List<Rank> {
-  var found = List<(Int, Int, Rank)>()
-  for direction in scene.directions {
-    place = place_among(scene, object, rivals, direction) else continue
-    found.push((place.number, direction.scale, :nth(place)))
-  }
-
-  if middles.is_three_or_five(rivals.size + 1) {
-    objects = rivals + [object]
-    for middle in scene.middles {
-      direction = middle.directions.first_where(
-        each => middles.along(scene.things, objects, each) == object
-      ) else continue
-      found.push((1 + rivals.size / 2, direction.scale, :middle(middle)))
-    }
-  }
-
-  found.sort_by(((number, scale, _)) => (number, scale))
-  found.map(((_, _, rank)) => rank)
+  found = scene.directions.filter_map(direction => place_among(scene, object, rivals, direction))
+  ranks = found.sorted_by(place => place.number).map(place => Rank.nth(place))
+  if not middles.is_three_or_five(rivals.size + 1) { return ranks }
+  own = scene.middles.filter(middle => middle.among(scene.things, rivals + [object]) == object)
+  ranks + own.map(middle => Rank.middle(middle))
 }
 
 // Returns the rank in words that don't give way. Where "the left glove" could be misheard, "the

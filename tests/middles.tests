@@ -148,3 +148,23 @@ test "two attributes go together, though there's no middle with just one" {
   expect phrases(lined_up(["red jar", "red old jar", "red old jar", "red jar", "old jar"]))[2]
     == "the middle jar"
 }
+
+test "at equal effort, a middle's place is among the objects that the finished phrase fits" {
+  var vocabulary = Vocabulary {}
+  vocabulary.scales[0].middle = "medium"
+  both = "red old jar"
+  var objects = lined_up([both, both, both, "red jar", "red jar", "jar"])
+  for at, size in [2, 3, 4, 1, 5, 6] { objects[at].measures.push(("size", F64(size))) }
+  expect phrases(objects, vocabulary)[1] == "the middle old jar"
+}
+
+test "a middle that takes as much effort as an ordinal wins only by its place or its scale" {
+  both = "red old jar"
+  var objects =
+    lined_up(["red jar", "old jar", both, both, both, "red jar", "old jar", "red jar", "old jar"])
+  expect phrases(objects[..5])[3] == "the second jar from the right"
+  (scale, expected) =
+    each(("size", "the second smallest jar"), ("distance", "the middle red old jar"))
+  for at, value in [4, 5, 1, 2, 3, 6, 7, 8, 9] { objects[at].measures.push((scale, F64(value))) }
+  expect phrases(objects)[3] == expected
+}
