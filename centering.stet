@@ -13,6 +13,15 @@ import ./scene { Adjective, Scene }
 // Returns the description with a middle in place of an ordinal, or with plainer attributes beside
 // its middle, if that still singles out the object.
 pub fn plainer(scene: Scene, description: Description, request: Request) -> Description? {
+  proved require choice.suits(description, scene, request)
+  claim if result is some(found) {
+    found.object == description.object
+      and found.identifies(scene.things)
+      and found.has_locations_from(description)
+      and choice.suits(found, scene, request)
+      and (description.rank is not none or description.uses_grid())
+  }
+
   for at, detail in description.details {
     :line(line) = detail else continue
     var centered = description

@@ -115,6 +115,12 @@ pub fn choose(
 // Of those with the least cost, this returns the first. But a middle's place isn't known until it
 // has been trimmed, so a tie with one is settled here.
 fn easiest_of(scene: Scene, plan: Plan, descriptions: [Description]) -> Description? {
+  claim if result is some(easiest) {
+    any each in descriptions { identical(each, easiest) }
+  } else {
+    descriptions.is_empty()
+  }
+
   first = try descriptions.min_by(each => plan.cost(each))
   if first.rank is none or not descriptions.any(each => each.rank is some(:middle(_))) {
     return first
@@ -150,16 +156,22 @@ pub fn with_plainest_landmarks(
   plainest
 }
 
-fn with_plainest_middles(
-  scene: Scene,
-  take description: Description,
-  request: Request,
-) -> Description {
-  while centering.plainer(scene, description, request) is some(plainer) {
-    description = shortest_form(scene, plainer, request)
+fn with_plainest_middles(scene: Scene, description: Description, request: Request) -> Description {
+  proved require description.is_just_enough(scene)
+    and suits(description, scene, request)
+    and follows_preference(description, scene)
+  claim result.object == description.object
+    and result.is_just_enough(scene)
+    and result.has_locations_from(description)
+    and suits(result, scene, request)
+    and follows_preference(result, scene)
+
+  var plainest = description
+  while centering.plainer(scene, plainest, request) is some(plainer) {
+    plainest = shortest_form(scene, plainer, request)
   }
 
-  description
+  plainest
 }
 
 // Swaps one landmark for one that takes less effort, if any will do. A bowl may need "on the red

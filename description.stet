@@ -156,6 +156,9 @@ pub fn Description.rivals(self, things: [Thing]) -> List<Int> {
 
 // Returns all the objects that it fits.
 pub fn Description.fitting(self, things: [Thing]) -> List<Int> {
+  claim every at in result { 0 <= at < things.size }
+  claim every at, thing in things { result.has(at) == @fits(thing) }
+
   var fitting = List<Int>()
   for at, thing in things {
     if @fits(thing) { fitting.push(at) }
@@ -349,6 +352,13 @@ spec fn Description.counts_nothing(self) -> Bool {
 pub spec fn Description.is_within(self, longer: Description) -> Bool {
   (@rank is none or identical(@rank, longer.rank)) and every detail in @details {
     any own in longer.details { identical(own, detail) }
+  }
+}
+
+// Whether each of its details, apart from attributes and lines, is one that the other has.
+pub spec fn Description.has_locations_from(self, other: Description) -> Bool {
+  every detail in @details {
+    detail is :adjective(_) | :line(_) or any own in other.details { identical(own, detail) }
   }
 }
 

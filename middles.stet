@@ -14,6 +14,16 @@ pub fn is_three_or_five(count: Int) -> Bool { count is 3 | 5 }
 // Returns the one of these objects that the word means. A listener isn't told the scale, so it
 // means none if two scales have different objects in the middle.
 pub fn Middle.among(self, things: [Thing], objects: [Int]) -> Int? {
+  claim if result is some(object) {
+    any direction in @directions { is_middle(things, objects, direction, object) }
+  }
+
+  claim if result is some(object) {
+    every direction in @directions {
+      if along(things, objects, direction) is some(other) { other == object }
+    }
+  }
+
   found = @directions.filter_map(direction => along(things, objects, direction))
   first = try found.first()
   if found.all(object => object == first) { first } else { none }
@@ -21,13 +31,44 @@ pub fn Middle.among(self, things: [Thing], objects: [Int]) -> Int? {
 
 // Returns the object that has as many before it as after, if all are measured and no two tie.
 pub fn along(things: [Thing], objects: [Int], direction: Direction) -> Int? {
+  claim if result is some(object) { is_middle(things, objects, direction, object) }
+  claim if result is none {
+    every object in objects { not is_middle(things, objects, direction, object) }
+  }
+
   if not is_three_or_five(objects.size) { return none }
-  var values = List<F64>()
-  for object in objects { values.push(try things[object].along(direction)) }
-  if not direction.tells_all_apart(values) { return none }
-  objects[
-    try values.find_where(
-      own => values.count(value => value < own) == values.count(value => value > own)
-    )
-  ]
+  for at, one in objects {
+    invariant are_apart(things, objects[..at], direction)
+
+    value = try things[one].along(direction)
+    if objects[..at].any(other => things[other].ties_with(value, direction)) { return none }
+  }
+
+  objects.first_where(
+    own => objects.count(other => is_before(things, other, own, direction))
+      == objects.count(other => is_before(things, own, other, direction))
+  )
+}
+
+pub fn is_before(things: [Thing], one: Int, other: Int, direction: Direction) -> Bool {
+  things.get(one)?.along(direction) is some(a)
+    and things.get(other)?.along(direction) is some(b)
+    and a < b
+}
+
+pub spec fn is_middle(things: [Thing], objects: [Int], direction: Direction, object: Int) -> Bool {
+  (objects.size == 3 or objects.size == 5)
+    and objects.has(object)
+    and are_apart(things, objects, direction)
+    and objects.count(other => is_before(things, other, object, direction))
+      == objects.count(other => is_before(things, object, other, direction))
+}
+
+// Whether all of the objects have the measure, and no two tie.
+spec fn are_apart(things: [Thing], objects: [Int], direction: Direction) -> Bool {
+  every at, one in objects {
+    things.get(one)?.along(direction) is some(a) and every earlier in 0..at {
+      things.get(objects[earlier])?.along(direction) is some(b) and direction.tells_apart(b, a)
+    }
+  }
 }

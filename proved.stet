@@ -1,11 +1,13 @@
-// Laws that follow from the claims about plans and lines. This file is only here for its proofs.
+// Laws that follow from the claims about plans, lines and middles. This file is only here for its
+// proofs.
 
 import ./choice { Request }
-import ./description { Description }
+import ./description { Description, Detail, Line, Rank }
 import ./lines { Band }
+import ./middles { Middle }
 import ./plan { Plan }
 import ./pruning
-import ./scene { Direction, Scene, gap_widens }
+import ./scene { Direction, Scene, Thing, gap_widens }
 
 pub spec fn is_described_by(plan: Plan, object: Int, landmark: Int) -> Bool {
   entry = plan.entries.get(object) else return false
@@ -94,4 +96,31 @@ proof fn gap_widens_both_ways(direction: Direction, lower: F64, low: F64, high: 
   }
 
   gap_widens(direction, lower, low, high)
+}
+
+// "The middle jar" is one of three or five that fit, none of which tie, with as many on one side of
+// it as on the other. No scale that shares the word has another jar in the middle.
+pub proof fn the_middle_is_in_the_middle(said: Description, things: [Thing], middle: Middle) {
+  require said.identifies(things) and identical(said.rank, some(Rank.middle(middle)))
+
+  spec fitting = said.fitting(things)
+  claim every at, thing in things { fitting.has(at) == said.fits(thing) }
+  claim any direction in middle.directions {
+    middles.is_middle(things, fitting, direction, said.object)
+  }
+
+  claim every direction in middle.directions {
+    middles.is_middle(things, fitting, direction, said.object)
+      or every other in fitting { not middles.is_middle(things, fitting, direction, other) }
+  }
+}
+
+// "The middle row" has one row on each side of it, or two.
+pub proof fn the_middle_row_is_in_the_middle(said: Description, things: [Thing], line: Line) {
+  require said.identifies(things) and line.place is :middle(_)
+  require any detail in said.details { identical(detail, Detail.line(line)) }
+  claim said.counted().bands(things, line.direction) is some(rows)
+    and any at in 1..=2 { rows.size == at + 1 + at and rows[at].has(line.measure) }
+
+  claim things[said.object].ties_with(line.measure, line.direction)
 }
