@@ -52,15 +52,21 @@ fn middle_for(scene: Scene, rank: Rank) -> Rank? {
   }
 }
 
-// No attributes are tried first. After that an ordinal keeps its own, and a middle swaps one of
-// them for all those that are preferred to it.
+// An ordinal tries the first few preferred attributes, and then its own. A middle swaps one of its
+// own for the first few of those that are preferred to it. "Few" starts at none.
 fn attribute_choices(scene: Scene, description: Description) -> List<List<Adjective>> {
   said = description.adjectives()
-  var choices: List<List<Adjective>> = if said.is_empty() { [] } else { [[]] }
-  if description.rank is some(:nth(_)) { return choices + [said] }
   own = scene.things[description.object].adjectives
-  for at, adjective in said {
-    choices.push(own[..own.find(adjective) else panic("it's the object's own")] + said[at + 1..])
+  var choices = List<List<Adjective>>()
+  if description.rank is some(:nth(_)) {
+    for count in 0..=said.size { choices.push(own[..count]) }
+    choices.push_unique(said)
+    return choices
+  }
+
+  for at, adjective in reverse said {
+    preferred = own.find(adjective) else panic("it's the object's own")
+    for count in 0..=preferred { choices.push(own[..count] + said[at + 1..]) }
   }
 
   choices

@@ -168,3 +168,10 @@ test "a middle that takes as much effort as an ordinal wins only by its place or
   for at, value in [4, 5, 1, 2, 3, 6, 7, 8, 9] { objects[at].measures.push((scale, F64(value))) }
   expect phrases(objects)[3] == expected
 }
+
+test "a middle has the preferred attribute, though there's none with the next one too" {
+  all = "red tin old jar"
+  var objects = lined_up(["old jar", "red tin jar", all, all, "red old jar", all, "tin jar"])
+  objects[6].measures = objects[5].measures
+  expect phrases(objects)[3] == "the middle red jar"
+}

@@ -175,3 +175,16 @@ test "a phrase with no row or corner keeps its landmark's landmark" {
   objects.append([object("rug", "rug"), placed("box", 3, 0)] + hard_to_name(placed("box", 9, 0)))
   expect phrases(cups_by("2,0", "9,0", "1,0") + objects)[0] == "the cup by the top box on the rug"
 }
+
+test "an ordinal becomes a middle once its landmark has changed" {
+  far = hard_to_name(placed("box", 9, 0))
+  var objects =
+    List.filled_by(4, at => measured(object("{at}", "cup", [("by", "2,0")]), "across", at))
+  for at in 0..3 { objects[at].relations.push(("by", "9,0")) }
+  objects.extend([
+    object("x", "cup", [("by", "1,0")]),
+    placed("red box", 1, 0),
+    placed("red box", 2, 0),
+  ])
+  expect phrases(objects + far)[1] == "the middle cup by {hard_name}"
+}
