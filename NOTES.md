@@ -22,6 +22,7 @@
 - At equal effort a phrase with no row or corner wins, then one with a corner, and then the earlier scale's line. Those of its landmarks count too. A row that isn't called the middle is counted from its nearer end, or from the low end if it's equally far from both.
 - A corner, or a place within a row, is sought among the object's lookalikes, as any comparison is. With three scales that have lines, a corner may be among the objects in one line, and a phrase may name all three lines.
 - A middle is a comparison, for a landmark too, but is never part of a corner. It's among exactly three or five objects that fit the rest of the phrase. All of them need the measure, and no two may tie. The middle row is the central one of exactly three or five.
+- A middle is sought among the object's lookalikes, and then in place of any second or third place, with that phrase's attributes, with none, or with the first few in my order of preference. A middle with other attributes may be missed.
 - No noun has both a row or corner and an indefinite landmark. A row isn't a landmark: it doesn't count toward `max_landmarks`, and mentions nothing.
 - A comparison or an ordinal is among the objects that fit the rest of the phrase. All of them need the measure, and there can be no tie at or before the object's place. Differences are worked out in floating point, so 1.0 and 1.1 are just outside a tolerance of 0.1.
 - Scales may share a word for their middle. Any other comparison that two scales share belongs to the earlier. If an earlier scale has "left", the comparison says "leftmost", and if that's taken too, that end of the scale isn't used. If two ends are counted from the same place, only the first is, and the other says "the second outermost box". Scales may share a word for their lines, since "the front row" can't be taken for "the top row". A blank word for lines or a middle is refused even if nothing has that measure.

@@ -45,6 +45,7 @@ demo/main.stet is a longer example, which also handles ambiguity. Build it with 
 | the large red box | `attributes`. `Vocabulary.preference` says which to choose, and `word_order` how to order their words. |
 | the box on the shelf, the bowl on a table | `relations`, in any words. `Vocabulary.converses` lists those that imply each other, such as "above" and "below". |
 | the larger box, the top shelf, the third jar from the left | `measures`. The scales "size", "height", "level" (upward), "across" (rightward) and "distance" are built in. Change `Vocabulary.scales` to add your own, or to give one a `tolerance` for differences too small to see. |
+| the middle jar, the middle red jar | The same `measures`, among three or five objects. See Middles, below. |
 | the top left button, the second seat from the right in the third row from the top | The same `measures`, where objects line up. See Grids, below. |
 
 The package knows only what you tell it. If a mug could be taken for a cup, give it `also: ["cup"]`, and if a crimson box could be called red, give it both words. Give a person a `pronoun`, or `none`, so that they aren't called "it". "A" or "an" is a guess from the kind's first letters, so give a kind such as "LED" or "utility knife" its `article`.
@@ -69,9 +70,9 @@ Console.print(refer.describe(Scene(buttons), "3,1"))  // the top left button
 
 | Level | 1 across | 2 across | 3 across |
 |-|-|-|-|
-| 3 | the top left button | the second button from the left in the top row | the top right button |
-| 2 | the leftmost button in the second row from the bottom | the second button from the left in the second row from the bottom | the rightmost button in the second row from the bottom |
-| 1 | the bottom left button | the second button from the left in the bottom row | the bottom right button |
+| 3 | the top left button | the middle button in the top row | the top right button |
+| 2 | the leftmost button in the middle row | the middle button in the middle row | the rightmost button in the middle row |
+| 1 | the bottom left button | the middle button in the bottom row | the bottom right button |
 
 A scale's `line` is its word for objects that line up. "Level" has "row" and "across" has "column". The others have none, and nor do your own, unless you give one.
 
@@ -86,11 +87,19 @@ Only equal measures tie by default, so give the scale a `tolerance` if your rows
 
 Rows and corners give way as comparisons do, so there's no "top left button" by position while a button has the attribute "top left". No row is named for buttons while some button is "in" an object that you call a "row".
 
+## Middles
+Three jars side by side are "the leftmost jar", "the middle jar" and "the rightmost jar". An object is the middle one if exactly three or five objects fit the rest of the phrase, all have the measure, no two tie, and as many come before it as after. Of exactly three or five rows, the central one is "the middle row", and likewise for columns. Any other count keeps its ordinals, as in "the fourth jar from the left" of seven.
+
+A scale's `middle` is its word for this. "Level" and "across" share "middle". The others have none, and nor do your own, unless you give one. Give "size" the word "medium", and you get "the medium cup".
+
+A listener isn't told which scale a shared word is about. So if one jar is in the middle by level and another across, neither is "the middle jar". A middle is a comparison, and gives way as one does, so there's no "middle jar" by position while a jar has the attribute "middle".
+
 ## What's proved, and what isn't
 The proofs start from a scene as the package has read it, and stop at a description, before it's put into words. They cover calls that return: indexes and arithmetic are checked at run time, and the search isn't proved to end.
 
 **Proved.** Whatever `describe` or `mention` returns, apart from a pronoun, is the wording of a description of the object whose id you gave. Of that description, and of each landmark's:
 - It fits its object and no other. A comparison or an ordinal has a measure for every rival, and no tie at or before the object's place. A row has the place that it's named by, among the objects that fit the noun and its landmarks, and a corner has only the object in it. This rests on a check of each proposal, which runs on every call.
+- A middle is one of three or five objects that fit the rest. All have the measure, no two tie, and as many come before it as after. No scale that shares the word has another of them in the middle. The middle row has one row on each side, or two. This rests on the same check.
 - Its rows and columns are real ones: any two objects in one tie, no two in different ones do, and there are at least two of them, and fewer than there are objects. No noun has both a row or a corner and an indefinite landmark.
 - Without any one of its attributes, landmarks, rows or columns, or its comparison, corner or "other", it would no longer identify its object, or else what's left would have a second reading. Finding those readings is only tested, and so is that the package never overlooks rows that a shorter phrase could count.
 - No chain of landmarks leads back to the object that it started from, and no landmark is described by "other" or by an indefinite such as "on a table".
@@ -104,16 +113,16 @@ And of the calls themselves:
 - A conversation remembers its latest `memory` turns, and a `mention` that fails leaves it as it was.
 
 **Only tested:**
-- Reading your objects into a scene, apart from their ids. That includes which scenes are refused, sorting attributes by your preference, converses, and which words count as the same.
+- Reading your objects into a scene, apart from their ids. That includes which scenes are refused, sorting attributes by your preference, converses, which words count as the same, and which scales share one.
 - Whether one word or relation is true of an object, whether two measures differ, and which comes first. The proofs take the code's word for these.
-- The English wording, and that two objects never get the same text. Each phrase is also read back at run time, to find a comparison, row, corner, "other" or relation that could be taken another way.
-- That ambiguity isn't reported when a landmark, a comparison, a row, a corner or "other" would have done, as for an object that's alone in its place in a grid. Also that "the other box" is said where it could be.
-- Which of several phrases is chosen, and which end a row is counted from.
+- The English wording, and that two objects never get the same text. Also that "the middle row" means the same objects by each scale that has both words. Each phrase is also read back at run time, to find a comparison, row, corner, "other" or relation that could be taken another way.
+- That ambiguity isn't reported when a landmark, a comparison, a row, a corner or "other" would have done, as for an object that's alone in its place in a grid. Also that "the other box" is said where it could be, and that middles make no object ambiguous.
+- Which of several phrases is chosen, which end a row is counted from, and that "middle" is said in place of an ordinal where it could be.
 - That the object needs all that's said of its landmarks, so that "on the red table" isn't said where "on a table" would do. Nor is "the cup by the top red box", if "the cup by the top box" finds the same cup by way of another box. That box then gets its own kind and preferred attributes where it can. A landmark's row goes in the same way.
 - Which attributes are kept within those first few, or beside a landmark or a comparison.
 - Which landmarks count as mentioned, and when a phrase is `TooLong`.
 
-Besides examples, there are three main kinds of random test. In one, an independent listener reads each phrase's text and has to find the object, in conversations with notes, pronouns, tolerances, preferences, grids and changing scenes. It knows only single, distinct words. The second builds objects out of the words of other objects' phrases, and checks that no two get the same text, however their words were typed, and that rows and corners make no object ambiguous. The third gives objects attributes such as "top" and "other", and checks which phrases give way.
+Besides examples, there are three main kinds of random test. In one, an independent listener reads each phrase's text and has to find the object, in conversations with notes, pronouns, tolerances, preferences, grids and changing scenes. It knows only single, distinct words. The second builds objects out of the words of other objects' phrases, and checks that no two get the same text, however their words were typed, and that rows, corners and middles make no object ambiguous. The third gives objects attributes such as "top", "middle" and "other", and checks which phrases give way.
 
 ## Speed
 With 100 objects that have a few relations each, a phrase takes a few milliseconds, and with 10,000 unrelated objects it takes about 2 ms. Networks of lookalikes are slower: about 0.02 s for a chain of 1,000, and 2 s for a chain of 10,000. A measured row of lookalikes that are all "near" each other takes 0.03 s for 100, and 9 s for 1,000. The slowest scene of 100 that we've found takes 2 s, and has ties that only dozens of landmarks can break. The search goes again for each comparison that gives way, so a chain of 300 landmarks that each lose "top" takes about 6 s.
