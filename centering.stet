@@ -78,7 +78,7 @@ pub fn precedence(scene: Scene, description: Description) -> (Int, Int, Bool) {
   match description.rank {
     some(:nth(place)) => (place.number, place.direction.scale, false)
     some(:middle(middle)) => {
-      objects = description.fitting(scene.things)
+      objects = description.first_fitting(scene.things)
       direction = middle.directions.first_where(
         each => middles.along(scene.things, objects, each) is not none
       ) else panic("it has been checked")

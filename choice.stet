@@ -148,7 +148,7 @@ pub fn with_plainest_landmarks(
     and suits(result, scene, request)
     and follows_preference(result, scene)
 
-  var plainest = with_plainest_middles(scene, description, request)
+  var plainest = description
   while with_plainer_landmark(scene, plan, plainest, request) is some(plainer) {
     plainest = with_plainest_middles(scene, shortest_form(scene, plainer, request), request)
   }
@@ -156,7 +156,11 @@ pub fn with_plainest_landmarks(
   plainest
 }
 
-fn with_plainest_middles(scene: Scene, description: Description, request: Request) -> Description {
+pub fn with_plainest_middles(
+  scene: Scene,
+  description: Description,
+  request: Request,
+) -> Description {
   proved require description.is_just_enough(scene)
     and suits(description, scene, request)
     and follows_preference(description, scene)

@@ -154,14 +154,15 @@ pub fn Description.rivals(self, things: [Thing]) -> List<Int> {
   rivals
 }
 
-// Returns all the objects that it fits.
-pub fn Description.fitting(self, things: [Thing]) -> List<Int> {
+// Returns the objects that it fits. It stops at six, which is too many to have a middle.
+pub fn Description.first_fitting(self, things: [Thing]) -> List<Int> {
   claim every at in result { 0 <= at < things.size }
-  claim every at, thing in things { result.has(at) == @fits(thing) }
+  claim result.size == 6 or every at, thing in things { result.has(at) == @fits(thing) }
 
   var fitting = List<Int>()
   for at, thing in things {
     if @fits(thing) { fitting.push(at) }
+    if fitting.size == 6 { break }
   }
 
   fitting
@@ -180,7 +181,7 @@ spec fn Description.leaves_only_object(self, things: [Thing]) -> Bool {
   match @rank {
     none => every at, thing in things { at == @object or not @fits(thing) }
     some(:nth(place)) => @has_place(things, place)
-    some(:middle(middle)) => middle.among(things, @fitting(things)) == @object
+    some(:middle(middle)) => middle.among(things, @first_fitting(things)) == @object
     some(:corner(one, other)) => @has_corner(things, one, other)
   }
 }
@@ -250,7 +251,10 @@ fn Description.rules_out_rivals(self, things: [Thing]) -> Bool {
 
   if not @fits(things[@object]) { return false }
   if @rank is some(:nth(place)) { return @place(things, place.direction) == place.number }
-  if @rank is some(:middle(middle)) { return middle.among(things, @fitting(things)) == @object }
+  if @rank is some(:middle(middle)) {
+    return middle.among(things, @first_fitting(things)) == @object
+  }
+
   if @rank is some(:corner(one, other)) { return @alone_in_corner(things, one, other) == @object }
   for at, rival in things {
     if at != @object and @fits(rival) { return false }
@@ -261,7 +265,7 @@ fn Description.rules_out_rivals(self, things: [Thing]) -> Bool {
 
 // Returns the only object that it could single out, whichever was intended.
 pub fn Description.candidate(self, things: [Thing]) -> Int? {
-  if @rank is some(:middle(middle)) { return middle.among(things, @fitting(things)) }
+  if @rank is some(:middle(middle)) { return middle.among(things, @first_fitting(things)) }
   if @rank is some(:corner(one, other)) { return @alone_in_corner(things, one, other) }
   place: Place? = if @rank is some(:nth(given)) { given } else { none }
   var fitting = List<(F64, Int)>()

@@ -103,7 +103,7 @@ proof fn gap_widens_both_ways(direction: Direction, lower: F64, low: F64, high: 
 pub proof fn the_middle_is_in_the_middle(said: Description, things: [Thing], middle: Middle) {
   require said.identifies(things) and identical(said.rank, some(Rank.middle(middle)))
 
-  spec fitting = said.fitting(things)
+  spec fitting = said.first_fitting(things)
   claim every at, thing in things { fitting.has(at) == said.fits(thing) }
   claim any direction in middle.directions {
     middles.is_middle(things, fitting, direction, said.object)

@@ -243,11 +243,13 @@ fn clear_plan(scene: Scene, landmarks: Plan, main: Description, request: Request
     invariant asked.target == request.target and identical(asked.mentioned, request.mentioned)
 
     var plan = landmarks
-    plan.settle(choice.with_plainest_landmarks(scene, landmarks, main, asked))
+    centered = choice.with_plainest_middles(scene, main, asked)
+    plan.settle(choice.with_plainest_landmarks(scene, landmarks, centered, asked))
     pieces = english.phrase(scene, plan, main.object)
     part = scene.lexicon.misheard(scene.things, pieces) else return plan
 
-    // Only a plainer landmark can be avoided, so any other part is misheard a second time.
+    // Only a plainer landmark or middle can be avoided, so any other part is misheard a second
+    // time.
     if asked.avoided.has(part) { return none }
     asked.avoided.push(part)
     asked.may_use_middles = false  // It may have been misheard only beside a new middle.
