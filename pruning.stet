@@ -97,7 +97,11 @@ fn shortened(scene: Scene, plan: Plan, request: Request) -> Plan? {
   }
 
   for strike in strikes(scene, plan, request.target, request) {
-    landmarks = plan_of(easiest_first(named_entries(plan, request.target) + strike.landmarks))
+    entries = named_entries(plan, request.target) + strike.landmarks
+
+    // Both the old landmarks and the new ones keep the rules.
+    prove every entry in entries { is_good_landmark(entry.description, scene, request) }
+    landmarks = plan_of(easiest_first(entries))
     main = strike.main.trimmed(scene, is_careful: true)
     if clear_plan(scene, landmarks, main, request) is some(shorter) { return shorter }
   }

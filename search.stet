@@ -28,6 +28,7 @@ pub fn plan_for(scene: Scene, request: Request) -> Plan? {
   target = request.target
   var known = Plan(), depth = if scene.has_lines() { 0 } else { scene.things.size }
   loop {
+    // What's known may be returned, or added to by the next search.
     invariant is_sound(known, scene, request)
 
     reach = Reach(scene, target, depth, known)
