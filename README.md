@@ -95,31 +95,35 @@ A scale's `middle` is its word for this. "Level" and "across" share "middle". Th
 A listener isn't told which scale a shared word is about. So if one jar is in the middle by level and another across, neither is "the middle jar". A middle is a comparison, and gives way as one does, so there's no "middle jar" by position while a jar has the attribute "middle".
 
 ## What's proved, and what isn't
-The proofs start from a scene as the package has read it, and stop at a description, before it's put into words. They cover calls that return: indexes and arithmetic are checked at run time, and the search isn't proved to end.
+The proofs start from a scene as the package has read it, and stop at a description, before it's put into words. They don't rule out a panic, or a search that never ends. REVIEWS.md lists the known bugs.
 
-**Proved.** Whatever `describe` or `mention` returns, apart from a pronoun, is the wording of a description of the object whose id you gave. Of that description, and of each landmark's:
-- It fits its object and no other. A comparison or an ordinal has a measure for every rival, and no tie at or before the object's place. A row has the place that it's named by, among the objects that fit the noun and its landmarks, and a corner has only the object in it. This rests on a check of each proposal, which runs on every call.
-- A middle is one of three or five objects that fit the rest. All have the measure, no two tie, and as many come before it as after. No scale that shares the word has another of them in the middle. The middle row has one row on each side, or two. This rests on the same check.
-- Its rows and columns are real ones: any two objects in one tie, no two in different ones do, and there are at least two of them, and fewer than there are objects. No noun has both a row or a corner and an indefinite landmark.
-- Without any one of its attributes, landmarks, rows or columns, or its comparison, corner or "other", it would no longer identify its object, or else what's left would have a second reading. Finding those readings is only tested, and so is that the package never overlooks rows that a shorter phrase could count.
-- No chain of landmarks leads back to the object that it started from, and no landmark is described by "other" or by an indefinite such as "on a table".
-- It has its object's kind. If the first few attributes in order of preference would be enough, it has no later attribute, landmark, comparison, row or corner. For landmarks, these two are only tested if the object could have been given a phrase like "the cup by the top red box", below.
-- "The other box" wasn't named in a remembered turn, every other box was, and there is another box. With a row or more words, that's among the boxes that they fit.
+**Proved.** Whatever `describe` or `mention` returns, apart from a pronoun, is the wording of a description of the object whose id you gave. These rules hold for that description, and for each landmark's. The first three are checked on every call, and the proof is that only a description that passes is used.
+- It fits its object and no other. A comparison or an ordinal has a measure for every rival, and no tie at or before the object's place. A corner has only the object in it.
+- A middle is one of three or five objects that fit the rest. All have the measure, no two tie, and as many come before it as after.
+- The middle row has exactly one row on each side, or exactly two.
+- Any two objects in a row tie, and no two in different rows do. There are at least two rows, and fewer rows than objects. The same goes for columns.
+- A row, a column or a corner is never joined to an indefinite landmark, such as "on a table".
+- No part is wasted. Without any one attribute, landmark, row, column, comparison, corner or "other", it would no longer identify its object, or could be misheard.
+- No chain of landmarks leads back to the object that it started from, though a landmark's comparison or row may count that object. No landmark is described by "other" or by an indefinite landmark.
+- It uses its object's kind. If the first few attributes in order of preference would be enough, it has no later attribute, landmark, comparison, row or corner. For landmarks, this is only tested where they could be shortened, as described below.
+- "The other box" doesn't count as mentioned in a remembered turn, every other box does, and there is another box. With a row or more words, that's among the boxes that they fit.
 
-And of the calls themselves:
+These hold for the calls themselves:
 - `NotInView` is reported just when no object has the id.
-- An object whose kind and attributes set it apart always gets a phrase. `Ambiguous` lists every lookalike, at least one, and no other object in the scene.
+- An object always gets a phrase if it has no lookalike, which is another object with its kind and all of its attributes. `Ambiguous` lists every lookalike, at least one, and no other object in the scene.
 - `mention` takes the object's pronoun just when it has one and was the subject of the last remembered turn. That's the object of a `mention`, or the only id in a `note`.
 - A conversation remembers its latest `memory` turns, and a `mention` that fails leaves it as it was.
 
 **Only tested:**
-- Reading your objects into a scene, apart from their ids. That includes which scenes are refused, sorting attributes by your preference, converses, which words count as the same, and which scales share one.
+- Reading your objects into a scene, apart from their ids. That includes which scenes are refused, sorting attributes by your preference, converses, and which words count as the same.
 - Whether one word or relation is true of an object, whether two measures differ, and which comes first. The proofs take the code's word for these.
-- The English wording, and that two objects never get the same text. Also that "the middle row" means the same objects by each scale that has both words. Each phrase is also read back at run time, to find a comparison, row, corner, "other" or relation that could be taken another way.
+- That a description uses your scale's own words and tolerance. Also that "the middle jar" or "the middle row" can't mean other objects by another scale that shares those words.
+- Counting rows and columns, for corners too: which objects they're counted among, that "the third row" is the third, and that no rows are overlooked.
+- The English wording, and that two objects never get the same text. Each phrase is read back at run time to find words that could be misheard, but it isn't proved that all are found.
 - That ambiguity isn't reported when a landmark, a comparison, a row, a corner or "other" would have done, as for an object that's alone in its place in a grid. Also that "the other box" is said where it could be, and that middles make no object ambiguous.
 - Which of several phrases is chosen, which end a row is counted from, and that "middle" is said in place of an ordinal where it could be.
-- That the object needs all that's said of its landmarks, so that "on the red table" isn't said where "on a table" would do. Nor is "the cup by the top red box", if "the cup by the top box" finds the same cup by way of another box. That box then gets its own kind and preferred attributes where it can. A landmark's row goes in the same way.
-- Which attributes are kept within those first few, or beside a landmark or a comparison.
+- Shortening landmarks to what the whole phrase needs. "On the red table" isn't said where "on a table" would do. Nor is "the cup by the top red box", if "the cup by the top box" finds the same cup by way of another box. That box then gets its own kind and preferred attributes where it can. A landmark's row goes in the same way.
+- Which of the first few preferred attributes are kept, and which are kept beside a landmark or a comparison.
 - Which landmarks count as mentioned, and when a phrase is `TooLong`.
 
 Besides examples, there are three main kinds of random test. In one, an independent listener reads each phrase's text and has to find the object, in conversations with notes, pronouns, tolerances, preferences, grids and changing scenes. It knows only single, distinct words. The second builds objects out of the words of other objects' phrases, and checks that no two get the same text, however their words were typed, and that rows, corners and middles make no object ambiguous. The third gives objects attributes such as "top", "middle" and "other", and checks which phrases give way.
