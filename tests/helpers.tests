@@ -1,9 +1,18 @@
-import refer { Object, Scene, Vocabulary, describe }
+import refer { Conversation, Object, Scene, Vocabulary, describe }
 
 // Returns a phrase for each object, with "?" for one that's ambiguous.
 pub fn phrases(objects: [Object], vocabulary: Vocabulary = Vocabulary {}) -> List<Text> {
   scene = Scene(objects, vocabulary)
   objects.map(object => describe(scene, object.id) catch refer.Ambiguous(_) { "?" })
+}
+
+// Likewise, but returns what each would be called next in a conversation.
+pub fn next_phrases(objects: [Object], conversation: Conversation) -> List<Text> {
+  scene = Scene(objects)
+  objects.map(object => {
+    var branch = copy conversation
+    branch.mention(scene, object.id) catch refer.Ambiguous(_) { "?" }
+  })
 }
 
 // Makes an object from its words, such as "large red box", of which the last is its kind.

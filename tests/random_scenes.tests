@@ -2,7 +2,7 @@
 
 import random { Rng }
 import refer { Ambiguous, Conversation, NotInView, Object, Scene, TooLong, Vocabulary }
-import ./helpers { hard_to_name, placed }
+import ./helpers { hard_to_name, next_phrases, placed }
 import ./listener { Comparison, Heard, Listener, Part, hear, is_related }
 
 // Each is a name and its words. An object may have two colors, and "gold" has two names.
@@ -542,14 +542,6 @@ test "nor is a landmark's row, or a landmark that its row is counted by" (seed: 
       check_landmarks_are_needed(Listener { objects }, hear(phrase))
     }
   }
-}
-
-fn next_phrases(objects: [Object], conversation: Conversation) -> List<Text> {
-  scene = Scene(objects)
-  objects.map(object => {
-    var branch = copy conversation
-    branch.mention(scene, object.id) catch Ambiguous(_) { "?" }
-  })
 }
 
 test "an object of another kind changes no phrase, whatever attributes it has" (seed: u64) {

@@ -294,7 +294,7 @@ test "a limit changes nothing for a phrase that's within it, or an object that h
 const invisibles: List<Text> = ["\u{0}", "\u{ad}", "\u{200b}", "\u{200e}", "\u{fe0f}", "\u{feff}"]
 
 // Writes a term in another way that reads the same.
-fn disguised(term: Str, edit rng: Rng) -> Text {
+pub fn disguised(term: Str, edit rng: Rng) -> Text {
   var text = ""
   for char in term.chars {
     if rng.chance(0.1) { text.add(invisibles[rng.below(invisibles.size)]) }
