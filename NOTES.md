@@ -12,6 +12,7 @@
 5. Attributes are chosen in my order of preference, and landmarks, comparisons, ordinals, rows and corners come in only when attributes aren't enough. If a landmark can't both follow this and be rid of a needless attribute, the attribute goes.
 6. "It" is only ever the object that was just spoken of, and "the other box" is the only box that wasn't mentioned recently. With a row, it's the only one in that row.
 7. Whatever is called the middle has as many on one side as on the other.
+8. A scene that's accepted never crashes my program, and repeating one of an object's nouns changes no answer.
 
 ## Other rules
 - A landmark's own "the" fits exactly one object. With two tables in view, it's "the bowl on a table" and never "the bowl on the table", even if only one bowl is on a table.

@@ -64,7 +64,7 @@ internal data KindRelation { relation: Text, kind: Text }
 internal data Thing {
   id: Text,
   kind: Text,
-  also: List<Text>,
+  also: List<Text>,  // These differ from the kind and each other, or it would be counted twice.
   article: Text?,
   pronoun: Text?,
   adjectives: List<Adjective>,
@@ -193,10 +193,11 @@ pub fn Scene.new(objects: [Object], vocabulary: Vocabulary = Vocabulary {}) -> S
   for position, object in objects {
     invariant things.size == position and every at, thing in things { thing.id == objects[at].id }
 
+    kind = spellings.standard(:noun, object.kind, object.id)
     things.push(Thing {
       id: object.id,
-      kind: spellings.standard(:noun, object.kind, object.id),
-      also: object.also.map(noun => spellings.standard(:noun, noun, object.id)),
+      kind,
+      also: other_nouns(object, kind, edit spellings),
       article: object.article.map(word => as_said(word, object.id)),
       pronoun: object.pronoun.map(word => as_said(word, object.id)),
       adjectives: adjectives_of(object, vocabulary, edit spellings),
@@ -223,6 +224,16 @@ internal fn Scene.axes_for(self, noun: Text) -> [Axis] { @axes.get(noun) else re
 
 internal fn Scene.ids_of(self, objects: [Int]) -> List<Text> {
   objects.map(object => @things[object].id)
+}
+
+fn other_nouns(object: Object, kind: Text, edit spellings: Spellings) -> List<Text> {
+  var nouns = List<Text>()
+  for given in object.also {
+    noun = spellings.standard(:noun, given, object.id)
+    if noun != kind { nouns.push_unique(noun) }
+  }
+
+  nouns
 }
 
 fn adjectives_of(
