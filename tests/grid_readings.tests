@@ -76,3 +76,34 @@ test "an object keeps its only landmark though the relation is misheard beside a
   expect phrases(boxes + cups + called(["cup on the top left box"]))[4]
     == "the cup on the second largest box"
 }
+
+// Returns lockers, of which the three columns on the right are near a door, and four keys.
+fn keys_in_lockers() -> List<Object> {
+  var lockers = grid("locker", 3, 5)
+  for at, edit locker in lockers {
+    if at % 5 >= 2 { locker.relations = [("near", "door")] }
+  }
+
+  lockers + [
+    object("door", "door"),
+    object("a", "key", [("in", "2,3"), ("near", "door")]),
+    object("b", "key", [("in", "2,3")]),
+    object("c", "key", [("in", "2,4"), ("near", "door")]),
+    object("d", "key", [("in", "1,5"), ("near", "door")]),
+  ]
+}
+
+test "after a landmark's row, it's plain which noun a second landmark belongs to" {
+  objects = keys_in_lockers()
+  expect phrases(objects)[16..] == [
+    "the key that is both in the middle locker in the middle row and near the door",
+    "?",
+    "the key in the second locker from the right in the middle row",
+    "the key in the bottom right locker",
+  ]
+
+  var vocabulary = Vocabulary {}
+  vocabulary.scales[2].line = none
+  expect phrases(objects, vocabulary)[16]
+    == "the key that is both in the middle locker in the middle column and near the door"
+}
