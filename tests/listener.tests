@@ -114,7 +114,14 @@ fn Words.locations(edit self, is_outermost: Bool) -> List<Part> {
     if @eat("and") { parts.push(@location()) }
   }
 
+  // What follows a landmark's own row or landmark could be about that landmark too.
+  expect is_marked or not parts[..parts.size - 1].any(part => says_where_landmark_is(part))
   parts
+}
+
+fn says_where_landmark_is(location: Part) -> Bool {
+  location is :the(_, landmark)
+    and landmark.parts.any(part => part is :line(_) | :middle_line(_) | :the(_, _) | :a(_, _))
 }
 
 fn Words.location(edit self) -> Part {

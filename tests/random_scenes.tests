@@ -2,7 +2,7 @@
 
 import random { Rng }
 import refer { Ambiguous, Conversation, NotInView, Object, Scene, TooLong, Vocabulary }
-import ./helpers { hard_to_name, next_phrases, placed }
+import ./helpers { grid, hard_to_name, next_phrases, placed }
 import ./listener { Comparison, Heard, Listener, Part, hear, is_related }
 
 // Each is a name and its words. An object may have two colors, and "gold" has two names.
@@ -457,6 +457,26 @@ test "an object that needs several landmarks says no more of them than it has to
   for target in objects[landmarks.size..] {
     var conversation = Conversation()
     _ = check_description(edit conversation, scene, Listener { objects }, target, [], 100)
+  }
+}
+
+test "it's plain which noun each landmark belongs to, among landmarks that need their rows" (
+  seed: u64,
+) {
+  var rng = random.new(seed)
+  boxes = grid("box", 2 + rng.below(3), 3 + rng.below(2))
+  landmarks = rng.sample(boxes, 3)
+  cups = List.filled_by(8, at => Object {
+    id: "cup {at}",
+    kind: "cup",
+    relations: rng.sample(landmarks, 1 + rng.below(2)).map(to => ("on", to.id)),
+  })
+
+  objects = boxes + cups + tier("lamp", cups, edit rng)
+  scene = Scene(objects)
+  for target in objects[boxes.size..] {
+    phrase = refer.describe(scene, target.id) catch Ambiguous(_) { continue }
+    expect check_phrase(Listener { objects }, hear(phrase), [])[0] == target.id
   }
 }
 
