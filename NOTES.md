@@ -5,7 +5,7 @@
 - What if a scale's word for its middle is also a word for some scale's end? We give it to the end, even of a later scale, so that scenes keep their phrases. That middle is then not named.
 
 ## Rules that must always hold
-1. A phrase fits the object that I asked about and no other, and so does each "the …" inside it. Whoever counts rows and columns as README.md says arrives at that object. Two objects are never described by the same text, whatever words I use.
+1. A phrase fits the object that I asked about and no other, and so does each "the …" inside it. It leaves no doubt which noun a landmark belongs to. Whoever counts rows and columns as README.md says arrives at that object. Two objects are never described by the same text, whatever words I use.
 2. I'm told that an object is ambiguous only when no phrase that the package can form singles it out. No object is refused because of a second reading, as attributes and a noun, that nothing in view has. Where the objects with its noun form rows and columns, an object that's alone in its place is never ambiguous, unless words give way. An object that has a phrase without rows and corners is never ambiguous because of them, and the same goes for middles.
 3. No word is wasted: without any one attribute, landmark, row, column, corner, comparison or "other", the phrase would no longer identify the object. An attribute may stay only to rule out a second reading. An attribute, a row or a column, at any depth, is needless if without it each "the" still fits exactly one object, no landmark is described by way of the object, and the whole phrase fits only the object. It makes no difference that the shorter words name another landmark. No object becomes ambiguous for this.
 4. A landmark is never described by way of the object being described, however long the chain of landmarks.
@@ -42,5 +42,5 @@
 - A definite landmark counts as mentioned for "other", but is never what "it" means. An indefinite one doesn't count.
 - A `pronoun` is said as given, even if it sounds like another object's phrase.
 - After a `note` of several objects, or of none, nothing is "it". An id that's given twice counts as several.
-- Where a second landmark could belong to either of two nouns, the phrase says "that is both … and …".
+- Where a second landmark could belong to either of two nouns, the phrase says "that is both … and …". That's after a landmark's own landmark, row or other line. A landmark that has a landmark comes last, and in a list of three or more, one that has a line comes after the plain ones.
 - `max_landmarks` is there because a phrase can double in length with each level of landmarks. A low one doesn't make the package look for another phrase: with 0, "the box tied to the lamp" is `TooLong`, even if "the fourth box from the left" would do. An indefinite landmark doesn't count. A draft that's over both the limit and 100 is refused without asking whether it would give way to a shorter one.

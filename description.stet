@@ -58,6 +58,10 @@ pub fn Description.landmarks(self) -> List<Int> {
   @details.filter_map(detail => if detail is :landmark(_, landmark) { landmark } else { none })
 }
 
+pub fn Description.locations(self) -> List<Detail> {
+  @details.filter(detail => detail is :landmark(_, _) | :indefinite(_, _))
+}
+
 pub fn Description.adjectives(self) -> List<Adjective> {
   @details.filter_map(detail => if detail is :adjective(adjective) { adjective } else { none })
 }

@@ -76,15 +76,17 @@ fn add_description(
   pieces.append(before_locations(scene, description))
 
   // In "the cup on the table by the door and near the lamp", either the cup or the table could be
-  // near the lamp. So nested locations go last, and where there's still doubt, "that is both" marks
-  // the noun that has several.
-  locations = description.details
-    .filter(detail => detail is :landmark(_, _) | :indefinite(_, _))
-    .sorted_by(location => is_nested(plan, location))
-  is_in_doubt = is_landmark or locations.count(location => is_nested(plan, location)) > 1
+  // near the lamp, and likewise after "the table in the top row". Where their order leaves such a
+  // doubt, "that is both" marks the noun that has several locations.
+  var locations = description.locations()
+  count = locations.size
+  locations.sort_by(location => lateness(plan, location, count))
+  is_in_doubt = is_landmark
+    or (locations.find_where(location => says_where(plan, location)) is some(first)
+      and first < count - 1)
   for at, location in locations {
     part = Part.detail(object, location)
-    if joiner(at, locations.size, is_in_doubt) is some(text) {
+    if joiner(at, count, is_in_doubt) is some(text) {
       pieces.push(Piece { text, class: :joiner, part })
     }
 
@@ -103,10 +105,18 @@ fn add_description(
   }
 }
 
-// Whether a location's landmark has a location of its own.
-fn is_nested(plan: Plan, location: Detail) -> Bool {
-  location is :landmark(_, landmark)
-    and not plan.entries[landmark].description.landmarks().is_empty()
+// Of a noun's `count` locations, those with a higher number are said later. A landmark's own
+// landmarks go last. Its row may stay first in a pair, since "both" shows that another will follow.
+fn lateness(plan: Plan, location: Detail, count: Int) -> Int {
+  :landmark(_, landmark) = location else return 0
+  if not plan.entries[landmark].description.landmarks().is_empty() { return 2 }
+  if count > 2 and says_where(plan, location) { 1 } else { 0 }
+}
+
+// Whether a location's landmark has a landmark or a line of its own.
+fn says_where(plan: Plan, location: Detail) -> Bool {
+  :landmark(_, landmark) = location else return false
+  plan.entries[landmark].description.details.any(detail => detail is :landmark(_, _) | :line(_))
 }
 
 // Returns what goes before the location at this position in a list of them.

@@ -107,3 +107,17 @@ test "after a landmark's row, it's plain which noun a second landmark belongs to
   expect phrases(objects, vocabulary)[16]
     == "the key that is both in the middle locker in the middle column and near the door"
 }
+
+test "a pair that was already marked keeps its order" {
+  tags = [object("x", "tag", [("on", "a")]), object("y", "tag", [("on", "b")])]
+  expect phrases(keys_in_lockers() + tags)[20]
+    == "the tag on the key that is both in the middle locker in the middle row and near the door"
+}
+
+test "in a longer list, a landmark that has a row comes after the plain ones" {
+  var objects = keys_in_lockers() + [object("ring", "ring")]
+  objects.push(Object { ..objects[16], id: "e" })
+  for edit key in objects[16..20] { key.relations.push(("on", "ring")) }
+  expect phrases(objects)[16]
+    == "the key near the door, on the ring and in the middle locker in the middle row"
+}
