@@ -1,5 +1,6 @@
 // Checks scenes in which one compound word leads to another.
 
+import random { Rng }
 import refer { Ambiguous, Object, Scene, describe }
 import ./helpers { phrases }
 
@@ -21,4 +22,78 @@ test "a dark red wine is a red wine, once the scene makes it red" {
   scene = Scene(["red wine", "dark red,wine", "dark,red,box"].map(from_terms))
   expect describe(scene, "red wine") fails Ambiguous { lookalikes: ["dark red,wine"], .. }
   expect describe(scene, "dark red,wine") == "the dark red wine"
+}
+
+// A slow, plain model follows. It keeps all of an object's terms in one list, where a noun ends in
+// a full stop.
+type Terms = List<Text>
+
+const long_name: List<Text> = ["very", "dark", "red", "wine", "glass"]
+
+// Returns each run of up to `most` neighboring words in the long name.
+fn runs(most: Int) -> List<Text> {
+  var found = List<Text>()
+  for start in 0..long_name.size {
+    for end in start + 1..=min(start + most, long_name.size) {
+      found.push(long_name[start..end].join(" "))
+    }
+  }
+
+  found
+}
+
+// Returns each way to put some words together from these terms.
+fn ways_to_say(words: Str, terms: Terms) -> List<Terms> {
+  var ways = List<Terms>()
+  for term in terms {
+    if term == words { ways.push([term]) }
+    rest = words.strip_prefix("{term} ") else continue
+    ways.append(ways_to_say(rest, terms).map(way => [term] + way))
+  }
+
+  ways
+}
+
+// Objects that have the same words share each other's ways to say them, until nothing changes.
+fn equated(objects: [Object]) -> List<Terms> {
+  var all = objects.map(object => object.attributes.map(each => each.1) + ["{object.kind}."])
+  loop {
+    before = all.sum(terms => terms.size)
+    for words in runs(long_name.size).flat_map(run => [run, "{run}."]) {
+      shared = all.flat_map(terms => ways_to_say(words, terms)).flat_map(way => way)
+      for edit terms in all {
+        if ways_to_say(words, terms).is_empty() { continue }
+        for term in shared { terms.push_unique(term) }
+      }
+    }
+
+    if all.sum(terms => terms.size) == before { return all }
+  }
+}
+
+fn random_objects(edit rng: Rng) -> List<Object> {
+  kinds: List<Text> = ["glass", "wine glass", "red wine glass", "wine", "red wine"]
+  List.filled_by(3 + rng.below(5), at => Object {
+    id: "{at}",
+    kind: kinds[rng.below(kinds.size)],
+    attributes: rng.sample(runs(2), rng.below(4)).map(run => ("look", run)),
+  })
+}
+
+test "words count as the same through any number of steps, however they're split" (seed: u64) {
+  var rng = random.new(seed)
+  for _ in 0..5 {
+    objects = random_objects(edit rng)
+    (scene, all) = (Scene(objects), equated(objects))
+    for at, target in objects {
+      given = target.attributes.map(each => each.1) + ["{target.kind}."]
+      phrase = describe(scene, target.id) catch Ambiguous(report) {
+        expect report.lookalikes.size + 1 == all.count(terms => given.all(term => terms.has(term)))
+        continue
+      }
+
+      words = "{phrase.trim_prefix("the ")}."
+      for other, terms in all { expect ways_to_say(words, terms).is_empty() == (other != at) }
+    }
+  }
 }
