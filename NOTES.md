@@ -5,7 +5,7 @@
 - What if a scale's word for its middle is also a word for some scale's end? We give it to the end, even of a later scale, so that scenes keep their phrases. That middle is then not named.
 
 ## Rules that must always hold
-1. A phrase fits the object that I asked about and no other, and so does each "the …" inside it. It leaves no doubt which noun a landmark belongs to. Whoever counts rows and columns as README.md says arrives at that object. Two objects are never described by the same text, whatever words I use.
+1. A phrase fits the object that I asked about and no other, however I split its words between nouns and attributes, and so does each "the …" inside it. It leaves no doubt which noun a landmark belongs to. Whoever counts rows and columns as README.md says arrives at that object. Two objects are never described by the same text, whatever words I use.
 2. I'm told that an object is ambiguous only when no phrase that the package can form singles it out. No object is refused because of a second reading, as attributes and a noun, that nothing in view has. Where the objects with its noun form rows and columns, an object that's alone in its place is never ambiguous, unless words give way. An object that has a phrase without rows and corners is never ambiguous because of them, and the same goes for middles.
 3. No word is wasted: without any one attribute, landmark, row, column, corner, comparison or "other", the phrase would no longer identify the object. An attribute may stay only to rule out a second reading. An attribute, a row or a column, at any depth, is needless if without it each "the" still fits exactly one object, no landmark is described by way of the object, and the whole phrase fits only the object. It makes no difference that the shorter words name another landmark. No object becomes ambiguous for this.
 4. A landmark is never described by way of the object being described, however long the chain of landmarks.
@@ -34,7 +34,7 @@
 - Converses are followed all the way. If "under" and "below" both have the converse "above", a cat that's under a table is also below it.
 - An `article` of "the" is never used for one of several objects.
 - Words that differ only in case, spacing or invisible characters are one word. A noun is spelled as it first appeared among the nouns, and likewise an attribute or a relation. A word that has only invisible characters is blank. Letters that merely look alike, such as a Latin and a Cyrillic "a", differ. Ids, and the names of attributes and scales, are compared exactly.
-- A word fits an object whichever attribute it belongs to. If a scene has both "dark red" and an object that's "dark" and "red", they count as the same, and likewise for a noun such as "coffee cup", or a "red" "wine glass" and a "red wine" "glass".
+- A word fits an object whichever attribute it belongs to. If a scene has both "dark red" and an object that's "dark" and "red", they count as the same, and likewise for a noun such as "coffee cup", or a "red" "wine glass" and a "red wine" "glass". That goes through any number of steps: once a "coffee cup" counts as a "cup", a "paper" one is a "paper cup". Overlaps between words that are gained in this way count toward `max_overlaps`.
 - Where dropping an attribute names another landmark, that landmark gets its own phrase, so "by the top red box" may become "by the large old blue box". It keeps the words that were left, such as "the top box", only if no phrase of its own is found that's clear and has no needless attribute. As that last resort, it may be called by one of its `also` nouns. An attribute stays if the phrase that's left could be misheard.
 - A landmark's own landmark goes in that way only from a phrase that has a row or a corner. Any other keeps "the cup by the top box on the rug", even if "the top box" is another box that the cup is by.
 - Apart from such a landmark, an object is always called by its `kind`. Its `also` nouns, and words that it has only by sounding like another object, just make it a rival to others.

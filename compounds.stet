@@ -1,7 +1,8 @@
 // A "coffee cup" sounds the same as a "cup" with the attribute "coffee", "dark red" the same as
 // "dark" with "red", and a "red" "wine glass" the same as a "red wine" "glass". Where a scene has
 // both forms, each object that has one is given the other, so that two objects can't get the same
-// text by different routes.
+// text by different routes. What an object gains may make a new form: a "paper" "coffee cup" that
+// has become a "cup" sounds the same as a "paper cup". So this goes on until there's no new one.
 
 import ./scene { SceneError, Thing, have_same_ids }
 import ./spelling { sound_of }
@@ -15,27 +16,39 @@ type Wording = List<Term>
 // Two wordings that start alike. `lead` has the words that only the longer one has said so far.
 data Overlap { longer: Wording, shorter: Wording, lead: Text }
 
+// Each wording is filed under one of its terms, with a wording that sounds the same.
+type Twins = Map<Term, List<(Wording, Wording)>>
+
 pub fn equate(edit things: [Thing], max_overlaps: Size) {
   claim have_same_ids(things, old things)
 
-  // Each wording is filed under its last term, with one that sounds the same.
-  var twins = Map<Term, Set<(Wording, Wording)>>()
-  for (one, other) in same_sounding(things, max_overlaps) {
-    twins.get_or_insert(one[one.size - 1], Set()).add((one, other))
-    twins.get_or_insert(other[other.size - 1], Set()).add((other, one))
-  }
+  var glossary = Glossary(things), known = Set<(Wording, Wording)>(), twins: Twins = Map()
+  loop {
+    count_before = known.size
+    for (one, other) in same_sounding(things, glossary, max_overlaps) {
+      if not known.add((one, other)) { continue }
+      if one is [whole] { glossary.split_terms.add(whole) }
+      twins.get_or_insert(glossary.rarest(one), []).push((one, other))
+      twins.get_or_insert(glossary.rarest(other), []).push((other, one))
+    }
 
-  if twins.is_empty() { return }
-  for edit thing in things {
-    // A term that's added may complete another wording.
-    while missing_twin(thing, twins) is some(wording) { add(edit thing, wording) }
+    if known.size == count_before { return }
+    for at, edit thing in things {
+      // A term that's added may complete another wording.
+      while missing_term(thing, twins) is some(term) {
+        if term.is_noun { thing.also.push(term.text) } else { thing.implied_words.push(term.text) }
+        glossary.owners[term].push(at)
+      }
+    }
   }
 }
 
-fn missing_twin(thing: Thing, twins: Map<Term, Set<(Wording, Wording)>>) -> Wording? {
+fn missing_term(thing: Thing, twins: Twins) -> Term? {
   for term in terms_of(thing) {
     for (wording, twin) in twins.get(term) else continue {
-      if answers_to(thing, wording) and not answers_to(thing, twin) { return twin }
+      if answers_to(thing, wording) and first_lacking(thing, twin) is some(lacking) {
+        return lacking
+      }
     }
   }
 
@@ -44,11 +57,14 @@ fn missing_twin(thing: Thing, twins: Map<Term, Set<(Wording, Wording)>>) -> Word
 
 // Returns pairs of wordings that have the same words, where each is true of some object. It keeps
 // adding a term to the shorter of two wordings, until they end together.
-fn same_sounding(things: [Thing], max_overlaps: Size) -> List<(Wording, Wording)> {
+fn same_sounding(
+  things: [Thing],
+  glossary: Glossary,
+  max_overlaps: Size,
+) -> List<(Wording, Wording)> {
   claim terminates
   claim if succeeds { result.size <= max_overlaps }
 
-  glossary = Glossary(things)
   var pairs = List<(Wording, Wording)>(), overlaps = Deque<Overlap>(), allowed = max_overlaps
   for sound, terms in glossary.by_sound {
     for opening in openings_of(sound) {
@@ -69,8 +85,11 @@ fn same_sounding(things: [Thing], max_overlaps: Size) -> List<(Wording, Wording)
     longer = glossary.longer_than(lead)
     for sound in openings_of(lead) + [lead[..]] + longer.map(each => each[..]) {
       for term in glossary.by_sound.get(sound) else continue {
+        if sound.size > lead.size and glossary.are_both_split(overlap, term) { continue }
         grown = overlap.shorter + [term]
-        owner = glossary.owners[term].first_where(at => can_supply(things[at], grown)) else continue
+        owner = glossary.owners[glossary.rarest(grown)].first_where(
+          at => first_lacking(things[at], grown) is none
+        ) else continue
         if allowed == 0 { fail SceneError.too_many_overlaps(things[owner].id) }
         allowed -= 1
         if sound.size < lead.size {
@@ -96,6 +115,7 @@ type Glossary {
   owners: Map<Term, List<Int>> = Map(),
   by_sound: Map<Text, List<Term>> = Map(),
   by_first_word: Map<Text, List<Text>> = Map(),  // These are sounds.
+  split_terms: Set<Term> = Set(),  // These are known to sound like several shorter terms.
 }
 
 fn Glossary.new(things: [Thing]) -> Glossary {
@@ -113,6 +133,17 @@ fn Glossary.new(things: [Thing]) -> Glossary {
   }
 
   glossary
+}
+
+// Returns the term of a wording that the fewest objects have.
+fn Glossary.rarest(self, wording: Wording) -> Term {
+  wording.min_by(term => @owners[term].size) else panic("a wording has a term")
+}
+
+// Whether a term and the one that it would overlap are both split, so that their parts will do.
+// An object that gains "red white", "white blue" and so on could chain them in millions of ways.
+fn Glossary.are_both_split(self, overlap: Overlap, term: Term) -> Bool {
+  @split_terms.has(term) and @split_terms.has(overlap.longer[overlap.longer.size - 1])
 }
 
 // Returns the sounds that go on from some words.
@@ -139,21 +170,21 @@ fn terms_of(thing: Thing) -> List<Term> {
     + thing.nouns().map(noun => Term { text: noun, is_noun: true })
 }
 
-fn has_term(thing: Thing, term: Term) -> Bool {
-  if term.is_noun { thing.is_a(term.text) } else { thing.has_word(term.text) }
-}
-
-fn answers_to(thing: Thing, wording: Wording) -> Bool { wording.all(term => has_term(thing, term)) }
-
-// Whether an object has each term as many times as the wording does, which keeps wordings finite.
-fn can_supply(thing: Thing, wording: Wording) -> Bool {
-  terms = terms_of(thing)
-  wording.all(term => wording.count(each => each == term) <= terms.count(each => each == term))
-}
-
-fn add(edit thing: Thing, wording: Wording) {
-  for term in wording {
-    if has_term(thing, term) { continue }
-    if term.is_noun { thing.also.push(term.text) } else { thing.implied_words.push(term.text) }
+fn times_had(thing: Thing, term: Term) -> Int {
+  if term.is_noun {
+    return if thing.is_a(term.text) { 1 } else { 0 }
   }
+
+  thing.adjectives.count(adjective => adjective.word == term.text)
+    + thing.implied_words.count(word => word == term.text)
+}
+
+fn answers_to(thing: Thing, wording: Wording) -> Bool {
+  wording.all(term => times_had(thing, term) > 0)
+}
+
+// Returns a term that an object has fewer times than the wording does. Counting them keeps wordings
+// finite.
+fn first_lacking(thing: Thing, wording: Wording) -> read Term? {
+  wording.first_where(term => times_had(thing, term) < wording.count(each => each == term))
 }

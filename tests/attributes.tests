@@ -111,13 +111,10 @@ test "a word that an object gains can make it sound like a third object" {
 
 test "a word of an object's other noun makes it a rival, but isn't said of it" {
   mug = Object { id: "a", kind: "mug", also: ["coffee cup"] }
-  expect phrases([
-    mug,
-    object("b", "mug"),
-    object("c", "coffee cup"),
-    object("d", "cup"),
-    Object { id: "e", kind: "coffee mug" },
-  ]) == ["?", "?", "?", "?", "the coffee mug"]
+  objects = [mug, object("b", "mug"), object("c", "coffee cup"), object("d", "cup")]
+  expect phrases(objects) == ["?", "?", "?", "?"]
+  expect phrases(objects[..] + [Object { id: "e", kind: "coffee mug" }])
+    == ["?", "?", "?", "?", "?"]
 }
 
 test "a noun doesn't sound like attributes that have a noun after them" {

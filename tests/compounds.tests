@@ -24,6 +24,25 @@ test "a dark red wine is a red wine, once the scene makes it red" {
   expect describe(scene, "dark red,wine") == "the dark red wine"
 }
 
+test "each of two hundred cups can be a cup by way of the one before" {
+  cups = List.filled_by(200, at => from_terms("no.{at + 1},no.{at} cup"))
+  last = [from_terms("white,no.200 cup")]
+  expect phrases(last + cups)[0] == "the no.200 cup"
+  expect phrases(last + cups + [from_terms("no.0,cup")])[0] == "the white no.200 cup"
+}
+
+test "a word that's gained twice can be heard twice" {
+  objects = ["bye bye song", "bye bye love,song", "bye,bye,love,card"].map(from_terms)
+  expect phrases(objects)[0] == "?"
+}
+
+test "words that are gained don't take a scene past max_overlaps just by chaining together" {
+  colors = ["red", "white", "blue", "green"]
+  pairs = colors.flat_map(one => colors.filter(each => each != one).map(other => "{one} {other}"))
+  flags = each(pairs, [pairs.join(",")]).map(terms => from_terms("{terms},flag"))
+  expect phrases([from_terms("red,white,blue,green,quilt")] + flags)[0] == "the quilt"
+}
+
 // A slow, plain model follows. It keeps all of an object's terms in one list, where a noun ends in
 // a full stop.
 type Terms = List<Text>
