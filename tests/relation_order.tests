@@ -1,7 +1,8 @@
 // Checks that the order of relations never decides whether an object has a phrase.
 
-import refer { Object }
-import ./helpers { object, phrases }
+import random { Rng }
+import refer { Ambiguous, Conversation, Object, Scene }
+import ./helpers { measured, object, phrases }
 
 // The first ship needs both of its relations, which are tried in each order.
 fn ships() -> List<Object> {
@@ -21,4 +22,72 @@ fn ships() -> List<Object> {
 
 test "two landmarks change places if the first would be misheard" {
   expect phrases(ships())[0] == "the ship on a table and in a bottle"
+}
+
+// Returns ships, and the bottles and tables that they're related to. Each kind has its own odds, so
+// that some have only relations to go by, and some have measures that mostly tie.
+fn random_objects(edit rng: Rng) -> List<Object> {
+  var objects = List<Object>()
+  for kind in ["table", "bottle", "ship"] {
+    earlier = objects.size
+    attribute_odds = [0.0, 0.5][rng.below(2)]
+    relation_odds = 0.2 + rng.float() / 2.0
+    scales = ["size", "level", "across"].filter(_ => rng.chance(0.3))
+    for _ in 0..if kind == "ship" { 2 + rng.below(5) } else { 1 + rng.below(4) } {
+      var made = object("{objects.size}", kind)
+      for word in ["red", "old", "top"] {
+        if rng.chance(attribute_odds) { made.attributes.push(("look", word)) }
+      }
+
+      for scale in scales { made = measured(made, scale, rng.below(3)) }
+      for to in 0..earlier {
+        relation = ["in", "in", "on", "near"][rng.below(4)]
+        if rng.chance(relation_odds) { made.relations.push((relation, "{to}")) }
+      }
+
+      objects.push(made)
+    }
+  }
+
+  objects
+}
+
+// Objects are shuffled too, since their order is that of the converses that they imply.
+fn in_random_order(take objects: List<Object>, edit rng: Rng) -> Scene {
+  for edit each in objects { rng.shuffle(edit each.relations) }
+  rng.shuffle(edit objects)
+  Scene(objects)
+}
+
+// Returns each run of several words in a phrase that goes from after an article to a noun.
+fn possible_kinds(phrase: Str) -> List<Text> {
+  words = phrase.replace(",", " ,").words().map(word => "{word}")
+  var kinds = List<Text>()
+  for start in 1..words.size {
+    if words[start - 1] is not "the" | "a" { continue }
+    for last in start + 1..words.size {
+      is_noun = words[last] is "ship" | "bottle" | "table" | "row" | "column"
+      if is_noun or last == words.size - 1 { kinds.push(words[start..last + 1].join(" ")) }
+    }
+  }
+
+  kinds
+}
+
+// Takes away one phrase after another, by adding an object that's called by some of its words.
+test "an object has a phrase in every order of the relations, or in none" (seed: u64) {
+  var rng = random.new(seed), conversation = Conversation()
+  var objects = random_objects(edit rng)
+  id = objects[objects.size - 1].id
+  conversation.note(objects.filter(_ => rng.chance(0.1)).map(each => each.id) + ["x", "y"])
+  for _ in 0..12 {
+    said = List.filled_by(6, _ => {
+      var branch = copy conversation
+      branch.mention(in_random_order(objects, edit rng), id) catch Ambiguous(_) { "?" }
+    })
+
+    expect said.count(phrase => phrase == "?") is 0 | 6
+    kind = rng.choice(possible_kinds(said[0])) else return
+    objects.push(Object { id: "{objects.size}", kind })
+  }
 }
