@@ -3,6 +3,7 @@
 ## Open questions
 - Which is "the middle jar" if one jar is in the middle by level and another across? We take it that neither is, since the words would fit both, and they keep their ordinals. Likewise for "the middle row", if two scales share both words and their middle rows have different objects.
 - What if a scale's word for its middle is also a word for some scale's end? We give it to the end, even of a later scale, so that scenes keep their phrases. That middle is then not named.
+- How long may the package look for a phrase whose words don't give way? Rules 2 and 9 would have it try them all, but with dozens of relations that all clash, that takes hours. We stop the last search after 1,000 tries, and report `Ambiguous`. Those tries don't depend on the order of relations, but a phrase beyond them could still be the first that's found in some order.
 
 ## Rules that must always hold
 1. A phrase fits the object that I asked about and no other, however I split its words between nouns and attributes, and so does each "the …" inside it. It leaves no doubt which noun a landmark belongs to. Whoever counts rows and columns as README.md says arrives at that object. Two objects are never described by the same text, whatever words I use.
@@ -13,6 +14,7 @@
 6. "It" is only ever the object that was just spoken of, and "the other box" is the only box that wasn't mentioned recently. With a row, it's the only one in that row.
 7. Whatever is called the middle has as many on one side as on the other.
 8. A scene that's accepted never crashes my program, and repeating one of an object's nouns changes no answer.
+9. Whether an object is ambiguous never depends on the order in which I list relations.
 
 ## Other rules
 - A landmark's own "the" fits exactly one object. With two tables in view, it's "the bowl on a table" and never "the bowl on the table", even if only one bowl is on a table.
@@ -31,6 +33,7 @@
 - "In the top row" gives way to an object whose kind is "top row", or to a "row" with the attribute "top", even if nothing is in it. A middle row that gives way is counted from an end. Any other is tried as "the leftmost column" for "the left column", and then from its other end. A corner has no second wording. No row is named for a noun while some object with that noun is "in" an object with the noun "row", but corners still are. A phrase with no middle never gives way to one, and if it has no row or corner either, it never gives way to those.
 - Where giving way leaves no other phrase, an attribute, a landmark or a row is kept to rule out the second reading. So it's "the top red box", and not ambiguous, if "the top box" could be a blue box with the attribute "top". A place is still counted only among the object's lookalikes.
 - A relation likewise gives way to an object that its words could name, such as a "jack in the box". Where two relations clash, as "by" and "stand by" do in "the tv stand by the door", both give way, whatever fits the other reading. Kinds and attributes never give way to a relation.
+- The relation that's listed first wins a tie. If that leads only to words that give way, the landmarks are tried in other orders, and other phrases are tried for them, before the object is called ambiguous. That isn't done where the object and its possible landmarks have only one relation each.
 - Converses are followed all the way. If "under" and "below" both have the converse "above", a cat that's under a table is also below it.
 - An `article` of "the" is never used for one of several objects.
 - Words that differ only in case, spacing or invisible characters are one word. A noun is spelled as it first appeared among the nouns, and likewise an attribute or a relation. A word that has only invisible characters is blank. Letters that merely look alike, such as a Latin and a Cyrillic "a", differ. Ids, and the names of attributes and scales, are compared exactly.

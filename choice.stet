@@ -8,6 +8,7 @@ import ./hearing
 import ./middles
 import ./plan { Plan, unlimited }
 import ./scene { Adjective, Direction, KindRelation, Scene }
+import ./spelling { sound_of }
 
 // What a phrase is wanted for. Only the target is said to be "under a cup" or "the other cup",
 // since for a landmark either might refer to the target.
@@ -18,6 +19,7 @@ pub data Request {
   is_careful: Bool = false,  // Whether a detail may stay just so that the rest isn't misheard.
   may_use_grids: Bool = true,
   may_use_middles: Bool = true,
+  ignores_listed_order: Bool = false,  // Otherwise the relation that's listed first wins a tie.
 }
 
 // Whether a description has its object's kind, and only what the request allows. "Other" has to
@@ -406,7 +408,17 @@ fn locations_of(scene: Scene, plan: Plan, object: Int, request: Request) -> List
     }
   }
 
+  if request.ignores_listed_order { locations.sort_by(each => alphabetical(scene, each)) }
   locations
+}
+
+// An indefinite landmark still comes before a definite one.
+fn alphabetical(scene: Scene, location: Detail) -> (Bool, Text, Text, Text) {
+  match location {
+    :indefinite(to, article) => (false, to.kind, article, sound_of(to.relation))
+    :landmark(relation, landmark) => (true, scene.things[landmark].id, "", sound_of(relation))
+    :adjective(_) | :other_than(_) | :line(_) => panic("it's a location")
+  }
 }
 
 fn count_fitting(scene: Scene, detail: Detail, objects: [Int]) -> Int {

@@ -31,11 +31,21 @@ pub data Description { object: Int, kind: Text, details: List<Detail>, rank: Ran
 // One detail of an object's description, or its rank.
 pub type Part = detail(Int, Detail) | rank(Int, Rank)
 
+pub fn Part.object(self) -> Int {
+  match self {
+    :detail(object, _) | :rank(object, _) => object
+  }
+}
+
+pub fn Part.is_location(self) -> Bool { self is :detail(_, detail) and detail.is_location() }
+
 pub fn Part.is_of_grid(self) -> Bool { self is :detail(_, :line(_)) | :rank(_, :corner(_, _)) }
 
 pub fn Part.is_middle(self) -> Bool {
   self is :rank(_, :middle(_)) or (self is :detail(_, :line(line)) and line.place is :middle(_))
 }
+
+pub fn Detail.is_location(self) -> Bool { self is :landmark(_, _) | :indefinite(_, _) }
 
 pub fn Detail.is_true_of(self, thing: Thing) -> Bool {
   match self {
@@ -58,8 +68,12 @@ pub fn Description.landmarks(self) -> List<Int> {
   @details.filter_map(detail => if detail is :landmark(_, landmark) { landmark } else { none })
 }
 
-pub fn Description.locations(self) -> List<Detail> {
-  @details.filter(detail => detail is :landmark(_, _) | :indefinite(_, _))
+// Returns its parts that can give way, which are all but its attributes.
+pub fn Description.parts(self) -> List<Part> {
+  var parts =
+    @details.filter(each => each is not :adjective(_)).map(each => Part.detail(@object, each))
+  if @rank is some(rank) { parts.push(:rank(@object, rank)) }
+  parts
 }
 
 pub fn Description.adjectives(self) -> List<Adjective> {

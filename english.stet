@@ -78,15 +78,13 @@ fn add_description(
   // In "the cup on the table by the door and near the lamp", either the cup or the table could be
   // near the lamp, and likewise after "the table in the top row". Where their order leaves such a
   // doubt, "that is both" marks the noun that has several locations.
-  var locations = description.locations()
-  count = locations.size
-  locations.sort_by(location => lateness(plan, location, count))
+  locations = locations_as_said(plan, description)
   is_in_doubt = is_landmark
     or (locations.find_where(location => says_where(plan, location)) is some(first)
-      and first < count - 1)
+      and first < locations.size - 1)
   for at, location in locations {
     part = Part.detail(object, location)
-    if joiner(at, count, is_in_doubt) is some(text) {
+    if joiner(at, locations.size, is_in_doubt) is some(text) {
       pieces.push(Piece { text, class: :joiner, part })
     }
 
@@ -103,6 +101,11 @@ fn add_description(
       pieces.push(Piece { text: to.kind, class: :noun })
     }
   }
+}
+
+pub fn locations_as_said(plan: Plan, description: Description) -> List<Detail> {
+  locations = description.details.filter(detail => detail.is_location())
+  locations.sorted_by(location => lateness(plan, location, locations.size))
 }
 
 // Of a noun's `count` locations, those with a higher number are said later. A landmark's own

@@ -139,6 +139,16 @@ pub fn Lexicon.misheard(self, things: [Thing], pieces: [Piece]) -> Part? {
   }
 
   if pieces.all(piece => piece.part is none) { return none }
+  for at, is_in_doubt in @doubts(things, pieces) {
+    if is_in_doubt and pieces[at].part is not none { return pieces[at].part }
+  }
+
+  none
+}
+
+// Returns whether each piece's words have another job in some reading. Attributes and a noun that
+// are only split another way still have the same job.
+pub fn Lexicon.doubts(self, things: [Thing], pieces: [Piece]) -> List<Bool> {
   var words = List<Word>(), meant = List<Span>()
   for piece in pieces {
     start = words.size
@@ -146,20 +156,24 @@ pub fn Lexicon.misheard(self, things: [Thing], pieces: [Piece]) -> Part? {
     meant.push(Span { start, end: words.size, class: piece.class })
   }
 
-  var heard = List.filled(words.size, List<Span>())
+  var heard = List.filled(words.size, List<Span>()), stays_in_name = List.filled(words.size, true)
   for span in @spans_in_readings(things, words, extra_roots(pieces)) {
+    is_name = span.class is :adjective | :noun
+      and words[span.start..span.end].all(word => word.meant_as is :adjective | :noun)
     for at in span.start..span.end {
       // Two spans are enough to show that a word is in doubt.
       if heard[at].size < 2 { heard[at].push_unique(span) }
+      if not is_name { stays_in_name[at] = false }
     }
   }
 
-  // A reading that has a piece's span at its first word has it at the rest too.
-  for at, piece in pieces {
-    if piece.part is not none and heard[meant[at].start] != [meant[at]] { return piece.part }
-  }
+  List.filled_by(pieces.size, at => {
+    span = meant[at]
+    if pieces[at].part is none { return stays_in_name[span.start..span.end].has(false) }
 
-  none
+    // A reading that has a piece's span at its first word has it at the rest too.
+    heard[span.start] != [span]
+  })
 }
 
 fn extra_roots(pieces: [Piece]) -> List<Int> {

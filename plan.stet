@@ -60,6 +60,14 @@ pub fn Plan.settle(edit self, description: Description) {
   @entries[description.object] = entry
 }
 
+// Swaps a description for one that has its details in another order.
+pub fn Plan.rearrange(edit self, description: Description) {
+  proved require @entries.get(description.object) is some(entry)
+    and description.is_within(entry.description)
+
+  @entries[description.object].description = description
+}
+
 // Of two descriptions, the one with the lower cost is chosen.
 pub fn Plan.cost(self, description: Description) -> (Int, GridUse, GridUse) {
   (@effort(description), @grid_use(description), own_grid_use(description))

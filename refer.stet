@@ -3,6 +3,7 @@
 
 pub module
 
+import ./backtracking
 import ./choice { Request }
 import ./english
 import ./plan { Plan }
@@ -177,7 +178,7 @@ fn clear_draft(scene: Scene, object: Int, recent: Set<Text>, max_landmarks: Size
     succeeds and result is not none
   }
 
-  var request = Request { target: object, mentioned: recent }, had_middle = false
+  var request = Request { target: object, mentioned: recent }, had_draft = false, had_middle = false
 
   // A draft that's over a low limit is still read back, since it may give way to a shorter one.
   max_in_draft = max(max_landmarks, default_max_landmarks)
@@ -185,7 +186,7 @@ fn clear_draft(scene: Scene, object: Int, recent: Set<Text>, max_landmarks: Size
     invariant request.target == object and identical(request.mentioned, recent)
 
     plan = search.plan_for(scene, request) else {
-      request = try next_resort(scene, request, had_middle)
+      request = next_resort(scene, request, had_middle) else break
       continue
     }
 
@@ -202,16 +203,25 @@ fn clear_draft(scene: Scene, object: Int, recent: Set<Text>, max_landmarks: Size
     }
 
     request.avoided.push(part)
+    had_draft = true
     if plan.entries.any((_, entry) => entry.description.uses_middle()) { had_middle = true }
   }
+
+  // Until some words give way, the search finds a draft in every order of the relations or in none.
+  if not had_draft { return none }
+  plan = try backtracking.clear_plan(scene, object, recent, max_in_draft)
+  if plan.landmarks_named(object, max_in_draft) is none {
+    fail TooLong { id: scene.things[object].id, max_landmarks }
+  }
+
+  plan
 }
 
 // Returns another way to search, once a request has found nothing. `had_middle` says whether any
 // draft that was misheard had a middle.
 fn next_resort(scene: Scene, take request: Request, had_middle: Bool) -> Request? {
   // Where "the top box" gave way and nothing else will do, "the top red box" still might.
-  gave_way =
-    request.avoided.any(part => part is :rank(_, _) | :detail(_, :other_than(_) | :line(_)))
+  gave_way = request.avoided.any(part => not part.is_location())
   if gave_way and not request.is_careful {
     return Request { ..request, avoided: [], is_careful: true }
   }

@@ -1,7 +1,7 @@
 // Checks that the order of relations never decides whether an object has a phrase.
 
 import random { Rng }
-import refer { Ambiguous, Conversation, Object, Scene }
+import refer { Ambiguous, Conversation, Object, Scene, describe }
 import ./helpers { measured, object, phrases }
 
 // The first ship needs both of its relations, which are tried in each order.
@@ -22,6 +22,71 @@ fn ships() -> List<Object> {
 
 test "two landmarks change places if the first would be misheard" {
   expect phrases(ships())[0] == "the ship on a table and in a bottle"
+}
+
+fn called(kind: Str) -> Object { Object { id: kind, kind } }
+
+test "the ship is ambiguous if either would be misheard" {
+  expect phrases(ships() + [called("ship on a table")])[0] == "?"
+}
+
+// The article rules out "by a door".
+fn fixtures(kinds: [Str]) -> List<Object> {
+  kinds.map(kind => Object { ..called(kind), article: "the" })
+}
+
+test "a landmark takes its other relation if the first would be misheard beside the object" {
+  (first, second) = each(("door", "lamp"), ("lamp", "door"))
+  objects = [
+    object("a", "cup", [("on", "t")]),
+    object("b", "cup", [("on", "u")]),
+    object("t", "table", [("by", first), ("by", second)]),
+    object("u", "table"),
+    called("cup on the table by the door"),
+  ]
+
+  expect phrases(objects[..] + fixtures(["door", "lamp"]))[0] == "the cup on the table by the lamp"
+}
+
+test "a landmark that's needed stays, and the one that it's misheard beside goes" {
+  (first, second) = each(("door", "lamp"), ("lamp", "door"))
+  objects = [
+    object("a", "cup", [("on", "rug"), ("by", first), ("by", second)]),
+    object("b", "cup", [("on", "rug")]),
+    object("c", "cup", [("by", "door"), ("by", "lamp")]),
+    called("cup on the rug and by the door"),
+    called("cup by the door"),
+  ]
+
+  expect phrases(
+    objects[..] + fixtures(["rug", "door", "lamp"])
+  )[0] is "the cup on the rug and by the lamp" | "the cup by the lamp and on the rug"
+}
+
+// Returns tv stands, of which the first needs all of its relations to twenty doors. "Near" is
+// misheard straight after "tv stand".
+fn tv_stands(last_relation: Text) -> List<Object> {
+  doors = List.filled_by(20, at => measured(object("door {at}", "door"), "across", at))
+  var relations: List<(Text, Text)> = doors.map(door => ("near", door.id))
+  relations[19].0 = last_relation
+  rivals = List.filled_by(20, at => Object {
+    id: "{at}",
+    kind: "tv stand",
+    relations: relations[..at] + relations[at + 1..],
+  })
+
+  [Object { id: "a", kind: "tv stand", relations }, object("tv", "tv", [("stand near", "door 0")])]
+    + rivals
+    + doors
+}
+
+test "the only one of twenty landmarks that can go first is found without trying every order" {
+  expect describe(Scene(tv_stands("by")), "a").starts_with("the tv stand by a door, near the ")
+}
+
+test "and where none can, the object is found to be ambiguous without trying every phrase" {
+  set_time_limit(120s)
+  expect describe(Scene(tv_stands("near")), "a") fails Ambiguous { .. }
 }
 
 // Returns ships, and the bottles and tables that they're related to. Each kind has its own odds, so

@@ -1,0 +1,172 @@
+// The last resort for an object whose drafts were all misheard.
+//
+// The usual search blames the first part that's misheard, and never uses it again. But "in a
+// bottle" may be misheard only straight after "ship", and which part is first depends on the order
+// of the caller's relations. So this tries a draft's landmarks in other orders, and then searches
+// without each part that could be to blame, in turn.
+
+import ./choice { Request }
+import ./clash { Slot }
+import ./description { Description, Part }
+import ./english { Piece }
+import ./plan { Plan }
+import ./scene { Scene }
+import ./search
+
+// There can be exponentially many phrases to try, as where any five of fifty landmarks would do
+// but for their words. Without this, such an object would take hours to be found ambiguous.
+const max_tries = 1000
+
+// One way to search. `next_resort` in refer.stet says why each may help.
+data Resort { is_careful: Bool = false, may_use_grids: Bool = true, may_use_middles: Bool = true }
+
+// Stands for the phrases that have none of the avoided parts, and all of the kept ones.
+data Branch { resort: Resort, avoided: List<Part> = [], kept: List<Part> = [] }
+
+// The branches that are still to be searched, and every resort that has had one.
+type Agenda { branches: Deque<Branch> = Deque(), resorts: Set<Resort> = Set() }
+
+// Returns a plan whose phrase isn't misheard, or none if there's none to be found. It stops at a
+// draft that has too many landmarks to read back, and returns that.
+pub fn clear_plan(scene: Scene, target: Int, mentioned: Set<Text>, max_landmarks: Size) -> Plan? {
+  claim if result is some(plan) {
+    plan.has(target) and search.is_sound(plan, scene, Request { target, mentioned })
+  }
+
+  if not has_choice_of_relations(scene, target) { return none }
+  var agenda = Agenda {}, tries_left = max_tries
+  agenda.start(Resort {})
+  while tries_left > 0 and agenda.branches.pop_front() is some(branch) {
+    tries_left -= 1
+    request = Request {
+      target,
+      mentioned: copy mentioned,
+      avoided: branch.avoided,
+      is_careful: branch.resort.is_careful,
+      may_use_grids: branch.resort.may_use_grids,
+      may_use_middles: branch.resort.may_use_middles,
+      ignores_listed_order: true,
+    }
+
+    draft = search.plan_for(scene, request) else continue
+    if draft.landmarks_named(target, max_landmarks) is none { return draft }
+    var suspects = List<Part>()
+    reordered = in_clear_order(scene, draft, request, [], edit suspects, edit tries_left)
+    if reordered is not none { return reordered }
+    agenda.add_resorts(branch.resort, english.phrase(scene, draft, target), suspects)
+    agenda.split(branch, suspects)
+  }
+
+  none
+}
+
+// Whether the target, or any object that its relations lead to, has several relations.
+fn has_choice_of_relations(scene: Scene, target: Int) -> Bool {
+  var object = target, seen = Set<Int>()
+  while seen.add(object) {
+    relations = scene.things[object].relations
+    if relations.values().sum(words => words.size) > 1 { return true }
+    object = relations.keys().first() else break
+  }
+
+  false
+}
+
+// Splits a branch by which of the suspects is the first that a phrase does without. The first is
+// the likeliest, so it's followed up before any other.
+fn Agenda.split(edit self, branch: Branch, suspects: [Part]) {
+  untried = suspects.filter(part => not branch.kept.has(part))
+  for at, part in untried {
+    narrower = Branch {
+      resort: branch.resort,
+      avoided: branch.avoided + [part],
+      kept: branch.kept + untried[..at],
+    }
+
+    if at == 0 { @branches.push_front(narrower) } else { @branches.push_back(narrower) }
+  }
+}
+
+// Starts the other ways of searching that might clear up a draft.
+fn Agenda.add_resorts(edit self, resort: Resort, pieces: [Piece], suspects: [Part]) {
+  said = pieces.filter_map(piece => piece.part)
+  if suspects.any(part => not part.is_location()) { @start(Resort { ..resort, is_careful: true }) }
+  if said.any(part => part.is_of_grid()) { @start(Resort { ..resort, may_use_grids: false }) }
+  if said.any(part => part.is_middle()) { @start(Resort { ..resort, may_use_middles: false }) }
+}
+
+fn Agenda.start(edit self, resort: Resort) {
+  if @resorts.add(resort) { @branches.push_back(Branch { resort }) }
+}
+
+// Returns the plan with its locations in an order that isn't misheard, without changing the fixed
+// slots. If there's no such order, it adds the parts that could be to blame to `suspects`.
+fn in_clear_order(
+  scene: Scene,
+  plan: Plan,
+  request: Request,
+  take fixed: List<Slot>,
+  edit suspects: List<Part>,
+  edit tries_left: Int,
+) -> Plan? {
+  proved require plan.has(request.target) and search.is_sound(plan, scene, request)
+  claim if result is some(found) {
+    found.has(request.target) and search.is_sound(found, scene, request)
+  }
+
+  pieces = english.phrase(scene, plan, request.target)
+  first = clash.first_in(scene, pieces, request.target) else return plan
+  for part in first.suspects(scene, plan) { suspects.push_unique(part) }
+  for slot in first.slots() {
+    if fixed.has(slot) { continue }
+    fixed.push(slot)
+    for description in with_another_in(plan, slot) {
+      if tries_left == 0 { return none }
+      tries_left -= 1
+      trial = rearranged(scene, copy plan, description, request)
+
+      // allow(may-not-terminate): each call uses up a try.
+      found = in_clear_order(scene, trial, request, copy fixed, edit suspects, edit tries_left)
+      if found is not none { return found }
+    }
+  }
+
+  none
+}
+
+// Returns a slot's description, with each later location that could be said in that slot instead.
+fn with_another_in(plan: Plan, slot: Slot) -> List<Description> {
+  claim every other in result { is_rearrangement(other, plan) }
+
+  description = plan.entries[slot.object].description
+  said = english.locations_as_said(plan, description)
+  rest = description.details.filter(detail => not detail.is_location())
+  var others = List<Description>()
+  for later in slot.at + 1..said.size {
+    invariant every other in others { is_rearrangement(other, plan) }
+
+    var locations = said
+    locations.swap(slot.at, later)
+    other = Description { ..description, details: rest + locations }
+    if english.locations_as_said(plan, other) == locations { others.push(other) }
+  }
+
+  others
+}
+
+spec fn is_rearrangement(description: Description, plan: Plan) -> Bool {
+  plan.entries.get(description.object) is some(entry)
+    and description.kind == entry.description.kind
+    and description.is_within(entry.description)
+}
+
+// A new order changes no meaning, so nothing is trimmed. But it's checked as any description is.
+fn rearranged(scene: Scene, take plan: Plan, description: Description, request: Request) -> Plan {
+  proved require is_rearrangement(description, plan) and search.is_sound(plan, scene, request)
+  claim search.is_sound(result, scene, request)
+  claim if plan.has(request.target) { result.has(request.target) }
+
+  if not description.singles_out(scene.things) { panic("it has the same details as before") }
+  plan.rearrange(description.trimmed(scene, is_careful: true))
+  plan
+}
