@@ -1,6 +1,7 @@
 // Checks that a phrase isn't held up by relations that it doesn't use. Describing every possible
 // landmark in one of these scenes would take many times the time limit.
 
+import random
 import refer { Object, Scene, describe }
 import ./helpers { grid, measured, object }
 
@@ -33,4 +34,34 @@ test "a tree is found in a forest of ten thousand" {
   })
 
   expect describe(Scene(trees), "660") == "the 661st smallest tree"
+}
+
+type Layout = in_grid | scattered | scattered_in_two_colors
+type Network = to_three_others | to_one_of_two_gates
+
+test "whatever the layout and the network, relations that it doesn't use leave a phrase quick" {
+  set_time_limit(30s)
+  (layout, network) = (each(Layout.all), each(Network.all))
+  var rng = random.new(1), trees = grid("tree", 100, 100)
+  for edit tree in trees {
+    if layout == :in_grid { break }
+    tree.measures = [("size", rng.float()), ("across", rng.float())]
+    if layout == :scattered_in_two_colors {
+      tree.attributes = [("color", ["red", "green"][rng.below(2)])]
+    }
+  }
+
+  expected = describe(Scene(trees), "2,3")
+  for at, edit tree in trees {
+    match network {
+      :to_one_of_two_gates => tree.relations = [("near", "gate {rng.below(2)}")]
+      :to_three_others => for _ in 0..3 {
+        other = (at + 1 + rng.below(9999)) % 10_000
+        tree.relations.push(("near", "{1 + other / 100},{1 + other % 100}"))
+      }
+    }
+  }
+
+  scene = Scene(trees + [object("gate 0", "gate"), object("gate 1", "gate")])
+  expect describe(scene, "2,3") == expected
 }
