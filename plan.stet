@@ -5,7 +5,11 @@ import ./description { Description, Detail }
 // What a landmark takes besides its own description.
 pub const relation_effort = 3
 
-const middle_effort = 3
+// What a line takes besides its place.
+pub const line_effort = 3
+
+pub const middle_effort = 3
+pub const corner_effort = 4
 
 // No description takes more effort than this.
 pub const unlimited = Int.max_value()
@@ -102,14 +106,14 @@ pub fn Plan.effort(self, description: Description) -> Int {
     none => 0
     some(:nth(place)) => place_effort(place.number)
     some(:middle(_)) => middle_effort
-    some(:corner(_, _)) => 4
+    some(:corner(_, _)) => corner_effort
   }
 
   for detail in description.details { effort = effort.saturating_add(@detail_effort(detail)) }
   effort
 }
 
-fn place_effort(number: Int) -> Int {
+pub fn place_effort(number: Int) -> Int {
   if number == 1 { 2 } else { 3 + min(number, 10) }
 }
 
@@ -118,7 +122,8 @@ pub fn Plan.detail_effort(self, detail: Detail) -> Int {
     :adjective(_) | :other_than(_) => 1
     :landmark(_, landmark) => @entries[landmark].effort.saturating_add(relation_effort)
     :indefinite(_, _) => 4
-    :line(line) => 3 + if line.place is :nth(number) { place_effort(number) } else { middle_effort }
+    :line(line) => line_effort
+      + if line.place is :nth(number) { place_effort(number) } else { middle_effort }
   }
 }
 

@@ -11,6 +11,7 @@ pub data Reach {
 
 pub data Prospect {
   budget: Int,                 // A description that takes more effort than this is of no use.
+  depth: Int,                  // The fewest relations that lead to it from the target.
   dependents: List<Int> = [],  // These could use the object as a landmark.
 }
 
@@ -20,7 +21,7 @@ pub fn Reach.new(scene: Scene, target: Int, max_depth: Int, known: Plan) -> Reac
   claim result.prospects.has(target)
 
   var prospects = Map<Int, Prospect>(), is_cut_short = false, to_visit = Deque<(Int, Int)>()
-  prospects[target] = Prospect { budget: unlimited }
+  prospects[target] = Prospect { budget: unlimited, depth: 0 }
   to_visit.push_back((target, 0))
   while to_visit.pop_front() is some((object, depth)) {
     own = min(prospects[object].budget, known.entries.get(object)?.effort else unlimited)
@@ -32,7 +33,7 @@ pub fn Reach.new(scene: Scene, target: Int, max_depth: Int, known: Plan) -> Reac
         break
       }
 
-      edit prospect = prospects.get_or_insert(landmark, Prospect { budget: -1 })
+      edit prospect = prospects.get_or_insert(landmark, Prospect { budget: -1, depth: depth + 1 })
       prospect.dependents.push(object)
       if budget <= prospect.budget { continue }
       prospect.budget = budget

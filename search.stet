@@ -3,10 +3,14 @@
 // Descriptions are settled from the easiest to the hardest, as in Dijkstra's shortest paths, and
 // each may use only landmarks that are already settled. The search ends when the target is settled,
 // so no landmark can use it. Trying each chain of landmarks in turn would take exponential time.
+//
+// Most possible landmarks are never settled before the target. So an object isn't described until
+// the search has reached its floor, or one of its own landmarks has been settled.
 
 import ./choice { Request }
 import ./description { Description }
-import ./plan { Plan }
+import ./floors
+import ./plan { Plan, relation_effort, unlimited }
 import ./reach { Reach }
 import ./scene { Scene }
 
@@ -61,7 +65,20 @@ fn settled(scene: Scene, request: Request, reach: Reach, take plan: Plan) -> Pla
   claim if has_no_lookalike { result.has(request.target) }
 
   target = request.target
-  var drafts: Drafts = Map(), to_revise = reach.prospects.keys()
+  floor_of = floors.of(scene, reach.prospects.keys())
+
+  // Those that are waiting have yet to be described without a landmark. The lowest floor is last.
+  var drafts: Drafts = Map(), to_revise: List<Int> = [target], waiting = List<Int>()
+  for object, floor in floor_of {
+    if object == target { continue }
+    if least_by_landmark(plan, scene, object) is not none {
+      to_revise.push(object)
+    } else if floor < unlimited {
+      waiting.push(object)
+    }
+  }
+
+  waiting.sort_by_int(object => -floor_of[object])
   while not plan.has(target) {
     invariant is_sound(plan, scene, request) and are_ready(drafts, plan, scene, request)
     invariant if has_no_lookalike {
@@ -72,11 +89,25 @@ fn settled(scene: Scene, request: Request, reach: Reach, take plan: Plan) -> Pla
       invariant are_ready(drafts, plan, scene, request)
       invariant if has_no_lookalike { drafts.has(target) or to_revise[at..].has(target) }
 
-      revise(edit drafts, scene, plan, object, request, reach.prospects[object].budget)
+      floor = min(floor_of[object], least_by_landmark(plan, scene, object) else unlimited)
+      if object == target or could_help(drafts, plan, reach, object, floor, target) {
+        revise(edit drafts, scene, plan, object, request, reach.prospects[object].budget)
+      }
+    }
+
+    var least = drafts.map((_, draft) => plan.effort(draft)).min() else unlimited
+    while waiting.last() is some(object) and floor_of[object] <= least {
+      invariant are_ready(drafts, plan, scene, request)
+      invariant if has_no_lookalike { drafts.has(target) }
+
+      _ = waiting.pop()
+      if not could_help(drafts, plan, reach, object, floor_of[object], target) { continue }
+      add_first(edit drafts, scene, plan, object, request, reach.prospects[object].budget)
+      if drafts.get(object) is some(draft) { least = min(least, plan.effort(draft)) }
     }
 
     if drafts.is_empty() { return plan }
-    next = easiest(drafts, plan)
+    next = drafts.keys().filter(object => plan.effort(drafts[object]) == least)
     for object in next {
       invariant is_sound(plan, scene, request) and are_ready(drafts, plan, scene, request)
       invariant if has_no_lookalike { plan.has(target) or drafts.has(target) }
@@ -88,6 +119,53 @@ fn settled(scene: Scene, request: Request, reach: Reach, take plan: Plan) -> Pla
   }
 
   plan
+}
+
+// Returns the effort of the object's easiest landmark that's settled, if it has one.
+fn least_by_landmark(plan: Plan, scene: Scene, object: Int) -> Int? {
+  efforts = scene.things[object].relations.filter_map((other, _) => plan.entries.get(other)?.effort)
+  (try efforts.min()).saturating_add(relation_effort)
+}
+
+// Whether a landmark that takes at least `floor` could improve on the drafts that it would be part
+// of. If the reach is cut short, the next search may find it more dependents.
+fn could_help(
+  drafts: Drafts,
+  plan: Plan,
+  reach: Reach,
+  object: Int,
+  floor: Int,
+  target: Int,
+) -> Bool {
+  prospect = reach.prospects[object]
+  with_those_between = floor.saturating_add(relation_effort * (prospect.depth - 1))
+  comes_after(drafts, plan, target, with_those_between)
+    and (reach.is_cut_short
+      or prospect.dependents.any(each => comes_after(drafts, plan, each, floor)))
+}
+
+// Whether an object may be settled later than a landmark that takes this effort.
+fn comes_after(drafts: Drafts, plan: Plan, object: Int, effort: Int) -> Bool {
+  if drafts.get(object) is some(draft) { plan.effort(draft) > effort } else { not plan.has(object) }
+}
+
+// Describes an object without landmarks. This is the draft that any other has to improve on, even
+// one that was made while the object was waiting.
+fn add_first(
+  edit drafts: Drafts,
+  scene: Scene,
+  plan: Plan,
+  object: Int,
+  request: Request,
+  budget: Int,
+) {
+  claim if are_ready(old drafts, plan, scene, request) { are_ready(drafts, plan, scene, request) }
+  claim every other, _ in old drafts { drafts.has(other) }
+
+  if plan.has(object) { return }
+  chosen = choice.choose(scene, Plan(), object, request, budget) else return
+  if drafts.get(object) is some(draft) and plan.cost(draft) < plan.cost(chosen) { return }
+  drafts[object] = chosen
 }
 
 fn revise(
@@ -108,12 +186,6 @@ fn revise(
   chosen = choice.choose(scene, plan, object, request, budget) else return
   if drafts.get(object) is some(draft) and plan.cost(draft) <= plan.cost(chosen) { return }
   drafts[object] = chosen
-}
-
-// Returns the objects whose drafts take the least effort.
-fn easiest(drafts: Drafts, plan: Plan) -> List<Int> {
-  least = drafts.map((_, draft) => plan.effort(draft)).min()
-  drafts.keys().filter(object => plan.effort(drafts[object]) == least)
 }
 
 pub spec fn is_sound(plan: Plan, scene: Scene, request: Request) -> Bool {
