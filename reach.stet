@@ -11,7 +11,6 @@ pub data Reach {
 
 pub data Prospect {
   budget: Int,                 // A description that takes more effort than this is of no use.
-  depth: Int,                  // The fewest relations that lead to it from the target.
   dependents: List<Int> = [],  // These could use the object as a landmark.
 }
 
@@ -21,7 +20,7 @@ pub fn Reach.new(scene: Scene, target: Int, max_depth: Int, known: Plan) -> Reac
   claim result.prospects.has(target)
 
   var prospects = Map<Int, Prospect>(), is_cut_short = false, to_visit = Deque<(Int, Int)>()
-  prospects[target] = Prospect { budget: unlimited, depth: 0 }
+  prospects[target] = Prospect { budget: unlimited }
   to_visit.push_back((target, 0))
   while to_visit.pop_front() is some((object, depth)) {
     own = min(prospects[object].budget, known.entries.get(object)?.effort else unlimited)
@@ -33,7 +32,7 @@ pub fn Reach.new(scene: Scene, target: Int, max_depth: Int, known: Plan) -> Reac
         break
       }
 
-      edit prospect = prospects.get_or_insert(landmark, Prospect { budget: -1, depth: depth + 1 })
+      edit prospect = prospects.get_or_insert(landmark, Prospect { budget: -1 })
       prospect.dependents.push(object)
       if budget <= prospect.budget { continue }
       prospect.budget = budget
@@ -42,4 +41,23 @@ pub fn Reach.new(scene: Scene, target: Int, max_depth: Int, known: Plan) -> Reac
   }
 
   Reach { prospects, is_cut_short }
+}
+
+// Given the effort of the target's draft, this returns what each possible landmark has to take less
+// than. One that's left out is of no use. The way to one can't lead through a settled object.
+pub fn Reach.ceilings(self, scene: Scene, plan: Plan, target: Int, effort: Int) -> Map<Int, Int> {
+  var ceilings = Map<Int, Int>(), to_visit = Deque<(Int, Int)>()
+
+  // The target's own landmarks get all of its effort. One that takes too much may be tried and then
+  // trimmed away, and so lead to an easier phrase.
+  to_visit.push_back((target, effort))
+  while to_visit.pop_front() is some((object, ceiling)) and ceiling > 0 {
+    for landmark, _ in scene.things[object].relations {
+      if ceilings.has(landmark) or plan.has(landmark) or not @prospects.has(landmark) { continue }
+      ceilings[landmark] = ceiling
+      to_visit.push_back((landmark, ceiling - relation_effort))
+    }
+  }
+
+  ceilings
 }

@@ -85,14 +85,17 @@ fn settled(scene: Scene, request: Request, reach: Reach, take plan: Plan) -> Pla
       plan.has(target) or drafts.has(target) or to_revise.has(target)
     }
 
-    for at, object in to_revise {
+    if to_revise.has(target) { revise(edit drafts, scene, plan, target, request, unlimited) }
+    ceilings =
+      drafts.get(target).map(draft => reach.ceilings(scene, plan, target, plan.effort(draft)))
+    for object in to_revise {
       invariant are_ready(drafts, plan, scene, request)
-      invariant if has_no_lookalike { drafts.has(target) or to_revise[at..].has(target) }
+      invariant if has_no_lookalike { drafts.has(target) }
 
+      if object == target or plan.has(object) { continue }
       floor = min(floor_of[object], least_by_landmark(plan, scene, object) else unlimited)
-      if object == target or could_help(drafts, plan, reach, object, floor, target) {
-        revise(edit drafts, scene, plan, object, request, reach.prospects[object].budget)
-      }
+      if not could_help(drafts, plan, reach, ceilings, object, floor) { continue }
+      revise(edit drafts, scene, plan, object, request, reach.prospects[object].budget)
     }
 
     var least = drafts.map((_, draft) => plan.effort(draft)).min() else unlimited
@@ -101,7 +104,7 @@ fn settled(scene: Scene, request: Request, reach: Reach, take plan: Plan) -> Pla
       invariant if has_no_lookalike { drafts.has(target) }
 
       _ = waiting.pop()
-      if not could_help(drafts, plan, reach, object, floor_of[object], target) { continue }
+      if not could_help(drafts, plan, reach, ceilings, object, floor_of[object]) { continue }
       add_first(edit drafts, scene, plan, object, request, reach.prospects[object].budget)
       if drafts.get(object) is some(draft) { least = min(least, plan.effort(draft)) }
     }
@@ -127,26 +130,22 @@ fn least_by_landmark(plan: Plan, scene: Scene, object: Int) -> Int? {
   (try efforts.min()).saturating_add(relation_effort)
 }
 
-// Whether a landmark that takes at least `floor` could improve on the drafts that it would be part
-// of. If the reach is cut short, the next search may find it more dependents.
+// Whether a landmark that takes at least `floor` could be settled in time to be used. There are no
+// ceilings until the target has a draft.
 fn could_help(
   drafts: Drafts,
   plan: Plan,
   reach: Reach,
+  ceilings: Map<Int, Int>?,
   object: Int,
   floor: Int,
-  target: Int,
 ) -> Bool {
-  prospect = reach.prospects[object]
-  with_those_between = floor.saturating_add(relation_effort * (prospect.depth - 1))
-  comes_after(drafts, plan, target, with_those_between)
-    and (reach.is_cut_short
-      or prospect.dependents.any(each => comes_after(drafts, plan, each, floor)))
-}
+  if ceilings is some(known) and floor >= (known.get(object) else return false) { return false }
 
-// Whether an object may be settled later than a landmark that takes this effort.
-fn comes_after(drafts: Drafts, plan: Plan, object: Int, effort: Int) -> Bool {
-  if drafts.get(object) is some(draft) { plan.effort(draft) > effort } else { not plan.has(object) }
+  // If the reach is cut short, the next search may find it more dependents.
+  reach.is_cut_short or reach.prospects[object].dependents.any(other => {
+    if drafts.get(other) is some(draft) { plan.effort(draft) > floor } else { not plan.has(other) }
+  })
 }
 
 // Describes an object without landmarks. This is the draft that any other has to improve on, even

@@ -5,11 +5,17 @@ import random
 import refer { Object, Scene, describe }
 import ./helpers { grid, measured, object }
 
-test "a seat and a screen are found in a cinema of 100 by 100" {
+test "a seat and a screen are found in a cinema of 100 by 100, even if seats are next to seats" {
   set_time_limit(30s)
   var seats = grid("seat", 100, 100)
   for at, edit seat in seats {
     seat.relations = [("in front of", if at % 100 < 50 { "first" } else { "second" })]
+  }
+
+  if each(false, true) {
+    for at in 1..seats.size {
+      if at % 100 > 0 { seats[at].relations.push(("next to", seats[at - 1].id)) }
+    }
   }
 
   (id, expected) = each(
@@ -37,7 +43,7 @@ test "a tree is found in a forest of ten thousand" {
 }
 
 type Layout = in_grid | scattered | scattered_in_two_colors
-type Network = to_three_others | to_one_of_two_gates
+type Network = to_three_others | to_one_of_two_gates | to_both
 
 test "whatever the layout and the network, relations that it doesn't use leave a phrase quick" {
   set_time_limit(30s)
@@ -53,12 +59,11 @@ test "whatever the layout and the network, relations that it doesn't use leave a
 
   expected = describe(Scene(trees), "2,3")
   for at, edit tree in trees {
-    match network {
-      :to_one_of_two_gates => tree.relations = [("near", "gate {rng.below(2)}")]
-      :to_three_others => for _ in 0..3 {
-        other = (at + 1 + rng.below(9999)) % 10_000
-        tree.relations.push(("near", "{1 + other / 100},{1 + other % 100}"))
-      }
+    if network != :to_three_others { tree.relations.push(("near", "gate {rng.below(2)}")) }
+    if network == :to_one_of_two_gates { continue }
+    for _ in 0..3 {
+      other = (at + 1 + rng.below(9999)) % 10_000
+      tree.relations.push(("near", "{1 + other / 100},{1 + other % 100}"))
     }
   }
 
