@@ -1,8 +1,6 @@
 # Notes
 
 ## Open questions
-- Which is "the middle jar" if one jar is in the middle by level and another across? We take it that neither is, since the words would fit both, and they keep their ordinals. Likewise for "the middle row", if two scales share both words and their middle rows have different objects.
-- What if a scale's word for its middle is also a word for some scale's end? We give it to the end, even of a later scale, so that scenes keep their phrases. That middle is then not named.
 - How long may the package look for a phrase whose words don't give way? Rules 2 and 9 would have it try them all, but with dozens of relations that all clash, that takes hours. We stop the last search after 1,000 tries, and report `Ambiguous`. Those tries don't depend on the order of relations, but a phrase beyond them could still be the first that's found in some order.
 
 ## Rules that must always hold
@@ -28,6 +26,7 @@
 - A middle is sought among the object's lookalikes, and then in place of any second or third place, with that phrase's attributes, with none, or with the first few in my order of preference. A middle with other attributes may be missed.
 - No noun has both a row or corner and an indefinite landmark. A row isn't a landmark: it doesn't count toward `max_landmarks`, and mentions nothing.
 - A comparison or an ordinal is among the objects that fit the rest of the phrase. All of them need the measure, and there can be no tie at or before the object's place. Differences are worked out in floating point, so 1.0 and 1.1 are just outside a tolerance of 0.1.
+- Where scales that share a word have different middles, neither is named. That goes for "the middle row" too, if they share both words. A middle's word that's also an end's word stays with the end, even of a later scale, and that middle isn't named.
 - Scales may share a word for their middle. Any other comparison that two scales share belongs to the earlier. If an earlier scale has "left", the comparison says "leftmost", and if that's taken too, that end of the scale isn't used. If two ends are counted from the same place, only the first is, and the other says "the second outermost box". Scales may share a word for their lines, since "the front row" can't be taken for "the top row". A blank word for lines or a middle is refused even if nothing has that measure.
 - A comparison, an ordinal, a row, a corner or "other" gives way only if some object in view has all the attributes and the noun that its words could be taken for, and then another phrase is sought. An `also` noun counts as the kind does, and where that object is doesn't matter. If some kind is "left glove", the glove on the left is "the leftmost glove".
 - "In the top row" gives way to an object whose kind is "top row", or to a "row" with the attribute "top", even if nothing is in it. A middle row that gives way is counted from an end. Any other is tried as "the leftmost column" for "the left column", and then from its other end. A corner has no second wording. No row is named for a noun while some object with that noun is "in" an object with the noun "row", but corners still are. A phrase with no middle never gives way to one, and if it has no row or corner either, it never gives way to those.

@@ -50,6 +50,8 @@ demo/main.stet is a longer example, which also handles ambiguity. Build it with 
 
 The package knows only what you tell it. If a mug could be taken for a cup, give it `also: ["cup"]`, and if a crimson box could be called red, give it both words. Give a person a `pronoun`, or `none`, so that they aren't called "it". "A" or "an" is a guess from the kind's first letters, so give a kind such as "LED" or "utility knife" its `article`.
 
+A "coffee cup" isn't a "cup" merely by its name, so give it `also: ["cup"]` if it is one. But if the scene also has a "cup" with the attribute "coffee", the two sound the same and count as the same. That goes through any number of steps, so a "paper" "coffee cup" is then a "paper cup" too. Case and spacing make no difference to a word, but "dark-red" and "dark red" are different words. Repeating one of an object's nouns changes nothing.
+
 A comparison, an ordinal or "other" gives way to another phrase only if some object in view has all the attributes and the noun that its words could be taken for. The highest shelf isn't "the top shelf" while a shelf has the attribute "top", or an object has "top shelf" as its `kind` or in `also`, wherever that object is. A drawer with the attribute "top" makes no difference.
 
 ## Grids
@@ -95,7 +97,7 @@ A scale's `middle` is its word for this. "Level" and "across" share "middle". Th
 A listener isn't told which scale a shared word is about. So if one jar is in the middle by level and another across, neither is "the middle jar". A middle is a comparison, and gives way as one does, so there's no "middle jar" by position while a jar has the attribute "middle".
 
 ## What's proved, and what isn't
-The proofs start from a scene as the package has read it, and stop at a description, before it's put into words. They don't rule out a panic, or a search that never ends. REVIEWS.md lists the known bugs.
+The proofs start from a scene as the package has read it, and stop at a description, before it's put into words. They don't rule out a panic, or a search that never ends.
 
 **Proved.** Whatever `describe` or `mention` returns, apart from a pronoun, is the wording of a description of the object whose id you gave. These rules hold for that description, and for each landmark's. The first three are checked on every call, and the proof is that only a description that passes is used.
 - It fits its object and no other. A comparison or an ordinal has a measure for every rival, and no tie at or before the object's place. A corner has only the object in it.
@@ -115,20 +117,37 @@ These hold for the calls themselves:
 - A conversation remembers its latest `memory` turns, and a `mention` that fails leaves it as it was.
 
 **Only tested:**
-- Reading your objects into a scene, apart from their ids. That includes which scenes are refused, sorting attributes by your preference, converses, and which words count as the same.
+- Reading your objects into a scene, apart from their ids. That includes which scenes are refused, sorting attributes by your preference, converses, which words count as the same, and that a repeated noun changes nothing.
 - Whether one word or relation is true of an object, whether two measures differ, and which comes first. The proofs take the code's word for these.
 - That a description uses your scale's own words and tolerance. Also that "the middle jar" or "the middle row" can't mean other objects by another scale that shares those words.
 - Counting rows and columns, for corners too: which objects they're counted among, that "the third row" is the third, and that no rows are overlooked.
-- The English wording, and that two objects never get the same text. Each phrase is read back at run time to find words that could be misheard, but it isn't proved that all are found.
+- The English wording, that it's plain which noun a landmark belongs to, and that two objects never get the same text. Each phrase is read back at run time to find words that could be misheard, but it isn't proved that all are found.
 - That ambiguity isn't reported when a landmark, a comparison, a row, a corner or "other" would have done, as for an object that's alone in its place in a grid. Also that "the other box" is said where it could be, and that middles make no object ambiguous.
+- That the order of relations doesn't decide whether an object is ambiguous. Where words give way, that rests on a last search of up to 1,000 tries, which could miss a phrase that some order finds.
 - Which of several phrases is chosen, which end a row is counted from, and that "middle" is said in place of an ordinal where it could be.
 - Shortening landmarks to what the whole phrase needs. "On the red table" isn't said where "on a table" would do. Nor is "the cup by the top red box", if "the cup by the top box" finds the same cup by way of another box. That box then gets its own kind and preferred attributes where it can. A landmark's row goes in the same way.
 - Which of the first few preferred attributes are kept, and which are kept beside a landmark or a comparison.
 - Which landmarks count as mentioned, and when a phrase is `TooLong`.
 
-Besides examples, there are three main kinds of random test. In one, an independent listener reads each phrase's text and has to find the object, in conversations with notes, pronouns, tolerances, preferences, grids and changing scenes. It knows only single, distinct words. The second builds objects out of the words of other objects' phrases, and checks that no two get the same text, however their words were typed, and that rows, corners and middles make no object ambiguous. The third gives objects attributes such as "top", "middle" and "other", and checks which phrases give way.
+Besides examples, there are three main kinds of random test. In one, an independent listener reads each phrase's text and has to find the object, in conversations with notes, pronouns, tolerances, preferences, grids and changing scenes. It knows only single, distinct words. The second builds objects out of the words of other objects' phrases, and checks that no two get the same text, however their words were typed, and that rows, corners and middles make no object ambiguous. The third gives objects attributes such as "top", "middle" and "other", and checks which phrases give way. Others repeat nouns, shuffle relations, and compare compound words with a plain model.
 
 ## Speed
-With 100 objects that have a few relations each, a phrase takes a few milliseconds, and with 10,000 unrelated objects it takes about 2 ms. Networks of lookalikes are slower: about 0.02 s for a chain of 1,000, and 2 s for a chain of 10,000. A measured row of lookalikes that are all "near" each other takes 0.03 s for 100, and 9 s for 1,000. The slowest scene of 100 that we've found takes 2 s, and has ties that only dozens of landmarks can break. The search goes again for each comparison that gives way, so a chain of 300 landmarks that each lose "top" takes about 6 s.
+A phrase is quick if attributes single the object out, or if few objects could be an easier landmark than its own comparison or row. It's slow where many lookalikes have to be described as possible landmarks.
 
-In a grid of 100 by 100, a phrase takes about 4 ms, or 0.2 s if each object is also related to its four neighbors. In one of 1,000 by 1,000 it takes up to 1 s. A grid is slow if thousands of its objects are possible landmarks: about 20 s where 10,000 seats are each "in front of" one of two screens that only the seats tell apart. A network of lookalikes whose ties run into each other, and so form no rows, takes up to twice as long as it would on a scale with no `line`.
+| Scene | One phrase takes about |
+|-|-|
+| 100 objects with a few relations each, or 10,000 unrelated ones | a few ms |
+| A grid of 100 by 100 | 4 ms, or 0.06 s if each object is related to its four neighbors |
+| A grid of 1,000 by 1,000 | 1 s |
+| 10,000 seats, each "in front of" one of two screens that only the seats tell apart | 0.03 s, or 1 s if they're also "next to" each other |
+| 10,000 measured trees, each "near" three others | 0.03 s, or up to 0.4 s if ties make it count columns |
+| The same, if ties hide its place on every scale and there are no lines | 2 minutes, for a chain of landmarks |
+| A chain of lookalikes | 0.02 s for 1,000, and 5 s for 10,000 |
+| A measured row of lookalikes that are all "near" each other | 0.03 s for 100, and 8 s for 1,000 |
+| 1,000 lookalikes on ten levels, each "near" dozens of others | 1 s, and at worst 33 s |
+| 100 lookalikes in pairs that tie, each related to nearly all the others | 1 to 12 s, and at worst 26 s |
+| The same, if their relation gives way to another reading | 1 minute, and at worst 6 minutes |
+
+The worst times are from REVIEWS.md, on a busy machine, and aren't limits. The search goes again for each part that gives way. If that leaves no phrase, it makes up to 1,000 more tries before it reports `Ambiguous`. Among 100 objects that usually adds less than a second, but each try can take as long as a phrase.
+
+Making a scene of 10,000 objects takes up to about 0.05 s. It takes longer where compound words lead from one to another, and about 0.4 s for 1,000 such steps.
