@@ -1,7 +1,7 @@
 # Notes
 
 ## Open questions
-- How long may the package look for a phrase whose words don't give way? Rules 2 and 9 would have it try them all, but with dozens of relations that all clash, that takes hours. We stop the last search after 1,000 tries, and report `Ambiguous`. Those tries don't depend on the order of relations, but a phrase beyond them could still be the first that's found in some order.
+- How long may the package look for a phrase whose words don't give way? Rules 2 and 9 would have it try them all, but where many relations clash, there are exponentially many. We stop the last search after 1,000 tries, and report `Ambiguous`. Those tries don't depend on the order of relations, but a phrase beyond them could still be the first that's found in some order.
 
 ## Rules that must always hold
 1. A phrase fits the object that I asked about and no other, however I split its words between nouns and attributes, and so does each "the …" inside it. It leaves no doubt which noun a landmark belongs to. Whoever counts rows and columns as README.md says arrives at that object. Two objects are never described by the same text, whatever words I use.

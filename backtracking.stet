@@ -14,7 +14,7 @@ import ./scene { Scene }
 import ./search
 
 // There can be exponentially many phrases to try, as where any five of fifty landmarks would do
-// but for their words. Without this, such an object would take hours to be found ambiguous.
+// but for their words. Without this, a caller could wait almost forever to hear `Ambiguous`.
 const max_tries = 1000
 
 // One way to search. `next_resort` in refer.stet says why each may help.
