@@ -1,18 +1,15 @@
 # Notes
 
-## Open questions
-- How long may the package look for a phrase whose words don't give way? Rules 2 and 9 would have it try them all, but where many relations clash, there are exponentially many. We stop the last search after 1,000 tries, and report `Ambiguous`. Those tries don't depend on the order of relations, but a phrase beyond them could still be the first that's found in some order.
-
 ## Rules that must always hold
 1. A phrase fits the object that I asked about and no other, however I split its words between nouns and attributes, and so does each "the …" inside it. It leaves no doubt which noun a landmark belongs to. Whoever counts rows and columns as README.md says arrives at that object. Two objects are never described by the same text, whatever words I use.
-2. I'm told that an object is ambiguous only when no phrase that the package can form singles it out. No object is refused because of a second reading, as attributes and a noun, that nothing in view has. Where the objects with its noun form rows and columns, an object that's alone in its place is never ambiguous, unless words give way. An object that has a phrase without rows and corners is never ambiguous because of them, and the same goes for middles.
+2. I'm told that an object is ambiguous only when no phrase that the package can form singles it out, or when words give way and the last search has stopped after its 1,000 tries. No object is refused because of a second reading, as attributes and a noun, that nothing in view has. Where the objects with its noun form rows and columns, an object that's alone in its place is never ambiguous, unless words give way. An object that has a phrase without rows and corners is never ambiguous because of them, and the same goes for middles.
 3. No word is wasted: without any one attribute, landmark, row, column, corner, comparison or "other", the phrase would no longer identify the object. An attribute may stay only to rule out a second reading. An attribute, a row or a column, at any depth, is needless if without it each "the" still fits exactly one object, no landmark is described by way of the object, and the whole phrase fits only the object. It makes no difference that the shorter words name another landmark. No object becomes ambiguous for this.
 4. A landmark is never described by way of the object being described, however long the chain of landmarks.
 5. Attributes are chosen in my order of preference, and landmarks, comparisons, ordinals, rows and corners come in only when attributes aren't enough. If a landmark can't both follow this and be rid of a needless attribute, the attribute goes.
 6. "It" is only ever the object that was just spoken of, and "the other box" is the only box that wasn't mentioned recently. With a row, it's the only one in that row.
 7. Whatever is called the middle has as many on one side as on the other.
 8. A scene that's accepted never crashes my program, and repeating one of an object's nouns changes no answer.
-9. Whether an object is ambiguous never depends on the order in which I list relations.
+9. Whether an object is ambiguous never depends on the order in which I list relations, unless words give way and the last search stops after its 1,000 tries. Those tries are the same in every order, but a phrase beyond them could be the first that's found in some order.
 
 ## Other rules
 - A landmark's own "the" fits exactly one object. With two tables in view, it's "the bowl on a table" and never "the bowl on the table", even if only one bowl is on a table.
