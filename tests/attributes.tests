@@ -133,3 +133,8 @@ test "flags that differ only in their tag characters look different" {
   expect phrases([glass("a", "glass", england), glass("b", "glass", wales)])
     == ["the {england} glass", "the {wales} glass"]
 }
+
+test "a hyphen makes another word than a space does" {
+  expect phrases([glass("a", "cup", "dark-red"), glass("b", "cup", "dark red")])
+    == ["the dark-red cup", "the dark red cup"]
+}

@@ -61,3 +61,23 @@ test "the earlier scale is used when two would do" {
   vocabulary.scales.reverse()
   expect phrases(pair, vocabulary) == ["the left box", "the right box"]
 }
+
+test "distance has the words nearer and farther" {
+  trees = boxes("distance", [2.0, 5.0, 9.0, 14.0]).map(box => Object { ..box, kind: "tree" })
+  expect phrases([trees[0], trees[2]]) == ["the nearer tree", "the farther tree"]
+  expect phrases(trees) == [
+    "the nearest tree",
+    "the second nearest tree",
+    "the second farthest tree",
+    "the farthest tree",
+  ]
+}
+
+test "rounding decides a difference that equals the tolerance" {
+  var vocabulary = Vocabulary {}
+  vocabulary.scales[3].tolerance = 0.1
+  jars = boxes("across", [1.0, 1.1]).map(box => Object { ..box, kind: "jar" })
+  cups = boxes("across", [1.1, 1.2]).map(box => Object { ..box, kind: "cup" })
+  expect phrases(jars, vocabulary) == ["the left jar", "the right jar"]
+  expect phrases(cups, vocabulary) == ["?", "?"]
+}

@@ -1,5 +1,5 @@
 import refer { Ambiguous, Conversation, NotInView, Object, Scene }
-import ./helpers { measured, object }
+import ./helpers { measured, next_phrases, object }
 
 fn room() -> List<Object> {
   [object("red", "red box"), object("blue", "blue box"), object("lamp", "lamp")]
@@ -73,4 +73,23 @@ test "the pronoun it and the word IT keep their own spellings" {
   managers = [object("a", "IT manager"), object("b", "HR manager")]
   expect talk(managers, "a a") == "the IT manager, it"
   expect talk([object("a", "IT"), object("b", "box")], "b b") == "the box, it"
+}
+
+test "an id that's noted twice is mentioned, but isn't it" {
+  var conversation = Conversation()
+  conversation.note(["red", "red"])
+  expect next_phrases(room()[..2], conversation) == ["the red box", "the other box"]
+}
+
+test "an indefinite landmark doesn't count as mentioned" {
+  var objects: List<Object> = [
+    object("red", "red table"),
+    object("blue", "blue table"),
+    object("a", "bowl", [("on", "red")]),
+    object("b", "bowl"),
+  ]
+
+  expect talk(objects, "a blue") == "the bowl on a table, the blue table"
+  objects[3].relations = [("on", "blue")]
+  expect talk(objects, "a blue") == "the bowl on the red table, the other table"
 }

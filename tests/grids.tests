@@ -195,3 +195,18 @@ test "a chain of landmarks wins over a row for as long as it takes no more effor
       "the third button from the left in the third row from the bottom"
     }
 }
+
+test "an object with no measures spoils the rows, but not the corners of those unlike it" {
+  expect phrases(grid("gray button", 3, 3) + [object("x", "red button")]) == [
+    "the bottom left gray button",
+    "?",
+    "the bottom right gray button",
+    "?",
+    "?",
+    "?",
+    "the top left gray button",
+    "?",
+    "the top right gray button",
+    "the red button",
+  ]
+}

@@ -213,3 +213,16 @@ test "a landmark's ordinal may count the object being described" {
   expect phrases(cups + [object("b", "mug", [("by", "2")])])[0]
     == "the mug by the second smallest cup"
 }
+
+test "an object that lists no relations is found by the converses of another's" {
+  sofa = object("sofa", "sofa", [("to the left of", "a"), ("beside", "b")])
+  expect phrases([object("a", "lamp"), object("b", "lamp"), sofa])[..2]
+    == ["the lamp to the right of the sofa", "the lamp beside the sofa"]
+}
+
+test "twins whose article is the can't be a landmark, though other twins can" {
+  boxes: List<Object> = [object("a", "box", [("on", "x")]), object("b", "box")]
+  floors: List<Object> = [object("x", "floor"), object("y", "floor")]
+  expect phrases(boxes + floors)[0] == "the box on a floor"
+  expect phrases(boxes + floors.map(floor => Object { ..floor, article: "the" }))[0] == "?"
+}
