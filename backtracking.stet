@@ -5,26 +5,24 @@
 // of the caller's relations. So this tries a draft's landmarks in other orders, and then searches
 // without each part that could be to blame, in turn.
 
-import ./choice { Request }
 import ./clash { Slot }
 import ./description { Description, Part }
-import ./english { Piece }
+import ./english
 import ./plan { Plan }
+import ./request { Request }
 import ./scene { Scene }
 import ./search
+import ./strategy { Strategy }
 
 // There can be exponentially many phrases to try, as where any five of fifty landmarks would do
 // but for their words. Without this, a caller could wait almost forever to hear `Ambiguous`.
 const max_tries = 1000
 
-// One way to search. `next_resort` in refer.stet says why each may help.
-data Resort { is_careful: Bool = false, may_use_grids: Bool = true, may_use_middles: Bool = true }
-
 // Stands for the phrases that have none of the avoided parts, and all of the kept ones.
-data Branch { resort: Resort, avoided: List<Part> = [], kept: List<Part> = [] }
+data Branch { strategy: Strategy, avoided: List<Part> = [], kept: List<Part> = [] }
 
-// The branches that are still to be searched, and every resort that has had one.
-type Agenda { branches: Deque<Branch> = Deque(), resorts: Set<Resort> = Set() }
+// The branches that are still to be searched, and every strategy that has had one.
+type Agenda { branches: Deque<Branch> = Deque(), strategies: Set<Strategy> = Set() }
 
 // Returns a plan whose phrase isn't misheard, or none if there's none to be found. It stops at a
 // draft that has too many landmarks to read back, and returns that.
@@ -35,16 +33,14 @@ pub fn clear_plan(scene: Scene, target: Int, mentioned: Set<Text>, max_landmarks
 
   if not has_choice_of_relations(scene, target) { return none }
   var agenda = Agenda {}, tries_left = max_tries
-  agenda.start(Resort {})
+  agenda.start(Strategy {})
   while tries_left > 0 and agenda.branches.pop_front() is some(branch) {
     tries_left -= 1
     request = Request {
       target,
       mentioned: copy mentioned,
       avoided: branch.avoided,
-      is_careful: branch.resort.is_careful,
-      may_use_grids: branch.resort.may_use_grids,
-      may_use_middles: branch.resort.may_use_middles,
+      strategy: branch.strategy,
       ignores_listed_order: true,
     }
 
@@ -53,7 +49,8 @@ pub fn clear_plan(scene: Scene, target: Int, mentioned: Set<Text>, max_landmarks
     var suspects = List<Part>()
     reordered = in_clear_order(scene, draft, request, [], edit suspects, edit tries_left)
     if reordered is not none { return reordered }
-    agenda.add_resorts(branch.resort, english.phrase(scene, draft, target), suspects)
+    said = english.phrase(scene, draft, target).filter_map(piece => piece.part)
+    for strategy in branch.strategy.alternatives(said, suspects) { agenda.start(strategy) }
     agenda.split(branch, suspects)
   }
 
@@ -78,7 +75,7 @@ fn Agenda.split(edit self, branch: Branch, suspects: [Part]) {
   untried = suspects.filter(part => not branch.kept.has(part))
   for at, part in untried {
     narrower = Branch {
-      resort: branch.resort,
+      strategy: branch.strategy,
       avoided: branch.avoided + [part],
       kept: branch.kept + untried[..at],
     }
@@ -87,16 +84,8 @@ fn Agenda.split(edit self, branch: Branch, suspects: [Part]) {
   }
 }
 
-// Starts the other ways of searching that might clear up a draft.
-fn Agenda.add_resorts(edit self, resort: Resort, pieces: [Piece], suspects: [Part]) {
-  said = pieces.filter_map(piece => piece.part)
-  if suspects.any(part => not part.is_location()) { @start(Resort { ..resort, is_careful: true }) }
-  if said.any(part => part.is_of_grid()) { @start(Resort { ..resort, may_use_grids: false }) }
-  if said.any(part => part.is_middle()) { @start(Resort { ..resort, may_use_middles: false }) }
-}
-
-fn Agenda.start(edit self, resort: Resort) {
-  if @resorts.add(resort) { @branches.push_back(Branch { resort }) }
+fn Agenda.start(edit self, strategy: Strategy) {
+  if @strategies.add(strategy) { @branches.push_back(Branch { strategy }) }
 }
 
 // Returns the plan with its locations in an order that isn't misheard, without changing the fixed

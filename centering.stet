@@ -4,10 +4,11 @@
 // there may be among three and among five. And it can leave "the second jar from the left" of
 // three.
 
-import ./choice { Request }
+import ./choice
 import ./description { Description, Detail, Rank }
 import ./grid
 import ./middles
+import ./request { Request }
 import ./scene { Adjective, Scene }
 
 // Returns the description with a middle in place of an ordinal, or with plainer attributes beside

@@ -7,20 +7,9 @@ import ./grid
 import ./hearing
 import ./middles
 import ./plan { Plan, unlimited }
+import ./request { Request }
 import ./scene { Adjective, Direction, KindRelation, Scene }
 import ./spelling { sound_of }
-
-// What a phrase is wanted for. Only the target is said to be "under a cup" or "the other cup",
-// since for a landmark either might refer to the target.
-pub data Request {
-  target: Int,
-  mentioned: Set<Text>,  // These are the ids that were mentioned recently.
-  avoided: List<Part> = [],
-  is_careful: Bool = false,  // Whether a detail may stay just so that the rest isn't misheard.
-  may_use_grids: Bool = true,
-  may_use_middles: Bool = true,
-  ignores_listed_order: Bool = false,  // Otherwise the relation that's listed first wins a tie.
-}
 
 // Whether a description has its object's kind, and only what the request allows. "Other" has to
 // rule out just the recent mentions, and can't go with a rank. A row or a corner can't go with
@@ -33,16 +22,6 @@ pub spec fn suits(description: Description, scene: Scene, request: Request) -> B
       or every detail in description.details { detail is not :other_than(_) })
     and (not description.uses_grid()
       or every detail in description.details { detail is not :indefinite(_, _) })
-}
-
-pub spec fn Request.allows(self, object: Int, details: [Detail]) -> Bool {
-  every detail in details {
-    match detail {
-      :other_than(ids) => object == @target and identical(ids, @mentioned)
-      :indefinite(_, _) => object == @target
-      :adjective(_) | :landmark(_, _) | :line(_) => true
-    }
-  }
 }
 
 // Wherever the first few preferred attributes would be enough, a description has nothing but some
@@ -228,8 +207,8 @@ fn shortest_form(scene: Scene, proposal: Description, request: Request) -> Descr
     and result.is_within(proposal)
 
   // Where attributes are enough, none is kept for the sake of "other".
-  is_careful =
-    request.is_careful and not by_attributes(scene, proposal.object).singles_out(scene.things)
+  is_careful = request.strategy.is_careful
+    and not by_attributes(scene, proposal.object).singles_out(scene.things)
   shortest = proposal.trimmed(scene, is_careful)
   spec adjectives = scene.things[proposal.object].adjectives
   spec extra = proposal.details.size - adjectives.size
@@ -290,7 +269,7 @@ fn proposals(
   var longer = List<Description>()
   for start in starts {
     longer.append(extended(scene, plan, start, request))
-    if not request.may_use_grids or scene.axes_for(start.kind).is_empty() { continue }
+    if not request.strategy.may_use_grids or scene.axes_for(start.kind).is_empty() { continue }
     longer.append(extended(scene, plan, start, request, by_grid: true, budget))
   }
 
@@ -497,9 +476,10 @@ pub fn sayable_rank(
 }
 
 pub fn gives_way(scene: Scene, description: Description, rank: Rank, request: Request) -> Bool {
-  if rank is :middle(_) and not request.may_use_middles { return true }
+  if rank is :middle(_) and not request.strategy.may_use_middles { return true }
   request.avoided.has(:rank(description.object, rank))
-    or (request.is_careful and not hearing.is_clear(scene, Description { ..description, rank }))
+    or (request.strategy.is_careful
+      and not hearing.is_clear(scene, Description { ..description, rank }))
 }
 
 // Returns none if a rival has no measure, or ties with the object. Ties between rivals take a sort

@@ -1,6 +1,7 @@
 import random
-import ./choice { Request }
+import ./choice
 import ./plan { Plan }
+import ./request { Request }
 import ./scene { Object }
 import ./vocabulary { Vocabulary }
 

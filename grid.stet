@@ -1,9 +1,9 @@
 // Finds the rows, columns and corners that an object is in.
 
-import ./choice { Request }
 import ./description { Description, Line, LinePlace, Rank, band_at }
 import ./hearing
 import ./lines { Band }
+import ./request { Request }
 import ./scene { Axis, Direction, Scene }
 
 // Returns the lines that could be named together: each one, each pair, and then all of them. Each
@@ -60,7 +60,7 @@ fn middle_line(
   bands: [Band],
   request: Request,
 ) -> Line? {
-  if not request.may_use_middles { return none }
+  if not request.strategy.may_use_middles { return none }
   place = LinePlace.middle(try axis.middle)
   measure = try scene.things[description.object].along(axis.ends[0])
   if not (try band_at(bands, place)).has(measure) { return none }
@@ -77,7 +77,7 @@ fn bands_on(scene: Scene, counted: Description, axis: Axis) -> List<Band>? {
 
 fn gives_way(scene: Scene, description: Description, line: Line, request: Request) -> Bool {
   request.avoided.has(:detail(description.object, :line(line)))
-    or (request.is_careful and not hearing.is_clear(scene, description.within([line])))
+    or (request.strategy.is_careful and not hearing.is_clear(scene, description.within([line])))
 }
 
 // Returns each corner that no rival is plainly beyond. Whether they form lines, and whether the

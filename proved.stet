@@ -1,12 +1,12 @@
 // Laws that follow from the claims about plans, lines and middles. This file is only here for its
 // proofs.
 
-import ./choice { Request }
 import ./description { Description, Detail, Line, Rank }
 import ./lines { Band }
 import ./middles { Middle }
 import ./plan { Plan }
 import ./pruning
+import ./request { Request }
 import ./scene { Direction, Scene, Thing, gap_widens }
 
 pub spec fn is_described_by(plan: Plan, object: Int, landmark: Int) -> Bool {

@@ -5,12 +5,14 @@
 // attribute is struck out of its draft in turn, to see what the rest would mean. What's said of
 // attributes here holds for every detail that `may_strike` allows.
 
-import ./choice { Request }
+import ./choice
 import ./description { Description, Detail }
 import ./english
 import ./plan { Entry, Plan }
+import ./request { Request }
 import ./scene { Scene }
 import ./search
+import ./strategy { Strategy }
 
 // Whether a plan is the draft itself, or stands in for one that has a needless attribute.
 pub spec fn is_pruned_from(
@@ -20,7 +22,7 @@ pub spec fn is_pruned_from(
   target: Int,
   mentioned: Set<Text>,
 ) -> Bool {
-  request = Request { target, mentioned, is_careful: true }
+  request = Request { target, mentioned, strategy: Strategy { is_careful: true } }
   keeps_rules(plan, scene, request)
     and keeps_rules(draft, scene, request)
     and (identical(plan, draft) or not strikes(scene, draft, target, request).is_empty())
@@ -57,7 +59,7 @@ pub fn pruned(scene: Scene, take draft: Plan, target: Int, mentioned: Set<Text>)
     identical(result, draft)
   }
 
-  request = Request { target, mentioned, is_careful: true }
+  request = Request { target, mentioned, strategy: Strategy { is_careful: true } }
   var plan = shortened(scene, draft, request) else return draft
   while shortened(scene, plan, request) is some(shorter) { plan = shorter }
   with_own_words(scene, plan, draft, request)
@@ -256,6 +258,6 @@ fn clear_plan(scene: Scene, landmarks: Plan, main: Description, request: Request
     // time.
     if asked.avoided.has(part) { return none }
     asked.avoided.push(part)
-    asked.may_use_middles = false  // It may have been misheard only beside a new middle.
+    asked.strategy.may_use_middles = false  // It may have been misheard only beside a new middle.
   }
 }

@@ -4,10 +4,11 @@
 pub module
 
 import ./backtracking
-import ./choice { Request }
+import ./choice
 import ./english
 import ./plan { Plan }
 import ./pruning
+import ./request { Request }
 import ./scene as scenes
 import ./search
 import ./vocabulary
@@ -186,7 +187,8 @@ fn clear_draft(scene: Scene, object: Int, recent: Set<Text>, max_landmarks: Size
     invariant request.target == object and identical(request.mentioned, recent)
 
     plan = search.plan_for(scene, request) else {
-      request = next_resort(scene, request, had_middle) else break
+      request.strategy = request.strategy.next(scene, request.avoided, had_middle) else break
+      request.avoided.clear()
       continue
     }
 
@@ -215,26 +217,6 @@ fn clear_draft(scene: Scene, object: Int, recent: Set<Text>, max_landmarks: Size
   }
 
   plan
-}
-
-// Returns another way to search, once a request has found nothing. `had_middle` says whether any
-// draft that was misheard had a middle.
-fn next_resort(scene: Scene, take request: Request, had_middle: Bool) -> Request? {
-  // Where "the top box" gave way and nothing else will do, "the top red box" still might.
-  gave_way = request.avoided.any(part => not part.is_location())
-  if gave_way and not request.is_careful {
-    return Request { ..request, avoided: [], is_careful: true }
-  }
-
-  // A part that was misheard beside a row or a corner may be clear without it.
-  was_misheard = request.is_careful or not request.avoided.is_empty()
-  if was_misheard and request.may_use_grids and scene.has_axes() {
-    return Request { ..request, avoided: [], is_careful: false, may_use_grids: false }
-  }
-
-  // Likewise beside a middle, so it all starts again as if no scale had the word.
-  if not (had_middle and request.may_use_middles) { return none }
-  Request { target: request.target, mentioned: request.mentioned, may_use_middles: false }
 }
 
 // Whether a text is the wording of a plan for the object that has this id, which was pruned from

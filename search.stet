@@ -7,11 +7,12 @@
 // Most possible landmarks are never settled before the target. So an object isn't described until
 // the search has reached its floor, or one of its own landmarks has been settled.
 
-import ./choice { Request }
+import ./choice
 import ./description { Description }
 import ./floors
 import ./plan { Plan, relation_effort, unlimited }
 import ./reach { Reach }
+import ./request { Request }
 import ./scene { Scene }
 
 // The easiest description so far of each object that isn't settled yet.
