@@ -1,6 +1,6 @@
-// The last resort for an object whose drafts were all misheard.
+// The last search, for an object whose drafts were all misheard.
 //
-// The usual search blames the first part that's misheard, and never uses it again. But "in a
+// The first search blames the first part that's misheard, and never uses it again. But "in a
 // bottle" may be misheard only straight after "ship", and which part is first depends on the order
 // of the caller's relations. So this tries a draft's landmarks in other orders, and then searches
 // without each part that could be to blame, in turn.
@@ -11,7 +11,7 @@ import ./english
 import ./plan { Plan }
 import ./request { Request }
 import ./scene { Scene }
-import ./search
+import ./search { TooManyLandmarks }
 import ./strategy { Strategy }
 
 // There can be exponentially many phrases to try, as where any five of fifty landmarks would do
@@ -24,10 +24,11 @@ data Branch { strategy: Strategy, avoided: List<Part> = [], kept: List<Part> = [
 // The branches that are still to be searched, and every strategy that has had one.
 type Agenda { branches: Deque<Branch> = Deque(), strategies: Set<Strategy> = Set() }
 
-// Returns a plan whose phrase isn't misheard, or none if there's none to be found. It stops at a
-// draft that has too many landmarks to read back, and returns that.
-pub fn clear_plan(scene: Scene, target: Int, mentioned: Set<Text>, max_landmarks: Size) -> Plan? {
-  claim if result is some(plan) {
+// Returns a draft whose phrase isn't misheard, or none if there's none to be found. It fails at the
+// first draft that has too many landmarks to read back.
+pub fn last_search(scene: Scene, target: Int, mentioned: Set<Text>, max_landmarks: Size) -> Plan?
+    fails TooManyLandmarks {
+  claim if succeeds and result is some(plan) {
     plan.has(target) and search.is_sound(plan, scene, Request { target, mentioned })
   }
 
@@ -44,8 +45,7 @@ pub fn clear_plan(scene: Scene, target: Int, mentioned: Set<Text>, max_landmarks
       ignores_listed_order: true,
     }
 
-    draft = search.plan_for(scene, request) else continue
-    if draft.landmarks_named(target, max_landmarks) is none { return draft }
+    draft = search.draft_for(scene, request, max_landmarks) else continue
     var suspects = List<Part>()
     reordered = in_clear_order(scene, draft, request, [], edit suspects, edit tries_left)
     if reordered is not none { return reordered }

@@ -81,7 +81,7 @@ fn with_own_words(scene: Scene, take plan: Plan, draft: Plan, request: Request) 
     own = choice.choose(scene, plan_of(landmarks[..at]), object, request) else continue
     var reworded = landmarks
     reworded[at] = own
-    trial = clear_plan(scene, plan_of(reworded), main, request) else continue
+    trial = completed_if_clear(scene, plan_of(reworded), main, request) else continue
     if shortened(scene, trial, request) is not none { continue }
     landmarks = reworded
     plan = trial
@@ -105,7 +105,7 @@ fn shortened(scene: Scene, plan: Plan, request: Request) -> Plan? {
     prove every entry in entries { is_good_landmark(entry.description, scene, request) }
     landmarks = plan_of(easiest_first(entries))
     main = strike.main.trimmed(scene, is_careful: true)
-    if clear_plan(scene, landmarks, main, request) is some(shorter) { return shorter }
+    if completed_if_clear(scene, landmarks, main, request) is some(shorter) { return shorter }
   }
 
   none
@@ -233,7 +233,7 @@ fn plan_of(descriptions: [Description]) -> Plan {
 }
 
 // Adds the target's description to its landmarks', or returns none if the phrase would be misheard.
-fn clear_plan(scene: Scene, landmarks: Plan, main: Description, request: Request) -> Plan? {
+fn completed_if_clear(scene: Scene, landmarks: Plan, main: Description, request: Request) -> Plan? {
   proved require main.object == request.target
     and main.is_just_enough(scene)
     and is_allowed(main, scene, request)

@@ -3,8 +3,8 @@
 
 pub module
 
-import ./backtracking
 import ./choice
+import ./drafting
 import ./english
 import ./plan { Plan }
 import ./pruning
@@ -158,7 +158,16 @@ fn phrase_for(scene: Scene, id: Str, recent: Set<Text>, max_landmarks: Size) -> 
   claim if succeeds { result.mentioned.has(id) }
 
   object = scene.positions.get(id) else fail NotInView { id }
-  draft = clear_draft(scene, object, recent, max_landmarks) else fail Ambiguous {
+
+  // A draft that's over a low limit is still read back, since it may give way to a shorter one.
+  max_in_draft = max(max_landmarks, default_max_landmarks)
+  found = drafting.clear_draft(
+    scene, object, recent, max_in_draft,
+  ) catch search.TooManyLandmarks(_) {
+    fail TooLong { id, max_landmarks }
+  }
+
+  draft = found else fail Ambiguous {
     id,
     lookalikes: scene.ids_of(choice.by_attributes(scene, object).rivals(scene.things)),
   }
@@ -167,56 +176,6 @@ fn phrase_for(scene: Scene, id: Str, recent: Set<Text>, max_landmarks: Size) -> 
   landmarks = plan.landmarks_named(object, max_landmarks) else fail TooLong { id, max_landmarks }
   text = english.text_of(english.phrase(scene, plan, object))
   Phrase { text, mentioned: scene.ids_of([object] + landmarks) }
-}
-
-// Searches for a plan whose phrase isn't misheard, and returns none if there's none to be found.
-fn clear_draft(scene: Scene, object: Int, recent: Set<Text>, max_landmarks: Size) -> Plan? {
-  claim if succeeds and result is some(plan) {
-    plan.has(object) and search.is_sound(plan, scene, Request { target: object, mentioned: recent })
-  }
-
-  claim if choice.by_attributes(scene, object).identifies(scene.things) {
-    succeeds and result is not none
-  }
-
-  var request = Request { target: object, mentioned: recent }, had_draft = false, had_middle = false
-
-  // A draft that's over a low limit is still read back, since it may give way to a shorter one.
-  max_in_draft = max(max_landmarks, default_max_landmarks)
-  loop {
-    invariant request.target == object and identical(request.mentioned, recent)
-
-    plan = search.plan_for(scene, request) else {
-      request.strategy = request.strategy.next(scene, request.avoided, had_middle) else break
-      request.avoided.clear()
-      continue
-    }
-
-    if plan.landmarks_named(object, max_in_draft) is none {
-      fail TooLong { id: scene.things[object].id, max_landmarks }
-    }
-
-    pieces = english.phrase(scene, plan, object)
-    part = scene.lexicon.misheard(scene.things, pieces) else return plan
-
-    // The search goes again without the part that could be misheard.
-    if request.avoided.has(part) {
-      panic("the search never uses a part that it's told to avoid")
-    }
-
-    request.avoided.push(part)
-    had_draft = true
-    if plan.entries.any((_, entry) => entry.description.uses_middle()) { had_middle = true }
-  }
-
-  // Until some words give way, the search finds a draft in every order of the relations or in none.
-  if not had_draft { return none }
-  plan = try backtracking.clear_plan(scene, object, recent, max_in_draft)
-  if plan.landmarks_named(object, max_in_draft) is none {
-    fail TooLong { id: scene.things[object].id, max_landmarks }
-  }
-
-  plan
 }
 
 // Whether a text is the wording of a plan for the object that has this id, which was pruned from

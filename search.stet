@@ -18,8 +18,27 @@ import ./scene { Scene }
 // The easiest description so far of each object that isn't settled yet.
 type Drafts = Map<Int, Description>
 
+// A draft names too many landmarks to be put into words.
+pub data TooManyLandmarks {}
+
+// Returns a plan that's short enough to read back, or none if nothing singles out the target.
+pub fn draft_for(scene: Scene, request: Request, max_landmarks: Size) -> Plan?
+    fails TooManyLandmarks {
+  claim if succeeds and result is some(draft) {
+    draft.has(request.target) and is_sound(draft, scene, request)
+  }
+
+  claim if choice.by_attributes(scene, request.target).identifies(scene.things) {
+    succeeds and result is not none
+  }
+
+  draft = try plan_for(scene, request)
+  if draft.landmarks_named(request.target, max_landmarks) is none { fail TooManyLandmarks {} }
+  draft
+}
+
 // Returns none if nothing singles out the target.
-pub fn plan_for(scene: Scene, request: Request) -> Plan? {
+fn plan_for(scene: Scene, request: Request) -> Plan? {
   claim if result is some(found) {
     found.has(request.target) and is_sound(found, scene, request)
   }
