@@ -14,6 +14,9 @@ pub data Prospect {
   dependents: List<Int> = [],  // These could use the object as a landmark.
 }
 
+// What each possible landmark has to take less effort than. One that's left out is of no use.
+pub type Ceilings = Map<Int, Int>
+
 // Follows up to `max_depth` relations from the target. A landmark is left out if it couldn't do as
 // well as the descriptions that are already known.
 pub fn Reach.new(scene: Scene, target: Int, max_depth: Int, known: Plan) -> Reach {
@@ -45,7 +48,7 @@ pub fn Reach.new(scene: Scene, target: Int, max_depth: Int, known: Plan) -> Reac
 
 // Given the effort of the target's draft, this returns what each possible landmark has to take less
 // than. One that's left out is of no use. The way to one can't lead through a settled object.
-pub fn Reach.ceilings(self, scene: Scene, plan: Plan, target: Int, effort: Int) -> Map<Int, Int> {
+pub fn Reach.ceilings(self, scene: Scene, plan: Plan, target: Int, effort: Int) -> Ceilings {
   var ceilings = Map<Int, Int>(), to_visit = Deque<(Int, Int)>()
 
   // The target's own landmarks get all of its effort. One that takes too much may be tried and then
