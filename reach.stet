@@ -1,4 +1,11 @@
 // Finds the objects that are worth describing, as possible landmarks for a target.
+//
+// Two things bound a landmark's effort, because they're known at different times.
+// - Its budget comes from the plan of an earlier pass, and is fixed before this one starts. It says
+//   how far relations are followed, and which of the landmark's rows and corners are tried.
+// - Its ceiling comes from the target's best description in this pass, and falls as that improves.
+//   It says whether the landmark is described at all.
+// A first pass has no budgets, so only ceilings can spare it from describing every landmark.
 
 import ./choice
 import ./plan { Plan, relation_effort, unlimited }
@@ -10,7 +17,7 @@ pub data Reach {
 }
 
 pub data Prospect {
-  budget: Int,                 // A description that takes more effort than this is of no use.
+  budget: Int,                 // With more effort than this, it can't match the earlier plan.
   dependents: List<Int> = [],  // These could use the object as a landmark.
 }
 
@@ -46,13 +53,13 @@ pub fn Reach.new(scene: Scene, target: Int, max_depth: Int, known: Plan) -> Reac
   Reach { prospects, is_cut_short }
 }
 
-// Given the effort of the target's draft, this returns what each possible landmark has to take less
-// than. One that's left out is of no use. The way to one can't lead through a settled object.
+// Returns the ceilings that follow from the effort of the target's best description. The way to a
+// landmark can't lead through a settled object.
 pub fn Reach.ceilings(self, scene: Scene, plan: Plan, target: Int, effort: Int) -> Ceilings {
   var ceilings = Map<Int, Int>(), to_visit = Deque<(Int, Int)>()
 
-  // The target's own landmarks get all of its effort. One that takes too much may be tried and then
-  // trimmed away, and so lead to an easier phrase.
+  // Unlike a budget, a ceiling gives the target's own landmarks all of its effort. One that takes
+  // too much may be tried and then trimmed away, and so lead to an easier phrase.
   to_visit.push_back((target, effort))
   while to_visit.pop_front() is some((object, ceiling)) and ceiling > 0 {
     for landmark, _ in scene.things[object].relations {
