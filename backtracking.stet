@@ -10,6 +10,7 @@ import ./description { Description, Part }
 import ./english
 import ./plan { Plan }
 import ./request { Request }
+import ./rules
 import ./scene { Scene }
 import ./search { TooManyLandmarks }
 import ./strategy { Strategy }
@@ -29,7 +30,7 @@ type Agenda { branches: Deque<Branch> = Deque(), strategies: Set<Strategy> = Set
 pub fn last_search(scene: Scene, target: Int, mentioned: Set<Text>, max_landmarks: Size) -> Plan?
     fails TooManyLandmarks {
   claim if succeeds and result is some(plan) {
-    plan.has(target) and search.is_sound(plan, scene, Request { target, mentioned })
+    plan.has(target) and rules.is_sound(plan, scene, Request { target, mentioned })
   }
 
   if not has_choice_of_relations(scene, target) { return none }
@@ -98,9 +99,9 @@ fn in_clear_order(
   edit suspects: List<Part>,
   edit tries_left: Int,
 ) -> Plan? {
-  proved require plan.has(request.target) and search.is_sound(plan, scene, request)
+  proved require plan.has(request.target) and rules.is_sound(plan, scene, request)
   claim if result is some(found) {
-    found.has(request.target) and search.is_sound(found, scene, request)
+    found.has(request.target) and rules.is_sound(found, scene, request)
   }
 
   pieces = english.phrase(scene, plan, request.target)
@@ -151,8 +152,8 @@ spec fn is_rearrangement(description: Description, plan: Plan) -> Bool {
 
 // A new order changes no meaning, so nothing is trimmed. But it's checked as any description is.
 fn rearranged(scene: Scene, take plan: Plan, description: Description, request: Request) -> Plan {
-  proved require is_rearrangement(description, plan) and search.is_sound(plan, scene, request)
-  claim search.is_sound(result, scene, request)
+  proved require is_rearrangement(description, plan) and rules.is_sound(plan, scene, request)
+  claim rules.is_sound(result, scene, request)
   claim if plan.has(request.target) { result.has(request.target) }
 
   if not description.singles_out(scene.things) { panic("it has the same details as before") }

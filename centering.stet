@@ -9,17 +9,18 @@ import ./description { Description, Detail, Rank }
 import ./grid
 import ./middles
 import ./request { Request }
+import ./rules { suits }
 import ./scene { Adjective, Scene }
 
 // Returns the description with a middle in place of an ordinal, or with plainer attributes beside
 // its middle, if that still singles out the object.
 pub fn plainer(scene: Scene, description: Description, request: Request) -> Description? {
-  proved require choice.suits(description, scene, request)
+  proved require suits(description, scene, request)
   claim if result is some(found) {
     found.object == description.object
       and found.identifies(scene.things)
       and found.has_locations_from(description)
-      and choice.suits(found, scene, request)
+      and suits(found, scene, request)
       and (description.rank is not none or description.uses_grid())
   }
 

@@ -1,66 +1,16 @@
 // Chooses what to say about one object.
 
 import ./centering
-import ./description { Description, Detail, Part, Place, Rank }
+import ./description { Description, Detail, Place, Rank, by_attributes }
 import ./english
 import ./grid
 import ./hearing
 import ./middles
 import ./plan { Plan, unlimited }
 import ./request { Request }
-import ./scene { Adjective, Direction, KindRelation, Scene }
+import ./rules { are_enough, follows_preference, stays_within, suits }
+import ./scene { Direction, KindRelation, Scene }
 import ./spelling { sound_of }
-
-// Whether a description has its object's kind, and only what the request allows. "Other" has to
-// rule out just the recent mentions, and can't go with a rank. A row or a corner can't go with
-// "on a panel".
-pub spec fn suits(description: Description, scene: Scene, request: Request) -> Bool {
-  thing = scene.things.get(description.object) else return false
-  description.kind == thing.kind
-    and request.allows(description.object, description.details)
-    and (description.rank is none
-      or every detail in description.details { detail is not :other_than(_) })
-    and (not description.uses_grid()
-      or every detail in description.details { detail is not :indefinite(_, _) })
-}
-
-// Wherever the first few preferred attributes would be enough, a description has nothing but some
-// of those, and perhaps "other".
-pub spec fn follows_preference(description: Description, scene: Scene) -> Bool {
-  thing = scene.things.get(description.object) else return false
-  every count in 0..=thing.adjectives.size {
-    if are_enough(scene, description.object, count) {
-      stays_within(description, thing.adjectives[..count])
-    }
-  }
-}
-
-// Whether no other object has this one's kind and its first `count` attributes.
-spec fn are_enough(scene: Scene, object: Int, count: Int) -> Bool {
-  thing = scene.things.get(object) else return false
-  preferred = thing.adjectives.first_items(count)
-  every at, rival in scene.things {
-    at == object
-      or not rival.is_a(thing.kind)
-      or preferred.any(each => not rival.has_word(each.word))
-  }
-}
-
-spec fn stays_within(description: Description, adjectives: [Adjective]) -> Bool {
-  description.rank is none and every detail in description.details {
-    detail is :other_than(_) or (detail is :adjective(adjective) and adjectives.has(adjective))
-  }
-}
-
-// Returns the object's kind with all of its attributes, the preferred ones first.
-pub fn by_attributes(scene: Scene, object: Int) -> Description {
-  claim result.object == object and result.kind == scene.things[object].kind and result.rank is none
-  claim result.details == scene.things[object].adjectives.map(each => Detail.adjective(each))
-
-  thing = scene.things[object]
-  details = thing.adjectives.map(adjective => Detail.adjective(adjective))
-  Description { object, kind: thing.kind, details }
-}
 
 // Returns the easiest description that's found, or none if nothing singles out the object. Its
 // landmarks come from the plan, and it has none of the avoided parts. Rows and corners that would

@@ -445,3 +445,13 @@ fn Description.shortened(self, scene: Scene, is_careful: Bool) -> Description? {
 
   none
 }
+
+// Returns the object's kind with all of its attributes, the preferred ones first.
+pub fn by_attributes(scene: Scene, object: Int) -> Description {
+  claim result.object == object and result.kind == scene.things[object].kind and result.rank is none
+  claim result.details == scene.things[object].adjectives.map(each => Detail.adjective(each))
+
+  thing = scene.things[object]
+  details = thing.adjectives.map(adjective => Detail.adjective(adjective))
+  Description { object, kind: thing.kind, details }
+}

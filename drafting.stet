@@ -4,10 +4,11 @@
 // leaves no phrase, backtracking.stet makes the last search.
 
 import ./backtracking
-import ./choice
+import ./description { by_attributes }
 import ./english
 import ./plan { Plan }
 import ./request { Request }
+import ./rules
 import ./scene { Scene }
 import ./search { TooManyLandmarks }
 
@@ -16,12 +17,10 @@ import ./search { TooManyLandmarks }
 pub fn clear_draft(scene: Scene, target: Int, mentioned: Set<Text>, max_landmarks: Size) -> Plan?
     fails TooManyLandmarks {
   claim if succeeds and result is some(plan) {
-    plan.has(target) and search.is_sound(plan, scene, Request { target, mentioned })
+    plan.has(target) and rules.is_sound(plan, scene, Request { target, mentioned })
   }
 
-  claim if choice.by_attributes(scene, target).identifies(scene.things) {
-    succeeds and result is not none
-  }
+  claim if by_attributes(scene, target).identifies(scene.things) { succeeds and result is not none }
 
   // Until some words give way, there's a draft in every order of the relations or in none. So if
   // there's no first draft, there's nothing more to try.
@@ -38,9 +37,9 @@ fn by_giving_way(
   take request: Request,
   max_landmarks: Size,
 ) -> Plan? {
-  proved require draft.has(request.target) and search.is_sound(draft, scene, request)
+  proved require draft.has(request.target) and rules.is_sound(draft, scene, request)
   claim if succeeds and result is some(plan) {
-    plan.has(old request.target) and search.is_sound(plan, scene, old request)
+    plan.has(old request.target) and rules.is_sound(plan, scene, old request)
   }
 
   var had_middle = false
@@ -62,7 +61,7 @@ fn by_giving_way(
 fn next_draft(scene: Scene, edit request: Request, had_middle: Bool, max_landmarks: Size) -> Plan? {
   claim request.target == old request.target and identical(request.mentioned, old request.mentioned)
   claim if succeeds and result is some(plan) {
-    plan.has(request.target) and search.is_sound(plan, scene, request)
+    plan.has(request.target) and rules.is_sound(plan, scene, request)
   }
 
   loop {

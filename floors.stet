@@ -3,7 +3,7 @@
 // Describing an object means comparing it with every lookalike. Floors take only a sort for all of
 // them together, and show the search which few are worth describing.
 
-import ./choice
+import ./description { by_attributes }
 import ./middles
 import ./plan { corner_effort, line_effort, middle_effort, place_effort, unlimited }
 import ./scene { Axis, Direction, Scene, Thing }
@@ -26,7 +26,7 @@ pub fn of(scene: Scene, objects: [Int]) -> Map<Int, Int> {
 // Takes objects with one kind and the same attributes. They're placed among their lookalikes, since
 // leaving out an attribute can't make a place easier.
 fn of_group(scene: Scene, group: [Int]) -> List<Int> {
-  plain = choice.by_attributes(scene, group[0])
+  plain = by_attributes(scene, group[0])
   lookalikes = plain.rivals(scene.things) + [group[0]]
   var floors = List.filled(group.size, unlimited), end_lines = List.filled(group.size, 0)
   for direction in scene.directions {

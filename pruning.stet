@@ -10,8 +10,8 @@ import ./description { Description, Detail }
 import ./english
 import ./plan { Entry, Plan }
 import ./request { Request }
+import ./rules { follows_preference, suits }
 import ./scene { Scene }
-import ./search
 import ./strategy { Strategy }
 
 // Whether a plan is the draft itself, or stands in for one that has a needless attribute.
@@ -28,7 +28,7 @@ pub spec fn is_pruned_from(
     and (identical(plan, draft) or not strikes(scene, draft, target, request).is_empty())
 }
 
-// This is `search.is_sound`, except that a landmark may have any noun and attributes that fit it.
+// This is `rules.is_sound`, except that a landmark may have any noun and attributes that fit it.
 pub spec fn keeps_rules(plan: Plan, scene: Scene, request: Request) -> Bool {
   plan.has(request.target) and every _, entry in plan.entries {
     entry.description.is_just_enough(scene) and is_allowed(entry.description, scene, request)
@@ -37,7 +37,7 @@ pub spec fn keeps_rules(plan: Plan, scene: Scene, request: Request) -> Bool {
 
 spec fn is_allowed(description: Description, scene: Scene, request: Request) -> Bool {
   if description.object == request.target {
-    choice.suits(description, scene, request) and choice.follows_preference(description, scene)
+    suits(description, scene, request) and follows_preference(description, scene)
   } else {
     request.allows(description.object, description.details)
   }
@@ -51,7 +51,7 @@ spec fn is_good_landmark(description: Description, scene: Scene, request: Reques
 
 // Takes a draft that isn't misheard, and returns a plan that isn't either.
 pub fn pruned(scene: Scene, take draft: Plan, target: Int, mentioned: Set<Text>) -> Plan {
-  proved require draft.has(target) and search.is_sound(draft, scene, Request { target, mentioned })
+  proved require draft.has(target) and rules.is_sound(draft, scene, Request { target, mentioned })
   claim is_pruned_from(result, draft, scene, target, mentioned)
   claim if every detail in draft.entries[target].description.details {
     detail is not :landmark(_, _)

@@ -7,7 +7,7 @@
 //   It says whether the landmark is described at all.
 // A first pass has no budgets, so only ceilings can spare it from describing every landmark.
 
-import ./choice
+import ./description { by_attributes }
 import ./plan { Plan, relation_effort, unlimited }
 import ./scene { Scene }
 
@@ -35,7 +35,7 @@ pub fn Reach.new(scene: Scene, target: Int, max_depth: Int, known: Plan) -> Reac
   while to_visit.pop_front() is some((object, depth)) {
     own = min(prospects[object].budget, known.entries.get(object)?.effort else unlimited)
     budget = if own == unlimited { unlimited } else { own - relation_effort }
-    if budget < 0 or choice.by_attributes(scene, object).singles_out(scene.things) { continue }
+    if budget < 0 or by_attributes(scene, object).singles_out(scene.things) { continue }
     for landmark, _ in scene.things[object].relations {
       if depth >= max_depth {
         is_cut_short = true

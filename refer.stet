@@ -3,12 +3,13 @@
 
 pub module
 
-import ./choice
+import ./description { by_attributes }
 import ./drafting
 import ./english
 import ./plan { Plan }
 import ./pruning
 import ./request { Request }
+import ./rules
 import ./scene as scenes
 import ./search
 import ./vocabulary
@@ -169,7 +170,7 @@ fn phrase_for(scene: Scene, id: Str, recent: Set<Text>, max_landmarks: Size) -> 
 
   draft = found else fail Ambiguous {
     id,
-    lookalikes: scene.ids_of(choice.by_attributes(scene, object).rivals(scene.things)),
+    lookalikes: scene.ids_of(by_attributes(scene, object).rivals(scene.things)),
   }
 
   plan = pruning.pruned(scene, draft, object, recent)
@@ -189,7 +190,7 @@ spec fn is_worded_from(
   recent: Set<Text>,
 ) -> Bool {
   object = scene.positions.get(id) else return false
-  search.is_sound(draft, scene, Request { target: object, mentioned: recent })
+  rules.is_sound(draft, scene, Request { target: object, mentioned: recent })
     and pruning.is_pruned_from(plan, draft, scene, object, recent)
     and english.text_of(english.phrase(scene, plan, object)) == text
 }

@@ -1,9 +1,10 @@
 // Finds a draft: a plan for an object and the landmarks that it needs, before it's been read back.
 
-import ./choice
+import ./description { by_attributes }
 import ./plan { Plan }
 import ./reach { Reach }
 import ./request { Request }
+import ./rules
 import ./scene { Scene }
 import ./settling
 
@@ -14,10 +15,10 @@ pub data TooManyLandmarks {}
 pub fn draft_for(scene: Scene, request: Request, max_landmarks: Size) -> Plan?
     fails TooManyLandmarks {
   claim if succeeds and result is some(draft) {
-    draft.has(request.target) and is_sound(draft, scene, request)
+    draft.has(request.target) and rules.is_sound(draft, scene, request)
   }
 
-  claim if choice.by_attributes(scene, request.target).identifies(scene.things) {
+  claim if by_attributes(scene, request.target).identifies(scene.things) {
     succeeds and result is not none
   }
 
@@ -33,18 +34,16 @@ pub fn draft_for(scene: Scene, request: Request, max_landmarks: Size) -> Plan?
 // reach. Any other scene takes a single pass.
 fn plan_for(scene: Scene, request: Request) -> Plan? {
   claim if result is some(found) {
-    found.has(request.target) and is_sound(found, scene, request)
+    found.has(request.target) and rules.is_sound(found, scene, request)
   }
 
-  claim if choice.by_attributes(scene, request.target).identifies(scene.things) {
-    result is not none
-  }
+  claim if by_attributes(scene, request.target).identifies(scene.things) { result is not none }
 
   target = request.target
   var known = Plan(), depth = if scene.has_lines() { 0 } else { scene.things.size }
   loop {
     // What's known may be returned, or added to by the next pass.
-    invariant is_sound(known, scene, request)
+    invariant rules.is_sound(known, scene, request)
 
     // Until the target has a phrase, a pass keeps the landmarks that are known. It might not find
     // them again within its budgets, and that could cost the target its only phrase.
@@ -71,12 +70,4 @@ fn is_better(plan: Plan, other: Plan, target: Int) -> Bool {
   own = plan.entries.get(target) else return false
   rival = other.entries.get(target) else return true
   plan.cost(own.description) < other.cost(rival.description)
-}
-
-pub spec fn is_sound(plan: Plan, scene: Scene, request: Request) -> Bool {
-  every _, entry in plan.entries {
-    entry.description.is_just_enough(scene)
-      and choice.suits(entry.description, scene, request)
-      and choice.follows_preference(entry.description, scene)
-  }
 }

@@ -8,13 +8,13 @@
 // the pass has reached its floor, or one of its own landmarks has been settled.
 
 import ./choice
-import ./description { Description }
+import ./description { Description, by_attributes }
 import ./floors
 import ./plan { Plan, relation_effort, unlimited }
 import ./reach { Ceilings, Reach }
 import ./request { Request }
+import ./rules { follows_preference, suits }
 import ./scene { Scene }
-import ./search { is_sound }
 
 // What stays the same throughout a pass.
 data Pass { scene: read Scene, request: read Request, reach: read Reach, floors: Map<Int, Int> }
@@ -27,10 +27,10 @@ type Tie = keep_old | take_new
 
 // Adds to a plan until it has the target, or nothing more within reach can be described.
 pub fn settled(scene: Scene, request: Request, reach: Reach, take plan: Plan) -> Plan {
-  proved require is_sound(plan, scene, request) and reach.prospects.has(request.target)
-  claim is_sound(result, scene, request)
+  proved require rules.is_sound(plan, scene, request) and reach.prospects.has(request.target)
+  claim rules.is_sound(result, scene, request)
 
-  spec has_no_lookalike = choice.by_attributes(scene, request.target).identifies(scene.things)
+  spec has_no_lookalike = by_attributes(scene, request.target).identifies(scene.things)
   claim if has_no_lookalike { result.has(request.target) }
 
   target = request.target
@@ -38,7 +38,7 @@ pub fn settled(scene: Scene, request: Request, reach: Reach, take plan: Plan) ->
   var (to_revise, waiting) = pass.first_work(plan)
   var candidates: Candidates = Map()
   while not plan.has(target) {
-    invariant is_sound(plan, scene, request) and pass.are_ready(candidates, plan)
+    invariant rules.is_sound(plan, scene, request) and pass.are_ready(candidates, plan)
     invariant if has_no_lookalike {
       plan.has(target) or candidates.has(target) or to_revise.has(target)
     }
@@ -129,15 +129,15 @@ fn Pass.settle_easiest(
   edit plan: Plan,
   least_effort: Int,
 ) -> List<Int> {
-  proved require is_sound(plan, @scene, @request) and @are_ready(candidates, plan)
-  claim is_sound(plan, @scene, @request) and @are_ready(candidates, plan)
+  proved require rules.is_sound(plan, @scene, @request) and @are_ready(candidates, plan)
+  claim rules.is_sound(plan, @scene, @request) and @are_ready(candidates, plan)
 
   spec had_target = (old candidates).has(@request.target)
   claim if had_target { plan.has(@request.target) or candidates.has(@request.target) }
 
   easiest = candidates.keys().filter(object => plan.effort(candidates[object]) == least_effort)
   for object in easiest {
-    invariant is_sound(plan, @scene, @request) and @are_ready(candidates, plan)
+    invariant rules.is_sound(plan, @scene, @request) and @are_ready(candidates, plan)
     invariant if had_target { plan.has(@request.target) or candidates.has(@request.target) }
 
     plan.settle(candidates.swap_remove(object) else panic("each of the easiest is a candidate"))
@@ -173,7 +173,7 @@ fn least_by_landmark(plan: Plan, scene: Scene, object: Int) -> Int? {
 // Describes an object again, with the landmarks that are settled by now.
 fn Pass.revise(self, edit candidates: Candidates, plan: Plan, object: Int) {
   claim @is_sound_update(candidates, old candidates, plan)
-  claim if not plan.has(object) and choice.by_attributes(@scene, object).identifies(@scene.things) {
+  claim if not plan.has(object) and by_attributes(@scene, object).identifies(@scene.things) {
     candidates.has(object)
   }
 
@@ -216,8 +216,8 @@ spec fn Pass.are_ready(self, candidates: Candidates, plan: Plan) -> Bool {
   every object, candidate in candidates {
     candidate.object == object
       and candidate.is_just_enough(@scene)
-      and choice.suits(candidate, @scene, @request)
-      and choice.follows_preference(candidate, @scene)
+      and suits(candidate, @scene, @request)
+      and follows_preference(candidate, @scene)
       and not plan.has(object)
       and plan.has_landmarks_of(candidate.details)
   }
