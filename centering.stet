@@ -4,10 +4,10 @@
 // there may be among three and among five. And it can leave "the second jar from the left" of
 // three.
 
-import ./choice
 import ./description { Description, Detail, Rank }
 import ./grid
 import ./middles
+import ./ranking
 import ./request { Request }
 import ./rules { suits }
 import ./scene { Adjective, Scene }
@@ -36,7 +36,8 @@ pub fn plainer(scene: Scene, description: Description, request: Request) -> Desc
   for adjectives in attribute_choices(scene, description) {
     details = adjectives.map(each => Detail.adjective(each)) + rest
     centered = Description { ..description, details, rank }
-    if centered.singles_out(scene.things) and not choice.gives_way(scene, centered, rank, request) {
+    if centered.singles_out(scene.things)
+        and not ranking.gives_way(scene, centered, rank, request) {
       return centered
     }
   }

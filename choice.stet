@@ -1,16 +1,14 @@
 // Chooses what to say about one object.
 
 import ./centering
-import ./description { Description, Detail, Place, Rank, by_attributes }
-import ./english
+import ./description { Description, Detail, by_attributes }
 import ./grid
-import ./hearing
-import ./middles
+import ./locating
 import ./plan { Plan, unlimited }
+import ./ranking
 import ./request { Request }
-import ./rules { are_enough, follows_preference, stays_within, suits }
-import ./scene { Direction, KindRelation, Scene }
-import ./spelling { sound_of }
+import ./rules { are_enough, follows_preference, is_plain_if_enough, stays_within, suits }
+import ./scene { Scene }
 
 // Returns the easiest description that's found, or none if nothing singles out the object. Its
 // landmarks come from the plan, and it has none of the avoided parts. Rows and corners that would
@@ -80,7 +78,7 @@ pub fn with_plainest_landmarks(
     and follows_preference(result, scene)
 
   var plainest = description
-  while with_plainer_landmark(scene, plan, plainest, request) is some(plainer) {
+  while locating.with_plainer_landmark(scene, plan, plainest, request) is some(plainer) {
     plainest = with_plainest_middles(scene, shortest_form(scene, plainer, request), request)
   }
 
@@ -107,45 +105,6 @@ pub fn with_plainest_middles(
   }
 
   plainest
-}
-
-// Swaps one landmark for one that takes less effort, if any will do. A bowl may need "on the red
-// table" until a second landmark is added, and then only "on a table".
-fn with_plainer_landmark(
-  scene: Scene,
-  plan: Plan,
-  description: Description,
-  request: Request,
-) -> Description? {
-  proved require plan.has_landmarks_of(description.details)
-    and suits(description, scene, request)
-    and follows_preference(description, scene)
-  claim if result is some(plainer) {
-    plainer.object == description.object
-      and plainer.identifies(scene.things)
-      and plan.has_landmarks_of(plainer.details)
-      and suits(plainer, scene, request)
-      and is_plain_if_enough(plainer, scene)
-  }
-
-  locations = locations_of(scene, plan, description.object, request)
-  for at, detail in description.details {
-    if detail is not :landmark(_, _) { continue }
-    for location in locations {
-      if not is_plainer(plan, location, detail) { continue }
-      if location is :indefinite(_, _) and description.uses_grid() { continue }
-      var plainer = description
-      plainer.details[at] = location
-      if plainer.singles_out(scene.things) { return plainer }
-    }
-  }
-
-  none
-}
-
-fn is_plainer(plan: Plan, location: Detail, landmark: Detail) -> Bool {
-  (cost, to_beat) = (plan.location_cost(location), plan.location_cost(landmark))
-  cost < to_beat or (cost == to_beat and location is :indefinite(_, _))
 }
 
 // Trims a proposal. This is a function of its own for the proof that preference is followed.
@@ -177,19 +136,6 @@ fn shortest_form(scene: Scene, proposal: Description, request: Request) -> Descr
   }
 
   shortest
-}
-
-// If an object's attributes are enough, a proposal has just those, in order, after any "other".
-spec fn is_plain_if_enough(proposal: Description, scene: Scene) -> Bool {
-  thing = scene.things.get(proposal.object) else return false
-  if not are_enough(scene, proposal.object, thing.adjectives.size) { return true }
-  extra = if proposal.details.first() is some(:other_than(_)) { 1 } else { 0 }
-  proposal.kind == thing.kind
-    and proposal.rank is none
-    and proposal.details.size == extra + thing.adjectives.size
-    and every at, adjective in thing.adjectives {
-      proposal.details[extra + at] is :adjective(own) and own == adjective
-    }
 }
 
 // Returns descriptions that single out the object. They may say too much.
@@ -260,7 +206,7 @@ fn extended(
       and suits(each, scene, request)
   }
 
-  var locations = locations_of(scene, plan, start.object, request)
+  var locations = locating.locations_of(scene, plan, start.object, request)
   if by_grid { locations.retain(location => location is :landmark(_, _)) }
   var found = List<Description>(), description = start
   var rivals = if by_grid {
@@ -269,7 +215,7 @@ fn extended(
     start.rivals(scene.things)
   }
 
-  var rivals_left = locations.map(location => count_fitting(scene, location, rivals))
+  var rivals_left = locations.map(location => locating.count_fitting(scene, location, rivals))
   var least_effort = budget
   while not rivals.is_empty() {
     invariant description.object == start.object and plan.has_landmarks_of(description.details)
@@ -286,9 +232,9 @@ fn extended(
     }
 
     tries = if by_grid {
-      placed(scene, description, request)
+      grid.placed(scene, description, request)
     } else {
-      ranked(scene, description, places(scene, start.object, rivals), request)
+      ranking.ranked(scene, description, ranking.places(scene, start.object, rivals), request)
     }
 
     for each in tries {
@@ -298,150 +244,19 @@ fn extended(
       found.push(each)
     }
 
-    location = most_telling(plan, locations, rivals_left) else return found
+    location = locating.most_telling(plan, locations, rivals_left) else return found
     ruled_out = rivals.filter(rival => not location.is_true_of(scene.things[rival]))
     if ruled_out.is_empty() { return found }
     description.details.push(location)
     if plan.effort(description) - plan.effort(start) > least_effort { return found }
 
     rivals.retain(rival => location.is_true_of(scene.things[rival]))
-    for at, each in locations { rivals_left[at] -= count_fitting(scene, each, ruled_out) }
+    for at, each in locations {
+      rivals_left[at] -= locating.count_fitting(scene, each, ruled_out)
+    }
   }
 
   if by_grid { return found }
   if not description.singles_out(scene.things) { panic("each rival has been ruled out") }
   found + [description]
-}
-
-fn locations_of(scene: Scene, plan: Plan, object: Int, request: Request) -> List<Detail> {
-  claim plan.has_landmarks_of(result) and request.allows(object, result)
-  claim every location in result { location is :landmark(_, _) | :indefinite(_, _) }
-
-  var locations = List<Detail>(), offered = Set<(KindRelation, Text?)>()
-  for landmark, relations in scene.things[object].relations {
-    thing = scene.things[landmark]
-    for relation in relations {
-      // This goes first, so that "on a table" wins a tie with "on the red table".
-      kind_relation = KindRelation { relation, kind: thing.kind }
-      if object == request.target and offered.add((kind_relation, thing.article)) {
-        locations.push(:indefinite(kind_relation, thing.article else english.article(thing.kind)))
-      }
-
-      if plan.has(landmark) { locations.push(:landmark(relation, landmark)) }
-    }
-  }
-
-  for part in request.avoided {
-    if part is :detail(owner, detail) and owner == object {
-      locations.retain(each => each != detail)
-    }
-  }
-
-  if request.ignores_listed_order { locations.sort_by(each => alphabetical(scene, each)) }
-  locations
-}
-
-// An indefinite landmark still comes before a definite one.
-fn alphabetical(scene: Scene, location: Detail) -> (Bool, Text, Text, Text) {
-  match location {
-    :indefinite(to, article) => (false, to.kind, article, sound_of(to.relation))
-    :landmark(relation, landmark) => (true, scene.things[landmark].id, "", sound_of(relation))
-    :adjective(_) | :other_than(_) | :line(_) => panic("it's a location")
-  }
-}
-
-fn count_fitting(scene: Scene, detail: Detail, objects: [Int]) -> Int {
-  objects.count(object => detail.is_true_of(scene.things[object]))
-}
-
-// Returns the easiest of the locations that leave the fewest rivals.
-fn most_telling(plan: Plan, locations: [Detail], rivals_left: [Int]) -> Detail? {
-  costs = List.filled_by(locations.size, at => (rivals_left[at], plan.location_cost(locations[at])))
-  locations[try costs.find_min_by(cost => cost)]
-}
-
-// Returns the description with each corner, and with each choice of lines. Lines that leave any
-// rivals are given a rank too.
-fn placed(scene: Scene, description: Description, request: Request) -> List<Description> {
-  proved require suits(description, scene, request) and description.rank is none
-  proved require every detail in description.details { detail is not :indefinite(_, _) }
-  claim every each in result {
-    each.object == description.object
-      and suits(each, scene, request)
-      and every detail in each.details {
-        detail is :line(_) or any own in description.details { identical(own, detail) }
-      }
-  }
-
-  lookalikes = description.rivals(scene.things)
-  var tries = ranked(scene, description, grid.corners(scene, description, lookalikes), request)
-  for lines in grid.line_choices(scene, description, request) {
-    lined = description.within(lines)
-    rivals = lookalikes.filter(rival => lined.fits(scene.things[rival]))
-    if rivals.is_empty() {
-      tries.push(lined)
-    } else {
-      ranks = places(scene, lined.object, rivals) + grid.corners(scene, lined, rivals)
-      tries.append(ranked(scene, lined, ranks, request))
-    }
-  }
-
-  tries
-}
-
-// Returns the description with each of the ranks that can be said.
-fn ranked(
-  scene: Scene,
-  description: Description,
-  ranks: [Rank],
-  request: Request,
-) -> List<Description> {
-  // "The other largest box" wouldn't be heard as the largest of the others.
-  if description.details.any(detail => detail is :other_than(_)) { return [] }
-  sayable = ranks.filter_map(rank => sayable_rank(scene, description, rank, request))
-  sayable.map(rank => Description { ..description, rank })
-}
-
-// Returns each place that a listener might work out, the lowest first, and then any middle.
-fn places(scene: Scene, object: Int, rivals: [Int]) -> List<Rank> {
-  found = scene.directions.filter_map(direction => place_among(scene, object, rivals, direction))
-  ranks = found.sorted_by(place => place.number).map(place => Rank.nth(place))
-  if not middles.is_three_or_five(rivals.size + 1) { return ranks }
-  own = scene.middles.filter(middle => middle.among(scene.things, rivals + [object]) == object)
-  ranks + own.map(middle => Rank.middle(middle))
-}
-
-// Returns the rank in words that don't give way. Where "the left glove" could be misheard, "the
-// leftmost glove" may do.
-pub fn sayable_rank(
-  scene: Scene,
-  description: Description,
-  take rank: Rank,
-  request: Request,
-) -> Rank? {
-  if not gives_way(scene, description, rank, request) { return rank }
-  :nth(place) = take rank else return none
-  longer = Rank.nth(Place { ..place, direction: place.direction.as_of_many() })
-  if gives_way(scene, description, longer, request) { none } else { longer }
-}
-
-pub fn gives_way(scene: Scene, description: Description, rank: Rank, request: Request) -> Bool {
-  if rank is :middle(_) and not request.strategy.may_use_middles { return true }
-  request.avoided.has(:rank(description.object, rank))
-    or (request.strategy.is_careful
-      and not hearing.is_clear(scene, Description { ..description, rank }))
-}
-
-// Returns none if a rival has no measure, or ties with the object. Ties between rivals take a sort
-// to find, so they're left to the check that every proposal gets.
-fn place_among(scene: Scene, object: Int, rivals: [Int], direction: Direction) -> Place? {
-  own = try scene.things[object].along(direction)
-  var number = 1
-  for rival in rivals {
-    value = try scene.things[rival].along(direction)
-    if not direction.tells_apart(value, own) { return none }
-    if value < own { number += 1 }
-  }
-
-  Place { direction, number }
 }

@@ -3,12 +3,43 @@
 import ./description { Description, Line, LinePlace, Rank, band_at }
 import ./hearing
 import ./lines { Band }
+import ./ranking
 import ./request { Request }
+import ./rules { suits }
 import ./scene { Axis, Direction, Scene }
+
+// Returns the description with each corner, and with each choice of lines. Lines that leave any
+// rivals are given a rank too.
+pub fn placed(scene: Scene, description: Description, request: Request) -> List<Description> {
+  proved require suits(description, scene, request) and description.rank is none
+  proved require every detail in description.details { detail is not :indefinite(_, _) }
+  claim every each in result {
+    each.object == description.object
+      and suits(each, scene, request)
+      and every detail in each.details {
+        detail is :line(_) or any own in description.details { identical(own, detail) }
+      }
+  }
+
+  lookalikes = description.rivals(scene.things)
+  var tries = ranking.ranked(scene, description, corners(scene, description, lookalikes), request)
+  for lines in line_choices(scene, description, request) {
+    lined = description.within(lines)
+    rivals = lookalikes.filter(rival => lined.fits(scene.things[rival]))
+    if rivals.is_empty() {
+      tries.push(lined)
+    } else {
+      ranks = ranking.places(scene, lined.object, rivals) + corners(scene, lined, rivals)
+      tries.append(ranking.ranked(scene, lined, ranks, request))
+    }
+  }
+
+  tries
+}
 
 // Returns the lines that could be named together: each one, each pair, and then all of them. Each
 // list is in the order of its scales.
-pub fn line_choices(scene: Scene, description: Description, request: Request) -> List<List<Line>> {
+fn line_choices(scene: Scene, description: Description, request: Request) -> List<List<Line>> {
   lines =
     scene.axes_for(description.kind).filter_map(axis => line_on(scene, description, axis, request))
   var choices: List<List<Line>> = lines.map(line => [line])
@@ -82,7 +113,7 @@ fn gives_way(scene: Scene, description: Description, line: Line, request: Reques
 
 // Returns each corner that no rival is plainly beyond. Whether they form lines, and whether the
 // object is alone there, is left to the check that every proposal gets.
-pub fn corners(scene: Scene, description: Description, rivals: [Int]) -> List<Rank> {
+fn corners(scene: Scene, description: Description, rivals: [Int]) -> List<Rank> {
   ends = scene.axes_for(description.kind)
     .flat_map(axis => axis.ends)
     .filter(end => is_at_end(scene, description.object, rivals, end))

@@ -9,6 +9,7 @@ import ./choice
 import ./description { Description, Detail }
 import ./english
 import ./plan { Entry, Plan }
+import ./ranking
 import ./request { Request }
 import ./rules { follows_preference, suits }
 import ./scene { Scene }
@@ -194,7 +195,7 @@ fn reread(scene: Scene, changed: Description, request: Request) -> Description? 
   meant.object = try meant.candidate(scene.things)
   if (meant.object == request.target) != (changed.object == request.target) { return none }
   if changed.rank is some(rank) {
-    meant.rank = try choice.sayable_rank(scene, meant, rank, request)
+    meant.rank = try ranking.sayable_rank(scene, meant, rank, request)
   }
 
   if meant.singles_out(scene.things) { meant } else { none }

@@ -54,3 +54,16 @@ pub spec fn stays_within(description: Description, adjectives: [Adjective]) -> B
     detail is :other_than(_) or (detail is :adjective(adjective) and adjectives.has(adjective))
   }
 }
+
+// If an object's attributes are enough, a proposal has just those, in order, after any "other".
+pub spec fn is_plain_if_enough(proposal: Description, scene: Scene) -> Bool {
+  thing = scene.things.get(proposal.object) else return false
+  if not are_enough(scene, proposal.object, thing.adjectives.size) { return true }
+  extra = if proposal.details.first() is some(:other_than(_)) { 1 } else { 0 }
+  proposal.kind == thing.kind
+    and proposal.rank is none
+    and proposal.details.size == extra + thing.adjectives.size
+    and every at, adjective in thing.adjectives {
+      proposal.details[extra + at] is :adjective(own) and own == adjective
+    }
+}
