@@ -1,11 +1,10 @@
-// Chooses what to say about one object.
+// Chooses what to say about one object, by trimming each proposal and taking the easiest.
 
 import ./centering
 import ./description { Description, Detail, by_attributes }
-import ./grid
 import ./locating
 import ./plan { Plan, unlimited }
-import ./ranking
+import ./proposing
 import ./request { Request }
 import ./rules { are_enough, follows_preference, is_plain_if_enough, stays_within, suits }
 import ./scene { Scene }
@@ -31,7 +30,7 @@ pub fn choose(
   // If its attributes are enough, an object is always described.
   claim if by_attributes(scene, object).identifies(scene.things) { result is not none }
 
-  trimmed = proposals(scene, plan, object, request, budget)
+  trimmed = proposing.proposals(scene, plan, object, request, budget)
     .map(proposal => with_plainest_middles(scene, shortest_form(scene, proposal, request), request))
   easiest = try easiest_of(scene, plan, trimmed)
   if object == request.target {
@@ -61,6 +60,7 @@ fn easiest_of(scene: Scene, plan: Plan, descriptions: [Description]) -> Descript
   finalists.min_by(each => centering.precedence(scene, each))
 }
 
+// Swaps landmarks for easier ones, for as long as any will do.
 pub fn with_plainest_landmarks(
   scene: Scene,
   plan: Plan,
@@ -85,6 +85,7 @@ pub fn with_plainest_landmarks(
   plainest
 }
 
+// Says "middle" wherever it can be said, with the plainest attributes beside it.
 pub fn with_plainest_middles(
   scene: Scene,
   description: Description,
@@ -136,127 +137,4 @@ fn shortest_form(scene: Scene, proposal: Description, request: Request) -> Descr
   }
 
   shortest
-}
-
-// Returns descriptions that single out the object. They may say too much.
-fn proposals(
-  scene: Scene,
-  plan: Plan,
-  object: Int,
-  request: Request,
-  budget: Int,
-) -> List<Description> {
-  claim every each in result {
-    each.object == object and plan.has_landmarks_of(each.details) and suits(each, scene, request)
-  }
-
-  claim every each in result { each.identifies(scene.things) }
-  claim every each in result { is_plain_if_enough(each, scene) }
-  claim if by_attributes(scene, object).identifies(scene.things) { not result.is_empty() }
-
-  plain = by_attributes(scene, object)
-  var starts: List<Description> = [plain]
-  if with_other(scene, plain, request) is some(other) { starts.insert(0, other) }
-  enough = starts.filter(start => start.singles_out(scene.things))
-  prove identical(starts[starts.size - 1], plain)
-  prove if plain.identifies(scene.things) { not enough.is_empty() }
-  if not enough.is_empty() { return enough }
-
-  var longer = List<Description>()
-  for start in starts {
-    longer.append(extended(scene, plan, start, request))
-    if not request.strategy.may_use_grids or scene.axes_for(start.kind).is_empty() { continue }
-    longer.append(extended(scene, plan, start, request, by_grid: true, budget))
-  }
-
-  longer
-}
-
-// Adds "other" as the most preferred detail, if something was mentioned and the object wasn't.
-fn with_other(scene: Scene, plain: Description, request: Request) -> Description? {
-  if plain.object != request.target { return none }
-  mentioned = request.mentioned
-  if mentioned.is_empty() or mentioned.has(scene.things[plain.object].id) { return none }
-  other = Detail.other_than(mentioned)
-  if request.avoided.has(:detail(plain.object, other)) { return none }
-  Description { ..plain, details: [other] + plain.details }
-}
-
-// Adds landmarks for as long as they rule out rivals, and tries a rank in place of each one. It
-// stops early once the landmarks alone take more effort than a ranked description that works.
-//
-// With `by_grid`, it tries lines and corners instead. Attributes don't narrow a count of lines, so
-// every object with the noun is a rival, since any of them could spoil the rows.
-fn extended(
-  scene: Scene,
-  plan: Plan,
-  start: Description,
-  request: Request,
-  by_grid: Bool = false,
-  budget: Int = unlimited,
-) -> List<Description> {
-  proved require plan.has_landmarks_of(start.details)
-    and suits(start, scene, request)
-    and start.rank is none
-    and every detail in start.details { detail is :adjective(_) | :other_than(_) }
-  claim every each in result {
-    each.object == start.object
-      and each.identifies(scene.things)
-      and plan.has_landmarks_of(each.details)
-      and suits(each, scene, request)
-  }
-
-  var locations = locating.locations_of(scene, plan, start.object, request)
-  if by_grid { locations.retain(location => location is :landmark(_, _)) }
-  var found = List<Description>(), description = start
-  var rivals = if by_grid {
-    start.counted().rivals(scene.things)
-  } else {
-    start.rivals(scene.things)
-  }
-
-  var rivals_left = locations.map(location => locating.count_fitting(scene, location, rivals))
-  var least_effort = budget
-  while not rivals.is_empty() {
-    invariant description.object == start.object and plan.has_landmarks_of(description.details)
-    invariant suits(description, scene, request) and description.rank is none
-    invariant every detail in description.details {
-      if by_grid { detail is not :indefinite(_, _) } else { detail is not :line(_) }
-    }
-
-    invariant every each in found {
-      each.object == start.object
-        and each.identifies(scene.things)
-        and plan.has_landmarks_of(each.details)
-        and suits(each, scene, request)
-    }
-
-    tries = if by_grid {
-      grid.placed(scene, description, request)
-    } else {
-      ranking.ranked(scene, description, ranking.places(scene, start.object, rivals), request)
-    }
-
-    for each in tries {
-      if by_grid and plan.effort(each) - plan.effort(start) > least_effort { continue }
-      if not each.singles_out(scene.things) { continue }
-      least_effort = min(least_effort, plan.effort(each))
-      found.push(each)
-    }
-
-    location = locating.most_telling(plan, locations, rivals_left) else return found
-    ruled_out = rivals.filter(rival => not location.is_true_of(scene.things[rival]))
-    if ruled_out.is_empty() { return found }
-    description.details.push(location)
-    if plan.effort(description) - plan.effort(start) > least_effort { return found }
-
-    rivals.retain(rival => location.is_true_of(scene.things[rival]))
-    for at, each in locations {
-      rivals_left[at] -= locating.count_fitting(scene, each, ruled_out)
-    }
-  }
-
-  if by_grid { return found }
-  if not description.singles_out(scene.things) { panic("each rival has been ruled out") }
-  found + [description]
 }

@@ -46,14 +46,39 @@ fn alphabetical(scene: Scene, location: Detail) -> (Bool, Text, Text, Text) {
   }
 }
 
-pub fn count_fitting(scene: Scene, detail: Detail, objects: [Int]) -> Int {
-  objects.count(object => detail.is_true_of(scene.things[object]))
+// The rivals that a description still fits, as one location after another is added to it.
+pub type Narrowing {
+  pub readonly rivals: List<Int>,
+  pub readonly locations: List<Detail>,
+  rivals_left: List<Int>,  // This has how many of the rivals each location fits.
 }
 
-// Returns the easiest of the locations that leave the fewest rivals.
-pub fn most_telling(plan: Plan, locations: [Detail], rivals_left: [Int]) -> Detail? {
-  costs = List.filled_by(locations.size, at => (rivals_left[at], plan.location_cost(locations[at])))
-  locations[try costs.find_min_by(cost => cost)]
+pub fn Narrowing.new(
+  scene: Scene,
+  take locations: List<Detail>,
+  take rivals: List<Int>,
+) -> Narrowing {
+  rivals_left = locations.map(location => count_fitting(scene, location, rivals))
+  Narrowing { rivals, locations, rivals_left }
+}
+
+// Returns the easiest of the locations that leave the fewest rivals, unless it rules out none.
+pub fn Narrowing.most_telling(self, plan: Plan) -> Detail? {
+  costs =
+    List.filled_by(@locations.size, at => (@rivals_left[at], plan.location_cost(@locations[at])))
+  best = try costs.find_min_by(cost => cost)
+  if @rivals_left[best] < @rivals.size { @locations[best] } else { none }
+}
+
+// Drops the rivals that a location rules out.
+pub fn Narrowing.narrow(edit self, scene: Scene, location: Detail) {
+  ruled_out = @rivals.filter(rival => not location.is_true_of(scene.things[rival]))
+  @rivals.retain(rival => location.is_true_of(scene.things[rival]))
+  for at, each in @locations { @rivals_left[at] -= count_fitting(scene, each, ruled_out) }
+}
+
+fn count_fitting(scene: Scene, detail: Detail, objects: [Int]) -> Int {
+  objects.count(object => detail.is_true_of(scene.things[object]))
 }
 
 // Swaps one landmark for one that takes less effort, if any will do. A bowl may need "on the red
