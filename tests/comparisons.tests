@@ -1,40 +1,34 @@
 import refer { Object, Scale, ScaleEnd, Vocabulary }
-import ./helpers { phrases }
-
-fn boxes(scale: Str, values: [F64]) -> List<Object> {
-  List.filled_by(values.size, at => Object {
-    id: "{at}",
-    kind: "box",
-    measures: [(scale, values[at])],
-  })
-}
+import ./helpers { phrases, spaced }
 
 test "two objects take a comparative, and more take a superlative or an ordinal" {
-  expect phrases(boxes("size", [2.0, 1.0])) == ["the larger box", "the smaller box"]
-  expect phrases(boxes("size", [3.0, 1.0, 4.0, 2.0]))
+  expect phrases(spaced("size", "box", [2.0, 1.0])) == ["the larger box", "the smaller box"]
+  expect phrases(spaced("size", "box", [3.0, 1.0, 4.0, 2.0]))
     == ["the second largest box", "the smallest box", "the largest box", "the second smallest box"]
 }
 
 test "a row is counted from its nearer end" {
-  row = phrases(boxes("across", List.filled_by(30, at => F64(at - 15))))
+  row = phrases(spaced("across", "box", List.filled_by(30, at => F64(at - 15))))
   expect row[0] == "the leftmost box" and row[2] == "the third box from the left"
   expect row[18] == "the 12th box from the right" and row[29] == "the rightmost box"
 }
 
 test "a comparison is used only if attributes aren't enough, and is among those that have them" {
-  var row = boxes("size", [1.0, 2.0, 3.0])
+  var row = spaced("size", "box", [1.0, 2.0, 3.0])
   for at, color in ["red", "red", "blue"] { row[at].attributes.push(("color", color)) }
   expect phrases(row) == ["the smallest box", "the larger red box", "the blue box"]
 }
 
 test "objects that tie have no place, and nobody is asked to count past them" {
-  expect phrases(boxes("size", [0.0, -0.0, 1.0])) == ["?", "?", "the largest box"]
-  expect phrases(boxes("size", [1.0, 1.0, 2.0, 3.0, 3.0]))[2] == "?"
-  expect phrases(boxes("size", [1.0, 1.0, 2.0, 3.0, 4.0, 5.0]))[2] == "the fourth largest box"
+  expect phrases(spaced("size", "box", [0.0, -0.0, 1.0])) == ["?", "?", "the largest box"]
+  expect phrases(spaced("size", "box", [1.0, 1.0, 2.0, 3.0, 3.0]))[2] == "?"
+  expect phrases(spaced("size", "box", [1.0, 1.0, 2.0, 3.0, 4.0, 5.0]))[2]
+    == "the fourth largest box"
 }
 
 test "a rival that wasn't measured could be anywhere on the scale" {
-  expect phrases(boxes("size", [1.0, 2.0]) + [Object { id: "x", kind: "box" }]) == ["?", "?", "?"]
+  expect phrases(spaced("size", "box", [1.0, 2.0]) + [Object { id: "x", kind: "box" }])
+    == ["?", "?", "?"]
 }
 
 test "a difference within the tolerance isn't used" {
@@ -45,17 +39,17 @@ test "a difference within the tolerance isn't used" {
     tolerance: 0.5,
   }
 
-  expect phrases(boxes("weight", [1.0, 1.5, 2.25]), Vocabulary { scales: [weight] })
+  expect phrases(spaced("weight", "box", [1.0, 1.5, 2.25]), Vocabulary { scales: [weight] })
     == ["?", "?", "the heaviest box"]
 }
 
 test "the most extreme measures can be compared" {
-  expect phrases(boxes("level", [F64.max_value(), -F64.max_value()]))
+  expect phrases(spaced("level", "box", [F64.max_value(), -F64.max_value()]))
     == ["the top box", "the bottom box"]
 }
 
 test "the earlier scale is used when two would do" {
-  var pair = boxes("across", [1.0, 2.0]), vocabulary = Vocabulary {}
+  var pair = spaced("across", "box", [1.0, 2.0]), vocabulary = Vocabulary {}
   for at in 0..2 { pair[at].measures.push(("size", F64(at))) }
   expect phrases(pair, vocabulary) == ["the smaller box", "the larger box"]
   vocabulary.scales.reverse()
@@ -63,7 +57,7 @@ test "the earlier scale is used when two would do" {
 }
 
 test "distance has the words nearer and farther" {
-  trees = boxes("distance", [2.0, 5.0, 9.0, 14.0]).map(box => Object { ..box, kind: "tree" })
+  trees = spaced("distance", "tree", [2.0, 5.0, 9.0, 14.0])
   expect phrases([trees[0], trees[2]]) == ["the nearer tree", "the farther tree"]
   expect phrases(trees) == [
     "the nearest tree",
@@ -76,8 +70,8 @@ test "distance has the words nearer and farther" {
 test "rounding decides a difference that equals the tolerance" {
   var vocabulary = Vocabulary {}
   vocabulary.scales[3].tolerance = 0.1
-  jars = boxes("across", [1.0, 1.1]).map(box => Object { ..box, kind: "jar" })
-  cups = boxes("across", [1.1, 1.2]).map(box => Object { ..box, kind: "cup" })
+  jars = spaced("across", "jar", [1.0, 1.1])
+  cups = spaced("across", "cup", [1.1, 1.2])
   expect phrases(jars, vocabulary) == ["the left jar", "the right jar"]
   expect phrases(cups, vocabulary) == ["?", "?"]
 }

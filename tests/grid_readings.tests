@@ -1,14 +1,12 @@
 // Checks when a row or a corner gives way.
 
 import refer { Object, Scale, ScaleEnd, Scene, Vocabulary, describe }
-import ./helpers { grid, measured, object, phrases, without_middles }
-
-fn called(kinds: [Text]) -> List<Object> { kinds.map(kind => Object { id: kind, kind }) }
+import ./helpers { called, grid, measured, object, phrases, without_middles }
 
 test "a corner gives way to an object that has its words and its noun" {
   var buttons = grid("button", 2, 2)
   expect phrases(buttons + [object("x", "top left drawer")])[2] == "the top left button"
-  expect phrases(buttons + called(["Top Left button"]))[2] == "the left button in the top row"
+  expect phrases(buttons + [called("Top Left button")])[2] == "the left button in the top row"
   buttons[1].attributes = [("label", "top left")]
   expect phrases(buttons)[1..3] == ["the top left button", "the left button in the top row"]
 }
@@ -53,15 +51,18 @@ test "a line that gives way takes its longer word, and is then counted from its 
   expect phrases(keys + [object("x", "left door")], vocabulary)[4]
     == "the top key in the left column"
   expect phrases(keys + [pillar], vocabulary)[4] == "the top key in the leftmost column"
-  expect phrases(keys + [pillar] + called(["leftmost column"]), vocabulary)[4]
+  expect phrases(keys + [pillar, called("leftmost column")], vocabulary)[4]
     == "the top key in the second column from the right"
 }
 
 test "an attribute stays to keep a row clear, if no other phrase will do" {
   boxes = List.filled_by(5, at => measured(object("{at}", "red box"), "level", [1, 1, 2, 3, 3][at]))
-  signs = called(["box in the second row from the bottom", "box in the second row from the top"])
+  signs = [
+    called("box in the second row from the bottom"),
+    called("box in the second row from the top"),
+  ]
   expect phrases(boxes + signs)[2] == "the box in the middle row"
-  middle = called(["box in the middle row"])
+  middle = [called("box in the middle row")]
   expect phrases(boxes + middle + signs[..1])[2] == "the box in the second row from the top"
   expect phrases(boxes + middle + signs)[2] == "the red box in the middle row"
   expect phrases(boxes + signs, without_middles())[2]
@@ -73,7 +74,7 @@ test "an object keeps its only landmark though the relation is misheard beside a
   for at, edit box in boxes { box.measures.push(("size", F64(at))) }
   cups = [object("a", "cup", [("on", "2,1")]), object("b", "cup", [("on", "1,1")])]
   expect phrases(boxes + cups)[4] == "the cup on the top left box"
-  expect phrases(boxes + cups + called(["cup on the top left box"]))[4]
+  expect phrases(boxes + cups + [called("cup on the top left box")])[4]
     == "the cup on the second largest box"
 }
 

@@ -1,3 +1,5 @@
+// Builds scenes for the tests, and asks for their phrases.
+
 import refer { Conversation, Object, Scene, Vocabulary, describe }
 
 // Returns a phrase for each object, with "?" for one that's ambiguous.
@@ -24,14 +26,26 @@ pub fn object(id: Str, words: Str, take relations: List<(Text, Text)> = []) -> O
   made
 }
 
+// Makes an object whose kind is all of these words. They're also its id.
+pub fn called(kind: Str) -> Object { Object { id: kind, kind } }
+
+// Gives an object a measure, in place of any that it had on that scale.
 pub fn measured(take base: Object, scale: Str, value: Int) -> Object {
+  base.measures.retain(each => each.0 != scale)
   base.measures.push((scale, F64(value)))
   base
 }
 
-// Returns objects at 1, 2 and so on across, which are also their ids.
-pub fn lined_up(names: [Str]) -> List<Object> {
-  List.filled_by(names.size, at => measured(object("{at + 1}", names[at]), "across", at + 1))
+// Returns objects at 1, 2 and so on along a scale, which are also their ids.
+pub fn lined_up(scale: Str, names: [Str]) -> List<Object> {
+  List.filled_by(names.size, at => measured(object("{at + 1}", names[at]), scale, at + 1))
+}
+
+// Lines up lookalikes, and moves them to these measures.
+pub fn spaced(scale: Str, words: Str, values: [F64]) -> List<Object> {
+  var objects = lined_up(scale, List.filled(values.size, words))
+  for at, edit each in objects { each.measures = [(scale, values[at])] }
+  objects
 }
 
 // Makes an object whose id is its place, such as "3,1".

@@ -1,7 +1,7 @@
 import refer { Conversation, Object, Scale, ScaleEnd, Scene, Vocabulary, describe }
 import ./helpers { grid, lined_up, measured, object, phrases, placed }
 
-fn jars(count: Int) -> List<Object> { lined_up(List.filled(count, "jar")) }
+fn jars(count: Int) -> List<Object> { lined_up("across", List.filled(count, "jar")) }
 
 test "the central one of three or five is the middle, and any other count keeps its ordinals" {
   expect phrases(jars(3)) == ["the leftmost jar", "the middle jar", "the rightmost jar"]
@@ -35,12 +35,13 @@ test "a scale has a middle only if it has the word" {
 }
 
 test "a middle is among the objects that fit the rest, and only where attributes aren't enough" {
-  expect phrases(lined_up(["red jar", "red jar", "blue jar", "red jar", "green jar"]))[1..3]
-    == ["the middle red jar", "the blue jar"]
+  expect phrases(lined_up("across", [
+    "red jar", "red jar", "blue jar", "red jar", "green jar",
+  ]))[1..3] == ["the middle red jar", "the blue jar"]
 }
 
 test "an attribute goes if the object is in the middle without it, even by another scale" {
-  var objects = lined_up(["blue jar", "red jar", "red jar", "red jar", "blue jar"])
+  var objects = lined_up("across", ["blue jar", "red jar", "red jar", "red jar", "blue jar"])
   expect phrases(objects)[2] == "the middle jar"
   for at, level in [1, 2, 3, 4, 5] { objects[at].measures.push(("level", F64(level))) }
   _ = objects[0].measures.remove(0)
@@ -74,7 +75,7 @@ test "other takes less effort than a middle" {
 }
 
 test "at equal effort the lower place wins, and then the earlier scale" {
-  expect phrases(lined_up(["red jar", "red jar", "blue jar"]))[1] == "the right red jar"
+  expect phrases(lined_up("across", ["red jar", "red jar", "blue jar"]))[1] == "the right red jar"
 
   var vocabulary = Vocabulary {}
   vocabulary.scales[0].middle = "medium"
@@ -95,7 +96,7 @@ test "a middle gives way just to an object that has its word and its noun" {
   expect phrases(jars(3) + [object("x", "middle drawer")])[1] == "the middle jar"
   expect phrases(jars(3) + [Object { id: "x", kind: "Middle jar" }])[1]
     == "the second jar from the left"
-  expect phrases(lined_up(["middle jar", "jar", "jar"]))[..2]
+  expect phrases(lined_up("across", ["middle jar", "jar", "jar"]))[..2]
     == ["the middle jar", "the second jar from the left"]
 }
 
@@ -136,32 +137,43 @@ test "an object keeps its only landmark though the relation is misheard beside a
 test "an ordinal isn't left in the middle once an attribute has gone" {
   var names = List.filled(5, "red jar")
   names[each(0, 1, 3, 4)] = "jar"
-  expect phrases(lined_up(names))[2] == "the middle jar"
+  expect phrases(lined_up("across", names))[2] == "the middle jar"
   both = "red old jar"
-  objects = lined_up(["red jar", both, both, both, both, "old jar", "red jar", "red jar"])
+  objects = lined_up("across", ["red jar", both, both, both, both, "old jar", "red jar", "red jar"])
   expect phrases(objects)[3] == "the middle old jar"
 }
 
 test "two attributes go together, though there's no middle with just one" {
-  expect phrases(lined_up(["red jar", "red old jar", "red old jar", "red old jar", "old jar"]))[2]
-    == "the middle jar"
-  expect phrases(lined_up(["red jar", "red old jar", "red old jar", "red jar", "old jar"]))[2]
-    == "the middle jar"
+  expect phrases(lined_up("across", [
+    "red jar", "red old jar", "red old jar", "red old jar", "old jar",
+  ]))[2] == "the middle jar"
+  expect phrases(lined_up("across", [
+    "red jar", "red old jar", "red old jar", "red jar", "old jar",
+  ]))[2] == "the middle jar"
 }
 
 test "at equal effort, a middle's place is among the objects that the finished phrase fits" {
   var vocabulary = Vocabulary {}
   vocabulary.scales[0].middle = "medium"
   both = "red old jar"
-  var objects = lined_up([both, both, both, "red jar", "red jar", "jar"])
+  var objects = lined_up("across", [both, both, both, "red jar", "red jar", "jar"])
   for at, size in [2, 3, 4, 1, 5, 6] { objects[at].measures.push(("size", F64(size))) }
   expect phrases(objects, vocabulary)[1] == "the middle old jar"
 }
 
 test "a middle that takes as much effort as an ordinal wins only by its place or its scale" {
   both = "red old jar"
-  var objects =
-    lined_up(["red jar", "old jar", both, both, both, "red jar", "old jar", "red jar", "old jar"])
+  var objects = lined_up("across", [
+    "red jar",
+    "old jar",
+    both,
+    both,
+    both,
+    "red jar",
+    "old jar",
+    "red jar",
+    "old jar",
+  ])
   expect phrases(objects[..5])[3] == "the second jar from the right"
   (scale, expected) =
     each(("size", "the second smallest jar"), ("distance", "the middle red old jar"))
@@ -171,7 +183,8 @@ test "a middle that takes as much effort as an ordinal wins only by its place or
 
 test "a middle has the preferred attribute, though there's none with the next one too" {
   all = "red tin old jar"
-  var objects = lined_up(["old jar", "red tin jar", all, all, "red old jar", all, "tin jar"])
+  var objects =
+    lined_up("across", ["old jar", "red tin jar", all, all, "red old jar", all, "tin jar"])
   objects[6].measures = objects[5].measures
   expect phrases(objects)[3] == "the middle red jar"
 }

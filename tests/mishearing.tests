@@ -1,21 +1,17 @@
 import refer { Conversation, Object, Scale, ScaleEnd, Scene, Vocabulary, describe }
-import ./helpers { measured, object, phrases, without_lines }
-
-fn row(kind: Str, scale: Str, count: Int) -> List<Object> {
-  List.filled_by(count, at => measured(object("{kind} {at}", kind), scale, at))
-}
+import ./helpers { lined_up, measured, object, phrases, without_lines }
 
 test "a comparison gives way to a kind that it would sound like" {
   glove = Object { id: "a", kind: "Left glove" }
-  expect phrases([glove] + row("glove", "across", 2) + row("box", "across", 2))
+  expect phrases([glove] + lined_up("across", ["glove", "glove", "box", "box"]))
     == ["the Left glove", "the leftmost glove", "the right glove", "the left box", "the right box"]
-  expect phrases([Object { id: "a", kind: "top shelf" }] + row("shelf", "level", 2))
+  expect phrases([Object { id: "a", kind: "top shelf" }] + lined_up("level", ["shelf", "shelf"]))
     == ["the top shelf", "the bottom shelf", "the second shelf from the bottom"]
 }
 
 test "an ordinal gives way to an attribute that it would sound like" {
   prize = Object { id: "a", kind: "cup", attributes: [("prize", "second largest")] }
-  boxes = row("box", "size", 4)
+  boxes = lined_up("size", List.filled(4, "box"))
   expect phrases(boxes + [prize])[2] == "the second largest box"
   prize_box = measured(Object { ..prize, kind: "box" }, "size", -1)
   expect phrases(boxes + [prize_box])[2] == "the fourth smallest box"
@@ -58,7 +54,7 @@ test "where two relations would sound the same, neither is used" {
 
 test "words that a phrase only has in common with others are still used" {
   others = [Object { id: "a", kind: "top hat" }, object("b", "second floor"), object("c", "top")]
-  expect phrases(row("shelf", "level", 4) + others)[..4] == [
+  expect phrases(lined_up("level", List.filled(4, "shelf")) + others)[..4] == [
     "the bottom shelf",
     "the second shelf from the bottom",
     "the second shelf from the top",
@@ -87,13 +83,13 @@ test "only one end of one scale is counted from each place" {
     high: ScaleEnd("outer", "outermost", "the end"),
   }
 
-  expect phrases(row("box", "depth", 4), Vocabulary { scales: [depth] })[1..3]
+  expect phrases(lined_up("depth", List.filled(4, "box")), Vocabulary { scales: [depth] })[1..3]
     == ["the second box from the end", "the second outermost box"]
 }
 
 test "a comparison also gives way to an object's other nouns" {
   mitten = Object { id: "a", kind: "mitten", also: ["left glove"] }
-  expect phrases([mitten] + row("glove", "across", 2))[1] == "the leftmost glove"
+  expect phrases([mitten] + lined_up("across", ["glove", "glove"]))[1] == "the leftmost glove"
 }
 
 test "a relation that gives way for the object is still used for its landmark" {
@@ -137,8 +133,8 @@ fn drawers() -> List<Object> {
 }
 
 test "a drawer's attribute leaves a shelf its comparison, as an object or a landmark" {
-  boxes = [object("a", "box", [("on", "shelf 0")]), object("b", "box", [("on", "shelf 1")])]
-  expect phrases(drawers() + row("shelf", "level", 2) + boxes) == [
+  boxes = [object("a", "box", [("on", "1")]), object("b", "box", [("on", "2")])]
+  expect phrases(drawers() + lined_up("level", ["shelf", "shelf"]) + boxes) == [
     "the top drawer",
     "the bottom drawer",
     "the bottom shelf",
@@ -146,18 +142,19 @@ test "a drawer's attribute leaves a shelf its comparison, as an object or a land
     "the box on the bottom shelf",
     "the box on the top shelf",
   ]
-  expect phrases(drawers() + row("shelf", "level", 4))[2..] == [
+  expect phrases(drawers() + lined_up("level", List.filled(4, "shelf")))[2..] == [
     "the bottom shelf",
     "the second shelf from the bottom",
     "the second shelf from the top",
     "the top shelf",
   ]
-  expect phrases(drawers()[..1] + row("shelf", "level", 2))[2] == "the top shelf"
+  expect phrases(drawers()[..1] + lined_up("level", ["shelf", "shelf"]))[2] == "the top shelf"
 }
 
 test "a door's attribute doesn't make the left cup the leftmost" {
   doors = [object("a", "left door"), object("b", "right door")]
-  expect phrases(row("cup", "across", 2) + doors)[..2] == ["the left cup", "the right cup"]
+  expect phrases(lined_up("across", ["cup", "cup"]) + doors)[..2]
+    == ["the left cup", "the right cup"]
 }
 
 test "a tray's attribute leaves a box its other" {
@@ -207,7 +204,7 @@ test "or to keep other clear" {
 }
 
 test "a landmark stays where it turns a word that's misheard into one that isn't" {
-  var boxes = row("box", "size", 3)
+  var boxes = lined_up("size", List.filled(3, "box"))
   for at in 1..3 { boxes[at].relations.push(("on", "rug")) }
   boxes[0].attributes = [
     ("look", "largest"),

@@ -1,15 +1,12 @@
 // Checks phrases where leaving out an attribute names another landmark, and finds the same object.
 
 import refer { Conversation, Object, Scene }
-import ./helpers { grid, hard_to_name, measured, object, phrases, placed, without_middles }
-
-// Returns objects at levels 1, 2 and so on, which are also their ids.
-fn stack(names: [Text]) -> List<Object> {
-  List.filled_by(names.size, at => measured(object("{at + 1}", names[at]), "level", at + 1))
+import ./helpers {
+  grid, hard_to_name, lined_up, measured, object, phrases, placed, without_middles,
 }
 
 fn boxes() -> List<Object> {
-  stack([
+  lined_up("level", [
     "red box",
     "red box",
     "small old blue box",
@@ -53,7 +50,7 @@ test "an attribute stays if the phrase would be misheard without it" {
 }
 
 test "an attribute stays if the object would be its own landmark without it" {
-  var objects = stack(["red box", "red box", "crate"])
+  var objects = lined_up("level", ["red box", "red box", "crate"])
   objects[2] = Object { ..objects[2], also: ["box"], relations: [("by", "x")] }
   objects.extend([
     object("other crate", "crate", [("by", "y")]),
@@ -64,7 +61,7 @@ test "an attribute stays if the object would be its own landmark without it" {
 }
 
 test "a landmark that has no phrase of its own is called by one of its other nouns" {
-  var objects = stack(["red box", "red box", "crate"]) + [object("4", "crate")]
+  var objects = lined_up("level", ["red box", "red box", "crate"]) + [object("4", "crate")]
   objects[2].also.push("box")
   objects.extend(cups_by("2", "3", "1"))
   objects[5].relations.push(("by", "4"))
@@ -80,7 +77,8 @@ test "the landmark that's said is the one that counts as mentioned" {
 }
 
 test "a landmark that would be described by way of itself takes the shorter phrase" {
-  var objects = stack(["red box", "red box", "crate"]) + [object("4", "crate", [("by", "y")])]
+  var objects =
+    lined_up("level", ["red box", "red box", "crate"]) + [object("4", "crate", [("by", "y")])]
   objects[2] = Object { ..objects[2], also: ["box"], relations: [("by", "x")] }
   objects.extend([
     object("x", "cup", [("by", "2"), ("by", "3")]),
@@ -129,7 +127,7 @@ test "a landmark doesn't get its own phrase if that has a needless attribute too
     object("b", "cup", [("by", "1"), ("by", "crate 1")]),
   ]
 
-  said = phrases(crates + stack(["tin box", "tin box"]) + cups)
+  said = phrases(crates + lined_up("level", ["tin box", "tin box"]) + cups)
   expect said[1] == "the larger red crate" and said[8] == "the cup by the top box"
 }
 

@@ -2,7 +2,7 @@
 
 import random { Rng }
 import refer { Ambiguous, Conversation, Object, Scene, describe }
-import ./helpers { measured, object, phrases }
+import ./helpers { called, measured, object, phrases }
 
 // The first ship needs both of its relations, which are tried in each order.
 fn ships() -> List<Object> {
@@ -23,8 +23,6 @@ fn ships() -> List<Object> {
 test "two landmarks change places if the first would be misheard" {
   expect phrases(ships())[0] == "the ship on a table and in a bottle"
 }
-
-fn called(kind: Str) -> Object { Object { id: kind, kind } }
 
 test "the ship is ambiguous if either would be misheard" {
   expect phrases(ships() + [called("ship on a table")])[0] == "?"
