@@ -8,7 +8,7 @@ import ./vocabulary { Vocabulary }
 test "no description without a landmark takes less effort than its object's floor" (seed: u64) {
   var rng = random.new(seed), vocabulary = Vocabulary {}
   for edit scale in vocabulary.scales { scale.tolerance = [0.0, 0.0, 1.0][rng.below(3)] }
-  spreads = Map.of(vocabulary.scales[1..4], scale => (scale.name, [1, 3, 6, 100][rng.below(4)]))
+  spreads = Map.of(["height", "level", "across"], scale => (scale, [1, 3, 6, 100][rng.below(4)]))
   objects = List.filled_by(min_group_size + rng.below(25), at => {
     var box = Object { id: "{at}", kind: "box" }
     if rng.chance(0.3) { box.attributes.push(("color", "red")) }

@@ -84,7 +84,9 @@ test "only level and across have a word for their middle, unless one is given" {
 test "scales share a word for their middle however it's spelled, but not with an end" {
   (word, sharing) = each<(Text, List<Int>)>((" MIDDLE", [2]), ("medium", [1, 1]), ("Top", [1]))
   var vocabulary = Vocabulary {}
-  vocabulary.scales[0].middle = word
+  edit size =
+    vocabulary.scales.first_where(scale => scale.name == "size") else panic("it's built in")
+  size.middle = word
   scene = Scene([measured([("size", 1.0), ("level", 1.0)])], vocabulary)
   expect scene.middles.map(middle => middle.directions.size) == sharing
 }

@@ -1,5 +1,5 @@
 import refer { Object, Scale, ScaleEnd, Vocabulary }
-import ./helpers { phrases, spaced }
+import ./helpers { phrases, scale_of, spaced }
 
 test "two objects take a comparative, and more take a superlative or an ordinal" {
   expect phrases(spaced("size", "box", [2.0, 1.0])) == ["the larger box", "the smaller box"]
@@ -69,7 +69,7 @@ test "distance has the words nearer and farther" {
 
 test "rounding decides a difference that equals the tolerance" {
   var vocabulary = Vocabulary {}
-  vocabulary.scales[3].tolerance = 0.1
+  scale_of(edit vocabulary, "across").tolerance = 0.1
   jars = spaced("across", "jar", [1.0, 1.1])
   cups = spaced("across", "cup", [1.1, 1.2])
   expect phrases(jars, vocabulary) == ["the left jar", "the right jar"]

@@ -1,7 +1,7 @@
 // Checks when a row or a corner gives way.
 
 import refer { Object, Scale, ScaleEnd, Scene, Vocabulary, describe }
-import ./helpers { called, grid, measured, object, phrases, without_middles }
+import ./helpers { called, grid, measured, object, phrases, scale_of, without_middles }
 
 test "a corner gives way to an object that has its words and its noun" {
   var buttons = grid("button", 2, 2)
@@ -45,7 +45,7 @@ test "a landmark that's called a row never gives way to a row of the grid" {
 
 test "a line that gives way takes its longer word, and is then counted from its other end" {
   var vocabulary = Vocabulary {}
-  vocabulary.scales[2].line = none
+  scale_of(edit vocabulary, "level").line = none
   keys = grid("key", 3, 2)
   pillar = object("x", "left column")
   expect phrases(keys + [object("x", "left door")], vocabulary)[4]
@@ -104,7 +104,7 @@ test "after a landmark's row, it's plain which noun a second landmark belongs to
   ]
 
   var vocabulary = Vocabulary {}
-  vocabulary.scales[2].line = none
+  scale_of(edit vocabulary, "level").line = none
   expect phrases(objects, vocabulary)[16]
     == "the key that is both in the middle locker in the middle column and near the door"
 }

@@ -1,5 +1,5 @@
 import refer { Conversation, Object, Scale, ScaleEnd, Scene, Vocabulary, describe }
-import ./helpers { grid, measured, object, phrases, placed, without_middles }
+import ./helpers { grid, measured, object, phrases, placed, rescaled, scale_of, without_middles }
 
 test "a button in a keypad has a corner, or a place in its row" {
   scene = Scene(grid("button", 3, 3))
@@ -21,8 +21,7 @@ fn depth(line: Text?) -> Scale {
 }
 
 fn theater(line: Text?) -> Scene {
-  var seats = grid("seat", 10, 10)
-  for edit seat in seats { seat.measures[0].0 = "depth" }
+  seats = grid("seat", 10, 10).map(seat => rescaled(seat, "level", "depth"))
   Scene(seats, Vocabulary { scales: [depth(line)] + Vocabulary {}.scales })
 }
 
@@ -37,7 +36,7 @@ test "a scale of my own has rows only if I give it the word" {
 
 test "a line takes the form that a comparison would" {
   var vocabulary = Vocabulary {}
-  vocabulary.scales[0].line = "set"
+  scale_of(edit vocabulary, "size").line = "set"
   cups = List.filled_by(7, at => measured(object("{at}", "cup"), "size", [1, 1, 2, 2, 3, 4, 4][at]))
   expect phrases(cups, vocabulary)[4] == "the cup in the second largest set"
 }
@@ -86,7 +85,7 @@ test "a landmark may be needed only to rule out an object that spoils the rows" 
 
 fn keys(third_level: F64) -> List<Text> {
   var vocabulary = Vocabulary {}, objects = List<Object>()
-  vocabulary.scales[2].tolerance = 0.5
+  scale_of(edit vocabulary, "level").tolerance = 0.5
   for at, level in [2.0, 2.1, third_level, 1.0, 1.1, 0.9] {
     objects.push(Object {
       id: "{at}",

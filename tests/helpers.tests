@@ -1,6 +1,6 @@
 // Builds scenes for the tests, and asks for their phrases.
 
-import refer { Conversation, Object, Scene, Vocabulary, describe }
+import refer { Conversation, Object, Scale, Scene, Vocabulary, describe }
 
 // Returns a phrase for each object, with "?" for one that's ambiguous.
 pub fn phrases(objects: [Object], vocabulary: Vocabulary = Vocabulary {}) -> List<Text> {
@@ -36,6 +36,15 @@ pub fn measured(take base: Object, scale: Str, value: Int) -> Object {
   base
 }
 
+// Moves an object's measure from one scale to another.
+pub fn rescaled(take base: Object, old_scale: Str, new_scale: Str) -> Object {
+  for edit measure in base.measures {
+    if measure.0 == old_scale { measure.0 = new_scale }
+  }
+
+  base
+}
+
 // Returns objects at 1, 2 and so on along a scale, which are also their ids.
 pub fn lined_up(scale: Str, names: [Str]) -> List<Object> {
   List.filled_by(names.size, at => measured(object("{at + 1}", names[at]), scale, at + 1))
@@ -56,6 +65,11 @@ pub fn placed(words: Str, level: Int, across: Int) -> Object {
 // Fills levels from 1 upward, each from 1 across.
 pub fn grid(words: Str, levels: Int, width: Int) -> List<Object> {
   List.filled_by(levels * width, at => placed(words, 1 + at / width, 1 + at % width))
+}
+
+// Returns one of a vocabulary's scales, for the caller to change.
+pub fn scale_of(vocabulary: Vocabulary, name: Str) -> edit Scale {
+  vocabulary.scales.first_where(scale => scale.name == name) else panic("there's no such scale")
 }
 
 pub fn without_lines(take vocabulary: Vocabulary = Vocabulary {}) -> Vocabulary {

@@ -352,6 +352,6 @@ test "the listener finds a middle among three or five, by level or across" {
   expect Listener { objects: boxes[..4] }.meanings(hear("the box in the middle row")).is_empty()
 
   var uneven = copy boxes[..3]
-  uneven[0].measures[0].1 = 0.5
+  uneven[0].measures = [("level", 0.5), ("across", 0.0)]
   expect Listener { objects: uneven }.meanings(middle) == ["0", "1"]
 }

@@ -1,5 +1,5 @@
 import refer { Conversation, Object, Scale, ScaleEnd, Scene, Vocabulary, describe }
-import ./helpers { grid, lined_up, measured, object, phrases, placed }
+import ./helpers { grid, lined_up, measured, object, phrases, placed, scale_of }
 
 fn jars(count: Int) -> List<Object> { lined_up("across", List.filled(count, "jar")) }
 
@@ -26,11 +26,11 @@ test "a scale has a middle only if it has the word" {
   expect (said[1], said[4], said[7])
     == ("the middle jar", "the middle drawer", "the second smallest cup")
 
-  vocabulary.scales[0].middle = "medium"
+  scale_of(edit vocabulary, "size").middle = "medium"
   expect phrases(objects, vocabulary)[7] == "the medium cup"
-  vocabulary.scales[3].middle = none
+  scale_of(edit vocabulary, "across").middle = none
   expect phrases(objects, vocabulary)[1] == "the second jar from the left"
-  vocabulary.scales[0].middle = " "
+  scale_of(edit vocabulary, "size").middle = " "
   expect Scene(objects, vocabulary) fails :blank_word("size")
 }
 
@@ -44,13 +44,13 @@ test "an attribute goes if the object is in the middle without it, even by anoth
   var objects = lined_up("across", ["blue jar", "red jar", "red jar", "red jar", "blue jar"])
   expect phrases(objects)[2] == "the middle jar"
   for at, level in [1, 2, 3, 4, 5] { objects[at].measures.push(("level", F64(level))) }
-  _ = objects[0].measures.remove(0)
+  objects[0].measures.retain(each => each.0 != "across")
   expect phrases(objects)[2] == "the middle jar"
 }
 
 test "a tie or a missing measure on either side leaves no middle" {
   var objects = jars(5), vocabulary = Vocabulary {}
-  vocabulary.scales[3].tolerance = 0.5
+  scale_of(edit vocabulary, "across").tolerance = 0.5
   objects[4].measures = [("across", 4.25)]
   expect phrases(objects, vocabulary)[2] == "the third jar from the left"
   expect phrases(jars(3) + [object("x", "jar")])[1] == "?"
@@ -78,7 +78,7 @@ test "at equal effort the lower place wins, and then the earlier scale" {
   expect phrases(lined_up("across", ["red jar", "red jar", "blue jar"]))[1] == "the right red jar"
 
   var vocabulary = Vocabulary {}
-  vocabulary.scales[0].middle = "medium"
+  scale_of(edit vocabulary, "size").middle = "medium"
   objects = jars(3).map(jar => measured(jar, "size", jar.id.to_int() else panic("it's a number")))
   expect phrases(objects, vocabulary)[1] == "the medium jar"
   vocabulary.scales.reverse()
@@ -111,8 +111,8 @@ test "the end of a scale keeps its word, though an earlier scale has it for its 
 test "a middle gives way to a corner that has the same words" {
   var objects = grid("key", 2, 2) + [placed("key", 1, 3)], vocabulary = Vocabulary {}
   for at, size in [1, 2, 4, 5, 3] { objects[at].measures.push(("size", F64(size))) }
-  objects[0].measures[1].1 = 3.0
-  vocabulary.scales[0].middle = "top left"
+  objects[0] = measured(objects[0], "across", 3)
+  scale_of(edit vocabulary, "size").middle = "top left"
   expect phrases(objects, vocabulary)[4] == "the third smallest key"
 }
 
@@ -154,7 +154,7 @@ test "two attributes go together, though there's no middle with just one" {
 
 test "at equal effort, a middle's place is among the objects that the finished phrase fits" {
   var vocabulary = Vocabulary {}
-  vocabulary.scales[0].middle = "medium"
+  scale_of(edit vocabulary, "size").middle = "medium"
   both = "red old jar"
   var objects = lined_up("across", [both, both, both, "red jar", "red jar", "jar"])
   for at, size in [2, 3, 4, 1, 5, 6] { objects[at].measures.push(("size", F64(size))) }

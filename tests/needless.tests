@@ -2,7 +2,7 @@
 
 import refer { Conversation, Object, Scene }
 import ./helpers {
-  grid, hard_to_name, lined_up, measured, object, phrases, placed, without_middles,
+  grid, hard_to_name, lined_up, measured, object, phrases, placed, rescaled, without_middles,
 }
 
 fn boxes() -> List<Object> {
@@ -114,12 +114,8 @@ test "a new landmark can make another plainer, unless that would be misheard" {
 }
 
 test "a landmark doesn't get its own phrase if that has a needless attribute too" {
-  var crates = boxes().map(box => Object {
-    ..box,
-    id: "crate {box.id}",
-    kind: "crate",
-    measures: [("size", box.measures[0].1)],
-  })
+  var crates = boxes()
+    .map(box => Object { ..rescaled(box, "level", "size"), id: "crate {box.id}", kind: "crate" })
 
   crates[1] = measured(Object { ..crates[1], also: ["box"] }, "level", 3)
   cups = [
