@@ -90,7 +90,8 @@ fn equated(objects: [Object]) -> List<Terms> {
   }
 }
 
-fn random_objects(edit rng: Rng) -> List<Object> {
+// Returns objects whose kinds and attributes are runs of words from the long name.
+fn wines_and_glasses(edit rng: Rng) -> List<Object> {
   kinds: List<Text> = ["glass", "wine glass", "red wine glass", "wine", "red wine"]
   List.filled_by(3 + rng.below(5), at => Object {
     id: "{at}",
@@ -102,7 +103,7 @@ fn random_objects(edit rng: Rng) -> List<Object> {
 test "words count as the same through any number of steps, however they're split" (seed: u64) {
   var rng = random.new(seed)
   for _ in 0..5 {
-    objects = random_objects(edit rng)
+    objects = wines_and_glasses(edit rng)
     (scene, all) = (Scene(objects), equated(objects))
     for at, target in objects {
       given = target.attributes.map(each => each.1) + ["{target.kind}."]

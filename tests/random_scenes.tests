@@ -4,23 +4,20 @@ import random { Rng }
 import refer { Ambiguous, Conversation, NotInView, Object, Scene, TooLong, Vocabulary }
 import ./helpers { grid, hard_to_name, next_phrases, placed }
 import ./listener { Comparison, Heard, Listener, Part, hear, is_related }
+import ./random_helpers { pick, some_ids }
 
 // Each is a name and its words. An object may have two colors, and "gold" has two names.
 const attributes: List<(Text, Text)> = [
-  ("color", "red gold"),
+  ("color", "red,gold"),
   ("color", "blue"),
-  ("material", "tin gold"),
-  ("age", "old new"),
+  ("material", "tin,gold"),
+  ("age", "old,new"),
 ]
 
-fn pick(edit rng: Rng, words: Str) -> Text {
-  rng.choice(words.words().list()) else panic("there's a word to pick")
-}
-
 // Each scene has its own odds, so that some have only relations to go by, and some only measures.
-fn random_objects(edit rng: Rng) -> List<Object> {
+fn everyday_objects(edit rng: Rng) -> List<Object> {
   count = 1 + rng.below(9)
-  kinds = ["box", "box cup", "box box box cup cup mug lamp"][rng.below(3)]
+  kinds = ["box", "box,cup", "box,box,box,cup,cup,mug,lamp"][rng.below(3)]
   attribute_odds = [0.0, rng.float(), rng.float()][rng.below(3)]
   spread = [10, 30][rng.below(2)]
   measure_odds = [0.0, 0.9, 1.0][rng.below(3)]
@@ -29,7 +26,7 @@ fn random_objects(edit rng: Rng) -> List<Object> {
   for at in 0..count {
     var object = Object { id: "{at}", kind: pick(edit rng, kinds) }
     if object.kind == "mug" { object.also.push("cup") }
-    if rng.chance(0.2) { object.article = pick(edit rng, "the some") }
+    if rng.chance(0.2) { object.article = pick(edit rng, "the,some") }
     if rng.chance(0.3) {
       object.pronoun = if rng.chance(0.5) { "her" } else { none }
     }
@@ -44,7 +41,7 @@ fn random_objects(edit rng: Rng) -> List<Object> {
 
     for to in 0..count {
       if to != at and rng.chance(relation_odds) {
-        object.relations.push((pick(edit rng, "on on near near above"), "{to}"))
+        object.relations.push((pick(edit rng, "on,on,near,near,above"), "{to}"))
       }
     }
 
@@ -311,7 +308,7 @@ fn check_description(
 
 // One object leaves the view, or all are replaced by others that have the same ids.
 fn changed(objects: [Object], edit rng: Rng) -> List<Object> {
-  if objects.size == 1 or rng.chance(0.5) { return random_objects(edit rng) }
+  if objects.size == 1 or rng.chance(0.5) { return everyday_objects(edit rng) }
   var rest = copy objects
   gone = rest.remove(rng.below(rest.size))
   for edit object in rest { object.relations.retain(((_, id)) => id != gone.id) }
@@ -368,7 +365,7 @@ fn check_conversation(edit rng: Rng, take objects: List<Object>) {
 test "a listener finds the object from its phrase, or no phrase would do" (seed: u64) {
   var rng = random.new(seed)
   for _ in 0..5 {
-    objects = random_objects(edit rng)
+    objects = everyday_objects(edit rng)
     check_conversation(edit rng, objects)
   }
 }
@@ -392,7 +389,7 @@ fn in_grid(take objects: List<Object>, edit rng: Rng) -> List<Object> {
 test "and so does one who counts rows, columns and corners" (seed: u64) {
   var rng = random.new(seed)
   for _ in 0..5 {
-    scattered = random_objects(edit rng)
+    scattered = everyday_objects(edit rng)
     objects = in_grid(scattered, edit rng)
     check_conversation(edit rng, objects)
   }
@@ -446,7 +443,7 @@ test "a middle is said where there is one, and has the preferred attributes" (se
 
 // The scenes above seldom need two landmarks. Here a crowd of lamps has nothing else to go by.
 test "an object that needs several landmarks says no more of them than it has to" (seed: u64) {
-  var rng = random.new(seed), objects = random_objects(edit rng)
+  var rng = random.new(seed), objects = everyday_objects(edit rng)
   landmarks = objects.map(object => object.id)
   for at in 0..12 {
     relations: List<(Text, Text)> = landmarks.filter(_ => rng.chance(0.5)).map(id => ("on", id))
@@ -505,7 +502,7 @@ fn alike_boxes(edit rng: Rng) -> List<Object> {
 // Returns objects that are each on some of the landmarks, or near them.
 fn tier(kind: Str, landmarks: [Object], edit rng: Rng) -> List<Object> {
   is_measured = rng.chance(0.3)
-  relation = pick(edit rng, "on on near")
+  relation = pick(edit rng, "on,on,near")
   List.filled_by(4, at => {
     var object = Object { id: "{landmarks[0].id}/{at}", kind }
     if is_measured { object.measures.push(("size", F64(rng.below(30) - 10))) }
@@ -524,8 +521,8 @@ test "no attribute of a landmark is needless, at any depth, among landmarks that
   var rng = random.new(seed)
   for _ in 0..5 {
     boxes = alike_boxes(edit rng)
-    middle = tier(pick(edit rng, "cup cup mug"), boxes, edit rng)
-    objects = boxes + middle + tier(pick(edit rng, "lamp lamp box"), middle, edit rng)
+    middle = tier(pick(edit rng, "cup,cup,mug"), boxes, edit rng)
+    objects = boxes + middle + tier(pick(edit rng, "lamp,lamp,box"), middle, edit rng)
     preference = random_vocabulary(edit rng).preference
     scene = Scene(objects, Vocabulary { preference })
     for target in objects[boxes.size..] {
@@ -566,8 +563,8 @@ test "nor is a landmark's row, or a landmark that its row is counted by" (seed: 
 
 test "an object of another kind changes no phrase, whatever attributes it has" (seed: u64) {
   var rng = random.new(seed), conversation = Conversation()
-  objects = random_objects(edit rng)
-  conversation.note(objects.filter(_ => rng.chance(0.4)).map(object => object.id))
+  objects = everyday_objects(edit rng)
+  conversation.note(some_ids(objects, 0.4, edit rng))
   said = next_phrases(objects, conversation)
   for phrase in said {
     var drawer = Object { id: "drawer", kind: "drawer" }

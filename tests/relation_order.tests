@@ -1,8 +1,9 @@
 // Checks that the order of relations never decides whether an object has a phrase.
 
 import random { Rng }
-import refer { Ambiguous, Conversation, Object, Scene, describe }
+import refer { Ambiguous, Object, Scene, describe }
 import ./helpers { called, measured, object, phrases }
+import ./random_helpers { after_noting, some_ids }
 
 // The first ship needs both of its relations, which are tried in each order.
 fn ships() -> List<Object> {
@@ -89,7 +90,7 @@ test "and where none can, the object is found to be ambiguous without trying eve
 
 // Returns ships, and the bottles and tables that they're related to. Each kind has its own odds, so
 // that some have only relations to go by, and some have measures that mostly tie.
-fn random_objects(edit rng: Rng) -> List<Object> {
+fn ships_and_landmarks(edit rng: Rng) -> List<Object> {
   var objects = List<Object>()
   for kind in ["table", "bottle", "ship"] {
     earlier = objects.size
@@ -139,10 +140,10 @@ fn possible_kinds(phrase: Str) -> List<Text> {
 
 // Takes away one phrase after another, by adding an object that's called by some of its words.
 test "an object has a phrase in every order of the relations, or in none" (seed: u64) {
-  var rng = random.new(seed), conversation = Conversation()
-  var objects = random_objects(edit rng)
+  var rng = random.new(seed)
+  var objects = ships_and_landmarks(edit rng)
   id = objects[objects.size - 1].id
-  conversation.note(objects.filter(_ => rng.chance(0.1)).map(each => each.id) + ["x", "y"])
+  conversation = after_noting(some_ids(objects, 0.1, edit rng))
   for _ in 0..12 {
     said = List.filled_by(6, _ => {
       var branch = copy conversation

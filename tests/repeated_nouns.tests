@@ -3,7 +3,7 @@
 import random { Rng }
 import refer { Ambiguous, Conversation, Object, Scene, describe }
 import ./helpers { measured, next_phrases, object }
-import ./same_text { disguised }
+import ./random_helpers { after_noting, disguised, some_ids }
 
 // Returns two shelves, the lower of which repeats a noun in each of several ways.
 fn shelves() -> List<Object> {
@@ -40,7 +40,7 @@ test "or is found to be ambiguous there" {
 
 // Returns boxes on shelves. The boxes often tie, and have words that comparisons give way to, so
 // that the search tries every way of counting them and their shelves.
-fn random_objects(edit rng: Rng) -> List<Object> {
+fn boxes_on_shelves(edit rng: Rng) -> List<Object> {
   shelf_count = 1 + rng.below(3)
   List.filled_by(shelf_count + 2 + rng.below(3), at => {
     (kind, levels) = if at < shelf_count { ("shelf", 5) } else { ("box", 2) }
@@ -59,8 +59,8 @@ fn random_objects(edit rng: Rng) -> List<Object> {
 test "repeating any of an object's nouns changes no answer, however it's typed" (seed: u64) {
   var rng = random.new(seed)
   for _ in 0..10 {
-    var objects = random_objects(edit rng), conversation = Conversation()
-    conversation.note(objects.filter(_ => rng.chance(0.4)).map(each => each.id) + ["x", "y"])
+    var objects = boxes_on_shelves(edit rng)
+    conversation = after_noting(some_ids(objects, 0.4, edit rng))
     expected = next_phrases(objects, conversation)
     for edit each in objects {
       for noun in [each.kind] + each.also {

@@ -4,6 +4,7 @@
 import random { Rng }
 import refer { Ambiguous, Conversation, Object, Scale, ScaleEnd, Scene, Vocabulary, describe }
 import ./helpers { without_lines, without_middles }
+import ./random_helpers { after_noting, as_read, disguised, pick, some_ids }
 
 // Cuts some words into terms at random places, and gives a few of the terms a capital.
 fn cut_up(words: [Text], edit rng: Rng) -> List<Text> {
@@ -114,11 +115,8 @@ fn add_row(edit objects: List<Object>, edit vocabulary: Vocabulary, words: [Text
   }
 }
 
-fn pick(edit rng: Rng, terms: Str) -> Text {
-  rng.choice(terms.split(',').list()) else panic("there's a term to pick")
-}
-
-fn random_objects(edit rng: Rng) -> List<Object> {
+// Returns objects whose kinds, attributes and relations resemble the package's own words.
+fn confusable_objects(edit rng: Rng) -> List<Object> {
   count = 2 + rng.below(6)
   kinds = ["box", "box,box,box,cup,top,left,top box,tv,tv stand"][rng.below(2)]
   measure_odds = [0.0, 1.0][rng.below(2)]
@@ -157,9 +155,9 @@ fn texts(scene: Scene, objects: [Object], conversation: Conversation) -> List<Te
 test "no two objects get the same text, though some are built from the words of others" (
   seed: u64,
 ) {
-  var rng = random.new(seed), vocabulary = Vocabulary {}, conversation = Conversation()
-  var objects = random_objects(edit rng)
-  conversation.note(objects.filter(_ => rng.chance(0.4)).map(object => object.id) + ["x", "y"])
+  var rng = random.new(seed), vocabulary = Vocabulary {}
+  var objects = confusable_objects(edit rng)
+  conversation = after_noting(some_ids(objects, 0.4, edit rng))
   for _ in 0..4 {
     said = texts(Scene(objects, vocabulary), objects, conversation)
     expect said.filter(text => said.count(each => each == text) > 1) == []
@@ -174,8 +172,8 @@ test "no two objects get the same text, though some are built from the words of 
 }
 
 // Returns objects in a small grid, some of which have a grid's words as their own.
-fn random_grid(edit rng: Rng) -> List<Object> {
-  var objects = random_objects(edit rng)
+fn confusable_grid(edit rng: Rng) -> List<Object> {
+  var objects = confusable_objects(edit rng)
   for edit object in objects {
     object.measures = [("level", F64(rng.below(3))), ("across", F64(rng.below(3)))]
     if rng.chance(0.15) {
@@ -201,9 +199,9 @@ fn has_phrase(scene: Scene, id: Str, take conversation: Conversation) -> Bool {
 }
 
 test "rows and corners never share a text, or take away an object's only phrase" (seed: u64) {
-  var rng = random.new(seed), vocabulary = Vocabulary {}, conversation = Conversation()
-  var objects = random_grid(edit rng)
-  conversation.note(objects.filter(_ => rng.chance(0.2)).map(object => object.id) + ["x", "y"])
+  var rng = random.new(seed), vocabulary = Vocabulary {}
+  var objects = confusable_grid(edit rng)
+  conversation = after_noting(some_ids(objects, 0.2, edit rng))
   for _ in 0..5 {
     scene = Scene(objects, vocabulary)
     said = texts(scene, objects, conversation)
@@ -226,8 +224,13 @@ test "rows and corners never share a text, or take away an object's only phrase"
 }
 
 // Returns objects that often have a middle, some of which have that word as their own.
-fn random_middles(edit rng: Rng) -> List<Object> {
-  var objects = if rng.chance(0.5) { random_grid(edit rng) } else { random_objects(edit rng) }
+fn confusable_middles(edit rng: Rng) -> List<Object> {
+  var objects = if rng.chance(0.5) {
+    confusable_grid(edit rng)
+  } else {
+    confusable_objects(edit rng)
+  }
+
   has_one_scale = rng.chance(0.5)
   for edit object in objects {
     if has_one_scale { object.measures = [("across", F64(rng.below(20)))] }
@@ -242,7 +245,7 @@ fn random_middles(edit rng: Rng) -> List<Object> {
 }
 
 test "nor do middles, whatever word each scale has for one" (seed: u64) {
-  var rng = random.new(seed), vocabulary = Vocabulary {}, conversation = Conversation()
+  var rng = random.new(seed), vocabulary = Vocabulary {}
   for edit scale in vocabulary.scales {
     if rng.chance(0.2) {
       scale.middle = pick(edit rng, "middle,Middle,top,top left,second,other")
@@ -251,8 +254,8 @@ test "nor do middles, whatever word each scale has for one" (seed: u64) {
     if rng.chance(0.1) { scale.line = "row" }
   }
 
-  var objects = random_middles(edit rng)
-  conversation.note(objects.filter(_ => rng.chance(0.2)).map(object => object.id) + ["x", "y"])
+  var objects = confusable_middles(edit rng)
+  conversation = after_noting(some_ids(objects, 0.2, edit rng))
   for _ in 0..3 {
     scene = Scene(objects, vocabulary)
     said = texts(scene, objects, conversation)
@@ -277,7 +280,7 @@ test "a limit changes nothing for a phrase that's within it, or an object that h
   seed: u64,
 ) {
   var rng = random.new(seed)
-  var objects = random_objects(edit rng)
+  var objects = confusable_objects(edit rng)
   for text in texts(Scene(objects), objects, Conversation()) {
     add_mimic(edit objects, text.words().map(word => "{word}")[1..], edit rng)
   }
@@ -291,28 +294,9 @@ test "a limit changes nothing for a phrase that's within it, or an object that h
   }
 }
 
-const invisibles: List<Text> = ["\u{0}", "\u{ad}", "\u{200b}", "\u{200e}", "\u{fe0f}", "\u{feff}"]
-
-// Writes a term in another way that reads the same.
-pub fn disguised(term: Str, edit rng: Rng) -> Text {
-  var text = ""
-  for char in term.chars {
-    if rng.chance(0.1) { text.add(invisibles[rng.below(invisibles.size)]) }
-    if char == ' ' and rng.chance(0.3) { text.add("\u{a0}\u{200b}") }
-    text.add(if rng.chance(0.1) { "{char}".upper_ascii() } else { "{char}" })
-  }
-
-  text
-}
-
-fn as_read(take text: Text) -> Text {
-  for invisible in invisibles { text = text.replace(invisible, "") }
-  text
-}
-
 test "phrases read the same however their words were typed" (seed: u64) {
   var rng = random.new(seed)
-  var objects = random_objects(edit rng)
+  var objects = confusable_objects(edit rng)
   for text in texts(Scene(objects), objects, Conversation()).first_items(2) {
     add_mimic(edit objects, text.words().map(word => "{word}")[1..], edit rng)
   }

@@ -2,10 +2,12 @@
 // attributes too. The scenes are small enough to list every phrase that an object could have.
 
 import random { Rng }
-import refer { Ambiguous, Conversation, Object, Scene }
+import refer { Ambiguous, Object, Scene }
 import ./listener { Comparison, Heard, Listener, Part }
+import ./random_helpers { after_noting, some_ids }
 
-fn random_objects(edit rng: Rng) -> List<Object> {
+// Returns objects on four levels, some of which have attributes such as "top" and "other".
+fn boxes_with_position_words(edit rng: Rng) -> List<Object> {
   List.filled_by(2 + rng.below(5), at => {
     var object = Object { id: "{at}", kind: ["box", "box", "box", "crate", "cup"][rng.below(5)] }
     if object.kind == "crate" { object.also.push("box") }
@@ -78,13 +80,12 @@ fn subsets(words: [Text]) -> List<List<Text>> {
 test "a phrase gives way just where some object has its second reading" (seed: u64) {
   var rng = random.new(seed)
   for _ in 0..5 {
-    objects = random_objects(edit rng)
-    recent = objects.filter(_ => rng.chance(0.4)).map(object => object.id)
+    objects = boxes_with_position_words(edit rng)
+    recent = some_ids(objects, 0.4, edit rng)
     listener = Listener { objects, recent }
     for target in objects {
       attributes = target.attributes.map(attribute => attribute.1)
-      var conversation = Conversation()
-      conversation.note(recent + ["x", "y"])
+      var conversation = after_noting(recent)
       phrase = conversation.mention(Scene(objects), target.id) catch Ambiguous(_) {
         // The package counts an object's place only among its lookalikes.
         expect good_phrases(listener, target, attributes) == []
