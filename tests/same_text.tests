@@ -152,23 +152,71 @@ fn texts(scene: Scene, objects: [Object], conversation: Conversation) -> List<Te
   })
 }
 
-test "no two objects get the same text, though some are built from the words of others" (
-  seed: u64,
+fn has_phrase(scene: Scene, id: Str, take conversation: Conversation) -> Bool {
+  _ = conversation.mention(scene, id) catch Ambiguous(_) { return false }
+  true
+}
+
+// What a test is about. Its scene grows for some rounds, by a mimic or else by a new scale.
+table Focus | mention_odds: F64 | rounds: Int | scale_odds: F64 {
+  any_words | 0.4               | 4           | 0.2
+  lines     | 0.2               | 5           | 0.2
+  middles   | 0.2               | 3           | 0.0
+}
+
+// Checks that no two objects share a text, and that none has lost its phrase to the lines or the
+// middles that are in focus. Each round then adds objects that are built from one of the texts.
+fn check_as_mimics_are_added(
+  focus: Focus,
+  take objects: List<Object>,
+  edit rng: Rng,
+  take vocabulary: Vocabulary = Vocabulary {},
 ) {
-  var rng = random.new(seed), vocabulary = Vocabulary {}
-  var objects = confusable_objects(edit rng)
-  conversation = after_noting(some_ids(objects, 0.4, edit rng))
-  for _ in 0..4 {
-    said = texts(Scene(objects, vocabulary), objects, conversation)
+  conversation = after_noting(some_ids(objects, focus.mention_odds, edit rng))
+  for _ in 0..focus.rounds {
+    scene = Scene(objects, vocabulary)
+    said = texts(scene, objects, conversation)
     expect said.filter(text => said.count(each => each == text) > 1) == []
-    model = rng.choice(said.filter(text => text.count(" ") > 1)) else return
-    words = model.words().map(word => "{word}")[1..]
-    if rng.chance(0.2) {
+
+    if without_focus(vocabulary, focus) is some(plainer) {
+      plainer_scene = Scene(objects, plainer)
+      for object in objects {
+        expect has_phrase(scene, object.id, conversation)
+          or not has_phrase(plainer_scene, object.id, conversation)
+      }
+    }
+
+    models = said.filter(text => if focus == :middles {
+      text.contains("middle ")
+    } else {
+      text.count(" ") > 1
+    })
+
+    words = words_after_the(rng.choice(models) else return)
+    if rng.chance(focus.scale_odds) {
       add_row(edit objects, edit vocabulary, words, edit rng)
     } else {
       add_mimic(edit objects, words, edit rng)
     }
   }
+}
+
+fn without_focus(vocabulary: Vocabulary, focus: Focus) -> Vocabulary? {
+  match focus {
+    :any_words => none
+    :lines => without_lines(vocabulary)
+    :middles => without_middles(vocabulary)
+  }
+}
+
+fn words_after_the(text: Str) -> List<Text> { text.words().map(word => "{word}")[1..] }
+
+test "no two objects get the same text, though some are built from the words of others" (
+  seed: u64,
+) {
+  var rng = random.new(seed)
+  objects = confusable_objects(edit rng)
+  check_as_mimics_are_added(:any_words, objects, edit rng)
 }
 
 // Returns objects in a small grid, some of which have a grid's words as their own.
@@ -193,34 +241,10 @@ fn confusable_grid(edit rng: Rng) -> List<Object> {
   objects
 }
 
-fn has_phrase(scene: Scene, id: Str, take conversation: Conversation) -> Bool {
-  _ = conversation.mention(scene, id) catch Ambiguous(_) { return false }
-  true
-}
-
 test "rows and corners never share a text, or take away an object's only phrase" (seed: u64) {
-  var rng = random.new(seed), vocabulary = Vocabulary {}
-  var objects = confusable_grid(edit rng)
-  conversation = after_noting(some_ids(objects, 0.2, edit rng))
-  for _ in 0..5 {
-    scene = Scene(objects, vocabulary)
-    said = texts(scene, objects, conversation)
-    expect said.filter(text => said.count(each => each == text) > 1) == []
-
-    unlined = Scene(objects, without_lines(vocabulary))
-    for object in objects {
-      expect has_phrase(scene, object.id, conversation)
-        or not has_phrase(unlined, object.id, conversation)
-    }
-
-    model = rng.choice(said.filter(text => text.count(" ") > 1)) else return
-    words = model.words().map(word => "{word}")[1..]
-    if rng.chance(0.2) {
-      add_row(edit objects, edit vocabulary, words, edit rng)
-    } else {
-      add_mimic(edit objects, words, edit rng)
-    }
-  }
+  var rng = random.new(seed)
+  objects = confusable_grid(edit rng)
+  check_as_mimics_are_added(:lines, objects, edit rng)
 }
 
 // Returns objects that often have a middle, some of which have that word as their own.
@@ -254,22 +278,8 @@ test "nor do middles, whatever word each scale has for one" (seed: u64) {
     if rng.chance(0.1) { scale.line = "row" }
   }
 
-  var objects = confusable_middles(edit rng)
-  conversation = after_noting(some_ids(objects, 0.2, edit rng))
-  for _ in 0..3 {
-    scene = Scene(objects, vocabulary)
-    said = texts(scene, objects, conversation)
-    expect said.filter(text => said.count(each => each == text) > 1) == []
-
-    uncentered = Scene(objects, without_middles(vocabulary))
-    for object in objects {
-      expect has_phrase(scene, object.id, conversation)
-        or not has_phrase(uncentered, object.id, conversation)
-    }
-
-    model = rng.choice(said.filter(text => text.contains("middle "))) else return
-    add_mimic(edit objects, model.words().map(word => "{word}")[1..], edit rng)
-  }
+  objects = confusable_middles(edit rng)
+  check_as_mimics_are_added(:middles, objects, edit rng, vocabulary)
 }
 
 fn outcome(scene: Scene, id: Str, max_landmarks: Size) -> Text {
@@ -282,7 +292,7 @@ test "a limit changes nothing for a phrase that's within it, or an object that h
   var rng = random.new(seed)
   var objects = confusable_objects(edit rng)
   for text in texts(Scene(objects), objects, Conversation()) {
-    add_mimic(edit objects, text.words().map(word => "{word}")[1..], edit rng)
+    add_mimic(edit objects, words_after_the(text), edit rng)
   }
 
   scene = Scene(objects)
@@ -298,7 +308,7 @@ test "phrases read the same however their words were typed" (seed: u64) {
   var rng = random.new(seed)
   var objects = confusable_objects(edit rng)
   for text in texts(Scene(objects), objects, Conversation()).first_items(2) {
-    add_mimic(edit objects, text.words().map(word => "{word}")[1..], edit rng)
+    add_mimic(edit objects, words_after_the(text), edit rng)
   }
 
   expected = texts(Scene(objects), objects, Conversation())
