@@ -62,7 +62,7 @@ test "a noun of several words sounds the same as those words given apart" {
   expect phrases([cup, object("b", "cup")]) == ["the iced coffee cup", "the cup"]
 }
 
-test "so does an attribute of several words" {
+test "an attribute of several words sounds the same as those words given apart" {
   plainer: List<Object> = [object("c", "dark box"), object("d", "red box")]
   whole = Object { id: "a", kind: "box", attributes: [("color", "dark red")] }
   expect phrases([whole, object("b", "dark red box")] + plainer) == ["?", "?", "?", "?"]
@@ -72,7 +72,7 @@ fn glass(id: Str, kind: Str, look: Str) -> Object {
   Object { id, kind, attributes: [("look", look)] }
 }
 
-test "so do words that are split in two different places" {
+test "words sound the same though they're split in two different places" {
   plainer: List<Object> = [glass("c", "wine glass", "blue"), object("d", "glass")]
   expect phrases([glass("a", "wine glass", "red"), glass("b", "glass", "red wine")] + plainer)
     == ["?", "?", "the blue wine glass", "?"]

@@ -11,7 +11,7 @@ fn talk(objects: [Object], ids: Str, memory: Size = 3) -> Text {
   ids.words().map(id => conversation.mention(scene, id)).join(", ")
 }
 
-test "it is the object of the last phrase" {
+test "the pronoun it means the object of the last phrase" {
   expect talk(room(), "red red red lamp red") == "the red box, it, it, the lamp, the red box"
 }
 
@@ -33,7 +33,7 @@ test "other can be joined by an attribute, but not by a comparison" {
   expect talk(boxes, "0 2 1") == "the smallest box, the largest red box, the other red box"
 }
 
-test "a landmark counts as mentioned, but isn't what it means" {
+test "a landmark counts as mentioned, but isn't what the pronoun it means" {
   objects = room() + [object("a", "cup", [("in", "red")]), object("b", "cup", [("in", "blue")])]
   expect talk(objects, "a blue") == "the cup in the red box, the other box"
   expect talk(objects, "a red") == "the cup in the red box, the red box"
@@ -54,14 +54,14 @@ test "twins can be told apart once the listener has pointed to one" {
   expect conversation.mention(scene, "b") == "the other box"
 }
 
-test "it has no meaning after a turn with several objects, or none" {
+test "the pronoun it has no meaning after a turn with several objects, or none" {
   var conversation = Conversation()
   conversation.note(["red"])
   if each(true, false) { conversation.note(["lamp", "red"]) } else { conversation.note([]) }
   expect conversation.mention(Scene(room()), "red") == "the red box"
 }
 
-test "an object that has left the view is neither it nor a reason to say other" {
+test "an object that has left the view gets no pronoun, and is no reason to say other" {
   var conversation = Conversation()
   conversation.note(["red"])
   later = Scene(room()[1..])
@@ -75,7 +75,7 @@ test "the pronoun it and the word IT keep their own spellings" {
   expect talk([object("a", "IT"), object("b", "box")], "b b") == "the box, it"
 }
 
-test "an id that's noted twice is mentioned, but isn't it" {
+test "an id that's noted twice counts as mentioned, but doesn't get its pronoun" {
   var conversation = Conversation()
   conversation.note(["red", "red"])
   expect next_phrases(room()[..2], conversation) == ["the red box", "the other box"]

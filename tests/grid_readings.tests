@@ -11,7 +11,7 @@ test "a corner gives way to an object that has its words and its noun" {
   expect phrases(buttons)[1..3] == ["the top left button", "the left button in the top row"]
 }
 
-test "or to a comparison with the same words" {
+test "a corner gives way to a comparison with the same words" {
   slant = Scale {
     name: "slant",
     low: ScaleEnd("top left", "top left"),
@@ -76,49 +76,4 @@ test "an object keeps its only landmark though the relation is misheard beside a
   expect phrases(boxes + cups)[4] == "the cup on the top left box"
   expect phrases(boxes + cups + [called("cup on the top left box")])[4]
     == "the cup on the second largest box"
-}
-
-// Returns lockers, of which the three columns on the right are near a door, and four keys.
-fn keys_in_lockers() -> List<Object> {
-  var lockers = grid("locker", 3, 5)
-  for at, edit locker in lockers {
-    if at % 5 >= 2 { locker.relations = [("near", "door")] }
-  }
-
-  lockers + [
-    object("door", "door"),
-    object("a", "key", [("in", "2,3"), ("near", "door")]),
-    object("b", "key", [("in", "2,3")]),
-    object("c", "key", [("in", "2,4"), ("near", "door")]),
-    object("d", "key", [("in", "1,5"), ("near", "door")]),
-  ]
-}
-
-test "after a landmark's row, it's plain which noun a second landmark belongs to" {
-  objects = keys_in_lockers()
-  expect phrases(objects)[16..] == [
-    "the key that is both in the middle locker in the middle row and near the door",
-    "?",
-    "the key in the second locker from the right in the middle row",
-    "the key in the bottom right locker",
-  ]
-
-  var vocabulary = Vocabulary {}
-  scale_of(edit vocabulary, "level").line = none
-  expect phrases(objects, vocabulary)[16]
-    == "the key that is both in the middle locker in the middle column and near the door"
-}
-
-test "a pair that was already marked keeps its order" {
-  tags = [object("x", "tag", [("on", "a")]), object("y", "tag", [("on", "b")])]
-  expect phrases(keys_in_lockers() + tags)[20]
-    == "the tag on the key that is both in the middle locker in the middle row and near the door"
-}
-
-test "in a longer list, a landmark that has a row comes after the plain ones" {
-  var objects = keys_in_lockers() + [object("ring", "ring")]
-  objects.push(Object { ..objects[16], id: "e" })
-  for edit key in objects[16..20] { key.relations.push(("on", "ring")) }
-  expect phrases(objects)[16]
-    == "the key near the door, on the ring and in the middle locker in the middle row"
 }

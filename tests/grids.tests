@@ -111,7 +111,7 @@ test "a row and a column are both named where ties hide any place within either"
   expect said == List.filled(16, "?")
 }
 
-test "and so are three lines" {
+test "three lines are all named where ties hide any place within two" {
   var crates = List<Object>()
   for layer in 1..=3 {
     for crate in grid("crate", 3, 3) {
@@ -168,7 +168,7 @@ test "at equal effort, a phrase with no row or corner wins" {
   expect phrases(buttons + lamps)[2] == expected
 }
 
-test "and a landmark's corner counts against a phrase too" {
+test "at equal effort, a landmark's corner counts against a phrase" {
   var keys = List.filled_by(7, at => measured(object("{at}", "key", [("in", "1,1")]), "size", at))
   keys[3].relations = [("in", "2,1")]
   expect phrases(keys + grid("locker", 2, 2))[3] == "the fourth smallest key"

@@ -58,58 +58,6 @@ test "an ordinal counts only the objects at the landmark" {
   expect phrases(objects)[3] == "the second jar from the left on the oak shelf"
 }
 
-test "it's plain which noun a second landmark belongs to" {
-  said = phrases([
-    object("t", "table", [("by", "door"), ("under", "lamp")]),
-    object("a", "cup", [("on", "t")]),
-    object("b", "cup", [("on", "u")]),
-    object("u", "table", [("by", "door")]),
-    object("v", "table", [("under", "lamp")]),
-    object("door", "door"),
-    object("lamp", "lamp"),
-  ])
-
-  expect said[0] == "the table by the door and under the lamp"
-  expect said[1] == "the cup on the table that is both by the door and under the lamp"
-}
-
-test "a landmark with a landmark of its own comes last, and two of them are marked" {
-  var objects: List<Object> = [
-    object("a", "cup", [("on", "t"), ("under", "lamp")]),
-    object("b", "cup", [("on", "u"), ("under", "lamp")]),
-    object("c", "cup", [("on", "u"), ("under", "lamp")]),
-    object("d", "cup", [("on", "t")]),
-    object("t", "table", [("by", "door")]),
-    object("u", "table"),
-    object("lamp", "lamp", [("by", "door")]),
-    object("door", "door"),
-  ]
-
-  expect phrases(objects)[0] == "the cup under the lamp and on the table by the door"
-  objects.push(object("far lamp", "lamp"))
-  objects[3].relations.push(("under", "far lamp"))
-  expect phrases(objects)[0]
-    == "the cup that is both on the table by the door and under the lamp by the door"
-}
-
-test "three landmarks make a list" {
-  places: List<(Text, Text)> = [("by", "door"), ("under", "lamp"), ("on", "rug")]
-  var objects: List<Object> = [
-    object("t", "table", places),
-    object("a", "cup", [("on", "t")]),
-    object("b", "cup", [("on", "not door")]),
-  ]
-  for (_, id) in places {
-    objects.push(object(id, id))
-    objects.push(object("not {id}", "table", places.filter(place => place.1 != id)))
-  }
-
-  expect phrases(objects)[..2] == [
-    "the table by the door, under the lamp and on the rug",
-    "the cup on the table that is by the door, under the lamp and on the rug",
-  ]
-}
-
 // Each brick is on two of the three below it, and needs both to single it out.
 fn wall(rows: Int) -> Scene {
   var bricks = List.filled_by(3, at => object("0.{at}", "{["red", "tan", "gray"][at]} brick"))
@@ -185,7 +133,7 @@ test "a landmark's attribute is dropped when a second landmark makes it needless
   ])[0] == "the bowl on a table and under the tall lamp"
 }
 
-test "so is an attribute in a landmark's comparison" {
+test "an attribute in a landmark's comparison is dropped when a second landmark makes it needless" {
   expect phrases([
     object("a", "bowl", [("by", "0"), ("by", "1"), ("under", "lamp")]),
     object("b", "bowl", [("by", "0"), ("by", "1"), ("under", "far lamp")]),

@@ -85,7 +85,7 @@ test "at equal effort the lower place wins, and then the earlier scale" {
   expect phrases(objects, vocabulary)[1] == "the middle jar"
 }
 
-test "neither is the middle if one is by level and another across" {
+test "no jar is the middle one if one is by level and another across" {
   expect phrases([placed("jar", 1, 1), placed("jar", 2, 2), placed("jar", 3, 3)])[1]
     == "the middle jar"
   crossed = [(1, 1), (2, 5), (3, 2), (4, 3), (5, 4)].map(at => placed("jar", at.0, at.1))

@@ -87,7 +87,7 @@ test "only one end of one scale is counted from each place" {
     == ["the second box from the end", "the second outermost box"]
 }
 
-test "a comparison also gives way to an object's other nouns" {
+test "a comparison gives way to an object's other nouns" {
   mitten = Object { id: "a", kind: "mitten", also: ["left glove"] }
   expect phrases([mitten] + lined_up("across", ["glove", "glove"]))[1] == "the leftmost glove"
 }
@@ -196,7 +196,7 @@ test "an attribute stays to keep a comparison clear, if no other phrase will do"
   ]
 }
 
-test "or to keep other clear" {
+test "an attribute stays to keep the word other clear, if no other phrase will do" {
   scene = Scene([object("a", "red box"), object("b", "red box"), object("c", "other box")])
   var conversation = Conversation()
   conversation.note(["a", "c"])

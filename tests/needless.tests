@@ -23,7 +23,7 @@ test "an attribute goes though the words that are left name another landmark" {
     == ["the cup by the large old blue box", "the cup by the bottom box"]
 }
 
-test "and though that changes each landmark on the way to the object" {
+test "an attribute goes though that changes each landmark on the way to the object" {
   others = [
     object("a", "spoon", [("near", "x"), ("near", "y")]),
     object("b", "spoon", [("near", "z")]),
@@ -113,7 +113,7 @@ test "a new landmark can make another plainer, unless that would be misheard" {
   expect phrases(boxes() + others)[6] == "the cup by the large old blue box and {expected}"
 }
 
-test "a landmark doesn't get its own phrase if that has a needless attribute too" {
+test "a new landmark doesn't get its own phrase if that has a needless attribute" {
   var crates = boxes()
     .map(box => Object { ..rescaled(box, "level", "size"), id: "crate {box.id}", kind: "crate" })
 
@@ -129,14 +129,14 @@ test "a landmark doesn't get its own phrase if that has a needless attribute too
 
 const hard_name = "the no.0 no.1 no.2 no.3 no.4 no.5 no.6 no.7 no.8 no.9 no.10 no.11 box"
 
-test "a landmark's row goes too, if the words that are left name another landmark" {
+test "a landmark's row goes though the words that are left name another landmark" {
   objects = grid("box", 2, 3) + hard_to_name(placed("box", 1, 9))
   expect phrases(cups_by("2,3", "2,3", "1,1") + objects)[0]
     == "the cup by the rightmost box in the top row"
   expect phrases(cups_by("2,3", "1,9", "1,1") + objects)[0] == "the cup by {hard_name}"
 }
 
-test "and so does the landmark that a row was counted by" {
+test "the landmark that a row was counted by goes though the rest names another landmark" {
   var objects =
     [(1, 0), (1, 1), (2, 0), (5, 0), (5, 1)].map(((level, across)) => placed("box", level, across))
   for at in 0..3 { objects[at].relations = [("on", "rug")] }

@@ -386,7 +386,9 @@ fn in_grid(take objects: List<Object>, edit rng: Rng) -> List<Object> {
   objects
 }
 
-test "and so does one who counts rows, columns and corners" (seed: u64) {
+test "a listener who counts rows, columns and corners finds the object, or no phrase would do" (
+  seed: u64,
+) {
   var rng = random.new(seed)
   for _ in 0..5 {
     scattered = everyday_objects(edit rng)
@@ -534,7 +536,9 @@ test "no attribute of a landmark is needless, at any depth, among landmarks that
 
 // One box is far out and hard to name, so shorter words often mean it where the search chose
 // another.
-test "nor is a landmark's row, or a landmark that its row is counted by" (seed: u64) {
+test "a landmark's row isn't needless, and nor is a landmark that the row is counted by" (
+  seed: u64,
+) {
   var rng = random.new(seed)
   for _ in 0..3 {
     near = List.filled_by(6, at => Object {

@@ -25,7 +25,7 @@ test "two landmarks change places if the first would be misheard" {
   expect phrases(ships())[0] == "the ship on a table and in a bottle"
 }
 
-test "the ship is ambiguous if either would be misheard" {
+test "an object is ambiguous if its two landmarks would be misheard in either order" {
   expect phrases(ships() + [called("ship on a table")])[0] == "?"
 }
 
@@ -83,7 +83,7 @@ test "the only one of twenty landmarks that can go first is found without trying
   expect describe(Scene(tv_stands("by")), "a").starts_with("the tv stand by a door, near the ")
 }
 
-test "and where none can, the object is found to be ambiguous without trying every phrase" {
+test "where none of twenty landmarks can go first, ambiguity is found without trying every phrase" {
   set_time_limit(120s)
   expect describe(Scene(tv_stands("near")), "a") fails Ambiguous { .. }
 }

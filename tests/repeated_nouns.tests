@@ -30,7 +30,7 @@ test "a box is described on a shelf that is also a shelf" {
   expect describe(Scene(shelves() + boxes), "a") == "the largest red box"
 }
 
-test "or is found to be ambiguous there" {
+test "a box is found to be ambiguous on a shelf that is also a shelf" {
   boxes = [object("a", "other box", [("on", "low")]), object("b", "box", [("on", "low")])]
   var conversation = Conversation()
   conversation.note(["a"])

@@ -268,7 +268,7 @@ fn confusable_middles(edit rng: Rng) -> List<Object> {
   objects + cups
 }
 
-test "nor do middles, whatever word each scale has for one" (seed: u64) {
+test "middles never share a text or take away an only phrase, whatever their word" (seed: u64) {
   var rng = random.new(seed), vocabulary = Vocabulary {}
   for edit scale in vocabulary.scales {
     if rng.chance(0.2) {
