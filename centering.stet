@@ -10,7 +10,8 @@ import ./middles
 import ./ranking
 import ./request { Request }
 import ./rules { suits }
-import ./scene { Adjective, Scene }
+import ./scene { Scene }
+import ./thing { Adjective }
 
 // Returns the description with a middle in place of an ordinal, or with plainer attributes beside
 // its middle, if that still singles out the object.

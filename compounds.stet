@@ -4,8 +4,9 @@
 // text by different routes. What an object gains may make a new form: a "paper" "coffee cup" that
 // has become a "cup" sounds the same as a "paper cup". So this goes on until there's no new one.
 
-import ./scene { SceneError, Thing, have_same_ids }
+import ./object { SceneError }
 import ./spelling { sound_of }
+import ./thing { Thing, have_same_ids }
 
 // A noun or an adjective, of one word or several.
 data Term { text: Text, is_noun: Bool }

@@ -1,9 +1,11 @@
 // What a description means to a listener, apart from how it's chosen or worded.
 
+import ./direction { Direction }
 import ./hearing
 import ./lines { Band }
 import ./middles { Middle }
-import ./scene { Adjective, Direction, KindRelation, Scene, Thing }
+import ./scene { Scene }
+import ./thing { Adjective, KindRelation, Thing }
 
 // Something that's true or false of each object by itself.
 pub type Detail =

@@ -1,5 +1,5 @@
 import ./english
-import ./scene { Object }
+import ./object { Object }
 
 test "the check refuses an ordinal that counts past two objects that tie" {
   (sizes, is_clear) = each(([1.0, 2.0, 3.0], true), ([1.0, 1.0, 3.0], false))

@@ -3,8 +3,9 @@
 import ./description { Description, Detail, Part, Place }
 import ./middles { Middle }
 import ./plan { Plan }
-import ./scene { Adjective, Scene }
+import ./scene { Scene }
 import ./spelling { sound_of }
+import ./thing { Adjective }
 
 // The job that some words do in a phrase.
 pub type WordClass =

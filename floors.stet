@@ -4,9 +4,11 @@
 // them together, and show the search which few are worth describing.
 
 import ./description { by_attributes }
+import ./direction { Direction }
 import ./middles
 import ./plan { corner_effort, line_effort, middle_effort, place_effort, unlimited }
-import ./scene { Axis, Direction, Scene, Thing }
+import ./scene { Axis, Scene }
+import ./thing { Thing }
 
 // A smaller group may have a middle, and is quick to describe anyway.
 const min_group_size = 6

@@ -1,8 +1,8 @@
 import random
 import ./choice
+import ./object { Object }
 import ./plan { Plan }
 import ./request { Request }
-import ./scene { Object }
 import ./vocabulary { Vocabulary }
 
 test "no description without a landmark takes less effort than its object's floor" (seed: u64) {

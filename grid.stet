@@ -1,12 +1,13 @@
 // Finds the rows, columns and corners that an object is in.
 
 import ./description { Description, Line, LinePlace, Rank, band_at }
+import ./direction { Direction }
 import ./hearing
 import ./lines { Band }
 import ./ranking
 import ./request { Request }
 import ./rules { suits }
-import ./scene { Axis, Direction, Scene }
+import ./scene { Axis, Scene }
 
 // Returns the description with each corner, and with each choice of lines. Lines that leave any
 // rivals are given a rank too.

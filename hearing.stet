@@ -12,10 +12,12 @@
 // found here. The scene rules it out with `sounds_like_landmark`.
 
 import ./description { Description, Part }
+import ./direction { Direction }
 import ./english { Piece, WordClass }
 import ./middles { Middle }
-import ./scene { Direction, Scene, Thing }
+import ./scene { Scene }
 import ./spelling { words_of }
+import ./thing { Thing }
 
 // Every term that a phrase could have in one scene, apart from ordinals. They're kept as three
 // trees of words, whose roots are the first three openings.

@@ -1,6 +1,6 @@
 // Sorts measures into lines, such as the rows or the columns of a grid.
 
-import ./scene { Direction }
+import ./direction { Direction }
 
 // The least and the greatest measure in one line.
 pub data Band { first: F64, last: F64 }

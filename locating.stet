@@ -5,8 +5,9 @@ import ./english
 import ./plan { Plan }
 import ./request { Request }
 import ./rules { follows_preference, is_plain_if_enough, suits }
-import ./scene { KindRelation, Scene }
+import ./scene { Scene }
 import ./spelling { sound_of }
+import ./thing { KindRelation }
 
 // Returns each location that the request allows. A definite one needs a landmark in the plan.
 pub fn locations_of(scene: Scene, plan: Plan, object: Int, request: Request) -> List<Detail> {

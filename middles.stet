@@ -1,6 +1,7 @@
 // Finds the middle one of a few objects.
 
-import ./scene { Direction, Thing }
+import ./direction { Direction }
+import ./thing { Thing }
 
 // A word such as "middle", and the scales that share it, each from its low end.
 pub data Middle { word: Text, directions: List<Direction> }

@@ -1,4 +1,5 @@
-import ./scene { Object, Scene }
+import ./object { Object }
+import ./scene { Scene }
 
 // Returns which of some jars is "middle". Each is given as its level and how far across it is.
 fn middle_jar(places: [(Int, Int)]) -> Int? {

@@ -2,12 +2,14 @@
 // proofs.
 
 import ./description { Description, Detail, Line, Rank }
+import ./direction { Direction, gap_widens }
 import ./lines { Band }
 import ./middles { Middle }
 import ./plan { Plan }
 import ./pruning
 import ./request { Request }
-import ./scene { Direction, Scene, Thing, gap_widens }
+import ./scene { Scene }
+import ./thing { Thing }
 
 pub spec fn is_described_by(plan: Plan, object: Int, landmark: Int) -> Bool {
   entry = plan.entries.get(object) else return false

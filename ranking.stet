@@ -1,10 +1,11 @@
 // Finds the comparisons, ordinals and middles that could be said of an object.
 
 import ./description { Description, Place, Rank }
+import ./direction { Direction }
 import ./hearing
 import ./middles
 import ./request { Request }
-import ./scene { Direction, Scene }
+import ./scene { Scene }
 
 // Returns the description with each of the ranks that can be said.
 pub fn ranked(

@@ -6,19 +6,21 @@ pub module
 import ./description { by_attributes }
 import ./drafting
 import ./english
+import ./object as objects
 import ./plan { Plan }
 import ./pruning
 import ./request { Request }
 import ./rules
 import ./scene as scenes
 import ./search
+import ./thing { Thing }
 import ./vocabulary
 
-pub type Object = scenes.Object
+pub type Object = objects.Object
 pub type Scale = vocabulary.Scale
 pub type ScaleEnd = vocabulary.ScaleEnd
 pub type Scene = scenes.Scene
-pub type SceneError = scenes.SceneError
+pub type SceneError = objects.SceneError
 pub type Vocabulary = vocabulary.Vocabulary
 
 // No phrase singles out the object. The lookalikes are the ids of the other objects that have its
@@ -209,7 +211,7 @@ spec fn is_true_report(report: Ambiguous, scene: Scene, id: Str) -> Bool {
     and every thing in scene.things { report.lookalikes.has(thing.id) == looks_like(thing, target) }
 }
 
-spec fn looks_like(thing: scenes.Thing, target: scenes.Thing) -> Bool {
+spec fn looks_like(thing: Thing, target: Thing) -> Bool {
   thing.id != target.id
     and thing.is_a(target.kind)
     and target.adjectives.all(adjective => thing.has_word(adjective.word))

@@ -3,7 +3,8 @@
 import ./description { Description }
 import ./plan { Plan }
 import ./request { Request }
-import ./scene { Adjective, Scene }
+import ./scene { Scene }
+import ./thing { Adjective }
 
 // Whether each description in a plan says just enough, and keeps the rules below.
 pub spec fn is_sound(plan: Plan, scene: Scene, request: Request) -> Bool {

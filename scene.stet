@@ -1,87 +1,15 @@
-// The objects in view: as a caller gives them, and as they're kept once they've been checked.
+// Checks the objects in view, and keeps them in the form that the rest of the package uses.
 
 import ./compounds
+import ./direction { Direction }
 import ./english { WordClass }
 import ./hearing { Lexicon }
 import ./lines { Band }
 import ./middles { Middle, of_scale }
+import ./object { Object, SceneError }
 import ./spelling { sound_of }
+import ./thing { Adjective, KindRelation, Thing, have_same_ids }
 import ./vocabulary { Scale, ScaleEnd, Vocabulary }
-
-pub data Object {
-  // The caller's own name for the object, which is never said.
-  id: Text,
-  // The noun that it's called by, such as "mug".
-  kind: Text,
-  // Other nouns that fit it. If a mug is also a "cup", no cup beside it is just "the cup".
-  also: List<Text> = [],
-  // Each is a name and a word, such as ("color", "red"). A name may have several words.
-  attributes: List<(Text, Text)> = [],
-  // Each is a scale's name and a number, such as ("size", 2.5).
-  measures: List<(Text, F64)> = [],
-  // Each is some words and another object's id, such as ("on", "shelf-1").
-  relations: List<(Text, Text)> = [],
-  // The word before the kind in "on a table". With none, it's "a" or "an" by the kind's spelling.
-  article: Text? = none,
-  // What it's called straight after it's been mentioned. With none, it's described again.
-  pronoun: Text? = "it",
-}
-
-pub type SceneError =
-  | duplicate_id(Text)
-  | blank_word(Text)  // This holds an object's id, a scale's name or "converses".
-  | duplicate_scale(Text)
-  | bad_tolerance(Text)
-  | unknown_scale(Text)
-  | bad_measure(Text, Text)  // This holds an object's id and a scale's name.
-  | unknown_landmark(Text)
-  | related_to_itself(Text)
-  | too_many_overlaps(Text)
-
-pub SceneError is Shown {
-  fn text(self) -> Text {
-    match self {
-      :duplicate_id(id) => "two objects have the id {id}"
-      :blank_word(owner) => "{owner} has a blank word"
-      :duplicate_scale(name) => "two scales have the name {name}"
-      :bad_tolerance(name) => "the tolerance of {name} has to be a number that's 0 or more"
-      :unknown_scale(name) => "the vocabulary has no scale named {name}"
-      :bad_measure(id, name) => "the {name} of {id} has to be a single finite number"
-      :unknown_landmark(id) => "a relation names {id}, which isn't in the scene"
-      :related_to_itself(id) => "{id} has a relation to itself"
-      :too_many_overlaps(id) => "the words of {id} take the scene past max_overlaps"
-    }
-  }
-}
-
-// An attribute's word. Those with a lower slot are said first.
-internal data Adjective { word: Text, slot: Int }
-
-// A relation to some object of a kind, as in "on a table".
-internal data KindRelation { relation: Text, kind: Text }
-
-// An object that has been checked. Its adjectives are in order of preference.
-internal data Thing {
-  id: Text,
-  kind: Text,
-  also: List<Text>,  // These differ from the kind and each other, or it would be counted twice.
-  article: Text?,
-  pronoun: Text?,
-  adjectives: List<Adjective>,
-  implied_words: List<Text> = [],  // These fit it too, but like `also`, they're never said.
-  measures: Map<Int, F64>,  // A key is a scale's position in the vocabulary.
-  relations: Map<Int, List<Text>> = Map(),  // A key is the other object's position.
-  kind_relations: Set<KindRelation> = Set(),
-}
-
-// One way of looking along a scale, such as largest first.
-internal data Direction {
-  scale: Int,
-  is_high_first: Bool,
-  tolerance: F64,
-  words: ScaleEnd,
-  line: Text?,
-}
 
 // A scale on which some objects with one noun may form lines. Its low end comes first.
 internal data Axis {
@@ -90,67 +18,6 @@ internal data Axis {
   are_all_measured: Bool,
   middle: Middle?,
   sounds_like_landmark: Bool,  // Whether one of those objects is "in" a "row" of the caller's.
-}
-
-internal fn Thing.nouns(self) -> List<Text> { [@kind] + @also }
-
-internal fn Thing.is_a(self, noun: Text) -> Bool { @kind == noun or @also.has(noun) }
-
-// Only the word is heard, so an orange scent is as "orange" as an orange color.
-internal fn Thing.has_word(self, word: Text) -> Bool {
-  @adjectives.any(own => own.word == word) or @implied_words.has(word)
-}
-
-// How far along the object is in a direction, so that the one that comes first has the least.
-internal fn Thing.along(self, direction: Direction) -> F64? {
-  value = try @measures.get(direction.scale)
-  if direction.is_high_first { -value } else { value }
-}
-
-internal fn Thing.ties_with(self, value: F64, direction: Direction) -> Bool {
-  @along(direction) is some(own) and not direction.tells_apart(own, value)
-}
-
-// The same direction, which is said as "leftmost" even among two.
-internal fn Direction.as_of_many(take self) -> Direction {
-  @words.of_two = @words.of_many
-  self
-}
-
-// This is written without `abs` so that proofs can see that the order of a and b doesn't matter.
-internal fn Direction.tells_apart(self, a: F64, b: F64) -> Bool {
-  (a < b and b - a > @tolerance) or (b < a and a - b > @tolerance)
-}
-
-internal spec fn Direction.has_no_tie(self, values: [F64]) -> Bool {
-  every later in 0..values.size {
-    every earlier in 0..later { @tells_apart(values[earlier], values[later]) }
-  }
-}
-
-// Sorts the values, so that only neighbors need comparing.
-internal fn Direction.tells_all_apart(self, values: [F64]) -> Bool {
-  proved require every value in values { not value.is_nan() }
-  claim result == @has_no_tie(values)
-
-  rising = values.sorted_by(value => value)
-  proof permutation_all_pairs(rising, values, (a, b) => @tells_apart(a, b))
-  for at, value in rising {
-    invariant @has_no_tie(rising[..at])
-
-    if at > 0 and not @tells_apart(rising[at - 1], value) { return false }
-    prove every earlier in 0..at { @tells_apart(rising[earlier], value) } by {
-      gap_widens(self, rising[earlier], rising[at - 1], value)
-    }
-  }
-
-  true
-}
-
-internal proof fn gap_widens(direction: Direction, low: F64, middle: F64, high: F64) {
-  claim if low <= middle and middle <= high and direction.tells_apart(middle, high) {
-    direction.tells_apart(low, high)
-  }
 }
 
 // The rest of the package refers to an object by its position in `things`.
@@ -165,10 +32,6 @@ pub type Scene {
   // An id leads to the one object that has it.
   claim every id, at in @positions { 0 <= at < @things.size and @things[at].id == id }
   claim every at, thing in @things { @positions.get(thing.id) == at }
-
-internal spec fn have_same_ids(things: [Thing], others: [Thing]) -> Bool {
-  things.size == others.size and every at, thing in things { thing.id == others[at].id }
-}
 
 // A scene never changes, so make a new one when the view does.
 pub fn Scene.new(objects: [Object], vocabulary: Vocabulary = Vocabulary {}) -> Scene
