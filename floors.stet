@@ -3,11 +3,12 @@
 // Describing an object means comparing it with every lookalike. Floors take only a sort for all of
 // them together, and show the search which few are worth describing.
 
+import ./axis { Axis }
 import ./description { by_attributes }
 import ./direction { Direction }
 import ./middles
 import ./plan { corner_effort, line_effort, middle_effort, place_effort, unlimited }
-import ./scene { Axis, Scene }
+import ./scene { Scene }
 import ./thing { Thing }
 
 // A smaller group may have a middle, and is quick to describe anyway.
@@ -33,8 +34,7 @@ fn of_group(scene: Scene, group: [Int]) -> List<Int> {
   var floors = List.filled(group.size, unlimited), end_lines = List.filled(group.size, 0)
   for direction in scene.directions {
     rising = sorted_along(scene, lookalikes, direction) else continue
-    axis: read Axis? =
-      scene.axes_for(plain.kind).first_where(each => each.ends[0].scale == direction.scale)
+    axis = scene.axis_on(plain.kind, direction.scale)
     for at, object in group {
       thing = scene.things[object]
       own = thing.along(direction) else panic("all the lookalikes are measured")

@@ -1,5 +1,6 @@
 // Finds the rows, columns and corners that an object is in.
 
+import ./axis { Axis }
 import ./description { Description, Line, LinePlace, Rank, band_at }
 import ./direction { Direction }
 import ./hearing
@@ -7,7 +8,7 @@ import ./lines { Band }
 import ./ranking
 import ./request { Request }
 import ./rules { suits }
-import ./scene { Axis, Scene }
+import ./scene { Scene }
 
 // Returns the description with each corner, and with each choice of lines. Lines that leave any
 // rivals are given a rank too.
@@ -77,8 +78,7 @@ fn line_on(scene: Scene, description: Description, axis: Axis, request: Request)
 // Returns a line that's counted from an end as "the middle row", if it can be called that.
 pub fn as_middle(scene: Scene, description: Description, line: Line, request: Request) -> Line? {
   if line.place is not :nth(2 | 3) { return none }
-  axes = scene.axes_for(description.kind)
-  axis = try axes.first_where(each => each.ends[0].scale == line.direction.scale)
+  axis = try scene.axis_on(description.kind, line.direction.scale)
   if axis.middle is none { return none }
   bands = try bands_on(scene, description.counted(), axis)
   middle_line(scene, description, axis, bands, request)

@@ -1,7 +1,9 @@
 // Finds the middle one of a few objects.
 
 import ./direction { Direction }
+import ./spelling { as_said, sound_of }
 import ./thing { Thing }
+import ./vocabulary { Scale }
 
 // A word such as "middle", and the scales that share it, each from its low end.
 pub data Middle { word: Text, directions: List<Direction> }
@@ -72,4 +74,25 @@ spec fn are_apart(things: [Thing], objects: [Int], direction: Direction) -> Bool
       things.get(objects[earlier])?.along(direction) is some(b) and direction.tells_apart(b, a)
     }
   }
+}
+
+// Returns each word for a middle, with the scales that share it. A word that an end has is left
+// out.
+pub fn middles_for(things: [Thing], scales: [Scale], ends: [Direction]) -> List<Middle> {
+  taken = ends.flat_map(end => [sound_of(end.words.of_two), sound_of(end.words.of_many)])
+  var by_sound = Map<Text, Middle>()
+  for position, scale in scales {
+    word = as_said(scale.middle else continue, scale.name)
+    sound = sound_of(word)
+    if taken.has(sound) or not things.any(thing => thing.measures.has(position)) { continue }
+    by_sound.get_or_insert(sound, Middle { word, directions: [] }).directions.push(Direction {
+      scale: position,
+      is_high_first: false,
+      tolerance: scale.tolerance,
+      words: scale.low,
+      line: scale.line,
+    })
+  }
+
+  by_sound.values()
 }

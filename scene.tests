@@ -1,3 +1,5 @@
+import ./vocabulary { ScaleEnd }
+
 test "two objects can't share an id" {
   objects = [Object { id: "a", kind: "box" }, Object { id: "a", kind: "cup" }]
   expect Scene(objects) fails :duplicate_id("a")
