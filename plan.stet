@@ -14,8 +14,16 @@ pub const corner_effort = 4
 // No description takes more effort than this.
 pub const unlimited = Int.max_value()
 
-// This is 0 for no row or corner, 1 for a corner, and more for a line, the later its scale.
-pub type GridUse = Int
+// How much a description relies on a grid. At equal effort, the one that relies on it less wins.
+pub type GridUse { level: Int }
+
+GridUse is Ordered
+
+const no_grid = GridUse { level: 0 }
+const by_corner = GridUse { level: 1 }
+
+// Any line counts for more than a corner, and a later scale's for more than an earlier one's.
+fn by_line(scale: Int) -> GridUse { GridUse { level: by_corner.level + 1 + scale } }
 
 // `order` counts the descriptions that were settled before this one.
 pub data Entry { description: Description, effort: Int, grid_use: GridUse, order: Size }
@@ -81,6 +89,9 @@ pub fn Plan.location_cost(self, location: Detail) -> (Int, GridUse) {
   (@detail_effort(location), @landmark_grid_use(location))
 }
 
+// Whether an object's phrase has a row, a column or a corner, at any depth.
+pub fn Plan.uses_grid(self, object: Int) -> Bool { @entries[object].grid_use != no_grid }
+
 fn Plan.grid_use(self, description: Description) -> GridUse {
   var most = own_grid_use(description)
   for detail in description.details { most = max(most, @landmark_grid_use(detail)) }
@@ -88,15 +99,15 @@ fn Plan.grid_use(self, description: Description) -> GridUse {
 }
 
 fn Plan.landmark_grid_use(self, detail: Detail) -> GridUse {
-  if detail is :landmark(_, landmark) { @entries[landmark].grid_use } else { 0 }
+  if detail is :landmark(_, landmark) { @entries[landmark].grid_use } else { no_grid }
 }
 
 fn own_grid_use(description: Description) -> GridUse {
   for detail in description.details {
-    if detail is :line(line) { return 2 + line.direction.scale }
+    if detail is :line(line) { return by_line(line.direction.scale) }
   }
 
-  if description.rank is some(:corner(_, _)) { 1 } else { 0 }
+  if description.rank is some(:corner(_, _)) { by_corner } else { no_grid }
 }
 
 // Roughly how much work a description and its landmarks are for a listener. With two landmarks at

@@ -135,7 +135,7 @@ fn strikes(scene: Scene, plan: Plan, object: Int, request: Request) -> List<Stri
   }
 
   description = plan.entries[object].description
-  uses_grid = plan.entries[request.target].grid_use > 0
+  uses_grid = plan.uses_grid(request.target)
   var found = List<Strike>()
   for at, detail in description.details {
     invariant every strike in found { is_good_strike(strike, scene, object, request) }
