@@ -1,21 +1,21 @@
-// Drops each attribute or row that a landmark needs, but the whole phrase doesn't.
+// Drops each detail that a landmark needs, but the whole phrase doesn't. That may be an attribute,
+// a row or column, or a landmark of its own.
 //
 // Without "red", "the top red box" names another box. If the cup is by both, "the cup by the top
 // box" still finds it. The search can't see that, since it describes one object at a time. So each
-// attribute is struck out of its draft in turn, to see what the rest would mean. What's said of
-// attributes here holds for every detail that `may_strike` allows.
+// of a landmark's details is struck out of the draft in turn, to see what the rest would mean.
 
 import ./choice
 import ./description { Description, Detail }
 import ./english
-import ./plan { Entry, Plan }
+import ./plan { Plan }
 import ./ranking
 import ./request { Request }
 import ./rules { follows_preference, suits }
 import ./scene { Scene }
 import ./strategy { Strategy }
 
-// Whether a plan is the draft itself, or stands in for one that has a needless attribute.
+// Whether a plan is the draft itself, or stands in for one that has a needless detail.
 pub spec fn is_pruned_from(
   plan: Plan,
   draft: Plan,
@@ -67,13 +67,13 @@ pub fn pruned(scene: Scene, take draft: Plan, target: Int, mentioned: Set<Text>)
 }
 
 // A new landmark has words that were chosen for another. This gives it its own kind and preferred
-// attributes, unless they'd be misheard or would bring back a needless attribute.
+// attributes, unless they'd be misheard or would bring back a needless detail.
 fn with_own_words(scene: Scene, take plan: Plan, draft: Plan, request: Request) -> Plan {
   proved require keeps_rules(plan, scene, request)
   claim keeps_rules(result, scene, request)
 
   main = plan.entries[request.target].description
-  var landmarks = easiest_first(named_entries(plan, request.target))
+  var landmarks = easiest_first(named_landmarks(plan, request.target))
   for at in 0..landmarks.size {
     invariant every landmark in landmarks { is_good_landmark(landmark, scene, request) }
 
@@ -91,7 +91,7 @@ fn with_own_words(scene: Scene, take plan: Plan, draft: Plan, request: Request) 
   plan
 }
 
-// Returns a plan that takes less effort, if this one has a needless attribute.
+// Returns a plan that takes less effort, if this one has a needless detail.
 fn shortened(scene: Scene, plan: Plan, request: Request) -> Plan? {
   proved require keeps_rules(plan, scene, request)
   claim if result is some(shorter) {
@@ -100,11 +100,12 @@ fn shortened(scene: Scene, plan: Plan, request: Request) -> Plan? {
   }
 
   for strike in strikes(scene, plan, request.target, request) {
-    entries = named_entries(plan, request.target) + strike.landmarks
+    // The new landmarks go first, so that each is taken in place of the one that it was made from.
+    all = strike.landmarks + named_landmarks(plan, request.target)
 
     // Both the old landmarks and the new ones keep the rules.
-    prove every entry in entries { is_good_landmark(entry.description, scene, request) }
-    landmarks = plan_of(easiest_first(entries))
+    prove every each in all { is_good_landmark(each.description, scene, request) }
+    landmarks = plan_of(easiest_first(all))
     main = strike.main.trimmed(scene, is_careful: true)
     if completed_if_clear(scene, landmarks, main, request) is some(shorter) { return shorter }
   }
@@ -112,18 +113,22 @@ fn shortened(scene: Scene, plan: Plan, request: Request) -> Plan? {
   none
 }
 
-// What a phrase means once an attribute is struck out. `landmarks` has those on the way from that
-// attribute to the main description, each of which may now be another object.
-data Strike { main: Description, landmarks: List<Entry> = [] }
+// What a phrase means once a detail is struck out. `landmarks` has those on the way from that
+// detail to the main description, each of which may now be another object.
+data Strike { main: Description, landmarks: List<Landmark> = [] }
+
+// A landmark's description, and the effort that puts it in order among the others. One that has
+// been shortened keeps the effort that it took before, so it still comes after its own landmarks.
+data Landmark { description: Description, effort: Int }
 
 spec fn is_good_strike(strike: Strike, scene: Scene, object: Int, request: Request) -> Bool {
   (strike.main.object == request.target) == (object == request.target)
     and strike.main.identifies(scene.things)
     and is_allowed(strike.main, scene, request)
-    and every entry in strike.landmarks { is_good_landmark(entry.description, scene, request) }
+    and every each in strike.landmarks { is_good_landmark(each.description, scene, request) }
 }
 
-// Returns each way to strike an attribute from an object's phrase so that it still means one
+// Returns each way to strike a detail from an object's phrase so that it still means one
 // object. The target's phrase has to mean the target, and a landmark's mustn't.
 fn strikes(scene: Scene, plan: Plan, object: Int, request: Request) -> List<Strike> {
   proved require keeps_rules(plan, scene, request)
@@ -147,7 +152,6 @@ fn strikes(scene: Scene, plan: Plan, object: Int, request: Request) -> List<Stri
     }
 
     :landmark(relation, landmark) = detail else continue
-    entry = plan.entries[landmark]
 
     // allow(may-not-terminate): a plan has no circles, and was checked against max_landmarks.
     for inner in strikes(scene, plan, landmark, request) {
@@ -156,10 +160,9 @@ fn strikes(scene: Scene, plan: Plan, object: Int, request: Request) -> List<Stri
       var changed = description
       changed.details[at] = :landmark(relation, inner.main.object)
       main = reread(scene, changed, request) else continue
-      struck = Entry {
-        ..entry,
+      struck = Landmark {
         description: inner.main.trimmed(scene, is_careful: true),
-        effort: entry.effort - 1,
+        effort: plan.entries[landmark].effort,
       }
 
       prove is_good_strike(inner, scene, landmark, request) and landmark != request.target
@@ -173,8 +176,10 @@ fn strikes(scene: Scene, plan: Plan, object: Int, request: Request) -> List<Stri
   found
 }
 
-// Fewer details can still fit one object only if they change what's counted. A phrase that has no
-// row or corner keeps its landmarks' landmarks, as NOTES.md says.
+// Whether a landmark's detail is worth striking out. Fewer details can still fit one object only if
+// they change what's counted: a rank counts those that fit every detail, and a line those that fit
+// the landmarks. A phrase that has no row or corner keeps its landmarks' landmarks, as NOTES.md
+// says.
 fn may_strike(description: Description, detail: Detail, phrase_uses_grid: Bool) -> Bool {
   if detail is not :landmark(_, _) { return description.rank is not none }
   phrase_uses_grid and (description.rank is not none or description.uses_grid())
@@ -201,20 +206,26 @@ fn reread(scene: Scene, changed: Description, request: Request) -> Description? 
   if meant.singles_out(scene.things) { meant } else { none }
 }
 
-// Returns the entry of each landmark that the target's phrase names.
-fn named_entries(plan: Plan, target: Int) -> List<Entry> {
-  claim every entry in result {
-    entry.description.object != target
-      and identical(plan.entries.get(entry.description.object), some(entry))
+// Returns each landmark that the target's phrase names.
+fn named_landmarks(plan: Plan, target: Int) -> List<Landmark> {
+  claim every each in result {
+    each.description.object != target
+      and plan.entries.get(each.description.object) is some(entry)
+      and identical(entry.description, each.description)
+      and entry.effort == each.effort
   }
 
   named = plan.landmarks_named(target, Size.largest()) else panic("there's no limit")
-  named.map(landmark => plan.entries[landmark])
+  named.map(object => Landmark {
+    description: plan.entries[object].description,
+    effort: plan.entries[object].effort,
+  })
 }
 
-// A landmark takes less effort than what it describes, so this is an order to settle them in.
-fn easiest_first(entries: [Entry]) -> List<Description> {
-  entries.sorted_by(entry => entry.effort).map(entry => entry.description)
+// A landmark takes less effort than what it describes, so this is an order to settle them in. Those
+// that tie stay in the order that they're given.
+fn easiest_first(landmarks: [Landmark]) -> List<Description> {
+  landmarks.sorted_by(each => each.effort).map(each => each.description)
 }
 
 // An object that has several descriptions gets the first, so none is described by way of itself.
