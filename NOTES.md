@@ -16,7 +16,7 @@
 ### Choosing a phrase
 - Among the phrases that it finds, the package takes the one with the least effort. An attribute or "other" counts 1, a comparison 2, a middle 3, a landmark 3 plus its own effort, "on a table" 4, and the nth place 3 + n, up to 13. A corner counts 4, and a row 3 plus its comparison, middle or place. It doesn't try every combination, so a phrase may not be the shortest.
 - At equal effort, a phrase with no row or corner wins, then one with a corner, and then the earlier scale's line, counting those of its landmarks too. Between comparisons, the lower place wins, then the earlier scale, and then an ordinal over a middle. The middle of three is the second place, and of five the third. Between landmarks, the relation that's listed first wins.
-- A comparison, an ordinal, a corner or a place within a row is sought among the object's lookalikes. So is a middle, which is then also sought in place of any second or third place, with that phrase's attributes, with none, or with the first few in my order of preference. A middle with other attributes may be missed.
+- A comparison or an ordinal is among the objects that fit the rest of the phrase. Like a corner or a place within a row, it's sought among the object's lookalikes. So is a middle, which is then also sought in place of any second or third place, with that phrase's attributes, with none, or with the first few in my order of preference. A middle with other attributes may be missed.
 - A row that isn't called the middle is counted from its nearer end, or from the low end if it's equally far from both.
 - With three scales that have lines, a corner may be among the objects in one line, and a phrase may name all three lines.
 - A landmark may be a middle, but a middle is never part of a corner. "Other" is never joined to a comparison.
@@ -31,7 +31,7 @@
   4. It makes the last search, unless the object and its possible landmarks have only one relation each.
 
 ### Landmarks
-- An indefinite landmark has no attributes, and a landmark is never "it".
+- An indefinite landmark has no attributes, and a landmark is never called "it".
 - Where a second landmark could belong to either of two nouns, the phrase says "that is both … and …". That's after a landmark's own landmark, row or other line. A landmark that has a landmark comes last, and in a list of three or more, one that has a line comes after the plain ones.
 - Where dropping a detail under rule 3 names another landmark, that landmark gets its own phrase, so "by the top red box" may become "by the large old blue box". It keeps the words that were left, such as "the top box", only if no phrase of its own is found that's clear and has no needless detail. That's the only time that an object is called by one of its `also` nouns. Otherwise those, and words that it has only by sounding like another object, just make it a rival to others.
 - A landmark's own landmark is dropped in that way only from a phrase that has a row or a corner. Any other keeps "the cup by the top box on the rug", even if "the top box" is another box that the cup is by.
