@@ -12,7 +12,7 @@ import ./pruning
 import ./request { Request }
 import ./rules
 import ./scene as scenes
-import ./search
+import ./search { TooManyLandmarks }
 import ./thing { Thing }
 import ./vocabulary
 
@@ -164,9 +164,7 @@ fn phrase_for(scene: Scene, id: Str, recent: Set<Text>, max_landmarks: Size) -> 
 
   // A draft that's over a low limit is still read back, since it may give way to a shorter one.
   max_in_draft = max(max_landmarks, default_max_landmarks)
-  found = drafting.clear_draft(
-    scene, object, recent, max_in_draft,
-  ) catch search.TooManyLandmarks(_) {
+  found = drafting.clear_draft(scene, object, recent, max_in_draft) catch TooManyLandmarks(_) {
     fail TooLong { id, max_landmarks }
   }
 
