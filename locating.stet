@@ -73,8 +73,13 @@ pub fn Narrowing.most_telling(self, plan: Plan) -> Detail? {
 
 // Drops the rivals that a location rules out.
 pub fn Narrowing.narrow(edit self, scene: Scene, location: Detail) {
-  ruled_out = @rivals.filter(rival => not location.is_true_of(scene.things[rival]))
-  @rivals.retain(rival => location.is_true_of(scene.things[rival]))
+  var ruled_out = List<Int>()
+  @rivals.retain(rival => {
+    fits = location.is_true_of(scene.things[rival])
+    if not fits { ruled_out.push(rival) }
+    fits
+  })
+
   for at, each in @locations { @rivals_left[at] -= count_fitting(scene, each, ruled_out) }
 }
 
